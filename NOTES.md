@@ -1,0 +1,38 @@
+# Notes
+
+## Open questions for the owner
+- **Should a price be carried through a third place?** Today it isn't. With freight from Sorriso to Santos and from Rio Verde to Santos, a Rio Verde post is still unconverted for a reader at Sorriso, since two ports could give two answers.
+- **Does freight cost the same both ways?** Today a route has a direction. An offer at the port is never flagged against a bid inland unless the desk head has priced that haul too.
+- **Do rates differ by delivery month?** Today each currency and each route has one current figure, for every month. There are no forward rates, taxes or port fees.
+- **What happens to the posts of someone who has left?** Only its author can withdraw a post, so today they stay live until they expire, which is at most 30 days.
+
+## Rules that always hold
+Who may do what:
+- A visitor sees no price, rate or name. Nobody joins without an invitation from a desk head.
+- A trader sees every live post and every rate, posts bids and offers, and chooses their own terms, which are a currency, a unit and a delivery point.
+- A desk head is a trader who also keeps the exchange rates, units, places and freight, and invites and disables people. Nobody else can.
+- Nobody posts in someone else's name, or changes someone else's terms.
+- Only its author can withdraw a post. A desk head can't.
+- Once a post has expired or been withdrawn, only its author can read it.
+
+Posts:
+- What a post says never changes. It's never deleted, and one that's withdrawn never comes back.
+- A new post expires in the future.
+- Every post and every route names a unit and places that the desk has.
+
+Prices:
+- A conversion is exact. It's rounded once, to be shown, and nothing is worked out from a rounded figure.
+- A post that lacks an exchange rate or a freight cost is marked unconverted, and says what's missing. No figure is guessed, and the post stays on the board.
+- A bid and an offer are flagged exactly when both are live, they share a month, and the bid is at least the offer plus the freight from the offer's place to the bid's.
+- Everyone sees the same flags, whatever terms they read in.
+
+## Other rules that a user would notice
+- A post is live until the instant that it expires, by the server's clock, or until it's withdrawn.
+- A post expires within 30 days, and before its delivery month is over. That month is at most 24 months away. A month is over when it has ended in every time zone.
+- Beans are worth more at a route's end than at its start, by its freight. So a price gains the freight when it's restated down a route, and loses it when it's restated back up, even if that leaves it below zero.
+- If a route is priced both ways, an offer uses the haul to the reader, and a bid the haul from the reader.
+- Each exchange rate is so many to the US dollar, and other pairs cross through the dollar. A price that stays in its currency needs no rate.
+- A change to a rate, a unit's size or a freight cost applies at once to every post. A rate doesn't lapse, but its age is shown.
+- A restated price has two decimals, or four for a unit under 50 kg, such as a bushel. A half rounds away from zero.
+- A trader's own bid and offer can be flagged against each other. Volume has no bearing on a flag.
+- A unit or a place can't be renamed, and can only be removed if no post, past or present, and no route names it. Anyone who was reading in it is asked to choose again.
