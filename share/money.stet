@@ -1,0 +1,22 @@
+// The currencies that the desk trades in, and how amounts are written.
+
+pub table Currency | code: Str | symbol: Str | title: Str {
+  usd              | "USD"     | "US$"       | "US dollar"
+  brl              | "BRL"     | "R$"        | "Brazilian real"
+  cny              | "CNY"     | "CN¥"       | "Chinese yuan"
+  eur              | "EUR"     | "€"         | "Euro"
+  ars              | "ARS"     | "AR$"       | "Argentine peso"
+  pyg              | "PYG"     | "Gs."       | "Paraguayan guaraní"
+}
+
+// How much of a currency one US dollar buys.
+pub type PerDollar = Millionths
+  where 0 < it <= 1_000_000, "Enter a rate above 0 and up to 1,000,000."
+
+pub type Millionths = Decimal(6)
+
+// Writes every digit that matters, as in 1,000 or 27.2155422.
+pub fn plain<D: Decimal>(number: D) -> Text { number.text().without_trailing_zeros().with_commas() }
+
+expect plain(Millionths(1000)) == "1,000"
+expect plain(Millionths.units(5_432_100)) == "5.4321"

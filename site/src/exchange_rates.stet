@@ -1,0 +1,75 @@
+// The list of exchange rates, and the form that sets one.
+import editing { Draft }
+import widgets/dialog
+import widgets/relative_time { RelativeTime }
+import ../../share/money
+import ../../src/rates { ListedRate }
+import ./layout { Field }
+
+pub view ExchangeRates(listed: [ListedRate], may_edit: Bool) {
+  <section id="exchange-rates">
+    <header><h2>"Exchange rates"</h2></header>
+    <ul class="list">
+      for rate in listed { <RateRow rate={rate} may_edit={may_edit}/> }
+    </ul>
+  </section>
+}
+
+view RateRow(rate: ListedRate, may_edit: Bool) {
+  var is_editing = false
+
+  <li>
+    <div>
+      {rate.currency.title}
+      if rate.set_at is some(set_at) {
+        <small>"Set " <RelativeTime at={set_at} is_past={true}/></small>
+      }
+    </div>
+    match rate.per_dollar {
+      some(per_dollar) => <strong class="number">
+        "{money.plain(per_dollar)} {rate.currency.code} per USD"
+      </strong>
+      none => <span class="muted">"No rate"</span>
+    }
+    if may_edit {
+      <button
+        class="small"
+        aria-label="Set the {rate.currency.code} rate"
+        on.click={@is_editing = true}
+      >
+        "Set"
+      </button>
+    }
+    if @is_editing { <RateEditor rate={rate} on.close={@is_editing = false}/> }
+  </li>
+}
+
+view RateEditor(rate: ListedRate, on.close) {
+  var draft = Draft.of(rate.per_dollar)
+
+  <dialog.Dialog aria-label={rate.currency.title} on.close={on.close()}>
+    <h2>{rate.currency.title}</h2>
+    <form
+      edits={edit @draft}
+      key={rate.currency}
+      on.submit={
+        await Server.rates.set_exchange_rate(rate.currency, form)
+        on.close()
+      }
+    >
+      <Field
+        label="{rate.currency.code} per USD"
+        value={edit @draft}
+        inputmode="decimal"
+        autofocus
+      />
+      <p class="muted">
+        "Leave it blank to clear the rate. Posts that need it will be marked unconverted."
+      </p>
+      <footer>
+        <button type="button" on.click={on.close()}>"Cancel"</button>
+        <button class="primary">"Save"</button>
+      </footer>
+    </form>
+  </dialog.Dialog>
+}

@@ -1,0 +1,62 @@
+import test_tabs { css }
+import server/scenarios { TestClient, anonymous, becomes_true, wait }
+import ./account { joined, signed_in }
+import ./main { play }
+
+with scenarios
+
+pub fn set_rate(head: TestClient, currency: Currency, per_dollar: PerDollar?) {
+  listed = head.send(Server.rates.exchange_rates())
+  seen = listed.first_where(rate => rate.currency == currency)?.per_dollar
+  _ = head.send(Server.rates.set_exchange_rate(currency, Edit.of(seen, per_dollar)))
+}
+
+test "a head sets and clears a rate, and a trader's screen follows" with test_tabs {
+  play(() => {
+    (head, ann) = (signed_in("admin").open_tab("/"), joined("ann").open_tab("/"))
+    head.click("Set the BRL rate")
+    head.type("BRL per USD", "0")
+    head.click("Save")
+    expect head.is_visible("Enter a rate above 0 and up to 1,000,000.")
+    head.type("BRL per USD", "5.4321")
+    head.click("Save")
+    expect becomes_true(3s, () => ann.is_visible("5.4321 BRL per USD"))
+    expect not ann.is_visible("Set the BRL rate")
+
+    head.click("Set the BRL rate")
+    head.type("BRL per USD", "")
+    head.click("Save")
+    expect becomes_true(3s, () => ann.count(css("#exchange-rates strong")) == 0)
+  })
+}
+
+test "only a head can set a rate, and a visitor can't read one" {
+  play(() => {
+    setting = Server.rates.set_exchange_rate(:brl, Edit<PerDollar?>.of(none, 5))
+    expect joined("ann").send(setting) fails e and e.kind is :forbidden
+    expect anonymous().send(Server.rates.exchange_rates()) fails e and e.kind is :signed_out
+  })
+}
+
+test "a rate isn't overwritten from a screen that hasn't seen it, and the dollar has none" {
+  play(() => {
+    (head, from_blank) = (signed_in("admin"), Edit<PerDollar?>.of(none, 6))
+    set_rate(head, :brl, 5)
+    expect head.send(Server.rates.set_exchange_rate(:brl, from_blank)) fails e
+      and e.code == "changed_elsewhere"
+    expect head.send(Server.rates.set_exchange_rate(:usd, from_blank)) fails e
+      and e.message == "A dollar is always worth a dollar."
+  })
+}
+
+test "a rate shows its age, which starts over when it's confirmed" with test_tabs {
+  play(() => {
+    head = signed_in("admin")
+    set_rate(head, :brl, 5)
+    wait(3h)
+    tab = head.open_tab("/")
+    expect tab.is_visible("Set 3 hours ago")
+    set_rate(head, :brl, 5)
+    expect becomes_true(3s, () => tab.is_visible("Set now"))
+  })
+}
