@@ -4,6 +4,7 @@ import server/members
 import server/saved_state
 import server/store
 import ../share/money { PerDollar }
+import ../share/terms { Kilograms }
 import ./roles { Role }
 
 // A form shows the message that follows each `where`.
@@ -12,10 +13,15 @@ pub type UserName = Text
 
 pub data ExchangeRate { per_dollar: PerDollar, set_at: Moment }
 
+// There is nothing to a place but its name, which is its key.
+pub data Place {}
+
 pub type State {
   // By user id. Show these to others, and not email addresses.
   pub names: store.Table<Text, UserName> = store.Table(),
   pub exchange_rates: store.Table<Text, ExchangeRate> = store.Table(),  // by currency code
+  pub units: store.Table<Text, Kilograms> = store.Table(),              // by name
+  pub places: store.Table<Text, Place> = store.Table(),                 // by name
 }
 
 pub State is store.Tables
@@ -40,13 +46,15 @@ pub State is saved_state.Stored {
   // This runs after every change, whichever mutation or job made it. If a rule is broken, nothing
   // is saved. Those that say `keeps_rule` are also proved never to be broken.
   fn rules(before: State, after: State, edit tx: saved_state.Tx) {
-    State { names, exchange_rates } = after
+    State { names, exchange_rates, units, places } = after
     is_head = tx.role >= Role.head.rank()
 
     only_own_name = names.all_changes(before.names, (member_id, _, _) => member_id == tx.user_id)
     tx.guard_rule("only a desk head can set someone else's name", only_own_name or is_head)
 
     same_rates = exchange_rates.all_changes(before.exchange_rates, (_, _, _) => false)
+      and units.all_changes(before.units, (_, _, _) => false)
+      and places.all_changes(before.places, (_, _, _) => false)
     kept_rates = tx.keeps_rule("only a desk head keeps the rates", same_rates or is_head)
     proved require kept_rates
   }

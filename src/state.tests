@@ -21,4 +21,6 @@ test "only a desk head keeps the rates" {
   role = each(0, head)
   rate = ExchangeRate { per_dollar: 5, set_at: Moment.epoch() }
   expect is_allowed("bo", role, db => db.exchange_rates.put("BRL", rate)) == (role == head)
+  expect is_allowed("bo", role, db => db.units.put("sack", 50)) == (role == head)
+  expect is_allowed("bo", role, db => db.places.put("Sinop", Place {})) == (role == head)
 }

@@ -4,7 +4,7 @@ import widgets/dialog
 import widgets/relative_time { RelativeTime }
 import ../../share/money
 import ../../src/rates { ListedRate }
-import ./layout { Field }
+import ./forms { Field, FormButtons }
 
 pub view ExchangeRates(listed: [ListedRate], may_edit: Bool) {
   <section id="exchange-rates">
@@ -66,10 +66,7 @@ view RateEditor(rate: ListedRate, on.close) {
       <p class="muted">
         "Leave it blank to clear the rate. Posts that need it will be marked unconverted."
       </p>
-      <footer>
-        <button type="button" on.click={on.close()}>"Cancel"</button>
-        <button class="primary">"Save"</button>
-      </footer>
+      <FormButtons on.cancel={on.close()}/>
     </form>
   </dialog.Dialog>
 }

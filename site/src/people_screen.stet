@@ -3,7 +3,8 @@
 import avatar { Avatar }
 import ../../src/people { Person }
 import ../../src/roles { Role }
-import ./layout { Field, Shell }
+import ./forms { Field }
+import ./layout { Shell }
 
 table title_of(role: Role) -> Str {
   :trader => "Trader"

@@ -1,11 +1,15 @@
 // The figures that conversions rest on. Only a desk head gets the buttons that change them.
 import ../../src/account
+import ../../src/catalog
 import ../../src/rates
 import ./exchange_rates { ExchangeRates }
 import ./layout { Shell }
+import ./places { Places }
+import ./units { Units }
 
 view RatesScreen() at "/" in Shell {
   live me = await Server.account.me()
+  live desk = await Server.catalog.list()
   live listed_rates = await Server.rates.exchange_rates()
 
   <title>"Rates · Soybean Desk"</title>
@@ -13,5 +17,9 @@ view RatesScreen() at "/" in Shell {
     <h1>"Rates"</h1>
     <p>"The desk head keeps these. A change restates every post at once."</p>
   </hgroup>
-  <ExchangeRates listed={@listed_rates} may_edit={@me.is_head}/>
+  <div class="columns">
+    <ExchangeRates listed={@listed_rates} may_edit={@me.is_head}/>
+    <Units listed={@desk.units} may_edit={@me.is_head}/>
+    <Places listed={@desk.places} may_edit={@me.is_head}/>
+  </div>
 }

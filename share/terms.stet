@@ -1,0 +1,11 @@
+// The units and places that prices are stated in.
+
+// A unit or a place is known by its name.
+pub type Name = Text
+  where not it.is_blank() and it.char_count() <= 40, "Enter a name of up to 40 characters."
+
+// Seven decimals hold a bushel of 60 pounds exactly, which is 27.2155422 kg.
+pub type Weight = Decimal(7)
+
+pub type Kilograms = Weight
+  where 0 < it <= 100_000_000, "Enter a size above 0 and up to 100,000,000 kg."

@@ -1,0 +1,28 @@
+// The pieces that several forms are made of.
+import icons { Icon }
+import widgets/dialog
+
+// An input and its label. If what's typed is refused, Stet puts the reason after the label, inside
+// the div.
+pub view Field(label: Str, ...input) {<div><label>{label} <input .../></label></div>}
+
+pub view FormButtons(accept: Str = "Save", on.cancel) {
+  <footer>
+    <button type="button" on.click={on.cancel()}>"Cancel"</button>
+    <button class="primary">{accept}</button>
+  </footer>
+}
+
+pub view RemoveButton(name: Str, on.confirm) {
+  <button
+    class="small ghost icon"
+    aria-label="Remove {name}"
+    on.click={
+      if await dialog.confirm("Remove {name}?", accept: "Remove", is_destructive: true) {
+        await on.confirm()
+      }
+    }
+  >
+    <Icon name={icons.trash_2}/>
+  </button>
+}

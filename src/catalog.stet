@@ -1,0 +1,69 @@
+// The desk's units and delivery points.
+import calls { Edit }
+import unicode
+import server/backend { Staff, User }
+import ../share/terms { Kilograms, Name }
+import ./state { State }
+
+pub data Unit { key name: Text, kilograms: Kilograms }
+pub data Catalog { units: List<Unit>, places: List<Text> }
+
+const usual_units = [
+  Unit { name: "sack", kilograms: 60 },
+  Unit { name: "ton", kilograms: 1000 },
+  Unit { name: "bushel", kilograms: 27.2155422 },
+]
+
+export query list(_user: User, db: State) -> Catalog {
+  Catalog {
+    units: db.units.all().map(row => Unit { name: row.key(), kilograms: row.value() }),
+    places: db.places.all().keys(),
+  }
+}
+
+export mutation add_unit(_head: Staff, edit db: State, name: Name, kilograms: Kilograms) {
+  db.units.put(unused_name(name, db.units.all().keys()), kilograms)
+}
+
+// Leaves alone any of them that the desk already has.
+export mutation add_usual_units(_head: Staff, edit db: State) {
+  taken = db.units.all().keys()
+  for unit in usual_units {
+    if namesake(unit.name, taken) is none { db.units.put(unit.name, unit.kilograms) }
+  }
+}
+
+export mutation resize_unit(
+  _head: Staff,
+  edit db: State,
+  name: Text,
+  change: Edit<Kilograms>,
+) -> Kilograms {
+  saved = db.units.get(name) else fail calls.not_found("That unit has been removed.")
+  kilograms = change.over(saved)
+  db.units.put(name, kilograms)
+  kilograms
+}
+
+export mutation remove_unit(_head: Staff, edit db: State, name: Text) { db.units.remove(name) }
+
+export mutation add_place(_head: Staff, edit db: State, name: Name) {
+  db.places.put(unused_name(name, db.places.all().keys()), state.Place {})
+}
+
+export mutation remove_place(_head: Staff, edit db: State, name: Text) { db.places.remove(name) }
+
+// Two spellings of one name would split a market in two, so "SANTOS " is refused beside "Santos".
+fn unused_name(typed: Str, taken: [Text]) -> Text {
+  name = Text(unicode.trim(typed))
+  if name.is_empty() { fail calls.invalid("Enter a name.", field: "name") }
+  if namesake(name, taken) is some(other) {
+    fail calls.invalid("The desk already has {other}.", field: "name")
+  }
+
+  name
+}
+
+fn namesake(name: Str, taken: [Text]) -> Text? {
+  taken.first_where(other => unicode.name_key(other) == unicode.name_key(name))
+}

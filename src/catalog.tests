@@ -1,0 +1,67 @@
+import test_tabs { css }
+import server/scenarios
+import ./account { joined, signed_in }
+import ./main { play }
+
+with scenarios
+
+test "a head adds, resizes and removes units" with test_tabs {
+  play(() => {
+    tab = signed_in("admin").open_tab("/")
+    tab.click("Add sack, ton and bushel")
+    tab.click("Add a unit")
+    tab.type("Name", "arroba")
+    tab.type("Kilograms", "14.688")
+    tab.click("Save")
+    tab.click("Set the size of a sack")
+    tab.type("Kilograms", "50")
+    tab.click("Save")
+    tab.click("Remove ton")
+    tab.click("Remove")
+    expect tab.texts(css("#units li > div")) == ["arroba", "bushel", "sack"]
+    expect tab.texts(css("#units strong")) == ["14.688 kg", "27.2155422 kg", "50 kg"]
+  })
+}
+
+test "a head adds and removes places, but can't add one twice" with test_tabs {
+  play(() => {
+    tab = signed_in("admin").open_tab("/")
+    for name in [" Paranaguá ", "Santso", "PARANAGUÁ"] {
+      tab.type("New delivery point", name)
+      tab.click("Add the delivery point")
+    }
+
+    expect tab.is_visible("The desk already has Paranaguá.")
+    tab.click("Remove Santso")
+    tab.click("Remove")
+    expect tab.texts(css("#places li > div")) == ["Paranaguá"]
+  })
+}
+
+test "the usual units don't replace the desk's own" {
+  play(() => {
+    head = signed_in("admin")
+    head.send(Server.catalog.add_unit("Sack", 50))
+    head.send(Server.catalog.add_usual_units())
+    units = head.send(Server.catalog.list()).units
+    expect units.size == 3 and units[0] == Unit { name: "Sack", kilograms: 50 }
+  })
+}
+
+test "a trader can't change a unit or a place" {
+  play(() => {
+    ann = joined("ann")
+    for call in [
+      Server.catalog.add_unit("arroba", 15),
+      Server.catalog.add_usual_units(),
+      Server.catalog.remove_unit("sack"),
+      Server.catalog.add_place("Santos"),
+      Server.catalog.remove_place("Santos"),
+    ] {
+      expect ann.send(call) fails e and e.kind is :forbidden
+    }
+
+    resizing = Server.catalog.resize_unit("sack", Edit<Kilograms>.of(60, 50))
+    expect ann.send(resizing) fails e and e.kind is :forbidden
+  })
+}
