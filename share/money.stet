@@ -20,3 +20,22 @@ pub fn plain<D: Decimal>(number: D) -> Text { number.text().without_trailing_zer
 
 expect plain(Millionths(1000)) == "1,000"
 expect plain(Millionths.units(5_432_100)) == "5.4321"
+
+pub type TenThousandths = Decimal(4)
+
+pub type Amount = TenThousandths
+  where 0 <= it <= 1_000_000_000, "Enter an amount from 0 to 1,000,000,000."
+
+// So much money for each unit, as a price or a freight cost is.
+pub data Quote { amount: Amount, currency: Currency, unit: Text }
+
+// Writes an amount with at least two decimals, and all that were typed.
+pub fn amount_text(amount: TenThousandths) -> Text {
+  digits = amount.text()
+  (digits.strip_suffix("00") else digits).with_commas()
+}
+
+pub fn Quote.label(self) -> Text { "{@currency.symbol} {amount_text(@amount)}/{@unit}" }
+
+expect Quote { amount: 1975, currency: :brl, unit: "ton" }.label() == "R$ 1,975.00/ton"
+expect Quote { amount: 11.0025, currency: :usd, unit: "bushel" }.label() == "US$ 11.0025/bushel"

@@ -9,3 +9,9 @@ pub type Weight = Decimal(7)
 
 pub type Kilograms = Weight
   where 0 < it <= 100_000_000, "Enter a size above 0 and up to 100,000,000 kg."
+
+// The way that beans are hauled between two places.
+pub data Route { origin: Text, destination: Text }
+
+pub fn Route.ends(self) -> (Text, Text) { (@origin, @destination) }
+pub fn Route.label(self) -> Text { "{@origin} → {@destination}" }

@@ -8,6 +8,7 @@
 .entrance > hgroup { display: grid; justify-items: center; gap: 0.25rem; text-align: center }
 .entrance > hgroup strong { font-size: 1.5rem }
 .entrance > hgroup svg { width: 2.75rem; height: 2.75rem; color: var(--primary-text) }
+.fields { display: grid; grid-auto-flow: column; grid-auto-columns: minmax(0, 1fr); gap: 0.75rem; align-items: start }
 .account-link { color: inherit; text-decoration: none }
 
 .sign-in { width: 100%; max-width: 24rem; margin-inline: auto }

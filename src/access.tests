@@ -13,6 +13,7 @@ test "each route keeps users apart" with scenarios {
     :shared("/_calls/account/join"),
     :shared("/_calls/reset/*"),
     :shared("/_calls/catalog/list"),
+    :shared("/_calls/freight/list"),
     :shared("/_calls/rates/exchange_rates"),
   ])
 }
@@ -44,7 +45,10 @@ fn set_up_users(name: Str) -> Customer {
     staff_only: [
       "/_calls/people/*", "/_calls/catalog/add_unit", "/_calls/catalog/add_usual_units",
       "/_calls/catalog/resize_unit", "/_calls/catalog/remove_unit", "/_calls/catalog/add_place",
-      "/_calls/catalog/remove_place", "/_calls/rates/set_exchange_rate",
+      "/_calls/catalog/remove_place", "/_calls/freight/add",
+      "/_calls/freight/set_cost",
+      "/_calls/freight/remove",
+      "/_calls/rates/set_exchange_rate",
     ],
     refused: [(signed_out, "/_calls/account/me")],
     leavers: [(leaver, admin.new_call(Server.people.set_disabled(leaver_id, true)))],

@@ -45,13 +45,37 @@ export mutation resize_unit(
   kilograms
 }
 
-export mutation remove_unit(_head: Staff, edit db: State, name: Text) { db.units.remove(name) }
+export mutation remove_unit(_head: Staff, edit db: State, name: Text) {
+  if db.freight.count_by(it => it.unit, name) > 0 {
+    fail calls.invalid("A freight cost is per {name}, so that unit has to stay.")
+  }
+
+  db.units.remove(name)
+}
 
 export mutation add_place(_head: Staff, edit db: State, name: Name) {
   db.places.put(unused_name(name, db.places.all().keys()), state.Place {})
 }
 
-export mutation remove_place(_head: Staff, edit db: State, name: Text) { db.places.remove(name) }
+export mutation remove_place(_head: Staff, edit db: State, name: Text) {
+  if db.freight.count_by(it => it.place, name) > 0 {
+    fail calls.invalid("A route begins or ends at {name}. Remove that first.")
+  }
+
+  db.places.remove(name)
+}
+
+pub fn check_unit(db: State, name: Str) {
+  if not db.units.has(name) {
+    fail calls.invalid("The desk doesn't have that unit. Choose another.")
+  }
+}
+
+pub fn check_place(db: State, name: Str) {
+  if not db.places.has(name) {
+    fail calls.invalid("The desk doesn't have that delivery point. Choose another.")
+  }
+}
 
 // Two spellings of one name would split a market in two, so "SANTOS " is refused beside "Santos".
 fn unused_name(typed: Str, taken: [Text]) -> Text {

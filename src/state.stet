@@ -3,7 +3,7 @@
 import server/members
 import server/saved_state
 import server/store
-import ../share/money { PerDollar }
+import ../share/money { PerDollar, Quote }
 import ../share/terms { Kilograms }
 import ./roles { Role }
 
@@ -16,12 +16,26 @@ pub data ExchangeRate { per_dollar: PerDollar, set_at: Moment }
 // There is nothing to a place but its name, which is its key.
 pub data Place {}
 
+pub data Freight { cost: Quote, set_at: Moment }
+pub data FreightIndexes { unit: store.Index<Text>, place: store.Index<Text> }
+
+pub FreightIndexes is store.Indexes<(Text, Text), Freight> {
+  fn add_keys(edit self, ends: (Text, Text), freight: Freight) {
+    @unit.add(freight.cost.unit)
+    @place.add(ends.0)
+    @place.add(ends.1)
+  }
+}
+
 pub type State {
   // By user id. Show these to others, and not email addresses.
   pub names: store.Table<Text, UserName> = store.Table(),
   pub exchange_rates: store.Table<Text, ExchangeRate> = store.Table(),  // by currency code
   pub units: store.Table<Text, Kilograms> = store.Table(),              // by name
   pub places: store.Table<Text, Place> = store.Table(),                 // by name
+
+  // By origin and destination.
+  pub freight: store.Table<(Text, Text), Freight, store.InMemory, FreightIndexes> = store.Table(),
 }
 
 pub State is store.Tables
@@ -46,7 +60,7 @@ pub State is saved_state.Stored {
   // This runs after every change, whichever mutation or job made it. If a rule is broken, nothing
   // is saved. Those that say `keeps_rule` are also proved never to be broken.
   fn rules(before: State, after: State, edit tx: saved_state.Tx) {
-    State { names, exchange_rates, units, places } = after
+    State { names, exchange_rates, units, places, freight } = after
     is_head = tx.role >= Role.head.rank()
 
     only_own_name = names.all_changes(before.names, (member_id, _, _) => member_id == tx.user_id)
@@ -55,7 +69,25 @@ pub State is saved_state.Stored {
     same_rates = exchange_rates.all_changes(before.exchange_rates, (_, _, _) => false)
       and units.all_changes(before.units, (_, _, _) => false)
       and places.all_changes(before.places, (_, _, _) => false)
+      and freight.all_changes(before.freight, (_, _, _) => false)
     kept_rates = tx.keeps_rule("only a desk head keeps the rates", same_rates or is_head)
     proved require kept_rates
+
+    routes_are_known = freight.all_changes(before.freight, (ends, _, new_row) => {
+      row = new_row else return true
+      places.has(ends.0) and places.has(ends.1) and units.has(row.cost.unit)
+    })
+
+    tx.guard_rule("a route names a unit and places that the desk has", routes_are_known)
+
+    used_units_stay = units.all_changes(before.units, (name, _, _) => {
+      units.has(name) or freight.count_by(it => it.unit, name) == 0
+    })
+
+    used_places_stay = places.all_changes(before.places, (name, _, _) => {
+      places.has(name) or freight.count_by(it => it.place, name) == 0
+    })
+
+    tx.guard_rule("a unit or a place that's in use stays", used_units_stay and used_places_stay)
   }
 }

@@ -3,8 +3,23 @@
 
 const head = Role.head.rank()
 
+const to_port: (Text, Text) = ("Sorriso", "Santos")
+
+fn freight_per(unit: Str) -> Freight {
+  Freight { cost: Quote { amount: 400, currency: :brl, unit }, set_at: Moment.epoch() }
+}
+
+fn sample_state() -> State {
+  var db = State {}
+  db.units.put("ton", 1000)
+  db.units.put("sack", 60)
+  for name in ["Sorriso", "Santos", "Rio Verde"] { db.places.put(name, Place {}) }
+  db.freight.put(to_port, freight_per("ton"))
+  db
+}
+
 fn is_allowed(user_id: Str, role: Int = 0, make_edit: fn(edit State)) -> Bool {
-  before = State {}
+  before = sample_state()
   var after = copy before, tx = saved_state.fake_tx(user_id, Moment.epoch(), role)
   make_edit(edit after)
   saved_state.run_rules(before, after, edit tx)
@@ -23,4 +38,17 @@ test "only a desk head keeps the rates" {
   expect is_allowed("bo", role, db => db.exchange_rates.put("BRL", rate)) == (role == head)
   expect is_allowed("bo", role, db => db.units.put("sack", 50)) == (role == head)
   expect is_allowed("bo", role, db => db.places.put("Sinop", Place {})) == (role == head)
+  expect is_allowed("bo", role, db => db.freight.remove(to_port)) == (role == head)
+}
+
+test "a route names a unit and places that the desk has" {
+  expect is_allowed("bo", head, db => db.freight.put(to_port, freight_per("sack")))
+  expect not is_allowed("bo", head, db => db.freight.put(to_port, freight_per("pint")))
+  route: (Text, Text) = each(("Oz", "Santos"), ("Sorriso", "Oz"))
+  expect not is_allowed("bo", head, db => db.freight.put(route, freight_per("ton")))
+}
+
+test "a unit or a place that's in use stays" {
+  expect not is_allowed("bo", head, db => db.units.remove("ton"))
+  expect not is_allowed("bo", head, db => db.places.remove(each("Sorriso", "Santos")))
 }

@@ -1,6 +1,8 @@
 // The pieces that several forms are made of.
 import icons { Icon }
 import widgets/dialog
+import ../../share/money { Currency }
+import ../../src/catalog { Catalog }
 
 // An input and its label. If what's typed is refused, Stet puts the reason after the label, inside
 // the div.
@@ -25,4 +27,16 @@ pub view RemoveButton(name: Str, on.confirm) {
   >
     <Icon name={icons.trash_2}/>
   </button>
+}
+
+pub view CurrencyOptions() {
+  for currency in Currency.all { <option value={currency}>{currency.code}</option> }
+}
+
+pub view UnitOptions(desk: Catalog) {
+  for unit in desk.units { <option value={unit.name}>{unit.name}</option> }
+}
+
+pub view PlaceOptions(desk: Catalog) {
+  for place in desk.places { <option value={place}>{place}</option> }
 }

@@ -1,8 +1,10 @@
 // The figures that conversions rest on. Only a desk head gets the buttons that change them.
 import ../../src/account
 import ../../src/catalog
+import ../../src/freight
 import ../../src/rates
 import ./exchange_rates { ExchangeRates }
+import ./freight_costs { FreightCosts }
 import ./layout { Shell }
 import ./places { Places }
 import ./units { Units }
@@ -11,6 +13,7 @@ view RatesScreen() at "/" in Shell {
   live me = await Server.account.me()
   live desk = await Server.catalog.list()
   live listed_rates = await Server.rates.exchange_rates()
+  live routes = await Server.freight.list()
 
   <title>"Rates · Soybean Desk"</title>
   <hgroup>
@@ -22,4 +25,5 @@ view RatesScreen() at "/" in Shell {
     <Units listed={@desk.units} may_edit={@me.is_head}/>
     <Places listed={@desk.places} may_edit={@me.is_head}/>
   </div>
+  <FreightCosts listed={@routes} desk={@desk} may_edit={@me.is_head}/>
 }

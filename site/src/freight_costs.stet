@@ -1,0 +1,68 @@
+// The table of freight costs.
+import calls
+import icons { Icon }
+import extra/data_table
+import widgets/relative_time { RelativeTime }
+import ../../src/catalog { Catalog }
+import ../../src/freight { PricedRoute }
+import ./forms { RemoveButton }
+import ./freight_forms { FreightEditor, NewRoute }
+
+pub view FreightCosts(listed: List<PricedRoute>, desk: Catalog, may_edit: Bool) {
+  var is_adding = false
+  live columns = [
+    data_table.column("route.origin", "From"),
+    data_table.column("route.destination", "To"),
+    data_table.column("cost", "Cost", numeric: true, has_data: false),
+    data_table.column("set_at", "Set"),
+    data_table.actions_column("Changes", width: 120),
+  ]
+  live table = data_table.table(listed, priced => priced.route.label(), @columns, is_paged: false)
+
+  <section id="freight">
+    <header>
+      <hgroup>
+        <h2>"Freight"</h2>
+        <p>"A route runs the way that beans are hauled, as from a warehouse to a port."</p>
+      </hgroup>
+      if may_edit and desk.places.size >= 2 and not desk.units.is_empty() {
+        <button class="small" on.click={@is_adding = true}>
+          <Icon name={icons.plus}/>"Add a route"
+        </button>
+      }
+    </header>
+    <data_table.Table
+      table={@table}
+      label="Freight"
+      empty="There are no routes yet. Each takes two delivery points and a unit."
+    >
+      view cell(priced, field) {
+        match field {
+          "cost" => <strong>{priced.cost.label()}</strong>
+          "set_at" => <RelativeTime at={priced.set_at} is_past={true}/>
+          "actions" => if may_edit { <RouteButtons priced={priced} desk={desk}/> }
+          else => "{@table.cell_text(priced, field)}"
+        }
+      }
+    </data_table.Table>
+    if @is_adding { <NewRoute desk={desk} on.close={@is_adding = false}/> }
+  </section>
+}
+
+view RouteButtons(priced: PricedRoute, desk: Catalog) {
+  live decision = calls.deciding_on(priced)
+  var is_editing = false
+
+  <div class="row">
+    <button class="small" aria-label="Set {priced.route.label()}" on.click={@is_editing = true}>
+      "Set"
+    </button>
+    <RemoveButton
+      name={priced.route.label()}
+      on.confirm={await Server.freight.remove(@decision.seen)}
+    />
+  </div>
+  if @is_editing {
+    <FreightEditor priced={priced} desk={desk} on.close={@is_editing = false}/>
+  }
+}

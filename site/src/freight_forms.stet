@@ -1,0 +1,79 @@
+// The forms that price a new route and change an old one's cost.
+import editing { Draft }
+import widgets/dialog
+import ../../src/catalog { Catalog }
+import ../../src/freight { PricedRoute }
+import ./forms { CurrencyOptions, Field, FormButtons, PlaceOptions, UnitOptions }
+
+pub view NewRoute(desk: Catalog, on.close) {
+  <dialog.Dialog aria-label="New route" on.close={on.close()}>
+    <h2>"New route"</h2>
+    <form
+      on.submit={
+        await Server.freight.add(form)
+        on.close()
+      }
+    >
+      <div class="fields">
+        <div>
+          <label>
+            "Origin"
+            <select name="origin" required>
+              <option value=""></option><PlaceOptions desk={desk}/>
+            </select>
+          </label>
+        </div>
+        <div>
+          <label>
+            "Destination"
+            <select name="destination" required>
+              <option value=""></option><PlaceOptions desk={desk}/>
+            </select>
+          </label>
+        </div>
+      </div>
+      <div class="fields">
+        <Field label="Freight cost" name="amount" inputmode="decimal" required/>
+        <label>"Currency" <select name="currency" value="brl"><CurrencyOptions/></select></label>
+        <div>
+          <label>
+            "Per"
+            <select name="unit" required>
+              <option value=""></option><UnitOptions desk={desk}/>
+            </select>
+          </label>
+        </div>
+      </div>
+      <FormButtons on.cancel={on.close()}/>
+    </form>
+  </dialog.Dialog>
+}
+
+pub view FreightEditor(priced: PricedRoute, desk: Catalog, on.close) {
+  var draft = Draft.of(priced.cost)
+
+  <dialog.Dialog aria-label={priced.route.label()} on.close={on.close()}>
+    <h2>{priced.route.label()}</h2>
+    <form
+      edits={edit @draft}
+      key={priced.route}
+      on.submit={
+        await Server.freight.set_cost(priced.route, form)
+        on.close()
+      }
+    >
+      <div class="fields">
+        <Field
+          label="Freight cost"
+          value={edit @draft.amount}
+          inputmode="decimal"
+          required
+          autofocus
+        />
+        <label>"Currency" <select value={edit @draft.currency}><CurrencyOptions/></select></label>
+        <label>"Per" <select value={edit @draft.unit}><UnitOptions desk={desk}/></select></label>
+      </div>
+      <FormButtons on.cancel={on.close()}/>
+    </form>
+  </dialog.Dialog>
+}
