@@ -29,13 +29,19 @@ pub type Amount = TenThousandths
 // So much money for each unit, as a price or a freight cost is.
 pub data Quote { amount: Amount, currency: Currency, unit: Text }
 
+// What an amount is counted in, such as reais per sack.
+pub data Basis { currency: Currency, unit: Text }
+
+pub fn Quote.basis(self) -> Basis { Basis { currency: @currency, unit: @unit } }
+
 // Writes an amount with at least two decimals, and all that were typed.
 pub fn amount_text(amount: TenThousandths) -> Text {
   digits = amount.text()
   (digits.strip_suffix("00") else digits).with_commas()
 }
 
-pub fn Quote.label(self) -> Text { "{@currency.symbol} {amount_text(@amount)}/{@unit}" }
+pub fn Basis.label(self, digits: Str) -> Text { "{@currency.symbol} {digits}/{@unit}" }
+pub fn Quote.label(self) -> Text { @basis().label(amount_text(@amount)) }
 
 expect Quote { amount: 1975, currency: :brl, unit: "ton" }.label() == "R$ 1,975.00/ton"
 expect Quote { amount: 11.0025, currency: :usd, unit: "bushel" }.label() == "US$ 11.0025/bushel"

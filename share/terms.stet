@@ -1,4 +1,5 @@
-// The units and places that prices are stated in.
+// The terms that prices are posted and read in.
+import ./money { Basis, Currency }
 
 // A unit or a place is known by its name.
 pub type Name = Text
@@ -15,3 +16,15 @@ pub data Route { origin: Text, destination: Text }
 
 pub fn Route.ends(self) -> (Text, Text) { (@origin, @destination) }
 pub fn Route.label(self) -> Text { "{@origin} → {@destination}" }
+
+// How someone thinks of a price, such as reais per sack at Sorriso.
+pub data Terms { currency: Currency, unit: Text, place: Text }
+
+pub fn Terms.basis(self) -> Basis { Basis { currency: @currency, unit: @unit } }
+pub fn Terms.label(self) -> Text { "{@currency.code} per {@unit} at {@place}" }
+
+// A bid is to buy, and an offer is to sell.
+pub table Side | title: Str | with_article: Str {
+  bid | "Bid" | "a bid"
+  offer | "Offer" | "an offer"
+}

@@ -1,0 +1,64 @@
+// The desk head's figures as plain values, and conversion between currencies and units.
+import ../share/money { Basis, Currency, PerDollar, Quote }
+import ../share/terms { Kilograms, Route }
+import ./fraction { Fraction }
+
+pub data RateSheet {
+  exchange_rates: Map<Currency, PerDollar>,
+  units: Map<Text, Kilograms>,
+  freight: Map<Route, Quote>,
+}
+
+// A figure that a conversion needs, and the sheet doesn't have.
+pub type Missing = exchange_rate(Currency) | unit_size(Text) | freight(Route)
+
+pub fn Missing.label(self) -> Text {
+  match self {
+    :exchange_rate(currency) => "No {currency.code} exchange rate"
+    :unit_size(unit) => "No size for a {unit}"
+    :freight(route) => "No freight for {route.label()}"
+  }
+}
+
+pub fn RateSheet.per_dollar(self, currency: Currency) -> PerDollar {
+  if currency is :usd { return 1 }
+  @exchange_rates.get(currency) else fail Missing.exchange_rate(currency)
+}
+
+pub fn RateSheet.kilograms(self, unit: Str) -> Kilograms {
+  @units.get(unit) else fail Missing.unit_size(unit)
+}
+
+pub fn RateSheet.convert(self, value: Fraction, from: Basis, to: Basis) -> Fraction {
+  // It's refused just when a figure is missing, so none is ever guessed.
+  claim succeeds == @can_convert(from, to)
+
+  // The result is worth exactly as many dollars per kilogram as the value was.
+  claim if succeeds {
+    result.top() * value.bottom() * @weight(from) == value.top() * result.bottom() * @weight(to)
+  }
+
+  in_new_unit = value.scaled(@kilograms(to.unit).units, @kilograms(from.unit).units)
+  if from.currency == to.currency { return in_new_unit }
+  in_new_unit.scaled(@per_dollar(to.currency).units, @per_dollar(from.currency).units)
+}
+
+// ## For claims
+
+pub spec fn RateSheet.can_convert(self, from: Basis, to: Basis) -> Bool {
+  has_rates = @has_rate(from.currency) and @has_rate(to.currency)
+  @units.has(from.unit) and @units.has(to.unit) and (from.currency == to.currency or has_rates)
+}
+
+spec fn RateSheet.has_rate(self, currency: Currency) -> Bool {
+  currency is :usd or @exchange_rates.has(currency)
+}
+
+// What one dollar per kilogram comes to in this basis, times 10^13. A currency with no rate is only
+// ever compared with itself, so the 1 that stands for it cancels out.
+pub spec fn RateSheet.weight(self, basis: Basis) -> Int {
+  claim result > 0
+
+  rate = if basis.currency is :usd { 1_000_000 } else { @exchange_rates.get(basis.currency)?.units else 1 }
+  rate * (@units.get(basis.unit)?.units else 1)
+}
