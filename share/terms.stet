@@ -25,6 +25,6 @@ pub fn Terms.label(self) -> Text { "{@currency.code} per {@unit} at {@place}" }
 
 // A bid is to buy, and an offer is to sell.
 pub table Side | title: Str | with_article: Str {
-  bid | "Bid" | "a bid"
-  offer | "Offer" | "an offer"
+  bid          | "Bid"      | "a bid"
+  offer        | "Offer"    | "an offer"
 }

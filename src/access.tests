@@ -4,12 +4,14 @@ import server/two_worlds
 import ./account { joined, signed_in }
 import ./main { play }
 import ./people { invited }
+import ./sample_desk { open_desk, port_bid }
+import ./posts
 
 // This fails if a trader can see or change what's another's, or use what's only for a desk head. It
 // finds each export by itself. What the whole desk is meant to share is listed here.
 test "each route keeps users apart" with scenarios {
   set_time_limit(5m)
-  access_test.run(play, set_up_users, [
+  access_test.run(play_on_open_desk, set_up_users, [
     :shared("/_calls/account/join"),
     :shared("/_calls/reset/*"),
     :shared("/_calls/catalog/list"),
@@ -33,12 +35,20 @@ test "only a desk head can tell what a trader's email address is" with scenarios
   })
 }
 
+fn play_on_open_desk(scene: fn()) {
+  play(() => {
+    _ = open_desk()
+    scene()
+  })
+}
+
 // This is called for each of two users, on one server. If the test can't make an export work, it
 // prints a line to add here, and a release waits for that.
 fn set_up_users(name: Str) -> Customer {
   (user, signed_out, admin) = (joined(name), joined("old-{name}"), signed_in("admin"))
   expect signed_out.post("/_calls/sign_out", "").status() == 204
   (leaver, leaver_id) = invited("left-{name}", :head)
+  _ = user.send(Server.posts.add(port_bid(430)))
   Customer {
     people: [user],
     staff: [copy admin],

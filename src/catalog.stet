@@ -46,6 +46,10 @@ export mutation resize_unit(
 }
 
 export mutation remove_unit(_head: Staff, edit db: State, name: Text) {
+  if db.posts.count_by(it => it.unit, name) > 0 {
+    fail calls.invalid("A post is priced per {name}, so that unit has to stay.")
+  }
+
   if db.freight.count_by(it => it.unit, name) > 0 {
     fail calls.invalid("A freight cost is per {name}, so that unit has to stay.")
   }
@@ -58,6 +62,10 @@ export mutation add_place(_head: Staff, edit db: State, name: Name) {
 }
 
 export mutation remove_place(_head: Staff, edit db: State, name: Text) {
+  if db.posts.count_by(it => it.place, name) > 0 {
+    fail calls.invalid("A post is for delivery at {name}, so that has to stay.")
+  }
+
   if db.freight.count_by(it => it.place, name) > 0 {
     fail calls.invalid("A route begins or ends at {name}. Remove that first.")
   }

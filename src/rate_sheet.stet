@@ -59,6 +59,11 @@ spec fn RateSheet.has_rate(self, currency: Currency) -> Bool {
 pub spec fn RateSheet.weight(self, basis: Basis) -> Int {
   claim result > 0
 
-  rate = if basis.currency is :usd { 1_000_000 } else { @exchange_rates.get(basis.currency)?.units else 1 }
+  rate = if basis.currency is :usd {
+    1_000_000
+  } else {
+    @exchange_rates.get(basis.currency)?.units else 1
+  }
+
   rate * (@units.get(basis.unit)?.units else 1)
 }

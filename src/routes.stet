@@ -6,6 +6,7 @@ import ./account_mail
 import ./catalog
 import ./freight
 import ./people
+import ./posts
 import ./rates
 import ./reset
 import ./state { database }
@@ -23,6 +24,7 @@ pub fn add(edit router: backend.Router) {
   catalog.add_routes(edit router)
   freight.add_routes(edit router)
   people.add_routes(edit router)
+  posts.add_routes(edit router)
   rates.add_routes(edit router)
   reset.add_routes(edit router)
   backend.add_sign_out(edit router, database)

@@ -1,7 +1,9 @@
 // A small desk for the scenes to share. Its figures are round, so answers can be checked by hand.
+import time { YearMonth }
 import server/scenarios { TestClient }
 import ../share/money { Amount, Quote }
 import ../share/terms { Route }
+import ../share/ticket { Ticket }
 import ./account { signed_in }
 import ./catalog
 import ./freight
@@ -22,4 +24,22 @@ pub fn open_desk() -> TestClient {
   set_rate(head, :brl, 5)
   head.send(Server.freight.add(to_port, reais_a_ton(400)))
   head
+}
+
+pub const may = YearMonth { year: 2027, month: 5 }
+
+// A May bid in dollars per ton at Santos, good for an hour.
+pub fn port_bid(amount: Amount) -> Ticket {
+  Ticket {
+    side: :bid,
+    month: may,
+    place: "Santos",
+    price: dollars_a_ton(amount),
+    expires_at: Clock.now() + 1h,
+  }
+}
+
+// A May offer in reais per sack at Sorriso, good for an hour.
+pub fn inland_offer(amount: Amount) -> Ticket {
+  Ticket { ..port_bid(amount), side: :offer, place: "Sorriso", price: reais_a_sack(amount) }
 }

@@ -1,10 +1,12 @@
 // What the server saves, and the rules that it follows. Rows are held in memory, and each change is
 // synced to a log on disk before the reply is sent.
 import server/members
+import server/private_rows { Private }
 import server/saved_state
 import server/store
 import ../share/money { PerDollar, Quote }
 import ../share/terms { Kilograms }
+import ./post { Post }
 import ./roles { Role }
 
 // A form shows the message that follows each `where`.
@@ -27,6 +29,21 @@ pub FreightIndexes is store.Indexes<(Text, Text), Freight> {
   }
 }
 
+pub data PostIndexes {
+  live_until: store.Index<Moment>,  // This leaves out those that are withdrawn.
+  unit: store.Index<Text>,
+  place: store.Index<Text>,
+}
+
+pub PostIndexes is store.Indexes<Text, Private<Post>> {
+  fn add_keys(edit self, _id: Text, stored: Private<Post>) {
+    saved = stored.read_for_index(@live_until)
+    if not saved.is_withdrawn { @live_until.add(saved.ticket.expires_at) }
+    @unit.add(saved.ticket.price.unit)
+    @place.add(saved.ticket.place)
+  }
+}
+
 pub type State {
   // By user id. Show these to others, and not email addresses.
   pub names: store.Table<Text, UserName> = store.Table(),
@@ -36,6 +53,9 @@ pub type State {
 
   // By origin and destination.
   pub freight: store.Table<(Text, Text), Freight, store.InMemory, FreightIndexes> = store.Table(),
+
+  // By id. Each is owned by its author.
+  pub posts: store.Table<Text, Private<Post>, store.InMemory, PostIndexes> = store.Table(),
 }
 
 pub State is store.Tables
@@ -60,7 +80,7 @@ pub State is saved_state.Stored {
   // This runs after every change, whichever mutation or job made it. If a rule is broken, nothing
   // is saved. Those that say `keeps_rule` are also proved never to be broken.
   fn rules(before: State, after: State, edit tx: saved_state.Tx) {
-    State { names, exchange_rates, units, places, freight } = after
+    State { names, exchange_rates, units, places, freight, posts } = after
     is_head = tx.role >= Role.head.rank()
 
     only_own_name = names.all_changes(before.names, (member_id, _, _) => member_id == tx.user_id)
@@ -81,13 +101,45 @@ pub State is saved_state.Stored {
     tx.guard_rule("a route names a unit and places that the desk has", routes_are_known)
 
     used_units_stay = units.all_changes(before.units, (name, _, _) => {
-      units.has(name) or freight.count_by(it => it.unit, name) == 0
+      units.has(name)
+        or freight.count_by(it => it.unit, name) + posts.count_by(it => it.unit, name) == 0
     })
 
     used_places_stay = places.all_changes(before.places, (name, _, _) => {
-      places.has(name) or freight.count_by(it => it.place, name) == 0
+      places.has(name)
+        or freight.count_by(it => it.place, name) + posts.count_by(it => it.place, name) == 0
     })
 
     tx.guard_rule("a unit or a place that's in use stays", used_units_stay and used_places_stay)
+
+    only_own_posts = posts.all_old_rows(before.posts, row => row.owner == tx.user_id)
+      and posts.all_new_values(before.posts, row => row.owner, owner => owner == tx.user_id)
+    kept_authors = tx.keeps_rule("only its author can make or withdraw a post", only_own_posts)
+    proved require kept_authors
+
+    only_withdrawals = posts.all_changes(before.posts, (_, old_row, new_row) => {
+      previous = old_row else return true
+      current = new_row else return false
+      reader = private_rows.read_as(previous.owner)
+      previous.read(reader) is some(was)
+        and current.read(reader) == Post { ..was, is_withdrawn: true }
+    })
+
+    kept_posts = tx.keeps_rule("all that can happen to a post is its withdrawal", only_withdrawals)
+    proved require kept_posts
+
+    new_posts_are_sound = posts.all_changes(before.posts, (_, old_row, new_row) => {
+      (none, some(row)) = (old_row, new_row) else return true
+      row.read(private_rows.read_as(row.owner)) is some(added)
+        and added.is_live(tx.now)
+        and places.has(added.ticket.place)
+        and units.has(added.ticket.price.unit)
+    })
+
+    kept_new_posts = tx.keeps_rule(
+      "a new post is live, and names a unit and a place that the desk has",
+      new_posts_are_sound,
+    )
+    proved require kept_new_posts
   }
 }

@@ -1,6 +1,8 @@
 // These tests break each rule in `State.rules` on purpose. The mutations never do, so nothing else
 // would notice if a rule were weakened or removed.
 
+import ./sample_desk { inland_offer }
+
 const head = Role.head.rank()
 
 const to_port: (Text, Text) = ("Sorriso", "Santos")
@@ -9,12 +11,21 @@ fn freight_per(unit: Str) -> Freight {
   Freight { cost: Quote { amount: 400, currency: :brl, unit }, set_at: Moment.epoch() }
 }
 
+fn post_at(place: Str) -> Post {
+  var sample = Post { ticket: inland_offer(105), posted_at: Moment.epoch() }
+  sample.ticket.place = place
+  sample.ticket.expires_at = Moment.epoch() + 1h
+  sample
+}
+
 fn sample_state() -> State {
   var db = State {}
   db.units.put("ton", 1000)
   db.units.put("sack", 60)
   for name in ["Sorriso", "Santos", "Rio Verde"] { db.places.put(name, Place {}) }
   db.freight.put(to_port, freight_per("ton"))
+  db.posts.put("live", Private("ann", post_at("Rio Verde")))
+  db.posts.put("gone", Private("ann", Post { ..post_at("Rio Verde"), is_withdrawn: true }))
   db
 }
 
@@ -49,6 +60,34 @@ test "a route names a unit and places that the desk has" {
 }
 
 test "a unit or a place that's in use stays" {
-  expect not is_allowed("bo", head, db => db.units.remove("ton"))
-  expect not is_allowed("bo", head, db => db.places.remove(each("Sorriso", "Santos")))
+  expect not is_allowed("bo", head, db => db.units.remove(each("ton", "sack")))
+  expect not is_allowed("bo", head, db => db.places.remove(each("Sorriso", "Santos", "Rio Verde")))
+}
+
+fn may_save(user_id: Str, id: Str, author_id: Str, saved: Post) -> Bool {
+  is_allowed(user_id, head, db => db.posts.put(id, Private(author_id, saved)))
+}
+
+test "only its author can make or withdraw a post" {
+  expect may_save("ann", "new", "ann", post_at("Santos"))
+  expect not may_save("bo", "new", "ann", post_at("Santos"))
+
+  withdrawn = Post { ..post_at("Rio Verde"), is_withdrawn: true }
+  expect may_save("ann", "live", "ann", withdrawn)
+  expect not may_save("bo", "live", each("ann", "bo"), withdrawn)
+}
+
+test "all that can happen to a post is its withdrawal" {
+  expect not may_save("ann", "live", "ann", post_at("Santos"))
+  expect not may_save("ann", "gone", "ann", post_at("Rio Verde"))
+  expect not is_allowed("ann", db => db.posts.remove(each("live", "gone")))
+}
+
+test "a new post is live, and names a unit and a place that the desk has" {
+  var expired = post_at("Santos"), in_pints = post_at("Santos")
+  expired.ticket.expires_at = Moment.epoch()
+  in_pints.ticket.price.unit = "pint"
+  for unsound in [expired, in_pints, post_at("Oz")] {
+    expect not may_save("ann", "new", "ann", unsound)
+  }
 }

@@ -1,0 +1,39 @@
+// Who may read and withdraw a post. Posts are saved as private rows, and no export can look inside
+// one except through `read_post`. What's only for a desk head takes `Staff`.
+import calls
+import server/backend { User }
+import server/private_rows { Private }
+import ./post { Post }
+import ./state { State }
+
+pub data SignedPost { id: Text, author_id: Text, post: Post }
+
+// Everyone on the desk may read a live post, but only its author may read one that has ended.
+pub fn read_post(user: User, now: Moment, stored: Private<Post>) -> Post? {
+  claim if result is some(shown) and stored.owner != user.id {
+    not shown.is_withdrawn and now < shown.ticket.expires_at
+  }
+
+  saved = try stored.read(private_rows.read_as(stored.owner))
+  if stored.owner == user.id or saved.is_live(now) { saved } else { none }
+}
+
+pub fn visible_post(db: State, user: User, now: Moment, id: Str) -> SignedPost? {
+  stored = try db.posts.get(id)
+  SignedPost { id, author_id: stored.owner, post: try read_post(user, now, stored) }
+}
+
+// Returns the desk's live posts, oldest first.
+pub fn live_posts(db: State, user: User, now: Moment) -> List<SignedPost> {
+  ids = db.posts.all_by(it => it.live_until).after(now).keys()
+  ids.sorted().filter_map(id => visible_post(db, user, now, id))
+}
+
+pub fn is_author(user: User, signed: SignedPost) -> Bool { signed.author_id == user.id }
+
+pub fn post_to_withdraw(db: State, user: User, now: Moment, id: Str) -> Post {
+  signed =
+    visible_post(db, user, now, id) else fail calls.not_found("That post isn't on the board.")
+  if not is_author(user, signed) { fail calls.forbidden("Only its author can withdraw a post.") }
+  signed.post
+}
