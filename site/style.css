@@ -9,6 +9,9 @@
 .entrance > hgroup strong { font-size: 1.5rem }
 .entrance > hgroup svg { width: 2.75rem; height: 2.75rem; color: var(--primary-text) }
 .fields { display: grid; grid-auto-flow: column; grid-auto-columns: minmax(0, 1fr); gap: 0.75rem; align-items: start }
+.welcome { width: 100%; max-width: 34rem; margin: 10vh auto 0 }
+.terms-picker { display: flex; align-items: center; gap: 0.5rem; color: var(--muted-foreground); white-space: nowrap }
+.terms-picker select { width: auto; min-width: 0; font-weight: 600; color: var(--foreground) }
 .account-link { color: inherit; text-decoration: none }
 
 .sign-in { width: 100%; max-width: 24rem; margin-inline: auto }

@@ -7,7 +7,7 @@ with scenarios
 
 test "a head adds, resizes and removes units" with test_tabs {
   play(() => {
-    tab = signed_in("admin").open_tab("/")
+    tab = signed_in("admin").open_tab("/rates")
     tab.click("Add sack, ton and bushel")
     tab.click("Add a unit")
     tab.type("Name", "arroba")
@@ -25,7 +25,7 @@ test "a head adds, resizes and removes units" with test_tabs {
 
 test "a head adds and removes places, but can't add one twice" with test_tabs {
   play(() => {
-    tab = signed_in("admin").open_tab("/")
+    tab = signed_in("admin").open_tab("/rates")
     for name in [" Paranaguá ", "Santso", "PARANAGUÁ"] {
       tab.type("New delivery point", name)
       tab.click("Add the delivery point")

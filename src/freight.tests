@@ -8,7 +8,7 @@ with scenarios
 
 test "a head prices, reprices and removes a route" with test_tabs {
   play(() => {
-    tab = open_desk().open_tab("/")
+    tab = open_desk().open_tab("/rates")
     tab.click("Add a route")
     tab.type("Origin", "Rio Verde")
     tab.type("Destination", "Rio Verde")

@@ -13,7 +13,7 @@ pub fn set_rate(head: TestClient, currency: Currency, per_dollar: PerDollar?) {
 
 test "a head sets and clears a rate, and a trader's screen follows" with test_tabs {
   play(() => {
-    (head, ann) = (signed_in("admin").open_tab("/"), joined("ann").open_tab("/"))
+    (head, ann) = (signed_in("admin").open_tab("/rates"), joined("ann").open_tab("/rates"))
     head.click("Set the BRL rate")
     head.type("BRL per USD", "0")
     head.click("Save")
@@ -54,7 +54,7 @@ test "a rate shows its age, which starts over when it's confirmed" with test_tab
     head = signed_in("admin")
     set_rate(head, :brl, 5)
     wait(3h)
-    tab = head.open_tab("/")
+    tab = head.open_tab("/rates")
     expect tab.is_visible("Set 3 hours ago")
     set_rate(head, :brl, 5)
     expect becomes_true(3s, () => tab.is_visible("Set now"))

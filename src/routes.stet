@@ -8,6 +8,7 @@ import ./freight
 import ./people
 import ./posts
 import ./rates
+import ./reading
 import ./reset
 import ./state { database }
 
@@ -26,6 +27,7 @@ pub fn add(edit router: backend.Router) {
   people.add_routes(edit router)
   posts.add_routes(edit router)
   rates.add_routes(edit router)
+  reading.add_routes(edit router)
   reset.add_routes(edit router)
   backend.add_sign_out(edit router, database)
   router.background(() => account_mail.send_codes(database))

@@ -5,7 +5,7 @@ import server/private_rows { Private }
 import server/saved_state
 import server/store
 import ../share/money { PerDollar, Quote }
-import ../share/terms { Kilograms }
+import ../share/terms { Kilograms, Terms }
 import ./post { Post }
 import ./roles { Role }
 
@@ -13,9 +13,10 @@ import ./roles { Role }
 pub type UserName = Text
   where not it.is_blank() and it.char_count() <= 100, "Enter a name of up to 100 characters."
 
+pub data Preferences { terms: Terms }
 pub data ExchangeRate { per_dollar: PerDollar, set_at: Moment }
 
-// There is nothing to a place but its name, which is its key.
+// There's nothing to a place but its name, which is its key.
 pub data Place {}
 
 pub data Freight { cost: Quote, set_at: Moment }
@@ -47,6 +48,7 @@ pub PostIndexes is store.Indexes<Text, Private<Post>> {
 pub type State {
   // By user id. Show these to others, and not email addresses.
   pub names: store.Table<Text, UserName> = store.Table(),
+  pub preferences: store.Table<Text, Preferences> = store.Table(),      // by user id
   pub exchange_rates: store.Table<Text, ExchangeRate> = store.Table(),  // by currency code
   pub units: store.Table<Text, Kilograms> = store.Table(),              // by name
   pub places: store.Table<Text, Place> = store.Table(),                 // by name
@@ -80,11 +82,15 @@ pub State is saved_state.Stored {
   // This runs after every change, whichever mutation or job made it. If a rule is broken, nothing
   // is saved. Those that say `keeps_rule` are also proved never to be broken.
   fn rules(before: State, after: State, edit tx: saved_state.Tx) {
-    State { names, exchange_rates, units, places, freight, posts } = after
+    State { names, preferences, exchange_rates, units, places, freight, posts } = after
     is_head = tx.role >= Role.head.rank()
 
     only_own_name = names.all_changes(before.names, (member_id, _, _) => member_id == tx.user_id)
     tx.guard_rule("only a desk head can set someone else's name", only_own_name or is_head)
+
+    only_own_terms = preferences.all_changes(before.preferences, (id, _, _) => id == tx.user_id)
+    kept_terms = tx.keeps_rule("nobody changes someone else's terms", only_own_terms)
+    proved require kept_terms
 
     same_rates = exchange_rates.all_changes(before.exchange_rates, (_, _, _) => false)
       and units.all_changes(before.units, (_, _, _) => false)

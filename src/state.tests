@@ -43,6 +43,12 @@ test "only a desk head can set someone else's name" {
   expect is_allowed("bo", head, db => db.names.put("ann", "Ann"))
 }
 
+test "nobody changes someone else's terms" {
+  chosen = Preferences { terms: Terms { currency: :brl, unit: "sack", place: "Sorriso" } }
+  expect is_allowed("ann", db => db.preferences.put("ann", chosen))
+  expect not is_allowed("bo", head, db => db.preferences.put("ann", chosen))
+}
+
 test "only a desk head keeps the rates" {
   role = each(0, head)
   rate = ExchangeRate { per_dollar: 5, set_at: Moment.epoch() }

@@ -17,7 +17,7 @@ pub view FreightCosts(listed: List<PricedRoute>, desk: Catalog, may_edit: Bool) 
     data_table.column("set_at", "Set"),
     data_table.actions_column("Changes", width: 120),
   ]
-  live table = data_table.table(listed, priced => priced.route.label(), @columns, is_paged: false)
+  live table = data_table.table(listed, priced => priced.route.label(), @columns)
 
   <section id="freight">
     <header>
@@ -45,6 +45,7 @@ pub view FreightCosts(listed: List<PricedRoute>, desk: Catalog, may_edit: Bool) 
         }
       }
     </data_table.Table>
+    if @table.page_count > 1 { <data_table.Footer table={@table}/> }
     if @is_adding { <NewRoute desk={desk} on.close={@is_adding = false}/> }
   </section>
 }

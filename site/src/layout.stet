@@ -41,9 +41,10 @@ pub view Shell(children: view()) in Layout {
     <header>
       <a class="brand" href="/"><Icon name={icons.sprout}/>"Soybean Desk"</a>
       <nav>
-        <NavLink href="/" sections={[""]}><Icon name={icons.scale}/>"Rates"</NavLink>
+        <NavLink href="/" section=""><Icon name={icons.arrow_left_right}/>"Board"</NavLink>
+        <NavLink href="/rates" section="rates"><Icon name={icons.scale}/>"Rates"</NavLink>
         if @me.is_head {
-          <NavLink href="/people" sections={["people"]}><Icon name={icons.users}/>"People"</NavLink>
+          <NavLink href="/people" section="people"><Icon name={icons.users}/>"People"</NavLink>
         }
       </nav>
       <a class="row account-link" href="/account" aria-label="Your account">
@@ -57,9 +58,9 @@ pub view Shell(children: view()) in Layout {
   <toasts.ToastList/>
 }
 
-// The link is the current one while the address begins with one of `sections`.
-view NavLink(sections: [Str], children: view(), ...a) {
-  <a aria-current={if sections.has(router.segments().first() else "") { "page" }} ...>
+// The link is the current one while the address begins with `section`.
+view NavLink(section: Str, children: view(), ...a) {
+  <a aria-current={if (router.segments().first() else "") == section { "page" }} ...>
     children()
   </a>
 }

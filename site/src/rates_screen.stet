@@ -9,7 +9,7 @@ import ./layout { Shell }
 import ./places { Places }
 import ./units { Units }
 
-view RatesScreen() at "/" in Shell {
+view RatesScreen() at "/rates" in Shell {
   live me = await Server.account.me()
   live desk = await Server.catalog.list()
   live listed_rates = await Server.rates.exchange_rates()
