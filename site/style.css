@@ -21,3 +21,34 @@
 .sign-in-again > .row { order: -1 }
 .sign-in-again::backdrop { background: var(--background) }
 fieldset[name=code] { display: contents }
+
+/* The board. Bids are green and offers are rust, wherever they show. */
+.bid { --side: light-dark(#1d6b3c, #7fd39b) }
+.offer { --side: light-dark(#a8431a, #f2a37c) }
+
+.ticker { display: flex; flex-wrap: wrap; column-gap: 1rem; font-size: 0.8125rem }
+.ticker b { color: var(--foreground) }
+
+.month-tabs { display: flex; gap: 0.5rem; overflow-x: auto; padding: 2px; border: 0; box-shadow: none }
+.month-tabs [role=tab] {
+  display: grid; flex: 0 0 auto; grid-template-columns: 1fr; gap: 0.125rem; min-width: 9.5rem; height: auto; margin: 0;
+  padding: 0.625rem 0.75rem; border: 1px solid var(--border); border-radius: var(--radius);
+  box-shadow: none; text-align: start; color: var(--foreground);
+}
+.month-tabs [role=tab][aria-selected=true] { border-color: var(--primary); background: var(--selected) }
+.month-tabs :is(.bid, .offer) { display: flex; justify-content: space-between; gap: 0.75rem; font-size: 0.8125rem; font-weight: 400; color: var(--muted-foreground) }
+.month-tabs b { color: var(--side); font-variant-numeric: tabular-nums }
+
+.books { --gap: 1.75rem }
+.book { display: grid; grid-template-columns: repeat(2, minmax(0, 1fr)); gap: 0.625rem 1rem; align-items: start }
+.book > h2 { grid-column: 1 / -1 }
+.book-side table { table-layout: fixed; font-variant-numeric: tabular-nums }
+.book-side th { background: color-mix(in oklab, var(--side) 9%, var(--background)) }
+.book-side th:first-child { width: 40%; color: var(--side) }
+.book-side :is(th, td) { white-space: normal }
+.book-side small { display: block; color: var(--muted-foreground) }
+strong.price { font-size: 1.125rem; color: var(--side) }
+
+@media (max-width: 60rem) {
+  .book { grid-template-columns: minmax(0, 1fr) }
+}

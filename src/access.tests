@@ -4,8 +4,10 @@ import server/two_worlds
 import ./account { joined, signed_in }
 import ./main { play }
 import ./people { invited }
+import ./restating { inland }
 import ./sample_desk { open_desk, port_bid }
 import ./posts
+import ./reading
 
 // This fails if a trader can see or change what's another's, or use what's only for a desk head. It
 // finds each export by itself. What the whole desk is meant to share is listed here.
@@ -14,6 +16,7 @@ test "each route keeps users apart" with scenarios {
   access_test.run(play_on_open_desk, set_up_users, [
     :shared("/_calls/account/join"),
     :shared("/_calls/reset/*"),
+    :shared("/_calls/board/current"),
     :shared("/_calls/catalog/list"),
     :shared("/_calls/freight/list"),
     :shared("/_calls/rates/exchange_rates"),
@@ -49,6 +52,7 @@ fn set_up_users(name: Str) -> Customer {
   expect signed_out.post("/_calls/sign_out", "").status() == 204
   (leaver, leaver_id) = invited("left-{name}", :head)
   _ = user.send(Server.posts.add(port_bid(430)))
+  user.send(Server.reading.choose(inland))
   Customer {
     people: [user],
     staff: [copy admin],

@@ -3,6 +3,8 @@
 import calls { Edit }
 import server/backend { Staff, Tx, User }
 import ../share/money { Currency, PerDollar }
+import ../share/terms { Route }
+import ./rate_sheet { RateSheet }
 import ./state { ExchangeRate, State }
 
 pub data ListedRate { key currency: Currency, per_dollar: PerDollar?, set_at: Moment? }
@@ -32,4 +34,21 @@ export mutation set_exchange_rate(
   }
 
   typed
+}
+
+pub fn sheet(db: State) -> RateSheet {
+  var found = RateSheet { exchange_rates: Map(), units: Map(), freight: Map() }
+  for currency in Currency.all {
+    if db.exchange_rates.get(currency.code) is some(rate) {
+      found.exchange_rates[currency] = rate.per_dollar
+    }
+  }
+
+  for row in db.units.all() { found.units[row.key()] = row.value() }
+  for row in db.freight.all() {
+    (origin, destination) = row.key()
+    found.freight[Route { origin, destination }] = row.value().cost
+  }
+
+  found
 }

@@ -2,12 +2,13 @@
 import time { YearMonth }
 import server/scenarios { TestClient }
 import ../share/money { Amount, Quote }
-import ../share/terms { Route }
+import ../share/terms { Route, Terms }
 import ../share/ticket { Ticket }
-import ./account { signed_in }
+import ./account { joined, signed_in }
 import ./catalog
 import ./freight
 import ./rates { set_rate }
+import ./reading
 
 pub const to_port = Route { origin: "Sorriso", destination: "Santos" }
 
@@ -42,4 +43,10 @@ pub fn port_bid(amount: Amount) -> Ticket {
 // A May offer in reais per sack at Sorriso, good for an hour.
 pub fn inland_offer(amount: Amount) -> Ticket {
   Ticket { ..port_bid(amount), side: :offer, place: "Sorriso", price: reais_a_sack(amount) }
+}
+
+pub fn trader(name: Str, terms: Terms) -> TestClient {
+  client = joined(name)
+  client.send(Server.reading.choose(terms))
+  client
 }

@@ -1,18 +1,51 @@
 // The price board.
+import time { YearMonth }
+import widgets/tabs
 import ../../src/account
+import ../../src/board { Board }
 import ../../src/catalog
-import ../../src/reading
+import ./books { MonthBook }
+import ./exchange_rates { RateTicker }
 import ./layout { Shell }
+import ./month_tabs { MonthTabs }
 import ./terms_picker { TermsPicker, Welcome }
 
 view BoardScreen() at "/" in Shell {
   live me = await Server.account.me()
   live desk = await Server.catalog.list()
-  live my_terms = await Server.reading.my_terms()
+  live current = await Server.board.current()
 
   <title>"Board · Soybean Desk"</title>
-  match @my_terms {
-    some(chosen) => <TermsPicker saved={chosen} desk={@desk}/>
-    none => <Welcome desk={@desk} is_head={@me.is_head}/>
+  if @current is some(shown) {
+    <header class="board-header">
+      <hgroup>
+        <h1>"Price board"</h1>
+        <RateTicker/>
+      </hgroup>
+      <TermsPicker saved={shown.terms} desk={@desk}/>
+    </header>
+    <Books shown={shown}/>
+  } else {
+    <Welcome desk={@desk} is_head={@me.is_head}/>
   }
+}
+
+view Books(shown: Board) {
+  var picked: YearMonth? = none
+
+  // A month's tab goes with its last post, and the board then shows every month again.
+  live month = shown.books.first_where(book => book.month == @picked)?.month
+
+  if shown.books.is_empty() {
+    <p class="empty">
+      "There are no live bids or offers. Whatever is posted will show here at once."
+    </p>
+    return
+  }
+  <MonthTabs books={shown.books} selected={@month} on.select={@picked = value}/>
+  <tabs.Panel id="months" class="stack books">
+    for book in shown.books if @month is none or book.month == @month {
+      <MonthBook book={book} terms={shown.terms}/>
+    }
+  </tabs.Panel>
 }

@@ -70,3 +70,19 @@ view RateEditor(rate: ListedRate, on.close) {
     </form>
   </dialog.Dialog>
 }
+
+// One line with the rates that are set, and how old each is.
+pub view RateTicker() {
+  live listed = Server.rates.exchange_rates()
+
+  <p class="ticker">
+    for rate in @listed else [] {
+      (some(per_dollar), some(set_at)) = (rate.per_dollar, rate.set_at) else continue
+      <span>
+        <b>"USD/{rate.currency.code} {money.plain(per_dollar)}"</b>
+        " set "
+        <RelativeTime at={set_at} is_past={true}/>
+      </span>
+    }
+  </p>
+}

@@ -1,0 +1,69 @@
+// One month's bids and offers, side by side.
+import extra/data_table
+import widgets/relative_time { RelativeTime }
+import ../../share/terms { Side, Terms }
+import ../../share/ticket { month_label }
+import ../../src/board { Book }
+import ../../src/listings { Listing }
+
+pub view MonthBook(book: Book, terms: Terms) {
+  live month = month_label(book.month)
+
+  <div class="book">
+    <h2>{@month}</h2>
+    <BookSide side={:bid} month={@month} listed={book.bids} terms={terms}/>
+    <BookSide side={:offer} month={@month} listed={book.offers} terms={terms}/>
+  </div>
+}
+
+view BookSide(side: Side, month: Str, listed: List<Listing>, terms: Terms) {
+  live columns = [
+    data_table.column("figure", "{side.title} per {terms.unit} at {terms.place}", has_data: false),
+    data_table.column("posted", "As posted", has_data: false),
+    data_table.column("trader", "Trader", has_data: false),
+  ]
+  live table = data_table.table(listed, listing => listing.id, @columns)
+
+  <div class="book-side {side.name}">
+    <data_table.Table
+      table={@table}
+      label="{side.title}s for {month}"
+      empty="No {side.name}s"
+      cards={false}
+    >
+      view cell(listing, field) {
+        match field {
+          "figure" => <PriceCell listing={listing}/>
+          "posted" => <PostedCell listing={listing}/>
+          else => <TraderCell listing={listing}/>
+        }
+      }
+    </data_table.Table>
+    if @table.page_count > 1 { <data_table.Footer table={@table}/> }
+  </div>
+}
+
+view PriceCell(listing: Listing) {
+  match listing.figure {
+    :converted(price) => <strong class="price">{price}</strong>
+    :unconverted(reason) => {
+      <span class="price badge">"Unconverted"</span>
+      <small>{reason}</small>
+    }
+  }
+}
+
+view PostedCell(listing: Listing) {
+  <span class="posted">{listing.ticket.price.label()}</span>
+  <small>
+    {listing.ticket.place}
+    if listing.ticket.tons is some(tons) { " · {tons.with_commas()} t" }
+  </small>
+}
+
+view TraderCell(listing: Listing) {
+  <span class="trader">
+    if listing.is_mine { <b>"You"</b> } else { {listing.author} }
+  </span>
+  <small>"Expires " <RelativeTime at={listing.ticket.expires_at}/></small>
+}
