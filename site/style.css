@@ -26,6 +26,12 @@ fieldset[name=code] { display: contents }
 .bid { --side: light-dark(#1d6b3c, #7fd39b) }
 .offer { --side: light-dark(#a8431a, #f2a37c) }
 
+button.primary:is(.bid, .offer), .ticket button.primary { border-color: var(--side); background: var(--side); color: var(--background) }
+button.primary:is(.bid, .offer):hover, .ticket button.primary:hover { filter: brightness(1.1) }
+dialog.ticket { width: 34rem }
+.ticket h2 { color: var(--side) }
+.expiry, .expiry .row { --gap: 0.375rem }
+
 .ticker { display: flex; flex-wrap: wrap; column-gap: 1rem; font-size: 0.8125rem }
 .ticker b { color: var(--foreground) }
 

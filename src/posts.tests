@@ -1,9 +1,12 @@
+import test_tabs { BrowserTab, open_blank_tab }
 import time { YearMonth }
-import server/scenarios { anonymous, wait }
+import server/scenarios { TestClient, anonymous, wait }
 import ../share/money { Quote }
-import ./account { joined }
+import ./account { joined, sign_in_by_form }
+import ./board
 import ./main { play }
-import ./sample_desk { open_desk, port_bid }
+import ./restating { inland }
+import ./sample_desk { inland_offer, open_desk, port_bid, trader }
 
 with scenarios
 
@@ -62,5 +65,63 @@ test "a unit or a place that a post names can't be removed, even once the post h
     expect head.send(Server.catalog.remove_unit("bushel")) fails e and e.message.contains("A post")
     expect head.send(Server.catalog.remove_place("Rio Verde")) fails e
       and e.message.contains("A post")
+  })
+}
+
+// ## Through the page
+
+fn start_offer(tab: BrowserTab, price: Str) {
+  tab.click("Post an offer")
+  tab.type("Price", price)
+  tab.type("Month", "May 2027")
+}
+
+fn offers_of(reader: TestClient) -> List<Ticket> {
+  books = reader.send(Server.board.current())?.books else []
+  books.flat_map(book => book.offers.map(listing => listing.ticket))
+}
+
+test "a ticket starts in its author's terms, and its time is in their zone" with test_tabs {
+  play(() => {
+    (_, ann) = (open_desk(), trader("ann", inland))
+    tab = open_blank_tab()
+    tab.set_time_zone("America/Sao_Paulo")
+    tab.visit("/")
+    sign_in_by_form(tab, "ann", "a-password")
+    start_offer(tab, "105.25")
+    tab.type("Tons", "600")
+    tab.type("Note (optional)", "Fazenda Aurora")
+    tab.type("Expires", "2027-03-01T05:00")
+    tab.click("Post the offer")
+    expect tab.is_visible("That time has already passed.") and tab.value("Price") == "105.25"
+
+    tab.type("Expires", "2027-03-01T17:00")
+    tab.click("Post the offer")
+    expires_at = time.parse("2027-03-01T20:00:00Z") else panic("that's a time")
+    expect offers_of(ann)
+      == [Ticket { ..inland_offer(105.25), tons: 600, note: "Fazenda Aurora", expires_at }]
+    expect tab.is_visible("Your offer is on the board.")
+  })
+}
+
+test "a button sets the expiration time" with test_tabs {
+  play(() => {
+    (_, tab) = (open_desk(), trader("ann", inland).open_tab("/"))
+    tab.click("Post a bid")
+    expect tab.value("Expires") == "2027-03-01T13:00"
+    tab.click("1 week")
+    expect tab.value("Expires") == "2027-03-08T09:00"
+  })
+}
+
+test "an offer is posted once, whatever the network does" with test_tabs {
+  play(() => {
+    (_, ann) = (open_desk(), trader("ann", inland))
+    tab = ann.open_tab("/")
+    start_offer(tab, "105")
+    tab.set_network(each(:lost_request(1), :lost_reply(1), :repeat(5s)))
+    tab.click("Post the offer")
+    wait(45s)
+    expect offers_of(ann).size == 1 and not tab.is_visible("Post the offer")
   })
 }

@@ -7,7 +7,9 @@ import ../share/ticket { Ticket }
 import ./account { joined, signed_in }
 import ./catalog
 import ./freight
+import ./posts
 import ./rates { set_rate }
+import ./restating { at_port, inland }
 import ./reading
 
 pub const to_port = Route { origin: "Sorriso", destination: "Santos" }
@@ -49,4 +51,38 @@ pub fn trader(name: Str, terms: Terms) -> TestClient {
   client = joined(name)
   client.send(Server.reading.choose(terms))
   client
+}
+
+// A morning's trading, with figures that aren't round. Returns the head and two of the traders.
+pub fn busy_desk() -> (TestClient, TestClient, TestClient) {
+  head = signed_in("admin")
+  head.send(Server.catalog.add_usual_units())
+  for place in ["Sorriso", "Santos", "Rio Verde", "Rondonópolis", "Paranaguá"] { head.send(Server.catalog.add_place(place)) }
+  set_rate(head, :brl, 5.4321)
+  set_rate(head, :eur, 0.9217)
+  head.send(Server.freight.add(to_port, reais_a_ton(478.5)))
+  head.send(Server.freight.add(Route { ..to_port, destination: "Paranaguá" }, reais_a_ton(462)))
+  head.send(Server.freight.add(Route { ..to_port, destination: "Rondonópolis" }, reais_a_sack(9.8)))
+  head.send(Server.freight.add(Route { ..to_port, origin: "Rondonópolis" }, dollars_a_ton(61)))
+  head.send(Server.reading.choose(at_port))
+
+  (ana, bruno, lu) = (trader("Ana", inland), trader("Bruno", at_port), trader("Luciana", at_port))
+  june = YearMonth { year: 2027, month: 6 }
+  for ticket in [
+    Ticket { ..inland_offer(110.5), tons: 1800, note: "Fazenda Aurora, paid in 30 days" },
+    Ticket { ..inland_offer(113), tons: 3000 },
+    Ticket { ..inland_offer(115.25), month: june, tons: 1200 },
+    Ticket { ..inland_offer(109), side: :bid },
+  ] { _ = ana.send(Server.posts.add(ticket)) }
+
+  for ticket in [
+    Ticket { ..port_bid(429.5), tons: 5000 },
+    Ticket { ..port_bid(421), place: "Paranaguá", tons: 10_000 },
+    Ticket { ..port_bid(1), month: june, price: Quote { amount: 11.8525, currency: :usd, unit: "bushel" } },
+    Ticket { ..port_bid(1), month: june, price: Quote { amount: 3150, currency: :cny, unit: "ton" } },
+  ] { _ = bruno.send(Server.posts.add(ticket)) }
+
+  _ = lu.send(Server.posts.add(Ticket { ..inland_offer(119.9), place: "Rondonópolis", tons: 900 }))
+  _ = lu.send(Server.posts.add(Ticket { ..inland_offer(124), month: june, place: "Rio Verde" }))
+  (head, ana, bruno)
 }

@@ -1,14 +1,16 @@
 // The price board.
 import time { YearMonth }
 import widgets/tabs
+import ../../share/terms { Side, Terms }
 import ../../src/account
 import ../../src/board { Board }
-import ../../src/catalog
+import ../../src/catalog { Catalog }
 import ./books { MonthBook }
 import ./exchange_rates { RateTicker }
 import ./layout { Shell }
 import ./month_tabs { MonthTabs }
 import ./terms_picker { TermsPicker, Welcome }
+import ./ticket_form { TicketDialog }
 
 view BoardScreen() at "/" in Shell {
   live me = await Server.account.me()
@@ -23,11 +25,23 @@ view BoardScreen() at "/" in Shell {
         <RateTicker/>
       </hgroup>
       <TermsPicker saved={shown.terms} desk={@desk}/>
+      <PostButtons terms={shown.terms} desk={@desk}/>
     </header>
     <Books shown={shown}/>
   } else {
     <Welcome desk={@desk} is_head={@me.is_head}/>
   }
+}
+
+view PostButtons(terms: Terms, desk: Catalog) {
+  var posting: Side? = none
+
+  <div class="row post-buttons">
+    for side in Side.all {
+      <button class="primary {side.name}" on.click={@posting = side}>"Post {side.with_article}"</button>
+    }
+  </div>
+  if @posting is some(side) { <TicketDialog side={side} terms={terms} desk={desk} on.close={@posting = none}/> }
 }
 
 view Books(shown: Board) {
