@@ -23,3 +23,5 @@ pub const max_months_ahead = 24
 pub fn open_month(at: Moment) -> YearMonth { time.date(at - 12h).year_month() }
 
 pub fn month_label(month: YearMonth) -> Text { "{time.month_names[month.month - 1]} {month.year}" }
+
+pub fn Ticket.label(self) -> Text { "{@price.label()} at {@place} for {month_label(@month)}" }

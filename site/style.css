@@ -48,12 +48,33 @@ dialog.ticket { width: 34rem }
 .books { --gap: 1.75rem }
 .book { display: grid; grid-template-columns: repeat(2, minmax(0, 1fr)); gap: 0.625rem 1rem; align-items: start }
 .book > h2 { grid-column: 1 / -1 }
+.book-side { overflow: hidden; border: 1px solid var(--border); border-radius: var(--radius); background: var(--card) }
+.book-side > div { margin: 0; padding: 0 }
+.book-side > div + div { padding: 0.5rem 0.75rem }
+.book-side tr:last-child td { border-bottom: 0 }
 .book-side table { table-layout: fixed; font-variant-numeric: tabular-nums }
 .book-side th { background: color-mix(in oklab, var(--side) 9%, var(--background)) }
 .book-side th:first-child { width: 40%; color: var(--side) }
-.book-side :is(th, td) { white-space: normal }
+.book-side :is(th, td) { padding-inline: 0.75rem 0.25rem; white-space: normal; overflow-wrap: anywhere }
 .book-side small { display: block; color: var(--muted-foreground) }
 strong.price { font-size: 1.125rem; color: var(--side) }
+
+/* The sheets that slide over the board. */
+dialog.board-sheet { width: 32rem; max-width: 100vw }
+.board-sheet h3 { margin-top: 0.5rem }
+.headline p { color: var(--muted-foreground) }
+.headline strong { display: block; font-size: 2rem; line-height: 1.2; color: var(--side) }
+.facts { display: grid; grid-template-columns: 6rem minmax(0, 1fr); gap: 0.375rem 1rem; overflow-wrap: anywhere }
+.facts dt { color: var(--muted-foreground) }
+.facts dd { margin: 0 }
+
+.working { padding: 0 1rem 0.5rem; border: 1px solid var(--border); border-radius: var(--radius); background: var(--background) }
+.working h4 { margin: 0.875rem 0 0.125rem; font-size: 0.8125rem; color: var(--primary-text) }
+.line { display: flex; justify-content: space-between; align-items: baseline; gap: 1rem; padding-block: 0.25rem; font-variant-numeric: tabular-nums }
+.line small { display: inline-block; color: var(--muted-foreground) }
+.line b { font-weight: 400; text-align: end }
+.answer { margin-top: 0.5rem; padding-top: 0.375rem; border-top: 3px double var(--input) }
+.answer, .answer b { font-weight: 600 }
 
 @media (max-width: 60rem) {
   .book { grid-template-columns: minmax(0, 1fr) }

@@ -5,7 +5,7 @@ import ./account { joined, signed_in }
 import ./main { play }
 import ./people { invited }
 import ./restating { inland }
-import ./sample_desk { open_desk, port_bid }
+import ./sample_desk { inland_offer, open_desk, port_bid, trader }
 import ./posts
 import ./reading
 
@@ -18,6 +18,7 @@ test "each route keeps users apart" with scenarios {
     :shared("/_calls/reset/*"),
     :shared("/_calls/board/current"),
     :shared("/_calls/catalog/list"),
+    :shared("/_calls/details/*"),
     :shared("/_calls/freight/list"),
     :shared("/_calls/rates/exchange_rates"),
   ])
@@ -35,6 +36,22 @@ test "only a desk head can tell what a trader's email address is" with scenarios
       () => admin.post_call(Server.people.invite("Ann", "ann@example.com", :trader)),
       () => admin.post_call(Server.people.invite("Ann", "amy@example.com", :trader)),
     )
+  })
+}
+
+test "nobody else can tell what a withdrawn post said" with scenarios {
+  set_time_limit(5m)
+  two_worlds.run(play, worlds => {
+    (head, ann, bo) = (open_desk(), trader("ann", inland), trader("bo", inland))
+    head.send(Server.reading.choose(inland))
+    _ = worlds.secretly_either(
+      owner: ann,
+      outsiders: [head, bo, anonymous()],
+      () => ann.post_call(Server.posts.withdraw(ann.send(Server.posts.add(port_bid(430))))),
+      () => ann.post_call(Server.posts.withdraw(ann.send(Server.posts.add(port_bid(420))))),
+    )
+
+    _ = bo.send(Server.posts.add(inland_offer(104)))
   })
 }
 

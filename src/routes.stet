@@ -5,6 +5,7 @@ import ./account
 import ./account_mail
 import ./board
 import ./catalog
+import ./details
 import ./freight
 import ./people
 import ./posts
@@ -25,6 +26,7 @@ pub fn add(edit router: backend.Router) {
   account.add_routes(edit router)
   board.add_routes(edit router)
   catalog.add_routes(edit router)
+  details.add_routes(edit router)
   freight.add_routes(edit router)
   people.add_routes(edit router)
   posts.add_routes(edit router)

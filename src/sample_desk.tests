@@ -57,7 +57,10 @@ pub fn trader(name: Str, terms: Terms) -> TestClient {
 pub fn busy_desk() -> (TestClient, TestClient, TestClient) {
   head = signed_in("admin")
   head.send(Server.catalog.add_usual_units())
-  for place in ["Sorriso", "Santos", "Rio Verde", "Rondonópolis", "Paranaguá"] { head.send(Server.catalog.add_place(place)) }
+  for place in ["Sorriso", "Santos", "Rio Verde", "Rondonópolis", "Paranaguá"] {
+    head.send(Server.catalog.add_place(place))
+  }
+
   set_rate(head, :brl, 5.4321)
   set_rate(head, :eur, 0.9217)
   head.send(Server.freight.add(to_port, reais_a_ton(478.5)))
@@ -73,14 +76,26 @@ pub fn busy_desk() -> (TestClient, TestClient, TestClient) {
     Ticket { ..inland_offer(113), tons: 3000 },
     Ticket { ..inland_offer(115.25), month: june, tons: 1200 },
     Ticket { ..inland_offer(109), side: :bid },
-  ] { _ = ana.send(Server.posts.add(ticket)) }
+  ] {
+    _ = ana.send(Server.posts.add(ticket))
+  }
 
   for ticket in [
     Ticket { ..port_bid(429.5), tons: 5000 },
     Ticket { ..port_bid(421), place: "Paranaguá", tons: 10_000 },
-    Ticket { ..port_bid(1), month: june, price: Quote { amount: 11.8525, currency: :usd, unit: "bushel" } },
-    Ticket { ..port_bid(1), month: june, price: Quote { amount: 3150, currency: :cny, unit: "ton" } },
-  ] { _ = bruno.send(Server.posts.add(ticket)) }
+    Ticket {
+      ..port_bid(1),
+      month: june,
+      price: Quote { amount: 11.8525, currency: :usd, unit: "bushel" },
+    },
+    Ticket {
+      ..port_bid(1),
+      month: june,
+      price: Quote { amount: 3150, currency: :cny, unit: "ton" },
+    },
+  ] {
+    _ = bruno.send(Server.posts.add(ticket))
+  }
 
   _ = lu.send(Server.posts.add(Ticket { ..inland_offer(119.9), place: "Rondonópolis", tons: 900 }))
   _ = lu.send(Server.posts.add(Ticket { ..inland_offer(124), month: june, place: "Rio Verde" }))

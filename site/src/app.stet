@@ -5,6 +5,7 @@ import ./layout { Entrance }
 import ./account_screen
 import ./board_screen
 import ./people_screen
+import ./post_sheet
 import ./rates_screen
 import ./reset_screens
 import ./sign_in { SignInForm }

@@ -12,7 +12,10 @@ import ./month_tabs { MonthTabs }
 import ./terms_picker { TermsPicker, Welcome }
 import ./ticket_form { TicketDialog }
 
-view BoardScreen() at "/" in Shell {
+view BoardScreen() at "/" in BoardLayout {}
+
+// The board is a layout, so that it stays in place under the sheet for a post.
+pub view BoardLayout(children: view()) in Shell {
   live me = await Server.account.me()
   live desk = await Server.catalog.list()
   live current = await Server.board.current()
@@ -28,6 +31,7 @@ view BoardScreen() at "/" in Shell {
       <PostButtons terms={shown.terms} desk={@desk}/>
     </header>
     <Books shown={shown}/>
+    children()
   } else {
     <Welcome desk={@desk} is_head={@me.is_head}/>
   }
@@ -38,10 +42,14 @@ view PostButtons(terms: Terms, desk: Catalog) {
 
   <div class="row post-buttons">
     for side in Side.all {
-      <button class="primary {side.name}" on.click={@posting = side}>"Post {side.with_article}"</button>
+      <button class="primary {side.name}" on.click={@posting = side}>
+        "Post {side.with_article}"
+      </button>
     }
   </div>
-  if @posting is some(side) { <TicketDialog side={side} terms={terms} desk={desk} on.close={@posting = none}/> }
+  if @posting is some(side) {
+    <TicketDialog side={side} terms={terms} desk={desk} on.close={@posting = none}/>
+  }
 }
 
 view Books(shown: Board) {

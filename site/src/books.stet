@@ -44,13 +44,13 @@ view BookSide(side: Side, month: Str, listed: List<Listing>, terms: Terms) {
 }
 
 view PriceCell(listing: Listing) {
-  match listing.figure {
-    :converted(price) => <strong class="price">{price}</strong>
-    :unconverted(reason) => {
-      <span class="price badge">"Unconverted"</span>
-      <small>{reason}</small>
+  <a class="row-link" href="/posts/{listing.id}">
+    match listing.figure {
+      :converted(price) => <strong class="price">{price}</strong>
+      :unconverted(_) => <span class="price badge">"Unconverted"</span>
     }
-  }
+  </a>
+  if listing.figure is :unconverted(reason) { <small>{reason}</small> }
 }
 
 view PostedCell(listing: Listing) {

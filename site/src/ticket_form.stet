@@ -10,11 +10,11 @@ import ../../src/posts
 import ./forms { CurrencyOptions, Field, FormButtons, PlaceOptions, UnitOptions }
 
 table Lifetime | label: Str | length: Duration {
-  brief | "15 min" | 15m
-  hour | "1 hour" | 1h
-  session | "4 hours" | 4h
-  day | "1 day" | 24h
-  week | "1 week" | 168h
+  brief        | "15 min"   | 15m
+  hour         | "1 hour"   | 1h
+  session      | "4 hours"  | 4h
+  day          | "1 day"    | 24h
+  week         | "1 week"   | 168h
 }
 
 // The field shows no seconds, so this drops them.
@@ -34,7 +34,9 @@ pub view TicketDialog(side: Side, terms: Terms, desk: Catalog, on.close) {
   })
 
   <dialog.Dialog class="ticket {side.name}" aria-label="New {side.name}" on.close={on.close()}>
-    <h2>if side is :bid { "Bid to buy" } else { "Offer to sell" }</h2>
+    <h2>
+      if side is :bid { "Bid to buy" } else { "Offer to sell" }
+    </h2>
     <form
       edits={edit @draft}
       key={side}
@@ -48,7 +50,11 @@ pub view TicketDialog(side: Side, terms: Terms, desk: Catalog, on.close) {
       <PriceFields draft={edit @draft} desk={desk}/>
       <DeliveryFields draft={edit @draft} desk={desk} first_month={open_month(@opened_at)}/>
       <ExpiryField expires_at={edit @draft.expires_at}/>
-      <Field label="Note (optional)" value={edit @draft.note} placeholder="Counterparty, quality or payment"/>
+      <Field
+        label="Note (optional)"
+        value={edit @draft.note}
+        placeholder="Counterparty, quality or payment"
+      />
       <FormButtons accept="Post the {side.name}" on.cancel={on.close()}/>
     </form>
   </dialog.Dialog>
@@ -58,7 +64,11 @@ view PriceFields(edit draft: Draft<Ticket>, desk: Catalog) {
   <div class="fields">
     <Field label="Price" value={edit @draft.price.amount} inputmode="decimal" required autofocus/>
     <label>"Currency" <select value={edit @draft.price.currency}><CurrencyOptions/></select></label>
-    <div><label>"Per" <select value={edit @draft.price.unit}><UnitOptions desk={desk}/></select></label></div>
+    <div>
+      <label>
+        "Per" <select value={edit @draft.price.unit}><UnitOptions desk={desk}/></select>
+      </label>
+    </div>
   </div>
 }
 
@@ -76,7 +86,9 @@ view DeliveryFields(edit draft: Draft<Ticket>, desk: Catalog, first_month: YearM
         </select>
       </label>
     </div>
-    <div><label>"Place" <select value={edit @draft.place}><PlaceOptions desk={desk}/></select></label></div>
+    <div>
+      <label>"Place" <select value={edit @draft.place}><PlaceOptions desk={desk}/></select></label>
+    </div>
     <Field label="Tons" value={edit @draft.tons} inputmode="numeric" placeholder="Optional"/>
   </div>
 }
@@ -86,7 +98,13 @@ view ExpiryField(edit expires_at: Draft<Moment>) {
     <Field label="Expires" type="datetime-local" value={edit @expires_at} required/>
     <div class="row" role="group" aria-label="Expire in">
       for lifetime in Lifetime.all {
-        <button type="button" class="small" on.click={@expires_at.set(from_now(lifetime, Clock.now()))}>{lifetime.label}</button>
+        <button
+          type="button"
+          class="small"
+          on.click={@expires_at.set(from_now(lifetime, Clock.now()))}
+        >
+          {lifetime.label}
+        </button>
       }
     </div>
   </div>

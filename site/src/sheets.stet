@@ -1,0 +1,50 @@
+// What the sheets that slide over the board share.
+import icons { Icon }
+import router
+import widgets/dialog
+import ../../src/arithmetic { Part }
+
+pub view BoardSheet(title: Str, children: view()) {
+  <dialog.Sheet
+    side={:right}
+    class="board-sheet"
+    aria-label={title}
+    on.close={router.return_to("/")}
+  >
+    <div class="stack">
+      <header class="row">
+        <h2>{title}</h2>
+        <button class="ghost icon end" aria-label="Close" on.click={router.return_to("/")}>
+          <Icon name={icons.x}/>
+        </button>
+      </header>
+      children()
+    </div>
+  </dialog.Sheet>
+}
+
+// `children` is the last line, which has the rounded answer.
+pub view Working(parts: [Part], children: view()) {
+  <div class="working">
+    for part in parts key part.title {
+      <h4>{part.title}</h4>
+      for step in part.steps key step.title {
+        <Line title={step.title} operation={step.operation} outcome={step.outcome}/>
+      }
+    }
+    <div class="answer">children()</div>
+  </div>
+  <small class="muted">
+    "A figure that ends in … has more digits, and all of them are carried."
+  </small>
+}
+
+pub view Line(title: Str, operation: Str = "", outcome: Str) {
+  <p class="line">
+    <span>
+      {title} if not operation.is_empty() { " " <small>{operation}</small> }
+    </span>
+    " "
+    <b>{outcome}</b>
+  </p>
+}

@@ -1,0 +1,90 @@
+import test_tabs { css }
+import server/scenarios { becomes_true, wait }
+import ../share/money { Quote }
+import ../share/ticket { Ticket }
+import ./main { play }
+import ./posts
+import ./rates { set_rate }
+import ./restating { at_port, inland }
+import ./sample_desk { inland_offer, open_desk, port_bid, trader }
+
+with scenarios
+
+test "a post's sheet has its facts and each step of its arithmetic" with test_tabs {
+  play(() => {
+    (_, ann) = (open_desk(), trader("ann", inland))
+    _ = ann.send(Server.posts.add(Ticket { ..inland_offer(110), tons: 1800, note: "Non-GMO" }))
+    tab = trader("bo", at_port).open_tab("/")
+    tab.click(css("a.row-link"))
+    expect tab.texts(css(".headline p")) == ["US$ 446.67 per ton at Santos"]
+    expect tab.texts(css(".facts dd")) == [
+      "R$ 110.00/sack at Sorriso",
+      "1,800 t",
+      "Mar 1, 2027, 9:00 AM, by ann",
+      "Mar 1, 2027, 10:00 AM",
+      "Non-GMO",
+    ]
+    expect tab.texts(css(".working h4, .line")) == [
+      "Price at Sorriso",
+      "As posted R$ 110.00/sack",
+      "From sack to ton ÷ 60 kg × 1,000 kg R$ 1,833.333333…/ton",
+      "From BRL to USD ÷ 5 US$ 366.666666…/ton",
+      "Freight, Sorriso → Santos",
+      "The desk's cost R$ 400.00/ton",
+      "From BRL to USD ÷ 5 US$ 80.00/ton",
+      "Price at Santos",
+      "Price plus freight 366.666666… + 80.00 US$ 446.666666…/ton",
+      "Rounded once US$ 446.67/ton",
+    ]
+    tab.click("Close")
+    expect tab.address() == "/"
+  })
+}
+
+test "an unconverted post gets its arithmetic once the head adds the rate" with test_tabs {
+  play(() => {
+    (head, price) = (open_desk(), Quote { amount: 3010, currency: :cny, unit: "ton" })
+    id = head.send(Server.posts.add(Ticket { ..port_bid(1), price }))
+    tab = trader("ann", inland).open_tab("/posts/{id}")
+    expect tab.texts(css(".headline p"))
+      == ["Unconverted No CNY exchange rate. The desk head can add it."]
+    expect tab.count(css(".line")) == 0
+
+    set_rate(head, :cny, 7)
+    wait(3s)
+    expect tab.texts(css(".line")) == [
+      "As posted CN¥ 3,010.00/ton",
+      "From ton to sack ÷ 1,000 kg × 60 kg CN¥ 180.60/sack",
+      "From CNY to USD ÷ 7 US$ 25.80/sack",
+      "From USD to BRL × 5 R$ 129.00/sack",
+      "The desk's cost R$ 400.00/ton",
+      "From ton to sack ÷ 1,000 kg × 60 kg R$ 24.00/sack",
+      "Price less freight 129.00 − 24.00 R$ 105.00/sack",
+      "Rounded once R$ 105.00/sack",
+    ]
+  })
+}
+
+test "only the author has a Withdraw button, and a reader is told when it's used" with test_tabs {
+  play(() => {
+    (_, ann, bo) = (open_desk(), trader("ann", inland), trader("bo", at_port))
+    address = "/posts/{ann.send(Server.posts.add(inland_offer(110)))}"
+    (anns, bos) = (ann.open_tab(address), bo.open_tab(address))
+    button = "Withdraw R$ 110.00/sack at Sorriso for May 2027"
+    expect not bos.is_visible(button)
+    anns.click(button)
+    anns.click("Withdraw it")
+    expect anns.is_visible("This has been withdrawn") and not anns.is_visible(button)
+    expect becomes_true(3s, () => bos.is_visible("This post has expired or been withdrawn."))
+  })
+}
+
+test "only its author can read a post that has expired" {
+  play(() => {
+    (_, ann, bo) = (open_desk(), trader("ann", inland), trader("bo", at_port))
+    asking = Server.details.of_post(ann.send(Server.posts.add(inland_offer(110))))
+    expect bo.send(asking)?.status == :live
+    wait(1h)
+    expect bo.send(asking) is none and ann.send(asking)?.status == :expired
+  })
+}
