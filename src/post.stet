@@ -10,7 +10,11 @@ pub fn Post.status(self, now: Moment) -> Status {
   if @is_withdrawn { :withdrawn } else if now < @ticket.expires_at { :live } else { :expired }
 }
 
-pub fn Post.is_live(self, now: Moment) -> Bool { @status(now) is :live }
+pub fn Post.is_live(self, now: Moment) -> Bool {
+  claim result == (not @is_withdrawn and now < @ticket.expires_at)
+
+  @status(now) is :live
+}
 
 // Refuses a ticket whose month or expiration time makes no sense now.
 pub fn check_dates(ticket: Ticket, now: Moment) {

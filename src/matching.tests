@@ -1,0 +1,54 @@
+import time { YearMonth }
+import ./restating { from_port, sample_sheet }
+import ./sample_desk { inland_offer, port_bid, reais_a_sack }
+
+fn posted(ticket: Ticket) -> Post { Post { ticket, posted_at: Clock.now() } }
+
+fn is_flagged(sheet: RateSheet, bid: Ticket, offer: Ticket) -> Bool {
+  meets(sheet, posted(bid), posted(offer), Clock.now())
+}
+
+test "a bid has to cover the offer and its freight, and a tie is enough" {
+  expect is_flagged(sample_sheet(), port_bid(430), inland_offer(105))
+  expect not is_flagged(sample_sheet(), port_bid(429.9999), inland_offer(105))
+}
+
+// The offer comes to US$ 433.333… at the port, so the board shows both as 433.33.
+test "two prices that only look the same don't meet" {
+  expect not is_flagged(sample_sheet(), port_bid(433.3333), inland_offer(106))
+  expect is_flagged(sample_sheet(), port_bid(433.3334), inland_offer(106))
+}
+
+test "beans at the port don't meet an inland bid until the haul back is priced" {
+  var sheet = sample_sheet()
+  (bid, offer) =
+    (Ticket { ..inland_offer(139), side: :bid }, Ticket { ..port_bid(430), side: :offer })
+  expect not is_flagged(sheet, bid, offer)
+  sheet.freight[from_port] = reais_a_sack(10)
+  expect is_flagged(sheet, bid, offer)
+  sheet.freight[from_port] = reais_a_sack(10.01)
+  expect not is_flagged(sheet, bid, offer)
+}
+
+test "a pair that lacks a rate isn't flagged, but one that needs none is" {
+  var sheet = sample_sheet()
+  sheet.exchange_rates.clear()
+  expect not is_flagged(sheet, port_bid(9999), inland_offer(1))
+  expect is_flagged(sheet, Ticket { ..port_bid(1), price: reais_a_sack(129) }, inland_offer(105))
+}
+
+test "every live pair in a month is found, until the instant that it expires" {
+  posts = [
+    posted(inland_offer(105)),
+    posted(port_bid(430)),
+    posted(port_bid(450)),
+    posted(inland_offer(110)),
+    posted(Ticket { ..port_bid(500), month: YearMonth { year: 2028, month: 5 } }),
+    Post { ..posted(inland_offer(90)), is_withdrawn: true },
+  ]
+
+  end = posts[0].ticket.expires_at
+  expect meeting_pairs(sample_sheet(), posts, end - 1ms) == [(1, 0), (2, 0), (2, 3)]
+  expect meeting_pairs(sample_sheet(), posts, end).is_empty()
+  expect meeting_pairs(sample_sheet(), [], end).is_empty()
+}
