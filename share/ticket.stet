@@ -26,4 +26,6 @@ pub fn month_label(month: YearMonth) -> Text { "{time.month_names[month.month - 
 
 pub fn Ticket.label(self) -> Text { "{@price.label()} at {@place} for {month_label(@month)}" }
 
-pub fn Ticket.terms(self) -> Terms { Terms { currency: @price.currency, unit: @price.unit, place: @place } }
+pub fn Ticket.terms(self) -> Terms {
+  Terms { currency: @price.currency, unit: @price.unit, place: @place }
+}

@@ -47,7 +47,7 @@ dialog.ticket { width: 34rem }
 
 .books { --gap: 1.75rem }
 .book { display: grid; grid-template-columns: repeat(2, minmax(0, 1fr)); gap: 0.625rem 1rem; align-items: start }
-.book > h2 { grid-column: 1 / -1 }
+.book > :not(.book-side) { grid-column: 1 / -1 }
 .book-side { overflow: hidden; border: 1px solid var(--border); border-radius: var(--radius); background: var(--card) }
 .book-side > div { margin: 0; padding: 0 }
 .book-side > div + div { padding: 0.5rem 0.75rem }
@@ -58,6 +58,24 @@ dialog.ticket { width: 34rem }
 .book-side :is(th, td) { padding-inline: 0.75rem 0.25rem; white-space: normal; overflow-wrap: anywhere }
 .book-side small { display: block; color: var(--muted-foreground) }
 strong.price { font-size: 1.125rem; color: var(--side) }
+
+/* Gold is kept for bids and offers that meet. */
+.flag {
+  display: inline-flex; align-items: center; gap: 0.25rem; margin-inline-start: 0.5rem; padding: 0 0.4375rem;
+  border-radius: 1rem; background: #f2c230; color: #2e2300; font-size: 0.75rem; font-weight: 600; line-height: 1.125rem;
+  white-space: nowrap; vertical-align: text-bottom;
+}
+.flag svg { width: 0.75rem; height: 0.75rem; color: inherit }
+.book-side tr:has(.flag) { --row-background: color-mix(in oklab, var(--warning-soft) 55%, var(--card)) }
+.pairs { display: grid; grid-template-columns: repeat(auto-fill, minmax(min(22rem, 100%), 1fr)); gap: 0.625rem; margin: 0; padding: 0; list-style: none }
+.pair {
+  display: grid; gap: 0.125rem; height: 100%; padding: 0.625rem 0.75rem; border: 1px solid color-mix(in oklab, #f2c230 70%, var(--border));
+  border-radius: var(--radius); background: var(--warning-soft); color: inherit; text-decoration: none;
+}
+.pair strong { display: flex; align-items: center; gap: 0.375rem }
+.party { display: grid; grid-template-columns: 2.75rem minmax(0, 1fr); overflow-wrap: anywhere }
+.party b { color: var(--side) }
+.party small { color: var(--muted-foreground) }
 
 /* The sheets that slide over the board. */
 dialog.board-sheet { width: 32rem; max-width: 100vw }

@@ -29,11 +29,11 @@ pub fn live_posts(db: State, user: User, now: Moment) -> List<SignedPost> {
   ids.sorted().filter_map(id => visible_post(db, user, now, id))
 }
 
-pub fn is_author(user: User, signed: SignedPost) -> Bool { signed.author_id == user.id }
+pub fn SignedPost.is_by(self, user_id: Str) -> Bool { @author_id == user_id }
 
 pub fn post_to_withdraw(db: State, user: User, now: Moment, id: Str) -> Post {
   signed =
     visible_post(db, user, now, id) else fail calls.not_found("That post isn't on the board.")
-  if not is_author(user, signed) { fail calls.forbidden("Only its author can withdraw a post.") }
+  if not signed.is_by(user.id) { fail calls.forbidden("Only its author can withdraw a post.") }
   signed.post
 }

@@ -1,3 +1,4 @@
+import tasks
 import test_tabs { BrowserTab, css }
 import server/scenarios { anonymous, becomes_true, kill, start, wait }
 import ../share/ticket { Ticket }
@@ -6,6 +7,7 @@ import ./posts
 import ./rates { set_rate }
 import ./restating { at_port, inland }
 import ./sample_desk { inland_offer, open_desk, port_bid, reais_a_sack, trader }
+import ./reading
 
 with scenarios
 
@@ -112,5 +114,69 @@ test "a post that's sent again after a restart is on the board once" with test_t
     start([])
     _ = same_call.send(posting)
     expect bids(ann.open_tab("/")) == ["R$ 105.00"]
+  })
+}
+
+// ## Flags
+
+fn verdicts(tab: BrowserTab) -> List<Text> { tab.texts(css(".pair strong")) }
+
+test "everyone sees the same pairs flagged, with the margin in their own terms" with test_tabs {
+  play(() => {
+    (head, ann, bo) = (open_desk(), trader("ann", inland), trader("bo", at_port))
+    for ticket in [port_bid(440), port_bid(429), Ticket { ..port_bid(500), month: april }] {
+      _ = bo.send(Server.posts.add(ticket))
+    }
+
+    for ticket in [inland_offer(108), inland_offer(105), inland_offer(109)] {
+      _ = ann.send(Server.posts.add(ticket))
+    }
+
+    tab = ann.open_tab("/")
+    expect verdicts(tab) == ["Meets by R$ 3.00/sack", "Meets exactly"]
+    expect tab.texts(css(".party"))[..2]
+      == ["Bid US$ 440.00/ton at Santos · bo", "Offer R$ 105.00/sack at Sorriso · ann"]
+    expect tab.texts(css("tr:has(.flag) .price")) == ["R$ 108.00", "R$ 105.00", "R$ 108.00"]
+    expect tab.texts(css("td .flag")) == ["Meets 2", "Meets 1", "Meets 1"]
+    expect tab.texts(css(".month-tabs .flag")) == ["2"]
+    expect verdicts(bo.open_tab("/")) == ["Meets by US$ 10.00/ton", "Meets exactly"]
+
+    // Nothing on the board can be converted to these terms.
+    head.send(Server.reading.choose(Terms { currency: :eur, unit: "sack", place: "Rio Verde" }))
+    expect verdicts(head.open_tab("/")) == ["Meets by US$ 10.00/ton", "Meets exactly"]
+  })
+}
+
+test "a flag goes when a post is withdrawn or expires, or a rate moves" with test_tabs {
+  play(() => {
+    (head, ann) = (open_desk(), trader("ann", inland))
+    _ = head.send(Server.posts.add(Ticket { ..port_bid(430.01), expires_at: Clock.now() + 30s }))
+    offer_id = ann.send(Server.posts.add(inland_offer(105)))
+    tab = ann.open_tab("/")
+    expect verdicts(tab) == ["Meets by less than R$ 0.01/sack"]
+    match each(0..3) {
+      0 => ann.send(Server.posts.withdraw(offer_id))
+      1 => wait(30s)
+      else => set_rate(head, :brl, 4.99)
+    }
+
+    expect becomes_true(3s, () => tab.count(css(".pair, .flag")) == 0)
+  })
+}
+
+test "traders who post at the same moment are all flagged, and the pairs left out are counted"
+    with test_tabs {
+  play(() => {
+    _ = open_desk()
+    traders = ["ann", "bo", "cy"].map(name => trader(name, inland))
+    _ = tasks.map_index(6, turn => {
+      traders[turn / 2].post_call(
+        Server.posts.add(if turn % 2 == 0 { port_bid(440) } else { inland_offer(105) })
+      )
+    })
+
+    tab = traders[0].open_tab("/")
+    expect tab.texts(css("td .flag")) == List<Text>.filled(6, "Meets 3") and verdicts(tab).size == 6
+    expect tab.is_visible("3 more pairs meet. Open a flagged post to see all of its own.")
   })
 }

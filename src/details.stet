@@ -5,9 +5,8 @@ import ./access
 import ./arithmetic { Part, explain }
 import ./listings { Listing }
 import ./post { Status }
-import ./rates
-import ./reading
 import ./state { State }
+import ./viewpoint { viewpoint_of }
 
 // `working` is empty if the post is unconverted.
 pub data PostDetails {
@@ -20,13 +19,12 @@ pub data PostDetails {
 
 // Returns none if there's no such post, or it's someone else's and has ended.
 export query of_post(user: User, db: State, now: Now, id: Text) -> PostDetails? {
-  (signed, terms) = (try access.visible_post(db, user, now, id), try reading.terms_of(db, user.id))
-  sheet = rates.sheet(db)
+  (signed, reader) = (try access.visible_post(db, user, now, id), try viewpoint_of(db, user, now))
   PostDetails {
-    listing: Listing(db, user, sheet, terms, signed),
+    listing: Listing(db, reader, signed),
     status: signed.post.status(now),
     posted_at: signed.post.posted_at,
-    terms,
-    working: explain(sheet, signed.post.ticket, terms) catch _ { [] },
+    terms: reader.terms,
+    working: explain(reader.sheet, signed.post.ticket, reader.terms) catch _ { [] },
   }
 }

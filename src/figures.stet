@@ -18,3 +18,15 @@ fn precision_for(sheet: RateSheet, unit: Str) -> Precision {
 pub fn rounded(sheet: RateSheet, value: Fraction, basis: Basis) -> Text {
   "{basis.currency.symbol} {value.rounded_text(precision_for(sheet, basis.unit))}"
 }
+
+// Writes the size of a difference that isn't zero, so that it never looks like zero.
+pub fn gap(sheet: RateSheet, difference: Fraction, basis: Basis) -> Text {
+  precision = precision_for(sheet, basis.unit)
+  size = if difference.is_negative() { difference.scaled(-1, 1) } else { difference }
+  least = Fraction(1).scaled(1, precision.scale)
+  if size.is_below(least) {
+    return "less than {basis.label(least.rounded_text(precision))}"
+  }
+
+  basis.label(size.rounded_text(precision))
+}

@@ -1,58 +1,55 @@
 // A post as one reader sees it.
 import fields
-import server/backend { User }
-import ../share/terms { Terms }
+import ../share/terms { Side }
 import ../share/ticket { Ticket }
 import ./access { SignedPost }
 import ./account
 import ./figures { Figure }
 import ./fraction { Fraction }
-import ./rate_sheet { RateSheet }
 import ./restating { restate }
 import ./state { State }
+import ./viewpoint { Viewpoint }
 
-pub data Listing { key id: Text, ticket: Ticket, author: Text, is_mine: Bool, figure: Figure }
+// `meets` counts the posts on the other side that this one meets. Only the board fills it in.
+pub data Listing {
+  key id: Text,
+  ticket: Ticket,
+  author: Text,
+  is_mine: Bool,
+  figure: Figure,
+  meets: Int = 0,
+}
 
 pub Listing is fields.Fields
 
-pub fn Listing.new(
-  db: State,
-  user: User,
-  sheet: RateSheet,
-  terms: Terms,
-  signed: SignedPost,
-) -> Listing {
+pub fn Listing.new(db: State, reader: Viewpoint, signed: SignedPost) -> Listing {
   Listing {
     id: signed.id,
     ticket: signed.post.ticket,
     author: account.name_of(db, signed.author_id),
-    is_mine: access.is_author(user, signed),
-    figure: figure_of(sheet, signed.post.ticket, terms),
+    is_mine: signed.is_by(reader.user_id),
+    figure: figure_of(reader, signed.post.ticket),
   }
 }
 
-fn value_of(sheet: RateSheet, ticket: Ticket, terms: Terms) -> Fraction {
-  restate(sheet, ticket.side, ticket.price, ticket.place, terms).value
+fn value_of(reader: Viewpoint, ticket: Ticket) -> Fraction {
+  restate(reader.sheet, ticket.side, ticket.price, ticket.place, reader.terms).value
 }
 
-pub fn figure_of(sheet: RateSheet, ticket: Ticket, terms: Terms) -> Figure {
-  value = value_of(sheet, ticket, terms) catch missing { return :unconverted(missing.label()) }
-  :converted(figures.rounded(sheet, value, terms.basis()))
+pub fn figure_of(reader: Viewpoint, ticket: Ticket) -> Figure {
+  value = value_of(reader, ticket) catch missing { return :unconverted(missing.label()) }
+  :converted(figures.rounded(reader.sheet, value, reader.terms.basis()))
 }
 
 // Puts one side's posts in order of their exact prices, with the highest bid or the lowest offer
 // first. Those that tie keep their order, and the unconverted go last.
-pub fn best_first(sheet: RateSheet, terms: Terms, posts: [SignedPost]) -> List<SignedPost> {
-  var ranked = List<(Fraction, SignedPost)>(), unconverted = List<SignedPost>()
-  for signed in posts {
-    value = value_of(sheet, signed.post.ticket, terms) catch _ {
-      unconverted.push(signed)
-      continue
-    }
-
-    ranked.push((if signed.post.ticket.side is :bid { value.scaled(-1, 1) } else { value }, signed))
+pub fn best_first(reader: Viewpoint, side: Side, listed: [Listing]) -> List<Listing> {
+  var ranked = List<(Fraction, Listing)>(), unconverted = List<Listing>()
+  for listing in listed {
+    if listing.ticket.side != side { continue }
+    ranked.push((value_of(reader, listing.ticket), listing)) catch _ { unconverted.push(listing) }
   }
 
-  ranked.sort_with((a, b) => a.0.is_below(b.0))
-  ranked.map(((_, signed)) => signed) + unconverted
+  ranked.sort_with((a, b) => if side is :bid { b.0.is_below(a.0) } else { a.0.is_below(b.0) })
+  ranked.map(((_, listing)) => listing) + unconverted
 }

@@ -5,12 +5,14 @@ import ../../share/terms { Side, Terms }
 import ../../share/ticket { month_label }
 import ../../src/board { Book }
 import ../../src/listings { Listing }
+import ./flags { Flag, MeetingPairs }
 
 pub view MonthBook(book: Book, terms: Terms) {
   live month = month_label(book.month)
 
   <div class="book">
     <h2>{@month}</h2>
+    if book.pair_count > 0 { <MeetingPairs book={book}/> }
     <BookSide side={:bid} month={@month} listed={book.bids} terms={terms}/>
     <BookSide side={:offer} month={@month} listed={book.offers} terms={terms}/>
   </div>
@@ -50,6 +52,7 @@ view PriceCell(listing: Listing) {
       :unconverted(_) => <span class="price badge">"Unconverted"</span>
     }
   </a>
+  if listing.meets > 0 { <Flag>"Meets {listing.meets}"</Flag> }
   if listing.figure is :unconverted(reason) { <small>{reason}</small> }
 }
 

@@ -4,6 +4,7 @@ import widgets/tabs
 import ../../share/ticket { month_label }
 import ../../src/board { Book }
 import ../../src/listings { Listing }
+import ./flags { Flag }
 
 pub view MonthTabs(books: [Book], selected: YearMonth?, on.select: YearMonth?) {
   live choices: List<YearMonth?> = [none] + books.map(book => some(book.month))
@@ -22,6 +23,7 @@ pub view MonthTabs(books: [Book], selected: YearMonth?, on.select: YearMonth?) {
           title={month_label(book.month)}
           bids={best(book.bids)}
           offers={best(book.offers)}
+          pairs={book.pair_count}
         />
         none => <Summary
           title="All months"
@@ -33,8 +35,10 @@ pub view MonthTabs(books: [Book], selected: YearMonth?, on.select: YearMonth?) {
   </tabs.Tabs>
 }
 
-view Summary(title: Str, bids: Str, offers: Str) {
-  <strong>{title}</strong>
+view Summary(title: Str, bids: Str, offers: Str, pairs: Int = 0) {
+  <span>
+    <strong>{title}</strong> if pairs > 0 { <Flag>"{pairs}"</Flag> }
+  </span>
   <span class="bid">"Bid " <b>{bids}</b></span>
   <span class="offer">"Offer " <b>{offers}</b></span>
 }

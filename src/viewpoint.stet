@@ -1,0 +1,19 @@
+// Who is reading, and all that's needed to restate a post for them.
+import server/backend { User }
+import ../share/terms { Terms }
+import ./rate_sheet { RateSheet }
+import ./rates
+import ./reading
+import ./state { State }
+
+pub data Viewpoint { user_id: Text, terms: Terms, sheet: RateSheet, now: Moment }
+
+// Returns none until the reader has chosen their terms.
+pub fn viewpoint_of(db: State, user: User, now: Moment) -> Viewpoint? {
+  Viewpoint {
+    user_id: user.id,
+    terms: try reading.terms_of(db, user.id),
+    sheet: rates.sheet(db),
+    now,
+  }
+}
