@@ -72,6 +72,11 @@ strong.price { font-size: 1.125rem; color: var(--side) }
   display: grid; gap: 0.125rem; height: 100%; padding: 0.625rem 0.75rem; border: 1px solid color-mix(in oklab, #f2c230 70%, var(--border));
   border-radius: var(--radius); background: var(--warning-soft); color: inherit; text-decoration: none;
 }
+.pair.unmet { border-color: var(--border); background: none }
+a.pair:hover { border-color: var(--input) }
+.pair a { color: inherit; text-decoration: none }
+.pair a:hover { text-decoration: underline }
+div.pair > strong { margin-bottom: 0.25rem; font-size: 1.375rem }
 .pair strong { display: flex; align-items: center; gap: 0.375rem }
 .party { display: grid; grid-template-columns: 2.75rem minmax(0, 1fr); overflow-wrap: anywhere }
 .party b { color: var(--side) }

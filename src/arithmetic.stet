@@ -1,8 +1,9 @@
 // Writes out a conversion step by step, so that a reader can check it on a calculator.
-import ../share/money { Basis, Quote, plain }
+import ../share/money { Basis, Quote, amount_text, plain }
 import ../share/terms { Terms }
 import ../share/ticket { Ticket }
 import ./fraction { Fraction }
+import ./matching
 import ./rate_sheet { RateSheet }
 import ./restating { restate }
 
@@ -10,19 +11,22 @@ import ./restating { restate }
 pub data Step { title: Text, operation: Text = "", outcome: Text }
 pub data Part { title: Text, steps: List<Step> }
 
+// `delivery` brings an offer to a bid's terms, and `margin` takes it from the bid.
+pub data Comparison { delivery: List<Part>, margin: List<Step> }
+
 pub fn explain(sheet: RateSheet, ticket: Ticket, terms: Terms) -> List<Part> {
   (restated, wanted) =
     (restate(sheet, ticket.side, ticket.price, ticket.place, terms), terms.basis())
   price = Part {
     title: "Price at {ticket.place}",
-    steps: conversion(sheet, "As posted", ticket.price, wanted),
+    steps: from_quote(sheet, "As posted", ticket.price, wanted),
   }
 
   haul = restated.haul else return [price]
 
   freight = Part {
     title: "Freight, {haul.route.label()}",
-    steps: conversion(sheet, "The desk's cost", haul.cost, wanted),
+    steps: from_quote(sheet, "The desk's cost", haul.cost, wanted),
   }
 
   (word, sign) = if haul.is_added { ("plus", "+") } else { ("less", "−") }
@@ -35,39 +39,58 @@ pub fn explain(sheet: RateSheet, ticket: Ticket, terms: Terms) -> List<Part> {
   [price, freight, Part { title: "Price at {terms.place}", steps: [total] }]
 }
 
+pub fn compare(sheet: RateSheet, bid: Ticket, offer: Ticket, wanted: Basis) -> Comparison {
+  margin = matching.margin(sheet, bid, offer)
+  delivered = restate(sheet, :offer, offer.price, offer.place, bid.terms())
+  difference = Step {
+    title: "Bid less offer",
+    operation: "{amount_text(bid.price.amount)} − {delivered.value.exact_text()}",
+    outcome: bid.price.basis().label(margin.exact_text()),
+  }
+
+  // If the reader's currency has no rate, the margin stays in the bid's terms.
+  for_reader = conversion(sheet, margin, bid.price.basis(), wanted) catch _ { [] }
+  Comparison { delivery: explain(sheet, offer, bid.terms()), margin: [difference] + for_reader }
+}
+
+fn from_quote(sheet: RateSheet, title: Str, quote: Quote, wanted: Basis) -> List<Step> {
+  [Step { title, outcome: quote.label() }]
+    + conversion(sheet, Fraction(quote.amount), quote.basis(), wanted)
+}
+
 // Changes the unit first, and then the currency by way of the dollar.
-fn conversion(sheet: RateSheet, first_title: Str, quote: Quote, wanted: Basis) -> List<Step> {
-  var steps: List<Step> = [Step { title: first_title, outcome: quote.label() }]
-  if quote.unit != wanted.unit {
+fn conversion(sheet: RateSheet, value: Fraction, from: Basis, to: Basis) -> List<Step> {
+  var steps = List<Step>()
+  if from.unit != to.unit {
     steps.push(Step {
-      title: "From {quote.unit} to {wanted.unit}",
-      operation: "÷ {plain(sheet.kilograms(quote.unit))} kg × {plain(sheet.kilograms(wanted.unit))} kg",
-      outcome: outcome_in(sheet, quote, Basis { ..wanted, currency: quote.currency }),
+      title: "From {from.unit} to {to.unit}",
+      operation: "÷ {plain(sheet.kilograms(from.unit))} kg × {plain(sheet.kilograms(to.unit))} kg",
+      outcome: outcome(sheet, value, from, Basis { ..to, currency: from.currency }),
     })
   }
 
-  if quote.currency == wanted.currency { return steps }
-  if quote.currency != :usd {
+  if from.currency == to.currency { return steps }
+  if from.currency != :usd {
     steps.push(Step {
-      title: "From {quote.currency.code} to USD",
-      operation: "÷ {plain(sheet.per_dollar(quote.currency))}",
-      outcome: outcome_in(sheet, quote, Basis { ..wanted, currency: :usd }),
+      title: "From {from.currency.code} to USD",
+      operation: "÷ {plain(sheet.per_dollar(from.currency))}",
+      outcome: outcome(sheet, value, from, Basis { ..to, currency: :usd }),
     })
   }
 
-  if wanted.currency != :usd {
+  if to.currency != :usd {
     steps.push(Step {
-      title: "From USD to {wanted.currency.code}",
-      operation: "× {plain(sheet.per_dollar(wanted.currency))}",
-      outcome: outcome_in(sheet, quote, wanted),
+      title: "From USD to {to.currency.code}",
+      operation: "× {plain(sheet.per_dollar(to.currency))}",
+      outcome: outcome(sheet, value, from, to),
     })
   }
 
   steps
 }
 
-fn outcome_in(sheet: RateSheet, quote: Quote, basis: Basis) -> Text {
-  basis.label(digits(sheet, quote, basis))
+fn outcome(sheet: RateSheet, value: Fraction, from: Basis, to: Basis) -> Text {
+  to.label(sheet.convert(value, from, to).exact_text())
 }
 
 fn digits(sheet: RateSheet, quote: Quote, basis: Basis) -> Text {

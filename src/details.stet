@@ -1,12 +1,14 @@
-// One post in full, with its arithmetic.
+// One post or one pair in full, with its arithmetic.
 import server/backend { Now, User }
 import ../share/terms { Terms }
 import ./access
-import ./arithmetic { Part, explain }
-import ./listings { Listing }
+import ./arithmetic { Comparison, Part, compare, explain }
+import ./board { Pair }
+import ./listings { Listing, best_first }
+import ./matching
 import ./post { Status }
 import ./state { State }
-import ./viewpoint { viewpoint_of }
+import ./viewpoint { Viewpoint, viewpoint_of }
 
 // `working` is empty if the post is unconverted.
 pub data PostDetails {
@@ -15,16 +17,61 @@ pub data PostDetails {
   posted_at: Moment,
   terms: Terms,
   working: List<Part>,
+  pairs: List<Pair>,
 }
+
+// `comparison` is none if a rate is missing, which the verdict then names.
+pub data PairDetails { pair: Pair, comparison: Comparison? }
 
 // Returns none if there's no such post, or it's someone else's and has ended.
 export query of_post(user: User, db: State, now: Now, id: Text) -> PostDetails? {
   (signed, reader) = (try access.visible_post(db, user, now, id), try viewpoint_of(db, user, now))
+  listing = Listing(db, reader, signed)
+  pairs = if signed.post.is_live(now) { pairs_with(db, user, reader, listing) } else { [] }
   PostDetails {
-    listing: Listing(db, reader, signed),
+    listing,
     status: signed.post.status(now),
     posted_at: signed.post.posted_at,
     terms: reader.terms,
     working: explain(reader.sheet, signed.post.ticket, reader.terms) catch _ { [] },
+    pairs,
+  }
+}
+
+// Returns none unless they're a live bid and a live offer for one month.
+export query of_pair(
+  user: User,
+  db: State,
+  now: Now,
+  bid_id: Text,
+  offer_id: Text,
+) -> PairDetails? {
+  bid = try access.visible_post(db, user, now, bid_id)
+  offer = try access.visible_post(db, user, now, offer_id)
+  if not matching.are_candidates(bid.post, offer.post, now) { return none }
+
+  reader = try viewpoint_of(db, user, now)
+  pair = Pair(reader, Listing(db, reader, bid), Listing(db, reader, offer))
+  comparison = compare(
+    reader.sheet,
+    bid.post.ticket,
+    offer.post.ticket,
+    reader.terms.basis(),
+  ) catch _ {
+    return PairDetails { pair, comparison: none }
+  }
+
+  PairDetails { pair, comparison }
+}
+
+// Pairs `listing` with each live post on the other side of its month, best first.
+fn pairs_with(db: State, user: User, reader: Viewpoint, listing: Listing) -> List<Pair> {
+  others = access.live_posts(db, user, reader.now)
+    .filter(signed => signed.post.ticket.month == listing.ticket.month)
+    .map(signed => Listing(db, reader, signed))
+
+  match listing.ticket.side {
+    :bid => best_first(reader, :offer, others).map(offer => Pair(reader, listing, offer))
+    :offer => best_first(reader, :bid, others).map(bid => Pair(reader, bid, listing))
   }
 }

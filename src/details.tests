@@ -1,4 +1,5 @@
 import test_tabs { css }
+import time { YearMonth }
 import server/scenarios { becomes_true, wait }
 import ../share/money { Quote }
 import ../share/ticket { Ticket }
@@ -86,5 +87,49 @@ test "only its author can read a post that has expired" {
     expect bo.send(asking)?.status == :live
     wait(1h)
     expect bo.send(asking) is none and ann.send(asking)?.status == :expired
+  })
+}
+
+test "a post's sheet says how it compares with each one on the other side" with test_tabs {
+  play(() => {
+    (head, ann) = (open_desk(), trader("ann", inland))
+    june = YearMonth { year: 2027, month: 6 }
+    for ticket in [
+      Ticket { ..port_bid(500), place: "Rio Verde" },
+      port_bid(420),
+      port_bid(435),
+      Ticket { ..port_bid(500), month: june },
+      inland_offer(120),
+    ] {
+      _ = head.send(Server.posts.add(ticket))
+    }
+
+    id = ann.send(Server.posts.add(inland_offer(106)))
+    tab = ann.open_tab("/posts/{id}")
+    expect tab.texts(css("dialog .pair strong"))
+      == ["Meets by R$ 0.50/sack", "Short by R$ 4.00/sack", "No freight for Sorriso → Rio Verde"]
+    expect tab.count(css("dialog .pair:not(.unmet)")) == 1
+    ann.send(Server.posts.withdraw(id))
+    expect becomes_true(3s, () => tab.count(css(".pair")) == 0)
+  })
+}
+
+test "a flag opens its arithmetic, which lasts only while both posts are live" with test_tabs {
+  play(() => {
+    (head, ann) = (open_desk(), trader("ann", inland))
+    _ = head.send(Server.posts.add(port_bid(435)))
+    id = ann.send(Server.posts.add(inland_offer(106)))
+    tab = ann.open_tab("/")
+    tab.click(css("a.pair"))
+    expect tab.texts(css(".answer .line")) == [
+      "Bid less offer 435.00 − 433.333333… US$ 1.666666…/ton",
+      "From ton to sack ÷ 1,000 kg × 60 kg US$ 0.10/sack",
+      "From USD to BRL × 5 R$ 0.50/sack",
+    ]
+    ann.send(Server.posts.withdraw(id))
+    expect becomes_true(
+      3s,
+      () => tab.is_visible("One of these posts has expired or been withdrawn."),
+    )
   })
 }

@@ -1,5 +1,6 @@
 // The flags on bids and offers that meet.
 import icons { Icon }
+import ../../share/terms { Side }
 import ../../src/board { Book, Pair }
 import ../../src/listings { Listing }
 
@@ -8,9 +9,7 @@ pub view Flag(children: view()) {
 }
 
 pub view MeetingPairs(book: Book) {
-  <ul class="pairs">
-    for pair in book.pairs key (pair.bid.id, pair.offer.id) { <PairCard pair={pair}/> }
-  </ul>
+  <PairCards pairs={book.pairs}/>
 
   unshown = book.pair_count - book.pairs.size
 
@@ -21,17 +20,28 @@ pub view MeetingPairs(book: Book) {
   }
 }
 
-view PairCard(pair: Pair) {
-  <li>
-    <div class="pair">
-      <strong><Icon name={icons.flag}/>{pair.verdict.text}</strong>
-      <Party listing={pair.bid}/>
-      <Party listing={pair.offer}/>
-    </div>
-  </li>
+// `hidden_side` is for a list of one post's pairs, which needn't repeat that post.
+pub view PairCards(pairs: [Pair], hidden_side: Side? = none) {
+  <ul class="pairs">
+    for pair in pairs key (pair.bid.id, pair.offer.id) {
+      <li>
+        <a
+          class="pair"
+          class.unmet={not pair.verdict.is_met}
+          href="/pairs/{pair.bid.id}/{pair.offer.id}"
+        >
+          <strong>
+            if pair.verdict.is_met { <Icon name={icons.flag}/> } {pair.verdict.text}
+          </strong>
+          if hidden_side != :bid { <Party listing={pair.bid}/> }
+          if hidden_side != :offer { <Party listing={pair.offer}/> }
+        </a>
+      </li>
+    }
+  </ul>
 }
 
-view Party(listing: Listing) {
+pub view Party(listing: Listing) {
   live said = listing.ticket
 
   <span class="party {@said.side.name}">

@@ -4,6 +4,7 @@ import ../../share/ticket { month_label }
 import ../../src/details { PostDetails }
 import ./author_buttons { AuthorButtons }
 import ./board_screen { BoardLayout }
+import ./flags { PairCards }
 import ./sheets { BoardSheet, Line, Working }
 
 view PostSheet(id: Text) at "/posts/{id}" in BoardLayout {
@@ -23,6 +24,11 @@ view PostSheet(id: Text) at "/posts/{id}" in BoardLayout {
         <Working parts={shown.working}>
           <Line title="Rounded once" outcome="{price}/{shown.terms.unit}"/>
         </Working>
+      }
+      if not shown.pairs.is_empty() {
+        side = shown.listing.ticket.side
+        <h3>"Against the month's {if side is :bid { "offers" } else { "bids" }}"</h3>
+        <PairCards pairs={shown.pairs} hidden_side={side}/>
       }
     } else {
       <p class="empty">"This post has expired or been withdrawn."</p>
