@@ -34,3 +34,9 @@ export mutation withdraw(user: User, edit db: State, edit tx: Tx, id: Text) {
     :withdrawn => fail calls.invalid("That post has already been withdrawn or replaced.")
   }
 }
+
+// Withdraws a post and adds another in one change, so the board never shows both, or neither.
+export mutation replace(user: User, edit db: State, edit tx: Tx, id: Text, ticket: Ticket) -> Text {
+  withdraw(user, edit db, edit tx, id)
+  add(user, edit db, edit tx, ticket)
+}

@@ -1,4 +1,5 @@
-import test_tabs { BrowserTab, open_blank_tab }
+import tasks
+import test_tabs { BrowserTab, css, open_blank_tab }
 import time { YearMonth }
 import server/scenarios { TestClient, anonymous, wait }
 import ../share/money { Quote }
@@ -123,5 +124,50 @@ test "an offer is posted once, whatever the network does" with test_tabs {
     tab.click("Post the offer")
     wait(45s)
     expect offers_of(ann).size == 1 and not tab.is_visible("Post the offer")
+  })
+}
+
+// ## Repricing
+
+const reprice_button = "Reprice R$ 110.00/sack at Sorriso for May 2027"
+
+test "repricing keeps the rest of the ticket, and the sheet follows the new post" with test_tabs {
+  play(() => {
+    (_, ann) = (open_desk(), trader("ann", inland))
+    first = Ticket { ..inland_offer(110), tons: 600, note: "Non-GMO" }
+    tab = ann.open_tab("/posts/{ann.send(Server.posts.add(first))}")
+    tab.click(reprice_button)
+    tab.type("Price", "0")
+    tab.click("Post the offer")
+    expect tab.is_visible("Enter a price above 0.") and offers_of(ann) == [first]
+
+    tab.type("Price", "108")
+    tab.click("Post the offer")
+    expect offers_of(ann) == [Ticket { ..first, price: inland_offer(108).price }]
+    expect tab.texts(css(".headline strong")) == ["R$ 108.00"]
+  })
+}
+
+test "a post that expires while it's being repriced is still replaced" with test_tabs {
+  play(() => {
+    (_, ann) = (open_desk(), trader("ann", inland))
+    first = Ticket { ..inland_offer(110), expires_at: Clock.now() + 10s }
+    tab = ann.open_tab("/posts/{ann.send(Server.posts.add(first))}")
+    tab.click(reprice_button)
+    wait(15s)
+    tab.click("1 hour")
+    tab.click("Post the offer")
+    expect offers_of(ann).size == 1
+  })
+}
+
+test "a post is replaced only by its author, and only once if two of their screens race" {
+  play(() => {
+    (head, ann) = (open_desk(), trader("ann", inland))
+    replacing =
+      Server.posts.replace(ann.send(Server.posts.add(inland_offer(110))), inland_offer(108))
+    expect head.send(replacing) fails e and e.kind is :forbidden
+    replies = tasks.map_index(3, _ => ann.post_call(replacing))
+    expect replies.count(reply => reply.status() == 200) == 1 and offers_of(ann).size == 1
   })
 }

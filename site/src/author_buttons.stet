@@ -2,6 +2,7 @@
 import widgets/dialog
 import ../../src/listings { Listing }
 import ../../src/posts
+import ./ticket_form { open_ticket }
 
 pub view AuthorButtons(listing: Listing) {
   action withdraw() {
@@ -19,6 +20,13 @@ pub view AuthorButtons(listing: Listing) {
   }
 
   <div class="row end author-buttons">
+    <button
+      class="small"
+      aria-label="Reprice {listing.ticket.label()}"
+      on.click={open_ticket(:replacing(listing.id, listing.ticket))}
+    >
+      "Reprice"
+    </button>
     <button class="small" aria-label="Withdraw {listing.ticket.label()}" on.click={withdraw()}>
       "Withdraw"
     </button>

@@ -4,13 +4,13 @@ import widgets/tabs
 import ../../share/terms { Side, Terms }
 import ../../src/account
 import ../../src/board { Board }
-import ../../src/catalog { Catalog }
+import ../../src/catalog
 import ./books { MonthBook }
 import ./exchange_rates { RateTicker }
 import ./layout { Shell }
 import ./month_tabs { MonthTabs }
 import ./terms_picker { TermsPicker, Welcome }
-import ./ticket_form { TicketDialog }
+import ./ticket_form { open_ticket }
 
 view BoardScreen() at "/" in BoardLayout {}
 
@@ -28,7 +28,7 @@ pub view BoardLayout(children: view()) in Shell {
         <RateTicker/>
       </hgroup>
       <TermsPicker saved={shown.terms} desk={@desk}/>
-      <PostButtons terms={shown.terms} desk={@desk}/>
+      <PostButtons terms={shown.terms}/>
     </header>
     <Books shown={shown}/>
     children()
@@ -37,19 +37,14 @@ pub view BoardLayout(children: view()) in Shell {
   }
 }
 
-view PostButtons(terms: Terms, desk: Catalog) {
-  var posting: Side? = none
-
+view PostButtons(terms: Terms) {
   <div class="row post-buttons">
     for side in Side.all {
-      <button class="primary {side.name}" on.click={@posting = side}>
+      <button class="primary {side.name}" on.click={open_ticket(:fresh(side, terms))}>
         "Post {side.with_article}"
       </button>
     }
   </div>
-  if @posting is some(side) {
-    <TicketDialog side={side} terms={terms} desk={desk} on.close={@posting = none}/>
-  }
 }
 
 view Books(shown: Board) {

@@ -5,7 +5,9 @@ import router
 import widgets/dialog
 import widgets/toasts
 import ../../src/account
+import ../../src/catalog
 import ./sign_in { SignInAgain }
+import ./ticket_form { TicketDialog }
 
 // Goes around every screen.
 pub view Layout(children: view()) {
@@ -34,6 +36,7 @@ pub view Entrance(children: view()) in Layout {
 // Goes around the screens that need an account.
 pub view Shell(children: view()) in Layout {
   live me = await Server.account.me()
+  live desk = await Server.catalog.list()
 
   task live { await Server.follow_changes() }
 
@@ -54,6 +57,7 @@ pub view Shell(children: view()) in Layout {
     </header>
     <main class="flow">children()</main>
   </div>
+  <TicketDialog desk={@desk}/>
   <dialog.ConfirmDialog/>
   <toasts.ToastList/>
 }

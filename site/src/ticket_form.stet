@@ -1,49 +1,69 @@
 // The form that posts a bid or an offer.
 import editing { Draft }
-import time { YearMonth }
+import router
 import widgets/dialog
 import widgets/toasts
 import ../../share/terms { Side, Terms }
-import ../../share/ticket { Ticket, max_months_ahead, month_label, open_month }
+import ../../share/ticket { Ticket, open_month }
 import ../../src/catalog { Catalog }
 import ../../src/posts
-import ./forms { CurrencyOptions, Field, FormButtons, PlaceOptions, UnitOptions }
+import ./forms { Field, FormButtons }
+import ./ticket_fields { DeliveryFields, ExpiryField, PriceFields, from_now }
 
-table Lifetime | label: Str | length: Duration {
-  brief        | "15 min"   | 15m
-  hour         | "1 hour"   | 1h
-  session      | "4 hours"  | 4h
-  day          | "1 day"    | 24h
-  week         | "1 week"   | 168h
+// What a ticket starts from.
+pub type Start = fresh(side: Side, terms: Terms) | replacing(id: Text, earlier: Ticket)
+
+var start: Start? = none
+
+pub fn open_ticket(from: Start) { @start = from }
+
+// The layout draws this, so that a ticket stays open even if the post that it began from expires.
+pub view TicketDialog(desk: Catalog) {
+  if @start is some(from) {
+    <TicketForm from={from} desk={desk} on.close={@start = none}/>
+  }
 }
 
-// The field shows no seconds, so this drops them.
-fn from_now(lifetime: Lifetime, now: Moment) -> Moment {
-  Moment.from_ms((now + lifetime.length).ms() / 60_000 * 60_000)
+fn fill_in(edit draft: Draft<Ticket>, from: Start, now: Moment) {
+  match from {
+    :fresh(side, terms) => {
+      draft.side.set(side)
+      draft.place.set(terms.place)
+      draft.price.currency.set(terms.currency)
+      draft.price.unit.set(terms.unit)
+      draft.expires_at.set(from_now(:session, now))
+    }
+    :replacing(_, earlier) => draft.set(earlier)
+  }
 }
 
-// A new ticket starts in its author's own terms.
-pub view TicketDialog(side: Side, terms: Terms, desk: Catalog, on.close) {
+fn send(from: Start, said: Ticket) {
+  if from is :replacing(old_id, _) {
+    id = await Server.posts.replace(old_id, said)
+    if router.segments().has(old_id) { router.replace("/posts/{id}") }
+  } else {
+    _ = await Server.posts.add(said)
+  }
+
+  toasts.show("Your {said.side.name} is on the board.", kind: :success)
+}
+
+view TicketForm(from: Start, desk: Catalog, on.close) {
   var opened_at = Clock.now()
-  var draft = Draft<Ticket>.blank().preset((edit new) => {
-    new.side.set(side)
-    new.place.set(terms.place)
-    new.price.currency.set(terms.currency)
-    new.price.unit.set(terms.unit)
-    new.expires_at.set(from_now(:session, @opened_at))
-  })
+  var draft = Draft<Ticket>.blank().preset((edit new) => fill_in(edit new, from, @opened_at))
+  live side = @draft.side.value() else :bid
 
-  <dialog.Dialog class="ticket {side.name}" aria-label="New {side.name}" on.close={on.close()}>
+  <dialog.Dialog class="ticket {@side.name}" aria-label="New {@side.name}" on.close={on.close()}>
     <h2>
-      if side is :bid { "Bid to buy" } else { "Offer to sell" }
+      if @side is :bid { "Bid to buy" } else { "Offer to sell" }
     </h2>
+    if from is :replacing(_, earlier) { <p class="muted">"This replaces {earlier.label()}."</p> }
     <form
       edits={edit @draft}
-      key={side}
+      key={from}
       data-never-store=""
       on.submit={
-        _ = await Server.posts.add(form)
-        toasts.show("Your {side.name} is on the board.", kind: :success)
+        await send(from, form)
         on.close()
       }
     >
@@ -55,57 +75,7 @@ pub view TicketDialog(side: Side, terms: Terms, desk: Catalog, on.close) {
         value={edit @draft.note}
         placeholder="Counterparty, quality or payment"
       />
-      <FormButtons accept="Post the {side.name}" on.cancel={on.close()}/>
+      <FormButtons accept="Post the {@side.name}" on.cancel={on.close()}/>
     </form>
   </dialog.Dialog>
-}
-
-view PriceFields(edit draft: Draft<Ticket>, desk: Catalog) {
-  <div class="fields">
-    <Field label="Price" value={edit @draft.price.amount} inputmode="decimal" required autofocus/>
-    <label>"Currency" <select value={edit @draft.price.currency}><CurrencyOptions/></select></label>
-    <div>
-      <label>
-        "Per" <select value={edit @draft.price.unit}><UnitOptions desk={desk}/></select>
-      </label>
-    </div>
-  </div>
-}
-
-view DeliveryFields(edit draft: Draft<Ticket>, desk: Catalog, first_month: YearMonth) {
-  <div class="fields">
-    <div>
-      <label>
-        "Month"
-        <select value={edit @draft.month} required>
-          <option value=""></option>
-          for ahead in 0..=max_months_ahead {
-            month = first_month.plus_months(ahead) else continue
-            <option value="{month}">{month_label(month)}</option>
-          }
-        </select>
-      </label>
-    </div>
-    <div>
-      <label>"Place" <select value={edit @draft.place}><PlaceOptions desk={desk}/></select></label>
-    </div>
-    <Field label="Tons" value={edit @draft.tons} inputmode="numeric" placeholder="Optional"/>
-  </div>
-}
-
-view ExpiryField(edit expires_at: Draft<Moment>) {
-  <div class="stack expiry">
-    <Field label="Expires" type="datetime-local" value={edit @expires_at} required/>
-    <div class="row" role="group" aria-label="Expire in">
-      for lifetime in Lifetime.all {
-        <button
-          type="button"
-          class="small"
-          on.click={@expires_at.set(from_now(lifetime, Clock.now()))}
-        >
-          {lifetime.label}
-        </button>
-      }
-    </div>
-  </div>
 }
