@@ -56,7 +56,9 @@ dialog.ticket { width: 34rem }
 .book-side th { background: color-mix(in oklab, var(--side) 9%, var(--background)) }
 .book-side th:first-child { width: 40%; color: var(--side) }
 .book-side :is(th, td) { padding-inline: 0.75rem 0.25rem; white-space: normal; overflow-wrap: anywhere }
-.book-side small { display: block; color: var(--muted-foreground) }
+.author-buttons { justify-content: end }
+.what b { color: var(--side) }
+:is(.book-side, .my-posts) small { display: block; color: var(--muted-foreground) }
 strong.price { font-size: 1.125rem; color: var(--side) }
 
 /* Gold is kept for bids and offers that meet. */

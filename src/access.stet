@@ -29,6 +29,16 @@ pub fn live_posts(db: State, user: User, now: Moment) -> List<SignedPost> {
   ids.sorted().filter_map(id => visible_post(db, user, now, id))
 }
 
+// The live ones come first, and then the rest. Each group has its newest first.
+pub fn own_post_ids(db: State, user: User, now: Moment) -> List<Text> {
+  live_ids = Set.of(db.posts.all_by(it => it.live_until).after(now).keys())
+  db.posts
+    .all_with_key(it => it.author, user.id)
+    .reversed()
+    .keys()
+    .sorted_by(id => not live_ids.has(id))
+}
+
 pub fn SignedPost.is_by(self, user_id: Str) -> Bool { @author_id == user_id }
 
 pub fn post_to_withdraw(db: State, user: User, now: Moment, id: Str) -> Post {

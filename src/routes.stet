@@ -7,6 +7,7 @@ import ./board
 import ./catalog
 import ./details
 import ./freight
+import ./my_posts
 import ./people
 import ./posts
 import ./rates
@@ -28,6 +29,7 @@ pub fn add(edit router: backend.Router) {
   catalog.add_routes(edit router)
   details.add_routes(edit router)
   freight.add_routes(edit router)
+  my_posts.add_routes(edit router)
   people.add_routes(edit router)
   posts.add_routes(edit router)
   rates.add_routes(edit router)

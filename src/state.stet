@@ -31,6 +31,7 @@ pub FreightIndexes is store.Indexes<(Text, Text), Freight> {
 }
 
 pub data PostIndexes {
+  author: store.Index<Text>,
   live_until: store.Index<Moment>,  // This leaves out those that are withdrawn.
   unit: store.Index<Text>,
   place: store.Index<Text>,
@@ -38,6 +39,7 @@ pub data PostIndexes {
 
 pub PostIndexes is store.Indexes<Text, Private<Post>> {
   fn add_keys(edit self, _id: Text, stored: Private<Post>) {
+    @author.add(stored.owner)
     saved = stored.read_for_index(@live_until)
     if not saved.is_withdrawn { @live_until.add(saved.ticket.expires_at) }
     @unit.add(saved.ticket.price.unit)

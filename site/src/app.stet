@@ -4,6 +4,7 @@ import site
 import ./layout { Entrance }
 import ./account_screen
 import ./board_screen
+import ./my_posts_screen
 import ./pair_sheet
 import ./people_screen
 import ./post_sheet

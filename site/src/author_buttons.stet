@@ -1,33 +1,33 @@
 // What its author can do to a live post.
 import widgets/dialog
-import ../../src/listings { Listing }
+import ../../share/ticket { Ticket }
 import ../../src/posts
 import ./ticket_form { open_ticket }
 
-pub view AuthorButtons(listing: Listing) {
+pub view AuthorButtons(id: Text, said: Ticket) {
   action withdraw() {
     skip if running
 
-    question = "Withdraw your {listing.ticket.side.name}?"
+    question = "Withdraw your {said.side.name}?"
     if await dialog.confirm(
       question,
-      detail: listing.ticket.label(),
+      detail: said.label(),
       accept: "Withdraw it",
       is_destructive: true,
     ) {
-      await Server.posts.withdraw(listing.id)
+      await Server.posts.withdraw(id)
     }
   }
 
   <div class="row end author-buttons">
     <button
       class="small"
-      aria-label="Reprice {listing.ticket.label()}"
-      on.click={open_ticket(:replacing(listing.id, listing.ticket))}
+      aria-label="Reprice {said.label()}"
+      on.click={open_ticket(:replacing(id, said))}
     >
       "Reprice"
     </button>
-    <button class="small" aria-label="Withdraw {listing.ticket.label()}" on.click={withdraw()}>
+    <button class="small" aria-label="Withdraw {said.label()}" on.click={withdraw()}>
       "Withdraw"
     </button>
   </div>

@@ -2,7 +2,7 @@
 import extra/data_table
 import widgets/relative_time { RelativeTime }
 import ../../share/terms { Side, Terms }
-import ../../share/ticket { month_label }
+import ../../share/ticket { Ticket, month_label }
 import ../../src/board { Book }
 import ../../src/listings { Listing }
 import ./flags { Flag, MeetingPairs }
@@ -36,7 +36,7 @@ view BookSide(side: Side, month: Str, listed: List<Listing>, terms: Terms) {
       view cell(listing, field) {
         match field {
           "figure" => <PriceCell listing={listing}/>
-          "posted" => <PostedCell listing={listing}/>
+          "posted" => <PostedPrice said={listing.ticket}/>
           else => <TraderCell listing={listing}/>
         }
       }
@@ -56,12 +56,14 @@ view PriceCell(listing: Listing) {
   if listing.figure is :unconverted(reason) { <small>{reason}</small> }
 }
 
-view PostedCell(listing: Listing) {
-  <span class="posted">{listing.ticket.price.label()}</span>
-  <small>
-    {listing.ticket.place}
-    if listing.ticket.tons is some(tons) { " · {tons.with_commas()} t" }
-  </small>
+pub view PostedPrice(said: Ticket) {
+  <div>
+    <span class="posted">{said.price.label()}</span>
+    <small>
+      {said.place}
+      if said.tons is some(tons) { " · {tons.with_commas()} t" }
+    </small>
+  </div>
 }
 
 view TraderCell(listing: Listing) {

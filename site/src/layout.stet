@@ -45,6 +45,7 @@ pub view Shell(children: view()) in Layout {
       <a class="brand" href="/"><Icon name={icons.sprout}/>"Soybean Desk"</a>
       <nav>
         <NavLink href="/" section=""><Icon name={icons.arrow_left_right}/>"Board"</NavLink>
+        <NavLink href="/mine" section="mine"><Icon name={icons.notebook_pen}/>"My posts"</NavLink>
         <NavLink href="/rates" section="rates"><Icon name={icons.scale}/>"Rates"</NavLink>
         if @me.is_head {
           <NavLink href="/people" section="people"><Icon name={icons.users}/>"People"</NavLink>
@@ -62,9 +63,14 @@ pub view Shell(children: view()) in Layout {
   <toasts.ToastList/>
 }
 
-// The link is the current one while the address begins with `section`.
 view NavLink(section: Str, children: view(), ...a) {
-  <a aria-current={if (router.segments().first() else "") == section { "page" }} ...>
+  // The sheets for a post and a pair are part of the board.
+  live current = match router.segments().first() else "" {
+    "posts" | "pairs" => ""
+    other => Text(other)
+  }
+
+  <a aria-current={if @current == section { "page" }} ...>
     children()
   </a>
 }

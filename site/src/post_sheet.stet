@@ -51,7 +51,9 @@ view Headline(shown: PostDetails) {
         "This has {if shown.status is :expired { "expired" } else { "been withdrawn" }}"
       </span>
     }
-    if shown.listing.is_mine and shown.status is :live { <AuthorButtons listing={shown.listing}/> }
+    if shown.listing.is_mine and shown.status is :live {
+      <AuthorButtons id={shown.listing.id} said={shown.listing.ticket}/>
+    }
   </div>
 }
 

@@ -11,7 +11,10 @@ import ./forms { Field, FormButtons }
 import ./ticket_fields { DeliveryFields, ExpiryField, PriceFields, from_now }
 
 // What a ticket starts from.
-pub type Start = fresh(side: Side, terms: Terms) | replacing(id: Text, earlier: Ticket)
+pub type Start =
+  | fresh(side: Side, terms: Terms)
+  | replacing(id: Text, earlier: Ticket)
+  | again(earlier: Ticket)
 
 var start: Start? = none
 
@@ -34,6 +37,7 @@ fn fill_in(edit draft: Draft<Ticket>, from: Start, now: Moment) {
       draft.expires_at.set(from_now(:session, now))
     }
     :replacing(_, earlier) => draft.set(earlier)
+    :again(earlier) => draft.set(Ticket { ..earlier, expires_at: from_now(:session, now) })
   }
 }
 

@@ -1,0 +1,46 @@
+import test_tabs { css }
+import server/scenarios { wait }
+import ./main { play }
+import ./posts
+import ./restating { inland }
+import ./sample_desk { inland_offer, open_desk, port_bid, trader }
+
+with scenarios
+
+test "a trader sees just their own posts, live ones first, and can post one again" with test_tabs {
+  play(() => {
+    (head, ann) = (open_desk(), trader("ann", inland))
+    _ = head.send(Server.posts.add(port_bid(430)))
+    _ = ann.send(Server.posts.add(inland_offer(101)))
+    _ = ann.send(Server.posts.add(Ticket { ..inland_offer(102), expires_at: Clock.now() + 1m }))
+    ann.send(Server.posts.withdraw(ann.send(Server.posts.add(port_bid(403)))))
+    wait(2m)
+
+    tab = ann.open_tab("/mine")
+    expect tab.texts(css(".posted")) == ["R$ 101.00/sack", "US$ 403.00/ton", "R$ 102.00/sack"]
+    expect tab.texts(css(".what"))
+      == ["Offer for May 2027", "Bid for May 2027", "Offer for May 2027"]
+    expect tab.texts(css("td .status")) == ["Live", "Withdrawn", "Expired"]
+    expect tab.texts(css("tbody td"))[2..4] == ["Mar 1, 2027, 9:00 AM", "Mar 1, 2027, 10:00 AM"]
+
+    tab.click("Post R$ 102.00/sack at Sorriso for May 2027 again")
+    tab.click("Post the offer")
+    expect tab.texts(css("td .status")) == ["Live", "Live", "Withdrawn", "Expired"]
+    expect tab.texts(css(".posted"))[0] == "R$ 102.00/sack"
+  })
+}
+
+test "the second page starts where the first one ends" with test_tabs {
+  play(() => {
+    head = open_desk()
+    tab = head.open_tab("/mine")
+    expect tab.is_visible("You haven't posted a bid or an offer yet.")
+    for tons in 1..=27 {
+      _ = head.send(Server.posts.add(Ticket { ..port_bid(430), tons }))
+    }
+
+    wait(3s)
+    tab.click("Next page")
+    expect tab.texts(css("td small")) == ["Santos · 2 t", "Santos · 1 t"]
+  })
+}
