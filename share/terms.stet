@@ -28,3 +28,7 @@ pub table Side | title: Str | with_article: Str {
   bid          | "Bid"      | "a bid"
   offer        | "Offer"    | "an offer"
 }
+
+pub fn Side.opposite(self) -> Side {
+  if self is :bid { :offer } else { :bid }
+}

@@ -30,6 +30,8 @@ button.primary:is(.bid, .offer), .ticket button.primary { border-color: var(--si
 button.primary:is(.bid, .offer):hover, .ticket button.primary:hover { filter: brightness(1.1) }
 dialog.ticket { width: 34rem }
 .ticket h2 { color: var(--side) }
+.preview { display: grid; align-content: center; gap: 0.375rem; min-height: 5.75rem }
+.preview > p { text-align: center }
 .expiry, .expiry .row { --gap: 0.375rem }
 
 .ticker { display: flex; flex-wrap: wrap; column-gap: 1rem; font-size: 0.8125rem }

@@ -2,17 +2,14 @@
 import time { YearMonth }
 import server/backend { Now, User }
 import ../share/terms { Terms }
-import ../share/ticket { Ticket }
 import ./access { SignedPost }
 import ./fraction { Fraction }
 import ./listings { Listing, best_first }
 import ./matching { meeting_pairs }
+import ./pairs { Pair, width_of }
 import ./rate_sheet { RateSheet }
 import ./state { State }
-import ./verdicts { Verdict }
 import ./viewpoint { Viewpoint, viewpoint_of }
-
-pub data Pair { bid: Listing, offer: Listing, verdict: Verdict }
 
 // Each side has its best price first. Of the `pair_count` pairs that meet, `pairs` has the widest.
 pub data Book {
@@ -64,9 +61,8 @@ fn widest(
 ) -> List<(Fraction, Size, Size)> {
   var best = List<(Fraction, Size, Size)>()
   for (bid_at, offer_at) in met {
-    width = dollar_margin(sheet, listed[bid_at].ticket, listed[offer_at].ticket) catch _ {
-      Fraction(0)
-    }
+    width = width_of(sheet, listed[bid_at].ticket, listed[offer_at].ticket)
+      else panic("a pair that meets can be compared")
 
     best.insert(
       best.partition_point(other => not other.0.is_below(width)),
@@ -76,20 +72,4 @@ fn widest(
   }
 
   best
-}
-
-// Pairs are ranked in dollars per kilogram, so that everyone is shown the same ones. One whose
-// currency has no rate goes last.
-fn dollar_margin(sheet: RateSheet, bid: Ticket, offer: Ticket) -> Fraction {
-  matching.margin(sheet, bid, offer)
-    .scaled(1_000_000, sheet.per_dollar(bid.price.currency).units)
-    .scaled(10_000_000, sheet.kilograms(bid.price.unit).units)
-}
-
-pub fn Pair.new(reader: Viewpoint, bid: Listing, offer: Listing) -> Pair {
-  Pair {
-    bid,
-    offer,
-    verdict: Verdict(reader.sheet, bid.ticket, offer.ticket, reader.terms.basis()),
-  }
 }

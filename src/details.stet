@@ -1,11 +1,12 @@
 // One post or one pair in full, with its arithmetic.
 import server/backend { Now, User }
 import ../share/terms { Terms }
+import ../share/ticket { Ticket }
 import ./access
 import ./arithmetic { Comparison, Part, compare, explain }
-import ./board { Pair }
-import ./listings { Listing, best_first }
+import ./listings { Listing, figure_of }
 import ./matching
+import ./pairs { Pair, pairs_with }
 import ./post { Status }
 import ./state { State }
 import ./viewpoint { Viewpoint, viewpoint_of }
@@ -27,7 +28,12 @@ pub data PairDetails { pair: Pair, comparison: Comparison? }
 export query of_post(user: User, db: State, now: Now, id: Text) -> PostDetails? {
   (signed, reader) = (try access.visible_post(db, user, now, id), try viewpoint_of(db, user, now))
   listing = Listing(db, reader, signed)
-  pairs = if signed.post.is_live(now) { pairs_with(db, user, reader, listing) } else { [] }
+  pairs = if signed.post.is_live(now) {
+    pairs_with(reader, listing, live_listings(db, user, reader))
+  } else {
+    []
+  }
+
   PostDetails {
     listing,
     status: signed.post.status(now),
@@ -64,14 +70,20 @@ export query of_pair(
   PairDetails { pair, comparison }
 }
 
-// Pairs `listing` with each live post on the other side of its month, best first.
-fn pairs_with(db: State, user: User, reader: Viewpoint, listing: Listing) -> List<Pair> {
-  others = access.live_posts(db, user, reader.now)
-    .filter(signed => signed.post.ticket.month == listing.ticket.month)
-    .map(signed => Listing(db, reader, signed))
-
-  match listing.ticket.side {
-    :bid => best_first(reader, :offer, others).map(offer => Pair(reader, listing, offer))
-    :offer => best_first(reader, :bid, others).map(bid => Pair(reader, bid, listing))
+// Says how a ticket would compare with the other side of its month, before it's posted.
+export query preview(user: User, db: State, now: Now, ticket: Ticket) -> List<Pair> {
+  reader = viewpoint_of(db, user, now) else return []
+  unposted = Listing {
+    id: "",
+    ticket,
+    author: "",
+    is_mine: true,
+    figure: figure_of(reader, ticket),
   }
+
+  pairs_with(reader, unposted, live_listings(db, user, reader))
+}
+
+fn live_listings(db: State, user: User, reader: Viewpoint) -> List<Listing> {
+  access.live_posts(db, user, reader.now).map(signed => Listing(db, reader, signed))
 }

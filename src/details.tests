@@ -133,3 +133,21 @@ test "a flag opens its arithmetic, which lasts only while both posts are live" w
     )
   })
 }
+
+test "a ticket shows what it would meet as it's typed" with test_tabs {
+  play(() => {
+    head = open_desk()
+    for ticket in [port_bid(420), port_bid(435)] { _ = head.send(Server.posts.add(ticket)) }
+    tab = trader("ann", inland).open_tab("/")
+    tab.click("Post an offer")
+    tab.type("Price", "110")
+    tab.type("Month", "June 2027")
+    expect tab.is_visible("There are no bids for June 2027 yet.")
+    tab.type("Month", "May 2027")
+    expect tab.texts(css(".preview > small, .preview strong"))
+      == ["Against the nearest bid", "Short by R$ 3.50/sack"]
+    tab.type("Price", "102")
+    expect tab.texts(css(".preview > small, .preview strong"))
+      == ["This would meet 2 bids", "Meets by R$ 4.50/sack"]
+  })
+}

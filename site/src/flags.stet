@@ -1,8 +1,9 @@
 // The flags on bids and offers that meet.
 import icons { Icon }
 import ../../share/terms { Side }
-import ../../src/board { Book, Pair }
+import ../../src/board { Book }
 import ../../src/listings { Listing }
+import ../../src/pairs { Pair }
 
 pub view Flag(children: view()) {
   <span class="flag"><Icon name={icons.flag}/>children()</span>

@@ -27,7 +27,7 @@ view PostSheet(id: Text) at "/posts/{id}" in BoardLayout {
       }
       if not shown.pairs.is_empty() {
         side = shown.listing.ticket.side
-        <h3>"Against the month's {if side is :bid { "offers" } else { "bids" }}"</h3>
+        <h3>"Against the month's {side.opposite().name}s"</h3>
         <PairCards pairs={shown.pairs} hidden_side={side}/>
       }
     } else {

@@ -9,6 +9,7 @@ import ../../src/catalog { Catalog }
 import ../../src/posts
 import ./forms { Field, FormButtons }
 import ./ticket_fields { DeliveryFields, ExpiryField, PriceFields, from_now }
+import ./ticket_preview { TicketPreview }
 
 // What a ticket starts from.
 pub type Start =
@@ -79,6 +80,7 @@ view TicketForm(from: Start, desk: Catalog, on.close) {
         value={edit @draft.note}
         placeholder="Counterparty, quality or payment"
       />
+      <TicketPreview said={@draft.value()}/>
       <FormButtons accept="Post the {@side.name}" on.cancel={on.close()}/>
     </form>
   </dialog.Dialog>
