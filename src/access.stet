@@ -4,6 +4,7 @@ import calls
 import server/backend { User }
 import server/private_rows { Private }
 import ./post { Post }
+import ./roles
 import ./state { State }
 
 pub data SignedPost { id: Text, author_id: Text, post: Post }
@@ -46,4 +47,9 @@ pub fn post_to_withdraw(db: State, user: User, now: Moment, id: Str) -> Post {
     visible_post(db, user, now, id) else fail calls.not_found("That post isn't on the board.")
   if not signed.is_by(user.id) { fail calls.forbidden("Only its author can withdraw a post.") }
   signed.post
+}
+
+// For an export that reads posts, and so takes a `User`.
+pub fn check_is_head(user: User) {
+  if roles.with_rank(user.role) != :head { fail calls.forbidden("That's only for a desk head.") }
 }

@@ -68,7 +68,7 @@ test "a post that lacks a rate goes last, and says what's missing" with test_tab
 
     tab = bo.open_tab("/")
     expect offers(tab) == ["US$ 430.00", "Unconverted"]
-    expect tab.is_visible("No freight for Rio Verde → Santos")
+    expect tab.is_visible("No freight between Rio Verde and Santos")
 
     set_rate(head, :brl, 4)
     expect becomes_true(3s, () => offers(tab) == ["US$ 537.50", "Unconverted"])

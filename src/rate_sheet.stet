@@ -10,13 +10,18 @@ pub data RateSheet {
 }
 
 // A figure that a conversion needs, and the sheet doesn't have.
-pub type Missing = exchange_rate(Currency) | unit_size(Text) | freight(Route)
+pub type Missing =
+  | exchange_rate(Currency)
+  | unit_size(Text)
+  | freight(Route)
+  | either_freight(first: Text, second: Text)  // A route in either direction would do.
 
 pub fn Missing.label(self) -> Text {
   match self {
     :exchange_rate(currency) => "No {currency.code} exchange rate"
     :unit_size(unit) => "No size for a {unit}"
     :freight(route) => "No freight for {route.label()}"
+    :either_freight(first, second) => "No freight between {first} and {second}"
   }
 }
 

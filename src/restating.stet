@@ -54,6 +54,10 @@ fn haul_between(sheet: RateSheet, side: Side, place: Str, home: Str) -> Haul {
     return Haul { route: paid, cost, is_added: side is :offer }
   }
 
-  cost = sheet.freight.get(other) else fail Missing.freight(paid)
+  cost = sheet.freight.get(other) else {
+    (first, second) = if place < home { (place, home) } else { (home, place) }
+    fail Missing.either_freight(first, second)
+  }
+
   Haul { route: other, cost, is_added: side is :bid }
 }

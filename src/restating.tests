@@ -53,7 +53,7 @@ test "freight isn't guessed through a third place" {
   var sheet = sample_sheet()
   sheet.freight[Route { origin: "Rio Verde", destination: "Santos" }] = reais_a_ton(290)
   expect figure(sheet, :offer, reais_a_sack(110), "Rio Verde", inland)
-    == "No freight for Rio Verde → Sorriso"
+    == "No freight between Rio Verde and Sorriso"
 }
 
 // The parts are 333.333… and 80.004, which would come to 413.33 if each were rounded first.

@@ -2,6 +2,7 @@
 import ../../src/account
 import ../../src/catalog
 import ../../src/freight
+import ../../src/gaps
 import ../../src/rates
 import ./exchange_rates { ExchangeRates }
 import ./freight_costs { FreightCosts }
@@ -20,10 +21,28 @@ view RatesScreen() at "/rates" in Shell {
     <h1>"Rates"</h1>
     <p>"The desk head keeps these. A change restates every post at once."</p>
   </hgroup>
+  if @me.is_head { <Gaps/> }
   <div class="columns">
     <ExchangeRates listed={@listed_rates} may_edit={@me.is_head}/>
     <Units listed={@desk.units} may_edit={@me.is_head}/>
     <Places listed={@desk.places} may_edit={@me.is_head}/>
   </div>
   <FreightCosts listed={@routes} desk={@desk} may_edit={@me.is_head}/>
+}
+
+view Gaps() {
+  live found = Server.gaps.list()
+
+  if @found is some(listed) and not listed.is_empty() {
+    <div class="alert warning gaps">
+      <div>
+        <strong>"Some live posts are unconverted for someone on the desk"</strong>
+        <ul>
+          for gap in listed {
+            <li>"{gap.label}, for {gap.post_count.with_noun("post", "posts")}"</li>
+          }
+        </ul>
+      </div>
+    </div>
+  }
 }
