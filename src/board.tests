@@ -180,3 +180,23 @@ test "traders who post at the same moment are all flagged, and the pairs left ou
     expect tab.is_visible("3 more pairs meet. Open a flagged post to see all of its own.")
   })
 }
+
+test "only the trader whose post is met is told, and only once" with test_tabs {
+  play(() => {
+    (head, ann) = (open_desk(), trader("ann", inland))
+    _ = ann.send(Server.posts.add(inland_offer(105)))
+    (anns, bos) = (ann.open_tab("/"), trader("bo", at_port).open_tab("/"))
+    for said in [port_bid(430), port_bid(431)] {
+      _ = head.send(Server.posts.add(said))
+      wait(3s)
+    }
+
+    expect anns.is_visible("Your offer of R$ 105.00/sack at Sorriso for May 2027 meets a bid.")
+    expect anns.count(css(".toast")) == 1 and bos.count(css(".toast")) == 0
+
+    anns.hide()
+    _ = ann.send(Server.posts.add(inland_offer(104)))
+    wait(35s)
+    expect anns.title() == "(2 met) Board · Soybean Desk" and bos.title() == "Board · Soybean Desk"
+  })
+}

@@ -5,6 +5,7 @@ import ../../share/terms { Side, Terms }
 import ../../src/account
 import ../../src/board { Board }
 import ../../src/catalog
+import ./alerts { Alerts }
 import ./books { MonthBook }
 import ./exchange_rates { RateTicker }
 import ./layout { Shell }
@@ -31,6 +32,7 @@ pub view BoardLayout(children: view()) in Shell {
       <PostButtons terms={shown.terms}/>
     </header>
     <Books shown={shown}/>
+    <Alerts shown={shown}/>
     children()
   } else {
     <Welcome desk={@desk} is_head={@me.is_head}/>
