@@ -36,3 +36,4 @@ Prices:
 - A restated price has two decimals, or four for a unit under 50 kg, such as a bushel. A half rounds away from zero.
 - A trader's own bid and offer can be flagged against each other. Volume has no bearing on a flag.
 - A unit or a place can't be renamed, and can only be removed if no post, past or present, and no route names it. Anyone who was reading in it is asked to choose again.
+- People can change the name on their posts, but not to a colleague's.

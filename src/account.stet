@@ -1,5 +1,6 @@
 // Joining, signing in, and a user's own account.
-import calls
+import calls { Edit }
+import unicode
 import server/backend { Password, Session, User }
 import ../share/joining { anyone_may_join }
 import ./account_mail
@@ -8,12 +9,26 @@ import ./state { database, State }
 
 pub type UserName = state.UserName
 
-pub fn name_of(db: State, user_id: Str) -> Text { db.names.get(user_id) else "" }
+pub fn name_of(db: State, user_id: Str) -> UserName { db.names.get(user_id) else "Someone" }
 
-pub data Profile { name: Text, is_head: Bool }
+pub data Profile { name: UserName, is_head: Bool }
 
 export query me(user: User, db: State) -> Profile {
   Profile { name: name_of(db, user.id), is_head: roles.with_rank(user.role) is :head }
+}
+
+export mutation rename(user: User, edit db: State, change: Edit<UserName>) -> UserName {
+  name = change.over(name_of(db, user.id))
+
+  // A post is signed with its author's name, so nobody may take a colleague's.
+  for row in db.names.all() {
+    if row.key() != user.id and unicode.name_key(row.value()) == unicode.name_key(name) {
+      fail calls.invalid("A colleague already goes by that name.")
+    }
+  }
+
+  db.names.put(user.id, name)
+  name
 }
 
 // The page calls this twice: the first call mails a code, and the second brings it. Without that, a

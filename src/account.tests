@@ -64,3 +64,16 @@ test "nobody joins without the code that was mailed to their address" with scena
     expect anonymous().send(Server.account.sign_in("bo@example.com", "a-password")) fails _
   })
 }
+
+test "someone can change their name, but not to a colleague's" with scenarios, test_tabs {
+  play(() => {
+    (head, _) = (signed_in("admin"), joined("ann"))
+    tab = head.open_tab("/account")
+    tab.type("Name on your posts", "ANN")
+    tab.click("Change name")
+    expect tab.is_visible("A colleague already goes by that name.")
+    tab.type("Name on your posts", "Helena")
+    tab.click("Change name")
+    expect head.send(Server.account.me()).name == "Helena"
+  })
+}
