@@ -9,6 +9,9 @@
 .entrance > hgroup strong { font-size: 1.5rem }
 .entrance > hgroup svg { width: 2.75rem; height: 2.75rem; color: var(--primary-text) }
 .fields { display: grid; grid-auto-flow: column; grid-auto-columns: minmax(0, 1fr); gap: 0.75rem; align-items: start }
+.columns > section > header { min-height: 1.75rem }
+.gaps ul { margin-block: 0.25rem 0 }
+td dialog { text-align: start; white-space: normal }
 .welcome { width: 100%; max-width: 34rem; margin: 10vh auto 0 }
 .terms-picker { display: flex; align-items: center; gap: 0.5rem; color: var(--muted-foreground); white-space: nowrap }
 .terms-picker select { width: auto; min-width: 0; font-weight: 600; color: var(--foreground) }
@@ -91,18 +94,30 @@ dialog.board-sheet { width: 32rem; max-width: 100vw }
 .board-sheet h3 { margin-top: 0.5rem }
 .headline p { color: var(--muted-foreground) }
 .headline strong { display: block; font-size: 2rem; line-height: 1.2; color: var(--side) }
-.facts { display: grid; grid-template-columns: 6rem minmax(0, 1fr); gap: 0.375rem 1rem; overflow-wrap: anywhere }
+.facts { display: grid; grid-template-columns: 6rem minmax(0, 1fr); gap: 0.375rem 1rem; align-items: baseline; overflow-wrap: anywhere }
 .facts dt { color: var(--muted-foreground) }
 .facts dd { margin: 0 }
 
 .working { padding: 0 1rem 0.5rem; border: 1px solid var(--border); border-radius: var(--radius); background: var(--background) }
 .working h4 { margin: 0.875rem 0 0.125rem; font-size: 0.8125rem; color: var(--primary-text) }
-.line { display: flex; justify-content: space-between; align-items: baseline; gap: 1rem; padding-block: 0.25rem; font-variant-numeric: tabular-nums }
-.line small { display: inline-block; color: var(--muted-foreground) }
-.line b { font-weight: 400; text-align: end }
+.line { display: flex; justify-content: space-between; align-items: baseline; gap: 1rem; margin: 0; padding-block: 0.25rem; font-variant-numeric: tabular-nums }
+.line small { font-weight: 400; display: inline-block; color: var(--muted-foreground) }
+.line b { flex: none; max-width: 65%; overflow-wrap: anywhere; font-weight: 400; text-align: end }
 .answer { margin-top: 0.5rem; padding-top: 0.375rem; border-top: 3px double var(--input) }
 .answer, .answer b { font-weight: 600 }
 
 @media (max-width: 60rem) {
   .book { grid-template-columns: minmax(0, 1fr) }
+}
+
+@media (max-width: 40rem) {
+  .board-header > * { flex: 1 1 100% }
+  .terms-picker select:last-child, .post-buttons button { flex: 1 }
+  .book-side table { font-size: 0.8125rem }
+  .book-side th:first-child { width: 34% }
+  .book-side td .flag { margin-inline-start: 0 }
+  .book-side .row-link { display: block }
+  strong.price { font-size: 1rem }
+  .fields { grid-auto-flow: row; grid-template-columns: repeat(2, minmax(0, 1fr)) }
+  .fields > :first-child:nth-last-child(3) { grid-column: 1 / -1 }
 }

@@ -6,7 +6,7 @@ import ./main { play }
 import ./posts
 import ./rates { set_rate }
 import ./restating { at_port, inland }
-import ./sample_desk { inland_offer, open_desk, port_bid, reais_a_sack, trader }
+import ./sample_desk { busy_desk, inland_offer, open_desk, port_bid, reais_a_sack, trader }
 import ./reading
 
 with scenarios
@@ -198,5 +198,17 @@ test "only the trader whose post is met is told, and only once" with test_tabs {
     _ = ann.send(Server.posts.add(inland_offer(104)))
     wait(35s)
     expect anns.title() == "(2 met) Board · Soybean Desk" and bos.title() == "Board · Soybean Desk"
+  })
+}
+
+test "every screen of a busy desk fits a phone" with test_tabs {
+  set_time_limit(2m)
+  play(() => {
+    tab = busy_desk().0.open_tab("/")
+    tab.resize(390, 800)
+    for link in ["Rates", "People", "My posts", "Board"] {
+      tab.click(link)
+      expect not tab.overflows_horizontally(css("html"))
+    }
   })
 }

@@ -1,6 +1,7 @@
 // Scenes run the real main on a simulated network, disk and clock.
 import server/scenarios
-import ./sample_desk { busy_desk }  // so that stet eval has it
+
+// These are for `stet eval`, as when taking screenshots.
 
 // Starts the server and runs a scene.
 pub fn play(scene: fn()) {

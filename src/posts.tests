@@ -90,7 +90,7 @@ test "a ticket starts in its author's terms, and its time is in their zone" with
     tab.visit("/")
     sign_in_by_form(tab, "ann", "a-password")
     start_offer(tab, "105.25")
-    tab.type("Tons", "600")
+    tab.type("Metric tons", "600")
     tab.type("Note (optional)", "Fazenda Aurora")
     tab.type("Expires", "2027-03-01T05:00")
     tab.click("Post the offer")

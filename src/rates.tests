@@ -55,8 +55,8 @@ test "a rate shows its age, which starts over when it's confirmed" with test_tab
     set_rate(head, :brl, 5)
     wait(3h)
     tab = head.open_tab("/rates")
-    expect tab.is_visible("Set 3 hours ago")
+    expect tab.is_visible("Updated 3 hours ago")
     set_rate(head, :brl, 5)
-    expect becomes_true(3s, () => tab.is_visible("Set now"))
+    expect becomes_true(3s, () => tab.is_visible("Updated now"))
   })
 }

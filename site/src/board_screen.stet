@@ -67,4 +67,7 @@ view Books(shown: Board) {
       <MonthBook book={book} terms={shown.terms}/>
     }
   </tabs.Panel>
+  <small class="muted">
+    "Open any price or flag for its arithmetic. A flag counts the freight straight from the offer to the bid, so its margin can differ from the gap between their prices at {shown.terms.place}."
+  </small>
 }

@@ -22,7 +22,7 @@ view RateRow(rate: ListedRate, may_edit: Bool) {
     <div>
       {rate.currency.title}
       if rate.set_at is some(set_at) {
-        <small>"Set " <RelativeTime at={set_at} is_past={true}/></small>
+        <small>"Updated " <RelativeTime at={set_at} is_past={true}/></small>
       }
     </div>
     match rate.per_dollar {
@@ -80,7 +80,7 @@ pub view RateTicker() {
       (some(per_dollar), some(set_at)) = (rate.per_dollar, rate.set_at) else continue
       <span>
         <b>"USD/{rate.currency.code} {money.plain(per_dollar)}"</b>
-        " set "
+        " updated "
         <RelativeTime at={set_at} is_past={true}/>
       </span>
     }

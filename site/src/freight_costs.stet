@@ -14,7 +14,7 @@ pub view FreightCosts(listed: List<PricedRoute>, desk: Catalog, may_edit: Bool) 
     data_table.column("route.origin", "From"),
     data_table.column("route.destination", "To"),
     data_table.column("cost", "Cost", numeric: true, has_data: false),
-    data_table.column("set_at", "Set"),
+    data_table.column("set_at", "Updated"),
     data_table.actions_column("Changes", width: 120),
   ]
   live table = data_table.table(listed, priced => priced.route.label(), @columns)

@@ -22,7 +22,9 @@ pub view Layout(children: view()) {
 }
 
 // Goes around the screens that a visitor can see.
-pub view Entrance(children: view()) in Layout {
+pub view EntranceLayout(children: view()) in Layout { <Entrance>children()</Entrance> }
+
+pub view Entrance(children: view()) {
   <main class="flow narrow entrance">
     <hgroup>
       <Icon name={icons.sprout}/>

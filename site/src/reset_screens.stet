@@ -2,9 +2,9 @@
 import router
 import ../../src/reset
 import ./forms { Field }
-import ./layout { Entrance }
+import ./layout { EntranceLayout }
 
-view ForgotPassword() at "/forgot-password" in Entrance {
+view ForgotPassword() at "/forgot-password" in EntranceLayout {
   var is_sent = false
 
   <title>"Forgot your password?"</title>
@@ -29,7 +29,7 @@ view ForgotPassword() at "/forgot-password" in Entrance {
 }
 
 // The mailed link is /reset#CODE. Opening a second one in the same tab changes only the code.
-view ChoosePassword() at "/reset" in Entrance {
+view ChoosePassword() at "/reset" in EntranceLayout {
   var is_set = false
 
   <title>"Choose a password"</title>

@@ -47,7 +47,7 @@ pub view DeliveryFields(edit draft: Draft<Ticket>, desk: Catalog, first_month: Y
     <div>
       <label>"Place" <select value={edit @draft.place}><PlaceOptions desk={desk}/></select></label>
     </div>
-    <Field label="Tons" value={edit @draft.tons} inputmode="numeric" placeholder="Optional"/>
+    <Field label="Metric tons" value={edit @draft.tons} inputmode="numeric" placeholder="Optional"/>
   </div>
 }
 
