@@ -6,7 +6,8 @@
 
 .entrance { padding-block-start: 12vh }
 .entrance > hgroup { display: grid; justify-items: center; gap: 0.25rem; text-align: center }
-.entrance > hgroup strong { font-size: 1.5rem }
+.entrance > hgroup strong { font-size: 1.75rem; color: var(--foreground) }
+.entrance h1 { font-size: 1.25rem }
 .entrance > hgroup svg { width: 2.75rem; height: 2.75rem; color: var(--primary-text) }
 .fields { display: grid; grid-auto-flow: column; grid-auto-columns: minmax(0, 1fr); gap: 0.75rem; align-items: start }
 .columns > section > header { min-height: 1.75rem }
@@ -54,6 +55,7 @@ dialog.ticket { width: 34rem }
 .book { display: grid; grid-template-columns: repeat(2, minmax(0, 1fr)); gap: 0.625rem 1rem; align-items: start }
 .book > :not(.book-side) { grid-column: 1 / -1 }
 .book-side { overflow: hidden; border: 1px solid var(--border); border-radius: var(--radius); background: var(--card) }
+.empty-side { display: grid; place-items: center; align-self: stretch; margin: 0; padding: 0.75rem; border: 1px dashed var(--border); border-radius: var(--radius); color: var(--muted-foreground) }
 .book-side > div { margin: 0; padding: 0 }
 .book-side > div + div { padding: 0.5rem 0.75rem }
 .book-side tr:last-child td { border-bottom: 0 }

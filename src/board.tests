@@ -53,7 +53,7 @@ test "each month's tab has its best prices, and shows just that month" with test
     expect tab.texts(css(".month-tabs b"))
       == ["3 live", "2 live", "US$ 415.00", "—", "US$ 425.00", "US$ 440.00"]
     tab.click(css("[role=tab] strong", text: "April 2027"))
-    expect bids(tab) == ["US$ 415.00"]
+    expect bids(tab) == ["US$ 415.00"] and tab.is_visible("No offers for April 2027")
     bo.send(Server.posts.withdraw(early))
     expect becomes_true(3s, () => tab.texts(css(".book h2")) == ["May 2027"])
   })

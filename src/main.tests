@@ -1,8 +1,6 @@
 // Scenes run the real main on a simulated network, disk and clock.
 import server/scenarios
 
-// These are for `stet eval`, as when taking screenshots.
-
 // Starts the server and runs a scene.
 pub fn play(scene: fn()) {
   settings: [Str] = [

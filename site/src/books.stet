@@ -26,13 +26,12 @@ view BookSide(side: Side, month: Str, listed: List<Listing>, terms: Terms) {
   ]
   live table = data_table.table(listed, listing => listing.id, @columns)
 
+  if listed.is_empty() {
+    <p class="empty-side">"No {side.name}s for {month}"</p>
+    return
+  }
   <div class="book-side {side.name}">
-    <data_table.Table
-      table={@table}
-      label="{side.title}s for {month}"
-      empty="No {side.name}s"
-      cards={false}
-    >
+    <data_table.Table table={@table} label="{side.title}s for {month}" cards={false}>
       view cell(listing, field) {
         match field {
           "figure" => <PriceCell listing={listing}/>
