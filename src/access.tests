@@ -1,6 +1,7 @@
 import server/access_test { Customer }
 import server/scenarios { anonymous }
 import server/two_worlds
+import ../share/ticket { Note, Ticket }
 import ./account { joined, signed_in }
 import ./main { play }
 import ./people { invited }
@@ -8,6 +9,7 @@ import ./restating { inland }
 import ./sample_desk { inland_offer, open_desk, port_bid, trader }
 import ./posts
 import ./reading
+import ./details
 
 // This fails if a trader can see or change what's another's, or use what's only for a desk head. It
 // finds each export by itself. What the whole desk is meant to share is listed here.
@@ -51,6 +53,7 @@ test "nobody else can tell what a withdrawn post said" with scenarios {
       () => ann.post_call(Server.posts.withdraw(ann.send(Server.posts.add(port_bid(420))))),
     )
 
+    _ = bo.send(Server.details.preview(inland_offer(104)))
     _ = bo.send(Server.posts.add(inland_offer(104)))
   })
 }
@@ -68,7 +71,8 @@ fn set_up_users(name: Str) -> Customer {
   (user, signed_out, admin) = (joined(name), joined("old-{name}"), signed_in("admin"))
   expect signed_out.post("/_calls/sign_out", "").status() == 204
   (leaver, leaver_id) = invited("left-{name}", :head)
-  _ = user.send(Server.posts.add(port_bid(430)))
+  said = Ticket { ..port_bid(430), note: Note.of(name) else panic("a name is short") }
+  _ = user.send(Server.posts.replace(user.send(Server.posts.add(said)), said))
   user.send(Server.reading.choose(inland))
   Customer {
     people: [user],

@@ -49,19 +49,17 @@ pub fn are_candidates(bid: Post, offer: Post, now: Moment) -> Bool {
 }
 
 pub fn meets(sheet: RateSheet, bid: Post, offer: Post, now: Moment) -> Bool {
+  spec are_live = not bid.is_withdrawn
+    and not offer.is_withdrawn
+    and now < bid.ticket.expires_at
+    and now < offer.ticket.expires_at
+  spec are_opposed = bid.ticket.side is :bid and offer.ticket.side is :offer
   claim result
-    == (are_candidates(bid, offer, now)
+    == (are_live
+      and are_opposed
+      and bid.ticket.month == offer.ticket.month
       and can_compare(sheet, bid.ticket, offer.ticket)
       and covers(sheet, bid.ticket, offer.ticket))
-
-  // Nobody is sent after a post that has gone, or is for another month, or is on their own side.
-  claim if result { not bid.is_withdrawn and now < bid.ticket.expires_at }
-  claim if result { not offer.is_withdrawn and now < offer.ticket.expires_at }
-  claim if result {
-    bid.ticket.month == offer.ticket.month
-      and bid.ticket.side is :bid
-      and offer.ticket.side is :offer
-  }
 
   // No freight or rate, however it's set, makes a lower price look like a higher one.
   claim if result and bid.ticket.price.basis() == offer.ticket.price.basis() {

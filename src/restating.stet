@@ -14,6 +14,17 @@ pub fn restate(sheet: RateSheet, side: Side, price: Quote, place: Str, reader: T
   spec posted = sheet.weight(price.basis())
   spec wanted = sheet.weight(reader.basis())
 
+  // A price is never left unconverted if the sheet has the figures for it.
+  claim if sheet.can_convert(price.basis(), reader.basis()) and can_haul(sheet, place, reader) {
+    succeeds
+  }
+
+  // Nor is it converted without them.
+  claim if succeeds { sheet.can_convert(price.basis(), reader.basis()) }
+  claim if succeeds and result.haul is some(used) {
+    sheet.can_convert(used.cost.basis(), reader.basis())
+  }
+
   // Freight is counted just when the places differ, and is what the sheet has for that route.
   claim if succeeds { (result.haul is none) == (place == reader.place) }
   claim if succeeds and result.haul is some(used) {
@@ -60,4 +71,17 @@ fn haul_between(sheet: RateSheet, side: Side, place: Str, home: Str) -> Haul {
   }
 
   Haul { route: other, cost, is_added: side is :bid }
+}
+
+// Whether the places are the same, or a route joins them and every such route's cost converts.
+spec fn can_haul(sheet: RateSheet, place: Str, reader: Terms) -> Bool {
+  if place == reader.place { return true }
+  inward = sheet.freight.get(Route { origin: place, destination: reader.place })
+  outward = sheet.freight.get(Route { origin: reader.place, destination: place })
+  match (inward, outward) {
+    (none, none) => false
+    (some(cost), none) | (none, some(cost)) => sheet.can_convert(cost.basis(), reader.basis())
+    (some(there), some(back)) => sheet.can_convert(there.basis(), reader.basis())
+      and sheet.can_convert(back.basis(), reader.basis())
+  }
 }
