@@ -21,7 +21,6 @@ pub fn Route.label(self) -> Text { "{@origin} → {@destination}" }
 pub data Terms { currency: Currency, unit: Text, place: Text }
 
 pub fn Terms.basis(self) -> Basis { Basis { currency: @currency, unit: @unit } }
-pub fn Terms.label(self) -> Text { "{@currency.code} per {@unit} at {@place}" }
 
 // A bid is to buy, and an offer is to sell.
 pub table Side | title: Str | with_article: Str {

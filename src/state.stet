@@ -101,53 +101,69 @@ pub State is saved_state.Stored {
     kept_rates = tx.keeps_rule("only a desk head keeps the rates", same_rates or is_head)
     proved require kept_rates
 
-    routes_are_known = freight.all_changes(before.freight, (ends, _, new_row) => {
-      row = new_row else return true
-      places.has(ends.0) and places.has(ends.1) and units.has(row.cost.unit)
-    })
-
-    tx.guard_rule("a route names a unit and places that the desk has", routes_are_known)
-
-    used_units_stay = units.all_changes(before.units, (name, _, _) => {
-      units.has(name)
-        or freight.count_by(it => it.unit, name) + posts.count_by(it => it.unit, name) == 0
-    })
-
-    used_places_stay = places.all_changes(before.places, (name, _, _) => {
-      places.has(name)
-        or freight.count_by(it => it.place, name) + posts.count_by(it => it.place, name) == 0
-    })
-
-    tx.guard_rule("a unit or a place that's in use stays", used_units_stay and used_places_stay)
+    tx.guard_rule(
+      "a route names a unit and places that the desk has",
+      routes_are_known(before, after),
+    )
+    tx.guard_rule("a unit or a place that's in use stays", used_names_stay(before, after))
 
     only_own_posts = posts.all_old_rows(before.posts, row => row.owner == tx.user_id)
       and posts.all_new_values(before.posts, row => row.owner, owner => owner == tx.user_id)
     kept_authors = tx.keeps_rule("only its author can make or withdraw a post", only_own_posts)
     proved require kept_authors
 
-    only_withdrawals = posts.all_changes(before.posts, (_, old_row, new_row) => {
-      previous = old_row else return true
-      current = new_row else return false
-      reader = private_rows.read_as(previous.owner)
-      previous.read(reader) is some(was)
-        and current.read(reader) == Post { ..was, is_withdrawn: true }
-    })
-
-    kept_posts = tx.keeps_rule("all that can happen to a post is its withdrawal", only_withdrawals)
+    kept_posts = tx.keeps_rule(
+      "all that can happen to a post is its withdrawal",
+      posts_are_only_withdrawn(before, after),
+    )
     proved require kept_posts
-
-    new_posts_are_sound = posts.all_changes(before.posts, (_, old_row, new_row) => {
-      (none, some(row)) = (old_row, new_row) else return true
-      row.read(private_rows.read_as(row.owner)) is some(added)
-        and added.is_live(tx.now)
-        and places.has(added.ticket.place)
-        and units.has(added.ticket.price.unit)
-    })
 
     kept_new_posts = tx.keeps_rule(
       "a new post is live, and names a unit and a place that the desk has",
-      new_posts_are_sound,
+      new_posts_are_sound(before, after, tx.now),
     )
     proved require kept_new_posts
   }
+}
+
+fn routes_are_known(before: State, after: State) -> Bool {
+  after.freight.all_changes(before.freight, (ends, _, new_row) => {
+    row = new_row else return true
+    after.places.has(ends.0) and after.places.has(ends.1) and after.units.has(row.cost.unit)
+  })
+}
+
+fn used_names_stay(before: State, after: State) -> Bool {
+  State { units, places, freight, posts, .. } = after
+  units_stay = units.all_changes(before.units, (name, _, _) => {
+    units.has(name)
+      or freight.count_by(it => it.unit, name) + posts.count_by(it => it.unit, name) == 0
+  })
+
+  places_stay = places.all_changes(before.places, (name, _, _) => {
+    places.has(name)
+      or freight.count_by(it => it.place, name) + posts.count_by(it => it.place, name) == 0
+  })
+
+  units_stay and places_stay
+}
+
+fn posts_are_only_withdrawn(before: State, after: State) -> Bool {
+  after.posts.all_changes(before.posts, (_, old_row, new_row) => {
+    previous = old_row else return true
+    current = new_row else return false
+    reader = private_rows.read_as(previous.owner)
+    previous.read(reader) is some(was)
+      and current.read(reader) == Post { ..was, is_withdrawn: true }
+  })
+}
+
+fn new_posts_are_sound(before: State, after: State, now: Moment) -> Bool {
+  after.posts.all_changes(before.posts, (_, old_row, new_row) => {
+    (none, some(row)) = (old_row, new_row) else return true
+    row.read(private_rows.read_as(row.owner)) is some(added)
+      and added.is_live(now)
+      and after.places.has(added.ticket.place)
+      and after.units.has(added.ticket.price.unit)
+  })
 }
