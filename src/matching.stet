@@ -118,7 +118,4 @@ spec fn covers(sheet: RateSheet, bid: Ticket, offer: Ticket) -> Bool {
 proof fn same_order(paid: Int, cost: Fraction, top: Int, bottom: Int) {
   require bottom > 0 and cost.top() * 10_000 * bottom == top * cost.bottom()
   claim (paid * cost.bottom() >= cost.top() * 10_000) == (paid * bottom >= top)
-
-  prove (paid * cost.bottom() - cost.top() * 10_000) * bottom
-    == (paid * bottom - top) * cost.bottom()
 }
