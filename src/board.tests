@@ -32,6 +32,7 @@ test "each trader reads the same posts in their own terms, best first" with test
       == ["US$ 425.00/ton", "US$ 420.00/ton", "R$ 106.00/sack", "R$ 110.00/sack"]
     expect anns.texts(css(".trader")) == ["bo", "bo", "You", "You"]
     expect anns.is_visible("Santos · 5,000 t") and anns.is_visible("Bid per sack at Sorriso")
+    expect anns.texts(css(".trader + small")) == List<Text>.filled(4, "Expires in 59 minutes")
     expect anns.texts(css(".ticker b")) == ["USD/BRL 5"]
 
     bos.type("Your unit", "bushel")
@@ -144,6 +145,18 @@ test "everyone sees the same pairs flagged, with the margin in their own terms" 
     // Nothing on the board can be converted to these terms.
     head.send(Server.reading.choose(Terms { currency: :eur, unit: "sack", place: "Rio Verde" }))
     expect verdicts(head.open_tab("/")) == ["Meets by US$ 10.00/ton", "Meets exactly"]
+  })
+}
+
+// The bid in reais is only R$ 2 a sack over, but that's more than US$ 5 a ton.
+test "pairs are ranked by what their margins are worth" with test_tabs {
+  play(() => {
+    (_, bo) = (open_desk(), trader("bo", at_port))
+    for said in [port_bid(435), Ticket { ..inland_offer(107), side: :bid }, inland_offer(105)] {
+      _ = bo.send(Server.posts.add(said))
+    }
+
+    expect verdicts(bo.open_tab("/")) == ["Meets by US$ 6.67/ton", "Meets by US$ 5.00/ton"]
   })
 }
 

@@ -121,6 +121,14 @@ test "a flag opens its arithmetic, which lasts only while both posts are live" w
     id = ann.send(Server.posts.add(inland_offer(106)))
     tab = ann.open_tab("/")
     tab.click(css("a.pair"))
+    expect tab.texts(css(".working > .line b")) == [
+      "R$ 106.00/sack",
+      "R$ 1,766.666666…/ton",
+      "US$ 353.333333…/ton",
+      "R$ 400.00/ton",
+      "US$ 80.00/ton",
+      "US$ 433.333333…/ton",
+    ]
     expect tab.texts(css(".answer .line")) == [
       "Bid less offer 435.00 − 433.333333… US$ 1.666666…/ton",
       "From ton to sack ÷ 1,000 kg × 60 kg US$ 0.10/sack",
@@ -146,6 +154,7 @@ test "a ticket shows what it would meet as it's typed" with test_tabs {
     tab.type("Month", "May 2027")
     expect tab.texts(css(".preview > small, .preview strong"))
       == ["Against the nearest bid", "Short by R$ 3.50/sack"]
+    expect tab.texts(css(".preview .party")) == ["Bid US$ 435.00/ton at Santos · Desk head"]
     tab.type("Price", "102")
     expect tab.texts(css(".preview > small, .preview strong"))
       == ["This would meet 2 bids", "Meets by R$ 4.50/sack"]
