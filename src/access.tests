@@ -1,15 +1,19 @@
 import server/access_test { Customer }
 import server/scenarios { anonymous }
 import server/two_worlds
+import ../share/money { Currency }
+import ../share/terms { Route, Terms }
 import ../share/ticket { Note, Ticket }
 import ./account { joined, signed_in }
 import ./main { play }
 import ./people { invited }
-import ./restating { inland }
-import ./sample_desk { inland_offer, open_desk, port_bid, trader }
+import ./rates { set_rate }
+import ./restating { from_port, inland }
+import ./sample_desk { inland_offer, open_desk, port_bid, reais_a_ton, trader }
 import ./posts
 import ./reading
 import ./details
+import ./freight
 
 // This fails if a trader can see or change what's another's, or use what's only for a desk head. It
 // finds each export by itself. What the whole desk is meant to share is listed here.
@@ -31,13 +35,29 @@ test "each route keeps users apart" with scenarios {
 test "only a desk head can tell what a trader's email address is" with scenarios {
   set_time_limit(5m)
   two_worlds.run(play, worlds => {
-    (admin, (bo, _)) = (signed_in("admin"), invited("bo"))
+    (admin, bo) = (open_desk(), trader("bo", inland))
+    own_id = bo.send(Server.posts.add(port_bid(430)))
     _ = worlds.secretly_either(
       owner: admin,
       outsiders: [bo, anonymous()],
       () => admin.post_call(Server.people.invite("Ann", "ann@example.com", :trader)),
       () => admin.post_call(Server.people.invite("Ann", "amy@example.com", :trader)),
     )
+
+    // two_worlds can't make up these arguments. Each call is sent with a guess at the address for a
+    // place, in case the refusal gives it away, and then as it should be.
+    for outsider in [bo, anonymous()] {
+      for place in ["ann@example.com", "Sorriso"] {
+        said = Ticket { ..inland_offer(104), place, note: "ann@example.com" }
+        _ = outsider.post_call(Server.reading.choose(Terms { ..inland, place }))
+        _ = outsider.post_call(Server.details.preview(said))
+        _ = outsider.post_call(Server.posts.add(said))
+        _ = outsider.post_call(Server.posts.replace(own_id, said))
+        _ = outsider.post_call(
+          Server.freight.add(Route { ..from_port, destination: place }, reais_a_ton(400))
+        )
+      }
+    }
   })
 }
 
@@ -74,6 +94,10 @@ fn set_up_users(name: Str) -> Customer {
   said = Ticket { ..port_bid(430), note: Note.of(name) else panic("a name is short") }
   _ = user.send(Server.posts.replace(user.send(Server.posts.add(said)), said))
   user.send(Server.reading.choose(inland))
+  for currency in Currency.all {
+    if currency != :usd { set_rate(admin, currency, 5) }
+  }
+
   Customer {
     people: [user],
     staff: [copy admin],
