@@ -46,8 +46,17 @@ pub fn Fraction.is_negative(self) -> Bool {
   @numerator.sign() < 0
 }
 
-pub fn Fraction.is_zero(self) -> Bool { @numerator.is_zero() }
-pub fn Fraction.is_below(self, other: Fraction) -> Bool { @minus(other).is_negative() }
+pub fn Fraction.is_zero(self) -> Bool {
+  claim result == (@top() == 0)
+
+  @numerator.is_zero()
+}
+
+pub fn Fraction.is_below(self, other: Fraction) -> Bool {
+  claim result == (@top() * other.bottom() < other.top() * @bottom())
+
+  @minus(other).is_negative()
+}
 
 // How many decimals a figure is written with.
 pub table Precision | decimals: Int | scale: Int {
@@ -60,6 +69,8 @@ pub table Precision | decimals: Int | scale: Int {
 fn Fraction.rounded(self, precision: Precision) -> Integer {
   spec twice_error = 2 * (result.value() * @bottom() - @top() * precision.scale)
   claim -@bottom() <= twice_error <= @bottom()
+  claim if twice_error == @bottom() { @top() > 0 }
+  claim if twice_error == -@bottom() { @top() < 0 }
 
   @numerator.mul_int(precision.scale).div_rounded(@denominator, :half_up)
     else panic("a denominator is positive")

@@ -26,3 +26,25 @@ test "a figure can outgrow an Int" {
   huge = ratio(1_000_000_000_000_000, 1).scaled(1_000_000_000, 3)
   expect huge.rounded_text(:hundredths) == "333,333,333,333,333,333,333,333.33"
 }
+
+// These are small enough for the test below to check in plain Ints.
+type Top = Int where -1_000_000_000_000 <= it <= 1_000_000_000_000
+type Bottom = Int where 1 <= it <= 1_000_000_000
+
+// Reads a figure as a count of its last decimal, so "−1,234.50" has −123,450 and 2 decimals.
+pub fn read_digits(figure: Str) -> (Integer, Size) {
+  (whole, some(decimals)) = figure.cut('.') else return read_digits("{figure}.")
+  digits = "{whole.replace(",", "").replace("−", "-")}{decimals}"
+  (Integer.parse_decimal(digits) else panic("{figure} isn't a figure"), decimals.size)
+}
+
+test "a rounded figure is written with the sign and the digits that it was rounded to" (
+  top: Top,
+  bottom: Bottom,
+  precision: Precision,
+) {
+  size = (2 * top.abs() * precision.scale + bottom) / (2 * bottom)
+  expect read_digits(ratio(top, bottom).rounded_text(precision))
+    == (Integer.from_int(if top < 0 { -size } else { size }), precision.decimals)
+  expect precision.scale == 10.pow(precision.decimals)
+}
