@@ -37,6 +37,13 @@ fn value_of(reader: Viewpoint, ticket: Ticket) -> Fraction {
 }
 
 pub fn figure_of(reader: Viewpoint, ticket: Ticket) -> Figure {
+  spec restated = restate(reader.sheet, ticket.side, ticket.price, ticket.place, reader.terms)
+  claim if restated returns exact {
+    result == :converted(figures.rounded(reader.sheet, exact.value, reader.terms.basis()))
+  }
+
+  claim if restated fails missing { result == :unconverted(missing.label()) }
+
   value = value_of(reader, ticket) catch missing { return :unconverted(missing.label()) }
   :converted(figures.rounded(reader.sheet, value, reader.terms.basis()))
 }

@@ -11,6 +11,7 @@ import ./restating { restate }
 pub fn margin(sheet: RateSheet, bid: Ticket, offer: Ticket) -> Fraction {
   claim succeeds == can_compare(sheet, bid, offer)
   claim if succeeds { (result.top() >= 0) == covers(sheet, bid, offer) }
+  claim if fails missing { sheet.lacks(missing) }
 
   // A price can be restated back up a route, but the beans can't be hauled up it for a refund.
   route = Route { origin: offer.place, destination: bid.place }

@@ -37,6 +37,7 @@ pub fn RateSheet.kilograms(self, unit: Str) -> Kilograms {
 pub fn RateSheet.convert(self, value: Fraction, from: Basis, to: Basis) -> Fraction {
   // It's refused just when a figure is missing, so none is ever guessed.
   claim succeeds == @can_convert(from, to)
+  claim if fails missing { @lacks(missing) and missing.is_needed(from, to) }
 
   // The result is worth exactly as many dollars per kilogram as the value was.
   claim if succeeds {
@@ -53,6 +54,26 @@ pub fn RateSheet.convert(self, value: Fraction, from: Basis, to: Basis) -> Fract
 pub spec fn RateSheet.can_convert(self, from: Basis, to: Basis) -> Bool {
   has_rates = @has_rate(from.currency) and @has_rate(to.currency)
   @units.has(from.unit) and @units.has(to.unit) and (from.currency == to.currency or has_rates)
+}
+
+pub spec fn RateSheet.lacks(self, figure: Missing) -> Bool {
+  match figure {
+    :exchange_rate(currency) => not @has_rate(currency)
+    :unit_size(unit) => not @units.has(unit)
+    :freight(route) => not @freight.has(route)
+    :either_freight(first, second) => not @freight.has(Route { origin: first, destination: second })
+      and not @freight.has(Route { origin: second, destination: first })
+  }
+}
+
+// Whether this figure goes into a conversion.
+pub spec fn Missing.is_needed(self, from: Basis, to: Basis) -> Bool {
+  match self {
+    :exchange_rate(currency) =>
+      from.currency != to.currency and (currency == from.currency or currency == to.currency)
+    :unit_size(unit) => unit == from.unit or unit == to.unit
+    :freight(_) | :either_freight(_, _) => false
+  }
 }
 
 spec fn RateSheet.has_rate(self, currency: Currency) -> Bool {

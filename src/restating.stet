@@ -14,15 +14,15 @@ pub fn restate(sheet: RateSheet, side: Side, price: Quote, place: Str, reader: T
   spec posted = sheet.weight(price.basis())
   spec wanted = sheet.weight(reader.basis())
 
-  // A price is never left unconverted if the sheet has the figures for it.
-  claim if sheet.can_convert(price.basis(), reader.basis()) and can_haul(sheet, place, reader) {
-    succeeds
-  }
-
-  // Nor is it converted without them.
-  claim if succeeds { sheet.can_convert(price.basis(), reader.basis()) }
+  // A price is converted just when the sheet has the figures for it.
+  claim succeeds == can_restate(sheet, side, price, place, reader)
   claim if succeeds and result.haul is some(used) {
     sheet.can_convert(used.cost.basis(), reader.basis())
+  }
+
+  // Otherwise, the figure that's named is one that this price needs and the sheet doesn't have.
+  claim if fails missing {
+    sheet.lacks(missing) and needs(sheet, side, price, place, reader, missing)
   }
 
   // Freight is counted just when the places differ, and is what the sheet has for that route.
@@ -32,6 +32,12 @@ pub fn restate(sheet: RateSheet, side: Side, price: Quote, place: Str, reader: T
     used.route.origin == start
       and used.route.destination == end
       and sheet.freight.get(used.route) == used.cost
+  }
+
+  // If both ways are priced, an offer gains the haul to the reader, and a bid loses the one back.
+  claim if succeeds and result.haul is some(used) {
+    back = Route { origin: used.route.destination, destination: used.route.origin }
+    if sheet.freight.has(back) { used.is_added == (side is :offer) }
   }
 
   // In dollars per kilogram, the result is exactly the price, plus or minus any freight.
@@ -73,15 +79,35 @@ fn haul_between(sheet: RateSheet, side: Side, place: Str, home: Str) -> Haul {
   Haul { route: other, cost, is_added: side is :bid }
 }
 
-// Whether the places are the same, or a route joins them and every such route's cost converts.
-spec fn can_haul(sheet: RateSheet, place: Str, reader: Terms) -> Bool {
-  if place == reader.place { return true }
-  inward = sheet.freight.get(Route { origin: place, destination: reader.place })
-  outward = sheet.freight.get(Route { origin: reader.place, destination: place })
-  match (inward, outward) {
-    (none, none) => false
-    (some(cost), none) | (none, some(cost)) => sheet.can_convert(cost.basis(), reader.basis())
-    (some(there), some(back)) => sheet.can_convert(there.basis(), reader.basis())
-      and sheet.can_convert(back.basis(), reader.basis())
+// ## For claims
+
+spec fn can_restate(sheet: RateSheet, side: Side, price: Quote, place: Str, reader: Terms) -> Bool {
+  can_haul = freight_for(sheet, side, place, reader.place) is some(cost)
+    and sheet.can_convert(cost.basis(), reader.basis())
+  sheet.can_convert(price.basis(), reader.basis()) and (place == reader.place or can_haul)
+}
+
+// Whether this figure goes into the price, or into its freight.
+spec fn needs(
+  sheet: RateSheet,
+  side: Side,
+  price: Quote,
+  place: Str,
+  reader: Terms,
+  figure: Missing,
+) -> Bool {
+  if figure.is_needed(price.basis(), reader.basis()) { return true }
+  if place == reader.place { return false }
+  match freight_for(sheet, side, place, reader.place) {
+    some(cost) => figure.is_needed(cost.basis(), reader.basis())
+    none => figure is :either_freight(first, second)
+      and ((first == place and second == reader.place)
+        or (first == reader.place and second == place))
   }
+}
+
+spec fn freight_for(sheet: RateSheet, side: Side, place: Str, home: Str) -> Quote? {
+  inward = sheet.freight.get(Route { origin: place, destination: home })
+  outward = sheet.freight.get(Route { origin: home, destination: place })
+  if outward is none or (inward is not none and side is :offer) { inward } else { outward }
 }
