@@ -37,6 +37,16 @@ export mutation set_exchange_rate(
 }
 
 pub fn sheet(db: State) -> RateSheet {
+  // It has just the figures that are saved.
+  claim every currency: Currency {
+    result.exchange_rates.get(currency) == db.exchange_rates.row(currency.code)?.per_dollar
+  }
+
+  claim every unit: Text { result.units.get(unit) == db.units.row(unit) }
+  claim every route: Route {
+    result.freight.get(route) == db.freight.row(route.ends())?.cost
+  }
+
   var found = RateSheet { exchange_rates: Map(), units: Map(), freight: Map() }
   for currency in Currency.all {
     if db.exchange_rates.get(currency.code) is some(rate) {
