@@ -50,17 +50,7 @@ pub fn are_candidates(bid: Post, offer: Post, now: Moment) -> Bool {
 }
 
 pub fn meets(sheet: RateSheet, bid: Post, offer: Post, now: Moment) -> Bool {
-  spec are_live = not bid.is_withdrawn
-    and not offer.is_withdrawn
-    and now < bid.ticket.expires_at
-    and now < offer.ticket.expires_at
-  spec are_opposed = bid.ticket.side is :bid and offer.ticket.side is :offer
-  claim result
-    == (are_live
-      and are_opposed
-      and bid.ticket.month == offer.ticket.month
-      and can_compare(sheet, bid.ticket, offer.ticket)
-      and covers(sheet, bid.ticket, offer.ticket))
+  claim result == should_flag(sheet, bid, offer, now)
 
   // No freight or rate, however it's set, makes a lower price look like a higher one.
   claim if result and bid.ticket.price.basis() == offer.ticket.price.basis() {
@@ -75,18 +65,54 @@ pub fn meets(sheet: RateSheet, bid: Post, offer: Post, now: Moment) -> Bool {
 // Returns the positions of each bid and offer that meet.
 pub fn meeting_pairs(sheet: RateSheet, posts: [Post], now: Moment) -> List<(Size, Size)> {
   claim every pair in result {
-    pair.0 < posts.size and pair.1 < posts.size and meets(sheet, posts[pair.0], posts[pair.1], now)
+    pair.0 < posts.size
+      and pair.1 < posts.size
+      and should_flag(sheet, posts[pair.0], posts[pair.1], now)
   }
 
   claim every bid_at, bid in posts {
     every offer_at, offer in posts {
-      if meets(sheet, bid, offer, now) { result.has((bid_at, offer_at)) }
+      if should_flag(sheet, bid, offer, now) { result.has((bid_at, offer_at)) }
     }
+  }
+
+  // None is listed twice, so the list can be counted.
+  claim result.all_distinct(pair => pair)
+  claim result.size == posts.sum(bid => offers_met(sheet, bid, posts, now))
+  claim every at, post in posts {
+    result.count(pair => pair.0 == at) == offers_met(sheet, post, posts, now)
+  }
+
+  claim every at, post in posts {
+    result.count(pair => pair.1 == at) == bids_met(sheet, post, posts, now)
   }
 
   var pairs = List<(Size, Size)>()
   for bid_at, bid in posts {
+    invariant pairs.all_distinct(pair => pair) and every pair in pairs { pair.0 < bid_at }
+    invariant every at, post in posts {
+      pairs.count(pair => pair.0 == at)
+        == if at < bid_at { offers_met(sheet, post, posts, now) } else { 0 }
+    }
+
+    invariant every at, post in posts {
+      pairs.count(pair => pair.1 == at) == bids_met(sheet, post, posts[..bid_at], now)
+    }
+
+    spec earlier = pairs
     for offer_at, offer in posts {
+      invariant pairs.all_distinct(pair => pair)
+        and every pair in pairs { pair < (bid_at, offer_at) }
+      invariant every at in 0..posts.size {
+        added = if at == bid_at { offers_met(sheet, bid, posts[..offer_at], now) } else { 0 }
+        pairs.count(pair => pair.0 == at) == earlier.count(pair => pair.0 == at) + added
+      }
+
+      invariant every at, post in posts {
+        added = Int(at < offer_at and should_flag(sheet, bid, post, now))
+        pairs.count(pair => pair.1 == at) == earlier.count(pair => pair.1 == at) + added
+      }
+
       if meets(sheet, bid, offer, now) { pairs.push((bid_at, offer_at)) }
     }
   }
@@ -95,6 +121,35 @@ pub fn meeting_pairs(sheet: RateSheet, posts: [Post], now: Moment) -> List<(Size
 }
 
 // ## For claims
+
+// The rule for a flag, which the board, a post's sheet and a ticket's preview are all held to.
+pub spec fn should_flag(sheet: RateSheet, bid: Post, offer: Post, now: Moment) -> Bool {
+  are_live = not bid.is_withdrawn
+    and not offer.is_withdrawn
+    and now < bid.ticket.expires_at
+    and now < offer.ticket.expires_at
+  are_live
+    and are_opposed(bid.ticket, offer.ticket)
+    and prices_meet(sheet, bid.ticket, offer.ticket)
+}
+
+pub spec fn are_opposed(bid: Ticket, offer: Ticket) -> Bool {
+  bid.side is :bid and offer.side is :offer and bid.month == offer.month
+}
+
+pub spec fn prices_meet(sheet: RateSheet, bid: Ticket, offer: Ticket) -> Bool {
+  opaque
+
+  can_compare(sheet, bid, offer) and covers(sheet, bid, offer)
+}
+
+pub spec fn offers_met(sheet: RateSheet, bid: Post, posts: [Post], now: Moment) -> Int {
+  posts.count(offer => should_flag(sheet, bid, offer, now))
+}
+
+pub spec fn bids_met(sheet: RateSheet, offer: Post, posts: [Post], now: Moment) -> Int {
+  posts.count(bid => should_flag(sheet, bid, offer, now))
+}
 
 spec fn can_compare(sheet: RateSheet, bid: Ticket, offer: Ticket) -> Bool {
   cost = sheet.freight.get(Route { origin: offer.place, destination: bid.place })
