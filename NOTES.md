@@ -37,6 +37,7 @@ Prices:
 - If a post lacks several figures, it names one at a time.
 - A month shows its six widest pairs and counts the rest. Every post that meets another is flagged in its row.
 - Repricing withdraws a post and adds a new one. Of two equal prices, the older is listed first.
+- A ticket whose expiration time has passed meets nothing in its preview, which asks for a later time.
 - A trader's own bid and offer can be flagged against each other. Volume has no bearing on a flag.
 - A unit or a place can't be renamed, and can only be removed if no post, past or present, and no route names it. Anyone who was reading in it is asked to choose again.
 - People can change the name on their posts, but not to a colleague's.

@@ -2,14 +2,18 @@
 import server/backend { Now, User }
 import ../share/terms { Terms }
 import ../share/ticket { Ticket }
-import ./access
+import ./access { SignedPost }
 import ./arithmetic { Comparison, Part, compare, explain }
 import ./listings { Listing, figure_of }
-import ./matching
-import ./pairs { Pair, pairs_with }
-import ./post { Status }
+import ./matching { prices_meet, should_flag, should_flag_either }
+import ./pairs { Pair, faces, pairs_with }
+import ./post { Post, Status }
+import ./rate_sheet { RateSheet }
+import ./rates
 import ./state { State }
 import ./viewpoint { Viewpoint, viewpoint_of }
+
+part proofs/details
 
 // `working` is empty if the post is unconverted.
 pub data PostDetails {
@@ -24,15 +28,20 @@ pub data PostDetails {
 // `comparison` is none if a rate is missing, which the verdict then names.
 pub data PairDetails { pair: Pair, comparison: Comparison? }
 
+// A ticket whose time has passed wouldn't be live, so it meets nothing.
+pub type Preview = compared(List<Pair>) | expired
+
 // Returns none if there's no such post, or it's someone else's and has ended.
 export query of_post(user: User, db: State, now: Now, id: Text) -> PostDetails? {
+  spec asked_for = access.visible_post(db, user, now, id)
+  claim succeeds and (result is none) == (asked_for is none or viewpoint_of(db, user, now) is none)
+  claim if succeeds and result is some(shown) and asked_for is some(own) {
+    has_right_flags(shown.pairs, own.post, access.live_posts(db, user, now), rates.sheet(db), now)
+  }
+
   (signed, reader) = (try access.visible_post(db, user, now, id), try viewpoint_of(db, user, now))
   listing = Listing(db, reader, signed)
-  pairs = if signed.post.is_live(now) {
-    pairs_with(reader, listing, live_listings(db, user, reader))
-  } else {
-    []
-  }
+  pairs = if signed.post.is_live(now) { pairs_on_board(db, user, reader, listing) } else { [] }
 
   PostDetails {
     listing,
@@ -52,6 +61,13 @@ export query of_pair(
   bid_id: Text,
   offer_id: Text,
 ) -> PairDetails? {
+  claim if succeeds and viewpoint_of(db, user, now) is not none {
+    (result?.pair.verdict.is_met == true)
+      == (access.live_post(db, bid_id, now) is some(buying)
+        and access.live_post(db, offer_id, now) is some(selling)
+        and should_flag(rates.sheet(db), buying.post, selling.post, now))
+  }
+
   bid = try access.visible_post(db, user, now, bid_id)
   offer = try access.visible_post(db, user, now, offer_id)
   if not matching.are_candidates(bid.post, offer.post, now) { return none }
@@ -71,8 +87,20 @@ export query of_pair(
 }
 
 // Says how a ticket would compare with the other side of its month, before it's posted.
-export query preview(user: User, db: State, now: Now, ticket: Ticket) -> List<Pair> {
-  reader = viewpoint_of(db, user, now) else return []
+export query preview(user: User, db: State, now: Now, ticket: Ticket) -> Preview {
+  claim if succeeds and viewpoint_of(db, user, now) is not none {
+    shown = if result is :compared(pairs) { pairs } else { [] }
+    has_right_flags(
+      shown,
+      Post { ticket, posted_at: now },
+      access.live_posts(db, user, now),
+      rates.sheet(db),
+      now,
+    )
+  }
+
+  if ticket.expires_at <= now { return :expired }
+  reader = viewpoint_of(db, user, now) else return :compared([])
   unposted = Listing {
     id: "",
     ticket,
@@ -81,9 +109,49 @@ export query preview(user: User, db: State, now: Now, ticket: Ticket) -> List<Pa
     figure: figure_of(reader, ticket),
   }
 
-  pairs_with(reader, unposted, live_listings(db, user, reader))
+  :compared(pairs_on_board(db, user, reader, unposted))
 }
 
-fn live_listings(db: State, user: User, reader: Viewpoint) -> List<Listing> {
-  access.live_posts(db, user, reader.now).map(signed => Listing(db, reader, signed))
+fn pairs_on_board(db: State, user: User, reader: Viewpoint, listing: Listing) -> List<Pair> {
+  claim every post: Post {
+    if post.ticket == listing.ticket and post.is_live(reader.now) {
+      has_right_flags(
+        result,
+        post,
+        access.live_posts(db, user, reader.now),
+        reader.sheet,
+        reader.now,
+      )
+    }
+  }
+
+  live = access.live_posts(db, user, reader.now)
+  others = live.map(signed => Listing(db, reader, signed))
+  pairs = pairs_with(reader, listing, others)
+  prove every post: Post {
+    if post.ticket == listing.ticket and post.is_live(reader.now) {
+      has_right_flags(pairs, post, live, reader.sheet, reader.now)
+    }
+  } by {
+    sound_pairs_have_right_flags(pairs, post, live, others, reader.sheet, reader.now)
+  }
+
+  pairs
+}
+
+// ## For claims
+
+// Whether the posts that are flagged against `post` are just those of `live` that should be, once
+// each.
+spec fn has_right_flags(
+  pairs: [Pair],
+  post: Post,
+  live: [SignedPost],
+  sheet: RateSheet,
+  now: Moment,
+) -> Bool {
+  is_permutation(
+    pairs.filter(pair => pair.verdict.is_met).map(pair => pair.on(post.ticket.side.opposite()).id),
+    live.filter(other => should_flag_either(sheet, post, other.post, now)).map(other => other.id),
+  )
 }

@@ -160,3 +160,18 @@ test "a ticket shows what it would meet as it's typed" with test_tabs {
       == ["This would meet 2 bids", "Meets by R$ 4.50/sack"]
   })
 }
+
+test "a ticket whose time has passed meets nothing" with test_tabs {
+  play(() => {
+    _ = open_desk().send(Server.posts.add(port_bid(435)))
+    tab = trader("ann", inland).open_tab("/")
+    tab.click("Post an offer")
+    tab.type("Price", "102")
+    tab.type("Month", "May 2027")
+    tab.type("Expires", "2027-03-01T08:00")
+    expect tab.texts(css(".preview"))
+      == ["Choose a later expiration time to see how it compares with the board."]
+    tab.click("1 hour")
+    expect tab.is_visible("This would meet 1 bid")
+  })
+}

@@ -133,6 +133,11 @@ pub spec fn should_flag(sheet: RateSheet, bid: Post, offer: Post, now: Moment) -
     and prices_meet(sheet, bid.ticket, offer.ticket)
 }
 
+// The same, whichever of the two is the bid.
+pub spec fn should_flag_either(sheet: RateSheet, one: Post, other: Post, now: Moment) -> Bool {
+  should_flag(sheet, one, other, now) or should_flag(sheet, other, one, now)
+}
+
 pub spec fn are_opposed(bid: Ticket, offer: Ticket) -> Bool {
   bid.side is :bid and offer.side is :offer and bid.month == offer.month
 }

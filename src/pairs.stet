@@ -1,11 +1,11 @@
 // How a bid and an offer compare, in words for one reader.
 import ../share/money { Basis, Millionths }
-import ../share/terms { Weight }
+import ../share/terms { Side, Weight }
 import ../share/ticket { Ticket }
 import ./figures
 import ./fraction { Fraction }
 import ./listings { Listing }
-import ./matching
+import ./matching { are_opposed, prices_meet }
 import ./rate_sheet { RateSheet }
 import ./viewpoint { Viewpoint }
 
@@ -13,11 +13,19 @@ pub data Verdict { is_met: Bool, text: Text }
 pub data Pair { bid: Listing, offer: Listing, verdict: Verdict }
 
 pub fn Pair.new(reader: Viewpoint, bid: Listing, offer: Listing) -> Pair {
+  claim identical(result.bid, bid) and identical(result.offer, offer)
+  claim result.verdict.is_met == prices_meet(reader.sheet, bid.ticket, offer.ticket)
+
   verdict = Verdict(reader.sheet, bid.ticket, offer.ticket, reader.terms.basis())
   Pair { bid, offer, verdict }
 }
 
 fn Verdict.new(sheet: RateSheet, bid: Ticket, offer: Ticket, wanted: Basis) -> Verdict {
+  claim result.is_met == prices_meet(sheet, bid, offer)
+
+  // The words never contradict the flag.
+  claim result.text.starts_with("Meets") == result.is_met
+
   margin = matching.margin(sheet, bid, offer) catch missing {
     return Verdict { is_met: false, text: missing.label() }
   }
@@ -45,8 +53,31 @@ pub fn width_of(sheet: RateSheet, bid: Ticket, offer: Ticket) -> Fraction? {
 // Pairs `listing` with each of `others` that's on the other side of its month. The widest margin
 // comes first, and those that can't be compared come last.
 pub fn pairs_with(reader: Viewpoint, listing: Listing, others: [Listing]) -> List<Pair> {
+  spec side = listing.ticket.side
+  claim every pair in result {
+    identical(pair.on(side), listing) and pair.is_sound(reader.sheet)
+  }
+
+  claim is_permutation(
+    result.map(pair => pair.on(side.opposite())),
+    others.filter(other => faces(listing.ticket, other.ticket)),
+  )
+
   var ranked = List<(Fraction, Pair)>(), unknown = List<Pair>()
-  for other in others {
+  for at, other in others {
+    invariant every entry in ranked {
+      identical(entry.1.on(side), listing) and entry.1.is_sound(reader.sheet)
+    }
+
+    invariant every pair in unknown {
+      identical(pair.on(side), listing) and pair.is_sound(reader.sheet)
+    }
+
+    invariant is_permutation(
+      (ranked.map(entry => entry.1) + unknown).map(pair => pair.on(side.opposite())),
+      others[..at].filter(it => faces(listing.ticket, it.ticket)),
+    )
+
     if other.ticket.side == listing.ticket.side or other.ticket.month != listing.ticket.month {
       continue
     }
@@ -65,4 +96,20 @@ pub fn pairs_with(reader: Viewpoint, listing: Listing, others: [Listing]) -> Lis
 
   ranked.sort_with((a, b) => b.0.is_below(a.0))
   ranked.map(((_, pair)) => pair) + unknown
+}
+
+// ## For claims
+
+pub spec fn Pair.on(self, side: Side) -> Listing {
+  if side is :bid { @bid } else { @offer }
+}
+
+// It's a bid and an offer for one month, and is flagged just if their prices meet.
+pub spec fn Pair.is_sound(self, sheet: RateSheet) -> Bool {
+  are_opposed(@bid.ticket, @offer.ticket)
+    and @verdict.is_met == prices_meet(sheet, @bid.ticket, @offer.ticket)
+}
+
+pub spec fn faces(one: Ticket, other: Ticket) -> Bool {
+  are_opposed(one, other) or are_opposed(other, one)
 }

@@ -17,7 +17,11 @@ pub view TicketPreview(said: Ticket?) {
 view Nearest(said: Ticket) {
   live found = Server.details.preview(said)
 
-  compared = @found else return
+  if @found is some(:expired) {
+    <p class="muted">"Choose a later expiration time to see how it compares with the board."</p>
+  }
+
+  some(:compared(compared)) = @found else return
   other_side = said.side.opposite().name
 
   if compared.first() is some(nearest) {
