@@ -1,15 +1,19 @@
 // The live bids and offers, by month, in the reader's terms.
 import time { YearMonth }
 import server/backend { Now, User }
-import ../share/terms { Terms }
+import ../share/terms { Side, Terms }
 import ./access { SignedPost }
 import ./fraction { Fraction }
-import ./listings { Listing, best_first }
-import ./matching { meeting_pairs }
+import ./listings { Listing, best_first, figure_of }
+import ./matching { bids_met, meeting_pairs, offers_met, should_flag }
 import ./pairs { Pair, width_of }
+import ./post { Post }
+import ./proofs/lists { same_picks }
 import ./rate_sheet { RateSheet }
 import ./state { State }
 import ./viewpoint { Viewpoint, viewpoint_of }
+
+part proofs/board
 
 // Each side has its best price first. Of the `pair_count` pairs that meet, `pairs` has the widest.
 pub data Book {
@@ -36,21 +40,53 @@ export query current(user: User, db: State, now: Now) -> Board? {
 }
 
 fn Book.new(db: State, reader: Viewpoint, month: YearMonth, posts: [SignedPost]) -> Book {
-  met = meeting_pairs(reader.sheet, posts.map(signed => signed.post), reader.now)
-  var listed = posts.map(signed => Listing(db, reader, signed))
-  for (bid_at, offer_at) in met {
-    listed[bid_at].meets += 1
-    listed[offer_at].meets += 1
+  claim result.month == month
+  claim lists_side(result.bids, :bid, posts) and lists_side(result.offers, :offer, posts)
+  claim every listing in result.bids + result.offers {
+    any signed in posts { shows(listing, signed, reader, posts) }
   }
 
+  claim result.pair_count == pair_count(reader, posts.map(signed => signed.post))
+  claim result.pairs.size == min(result.pair_count, 6)
+  claim every pair in result.pairs { pair.verdict.is_met and pair.is_sound(reader.sheet) }
+
+  met = meeting_pairs(reader.sheet, posts.map(signed => signed.post), reader.now)
+  counts = meeting_counts(posts.size, met)
+  listed = List.filled_by(posts.size, at => Listing {
+    ..Listing(db, reader, posts[at]),
+    meets: counts[at],
+  })
+
+  (bids, offers) = (best_first(reader, :bid, listed), best_first(reader, :offer, listed))
+  proof ranked_rows_show_posts(bids, :bid, listed, reader, posts)
+  proof ranked_rows_show_posts(offers, :offer, listed, reader, posts)
+
   shown = widest(reader.sheet, listed, met)
-  Book {
-    month,
-    bids: best_first(reader, :bid, listed),
-    offers: best_first(reader, :offer, listed),
-    pairs: shown.map(((_, bid_at, offer_at)) => Pair(reader, listed[bid_at], listed[offer_at])),
-    pair_count: met.size,
+  prove every entry in shown {
+    entry.1 < posts.size
+      and entry.2 < posts.size
+      and should_flag(reader.sheet, posts[entry.1].post, posts[entry.2].post, reader.now)
   }
+
+  prove every at, signed in posts { identical(listed[at].ticket, signed.post.ticket) }
+  pairs = shown.map(((_, bid_at, offer_at)) => Pair(reader, listed[bid_at], listed[offer_at]))
+  Book { month, bids, offers, pairs, pair_count: met.size }
+}
+
+// Returns how many of the pairs each post is in.
+fn meeting_counts(post_count: Size, met: [(Size, Size)]) -> List<Int> {
+  claim result.size == post_count
+  claim every at, count in result {
+    count == met.count(pair => pair.0 == at) + met.count(pair => pair.1 == at)
+  }
+
+  var counts = List.filled(post_count, 0)
+  for (bid_at, offer_at) in met {
+    counts[bid_at] += 1
+    counts[offer_at] += 1
+  }
+
+  counts
 }
 
 // Returns the few pairs with the widest margins, widest first, each after its margin.
@@ -59,6 +95,9 @@ fn widest(
   listed: [Listing],
   met: [(Size, Size)],
 ) -> List<(Fraction, Size, Size)> {
+  claim result.size == min(met.size, max_pairs_shown)
+  claim every entry in result { met.has((entry.1, entry.2)) }
+
   var best = List<(Fraction, Size, Size)>()
   for (bid_at, offer_at) in met {
     width = width_of(sheet, listed[bid_at].ticket, listed[offer_at].ticket)
@@ -72,4 +111,30 @@ fn widest(
   }
 
   best
+}
+
+// ## For claims
+
+// Each of that side's posts has one row, and there are no others.
+spec fn lists_side(rows: [Listing], side: Side, posts: [SignedPost]) -> Bool {
+  is_permutation(
+    rows.map(row => row.id),
+    posts.filter(signed => signed.post.ticket.side == side).map(signed => signed.id),
+  )
+}
+
+spec fn shows(row: Listing, signed: SignedPost, reader: Viewpoint, posts: [SignedPost]) -> Bool {
+  opaque
+
+  others = posts.map(other => other.post)
+  row.id == signed.id
+    and row.ticket == signed.post.ticket
+    and row.figure == figure_of(reader, signed.post.ticket)
+    and row.meets
+      == offers_met(reader.sheet, signed.post, others, reader.now)
+        + bids_met(reader.sheet, signed.post, others, reader.now)
+}
+
+spec fn pair_count(reader: Viewpoint, posts: [Post]) -> Int {
+  posts.sum(bid => offers_met(reader.sheet, bid, posts, reader.now))
 }

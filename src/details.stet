@@ -8,6 +8,7 @@ import ./listings { Listing, figure_of }
 import ./matching { prices_meet, should_flag, should_flag_either }
 import ./pairs { Pair, faces, pairs_with }
 import ./post { Post, Status }
+import ./proofs/lists { filter_twice, same_picks }
 import ./rate_sheet { RateSheet }
 import ./rates
 import ./state { State }

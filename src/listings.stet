@@ -51,8 +51,15 @@ pub fn figure_of(reader: Viewpoint, ticket: Ticket) -> Figure {
 // Puts one side's posts in order of their exact prices, with the highest bid or the lowest offer
 // first. Those that tie keep their order, and the unconverted go last.
 pub fn best_first(reader: Viewpoint, side: Side, listed: [Listing]) -> List<Listing> {
+  claim is_permutation(result, listed.filter(listing => listing.ticket.side == side))
+
   var ranked = List<(Fraction, Listing)>(), unconverted = List<Listing>()
-  for listing in listed {
+  for at, listing in listed {
+    invariant is_permutation(
+      ranked.map(entry => entry.1) + unconverted,
+      listed[..at].filter(done => done.ticket.side == side),
+    )
+
     if listing.ticket.side != side { continue }
     ranked.push((value_of(reader, listing.ticket), listing)) catch _ { unconverted.push(listing) }
   }
