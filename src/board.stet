@@ -30,25 +30,34 @@ pub data Board { terms: Terms, books: List<Book> }
 const max_pairs_shown = 6
 
 export query current(user: User, db: State, now: Now) -> Board? {
-  (reader, posts) = (try viewpoint_of(db, user, now), access.live_posts(db, user, now))
-  var books = List<Book>()
-  for month in Set.of(posts.map(signed => signed.post.ticket.month).sorted()) {
-    books.push(Book(db, reader, month, posts.filter(signed => signed.post.ticket.month == month)))
+  spec live = access.live_posts(db, user, now)
+  claim succeeds and result?.terms == viewpoint_of(db, user, now)?.terms
+
+  // Each live post's month has one book, which is made of just that month's live posts.
+  claim if succeeds and result is some(board) {
+    board.books.all_distinct(book => book.month) and every signed in live {
+      any book in board.books { book.month == signed.post.ticket.month }
+    }
   }
 
+  claim if succeeds and result is some(board) and viewpoint_of(db, user, now) is some(viewpoint) {
+    every book in board.books {
+      book.is_book_of(live.filter(signed => signed.post.ticket.month == book.month), viewpoint)
+    }
+  }
+
+  (reader, posts) = (try viewpoint_of(db, user, now), access.live_posts(db, user, now))
+  months = Set.of(posts.map(signed => signed.post.ticket.month)).keys().sorted()
+  books = months.map(
+    month => Book(db, reader, month, posts.filter(signed => signed.post.ticket.month == month))
+  )
+  prove every signed in posts { months.has(signed.post.ticket.month) }
+  prove every at, month in months { books[at].month == month }
   Board { terms: reader.terms, books }
 }
 
 fn Book.new(db: State, reader: Viewpoint, month: YearMonth, posts: [SignedPost]) -> Book {
-  claim result.month == month
-  claim lists_side(result.bids, :bid, posts) and lists_side(result.offers, :offer, posts)
-  claim every listing in result.bids + result.offers {
-    any signed in posts { shows(listing, signed, reader, posts) }
-  }
-
-  claim result.pair_count == pair_count(reader, posts.map(signed => signed.post))
-  claim result.pairs.size == min(result.pair_count, 6)
-  claim every pair in result.pairs { pair.verdict.is_met and pair.is_sound(reader.sheet) }
+  claim result.month == month and result.is_book_of(posts, reader)
 
   met = meeting_pairs(reader.sheet, posts.map(signed => signed.post), reader.now)
   counts = meeting_counts(posts.size, met)
@@ -114,6 +123,20 @@ fn widest(
 }
 
 // ## For claims
+
+spec fn Book.is_book_of(self, posts: [SignedPost], reader: Viewpoint) -> Bool {
+  opaque
+
+  has_every_post = lists_side(@bids, :bid, posts) and lists_side(@offers, :offer, posts)
+  rows_are_right = every row in @bids + @offers {
+    any signed in posts { shows(row, signed, reader, posts) }
+  }
+
+  pairs_are_counted = @pair_count == pair_count(reader, posts.map(signed => signed.post))
+    and @pairs.size == min(@pair_count, 6)
+  pairs_meet = every pair in @pairs { pair.verdict.is_met and pair.is_sound(reader.sheet) }
+  has_every_post and rows_are_right and pairs_are_counted and pairs_meet
+}
 
 // Each of that side's posts has one row, and there are no others.
 spec fn lists_side(rows: [Listing], side: Side, posts: [SignedPost]) -> Bool {

@@ -10,6 +10,15 @@ pub data Viewpoint { user_id: Text, terms: Terms, sheet: RateSheet, now: Moment 
 
 // Returns none until the reader has chosen their terms.
 pub fn viewpoint_of(db: State, user: User, now: Moment) -> Viewpoint? {
+  spec chosen = db.preferences.row(user.id)?.terms
+  claim (result is not none)
+    == (chosen is some(terms)
+      and db.units.row(terms.unit) is not none
+      and db.places.row(terms.place) is not none)
+  claim if result is some(reader) {
+    chosen == reader.terms and reader.now == now and identical(reader.sheet, rates.sheet(db))
+  }
+
   Viewpoint {
     user_id: user.id,
     terms: try reading.terms_of(db, user.id),
