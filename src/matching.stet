@@ -13,6 +13,14 @@ pub fn margin(sheet: RateSheet, bid: Ticket, offer: Ticket) -> Fraction {
   claim if succeeds { (result.top() >= 0) == covers(sheet, bid, offer) }
   claim if fails missing { sheet.lacks(missing) }
 
+  // It's exactly the bid less the delivered offer, whose freight is never a refund.
+  claim if succeeds {
+    restate(sheet, :offer, offer.price, offer.place, bid.terms()) returns cost
+      and cost.haul?.is_added != false
+      and result.top() == bid.price.amount.units * cost.value.bottom() - cost.value.top() * 10_000
+      and result.bottom() == 10_000 * cost.value.bottom()
+  }
+
   // A price can be restated back up a route, but the beans can't be hauled up it for a refund.
   route = Route { origin: offer.place, destination: bid.place }
   if offer.place != bid.place and not sheet.freight.has(route) { fail Missing.freight(route) }

@@ -1,0 +1,56 @@
+// Desks for generated tests. They have few names, so that posts and figures often share one.
+import ../share/money { Amount, Currency, PerDollar, Quote }
+import ../share/terms { Kilograms, Route, Side, Terms }
+import ../share/ticket { Ticket }
+import ./rate_sheet { RateSheet }
+import ./sample_desk { port_bid }
+
+pub type DrawnUnit = sack | ton | bag
+pub type DrawnPlace = farm | harbor
+
+pub table DrawnMoney | currency: Currency {
+  dollar             | :usd
+  real               | :brl
+  guarani            | :pyg
+}
+
+pub data DrawnQuote { amount: Amount, money: DrawnMoney, unit: DrawnUnit }
+
+pub fn DrawnQuote.quote(self) -> Quote {
+  Quote { amount: @amount, currency: @money.currency, unit: @unit.name }
+}
+
+pub data DrawnPrice { price: DrawnQuote, place: DrawnPlace }
+
+pub fn DrawnPrice.ticket(self, side: Side) -> Ticket {
+  Ticket { ..port_bid(1), side, place: @place.name, price: @price.quote() }
+}
+
+pub data DrawnTerms { money: DrawnMoney, unit: DrawnUnit, place: DrawnPlace }
+
+pub fn DrawnTerms.terms(self) -> Terms {
+  Terms { currency: @money.currency, unit: @unit.name, place: @place.name }
+}
+
+pub data DrawnDesk {
+  real: PerDollar,
+  guarani: PerDollar?,
+  bag: Kilograms,
+  down: DrawnQuote,
+  back: DrawnQuote?,
+}
+
+pub fn DrawnDesk.sheet(self) -> RateSheet {
+  var sheet = RateSheet { exchange_rates: Map(), units: Map(), freight: Map() }
+  sheet.exchange_rates[:brl] = @real
+  if @guarani is some(rate) { sheet.exchange_rates[:pyg] = rate }
+  sheet.units["sack"] = 60
+  sheet.units["ton"] = 1000
+  sheet.units["bag"] = @bag
+  sheet.freight[Route { origin: "farm", destination: "harbor" }] = @down.quote()
+  if @back is some(cost) {
+    sheet.freight[Route { origin: "harbor", destination: "farm" }] = cost.quote()
+  }
+
+  sheet
+}
