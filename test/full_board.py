@@ -1,7 +1,9 @@
 #!/usr/bin/env python3
-"""Fills the built server with 1,000 random posts, and checks every price, rank and flag on the
-board against Python's own exact fractions."""
+"""Fills the built server with 1,000 live posts, among others that were withdrawn, repriced or left
+to expire. Checks each price, reason, rank and flag on the board against Python's exact fractions,
+and a sample of sheets and previews."""
 import datetime
+import heapq
 import json
 import os
 import random
@@ -11,9 +13,11 @@ import time
 import urllib.error
 import urllib.request
 import uuid
+from collections import Counter
 from fractions import Fraction
 
 POST_COUNT = 1000
+ENDED_COUNT = 40  # for each way that a post can end
 RATES = {"usd": "1", "brl": "5.432109", "pyg": "7912.35"}  # The yuan has no rate.
 UNITS = {"sack": "60", "ton": "1000", "bushel": "27.2155422"}
 PLACES = ["Sorriso", "Sinop", "Santos", "Rio Verde"]
@@ -39,28 +43,51 @@ def call(export, **arguments):
 
 
 def convert(quote, terms):
-    """Raises KeyError if a rate is missing, as the next two functions do."""
+    """Raises KeyError if a rate is missing, as restate and margin do."""
     per_kilogram = Fraction(str(quote["amount"])) / Fraction(UNITS[quote["unit"]])
     if quote["currency"] != terms["currency"]:
         per_kilogram *= Fraction(RATES[terms["currency"]]) / Fraction(RATES[quote["currency"]])
     return per_kilogram * Fraction(UNITS[terms["unit"]])
 
 
+def route_for(ticket, terms):
+    inward, outward = (ticket["place"], terms["place"]), (terms["place"], ticket["place"])
+    is_outward = outward in FREIGHT and (ticket["side"] == "bid" or inward not in FREIGHT)
+    return outward if is_outward else inward
+
+
 def restate(ticket, terms):
     price = convert(ticket["price"], terms)
-    inward, outward = (ticket["place"], terms["place"]), (terms["place"], ticket["place"])
-    if inward == outward:
+    if ticket["place"] == terms["place"]:
         return price
-    if outward in FREIGHT and (ticket["side"] == "bid" or inward not in FREIGHT):
-        return price - convert(FREIGHT[outward], terms)
-    return price + convert(FREIGHT[inward], terms)
+    route = route_for(ticket, terms)
+    freight = convert(FREIGHT[route], terms)
+    return price + freight if route[0] == ticket["place"] else price - freight
 
 
-def covers(bid, offer):
-    """This works in the offer's terms, where the server works in the bid's."""
+def reasons(ticket, terms):
+    """Returns each figure that this post lacks. The board may name any one of them."""
+    quotes, found = [ticket["price"]], set()
+    if ticket["place"] != terms["place"]:
+        route = route_for(ticket, terms)
+        if route in FREIGHT:
+            quotes.append(FREIGHT[route])
+        else:
+            found.add(f"No freight between {min(route)} and {max(route)}")
+    for quote in quotes:
+        if quote["currency"] != terms["currency"]:
+            unpriced = {quote["currency"], terms["currency"]} - RATES.keys()
+            found |= {f"No {currency.upper()} exchange rate" for currency in unpriced}
+    return found
+
+
+def margin(bid, offer):
+    """In dollars per kilogram, or yuan if that's all there is. This works in the offer's terms,
+    where the server works in the bid's."""
     terms, route = offer["price"], (offer["place"], bid["place"])
     freight = 0 if route[0] == route[1] else convert(FREIGHT[route], terms)
-    return convert(bid["price"], terms) - freight >= convert(offer["price"], terms)
+    left = convert(bid["price"], terms) - freight - convert(offer["price"], terms)
+    return left / Fraction(UNITS[terms["unit"]]) / Fraction(RATES.get(terms["currency"], 1))
 
 
 def if_known(function, *arguments):
@@ -76,7 +103,8 @@ def rounded(value, unit):
     return size if value >= 0 else -size
 
 
-def random_ticket(now):
+def random_ticket(seconds=3600):
+    now = datetime.datetime.now(datetime.timezone.utc)
     currency, unit = random.choice([*RATES, "cny"]), random.choice(list(UNITS))
     amount = random.uniform(0.3, 0.5) * float(UNITS[unit]) * float(RATES.get(currency, 7))
     return {
@@ -84,7 +112,7 @@ def random_ticket(now):
         "month": f"{now.year + 1}-0{random.randint(1, 4)}",
         "place": random.choice(PLACES),
         "price": {"amount": round(amount, 4), "currency": currency, "unit": unit},
-        "expires_at": (now + datetime.timedelta(hours=1)).isoformat(),
+        "expires_at": (now + datetime.timedelta(seconds=seconds)).isoformat(),
     }
 
 
@@ -100,15 +128,37 @@ def open_desk():
         call("freight/add", route={"origin": origin, "destination": destination}, cost=cost)
 
 
-def count_meetings(tickets):
-    counts = dict.fromkeys(tickets, 0)
+def fill_board():
+    """Returns the live tickets by id, and how each of the other posts ended."""
+    drawn = [random_ticket() for _ in range(POST_COUNT + ENDED_COUNT)]
+    tickets, ended = {call("posts/add", ticket=ticket): ticket for ticket in drawn}, {}
+    for _ in range(ENDED_COUNT):
+        ended[call("posts/add", ticket=random_ticket(seconds=5))] = "expired"
+    for turn, post_id in enumerate(random.sample(list(tickets), 2 * ENDED_COUNT)):
+        repriced = {**tickets.pop(post_id), "price": random_ticket()["price"]}
+        ended[post_id] = "withdrawn"
+        if turn < ENDED_COUNT:
+            call("posts/withdraw", id=post_id)
+        else:
+            tickets[call("posts/replace", id=post_id, ticket=repriced)] = repriced
+    time.sleep(5)
+    return tickets, ended
+
+
+def find_meetings(tickets):
+    """Returns the margin of each bid and offer that meet, by their ids."""
+    meetings = {}
     for bid_id, bid in tickets.items():
         for offer_id, offer in tickets.items():
-            is_pair = (bid["side"], offer["side"], bid["month"]) == ("bid", "offer", offer["month"])
-            if is_pair and if_known(covers, bid, offer):
-                counts[bid_id] += 1
-                counts[offer_id] += 1
-    return counts
+            if (bid["side"], offer["side"], bid["month"]) == ("bid", "offer", offer["month"]):
+                left = if_known(margin, bid, offer)
+                if left is not None and left >= 0:
+                    meetings[bid_id, offer_id] = left
+    return meetings
+
+
+def flagged(pairs):
+    return [(pair["bid"]["id"], pair["offer"]["id"]) for pair in pairs if pair["verdict"]["is_met"]]
 
 
 def check_side(listings, tickets, terms, is_bids):
@@ -117,7 +167,8 @@ def check_side(listings, tickets, terms, is_bids):
     assert values[: len(known)] == known, "the best price isn't first"
     for listing, value in zip(listings, values):
         if value is None:
-            assert "unconverted" in listing["figure"], listing
+            lacked = reasons(tickets[listing["id"]], terms)
+            assert listing["figure"]["unconverted"] in lacked, (listing, lacked)
         else:
             digits = listing["figure"]["converted"].split()[1].replace(",", "").replace("−", "-")
             assert Fraction(digits) == rounded(value, terms["unit"]), (listing, value)
@@ -129,10 +180,24 @@ def check_board(tickets, meetings, terms):
     books = call("board/current")["books"]
     print(f"{terms}: {time.monotonic() - started:.3f} s")
     listings = [listing for book in books for listing in book["bids"] + book["offers"]]
-    assert {listing["id"]: listing["meets"] for listing in listings} == meetings
+    counts = Counter(post_id for pair in meetings for post_id in pair)
+    shown = sorted((listing["id"], listing["meets"]) for listing in listings)
+    assert shown == sorted((post_id, counts[post_id]) for post_id in tickets)
     for book in books:
         check_side(book["bids"], tickets, terms, is_bids=True)
         check_side(book["offers"], tickets, terms, is_bids=False)
+        margins = [meetings[ids] for ids in meetings if tickets[ids[0]]["month"] == book["month"]]
+        assert book["pair_count"] == len(margins)
+        assert [meetings[ids] for ids in flagged(book["pairs"])] == heapq.nlargest(6, margins)
+
+
+def check_sheet(post_id, ticket, meetings):
+    """A post's sheet has the board's flags, widest first, and so does a preview of its ticket."""
+    on_sheet = flagged(call("details/of_post", id=post_id)["pairs"])
+    assert sorted(on_sheet) == sorted(ids for ids in meetings if post_id in ids)
+    assert on_sheet == sorted(on_sheet, key=meetings.get, reverse=True)
+    previewed = flagged(call("details/preview", ticket=ticket)["compared"])
+    assert [(bid or post_id, offer or post_id) for bid, offer in previewed] == on_sheet
 
 
 def wait_for_server():
@@ -148,11 +213,9 @@ def main():
     wait_for_server()
     open_desk()
     random.seed(1)
-    now = datetime.datetime.now(datetime.timezone.utc)
-    drawn = [random_ticket(now) for _ in range(POST_COUNT)]
-    tickets = {call("posts/add", ticket=ticket): ticket for ticket in drawn}
-    meetings = count_meetings(tickets)
-    assert any(meetings.values())
+    tickets, ended = fill_board()
+    meetings = find_meetings(tickets)
+    assert len(tickets) == POST_COUNT and meetings
     for currency, unit, place in [
         ("brl", "sack", "Sorriso"),
         ("usd", "ton", "Santos"),
@@ -160,6 +223,11 @@ def main():
         ("cny", "ton", "Sorriso"),
     ]:
         check_board(tickets, meetings, {"currency": currency, "unit": unit, "place": place})
+        for post_id in random.sample(list(tickets), 15):
+            check_sheet(post_id, tickets[post_id], meetings)
+    for post_id, status in ended.items():
+        sheet = call("details/of_post", id=post_id)
+        assert (sheet["status"], sheet["pairs"]) == (status, []), sheet
 
 
 with tempfile.TemporaryDirectory() as data:
