@@ -18,6 +18,8 @@ pub fn Post.is_live(self, now: Moment) -> Bool {
 
 // Refuses a ticket whose month or expiration time makes no sense now.
 pub fn check_dates(ticket: Ticket, now: Moment) {
+  claim succeeds == has_good_dates(ticket, now)
+
   months_ahead = open_month(now).months_until(ticket.month)
   if months_ahead < 0 {
     fail calls.invalid("{month_label(ticket.month)} is over.", field: "month")
@@ -38,4 +40,12 @@ pub fn check_dates(ticket: Ticket, now: Moment) {
   if open_month(ticket.expires_at) > ticket.month {
     fail calls.invalid("A post can't outlast its delivery month.", field: "expires_at")
   }
+}
+
+pub spec fn has_good_dates(ticket: Ticket, now: Moment) -> Bool {
+  first = open_month(now)
+  months_ahead = 12 * (ticket.month.year - first.year) + ticket.month.month - first.month
+  0 <= months_ahead <= 24
+    and now < ticket.expires_at <= now + 720h
+    and open_month(ticket.expires_at) <= ticket.month
 }

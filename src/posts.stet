@@ -3,13 +3,16 @@ import calls
 import server/backend { Tx, User }
 import server/private_rows { Private }
 import ../share/ticket { Ticket }
-import ./access
+import ./access { SignedPost, live_post }
 import ./catalog
-import ./post { Post, check_dates }
+import ./post { Post, check_dates, has_good_dates }
 import ./state { State }
 
 // Returns the new post's id.
 export mutation add(user: User, edit db: State, edit tx: Tx, ticket: Ticket) -> Text {
+  claim succeeds == can_post(old db, ticket, old tx.now)
+  claim if succeeds { was_posted(db, result, user, ticket, tx.now) }
+
   if ticket.price.amount == 0 {
     fail calls.invalid("Enter a price above 0.", field: "price.amount")
   }
@@ -25,6 +28,12 @@ export mutation add(user: User, edit db: State, edit tx: Tx, ticket: Ticket) -> 
 
 // A post never changes, so its id says all that its author saw.
 export mutation withdraw(user: User, edit db: State, edit tx: Tx, id: Text) {
+  spec before = live_post(old db, id, old tx.now)
+  claim if before is some(signed) { succeeds == (signed.author_id == user.id) }
+  claim if succeeds {
+    live_post(db, id, tx.now) is none and db.posts.differs_only_at(old db.posts, id)
+  }
+
   saved = access.post_to_withdraw(db, user, tx.now, id)
   match saved.status(tx.now) {
     :live => db.posts.put(id, Private(user.id, Post { ..saved, is_withdrawn: true }))
@@ -37,6 +46,24 @@ export mutation withdraw(user: User, edit db: State, edit tx: Tx, id: Text) {
 
 // Withdraws a post and adds another in one change, so the board never shows both, or neither.
 export mutation replace(user: User, edit db: State, edit tx: Tx, id: Text, ticket: Ticket) -> Text {
+  claim if succeeds {
+    live_post(db, id, tx.now) is none and was_posted(db, result, user, ticket, tx.now)
+  }
+
   withdraw(user, edit db, edit tx, id)
   add(user, edit db, edit tx, ticket)
+}
+
+// ## For claims
+
+spec fn can_post(db: State, ticket: Ticket, now: Moment) -> Bool {
+  ticket.price.amount > 0
+    and db.places.row(ticket.place) is not none
+    and db.units.row(ticket.price.unit) is not none
+    and has_good_dates(ticket, now)
+}
+
+spec fn was_posted(db: State, id: Str, author: User, ticket: Ticket, now: Moment) -> Bool {
+  live_post(db, id, now)
+    == SignedPost { id, author_id: author.id, post: Post { ticket, posted_at: now } }
 }
