@@ -97,24 +97,11 @@ pub fn meeting_pairs(sheet: RateSheet, posts: [Post], now: Moment) -> List<(Size
 
   var pairs = List<(Size, Size)>()
   for bid_at, bid in posts {
-    invariant pairs.all_distinct(pair => pair) and every pair in pairs { pair.0 < bid_at }
-    invariant every at, post in posts {
-      pairs.count(pair => pair.0 == at)
-        == if at < bid_at { offers_met(sheet, post, posts, now) } else { 0 }
-    }
-
-    invariant every at, post in posts {
-      pairs.count(pair => pair.1 == at) == bids_met(sheet, post, posts[..bid_at], now)
-    }
-
     spec earlier = pairs
     for offer_at, offer in posts {
+      // Pairs are found in order, so each new one differs from all the others.
       invariant pairs.all_distinct(pair => pair)
         and every pair in pairs { pair < (bid_at, offer_at) }
-      invariant every at in 0..posts.size {
-        added = if at == bid_at { offers_met(sheet, bid, posts[..offer_at], now) } else { 0 }
-        pairs.count(pair => pair.0 == at) == earlier.count(pair => pair.0 == at) + added
-      }
 
       invariant every at, post in posts {
         added = Int(at < offer_at and should_flag(sheet, bid, post, now))

@@ -88,6 +88,9 @@ pub fn pairs_with(reader: Viewpoint, listing: Listing, others: [Listing]) -> Lis
       Pair(reader, listing, other)
     }
 
+    // This step isn't needed, but the proof is slow without it.
+    prove faces(listing.ticket, other.ticket) and identical(pair.on(side.opposite()), other)
+
     match width_of(reader.sheet, pair.bid.ticket, pair.offer.ticket) {
       some(width) => ranked.push((width, pair))
       none => unknown.push(pair)

@@ -16,14 +16,6 @@ proof fn ranked_rows_show_posts(
     any signed in posts { shows(row, signed, reader, posts) }
   }
 
-  prove every at, signed in posts {
-    listed[at].id == signed.id and listed[at].ticket.side == signed.post.ticket.side
-  }
-
-  prove every row in rows {
-    any at in 0..listed.size { identical(listed[at], row) }
-  }
-
   permutation_map(rows, listed.filter(row => row.ticket.side == side), row => row.id)
   same_picks(
     listed,

@@ -28,6 +28,8 @@ proof fn sound_pairs_have_right_flags(
 
   faced = pairs.map(pair => pair.on(side.opposite()))
   facing = others.filter(other => faces(post.ticket, other.ticket))
+
+  // The two lists have the same posts, and still do once those that don't meet are left out.
   permutation_filter(faced, facing, other => is_met_by(sheet, post.ticket, other.ticket))
   flagged = faced.filter(other => is_met_by(sheet, post.ticket, other.ticket))
   meeting = facing.filter(other => is_met_by(sheet, post.ticket, other.ticket))
