@@ -5,6 +5,8 @@
 - **Does freight cost the same both ways?** Today a route has a direction. An offer at the port is never flagged against a bid inland unless the desk head has priced that haul too.
 - **Do rates differ by delivery month?** Today each currency and each route has one current figure, for every month. There are no forward rates, taxes or port fees.
 - **What happens to the posts of someone who has left?** Only its author can withdraw a post, so today they stay live until they expire, which is at most 30 days.
+- **Should a preview compare a ticket whose time has passed?** Today it doesn't, since a flag needs both sides to be live. It asks for a later time.
+- **May a desk head learn that an ended post named a unit or a place?** Today they can, since removing it is refused.
 
 ## Rules that always hold
 Who may do what:
@@ -24,7 +26,8 @@ Prices:
 - A conversion is exact. It's rounded once, to be shown, and nothing is worked out from a rounded figure.
 - A post that lacks an exchange rate or a freight cost is marked unconverted, and says what's missing. No figure is guessed, and the post stays on the board.
 - A bid and an offer are flagged exactly when both are live, they share a month, and the bid is at least the offer plus the freight from the offer's place to the bid's.
-- Everyone sees the same flags, whatever terms they read in.
+- Everyone sees the same flags, whatever terms they read in, and the board, the sheets and a ticket's preview all agree.
+- Each step of the arithmetic follows from the one before, and the last rounds to the figure that's shown.
 
 ## Other rules that a user would notice
 - A post is live until the instant that it expires, by the server's clock, or until it's withdrawn.
@@ -37,7 +40,6 @@ Prices:
 - If a post lacks several figures, it names one at a time.
 - A month shows its six widest pairs and counts the rest. Every post that meets another is flagged in its row.
 - Repricing withdraws a post and adds a new one. Of two equal prices, the older is listed first.
-- A ticket whose expiration time has passed meets nothing in its preview, which asks for a later time.
 - A trader's own bid and offer can be flagged against each other. Volume has no bearing on a flag.
 - A unit or a place can't be renamed, and can only be removed if no post, past or present, and no route names it. Anyone who was reading in it is asked to choose again.
 - People can change the name on their posts, but not to a colleague's.

@@ -8,25 +8,47 @@ Open http://127.0.0.1:8080, and sign in with those to be the desk head. Fill in 
 
 ## What's proved
 `stet prove` shows these for every input.
-- A restated price is exactly the posted price, plus or minus the desk's freight on a route between the two places. It's never converted without the rates that it needs, and always is when the desk has them all.
-- Rounding a figure moves it by at most half of its last decimal.
-- Given the posts and the rates, the pairs that are found are exactly those where a live bid and a live offer share a month, and the bid covers the offer plus its freight.
-- No call can make or withdraw a post in someone else's name, change or delete a post, bring back a withdrawn one, or add one that has already expired.
-- Only a desk head can change a rate, a unit, a place or a route, and nobody can change someone else's terms.
-- The one function that hands out saved posts never gives anyone a colleague's post that has ended.
 
-Every save also checks that a route's places and unit exist, and that nothing in use is removed.
+Prices:
+- Each row of the board is worked out from the saved post, the saved rates and the reader's own terms.
+- A restated price is exactly the posted price, plus or minus the desk's freight between the two places. If both ways are priced, an offer uses the haul to the reader, and a bid the haul from them.
+- A price is converted just when the desk has every figure that it needs. Otherwise, the figure that it names is one that it needs and the desk lacks.
+- Rounding gives the nearest figure, and a half goes away from zero.
+
+Posts:
+- Every live post is on the board once, under its month and side, and no other post is.
+- A ticket is accepted just when its price is above zero, the desk has its unit and place, and its month and lifetime are within the limits. It's then live, as it was written.
+- An author can always withdraw a live post. That ends it, and changes no other. Repricing ends the old post and makes the new one live.
+- No call can make or withdraw a post in someone else's name, change or delete a post, bring back a withdrawn one, or add one that has already expired.
+- The one function that hands out saved posts gives everyone the live ones and their own, and never a colleague's post that has ended.
+
+Flags:
+- The pairs that are found are exactly those where a live bid and a live offer share a month, and the bid covers the offer plus its freight. No reader's terms come into it.
+- No pair is found twice, and the count on each row and each month is the true one. A month shows six pairs, or as many as it has, and the prices of each one meet.
+- A post's sheet, a pair's sheet and a ticket's preview flag exactly the pairs that the same rule gives. The function that words a verdict begins it with "Meets" just when the prices do.
+- A margin, in the bid's own terms, is exactly the bid less the offer and its freight.
+
+Only a desk head can change a rate, a unit, a place or a route, and nobody can change someone else's terms.
+
+The proofs stop at what the server's functions return, so they don't cover signing in, sending a reply or drawing the page. They say nothing of a call that panics, and they take the word of Stet's store for how rows and indexes work. The rules about changes don't cover rows that another release saved.
+
+## What's checked at run time
+Every save checks that a route's places and unit exist, that nothing in use is removed, and that only a desk head sets someone else's name.
 
 ## What's only tested
-- Loading the posts and rates, choosing between a route's two directions, ranking, and writing out figures and their arithmetic. test/full_board.py checks the built server's prices, ranks and flags for 1,000 posts against Python's fractions. Matching compares every pair in a month, and a board of that size took about 50 ms.
-- The limits on a post's month and lifetime, accounts, and that a visitor sees nothing.
+- Writing out figures and their arithmetic, how many decimals a figure gets, and the margin on a flag in the reader's terms. On generated desks, src/arithmetic.tests redoes each shown step from its text, and checks that the last one rounds to the figure on the board or the flag.
+- The order of rows, months and pairs, which six pairs a month shows, the wording of what's missing, the name on a post, My posts and the desk head's list of gaps.
+- When a month is over, accounts, and that a visitor sees nothing.
+- That no reply gives away a trader's email address, or the price on a withdrawn post.
 - Everything on the page, including screens that are out of date, lost replies, races and a restart.
+- The built server at full size. test/full_board.py gives it 1,000 live posts, among others that were withdrawn, repriced or left to expire. It checks every price, reason, rank and count, and a sample of sheets and previews, against Python's fractions. Matching compares every pair in a month, and a board of that size takes about 50 ms.
 
 `stet test --scripts` runs all of that, and needs Node 22.15 or later, Python 3 and Chromium.
 
 ## Reading the code
 - src/state.stet has what's saved and the rules for changing it, and src/access.stet says who may read a post.
 - The arithmetic is in plain functions. In src/, read fraction, rate_sheet, restating and then matching.
+- A function's claims are at its top, and what they name is under "For claims". The rule for a flag is `should_flag`, in src/matching.stet. src/proofs/ has only lemmas.
 - src/routes.stet lists the files that the page calls. The page is in site/src/, and share/ has what both sides use.
 
 The page uses Stet's look, data table, dialogs, tabs, toasts, relative times and icons. It leaves out the combobox and menus, since each list of choices is short enough for a plain select, and panes, since a post opens in a sheet that also suits a phone. It has no keyboard shortcuts or tooltips, since its few actions are all labeled buttons. The arithmetic is a few fixed lines, so it isn't a data table.
