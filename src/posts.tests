@@ -171,3 +171,18 @@ test "a post is replaced only by its author, and only once if two of their scree
     expect replies.count(reply => reply.status() == 200) == 1 and offers_of(ann).size == 1
   })
 }
+
+test "a post that was repriced after it expired can't be repriced or withdrawn again" {
+  play(() => {
+    (_, ann) = (open_desk(), trader("ann", inland))
+    id = ann.send(Server.posts.add(inland_offer(110)))
+    wait(1h)
+    repriced = inland_offer(108)
+    _ = ann.send(Server.posts.replace(id, repriced))
+
+    refusal = "That post has already been withdrawn or replaced."
+    expect ann.send(Server.posts.replace(id, inland_offer(107))) fails e and e.message == refusal
+    expect ann.send(Server.posts.withdraw(id)) fails e and e.message == refusal
+    expect offers_of(ann) == [repriced]
+  })
+}
