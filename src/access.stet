@@ -77,11 +77,14 @@ pub fn check_is_head(user: User) {
 
 // ## For claims
 
-// The post that's saved under this id, if it's live.
-pub spec fn live_post(db: State, id: Str, now: Moment) -> SignedPost? {
+pub spec fn saved_post(db: State, id: Str) -> SignedPost? {
   stored = try db.posts.row(id)
-  saved = try inside(stored)
-  if saved.is_live(now) { SignedPost { id, author_id: stored.owner, post: saved } } else { none }
+  SignedPost { id, author_id: stored.owner, post: try inside(stored) }
+}
+
+pub spec fn live_post(db: State, id: Str, now: Moment) -> SignedPost? {
+  signed = try saved_post(db, id)
+  if signed.post.is_live(now) { signed } else { none }
 }
 
 spec fn inside(stored: Private<Post>) -> Post? { stored.read(private_rows.read_as(stored.owner)) }

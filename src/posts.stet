@@ -3,7 +3,7 @@ import calls
 import server/backend { Tx, User }
 import server/private_rows { Private }
 import ../share/ticket { Ticket }
-import ./access { SignedPost, live_post }
+import ./access { SignedPost, live_post, saved_post }
 import ./catalog
 import ./post { Post, check_dates, has_good_dates }
 import ./state { State }
@@ -28,10 +28,9 @@ export mutation add(user: User, edit db: State, edit tx: Tx, ticket: Ticket) -> 
 
 // A post never changes, so its id says all that its author saw.
 export mutation withdraw(user: User, edit db: State, edit tx: Tx, id: Text) {
-  spec before = live_post(old db, id, old tx.now)
-  claim if before is some(signed) { succeeds == (signed.author_id == user.id) }
+  claim succeeds == can_withdraw(old db, user, id)
   claim if succeeds {
-    live_post(db, id, tx.now) is none and db.posts.differs_only_at(old db.posts, id)
+    was_withdrawn(db, id) and db.posts.differs_only_at(old db.posts, id)
   }
 
   saved = access.post_to_withdraw(db, user, tx.now, id)
@@ -46,8 +45,10 @@ export mutation withdraw(user: User, edit db: State, edit tx: Tx, id: Text) {
 
 // Withdraws a post and adds another in one change, so the board never shows both, or neither.
 export mutation replace(user: User, edit db: State, edit tx: Tx, id: Text, ticket: Ticket) -> Text {
+  // A post is replaced at most once, whether or not it has expired.
+  claim succeeds == (can_withdraw(old db, user, id) and can_post(old db, ticket, old tx.now))
   claim if succeeds {
-    live_post(db, id, tx.now) is none and was_posted(db, result, user, ticket, tx.now)
+    was_withdrawn(db, id) and was_posted(db, result, user, ticket, tx.now)
   }
 
   withdraw(user, edit db, edit tx, id)
@@ -67,3 +68,11 @@ spec fn was_posted(db: State, id: Str, author: User, ticket: Ticket, now: Moment
   live_post(db, id, now)
     == SignedPost { id, author_id: author.id, post: Post { ticket, posted_at: now } }
 }
+
+spec fn can_withdraw(db: State, user: User, id: Str) -> Bool {
+  saved_post(db, id) is some(signed)
+    and signed.author_id == user.id
+    and not signed.post.is_withdrawn
+}
+
+spec fn was_withdrawn(db: State, id: Str) -> Bool { saved_post(db, id)?.post.is_withdrawn == true }
