@@ -39,7 +39,8 @@ Prices:
 - A restated price has two decimals, or four for a unit under 50 kg, such as a bushel. A half rounds away from zero.
 - If a post lacks several figures, it names one at a time.
 - A month shows its six widest pairs and counts the rest. Every post that meets another is flagged in its row.
-- Repricing withdraws a post and adds a new one. Of two equal prices, the older is listed first.
+- Repricing withdraws a post and adds a new one. A post that has just expired can still be repriced or withdrawn, once, and then shows as withdrawn.
+- Of two equal prices, the older is listed first.
 - A trader's own bid and offer can be flagged against each other. Volume has no bearing on a flag.
 - A unit or a place can't be renamed, and can only be removed if no post, past or present, and no route names it. Anyone who was reading in it is asked to choose again.
 - People can change the name on their posts, but not to a colleague's.

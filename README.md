@@ -17,8 +17,8 @@ Prices:
 
 Posts:
 - Every live post is on the board once, under its month and side, and no other post is.
-- A ticket is accepted just when its price is above zero, the desk has its unit and place, and its month and lifetime are within the limits. It's then live, as it was written.
-- An author can always withdraw a live post. That ends it, and changes no other. Repricing ends the old post and makes the new one live.
+- A ticket is accepted just when its price is above zero, the desk has its unit and place, and its month and lifetime are within the limits. It's then live, as it was written, and no other post changes.
+- An author can withdraw or reprice any post of theirs just once, even if it has expired. Withdrawing changes no other post. Repricing withdraws the old post and makes the new one live.
 - No call can make or withdraw a post in someone else's name, change or delete a post, bring back a withdrawn one, or add one that has already expired.
 - The one function that hands out saved posts gives everyone the live ones and their own, and never a colleague's post that has ended.
 

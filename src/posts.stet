@@ -12,6 +12,9 @@ import ./state { State }
 export mutation add(user: User, edit db: State, edit tx: Tx, ticket: Ticket) -> Text {
   claim succeeds == can_post(old db, ticket, old tx.now)
   claim if succeeds { was_posted(db, result, user, ticket, tx.now) }
+  claim if succeeds {
+    (old db).posts.row(result) is none and db.posts.differs_only_at(old db.posts, result)
+  }
 
   if ticket.price.amount == 0 {
     fail calls.invalid("Enter a price above 0.", field: "price.amount")
@@ -30,17 +33,17 @@ export mutation add(user: User, edit db: State, edit tx: Tx, ticket: Ticket) -> 
 export mutation withdraw(user: User, edit db: State, edit tx: Tx, id: Text) {
   claim succeeds == can_withdraw(old db, user, id)
   claim if succeeds {
-    was_withdrawn(db, id) and db.posts.differs_only_at(old db.posts, id)
+    was_withdrawn(old db, db, id) and db.posts.differs_only_at(old db.posts, id)
   }
 
   saved = access.post_to_withdraw(db, user, tx.now, id)
-  match saved.status(tx.now) {
-    :live => db.posts.put(id, Private(user.id, Post { ..saved, is_withdrawn: true }))
-    :expired => {}
 
-    // If it was replaced, a newer post is live, so this mustn't seem to have worked.
-    :withdrawn => fail calls.invalid("That post has already been withdrawn or replaced.")
+  // If it was replaced, a newer post is live, so this mustn't seem to have worked.
+  if saved.is_withdrawn {
+    fail calls.invalid("That post has already been withdrawn or replaced.")
   }
+
+  db.posts.put(id, Private(user.id, Post { ..saved, is_withdrawn: true }))
 }
 
 // Withdraws a post and adds another in one change, so the board never shows both, or neither.
@@ -48,7 +51,7 @@ export mutation replace(user: User, edit db: State, edit tx: Tx, id: Text, ticke
   // A post is replaced at most once, whether or not it has expired.
   claim succeeds == (can_withdraw(old db, user, id) and can_post(old db, ticket, old tx.now))
   claim if succeeds {
-    was_withdrawn(db, id) and was_posted(db, result, user, ticket, tx.now)
+    was_withdrawn(old db, db, id) and was_posted(db, result, user, ticket, tx.now)
   }
 
   withdraw(user, edit db, edit tx, id)
@@ -75,4 +78,8 @@ spec fn can_withdraw(db: State, user: User, id: Str) -> Bool {
     and not signed.post.is_withdrawn
 }
 
-spec fn was_withdrawn(db: State, id: Str) -> Bool { saved_post(db, id)?.post.is_withdrawn == true }
+spec fn was_withdrawn(before: State, after: State, id: Str) -> Bool {
+  saved_post(before, id) is some(signed)
+    and saved_post(after, id)
+      == SignedPost { ..signed, post: Post { ..signed.post, is_withdrawn: true } }
+}
