@@ -8,6 +8,7 @@ import ./posts
 import ./rates { set_rate }
 import ./restating { at_port, inland }
 import ./sample_desk { inland_offer, open_desk, port_bid, trader }
+import ./catalog
 
 with scenarios
 
@@ -173,5 +174,20 @@ test "a ticket whose time has passed meets nothing" with test_tabs {
       == ["Choose a later expiration time to see how it compares with the board."]
     tab.click("1 hour")
     expect tab.is_visible("This would meet 1 bid")
+  })
+}
+
+test "a trader who has no terms is shown a preview in the ticket's" with test_tabs {
+  play(() => {
+    (head, ann) = (open_desk(), trader("ann", Terms { ..at_port, place: "Rio Verde" }))
+    _ = head.send(Server.posts.add(port_bid(435)))
+    _ = ann.send(Server.posts.add(inland_offer(110)))
+    head.send(Server.catalog.remove_place("Rio Verde"))
+
+    tab = ann.open_tab("/mine")
+    tab.click("Reprice R$ 110.00/sack at Sorriso for May 2027")
+    tab.type("Price", "102")
+    expect tab.texts(css(".preview > :is(p, small), .preview strong"))
+      == ["This would meet 1 bid", "Meets by R$ 4.50/sack"]
   })
 }
