@@ -89,13 +89,14 @@ export query of_pair(
 
 // Says how a ticket would compare with the other side of its month, before it's posted.
 export query preview(user: User, db: State, now: Now, ticket: Ticket) -> Preview {
-  claim if succeeds and viewpoint_of(db, user, now) is not none {
+  claim succeeds
+  claim if succeeds and rates.sheet(db) returns sheet {
     shown = if result is :compared(pairs) { pairs } else { [] }
     has_right_flags(
       shown,
       Post { ticket, posted_at: now },
       access.live_posts(db, user, now),
-      rates.sheet(db),
+      sheet,
       now,
     )
   }
