@@ -42,5 +42,5 @@ Prices:
 - Repricing withdraws a post and adds a new one. A post that has just expired can still be repriced or withdrawn, once, and then shows as withdrawn.
 - Of two equal prices, the older is listed first.
 - A trader's own bid and offer can be flagged against each other. Volume has no bearing on a flag.
-- A unit or a place can't be renamed, and can only be removed if no post, past or present, and no route names it. Anyone who was reading in it is asked to choose again.
+- A unit or a place can't be renamed, and can only be removed if no post, past or present, and no route names it. Anyone who was reading in it is asked to choose again, and until then a ticket's preview is in the ticket's own terms.
 - People can change the name on their posts, but not to a colleague's.

@@ -11,6 +11,7 @@ import ./post { Post, Status }
 import ./proofs/lists { filter_twice, same_picks }
 import ./rate_sheet { RateSheet }
 import ./rates
+import ./reading
 import ./state { State }
 import ./viewpoint { Viewpoint, viewpoint_of }
 
@@ -102,7 +103,9 @@ export query preview(user: User, db: State, now: Now, ticket: Ticket) -> Preview
   }
 
   if ticket.expires_at <= now { return :expired }
-  reader = viewpoint_of(db, user, now) else return :compared([])
+
+  // Someone whose unit or place was removed has no terms, but can still reprice from My posts.
+  reader = Viewpoint(db, user, reading.terms_of(db, user.id) else ticket.terms(), now)
   unposted = Listing {
     id: "",
     ticket,

@@ -8,6 +8,10 @@ import ./state { State }
 
 pub data Viewpoint { user_id: Text, terms: Terms, sheet: RateSheet, now: Moment }
 
+pub fn Viewpoint.new(db: State, user: User, terms: Terms, now: Moment) -> Viewpoint {
+  Viewpoint { user_id: user.id, terms, sheet: rates.sheet(db), now }
+}
+
 // Returns none until the reader has chosen their terms.
 pub fn viewpoint_of(db: State, user: User, now: Moment) -> Viewpoint? {
   spec chosen = db.preferences.row(user.id)?.terms
@@ -19,10 +23,5 @@ pub fn viewpoint_of(db: State, user: User, now: Moment) -> Viewpoint? {
     chosen == reader.terms and reader.now == now and identical(reader.sheet, rates.sheet(db))
   }
 
-  Viewpoint {
-    user_id: user.id,
-    terms: try reading.terms_of(db, user.id),
-    sheet: rates.sheet(db),
-    now,
-  }
+  Viewpoint(db, user, try reading.terms_of(db, user.id), now)
 }
