@@ -191,3 +191,13 @@ test "a trader who has no terms is shown a preview in the ticket's" with test_ta
       == ["This would meet 1 bid", "Meets by R$ 4.50/sack"]
   })
 }
+
+test "a ticket that would be refused isn't compared" {
+  play(() => {
+    (_, ann) = (open_desk(), trader("ann", inland))
+    _ = ann.send(Server.posts.add(port_bid(435)))
+    for said in [inland_offer(0), Ticket { ..inland_offer(102), place: "x".repeat(10_000) }] {
+      expect ann.send(Server.details.preview(said)) is not :compared(_)
+    }
+  })
+}
