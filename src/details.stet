@@ -8,6 +8,7 @@ import ./listings { Listing, figure_of }
 import ./matching { prices_meet, should_flag, should_flag_either }
 import ./pairs { Pair, faces, pairs_with }
 import ./post { Post, Status }
+import ./posts { can_post }
 import ./proofs/lists { filter_twice, same_picks }
 import ./rate_sheet { RateSheet }
 import ./rates
@@ -90,7 +91,7 @@ export query of_pair(
 
 // Says how a ticket would compare with the other side of its month, before it's posted.
 export query preview(user: User, db: State, now: Now, ticket: Ticket) -> Preview {
-  claim succeeds
+  claim succeeds and (result is :compared(_)) == can_post(db, ticket, now)
   claim if succeeds and rates.sheet(db) returns sheet {
     shown = if result is :compared(pairs) { pairs } else { [] }
     has_right_flags(

@@ -60,7 +60,7 @@ export mutation replace(user: User, edit db: State, edit tx: Tx, id: Text, ticke
 
 // ## For claims
 
-spec fn can_post(db: State, ticket: Ticket, now: Moment) -> Bool {
+pub spec fn can_post(db: State, ticket: Ticket, now: Moment) -> Bool {
   ticket.price.amount > 0
     and db.places.row(ticket.place) is not none
     and db.units.row(ticket.price.unit) is not none
