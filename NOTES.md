@@ -5,7 +5,7 @@
 - **Does freight cost the same both ways?** Today a route has a direction. An offer at the port is never flagged against a bid inland unless the desk head has priced that haul too.
 - **Do rates differ by delivery month?** Today each currency and each route has one current figure, for every month. There are no forward rates, taxes or port fees.
 - **What happens to the posts of someone who has left?** Only its author can withdraw a post, so today they stay live until they expire, which is at most 30 days.
-- **Should a preview compare a ticket whose time has passed?** Today it doesn't, since a flag needs both sides to be live. It asks for a later time.
+- **Should a preview compare a ticket that can't be posted,** such as one whose time has passed? Today it doesn't, since a flag needs both sides to be live. It says what's wrong.
 - **May a desk head learn that an ended post named a unit or a place?** Today they can, since removing it is refused.
 
 ## Rules that always hold

@@ -17,7 +17,7 @@ Prices:
 
 Posts:
 - Every live post is on the board once, under its month and side, and no other post is.
-- A ticket is accepted just when its price is above zero, the desk has its unit and place, and its month and lifetime are within the limits. It's then live, as it was written, and no other post changes.
+- A ticket is sound, and is accepted, just when its price is above zero, the desk has its unit and place, and its month and lifetime are within the limits. It's then live, as it was written, and no other post changes.
 - An author can withdraw or reprice any post of theirs just once, even if it has expired. Withdrawing changes no other post. Repricing withdraws the old post and makes the new one live.
 - No call can make or withdraw a post in someone else's name, change or delete a post, bring back a withdrawn one, or add one that has already expired.
 - The one function that hands out saved posts gives everyone the live ones and their own, and never a colleague's post that has ended.
@@ -25,7 +25,7 @@ Posts:
 Flags:
 - The pairs that are found are exactly those where a live bid and a live offer share a month, and the bid covers the offer plus its freight. No reader's terms come into it.
 - No pair is found twice, and the count on each row and each month is the true one. A month shows six pairs, or as many as it has, and the prices of each one meet.
-- A post's sheet, a pair's sheet and a ticket's preview flag exactly the pairs that the same rule gives. The function that words a verdict begins it with "Meets" just when the prices do.
+- A post's sheet, a pair's sheet and a ticket's preview flag exactly the pairs that the same rule gives. A preview compares just the tickets that are sound. The function that words a verdict begins it with "Meets" just when the prices do.
 - A margin, in the bid's own terms, is exactly the bid less the offer and its freight.
 
 Only a desk head can change a rate, a unit, a place or a route, and nobody can change someone else's terms.

@@ -8,7 +8,7 @@ import ./listings { Listing, figure_of }
 import ./matching { prices_meet, should_flag, should_flag_either }
 import ./pairs { Pair, faces, pairs_with }
 import ./post { Post, Status }
-import ./posts { can_post }
+import ./posts { can_post, check_ticket }
 import ./proofs/lists { filter_twice, same_picks }
 import ./rate_sheet { RateSheet }
 import ./rates
@@ -31,8 +31,8 @@ pub data PostDetails {
 // `comparison` is none if a rate is missing, which the verdict then names.
 pub data PairDetails { pair: Pair, comparison: Comparison? }
 
-// A ticket whose time has passed wouldn't be live, so it meets nothing.
-pub type Preview = compared(List<Pair>) | expired
+// A ticket that can't be posted would never be live, so it meets nothing.
+pub type Preview = compared(List<Pair>) | refused(reason: Text)
 
 // Returns none if there's no such post, or it's someone else's and has ended.
 export query of_post(user: User, db: State, now: Now, id: Text) -> PostDetails? {
@@ -92,18 +92,17 @@ export query of_pair(
 // Says how a ticket would compare with the other side of its month, before it's posted.
 export query preview(user: User, db: State, now: Now, ticket: Ticket) -> Preview {
   claim succeeds and (result is :compared(_)) == can_post(db, ticket, now)
-  claim if succeeds and rates.sheet(db) returns sheet {
-    shown = if result is :compared(pairs) { pairs } else { [] }
+  claim if succeeds and result is :compared(shown) {
     has_right_flags(
       shown,
       Post { ticket, posted_at: now },
       access.live_posts(db, user, now),
-      sheet,
+      rates.sheet(db),
       now,
     )
   }
 
-  if ticket.expires_at <= now { return :expired }
+  check_ticket(db, ticket, now) catch refusal { return :refused(refusal.message) }
 
   // Someone whose unit or place was removed has no terms, but can still reprice from My posts.
   reader = Viewpoint(db, user, reading.terms_of(db, user.id) else ticket.terms(), now)

@@ -171,7 +171,7 @@ test "a ticket whose time has passed meets nothing" with test_tabs {
     tab.type("Month", "May 2027")
     tab.type("Expires", "2027-03-01T08:00")
     expect tab.texts(css(".preview"))
-      == ["Choose a later expiration time to see how it compares with the board."]
+      == ["This can't be compared with the board yet. That time has already passed."]
     tab.click("1 hour")
     expect tab.is_visible("This would meet 1 bid")
   })

@@ -16,17 +16,23 @@ export mutation add(user: User, edit db: State, edit tx: Tx, ticket: Ticket) -> 
     (old db).posts.row(result) is none and db.posts.differs_only_at(old db.posts, result)
   }
 
+  check_ticket(db, ticket, tx.now)
+
+  id = tx.new_id()
+  db.posts.insert(id, Private(user.id, Post { ticket, posted_at: tx.now }))
+  id
+}
+
+pub fn check_ticket(db: State, ticket: Ticket, now: Moment) {
+  claim succeeds == can_post(db, ticket, now)
+
   if ticket.price.amount == 0 {
     fail calls.invalid("Enter a price above 0.", field: "price.amount")
   }
 
   catalog.check_place(db, ticket.place)
   catalog.check_unit(db, ticket.price.unit)
-  check_dates(ticket, tx.now)
-
-  id = tx.new_id()
-  db.posts.insert(id, Private(user.id, Post { ticket, posted_at: tx.now }))
-  id
+  check_dates(ticket, now)
 }
 
 // A post never changes, so its id says all that its author saw.

@@ -17,8 +17,8 @@ pub view TicketPreview(said: Ticket?) {
 view Nearest(said: Ticket) {
   live found = Server.details.preview(said)
 
-  if @found is some(:expired) {
-    <p class="muted">"Choose a later expiration time to see how it compares with the board."</p>
+  if @found is some(:refused(reason)) {
+    <p class="muted">"This can't be compared with the board yet. {reason}"</p>
   }
 
   some(:compared(compared)) = @found else return
