@@ -57,6 +57,9 @@ test "each month's tab has its best prices, and shows just that month" with test
     expect bids(tab) == ["US$ 415.00"] and tab.is_visible("No offers for April 2027")
     bo.send(Server.posts.withdraw(early))
     expect becomes_true(3s, () => tab.texts(css(".book h2")) == ["May 2027"])
+    _ = bo.send(Server.posts.add(Ticket { ..port_bid(416), month: april }))
+    wait(3s)
+    expect tab.texts(css(".book h2")) == ["April 2027", "May 2027"]
   })
 }
 
