@@ -1,6 +1,6 @@
 import tasks
 import test_tabs { BrowserTab, css }
-import server/scenarios { anonymous, becomes_true, kill, start, wait }
+import server/scenarios { TestClient, anonymous, becomes_true, kill, start, wait }
 import ../share/ticket { Ticket }
 import ./main { play }
 import ./posts
@@ -62,6 +62,49 @@ test "each month's tab has its best prices, and shows just that month" with test
     expect tab.texts(css(".book h2")) == ["April 2027", "May 2027"]
   })
 }
+
+type DrawnMonth = Int where 4 <= it <= 5
+type TabStep = pick(DrawnMonth) | pick_all | post_or_withdraw(DrawnMonth)
+
+// June always has a post, so there's always a month to lose sight of.
+test "only its reader's click narrows the board to one month" (steps: [TabStep; 12])
+    with test_tabs {
+  set_time_limit(2m)
+  play(() => {
+    head = open_desk()
+    head.send(Server.reading.choose(at_port))
+    var post_ids = Map.of([4, 5, 6], month => (month, post_in(head, month))), picked: Int? = none
+    tab = head.open_tab("/")
+    for step in steps {
+      match step {
+        :pick(month) => if post_ids.has(month) {
+          tab.click(css("[role=tab] strong", text: title_of(month)))
+          picked = month
+        }
+        :pick_all => {
+          tab.click(css("[role=tab] strong", text: "All months"))
+          picked = none
+        }
+        :post_or_withdraw(month) => if post_ids.swap_remove(month) is some(id) {
+          head.send(Server.posts.withdraw(id))
+          if picked == month { picked = none }
+        } else {
+          post_ids[month] = post_in(head, month)
+        }
+      }
+
+      wait(2s)
+      shown = post_ids.keys().sorted().filter(month => picked is none or picked == month)
+      expect tab.texts(css(".book h2")) == shown.map(title_of)
+    }
+  })
+}
+
+fn post_in(author: TestClient, month: Int) -> Text {
+  author.send(Server.posts.add(Ticket { ..port_bid(420), month: YearMonth { year: 2027, month } }))
+}
+
+fn title_of(month: Int) -> Text { "{time.month_names[month - 1]} 2027" }
 
 test "a post that lacks a rate goes last, and says what's missing" with test_tabs {
   play(() => {
