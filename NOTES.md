@@ -38,6 +38,7 @@ Prices:
 - A change to a rate, a unit's size or a freight cost applies at once to every post. A rate doesn't lapse, but its age is shown.
 - A restated price has two decimals, or four for a unit under 50 kg, such as a bushel. A half rounds away from zero.
 - If a post lacks several figures, it names one at a time.
+- When a picked month loses its last post, the board shows every month until its reader picks again.
 - A month shows its six widest pairs and counts the rest. Every post that meets another is flagged in its row.
 - Repricing withdraws a post and adds a new one. A post that has just expired can still be repriced or withdrawn, once, and then shows as withdrawn.
 - Of two equal prices, the older is listed first.

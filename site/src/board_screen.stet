@@ -55,6 +55,12 @@ view Books(shown: Board) {
   // A month's tab goes with its last post, and the board then shows every month again.
   live month = shown.books.first_where(book => book.month == @picked)?.month
 
+  task forget_ended_month {
+    restart on @month
+
+    @picked = @month
+  }
+
   if shown.books.is_empty() {
     <p class="empty">
       "There are no live bids or offers. Whatever is posted will show here at once."
