@@ -77,3 +77,15 @@ test "someone can change their name, but not to a colleague's" with scenarios, t
     expect head.send(Server.account.me()).name == "Helena"
   })
 }
+
+// A browser draws the first four as "Ana Lima", and the board signs a reader's own posts "You".
+test "nobody can take a name that passes for someone else's" with scenarios {
+  play(() => {
+    (head, bo) = (signed_in("admin"), joined("bo"))
+    head.send(Server.people.invite("Ana Lima", "ana@example.com", :trader))
+    name: UserName =
+      each("Ana  Lima", "Ana\u{a0}Lima", "Ana Lima\u{200b}", "\u{202e}amiL anA", "You")
+    expect bo.send(Server.account.rename(Edit<UserName>.of("bo", name))) fails e
+      and e.kind is :invalid
+  })
+}

@@ -65,3 +65,12 @@ test "a trader can't change a unit or a place" {
     expect ann.send(resizing) fails e and e.kind is :forbidden
   })
 }
+
+test "a place that reads the same as another is refused" {
+  play(() => {
+    head = signed_in("admin")
+    head.send(Server.catalog.add_place("Rio Verde"))
+    name: Name = each("Rio  Verde", "Rio\u{a0}Verde", "Rio Verde\u{200b}")
+    expect head.send(Server.catalog.add_place(name)) fails e and e.kind is :invalid
+  })
+}

@@ -1,5 +1,5 @@
 import test_tabs { open_tab }
-import server/scenarios { TestClient, anonymous, checkpoint }
+import server/scenarios { TestClient, anonymous, checkpoint, kill, start }
 import ./account { mailed_code, signed_in }
 import ./main { play }
 import ./people
@@ -54,5 +54,31 @@ test "a head can disable another, even the first, but not themselves" with scena
     ann.send(Server.people.set_disabled(id_of(ann, "admin"), true))
     expect first.send(Server.people.list()) fails e and e.kind is :signed_out
     expect ann.send(Server.people.set_disabled(ann_id, true)) fails e and e.kind is :forbidden
+  })
+}
+
+test "someone can be invited again under their own name, but nobody under a colleague's"
+    with scenarios {
+  play(() => {
+    head = signed_in("admin")
+    for _ in 0..2 {
+      head.send(Server.people.invite("Ana", "ana@example.com", :trader))
+    }
+
+    expect head.send(Server.people.invite("Ana", "other@example.com", :trader)) fails e
+      and e.message == "A colleague already goes by that name."
+    expect head.send(Server.people.list()).map(person => person.name) == ["Desk head", "Ana"]
+  })
+}
+
+test "each head that a new ADMIN_EMAIL adds has a name of their own" with scenarios {
+  play(() => {
+    for login in ["second", "third"] {
+      kill()
+      start(["ADMIN_EMAIL={login}@example.com"])
+    }
+
+    expect signed_in("third").send(Server.people.list()).map(person => person.name)
+      == ["Desk head", "Desk head 2", "Desk head 3"]
   })
 }
