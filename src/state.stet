@@ -6,6 +6,7 @@ import server/saved_state
 import server/store
 import ../share/money { PerDollar, Quote }
 import ../share/terms { Kilograms, Terms }
+import ./naming { is_distinct }
 import ./post { Post }
 import ./roles { Role }
 
@@ -89,6 +90,7 @@ pub State is saved_state.Stored {
 
     only_own_name = names.all_changes(before.names, (member_id, _, _) => member_id == tx.user_id)
     tx.guard_rule("only a desk head can set someone else's name", only_own_name or is_head)
+    tx.guard_rule("a new name can be told from the others", new_names_are_distinct(before, after))
 
     only_own_terms = preferences.all_changes(before.preferences, (id, _, _) => id == tx.user_id)
     kept_terms = tx.keeps_rule("nobody changes someone else's terms", only_own_terms)
@@ -124,6 +126,17 @@ pub State is saved_state.Stored {
     )
     proved require kept_new_posts
   }
+}
+
+fn new_names_are_distinct(before: State, after: State) -> Bool {
+  State { names, units, places, .. } = after
+  names.all_new_values(before.names, name => name, name => is_distinct(name, names.all().values()))
+    and units.all_changes(before.units, (name, old_row, _) => {
+      old_row is not none or is_distinct(name, units.all().keys())
+    })
+    and places.all_changes(before.places, (name, old_row, _) => {
+      old_row is not none or is_distinct(name, places.all().keys())
+    })
 }
 
 fn routes_are_known(before: State, after: State) -> Bool {

@@ -20,6 +20,7 @@ fn post_at(place: Str) -> Post {
 
 fn sample_state() -> State {
   var db = State {}
+  db.names.put("cy", "Cy Reis")
   db.units.put("ton", 1000)
   db.units.put("sack", 60)
   for name in ["Sorriso", "Santos", "Rio Verde"] { db.places.put(name, Place {}) }
@@ -41,6 +42,14 @@ test "only a desk head can set someone else's name" {
   expect is_allowed("ann", db => db.names.put("ann", "Ann"))
   expect not is_allowed("bo", db => db.names.put("ann", "Ann"))
   expect is_allowed("bo", head, db => db.names.put("ann", "Ann"))
+}
+
+test "a new name can be told from the others" {
+  expect is_allowed("cy", db => db.names.put("cy", "CY REIS"))
+  name: UserName = each("Cy Reis", "cy  reis", "\u{202e}sieR yC")
+  expect not is_allowed("ann", head, db => db.names.put("ann", name))
+  expect not is_allowed("ann", head, db => db.units.put("Ton", 907))
+  expect not is_allowed("ann", head, db => db.places.put("Rio  Verde", Place {}))
 }
 
 test "nobody changes someone else's terms" {

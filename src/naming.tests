@@ -1,0 +1,14 @@
+const gaps: [Str] = [" ", "  ", "\t", "\n", "\u{a0}", "\u{2009}", " \u{200b} "]
+const unseen: [Str] = ["", "\u{ad}", "\u{200b}", "\u{200d}", "\u{2060}", "\u{fe0f}", "\u{feff}"]
+
+test "no spacing or invisible character makes a name a new one" {
+  (gap, mark) = (gaps[each(0..gaps.size)], unseen[each(0..unseen.size)])
+  for disguised in ["São{gap}Lu{mark}ís", "{gap}{mark}SÃO LUÍS", "Sa{mark}\u{303}o Luís{gap}"] {
+    expect namesake(disguised, ["Santos", "São Luís"]) == "São Luís"
+  }
+}
+
+test "names that look different are different" {
+  all: List<Text> = ["Ana Lima", "Ana Lima 2", "Analima", "Aná Lima", "李明", "D'Ávila-Sá"]
+  for name in all { expect is_distinct(name, all) }
+}
