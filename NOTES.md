@@ -44,4 +44,5 @@ Prices:
 - Of two equal prices, the older is listed first.
 - A trader's own bid and offer can be flagged against each other. Volume has no bearing on a flag.
 - A unit or a place can't be renamed, and can only be removed if no post, past or present, and no route names it. Anyone who was reading in it is asked to choose again, and until then a ticket's preview is in the ticket's own terms.
-- People can change the name on their posts, but not to a colleague's.
+- People can change the name on their posts. Nobody can take or be given a colleague's, or "You". A second head that ADMIN_EMAIL adds is "Desk head 2".
+- Two names of people, units or places are the same if they differ only in case or spacing, and a name can't have an invisible character. An accent makes a different name, and so does a letter of another alphabet that looks alike.

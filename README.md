@@ -33,7 +33,7 @@ Only a desk head can change a rate, a unit, a place or a route, and nobody can c
 The proofs stop at what the server's functions return, so they don't cover signing in, sending a reply or drawing the page. They say nothing of a call that panics, and they take the word of Stet's store for how rows and indexes work. The rules about changes don't cover rows that another release saved.
 
 ## What's checked at run time
-Every save checks that a route's places and unit exist, that nothing in use is removed, and that only a desk head sets someone else's name.
+Every save checks that a route's places and unit exist, that nothing in use is removed, that a new name isn't another's but for case or spacing, and that only a desk head sets someone else's name.
 
 ## What's only tested
 - Writing out figures and their arithmetic, how many decimals a figure gets, and the margin on a flag in the reader's terms. On generated desks, src/arithmetic.tests redoes each shown step from its text, and checks that the last one rounds to the figure on the board or the flag.

@@ -1,9 +1,10 @@
 // Joining, signing in, and a user's own account.
 import calls { Edit }
-import unicode
+import error
 import server/backend { Password, Session, User }
 import ../share/joining { anyone_may_join }
 import ./account_mail
+import ./naming { namesake }
 import ./roles
 import ./state { database, State }
 
@@ -18,17 +19,23 @@ export query me(user: User, db: State) -> Profile {
 }
 
 export mutation rename(user: User, edit db: State, change: Edit<UserName>) -> UserName {
-  name = change.over(name_of(db, user.id))
+  set_name(edit db, user.id, change.over(name_of(db, user.id)))
+  name_of(db, user.id)
+}
 
-  // A post is signed with its author's name, so nobody may take a colleague's.
-  for row in db.names.all() {
-    if row.key() != user.id and unicode.name_key(row.value()) == unicode.name_key(name) {
-      fail calls.invalid("A colleague already goes by that name.")
-    }
+// A post is signed with its author's name, so nobody may take a colleague's.
+pub fn set_name(edit db: State, user_id: Str, typed: UserName) {
+  name = naming.tidy(typed)
+  if namesake(name, ["You"]) is not none {
+    fail calls.invalid("The board uses that word for a reader's own posts.")
   }
 
-  db.names.put(user.id, name)
-  name
+  colleagues = db.names.all().keys().filter(id => id != user_id)
+  if namesake(name, colleagues.map(id => name_of(db, id))) is not none {
+    fail calls.invalid("A colleague already goes by that name.")
+  }
+
+  db.names.put(user_id, name)
 }
 
 // The page calls this twice: the first call mails a code, and the second brings it. Without that, a
@@ -47,7 +54,9 @@ export mutation join(
   if not anyone_may_join { fail calls.forbidden("You need an invitation to join.") }
   account_mail.check_can_send()
   backend.sign_up_with_code(edit session, email, password, code, database, (draft, user) => {
-    draft.state.names.insert(user.id, name)
+    set_name(edit draft.state, user.id, name) catch _ {
+      fail error.new(400, "Choose another name.")
+    }
   })
 }
 

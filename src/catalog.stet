@@ -1,8 +1,8 @@
 // The desk's units and delivery points.
 import calls { Edit }
-import unicode
 import server/backend { Staff, User }
 import ../share/terms { Kilograms, Name }
+import ./naming { namesake }
 import ./state { State }
 
 pub data Unit { key name: Text, kilograms: Kilograms }
@@ -87,15 +87,10 @@ pub fn check_place(db: State, name: Str) {
 
 // Two spellings of one name would split a market in two, so "SANTOS " is refused beside "Santos".
 fn unused_name(typed: Str, taken: [Text]) -> Text {
-  name = Text(unicode.trim(typed))
-  if name.is_empty() { fail calls.invalid("Enter a name.", field: "name") }
+  name = naming.tidy(typed)
   if namesake(name, taken) is some(other) {
     fail calls.invalid("The desk already has {other}.", field: "name")
   }
 
   name
-}
-
-fn namesake(name: Str, taken: [Text]) -> Text? {
-  taken.first_where(other => unicode.name_key(other) == unicode.name_key(name))
 }

@@ -1,6 +1,17 @@
 // The names of people, units and places, which a reader has to tell apart by eye.
+import calls
 import unicode
 import server/account { is_visible_name }
+
+// Returns the name as it's saved, with one space between its words.
+pub fn tidy(typed: Str) -> Text {
+  name = unicode.words(typed).join(" ")
+  if not is_visible_name(name) {
+    fail calls.invalid("That name has an invisible character. Type it again.")
+  }
+
+  name
+}
 
 // Returns the first of `taken` that differs from `name` only in case, in spacing or in characters
 // that can't be seen.

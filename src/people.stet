@@ -8,6 +8,7 @@ import server/members
 import server/password_reset
 import ./account { UserName }
 import ./account_mail
+import ./naming { namesake }
 import ./roles { Role }
 import ./state { database, State }
 
@@ -19,8 +20,18 @@ pub fn add_first_head() {
     "ADMIN_PASSWORD",
     database,
     Role.head.rank(),
-    (draft, head) => { draft.state.names.insert(head.id, "Desk head") },
+    (draft, head) => { draft.state.names.insert(head.id, unused_title(draft.state)) },
   )
+}
+
+fn unused_title(db: State) -> UserName {
+  var title = "Desk head", number = 1
+  while namesake(title, db.names.all().values()) is not none {
+    number += 1
+    title = "Desk head {number}"
+  }
+
+  title
 }
 
 pub data Person {
@@ -59,7 +70,7 @@ Invitation is backend.Change {
   fn save(self, staff: Staff, edit db: State, edit tx: Tx) {
     member = password_reset.invite(edit tx, @email, members.as_staff(staff), database)
     members.set_role(edit tx, member.id, @role.rank(), members.as_staff(staff), database)
-    db.names.put(member.id, @name)
+    account.set_name(edit db, member.id, @name)
   }
 }
 
