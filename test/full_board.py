@@ -1,12 +1,13 @@
 #!/usr/bin/env python3
-"""Fills the built server with 1,000 live posts, among others that were withdrawn, repriced or left
-to expire. Checks each price, reason, rank and flag on the board against Python's exact fractions,
-and a sample of sheets and previews."""
+"""Has ten traders fill the built server with 1,000 live posts, among others that were withdrawn,
+repriced or left to expire. Checks each price, reason, rank and flag on the board against Python's
+exact fractions, and a sample of sheets and previews."""
 import datetime
 import heapq
 import json
 import os
 import random
+import re
 import subprocess
 import tempfile
 import time
@@ -15,8 +16,10 @@ import urllib.request
 import uuid
 from collections import Counter
 from fractions import Fraction
+from pathlib import Path
 
 POST_COUNT = 1000
+TRADERS = [f"trader{number}" for number in range(10)]
 ENDED_COUNT = 40  # for each way that a post can end
 RATES = {"usd": "1", "brl": "5.432109", "pyg": "7912.35"}  # The yuan has no rate.
 UNITS = {"sack": "60", "ton": "1000", "bushel": "27.2155422"}
@@ -27,17 +30,20 @@ FREIGHT = {
     ("Sinop", "Santos"): {"amount": 2.5125, "currency": "usd", "unit": "bushel"},
     ("Sinop", "Sorriso"): {"amount": 61, "currency": "cny", "unit": "ton"},
 }
-browser = urllib.request.build_opener(
-    urllib.request.ProxyHandler({}), urllib.request.HTTPCookieProcessor()
-)
+browsers = {
+    name: urllib.request.build_opener(
+        urllib.request.ProxyHandler({}), urllib.request.HTTPCookieProcessor()
+    )
+    for name in ["head", *TRADERS]
+}
 
 
-def call(export, **arguments):
+def call(export, by="head", **arguments):
     headers = {"Content-Type": "application/json", "Idempotency-Key": str(uuid.uuid4())}
     address = f"{os.environ['URL']}/_calls/{export}"
     request = urllib.request.Request(address, json.dumps(arguments).encode(), headers)
     try:
-        return json.loads(browser.open(request, timeout=60).read() or "null")
+        return json.loads(browsers[by].open(request, timeout=60).read() or "null")
     except urllib.error.HTTPError as refusal:
         raise SystemExit(f"{export} got {refusal.code}: {refusal.read()}")
 
@@ -128,19 +134,34 @@ def open_desk():
         call("freight/add", route={"origin": origin, "destination": destination}, cost=cost)
 
 
+def invite(name, log_path):
+    email = f"{name}@example.com"
+    call("people/invite", name=name, email=email, role="trader")
+    for _ in range(300):
+        if link := re.search(rf'to "{email}".*?/reset#(\w+)', log_path.read_text(), re.DOTALL):
+            call("reset/set_password", by=name, code=link[1], password="a-long-password")
+            return call("account/sign_in", by=name, email=email, password="a-long-password")
+        time.sleep(0.1)
+    raise SystemExit(f"{name} got no invitation")
+
+
 def fill_board():
-    """Returns the live tickets by id, and how each of the other posts ended."""
-    drawn = [random_ticket() for _ in range(POST_COUNT + ENDED_COUNT)]
-    tickets, ended = {call("posts/add", ticket=ticket): ticket for ticket in drawn}, {}
-    for _ in range(ENDED_COUNT):
-        ended[call("posts/add", ticket=random_ticket(seconds=5))] = "expired"
+    """Returns the live tickets by id, and each other post's author and how it ended."""
+    tickets, authors, ended = {}, {}, {}
+    for _ in range(POST_COUNT + ENDED_COUNT):
+        author, ticket = random.choice(TRADERS), random_ticket()
+        post_id = call("posts/add", by=author, ticket=ticket)
+        tickets[post_id], authors[post_id] = ticket, author
+    for author in random.choices(TRADERS, k=ENDED_COUNT):
+        ended[call("posts/add", by=author, ticket=random_ticket(seconds=5))] = author, "expired"
     for turn, post_id in enumerate(random.sample(list(tickets), 2 * ENDED_COUNT)):
+        author = authors[post_id]
         repriced = {**tickets.pop(post_id), "price": random_ticket()["price"]}
-        ended[post_id] = "withdrawn"
+        ended[post_id] = author, "withdrawn"
         if turn < ENDED_COUNT:
-            call("posts/withdraw", id=post_id)
+            call("posts/withdraw", by=author, id=post_id)
         else:
-            tickets[call("posts/replace", id=post_id, ticket=repriced)] = repriced
+            tickets[call("posts/replace", by=author, id=post_id, ticket=repriced)] = repriced
     time.sleep(5)
     return tickets, ended
 
@@ -203,15 +224,18 @@ def check_sheet(post_id, ticket, meetings):
 def wait_for_server():
     for _ in range(300):
         try:
-            return browser.open(f"{os.environ['URL']}/healthz", timeout=5)
+            return browsers["head"].open(f"{os.environ['URL']}/healthz", timeout=5)
         except OSError:
             time.sleep(0.1)
     raise SystemExit("the server didn't start")
 
 
-def main():
+def main(log_path):
     wait_for_server()
     open_desk()
+    for name in TRADERS:
+        invite(name, log_path)
+        call("reading/choose", by=name, terms={"currency": "usd", "unit": "ton", "place": "Santos"})
     random.seed(1)
     tickets, ended = fill_board()
     meetings = find_meetings(tickets)
@@ -225,17 +249,23 @@ def main():
         check_board(tickets, meetings, {"currency": currency, "unit": unit, "place": place})
         for post_id in random.sample(list(tickets), 15):
             check_sheet(post_id, tickets[post_id], meetings)
-    for post_id, status in ended.items():
-        sheet = call("details/of_post", id=post_id)
+    for post_id, (author, status) in ended.items():
+        assert call("details/of_post", id=post_id) is None
+        sheet = call("details/of_post", by=author, id=post_id)
         assert (sheet["status"], sheet["pairs"]) == (status, []), sheet
 
 
-with tempfile.TemporaryDirectory() as data:
-    settings = {"DATA": data, "ADMIN_EMAIL": "head@example.com", "ADMIN_PASSWORD": "a-long-password"}
+with tempfile.TemporaryDirectory() as data, tempfile.NamedTemporaryFile() as log:
+    settings = {
+        "DATA": data,
+        "ADMIN_EMAIL": "head@example.com",
+        "ADMIN_PASSWORD": "a-long-password",
+        "SMTP": "log",
+    }
     with subprocess.Popen(
-        [os.environ["PROGRAM"]], env={**os.environ, **settings}, stderr=subprocess.DEVNULL
+        [os.environ["PROGRAM"]], env={**os.environ, **settings}, stderr=log
     ) as server:
         try:
-            main()
+            main(Path(log.name))
         finally:
             server.terminate()
