@@ -69,6 +69,16 @@ test "a unit or a place that a post names can't be removed, even once the post h
   })
 }
 
+test "one trader can't flood a month" {
+  play(() => {
+    (_, ann, posting) = (open_desk(), joined("ann"), Server.posts.add(port_bid(430)))
+    replies = tasks.map_index(60, _ => ann.post_call(posting))
+    expect replies.count(reply => reply.status() == 200) == 50
+    expect replies.count(reply => reply.contains("You already have 50 live posts for May 2027."))
+      == 10
+  })
+}
+
 // ## Through the page
 
 fn start_offer(tab: BrowserTab, price: Str) {
