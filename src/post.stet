@@ -4,6 +4,10 @@ import ../share/ticket { Ticket, max_lifetime_days, max_months_ahead, month_labe
 
 pub data Post { ticket: Ticket, posted_at: Moment, is_withdrawn: Bool = false }
 
+// The board compares every pair in a month, so one trader with thousands could stall it for all.
+// This is enough to quote both sides at 25 places.
+pub const max_live_per_month = 50
+
 pub type Status = live | expired | withdrawn
 
 pub fn Post.status(self, now: Moment) -> Status {

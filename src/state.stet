@@ -7,7 +7,7 @@ import server/store
 import ../share/money { PerDollar, Quote }
 import ../share/terms { Kilograms, Terms }
 import ./naming { is_distinct }
-import ./post { Post }
+import ./post { Post, max_live_per_month }
 import ./roles { Role }
 
 // A form shows the message that follows each `where`.
@@ -125,6 +125,8 @@ pub State is saved_state.Stored {
       new_posts_are_sound(before, after, tx.now),
     )
     proved require kept_new_posts
+
+    tx.guard_rule("nobody floods a month", new_posts_have_room(before, after, tx.now))
   }
 }
 
@@ -178,5 +180,17 @@ fn new_posts_are_sound(before: State, after: State, now: Moment) -> Bool {
       and added.is_live(now)
       and after.places.has(added.ticket.place)
       and after.units.has(added.ticket.price.unit)
+  })
+}
+
+fn new_posts_have_room(before: State, after: State, now: Moment) -> Bool {
+  after.posts.all_changes(before.posts, (_, old_row, new_row) => {
+    (none, some(row)) = (old_row, new_row) else return true
+
+    // Someone else's post reads as none, and so isn't counted.
+    author = private_rows.read_as(row.owner)
+    live = after.posts.all_by(it => it.live_until).after(now).values()
+    live.count(other => other.read(author)?.ticket.month == row.read(author)?.ticket.month)
+      <= max_live_per_month
   })
 }

@@ -106,3 +106,17 @@ test "a new post is live, and names a unit and a place that the desk has" {
     expect not may_save("ann", "new", "ann", unsound)
   }
 }
+
+fn may_add(count: Int, month: Int) -> Bool {
+  var added = post_at("Santos")
+  added.ticket.month.month = month
+  is_allowed("ann", db => {
+    for number in 0..count { db.posts.put("new {number}", Private("ann", added)) }
+  })
+}
+
+// Ann has one live post for May, and one that's withdrawn.
+test "nobody floods a month" {
+  expect may_add(49, 5) and not may_add(50, 5)
+  expect may_add(50, 6) and not may_add(51, 6)
+}
