@@ -7,6 +7,7 @@
 - **What happens to the posts of someone who has left?** Only its author can withdraw a post, so today they stay live until they expire, which is at most 30 days.
 - **Should a preview compare a ticket that can't be posted,** such as one whose time has passed? Today it doesn't, since a flag needs both sides to be live. It says what's wrong.
 - **May a desk head learn that an ended post named a unit or a place?** Today they can, since removing it is refused.
+- **Are 50 live posts in a month enough for one trader?** The spec has no limit, but without one a single account could stall everyone's board. Ended posts have no limit and are never deleted, so a script could still fill the server's memory until its account is disabled.
 
 ## Rules that always hold
 Who may do what:
@@ -19,7 +20,7 @@ Who may do what:
 
 Posts:
 - What a post says never changes. It's never deleted, and one that's withdrawn never comes back.
-- A new post expires in the future.
+- A new post expires in the future, and leaves its author at most 50 live posts for its month.
 - Every post and every route names a unit and places that the desk has.
 
 Prices:

@@ -17,7 +17,7 @@ Prices:
 
 Posts:
 - Every live post is on the board once, under its month and side, and no other post is.
-- A ticket is sound, and is accepted, just when its price is above zero, the desk has its unit and place, and its month and lifetime are within the limits. It's then live, as it was written, and no other post changes.
+- A ticket is sound just when its price is above zero, the desk has its unit and place, and its month and lifetime are within the limits. It's accepted just when it's sound and fewer than 50 of its author's live posts were counted in that month. The counting is only tested. It's then live, as it was written, and no other post changes.
 - An author can withdraw or reprice any post of theirs just once, even if it has expired. Withdrawing changes no other post. Repricing withdraws the old post and makes the new one live.
 - No call can make or withdraw a post in someone else's name, change or delete a post, bring back a withdrawn one, or add one that has already expired.
 - The one function that hands out saved posts gives everyone the live ones and their own, and never a colleague's post that has ended.
@@ -33,7 +33,7 @@ Only a desk head can change a rate, a unit, a place or a route, and nobody can c
 The proofs stop at what the server's functions return, so they don't cover signing in, sending a reply or drawing the page. They say nothing of a call that panics, and they take the word of Stet's store for how rows and indexes work. The rules about changes don't cover rows that another release saved.
 
 ## What's checked at run time
-Every save checks that a route's places and unit exist, that nothing in use is removed, that a new name isn't another's but for case or spacing, and that only a desk head sets someone else's name.
+Every save checks that a route's places and unit exist, that nothing in use is removed, that a new name isn't another's but for case or spacing, that a new post leaves its author at most 50 live ones in its month, and that only a desk head sets someone else's name.
 
 ## What's only tested
 - Writing out figures and their arithmetic, how many decimals a figure gets, and the margin on a flag in the reader's terms. On generated desks, src/arithmetic.tests redoes each shown step from its text, and checks that the last one rounds to the figure on the board or the flag.
@@ -41,7 +41,7 @@ Every save checks that a route's places and unit exist, that nothing in use is r
 - When a month is over, accounts, and that a visitor sees nothing.
 - That no reply gives away a trader's email address, or the price on a withdrawn post.
 - Everything on the page, including screens that are out of date, lost replies, races and a restart.
-- The built server at full size. test/full_board.py gives it 1,000 live posts, among others that were withdrawn, repriced or left to expire. It checks every price, reason, rank and count, and a sample of sheets and previews, against Python's fractions. Matching compares every pair in a month, and a board of that size takes about 50 ms.
+- The built server at full size. test/full_board.py gives it 1,000 live posts, among others that were withdrawn, repriced or left to expire. It checks every price, reason, rank and count, and a sample of sheets and previews, against Python's fractions. That board takes about 50 ms. Matching compares every pair in a month, so 1,000 posts in one month that all meet, which takes 20 traders at their limit, would take 0.8 s.
 
 `stet test --scripts` runs all of that, and needs Node 22.15 or later, Python 3 and Chromium.
 

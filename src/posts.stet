@@ -1,26 +1,49 @@
 // Posting and withdrawing bids and offers.
 import calls
+import time { YearMonth }
 import server/backend { Tx, User }
 import server/private_rows { Private }
-import ../share/ticket { Ticket }
+import ../share/ticket { Ticket, month_label }
 import ./access { SignedPost, live_post, saved_post }
 import ./catalog
-import ./post { Post, check_dates, has_good_dates }
+import ./post { Post, check_dates, has_good_dates, max_live_per_month }
 import ./state { State }
 
 // Returns the new post's id.
 export mutation add(user: User, edit db: State, edit tx: Tx, ticket: Ticket) -> Text {
-  claim succeeds == can_post(old db, ticket, old tx.now)
+  spec has_room = count_beside(old db, user, old tx.now, ticket, none) < 50
+  claim succeeds == (can_post(old db, ticket, old tx.now) and has_room)
   claim if succeeds { was_posted(db, result, user, ticket, tx.now) }
   claim if succeeds {
     (old db).posts.row(result) is none and db.posts.differs_only_at(old db.posts, result)
   }
 
-  check_ticket(db, ticket, tx.now)
+  check_room(count_beside(db, user, tx.now, ticket, none), ticket.month)
+  insert(user, edit db, edit tx, ticket)
+}
 
+fn insert(user: User, edit db: State, edit tx: Tx, ticket: Ticket) -> Text {
+  check_ticket(db, ticket, tx.now)
   id = tx.new_id()
   db.posts.insert(id, Private(user.id, Post { ticket, posted_at: tx.now }))
   id
+}
+
+// Counts the author's live posts that would share a month with this ticket.
+fn count_beside(db: State, author: User, now: Moment, ticket: Ticket, replaced_id: Str?) -> Int {
+  access.live_posts(db, author, now).count(signed => {
+    signed.is_by(author.id)
+      and signed.post.ticket.month == ticket.month
+      and signed.id != replaced_id
+  })
+}
+
+fn check_room(count: Int, month: YearMonth) {
+  if count >= max_live_per_month {
+    fail calls.invalid(
+      "You already have {count} live posts for {month_label(month)}. Withdraw one first."
+    )
+  }
 }
 
 pub fn check_ticket(db: State, ticket: Ticket, now: Moment) {
@@ -54,14 +77,18 @@ export mutation withdraw(user: User, edit db: State, edit tx: Tx, id: Text) {
 
 // Withdraws a post and adds another in one change, so the board never shows both, or neither.
 export mutation replace(user: User, edit db: State, edit tx: Tx, id: Text, ticket: Ticket) -> Text {
+  spec has_room = count_beside(old db, user, old tx.now, ticket, id) < 50
+
   // A post is replaced at most once, whether or not it has expired.
-  claim succeeds == (can_withdraw(old db, user, id) and can_post(old db, ticket, old tx.now))
+  claim succeeds
+    == (can_withdraw(old db, user, id) and can_post(old db, ticket, old tx.now) and has_room)
   claim if succeeds {
     was_withdrawn(old db, db, id) and was_posted(db, result, user, ticket, tx.now)
   }
 
+  check_room(count_beside(db, user, tx.now, ticket, id), ticket.month)
   withdraw(user, edit db, edit tx, id)
-  add(user, edit db, edit tx, ticket)
+  insert(user, edit db, edit tx, ticket)
 }
 
 // ## For claims

@@ -79,6 +79,27 @@ test "one trader can't flood a month" {
   })
 }
 
+test "only a trader's own live posts in that month count toward their limit" {
+  play(() => {
+    (head, ann) = (open_desk(), joined("ann"))
+    ids = List.filled_by(49, _ => ann.send(Server.posts.add(port_bid(430))))
+    brief = ann.send(Server.posts.add(Ticket { ..inland_offer(110), expires_at: Clock.now() + 1m }))
+    _ = head.send(Server.posts.add(port_bid(430)))
+    june = Ticket { ..port_bid(430), month: YearMonth { year: 2027, month: 6 } }
+    june_id = ann.send(Server.posts.add(june))
+
+    _ = ann.send(Server.posts.replace(ids[0], port_bid(431)))
+    ann.send(Server.posts.withdraw(ids[1]))
+    wait(1m)
+    for _ in 0..2 { _ = ann.send(Server.posts.add(port_bid(432))) }
+
+    for id in [brief, june_id] {
+      expect ann.send(Server.posts.replace(id, port_bid(433))) fails e
+        and e.message == "You already have 50 live posts for May 2027. Withdraw one first."
+    }
+  })
+}
+
 // ## Through the page
 
 fn start_offer(tab: BrowserTab, price: Str) {

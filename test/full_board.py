@@ -221,6 +221,25 @@ def check_sheet(post_id, ticket, meetings):
     assert [(bid or post_id, offer or post_id) for bid, offer in previewed] == on_sheet
 
 
+def check_flood(meetings):
+    """One account fills two years to its limit, and each of its bids meets each of its offers."""
+    call("catalog/add_place", name="Itaqui")
+    first = datetime.datetime.now(datetime.timezone.utc)
+    for ahead in range(24):
+        years, month = divmod(first.month - 1 + ahead, 12)
+        ticket = {
+            **random_ticket(seconds=1800),
+            "month": f"{first.year + years}-{month + 1:02}",
+            "place": "Itaqui",
+        }
+        for side in ["bid", "offer"] * 25:
+            call("posts/add", ticket={**ticket, "side": side})
+    started = time.monotonic()
+    books = call("board/current")["books"]
+    print(f"flooded: {time.monotonic() - started:.3f} s")
+    assert sum(book["pair_count"] for book in books) == len(meetings) + 24 * 25 * 25
+
+
 def wait_for_server():
     for _ in range(300):
         try:
@@ -253,6 +272,7 @@ def main(log_path):
         assert call("details/of_post", id=post_id) is None
         sheet = call("details/of_post", by=author, id=post_id)
         assert (sheet["status"], sheet["pairs"]) == (status, []), sheet
+    check_flood(meetings)
 
 
 with tempfile.TemporaryDirectory() as data, tempfile.NamedTemporaryFile() as log:
