@@ -10,7 +10,7 @@ Open http://127.0.0.1:8080, and sign in with those to be the desk head. Fill in 
 `stet prove` shows these for every input.
 
 Prices:
-- Each row of the board is worked out from the saved post, the saved rates and the reader's own terms.
+- Each row of the board is worked out from the saved post, the saved rates and the reader's own terms. A post's sheet gives the same figure.
 - A restated price is exactly the posted price, plus or minus the desk's freight between the two places. If both ways are priced, an offer uses the haul to the reader, and a bid the haul from them.
 - A price is converted just when the desk has every figure that it needs. Otherwise, the figure that it names is one that it needs and the desk lacks.
 - Rounding gives the nearest figure, and a half goes away from zero.
@@ -18,13 +18,13 @@ Prices:
 Posts:
 - Every live post is on the board once, under its month and side, and no other post is.
 - A ticket is sound just when its price is above zero, the desk has its unit and place, and its month and lifetime are within the limits. It's accepted just when it's sound and fewer than 50 of its author's live posts were counted in that month. The counting is only tested. It's then live, as it was written, and no other post changes.
-- An author can withdraw or reprice any post of theirs just once, even if it has expired. Withdrawing changes no other post. Repricing withdraws the old post and makes the new one live.
+- An author can withdraw or reprice any post of theirs just once, even if it has expired. Repricing withdraws the old post and makes the new one live. Neither changes any other post.
 - No call can make or withdraw a post in someone else's name, change or delete a post, bring back a withdrawn one, or add one that has already expired.
 - The one function that hands out saved posts gives everyone the live ones and their own, and never a colleague's post that has ended.
 
 Flags:
 - The pairs that are found are exactly those where a live bid and a live offer share a month, and the bid covers the offer plus its freight. No reader's terms come into it.
-- No pair is found twice, and the count on each row and each month is the true one. A month shows six pairs, or as many as it has, and the prices of each one meet.
+- No pair is found twice, and the count on each row and each month is the true one. A month shows six pairs, or as many as it has, and each is two of its live posts whose prices meet.
 - A post's sheet, a pair's sheet and a ticket's preview flag exactly the pairs that the same rule gives. A preview compares just the tickets that are sound. The function that words a verdict begins it with "Meets" just when the prices do.
 - A margin, in the bid's own terms, is exactly the bid less the offer and its freight.
 
@@ -37,7 +37,8 @@ Every save checks that a route's places and unit exist, that nothing in use is r
 
 ## What's only tested
 - Writing out figures and their arithmetic, how many decimals a figure gets, and the margin on a flag in the reader's terms. On generated desks, src/arithmetic.tests redoes each shown step from its text, and checks that the last one rounds to the figure on the board or the flag.
-- The order of rows, months and pairs, which six pairs a month shows, the wording of what's missing, the name on a post, My posts and the desk head's list of gaps.
+- The order of rows, months and pairs, which six pairs a month shows and that they differ, the wording of what's missing, the name on a post and whether it's marked as the reader's own, My posts and the desk head's list of gaps.
+- That a rate, a unit's size, a freight cost and a reader's terms are saved as they were entered.
 - When a month is over, accounts, and that a visitor sees nothing.
 - That no reply gives away a trader's email address, or the price on a withdrawn post.
 - Everything on the page, including screens that are out of date, lost replies, races and a restart.

@@ -135,7 +135,12 @@ spec fn Book.is_book_of(self, posts: [SignedPost], reader: Viewpoint) -> Bool {
   pairs_are_counted = @pair_count == pair_count(reader, posts.map(signed => signed.post))
     and @pairs.size == min(@pair_count, 6)
   pairs_meet = every pair in @pairs { pair.verdict.is_met and pair.is_sound(reader.sheet) }
-  has_every_post and rows_are_right and pairs_are_counted and pairs_meet
+  pairs_are_posted = every pair in @pairs {
+    (any signed in posts { shows(pair.bid, signed, reader, posts) })
+      and (any signed in posts { shows(pair.offer, signed, reader, posts) })
+  }
+
+  has_every_post and rows_are_right and pairs_are_counted and pairs_meet and pairs_are_posted
 }
 
 // Each of that side's posts has one row, and there are no others.

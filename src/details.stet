@@ -42,6 +42,13 @@ export query of_post(user: User, db: State, now: Now, id: Text) -> PostDetails? 
     has_right_flags(shown.pairs, own.post, access.live_posts(db, user, now), rates.sheet(db), now)
   }
 
+  // It shows the post that was asked for, at the price that the board gives it.
+  claim if succeeds and result is some(shown) and viewpoint_of(db, user, now) is some(viewpoint) {
+    shown.listing.ticket == asked_for?.post.ticket
+      and shown.terms == viewpoint.terms
+      and shown.listing.figure == figure_of(viewpoint, shown.listing.ticket)
+  }
+
   (signed, reader) = (try access.visible_post(db, user, now, id), try viewpoint_of(db, user, now))
   listing = Listing(db, reader, signed)
   pairs = if signed.post.is_live(now) { pairs_on_board(db, user, reader, listing) } else { [] }

@@ -86,6 +86,12 @@ export mutation replace(user: User, edit db: State, edit tx: Tx, id: Text, ticke
     was_withdrawn(old db, db, id) and was_posted(db, result, user, ticket, tx.now)
   }
 
+  claim every other: Text {
+    if succeeds and other != id and other != result {
+      identical(db.posts.row(other), (old db).posts.row(other))
+    }
+  }
+
   check_room(count_beside(db, user, tx.now, ticket, id), ticket.month)
   withdraw(user, edit db, edit tx, id)
   insert(user, edit db, edit tx, ticket)
