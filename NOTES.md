@@ -1,12 +1,14 @@
 # Notes
 
 ## Open questions for the owner
+- **Should the board warn of a bid and an offer that it can't compare?** Today only their sheets say so. With Sorriso and Rio Verde each priced only to Santos, a reader there can see a Rio Verde bid at US$ 524.67 over a Sorriso offer at US$ 413.33, with no flag and nothing on the desk head's list of gaps. A mark on those rows would explain it, but would also show for hauls that nobody makes.
 - **Should a price be carried through a third place?** Today it isn't. With freight from Sorriso to Santos and from Rio Verde to Santos, a Rio Verde post is still unconverted for a reader at Sorriso, since two ports could give two answers.
 - **Does freight cost the same both ways?** Today a route has a direction. An offer at the port is never flagged against a bid inland unless the desk head has priced that haul too.
 - **Do rates differ by delivery month?** Today each currency and each route has one current figure, for every month. There are no forward rates, taxes or port fees.
-- **What happens to the posts of someone who has left?** Only its author can withdraw a post, so today they stay live until they expire, which is at most 30 days.
+- **What happens to the posts of someone who has left?** Only its author can withdraw a post, so today they stay live and are flagged until they expire, which is at most 30 days. Nothing shows that their author is disabled. They could be marked, or stop counting as live.
+- **Should a page that has lost its connection drop the posts that expire?** Today it keeps the last board, flags included, under a notice that it's out of date. Dropping them would go by the device's clock.
 - **Should a preview compare a ticket that can't be posted,** such as one whose time has passed? Today it doesn't, since a flag needs both sides to be live. It says what's wrong.
-- **May a desk head learn that an ended post named a unit or a place?** Today they can, since removing it is refused.
+- **May a desk head learn that an ended post named a unit or a place?** Today they can, since removing it is refused. So a misspelled one that was posted in stays for good. The alternative is to let it be removed once no live post names it.
 - **Are 50 live posts in a month enough for one trader?** The spec has no limit, but without one a single account could stall everyone's board. Ended posts have no limit and are never deleted, so a script could still fill the server's memory until its account is disabled.
 
 ## Rules that always hold
@@ -40,7 +42,7 @@ Prices:
 - A restated price has two decimals, or four for a unit under 50 kg, such as a bushel. A half rounds away from zero.
 - If a post lacks several figures, it names one at a time.
 - When a picked month loses its last post, the board shows every month until its reader picks again.
-- A month shows its six widest pairs and counts the rest. Every post that meets another is flagged in its row.
+- A month shows its six widest pairs and counts the rest. Every post that meets another is flagged in its row. A margin in a currency that has no rate is ranked as if it were in dollars.
 - Repricing withdraws a post and adds a new one. A post that has just expired can still be repriced or withdrawn, once, and then shows as withdrawn.
 - Of two equal prices, the older is listed first.
 - A trader's own bid and offer can be flagged against each other. Volume has no bearing on a flag.
