@@ -35,6 +35,7 @@ pub fn set_name(edit db: State, user_id: Str, typed: UserName) {
     fail calls.invalid("A colleague already goes by that name.")
   }
 
+  // allow(slow-guard): a name has at most 100 characters.
   db.names.put(user_id, name)
 }
 
