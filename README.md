@@ -17,7 +17,7 @@ Prices:
 
 Posts:
 - Every live post is on the board once, under its month and side, and no other post is.
-- A ticket is sound just when its price is above zero, the desk has its unit and place, and its month and lifetime are within the limits. It's accepted just when it's sound and fewer than 50 of its author's live posts were counted in that month. The counting is only tested. It's then live, as it was written, and no other post changes.
+- A ticket is sound just when its price is above zero, the desk has its unit and place, and its month and lifetime are within the limits. It's accepted just when it's sound and fewer than 50 of its author's live posts were counted in that month. It's then live, as it was written, and no other post changes. The counting is only tested.
 - An author can withdraw or reprice any post of theirs just once, even if it has expired. Repricing withdraws the old post and makes the new one live. Neither changes any other post.
 - No call can make or withdraw a post in someone else's name, change or delete a post, bring back a withdrawn one, or add one that has already expired.
 - The one function that hands out saved posts gives everyone the live ones and their own, and never a colleague's post that has ended.

@@ -53,6 +53,9 @@ export query current(user: User, db: State, now: Now) -> Board? {
   )
   prove every signed in posts { months.has(signed.post.ticket.month) }
   prove every at, month in months { books[at].month == month }
+
+  // This step isn't needed, but the proof is slow without it.
+  prove months.all_distinct(month => month) and books.all_distinct(book => book.month)
   Board { terms: reader.terms, books }
 }
 
