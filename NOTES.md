@@ -2,14 +2,8 @@
 
 ## Open questions for the owner
 - **Should the board warn of a bid and an offer that it can't compare?** Today only their sheets say so. With Sorriso and Rio Verde each priced only to Santos, a reader there can see a Rio Verde bid at US$ 524.67 over a Sorriso offer at US$ 413.33, with no flag and nothing on the desk head's list of gaps. A mark on those rows would explain it, but would also show for hauls that nobody makes.
-- **Should a price be carried through a third place?** Today it isn't. With freight from Sorriso to Santos and from Rio Verde to Santos, a Rio Verde post is still unconverted for a reader at Sorriso, since two ports could give two answers.
-- **Does freight cost the same both ways?** Today a route has a direction. An offer at the port is never flagged against a bid inland unless the desk head has priced that haul too.
-- **Do rates differ by delivery month?** Today each currency and each route has one current figure, for every month. There are no forward rates, taxes or port fees.
 - **What happens to the posts of someone who has left?** Only its author can withdraw a post, so today they stay live and are flagged until they expire, which is at most 30 days. Nothing shows that their author is disabled. They could be marked, or stop counting as live.
 - **Should a page that has lost its connection drop the posts that expire?** Today it keeps the last board, flags included, under a notice that it's out of date. Dropping them would go by the device's clock.
-- **Should a preview compare a ticket that can't be posted,** such as one whose time has passed? Today it doesn't, since a flag needs both sides to be live. It says what's wrong.
-- **May a desk head learn that an ended post named a unit or a place?** Today they can, since removing it is refused. So a misspelled one that was posted in stays for good. The alternative is to let it be removed once no live post names it.
-- **Are 50 live posts in a month enough for one trader?** The spec has no limit, but without one a single account could stall everyone's board. Ended posts have no limit and are never deleted, so a script could still fill the server's memory until its account is disabled.
 
 ## Rules that always hold
 Who may do what:
@@ -36,16 +30,21 @@ Prices:
 - A post is live until the instant that it expires, by the server's clock, or until it's withdrawn.
 - A post expires within 30 days, and before its delivery month is over. That month is at most 24 months away. A month is over when it has ended in every time zone.
 - Beans are worth more at a route's end than at its start, by its freight. So a price gains the freight when it's restated down a route, and loses it when it's restated back up, even if that leaves it below zero.
+- No price goes through a third place. With freight from Sorriso and from Rio Verde to Santos, a Rio Verde post is still unconverted for a reader at Sorriso.
+- A route has a direction. An offer at the port meets a bid inland only if that haul is priced too.
 - If a route is priced both ways, an offer uses the haul to the reader, and a bid the haul from the reader.
 - Each exchange rate is so many to the US dollar, and other pairs cross through the dollar. A price that stays in its currency needs no rate.
+- Each currency and each route has one figure, for every delivery month. There are no taxes or port fees.
 - A change to a rate, a unit's size or a freight cost applies at once to every post. A rate doesn't lapse, but its age is shown.
 - A restated price has two decimals, or four for a unit under 50 kg, such as a bushel. A half rounds away from zero.
 - If a post lacks several figures, it names one at a time.
 - When a picked month loses its last post, the board shows every month until its reader picks again.
 - A month shows its six widest pairs and counts the rest. Every post that meets another is flagged in its row. A margin in a currency that has no rate is ranked as if it were in dollars.
 - Repricing withdraws a post and adds a new one. A post that has just expired can still be repriced or withdrawn, once, and then shows as withdrawn.
+- A ticket that can't be posted isn't compared. Its preview says what's wrong.
+- There's no limit on ended posts.
 - Of two equal prices, the older is listed first.
 - A trader's own bid and offer can be flagged against each other. Volume has no bearing on a flag.
-- A unit or a place can't be renamed, and can only be removed if no post, past or present, and no route names it. Anyone who was reading in it is asked to choose again, and until then a ticket's preview is in the ticket's own terms.
+- A unit or a place can't be renamed, and can only be removed if no post, past or present, and no route names it. So a desk head may learn that an ended post named it. Anyone who was reading in it is asked to choose again, and until then a ticket's preview is in the ticket's own terms.
 - People can change the name on their posts. Nobody can take or be given a colleague's, or "You". A second head that ADMIN_EMAIL adds is "Desk head 2".
 - Two names of people, units or places are the same if they differ only in case or spacing, and a name can't have an invisible character. An accent makes a different name, and so does a letter of another alphabet that looks alike.
