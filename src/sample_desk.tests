@@ -7,6 +7,7 @@ import ../share/ticket { Ticket }
 import ./account { joined, signed_in }
 import ./catalog
 import ./freight
+import ./people { invited }
 import ./posts
 import ./rates { set_rate }
 import ./restating { at_port, inland }
@@ -51,6 +52,27 @@ pub fn trader(name: Str, terms: Terms) -> TestClient {
   client = joined(name)
   client.send(Server.reading.choose(terms))
   client
+}
+
+pub fn for_a_day(ticket: Ticket) -> Ticket { Ticket { ..ticket, expires_at: Clock.now() + 24h } }
+
+pub data PortDesk {
+  head: TestClient,
+  ana: TestClient,
+  bo: TestClient,
+  ana_id: Text,
+  bo_id: Text,
+  offer_id: Text,
+}
+
+// Everyone reads at the port, and the haul there from Rio Verde is R$ 250 a ton. Ana has offered
+// R$ 105 a sack at Sorriso for a day, which reads US$ 430.00.
+pub fn port_desk() -> PortDesk {
+  (head, (ana, ana_id), (bo, bo_id)) = (open_desk(), invited("Ana"), invited("Bo"))
+  head.send(Server.freight.add(Route { ..to_port, origin: "Rio Verde" }, reais_a_ton(250)))
+  for reader in [head, ana, bo] { reader.send(Server.reading.choose(at_port)) }
+  offer_id = ana.send(Server.posts.add(for_a_day(inland_offer(105))))
+  PortDesk { head, ana, bo, ana_id, bo_id, offer_id }
 }
 
 // A morning's trading, with figures that aren't round. Returns the head and two of the traders.
