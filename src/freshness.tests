@@ -1,5 +1,6 @@
 import test_tabs { BrowserTab, css }
-import server/scenarios { becomes_true, wait }
+import server/scenarios { becomes_true, kill, start, wait }
+import ../share/ticket { Ticket }
 import ./main { play }
 import ./posts
 import ./sample_desk { port_bid, port_desk }
@@ -34,7 +35,7 @@ test "a board that has lost its connection keeps its prices, and no flag, until 
     tab.set_network(:offline)
     for time in [1m, 9m] {
       wait(time)
-      expect has_notice(tab) and not has_flag(tab) and not tab.screen().contains("live")
+      expect has_notice(tab) and not has_flag(tab) and not tab.screen().contains(" live")
       expect tab.texts(css(".price")) == ["US$ 435.00", "US$ 430.00"]
       dismiss_notices(tab)
     }
@@ -64,5 +65,61 @@ test "a pair's sheet has no verdict in an outage, and a bid that expired meanwhi
     expect becomes_true(15s, () => not has_notice(tab))
     tab.click("Close")
     expect tab.texts(css(".price")) == ["US$ 430.00"] and not has_flag(tab)
+  })
+}
+
+// ## Any outage, on any screen
+
+type Screen = board | post_sheet | pair_sheet | preview | question
+type Fault = offline | hidden_and_offline | server_down | save_in_doubt
+
+fn open(tab: BrowserTab, screen: Screen) {
+  if screen is :pair_sheet { tab.click(css("a.pair")) }
+  if screen is :post_sheet | :preview | :question { tab.click(css(".offer .row-link")) }
+  if screen is :preview { tab.click(css("button", text: "Reprice")) }
+  if screen is :question { tab.click(css("button", text: "Withdraw")) }
+}
+
+fn cause(tab: BrowserTab, screen: Screen, fault: Fault) {
+  if fault is :hidden_and_offline { tab.hide() }
+  if fault is :save_in_doubt and screen is :board | :preview {
+    tab.set_network(:lost_reply(1))
+    if screen is :board { tab.type("Your unit", "sack") } else { tab.click("Post the offer") }
+  }
+
+  if fault is :server_down { kill() } else { tab.set_network(:offline) }
+}
+
+test "no flag shows from when a page is out of date until it has caught up" {
+  set_time_limit(5m)
+  (screen, fault) = (each(Screen.all), each(Fault.all))
+  (is_dismissed, expires_meanwhile) = (each(true, false), each(true, false))
+  play(() => {
+    desk = port_desk()
+    tab = desk.ana.open_tab("/")
+
+    // This comes while she's watching, so a toast is up when the outage begins.
+    expires_at = Clock.now() + if expires_meanwhile { 1m } else { 1h }
+    _ = desk.bo.send(Server.posts.add(Ticket { ..port_bid(435), expires_at }))
+    wait(2s)
+    open(tab, screen)
+    expect has_flag(tab) and not has_notice(tab)
+
+    cause(tab, screen, fault)
+    expect becomes_true(1m, () => has_notice(tab))
+    if is_dismissed { dismiss_notices(tab) }
+    for time in [0s, 2s, 10s, 50s] {
+      wait(time)
+      expect has_notice(tab) and not has_flag(tab)
+    }
+
+    if fault is :server_down { start([]) } else { tab.set_network(:ok) }
+    expect becomes_true(1m, () => has_flag(tab) or not has_notice(tab))
+    expect not has_notice(tab) and has_flag(tab) != expires_meanwhile
+
+    // A second outage may come so soon that it passes for the one whose notice was dismissed.
+    kill()
+    expect becomes_true(1m, () => has_notice(tab)) and not has_flag(tab)
+    start([])
   })
 }
