@@ -3,7 +3,6 @@
 ## Open questions for the owner
 - **Should the board warn of a bid and an offer that it can't compare?** Today only their sheets say so. With Sorriso and Rio Verde each priced only to Santos, a reader there can see a Rio Verde bid at US$ 524.67 over a Sorriso offer at US$ 413.33, with no flag and nothing on the desk head's list of gaps. A mark on those rows would explain it, but would also show for hauls that nobody makes.
 - **What happens to the posts of someone who has left?** Only its author can withdraw a post, so today they stay live and are flagged until they expire, which is at most 30 days. Nothing shows that their author is disabled. They could be marked, or stop counting as live.
-- **Should a page that has lost its connection drop the posts that expire?** Today it keeps the last board, flags included, under a notice that it's out of date. Dropping them would go by the device's clock.
 
 ## Rules that always hold
 Who may do what:
@@ -24,6 +23,7 @@ Prices:
 - A post that lacks an exchange rate or a freight cost is marked unconverted, and says what's missing. No figure is guessed, and the post stays on the board.
 - A bid and an offer are flagged exactly when both are live, they share a month, and the bid is at least the offer plus the freight from the offer's place to the bid's.
 - Everyone sees the same flags, whatever terms they read in, and the board, the sheets and a ticket's preview all agree.
+- A page that knows it's out of date shows no flag: no card, badge, highlight, count or toast, and no verdict on a sheet or a preview.
 - Each step of the arithmetic follows from the one before, and the last rounds to the figure that's shown.
 
 ## Other rules that a user would notice
@@ -38,6 +38,8 @@ Prices:
 - A change to a rate, a unit's size or a freight cost applies at once to every post. A rate doesn't lapse, but its age is shown.
 - A restated price has two decimals, or four for a unit under 50 kg, such as a bushel. A half rounds away from zero.
 - If a post lacks several figures, it names one at a time.
+- A page is out of date from when it finds that it can't be brought up to date until it has been, which it sees to by itself. That includes while a save has waited over 4 seconds, since that holds up the board. The device's clock plays no part.
+- An out-of-date board keeps its prices, greyed and counted as "listed", under a notice that can't be dismissed. Sheets and previews have that notice too, and a pair's sheet leaves out its arithmetic.
 - When a picked month loses its last post, the board shows every month until its reader picks again.
 - A month shows its six widest pairs and counts the rest. Every post that meets another is flagged in its row. A margin in a currency that has no rate is ranked as if it were in dollars.
 - Repricing withdraws a post and adds a new one. A post that has just expired can still be repriced or withdrawn, once, and then shows as withdrawn.

@@ -68,6 +68,25 @@ test "a pair's sheet has no verdict in an outage, and a bid that expired meanwhi
   })
 }
 
+test "an empty board promises nothing in an outage, and follows changes again after it" {
+  play(() => {
+    desk = port_desk()
+    desk.ana.send(Server.posts.withdraw(desk.offer_id))
+    tab = desk.ana.open_tab("/")
+    kill()
+    wait(1m)
+    if each(true, false) { dismiss_notices(tab) }
+    expect has_notice(tab)
+    expect tab.texts(css(".empty"))
+      == ["There were no bids or offers when the connection was lost."]
+
+    start([])
+    expect becomes_true(15s, () => not has_notice(tab))
+    _ = desk.bo.send(Server.posts.add(port_bid(435)))
+    expect becomes_true(3s, () => tab.texts(css(".price")) == ["US$ 435.00"])
+  })
+}
+
 // ## Any outage, on any screen
 
 type Screen = board | post_sheet | pair_sheet | preview | question

@@ -7,6 +7,7 @@ import ./board
 import ./catalog
 import ./details
 import ./freight
+import ./freshness
 import ./gaps
 import ./my_posts
 import ./people
@@ -30,6 +31,7 @@ pub fn add(edit router: backend.Router) {
   catalog.add_routes(edit router)
   details.add_routes(edit router)
   freight.add_routes(edit router)
+  freshness.add_routes(edit router)
   gaps.add_routes(edit router)
   my_posts.add_routes(edit router)
   people.add_routes(edit router)

@@ -3,6 +3,7 @@ import tab
 import widgets/toasts
 import ../../src/board { Board }
 import ../../src/listings { Listing }
+import ./connection
 
 fn met_posts(shown: Board) -> List<Listing> {
   shown.books
@@ -15,6 +16,7 @@ pub view Alerts(shown: Board) {
   var announced = met_posts(shown).map(listing => listing.id)
 
   task announce {
+    run while not connection.is_out_of_date
     restart on @met
 
     for listing in @met {
@@ -39,5 +41,7 @@ pub view Alerts(shown: Board) {
     }
   }
 
-  if not @met.is_empty() { <title>"({@met.size} met) Board · Soybean Desk"</title> }
+  if not @met.is_empty() and not connection.is_out_of_date {
+    <title>"({@met.size} met) Board · Soybean Desk"</title>
+  }
 }

@@ -7,6 +7,7 @@ import ../../src/board { Board }
 import ../../src/catalog
 import ./alerts { Alerts }
 import ./books { MonthBook }
+import ./connection { OutOfDateNotice }
 import ./exchange_rates { RateTicker }
 import ./layout { Shell }
 import ./month_tabs { MonthTabs }
@@ -31,6 +32,7 @@ pub view BoardLayout(children: view()) in Shell {
       <TermsPicker saved={shown.terms} desk={@desk}/>
       <PostButtons terms={shown.terms}/>
     </header>
+    <OutOfDateNotice/>
     <Books shown={shown}/>
     <Alerts shown={shown}/>
     children()
@@ -63,12 +65,16 @@ view Books(shown: Board) {
 
   if shown.books.is_empty() {
     <p class="empty">
-      "There are no live bids or offers. Whatever is posted will show here at once."
+      if connection.is_out_of_date {
+        "There were no bids or offers when the connection was lost."
+      } else {
+        "There are no live bids or offers. Whatever is posted will show here at once."
+      }
     </p>
     return
   }
   <MonthTabs books={shown.books} selected={@month} on.select={@picked = value}/>
-  <tabs.Panel id="months" class="stack books">
+  <tabs.Panel id="months" class="stack books" class.out-of-date={connection.is_out_of_date}>
     for book in shown.books if @month is none or book.month == @month {
       <MonthBook book={book} terms={shown.terms}/>
     }

@@ -4,12 +4,15 @@ import ../../share/terms { Side }
 import ../../src/board { Book }
 import ../../src/listings { Listing }
 import ../../src/pairs { Pair }
+import ./connection
 
 pub view Flag(children: view()) {
+  if connection.is_out_of_date { return }
   <span class="flag"><Icon name={icons.flag}/>children()</span>
 }
 
 pub view MeetingPairs(book: Book) {
+  if connection.is_out_of_date { return }
   <PairCards pairs={book.pairs}/>
 
   unshown = book.pair_count - book.pairs.size

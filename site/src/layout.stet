@@ -6,6 +6,7 @@ import widgets/dialog
 import widgets/toasts
 import ../../src/account
 import ../../src/catalog
+import ./connection { ConnectionWatch }
 import ./sign_in { SignInAgain }
 import ./ticket_form { TicketDialog }
 
@@ -62,7 +63,8 @@ pub view Shell(children: view()) in Layout {
   </div>
   <TicketDialog desk={@desk}/>
   <dialog.ConfirmDialog/>
-  <toasts.ToastList/>
+  <toasts.ToastList class.out-of-date={connection.is_out_of_date}/>
+  <ConnectionWatch/>
 }
 
 view NavLink(section: Str, children: view(), ...a) {

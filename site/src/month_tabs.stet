@@ -4,14 +4,17 @@ import widgets/tabs
 import ../../share/ticket { month_label }
 import ../../src/board { Book }
 import ../../src/listings { Listing }
+import ./connection
 import ./flags { Flag }
 
 pub view MonthTabs(books: [Book], selected: YearMonth?, on.select: YearMonth?) {
   live choices: List<YearMonth?> = [none] + books.map(book => some(book.month))
+  live status = if connection.is_out_of_date { "listed" } else { "live" }
 
   <tabs.Tabs
     id="months"
     class="month-tabs"
+    class.out-of-date={connection.is_out_of_date}
     aria-label="Delivery month"
     items={@choices}
     selected={selected}
@@ -27,8 +30,8 @@ pub view MonthTabs(books: [Book], selected: YearMonth?, on.select: YearMonth?) {
         />
         none => <Summary
           title="All months"
-          bids="{books.sum(book => book.bids.size)} live"
-          offers="{books.sum(book => book.offers.size)} live"
+          bids="{books.sum(book => book.bids.size)} {@status}"
+          offers="{books.sum(book => book.offers.size)} {@status}"
         />
       }
     }

@@ -1,7 +1,9 @@
 // Why a bid and an offer meet, or don't.
 import ../../share/ticket { month_label }
+import ../../src/arithmetic { Comparison }
 import ../../src/details
 import ./board_screen { BoardLayout }
+import ./connection
 import ./flags { Party }
 import ./sheets { BoardSheet, Line, Working }
 
@@ -15,23 +17,29 @@ view PairSheet(bid_id: Text, offer_id: Text) at "/pairs/{bid_id}/{offer_id}" in 
 
   <BoardSheet title={@title}>
     if @found is some(shown) {
-      <div class="pair" class.unmet={not shown.pair.verdict.is_met}>
-        <strong>{shown.pair.verdict.text}</strong>
+      <div class="pair" class.unmet={not shown.pair.verdict.is_met or connection.is_out_of_date}>
+        if not connection.is_out_of_date { <strong>{shown.pair.verdict.text}</strong> }
         <a href="/posts/{bid_id}"><Party listing={shown.pair.bid}/></a>
         <a href="/posts/{offer_id}"><Party listing={shown.pair.offer}/></a>
       </div>
-      if shown.comparison is some(comparison) {
-        <h3>"The offer, delivered on the bid's terms"</h3>
-        <Working parts={comparison.delivery}>
-          for step in comparison.margin key step.title {
-            <Line title={step.title} operation={step.operation} outcome={step.outcome}/>
-          }
-        </Working>
-      } else {
-        <p class="muted">"These two can't be compared until the desk head adds that figure."</p>
-      }
+
+      // The arithmetic ends in the margin, which is as good as a verdict.
+      if not connection.is_out_of_date { <Arithmetic found={shown.comparison}/> }
     } else {
       <p class="empty">"One of these posts has expired or been withdrawn."</p>
     }
   </BoardSheet>
+}
+
+view Arithmetic(found: Comparison?) {
+  if found is some(comparison) {
+    <h3>"The offer, delivered on the bid's terms"</h3>
+    <Working parts={comparison.delivery}>
+      for step in comparison.margin key step.title {
+        <Line title={step.title} operation={step.operation} outcome={step.outcome}/>
+      }
+    </Working>
+  } else {
+    <p class="muted">"These two can't be compared until the desk head adds that figure."</p>
+  }
 }

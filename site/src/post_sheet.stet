@@ -4,6 +4,7 @@ import ../../share/ticket { month_label }
 import ../../src/details { PostDetails }
 import ./author_buttons { AuthorButtons }
 import ./board_screen { BoardLayout }
+import ./connection
 import ./flags { PairCards }
 import ./sheets { BoardSheet, Line, Working }
 
@@ -25,7 +26,7 @@ view PostSheet(id: Text) at "/posts/{id}" in BoardLayout {
           <Line title="Rounded once" outcome="{price}/{shown.terms.unit}"/>
         </Working>
       }
-      if not shown.pairs.is_empty() {
+      if not shown.pairs.is_empty() and not connection.is_out_of_date {
         side = shown.listing.ticket.side
         <h3>"Against the month's {side.opposite().name}s"</h3>
         <PairCards pairs={shown.pairs} hidden_side={side}/>

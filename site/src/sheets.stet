@@ -3,6 +3,7 @@ import icons { Icon }
 import router
 import widgets/dialog
 import ../../src/arithmetic { Part }
+import ./connection { OutOfDateNotice }
 
 pub view BoardSheet(title: Str, children: view()) {
   <dialog.Sheet
@@ -18,6 +19,7 @@ pub view BoardSheet(title: Str, children: view()) {
           <Icon name={icons.x}/>
         </button>
       </header>
+      <OutOfDateNotice/>
       children()
     </div>
   </dialog.Sheet>

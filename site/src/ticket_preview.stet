@@ -1,11 +1,13 @@
 // How a ticket compares with the board as it's typed, which gives away a wrong unit or currency.
 import ../../share/ticket { Ticket, month_label }
 import ../../src/details
+import ./connection { OutOfDateNotice }
 import ./flags { Party }
 
 pub view TicketPreview(said: Ticket?) {
   <div class="preview" role="status">
     match said {
+      _ if connection.is_out_of_date => <OutOfDateNotice/>
       some(complete) => <Nearest said={complete}/>
       none => <p class="muted">
         "Enter a price and a month to see how it compares with the board."
