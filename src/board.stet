@@ -11,6 +11,7 @@ import ./post { Post }
 import ./proofs/lists { same_picks }
 import ./rate_sheet { RateSheet }
 import ./state { State }
+import ./suspects { is_right_mark }
 import ./viewpoint { Viewpoint, viewpoint_of }
 
 part proofs/board
@@ -43,6 +44,7 @@ export query current(user: User, db: State, now: Now) -> Board? {
   claim if succeeds and result is some(board) and viewpoint_of(db, user, now) is some(viewpoint) {
     every book in board.books {
       book.is_book_of(live.filter(signed => signed.post.ticket.month == book.month), viewpoint)
+        and book.marks_suspects(viewpoint)
     }
   }
 
@@ -61,6 +63,7 @@ export query current(user: User, db: State, now: Now) -> Board? {
 
 fn Book.new(db: State, reader: Viewpoint, month: YearMonth, posts: [SignedPost]) -> Book {
   claim result.month == month and result.is_book_of(posts, reader)
+  claim result.marks_suspects(reader)
 
   met = meeting_pairs(reader.sheet, posts.map(signed => signed.post), reader.now)
   counts = meeting_counts(posts.size, met)
@@ -144,6 +147,13 @@ spec fn Book.is_book_of(self, posts: [SignedPost], reader: Viewpoint) -> Bool {
   }
 
   has_every_post and rows_are_right and pairs_are_counted and pairs_meet and pairs_are_posted
+}
+
+spec fn Book.marks_suspects(self, reader: Viewpoint) -> Bool {
+  opaque
+
+  (every row in @bids { is_right_mark(row.not_compared, reader, row.ticket, @offers) })
+    and (every row in @offers { is_right_mark(row.not_compared, reader, row.ticket, @bids) })
 }
 
 // Each of that side's posts has one row, and there are no others.

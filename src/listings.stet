@@ -10,7 +10,8 @@ import ./restating { restate }
 import ./state { State }
 import ./viewpoint { Viewpoint }
 
-// `meets` counts the posts on the other side that this one meets. Only the board fills it in.
+// `meets` counts the posts on the other side that this one meets, and `not_compared` says what's
+// missing if it's in a suspect pair. Only the board fills those in.
 pub data Listing {
   key id: Text,
   ticket: Ticket,
@@ -18,6 +19,7 @@ pub data Listing {
   is_mine: Bool,
   figure: Figure,
   meets: Int = 0,
+  not_compared: Text? = none,
 }
 
 pub Listing is fields.Fields

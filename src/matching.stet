@@ -151,7 +151,7 @@ pub spec fn bids_met(sheet: RateSheet, offer: Post, posts: [Post], now: Moment) 
   posts.count(bid => should_flag(sheet, bid, offer, now))
 }
 
-spec fn can_compare(sheet: RateSheet, bid: Ticket, offer: Ticket) -> Bool {
+pub spec fn can_compare(sheet: RateSheet, bid: Ticket, offer: Ticket) -> Bool {
   cost = sheet.freight.get(Route { origin: offer.place, destination: bid.place })
   has_freight = cost is some(known) and sheet.can_convert(known.basis(), bid.price.basis())
   sheet.can_convert(offer.price.basis(), bid.price.basis())

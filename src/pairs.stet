@@ -25,6 +25,7 @@ fn Verdict.new(sheet: RateSheet, bid: Ticket, offer: Ticket, wanted: Basis) -> V
 
   // The words never contradict the flag.
   claim result.text.starts_with("Meets") == result.is_met
+  claim if matching.margin(sheet, bid, offer) fails lacked { result.text == lacked.label() }
 
   margin = matching.margin(sheet, bid, offer) catch missing {
     return Verdict { is_met: false, text: missing.label() }
