@@ -1,7 +1,6 @@
 # Notes
 
 ## Open questions for the owner
-- **Should the board warn of a bid and an offer that it can't compare?** Today only their sheets say so. With Sorriso and Rio Verde each priced only to Santos, a reader there can see a Rio Verde bid at US$ 524.67 over a Sorriso offer at US$ 413.33, with no flag and nothing on the desk head's list of gaps. A mark on those rows would explain it, but would also show for hauls that nobody makes.
 - **What happens to the posts of someone who has left?** Only its author can withdraw a post, so today they stay live and are flagged until they expire, which is at most 30 days. Nothing shows that their author is disabled. They could be marked, or stop counting as live.
 
 ## Rules that always hold
@@ -23,6 +22,8 @@ Prices:
 - A post that lacks an exchange rate or a freight cost is marked unconverted, and says what's missing. No figure is guessed, and the post stays on the board.
 - A bid and an offer are flagged exactly when both are live, they share a month, and the bid is at least the offer plus the freight from the offer's place to the bid's.
 - Everyone sees the same flags, whatever terms they read in, and the board, the sheets and a ticket's preview all agree.
+- On an up-to-date board, a row is marked "Not compared" exactly when it's in a pair that's suspect for its reader. A live bid and a live offer for one month are suspect if the desk lacks a figure to compare them, both are converted for that reader, and the bid's exact restated price is at least the offer's.
+- No mark or badge changes a price, or which pairs meet.
 - A page that knows it's out of date shows no flag: no card, badge, highlight, count or toast, and no verdict on a sheet or a preview.
 - Each step of the arithmetic follows from the one before, and the last rounds to the figure that's shown.
 
@@ -38,6 +39,8 @@ Prices:
 - A change to a rate, a unit's size or a freight cost applies at once to every post. A rate doesn't lapse, but its age is shown.
 - A restated price has two decimals, or four for a unit under 50 kg, such as a bushel. A half rounds away from zero.
 - If a post lacks several figures, it names one at a time.
+- A row's mark says what the pair's sheet says is missing, for the suspect pair whose other post is listed first. It isn't a flag, so a row can have both, and it stays on an out-of-date board.
+- A desk head's Rates screen lists the figures that are missing for pairs that are suspect for anyone who isn't disabled. Each pair counts once, under the figure that its sheet names. The most pairs come first, and ties go by their wording. A missing route that's priced the other way is left out.
 - A page is out of date from when it finds that it can't be brought up to date until it has been, which it sees to by itself. That includes while a save has waited over 4 seconds, since that holds up the board. The device's clock plays no part.
 - An out-of-date board keeps its prices, greyed and counted as "listed", under a notice that can't be dismissed. Sheets and previews have that notice too, and a pair's sheet leaves out its arithmetic.
 - When a picked month loses its last post, the board shows every month until its reader picks again.

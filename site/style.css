@@ -66,6 +66,7 @@ dialog.ticket { width: 34rem }
 .author-buttons { justify-content: end }
 .what b { color: var(--side) }
 :is(.book-side, .my-posts) small { display: block; color: var(--muted-foreground) }
+.book-side small.not-compared { margin-block: 0.125rem; padding-inline-start: 0.375rem; border-inline-start: 2px dotted var(--muted-foreground); color: inherit }
 strong.price { font-size: 1.125rem; color: var(--side) }
 
 /* Gold is kept for bids and offers that meet. */

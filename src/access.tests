@@ -103,7 +103,7 @@ fn set_up_users(name: Str) -> Customer {
     staff: [copy admin],
     staff_only: [
       "/_calls/people/*",
-      "/_calls/gaps/list", "/_calls/catalog/add_unit", "/_calls/catalog/add_usual_units",
+      "/_calls/gaps/*", "/_calls/catalog/add_unit", "/_calls/catalog/add_usual_units",
       "/_calls/catalog/resize_unit", "/_calls/catalog/remove_unit", "/_calls/catalog/add_place",
       "/_calls/catalog/remove_place", "/_calls/freight/add",
       "/_calls/freight/set_cost",

@@ -11,7 +11,7 @@ import ./post { Post }
 import ./proofs/lists { same_picks }
 import ./rate_sheet { RateSheet }
 import ./state { State }
-import ./suspects { is_right_mark }
+import ./suspects { has_right_marks, marked, only_marks_differ }
 import ./viewpoint { Viewpoint, viewpoint_of }
 
 part proofs/board
@@ -72,9 +72,13 @@ fn Book.new(db: State, reader: Viewpoint, month: YearMonth, posts: [SignedPost])
     meets: counts[at],
   })
 
-  (bids, offers) = (best_first(reader, :bid, listed), best_first(reader, :offer, listed))
-  proof ranked_rows_show_posts(bids, :bid, listed, reader, posts)
-  proof ranked_rows_show_posts(offers, :offer, listed, reader, posts)
+  (best_bids, best_offers) = (best_first(reader, :bid, listed), best_first(reader, :offer, listed))
+  proof ranked_rows_show_posts(best_bids, :bid, listed, reader, posts)
+  proof ranked_rows_show_posts(best_offers, :offer, listed, reader, posts)
+
+  (bids, offers) = (marked(reader, best_bids, best_offers), marked(reader, best_offers, best_bids))
+  proof marked_rows_show_posts(bids, :bid, best_bids, reader, posts)
+  proof marked_rows_show_posts(offers, :offer, best_offers, reader, posts)
 
   shown = widest(reader.sheet, listed, met)
   prove every entry in shown {
@@ -152,8 +156,8 @@ spec fn Book.is_book_of(self, posts: [SignedPost], reader: Viewpoint) -> Bool {
 spec fn Book.marks_suspects(self, reader: Viewpoint) -> Bool {
   opaque
 
-  (every row in @bids { is_right_mark(row.not_compared, reader, row.ticket, @offers) })
-    and (every row in @offers { is_right_mark(row.not_compared, reader, row.ticket, @bids) })
+  has_right_marks(@bids, reader, @offers.map(row => row.ticket))
+    and has_right_marks(@offers, reader, @bids.map(row => row.ticket))
 }
 
 // Each of that side's posts has one row, and there are no others.

@@ -55,7 +55,7 @@ pub fn Fraction.is_zero(self) -> Bool {
 pub fn Fraction.is_below(self, other: Fraction) -> Bool {
   claim result == (@top() * other.bottom() < other.top() * @bottom())
 
-  @minus(other).is_negative()
+  @numerator.mul(other.denominator).compare(other.numerator.mul(@denominator)) < 0
 }
 
 // How many decimals a figure is written with.

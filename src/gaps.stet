@@ -1,22 +1,37 @@
-// Tells a desk head which missing figures keep a colleague from reading a live post.
+// Tells a desk head which missing figures keep a colleague from reading a live post, or a
+// suspect bid and offer from being compared.
 import server/backend { Now, User }
-import ../share/terms { Terms }
+import ../share/terms { Route, Terms }
 import ../share/ticket { Ticket }
 import ./access
+import ./matching { check_comparable }
 import ./rate_sheet { Missing, RateSheet }
 import ./rates
 import ./reading
 import ./restating { restate }
 import ./state { database }
+import ./suspects { exact_price, seem_to_meet }
 
 pub data Gap { key label: Text, post_count: Int }
+pub data PairGap { key label: Text, pair_count: Int }
 
 export query list(user: User, now: Now) -> List<Gap> {
   access.check_is_head(user)
+  find_gaps(rates.sheet(database.state()), live_tickets(user, now), terms_in_use())
+}
+
+export query uncompared(user: User, now: Now) -> List<PairGap> {
+  access.check_is_head(user)
+  find_pair_gaps(rates.sheet(database.state()), live_tickets(user, now), terms_in_use())
+}
+
+fn live_tickets(user: User, now: Moment) -> List<Ticket> {
+  access.live_posts(database.state(), user, now).map(signed => signed.post.ticket)
+}
+
+fn terms_in_use() -> List<Terms> {
   on_desk = database.members().list().items.filter(member => not member.disabled)
-  readers = on_desk.filter_map(member => reading.terms_of(database.state(), member.id))
-  tickets = access.live_posts(database.state(), user, now).map(signed => signed.post.ticket)
-  find_gaps(rates.sheet(database.state()), tickets, readers)
+  Set.of(on_desk.filter_map(member => reading.terms_of(database.state(), member.id))).keys()
 }
 
 // The figure that holds up the most posts comes first.
@@ -33,4 +48,32 @@ fn find_gaps(sheet: RateSheet, tickets: [Ticket], readers: [Terms]) -> List<Gap>
   held_up
     .map((missing, positions) => Gap { label: missing.label(), post_count: positions.size })
     .sorted_by(gap => -gap.post_count)
+}
+
+// A pair counts once, under the figure that its sheet names, however many readers it's suspect for.
+fn find_pair_gaps(sheet: RateSheet, tickets: [Ticket], readers: [Terms]) -> List<PairGap> {
+  boards = readers.map(terms => tickets.map(said => exact_price(sheet, terms, said)))
+  var counts = Map<Missing, Int>()
+  for bid_at, bid in tickets {
+    if bid.side != :bid { continue }
+    for offer_at, offer in tickets {
+      if offer.side != :offer or offer.month != bid.month { continue }
+      check_comparable(sheet, bid, offer) catch missing {
+        if is_haul_back(sheet, missing) { continue }
+        if boards.any(prices => seem_to_meet(prices[bid_at], prices[offer_at])) {
+          counts.get_or_insert(missing, 0) += 1
+        }
+      }
+    }
+  }
+
+  counts
+    .map((missing, pair_count) => PairGap { label: missing.label(), pair_count })
+    .sorted_by(gap => (-gap.pair_count, gap.label[..]))
+}
+
+// Nobody hauls beans back from the port, so a route that's priced the other way isn't asked for.
+fn is_haul_back(sheet: RateSheet, missing: Missing) -> Bool {
+  missing is :freight(route)
+    and sheet.freight.has(Route { origin: route.destination, destination: route.origin })
 }

@@ -48,6 +48,22 @@ pub fn margin(sheet: RateSheet, bid: Ticket, offer: Ticket) -> Fraction {
   Fraction(bid.price.amount).minus(delivered.value)
 }
 
+// Fails as `margin` would, without doing its arithmetic, which is most of what a board costs.
+pub fn check_comparable(sheet: RateSheet, bid: Ticket, offer: Ticket) {
+  claim succeeds == can_compare(sheet, bid, offer)
+  claim if fails missing { margin(sheet, bid, offer) fails lacked and lacked == missing }
+
+  if offer.place == bid.place {
+    sheet.check_convertible(offer.price.basis(), bid.price.basis())
+    return
+  }
+
+  route = Route { origin: offer.place, destination: bid.place }
+  cost = sheet.freight.get(route) else fail Missing.freight(route)
+  sheet.check_convertible(offer.price.basis(), bid.price.basis())
+  sheet.check_convertible(cost.basis(), bid.price.basis())
+}
+
 // Whether these are a bid and an offer that could trade at the right price.
 pub fn are_candidates(bid: Post, offer: Post, now: Moment) -> Bool {
   bid.ticket.side is :bid

@@ -49,6 +49,12 @@ pub fn RateSheet.convert(self, value: Fraction, from: Basis, to: Basis) -> Fract
   in_new_unit.scaled(@per_dollar(to.currency).units, @per_dollar(from.currency).units)
 }
 
+// Fails as `convert` would, without doing its arithmetic.
+pub fn RateSheet.check_convertible(self, from: Basis, to: Basis) {
+  _ = (@kilograms(to.unit), @kilograms(from.unit))
+  if from.currency != to.currency { _ = (@per_dollar(to.currency), @per_dollar(from.currency)) }
+}
+
 // ## For claims
 
 pub spec fn RateSheet.can_convert(self, from: Basis, to: Basis) -> Bool {

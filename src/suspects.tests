@@ -10,6 +10,7 @@ import ./posts
 import ./reading
 import ./restating { inland }
 import ./sample_desk { inland_offer, port_bid, port_desk, reais_a_ton, to_port }
+import ./gaps
 
 with scenarios
 
@@ -69,6 +70,7 @@ test "a head hears of a pair that's suspect for a colleague, until they're disab
 
     heads = desk.head.open_tab("/rates")
     expect marks(desk.bo.open_tab("/")).size == 2
+    expect desk.bo.send(Server.gaps.uncompared()) fails e and e.kind is :forbidden
     expect heads_list(heads) == ["{no_haul}, for 1 pair"]
     desk.head.send(Server.people.set_disabled(desk.bo_id, true))
     expect becomes_true(3s, () => heads.count(css(".uncompared")) == 0)
@@ -85,5 +87,29 @@ test "a haul back from the port is marked, but the head isn't asked to price it"
     expect tab.texts(css(".price")) == ["US$ 433.33", "US$ 430.00"]
     expect marks(tab) == List<Text>.filled(2, "Not compared: No freight for Santos → Sorriso")
     expect desk.head.open_tab("/rates").count(css(".gaps")) == 0
+  })
+}
+
+test "a row can have a flag and a mark, whose reason is for the post that's listed first"
+    with test_tabs {
+  play(() => {
+    desk = port_desk()
+    for said in [
+      rio_verde_bid(126),
+      Ticket { ..rio_verde_bid(100), side: :offer },
+      Ticket { ..port_bid(420), side: :offer },
+    ] {
+      _ = desk.bo.send(Server.posts.add(said))
+    }
+
+    tab = desk.ana.open_tab("/")
+    expect marked_posts(tab) == ["R$ 126.00/sack", "US$ 420.00/ton", "R$ 105.00/sack"]
+    expect marks(tab) == [
+      "Not compared: No freight for Santos → Rio Verde",
+      "Not compared: No freight for Santos → Rio Verde",
+      "Not compared: {no_haul}",
+    ]
+    expect tab.texts(css("tr:has(.flag) .posted")) == ["R$ 126.00/sack", "R$ 100.00/sack"]
+    expect tab.texts(css(".flag")) == ["1", "Meets 1", "Meets 1"]
   })
 }

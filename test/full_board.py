@@ -1,7 +1,7 @@
 #!/usr/bin/env python3
 """Has ten traders fill the built server with 1,000 live posts, among others that were withdrawn,
-repriced or left to expire. Checks each price, reason, rank and flag on the board against Python's
-exact fractions, and a sample of sheets and previews."""
+repriced or left to expire. Checks each price, reason, rank, flag and mark on the board against
+Python's exact fractions, and the desk head's list of pairs, and a sample of sheets and previews."""
 import datetime
 import heapq
 import json
@@ -20,15 +20,17 @@ from pathlib import Path
 
 POST_COUNT = 1000
 TRADERS = [f"trader{number}" for number in range(10)]
+TRADERS_TERMS = {"currency": "usd", "unit": "ton", "place": "Santos"}
 ENDED_COUNT = 40  # for each way that a post can end
 RATES = {"usd": "1", "brl": "5.432109", "pyg": "7912.35"}  # The yuan has no rate.
 UNITS = {"sack": "60", "ton": "1000", "bushel": "27.2155422"}
-PLACES = ["Sorriso", "Sinop", "Santos", "Rio Verde"]
+PLACES = ["Sorriso", "Sinop", "Santos", "Rio Verde", "Cascavel"]
 FREIGHT = {
     ("Sorriso", "Santos"): {"amount": 478.53, "currency": "brl", "unit": "ton"},
     ("Santos", "Sorriso"): {"amount": 11.07, "currency": "brl", "unit": "sack"},
     ("Sinop", "Santos"): {"amount": 2.5125, "currency": "usd", "unit": "bushel"},
     ("Sinop", "Sorriso"): {"amount": 61, "currency": "cny", "unit": "ton"},
+    ("Cascavel", "Santos"): {"amount": 38, "currency": "usd", "unit": "ton"},
 }
 browsers = {
     name: urllib.request.build_opener(
@@ -178,6 +180,29 @@ def find_meetings(tickets):
     return meetings
 
 
+def lacked_for(bid, offer):
+    route = offer["place"], bid["place"]
+    if route[0] != route[1] and route not in FREIGHT:
+        return f"No freight for {route[0]} → {route[1]}"
+    return "No CNY exchange rate"
+
+
+def find_suspects(tickets, terms):
+    """Returns what's missing for each pair that's suspect in these terms, by their ids."""
+    prices = {"bid": {}, "offer": {}}
+    for post_id, ticket in tickets.items():
+        if (price := if_known(restate, ticket, terms)) is not None:
+            prices[ticket["side"]][post_id] = price
+    return {
+        (bid_id, offer_id): lacked_for(tickets[bid_id], tickets[offer_id])
+        for bid_id, paid in prices["bid"].items()
+        for offer_id, asked in prices["offer"].items()
+        if tickets[bid_id]["month"] == tickets[offer_id]["month"]
+        and paid >= asked
+        and if_known(margin, tickets[bid_id], tickets[offer_id]) is None
+    }
+
+
 def flagged(pairs):
     return [(pair["bid"]["id"], pair["offer"]["id"]) for pair in pairs if pair["verdict"]["is_met"]]
 
@@ -195,6 +220,24 @@ def check_side(listings, tickets, terms, is_bids):
             assert Fraction(digits) == rounded(value, terms["unit"]), (listing, value)
 
 
+def check_marks(book, suspects):
+    grid = [
+        [suspects.get((bid["id"], offer["id"])) for offer in book["offers"]] for bid in book["bids"]
+    ]
+    for listing, lacked in zip(book["bids"] + book["offers"], [*grid, *zip(*grid)]):
+        assert listing.get("not_compared") == next(filter(None, lacked), None), listing
+
+
+def check_heads_list(tickets, suspects):
+    counts = Counter()
+    for (bid_id, offer_id), lacked in suspects.items():
+        route = tickets[offer_id]["place"], tickets[bid_id]["place"]
+        if route in FREIGHT or route[::-1] not in FREIGHT:
+            counts[lacked] += 1
+    listed = [(gap["label"], gap["pair_count"]) for gap in call("gaps/uncompared")]
+    assert len(listed) > 1 and listed == sorted(counts.items(), key=lambda gap: (-gap[1], gap[0]))
+
+
 def check_board(tickets, meetings, terms):
     call("reading/choose", terms=terms)
     started = time.monotonic()
@@ -204,7 +247,10 @@ def check_board(tickets, meetings, terms):
     counts = Counter(post_id for pair in meetings for post_id in pair)
     shown = sorted((listing["id"], listing["meets"]) for listing in listings)
     assert shown == sorted((post_id, counts[post_id]) for post_id in tickets)
+    suspects = find_suspects(tickets, terms)
+    check_heads_list(tickets, suspects | find_suspects(tickets, TRADERS_TERMS))
     for book in books:
+        check_marks(book, suspects)
         check_side(book["bids"], tickets, terms, is_bids=True)
         check_side(book["offers"], tickets, terms, is_bids=False)
         margins = [meetings[ids] for ids in meetings if tickets[ids[0]]["month"] == book["month"]]
@@ -254,7 +300,7 @@ def main(log_path):
     open_desk()
     for name in TRADERS:
         invite(name, log_path)
-        call("reading/choose", by=name, terms={"currency": "usd", "unit": "ton", "place": "Santos"})
+        call("reading/choose", by=name, terms=TRADERS_TERMS)
     random.seed(1)
     tickets, ended = fill_board()
     meetings = find_meetings(tickets)

@@ -53,6 +53,9 @@ view PriceCell(listing: Listing) {
   </a>
   if listing.meets > 0 { <Flag>"Meets {listing.meets}"</Flag> }
   if listing.figure is :unconverted(reason) { <small>{reason}</small> }
+  if listing.not_compared is some(reason) {
+    <small class="not-compared">"Not compared: {reason}"</small>
+  }
 }
 
 pub view PostedPrice(said: Ticket) {

@@ -31,18 +31,30 @@ view RatesScreen() at "/rates" in Shell {
 }
 
 view Gaps() {
-  live found = Server.gaps.list()
+  live unconverted = Server.gaps.list()
+  live uncompared = Server.gaps.uncompared()
 
-  if @found is some(listed) and not listed.is_empty() {
-    <div class="alert warning gaps">
-      <div>
-        <strong>"Some live posts are unconverted for someone on the desk"</strong>
-        <ul>
-          for gap in listed {
-            <li>"{gap.label}, for {gap.post_count.with_noun("post", "posts")}"</li>
-          }
-        </ul>
-      </div>
-    </div>
+  if @unconverted is some(listed) and not listed.is_empty() {
+    <GapList heading="Some live posts are unconverted for someone on the desk">
+      for gap in listed {
+        <li>"{gap.label}, for {gap.post_count.with_noun("post", "posts")}"</li>
+      }
+    </GapList>
   }
+  if @uncompared is some(listed) and not listed.is_empty() {
+    <GapList heading="Some bids and offers can't be compared" class="uncompared">
+      for gap in listed {
+        <li>"{gap.label}, for {gap.pair_count.with_noun("pair", "pairs")}"</li>
+      }
+    </GapList>
+  }
+}
+
+view GapList(heading: Str, children: view(), ...div) {
+  <div class="alert warning gaps" ...>
+    <div>
+      <strong>{heading}</strong>
+      <ul>children()</ul>
+    </div>
+  </div>
 }

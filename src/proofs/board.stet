@@ -26,3 +26,29 @@ proof fn ranked_rows_show_posts(
     signed => signed.id,
   )
 }
+
+proof fn marked_rows_show_posts(
+  rows: [Listing],
+  side: Side,
+  unmarked: [Listing],
+  reader: Viewpoint,
+  posts: [SignedPost],
+) {
+  require only_marks_differ(rows, unmarked) and lists_side(unmarked, side, posts)
+  require every row in unmarked {
+    any signed in posts { shows(row, signed, reader, posts) }
+  }
+
+  claim identical(rows.map(row => row.ticket), unmarked.map(row => row.ticket))
+  claim lists_side(rows, side, posts)
+  claim every row in rows {
+    any signed in posts { shows(row, signed, reader, posts) }
+  }
+
+  prove identical(rows.map(row => row.id), unmarked.map(row => row.id))
+  prove every at, row in rows {
+    every signed in posts {
+      shows(row, signed, reader, posts) == shows(unmarked[at], signed, reader, posts)
+    }
+  }
+}
