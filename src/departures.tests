@@ -1,9 +1,11 @@
+import calls { Edit }
 import test_tabs { BrowserTab, css }
-import server/scenarios { becomes_true }
+import server/scenarios { becomes_true, wait }
 import ./main { play }
 import ./people
 import ./posts
 import ./sample_desk { port_bid, port_desk }
+import ./account
 
 with scenarios, test_tabs
 
@@ -41,4 +43,42 @@ fn preview_bid(tab: BrowserTab) {
   tab.click("Post a bid")
   tab.type("Price", "435")
   tab.type("Month", "May 2027")
+}
+
+// This reads all of the page's text, so it also covers a name that's shown in some new place.
+test "wherever a name shows, it has the badge just while that person is disabled" (
+  changes: [(Bool, Bool); 3],
+) {
+  set_time_limit(2m)
+  play(() => {
+    desk = port_desk()
+    _ = desk.bo.send(Server.account.rename(Edit.of("Bo", "Bruno")))
+    bid_id = desk.bo.send(Server.posts.add(port_bid(435)))
+    addresses: List<Text> = [
+      "/",
+      "/posts/{bid_id}",
+      "/posts/{desk.offer_id}",
+      "/pairs/{bid_id}/{desk.offer_id}",
+    ]
+    tabs = addresses.map(address => desk.head.open_tab(address))
+    preview_bid(tabs[0])
+    for (has_ana_left, has_bruno_left) in changes {
+      desk.head.send(Server.people.set_disabled(desk.ana_id, has_ana_left))
+      desk.head.send(Server.people.set_disabled(desk.bo_id, has_bruno_left))
+      wait(4s)
+      for tab in tabs {
+        expect_badges(tab, "Ana", has_ana_left)
+        expect_badges(tab, "Bruno", has_bruno_left)
+        expect tab.texts(css(".price")) == ["US$ 435.00", "US$ 430.00"]
+        expect tab.texts(css(".pair strong")) == List<Text>.filled(2, "Meets by US$ 5.00/ton")
+      }
+    }
+  })
+}
+
+fn expect_badges(tab: BrowserTab, name: Str, has_left: Bool) {
+  text = tab.texts(css("body")).join("")
+  after_name = text.split_text(name).list()[1..]
+  expect after_name.size >= 2
+  for rest in after_name { expect rest.starts_with(" {badge}") == has_left }
 }
