@@ -1,7 +1,6 @@
 # Notes
 
 ## Open questions for the owner
-- **What happens to the posts of someone who has left?** Only its author can withdraw a post, so today they stay live and are flagged until they expire, which is at most 30 days. Nothing shows that their author is disabled. They could be marked, or stop counting as live.
 
 ## Rules that always hold
 Who may do what:
@@ -51,5 +50,6 @@ Prices:
 - Of two equal prices, the older is listed first.
 - A trader's own bid and offer can be flagged against each other. Volume has no bearing on a flag.
 - A unit or a place can't be renamed, and can only be removed if no post, past or present, and no route names it. So a desk head may learn that an ended post named it. Anyone who was reading in it is asked to choose again, and until then a ticket's preview is in the ticket's own terms.
+- While someone is disabled, everyone sees "Left the desk" beside their name on rows, flag cards, sheets and previews. It can take 2 seconds to come or go. Their posts stay live and flagged until they expire, and nobody can withdraw them.
 - People can change the name on their posts. Nobody can take or be given a colleague's, or "You". A second head that ADMIN_EMAIL adds is "Desk head 2".
 - Two names of people, units or places are the same if they differ only in case or spacing, and a name can't have an invisible character. An accent makes a different name, and so does a letter of another alphabet that looks alike.

@@ -267,6 +267,17 @@ def check_sheet(post_id, ticket, meetings):
     assert [(bid or post_id, offer or post_id) for bid, offer in previewed] == on_sheet
 
 
+def check_departure():
+    """Disabling a trader badges just their posts, and changes nothing else on the board."""
+    before = call("board/current")
+    leaver = next(person for person in call("people/list") if person["name"] == TRADERS[0])
+    call("people/set_disabled", id=leaver["id"], is_disabled=True)
+    listings = [listing for book in before["books"] for listing in book["bids"] + book["offers"]]
+    theirs = [listing["id"] for listing in listings if listing["author"] == TRADERS[0]]
+    assert theirs and sorted(call("departures/post_ids", by=TRADERS[1])) == sorted(theirs)
+    assert call("board/current") == before
+
+
 def check_flood(meetings):
     """One account fills two years to its limit, and each of its bids meets each of its offers."""
     call("catalog/add_place", name="Itaqui")
@@ -318,6 +329,7 @@ def main(log_path):
         assert call("details/of_post", id=post_id) is None
         sheet = call("details/of_post", by=author, id=post_id)
         assert (sheet["status"], sheet["pairs"]) == (status, []), sheet
+    check_departure()
     check_flood(meetings)
 
 

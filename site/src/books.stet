@@ -5,6 +5,7 @@ import ../../share/terms { Side, Terms }
 import ../../share/ticket { Ticket, month_label }
 import ../../src/board { Book }
 import ../../src/listings { Listing }
+import ./authors { Author }
 import ./flags { Flag, MeetingPairs }
 
 pub view MonthBook(book: Book, terms: Terms) {
@@ -70,7 +71,7 @@ pub view PostedPrice(said: Ticket) {
 
 view TraderCell(listing: Listing) {
   <span class="trader">
-    if listing.is_mine { <b>"You"</b> } else { {listing.author} }
+    if listing.is_mine { <b>"You"</b> } else { <Author listing={listing}/> }
   </span>
   <small>"Expires " <RelativeTime at={listing.ticket.expires_at}/></small>
 }

@@ -4,6 +4,7 @@ import ../../share/terms { Side }
 import ../../src/board { Book }
 import ../../src/listings { Listing }
 import ../../src/pairs { Pair }
+import ./authors { Author }
 import ./connection
 
 pub view Flag(children: view()) {
@@ -50,6 +51,8 @@ pub view Party(listing: Listing) {
 
   <span class="party {@said.side.name}">
     <b>{@said.side.title}</b> " "
-    <span>"{@said.price.label()} at {@said.place} " <small>"· {listing.author}"</small></span>
+    <span>
+      "{@said.price.label()} at {@said.place} " <small>"· " <Author listing={listing}/></small>
+    </span>
   </span>
 }

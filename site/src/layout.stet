@@ -6,6 +6,7 @@ import widgets/dialog
 import widgets/toasts
 import ../../src/account
 import ../../src/catalog
+import ../../src/departures
 import ./connection { ConnectionWatch }
 import ./sign_in { SignInAgain }
 import ./ticket_form { TicketDialog }
@@ -40,6 +41,9 @@ pub view Entrance(children: view()) {
 pub view Shell(children: view()) in Layout {
   live me = await Server.account.me()
   live desk = await Server.catalog.list()
+
+  // Each name reads this for itself. It's awaited here so that none is drawn before its badge.
+  live _left_behind = await Server.departures.post_ids()
 
   task live { await Server.follow_changes() }
 

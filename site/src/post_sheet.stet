@@ -3,6 +3,7 @@ import locale
 import ../../share/ticket { month_label }
 import ../../src/details { PostDetails }
 import ./author_buttons { AuthorButtons }
+import ./authors { Author }
 import ./board_screen { BoardLayout }
 import ./connection
 import ./flags { PairCards }
@@ -69,7 +70,7 @@ view Facts(shown: PostDetails) {
       <dd>"{tons.with_commas()} t"</dd>
     }
     <dt>"Posted"</dt>
-    <dd>"{locale.date_time(shown.posted_at)}, by {shown.listing.author}"</dd>
+    <dd>"{locale.date_time(shown.posted_at)}, by " <Author listing={shown.listing}/></dd>
     <dt>"Good until"</dt>
     <dd>{locale.date_time(@said.expires_at)}</dd>
     if not @said.note.is_blank() {
