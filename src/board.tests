@@ -1,12 +1,15 @@
 import tasks
 import test_tabs { BrowserTab, css }
 import server/scenarios { TestClient, anonymous, becomes_true, kill, start, wait }
+import ../share/money { Quote }
 import ../share/ticket { Ticket }
 import ./main { play }
 import ./posts
 import ./rates { set_rate }
 import ./restating { at_port, inland }
-import ./sample_desk { busy_desk, inland_offer, open_desk, port_bid, reais_a_sack, trader }
+import ./sample_desk {
+  busy_desk, inland_offer, open_desk, port_bid, port_desk, reais_a_sack, trader,
+}
 import ./reading
 
 with scenarios
@@ -203,6 +206,21 @@ test "pairs are ranked by what their margins are worth" with test_tabs {
     }
 
     expect verdicts(bo.open_tab("/")) == ["Meets by US$ 6.67/ton", "Meets by US$ 5.00/ton"]
+  })
+}
+
+test "a margin in a currency with no rate comes after one in dollars" with test_tabs {
+  play(() => {
+    (desk, asked) = (port_desk(), Quote { amount: 3_400_000, currency: :pyg, unit: "ton" })
+    for said in [
+      port_bid(435),
+      Ticket { ..port_bid(1), price: Quote { ..asked, amount: 3_401_000 } },
+    ] {
+      _ = desk.bo.send(Server.posts.add(said))
+    }
+
+    _ = desk.ana.send(Server.posts.add(Ticket { ..port_bid(1), side: :offer, price: asked }))
+    expect verdicts(desk.bo.open_tab("/")) == ["Meets by US$ 5.00/ton", "Meets by Gs. 1,000.00/ton"]
   })
 }
 
