@@ -1,12 +1,12 @@
 import tasks
 import test_tabs { BrowserTab, css }
 import server/scenarios { TestClient, anonymous, becomes_true, kill, start, wait }
-import ../share/money { Quote }
+import ../share/money { Currency, Quote, TenThousandths }
 import ../share/ticket { Ticket }
 import ./main { play }
 import ./posts
 import ./rates { set_rate }
-import ./restating { at_port, inland }
+import ./restating { at_port, inland, sample_sheet }
 import ./sample_desk {
   busy_desk, inland_offer, open_desk, port_bid, port_desk, reais_a_sack, trader,
 }
@@ -222,6 +222,42 @@ test "a margin in a currency with no rate comes after one in dollars" with test_
     _ = desk.ana.send(Server.posts.add(Ticket { ..port_bid(1), side: :offer, price: asked }))
     expect verdicts(desk.bo.open_tab("/")) == ["Meets by US$ 5.00/ton", "Meets by Gs. 1,000.00/ton"]
   })
+}
+
+// A bid that's over the offer by so much of its own currency for each kilogram.
+data DrawnBid { currency: Currency, is_per_sack: Bool, margin: u8 }
+
+// Of the currencies that have a rate, only the dollar has an offer, so each bid meets just one.
+test "a month's cards are the widest in dollars, and then by currency code and width" (
+  drawn: List<DrawnBid>,
+) {
+  rates = Map.of([(Currency.usd, 1), (Currency.brl, 5)], entry => entry)
+  tickets = drawn.map(bid => {
+    port_ticket(:bid, bid.currency, (rates.get(bid.currency) else 1) + bid.margin, bid.is_per_sack)
+  }) + Currency.all.filter(it => it != :brl).map(it => port_ticket(:offer, it, 1, false))
+
+  ranks = List.filled_by(drawn.size, at => match rates.get(drawn[at].currency) {
+    some(rate) => (0, Text(""), -5 * Int(drawn[at].margin) / rate, at)
+    none => (1, Text(drawn[at].currency.code), -Int(drawn[at].margin), at)
+  })
+
+  now = Clock.now()
+  reader = Viewpoint { user_id: "bo", terms: at_port, sheet: sample_sheet(), now }
+  book = Book(State {}, reader, tickets[0].month, List.filled_by(tickets.size, at => {
+    SignedPost { id: "{at}", author_id: "bo", post: Post { ticket: tickets[at], posted_at: now } }
+  }))
+
+  expect book.pairs.map(pair => pair.bid.id)
+    == ranks.sorted()[..min(6, drawn.size)].map(rank => "{rank.3}")
+}
+
+fn port_ticket(side: Side, currency: Currency, per_kilogram: Int, is_per_sack: Bool) -> Ticket {
+  (unit, kilograms) = if is_per_sack { ("sack", 60) } else { ("ton", 1000) }
+  Ticket {
+    ..port_bid(1),
+    side,
+    price: Quote { amount: TenThousandths(1) * (per_kilogram * kilograms), currency, unit },
+  }
 }
 
 test "a flag goes when a post is withdrawn or expires, or a rate moves" with test_tabs {

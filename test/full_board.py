@@ -169,14 +169,15 @@ def fill_board():
 
 
 def find_meetings(tickets):
-    """Returns the margin of each bid and offer that meet, by their ids."""
+    """Returns the rank of each bid and offer that meet, by their ids. A margin in yuan is below any
+    in dollars."""
     meetings = {}
     for bid_id, bid in tickets.items():
         for offer_id, offer in tickets.items():
             if (bid["side"], offer["side"], bid["month"]) == ("bid", "offer", offer["month"]):
                 left = if_known(margin, bid, offer)
                 if left is not None and left >= 0:
-                    meetings[bid_id, offer_id] = left
+                    meetings[bid_id, offer_id] = offer["price"]["currency"] in RATES, left
     return meetings
 
 
@@ -253,9 +254,9 @@ def check_board(tickets, meetings, terms):
         check_marks(book, suspects)
         check_side(book["bids"], tickets, terms, is_bids=True)
         check_side(book["offers"], tickets, terms, is_bids=False)
-        margins = [meetings[ids] for ids in meetings if tickets[ids[0]]["month"] == book["month"]]
-        assert book["pair_count"] == len(margins)
-        assert [meetings[ids] for ids in flagged(book["pairs"])] == heapq.nlargest(6, margins)
+        ranks = [meetings[ids] for ids in meetings if tickets[ids[0]]["month"] == book["month"]]
+        assert book["pair_count"] == len(ranks)
+        assert [meetings[ids] for ids in flagged(book["pairs"])] == heapq.nlargest(6, ranks)
 
 
 def check_sheet(post_id, ticket, meetings):
