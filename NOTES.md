@@ -43,7 +43,7 @@ Prices:
 - A page is out of date from when it finds that it can't be brought up to date until it has been, which it sees to by itself. That includes while a save has waited over 4 seconds, since that holds up the board. The device's clock plays no part.
 - An out-of-date board keeps its prices, greyed and counted as "listed", under a notice that can't be dismissed. Sheets and previews have that notice too, and a pair's sheet leaves out its arithmetic.
 - When a picked month loses its last post, the board shows every month until its reader picks again.
-- A month shows its six widest pairs and counts the rest. Every post that meets another is flagged in its row. A margin in a currency that has no rate is ranked as if it were in dollars.
+- A month shows its six widest pairs and counts the rest. Every post that meets another is flagged in its row. Margins in a currency that has no rate come after all the others, in order of currency code, and widest first within a currency.
 - Repricing withdraws a post and adds a new one. A post that has just expired can still be repriced or withdrawn, once, and then shows as withdrawn.
 - A ticket that can't be posted isn't compared. Its preview says what's wrong.
 - There's no limit on ended posts.

@@ -3,10 +3,9 @@ import time { YearMonth }
 import server/backend { Now, User }
 import ../share/terms { Side, Terms }
 import ./access { SignedPost }
-import ./fraction { Fraction }
 import ./listings { Listing, best_first, figure_of }
 import ./matching { bids_met, meeting_pairs, offers_met, should_flag }
-import ./pairs { Pair, width_of }
+import ./pairs { Pair, Width, width_of }
 import ./post { Post }
 import ./proofs/lists { same_picks }
 import ./rate_sheet { RateSheet }
@@ -109,21 +108,17 @@ fn meeting_counts(post_count: Size, met: [(Size, Size)]) -> List<Int> {
 }
 
 // Returns the few pairs with the widest margins, widest first, each after its margin.
-fn widest(
-  sheet: RateSheet,
-  listed: [Listing],
-  met: [(Size, Size)],
-) -> List<(Fraction, Size, Size)> {
+fn widest(sheet: RateSheet, listed: [Listing], met: [(Size, Size)]) -> List<(Width, Size, Size)> {
   claim result.size == min(met.size, max_pairs_shown)
   claim every entry in result { met.has((entry.1, entry.2)) }
 
-  var best = List<(Fraction, Size, Size)>()
+  var best = List<(Width, Size, Size)>()
   for (bid_at, offer_at) in met {
     width = width_of(sheet, listed[bid_at].ticket, listed[offer_at].ticket)
       else panic("a pair that meets can be compared")
 
     best.insert(
-      best.partition_point(other => not other.0.is_below(width)),
+      best.partition_point(other => not width.comes_before(other.0)),
       (width, bid_at, offer_at),
     )
     best.truncate(max_pairs_shown)

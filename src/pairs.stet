@@ -1,5 +1,5 @@
 // How a bid and an offer compare, in words for one reader.
-import ../share/money { Basis, Millionths }
+import ../share/money { Basis, Currency, Millionths }
 import ../share/terms { Side, Weight }
 import ../share/ticket { Ticket }
 import ./figures
@@ -42,13 +42,25 @@ fn Verdict.new(sheet: RateSheet, bid: Ticket, offer: Ticket, wanted: Basis) -> V
   Verdict { is_met, text: if is_met { "Meets by {gap}" } else { "Short by {gap}" } }
 }
 
-// Pairs are ranked by their margin in dollars per kilogram, so that everyone gets the same order.
-// A margin whose currency has no rate is ranked as it stands. This figure is never shown.
-pub fn width_of(sheet: RateSheet, bid: Ticket, offer: Ticket) -> Fraction? {
+// What pairs are ranked by, so that everyone gets the same order. It's never shown. The margin is
+// in dollars, unless its currency has no rate.
+pub type Width { per_kilogram: Fraction, unrated: Currency? }
+
+// A margin that can't be put in dollars comes after all that can, in order of its currency's code.
+pub fn Width.comes_before(self, other: Width) -> Bool {
+  if @unrated == other.unrated { return other.per_kilogram.is_below(@per_kilogram) }
+  (some(own), some(others)) = (@unrated, other.unrated) else return @unrated is none
+  own.code < others.code
+}
+
+pub fn width_of(sheet: RateSheet, bid: Ticket, offer: Ticket) -> Width? {
   margin = matching.margin(sheet, bid, offer) catch _ { return none }
   per_kilogram = margin.scaled(Weight(1).units, (try sheet.units.get(bid.price.unit)).units)
-  per_dollar = sheet.per_dollar(bid.price.currency) catch _ { return per_kilogram }
-  per_kilogram.scaled(Millionths(1).units, per_dollar.units)
+  per_dollar = sheet.per_dollar(bid.price.currency) catch _ {
+    return Width { per_kilogram, unrated: bid.price.currency }
+  }
+
+  Width { per_kilogram: per_kilogram.scaled(Millionths(1).units, per_dollar.units), unrated: none }
 }
 
 // Pairs `listing` with each of `others` that's on the other side of its month. The widest margin
@@ -64,7 +76,7 @@ pub fn pairs_with(reader: Viewpoint, listing: Listing, others: [Listing]) -> Lis
     others.filter(other => faces(listing.ticket, other.ticket)),
   )
 
-  var ranked = List<(Fraction, Pair)>(), unknown = List<Pair>()
+  var ranked = List<(Width, Pair)>(), unknown = List<Pair>()
   for at, other in others {
     invariant every entry in ranked {
       identical(entry.1.on(side), listing) and entry.1.is_sound(reader.sheet)
@@ -98,7 +110,7 @@ pub fn pairs_with(reader: Viewpoint, listing: Listing, others: [Listing]) -> Lis
     }
   }
 
-  ranked.sort_with((a, b) => b.0.is_below(a.0))
+  ranked.sort_with((a, b) => a.0.comes_before(b.0))
   ranked.map(((_, pair)) => pair) + unknown
 }
 
