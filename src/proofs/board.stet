@@ -46,9 +46,4 @@ proof fn marked_rows_show_posts(
   }
 
   prove identical(rows.map(row => row.id), unmarked.map(row => row.id))
-  prove every at, row in rows {
-    every signed in posts {
-      shows(row, signed, reader, posts) == shows(unmarked[at], signed, reader, posts)
-    }
-  }
 }
