@@ -1,6 +1,8 @@
 # Notes
 
 ## Open questions for the owner
+- **Should the desk head hear of a missing haul to the port, if only the haul back is priced?** Today they don't, since the desk doesn't know which place is the port, and leaves out any route that's priced the other way. So a route that was entered backwards shows only in the marks on the board.
+- **Should My posts say that it's out of date too?** Today it keeps its last statuses, "Live" included, with only a notice that can be dismissed. It has no flags.
 
 ## Rules that always hold
 Who may do what:

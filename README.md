@@ -1,6 +1,6 @@
 # Soybean Desk
 
-A price board for a soybean export desk. Traders post bids and offers, and each reads them all in their own currency, unit and delivery point. Bids that meet offers after freight are flagged, and any price or flag opens to show its arithmetic. The desk head keeps the exchange rates, units and freight, and invites everyone else. NOTES.md has the rules and the open questions.
+A price board for a soybean export desk. Traders post bids and offers, and each reads them all in their own currency, unit and delivery point. Bids that meet offers after freight are flagged, and any price or flag opens to show its arithmetic. A bid and an offer that seem to meet but can't be compared say why, and a page that's out of date hides its flags. The desk head keeps the exchange rates, units and freight, and invites everyone else. NOTES.md has the rules and the open questions.
 
     ADMIN_EMAIL=you@example.com ADMIN_PASSWORD=a-long-password stet run
 
@@ -28,6 +28,10 @@ Flags:
 - A post's sheet, a pair's sheet and a ticket's preview flag exactly the pairs that the same rule gives. A preview compares just the tickets that are sound. The function that words a verdict begins it with "Meets" just when the prices do.
 - A margin, in the bid's own terms, is exactly the bid less the offer and its freight.
 
+Marks:
+- A row is marked "Not compared" just when it's one of a bid and an offer in its month that the desk lacks a figure to compare, though the bid's exact price is at least the offer's in the reader's terms.
+- Its reason is what a verdict on that pair says is missing, for the first such post on the other side. A marked row's price and count of flags follow the same rules as any other's.
+
 Only a desk head can change a rate, a unit, a place or a route, and nobody can change someone else's terms.
 
 The proofs stop at what the server's functions return, so they don't cover signing in, sending a reply or drawing the page. They say nothing of a call that panics, and they take the word of Stet's store for how rows and indexes work. The rules about changes don't cover rows that another release saved.
@@ -37,20 +41,21 @@ Every save checks that a route's places and unit exist, that nothing in use is r
 
 ## What's only tested
 - Writing out figures and their arithmetic, how many decimals a figure gets, and the margin on a flag in the reader's terms. On generated desks, src/arithmetic.tests redoes each shown step from its text, and checks that the last one rounds to the figure on the board or the flag.
-- The order of rows, months and pairs, which six pairs a month shows and that they differ, the wording of what's missing, the name on a post and whether it's marked as the reader's own, My posts and the desk head's list of gaps.
+- The order of rows, months and pairs, which six pairs a month shows and that they differ, the wording of what's missing, the name on a post and whether it's marked as the reader's own, whether its author has left, My posts and the desk head's two lists of gaps.
 - That a rate, a unit's size, a freight cost and a reader's terms are saved as they were entered.
 - When a month is over, accounts, and that a visitor sees nothing.
 - That no reply gives away a trader's email address, or the price on a withdrawn post.
-- Everything on the page, including screens that are out of date, lost replies, races and a restart.
-- The built server at full size. test/full_board.py gives it 1,000 live posts, among others that were withdrawn, repriced or left to expire. It checks every price, reason, rank and count, and a sample of sheets and previews, against Python's fractions. That board takes about 50 ms. Matching compares every pair in a month, so 1,000 posts in one month that all meet, which takes 20 traders at their limit, would take 0.8 s.
+- Everything on the page, including lost replies, races and a restart. That a page which is out of date shows no flag is tried in src/freshness.tests, on each screen that has one and in four kinds of outage.
+- The built server at full size. test/full_board.py gives it 1,000 live posts, among others that were withdrawn, repriced or left to expire. It checks every price, reason, rank, mark and count, and a sample of sheets and previews, against Python's fractions. That board takes about 30 ms. Matching compares every pair in a month, so 1,000 posts in one month that all meet, which takes 20 traders at their limit, take about 0.25 s.
 
 `stet test --scripts` runs all of that, and needs Node 22.15 or later, Python 3 and Chromium.
 
 ## Reading the code
 - src/state.stet has what's saved and the rules for changing it, and src/access.stet says who may read a post.
-- The arithmetic is in plain functions. In src/, read fraction, rate_sheet, restating and then matching.
+- The arithmetic is in plain functions. In src/, read fraction, rate_sheet, restating, matching and then suspects.
 - A function's claims are at its top, and what they name is under "For claims". The rule for a flag is `should_flag`, in src/matching.stet. src/proofs/ has only lemmas.
 - src/routes.stet lists the files that the page calls. The page is in site/src/, and share/ has what both sides use.
+- Any view that says whether two posts meet has to ask site/src/connection.stet if the page is out of date.
 
 The page uses Stet's look, data table, dialogs, tabs, toasts, relative times and icons. It leaves out the combobox and menus, since each list of choices is short enough for a plain select, and panes, since a post opens in a sheet that also suits a phone. It has no keyboard shortcuts or tooltips, since its few actions are all labeled buttons. The arithmetic is a few fixed lines, so it isn't a data table.
 
