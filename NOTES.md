@@ -1,14 +1,13 @@
 # Notes
 
 ## Open questions for the owner
-- **Should the desk head hear of a missing haul to the port, if only the haul back is priced?** Today they don't, since the desk doesn't know which place is the port, and leaves out any route that's priced the other way. So a route that was entered backwards shows only in the marks on the board.
-- **Should My posts say that it's out of date too?** Today it keeps its last statuses, "Live" included, with only a notice that can be dismissed. It has no flags.
+There are none.
 
 ## Rules that always hold
 Who may do what:
 - A visitor sees no price, rate or name. Nobody joins without an invitation from a desk head.
 - A trader sees every live post and every rate, posts bids and offers, and chooses their own terms, which are a currency, a unit and a delivery point.
-- A desk head is a trader who also keeps the exchange rates, units, places and freight, and invites and disables people. Nobody else can.
+- A desk head is a trader who also keeps the spot rates, premiums, units, places and freight, chooses whether months with no premium use spot, and invites and disables people. Nobody else can.
 - Nobody posts in someone else's name, or changes someone else's terms.
 - Only its author can withdraw a post. A desk head can't.
 - Once a post has expired or been withdrawn, only its author can read it.
@@ -16,10 +15,12 @@ Who may do what:
 Posts:
 - What a post says never changes. It's never deleted, and one that's withdrawn never comes back.
 - A new post expires in the future, and leaves its author at most 50 live posts for its month.
-- Every post and every route names a unit and places that the desk has.
+- Every post, route and month's cost names a unit and places that the desk has.
 
 Prices:
 - A conversion is exact. It's rounded once, to be shown, and nothing is worked out from a rounded figure.
+- A post is restated and compared with its own month's figures, on every screen. Changing one month's figure never changes another month's prices, flags or marks.
+- Spot stands in for a month's rate only while that currency is set to "Use spot". No month's rate is ever zero or below.
 - A post that lacks an exchange rate or a freight cost is marked unconverted, and says what's missing. No figure is guessed, and the post stays on the board.
 - A bid and an offer are flagged exactly when both are live, they share a month, and the bid is at least the offer plus the freight from the offer's place to the bid's.
 - Everyone sees the same flags, whatever terms they read in, and the board, the sheets and a ticket's preview all agree.
@@ -36,14 +37,24 @@ Prices:
 - A route has a direction. An offer at the port meets a bid inland only if that haul is priced too.
 - If a route is priced both ways, an offer uses the haul to the reader, and a bid the haul from the reader.
 - Each exchange rate is so many to the US dollar, and other pairs cross through the dollar. A price that stays in its currency needs no rate.
-- Each currency and each route has one figure, for every delivery month. There are no taxes or port fees.
+- A month's rate is spot plus that month's premium, which has up to six decimals and may be zero or negative. A month with no premium uses spot, unless its currency is set to "Have no rate". It then lacks a figure, as in "No BRL exchange rate for June 2027".
+- Clearing spot leaves every month with "No BRL exchange rate", and keeps the premiums. Until there's a spot again, any premium can be saved.
+- A save of spot or of premiums is refused if it would leave a month's rate at or below 0, or above 1,000,000. The refusal names the earliest such month.
+- A route's cost for a month, in any currency and unit, replaces its usual cost for that month and direction. Either is converted at the month's rates. There are no taxes or port fees.
+- One form for each currency or route takes every month that can be posted for, and saves all of its changes or none. A currency's also has its choice of "Use spot". A blank clears a month, and 0 is a figure. If another head has changed any of the form meanwhile, it shows that before it saves.
+- A month's figure is as old as its last change, so saving the form doesn't make the other months look fresh.
+- Removing a route removes its months' costs, and the head is told so first.
+- Once a month is over, its figures count as cleared everywhere, even on an ended post's sheet.
+- The board's top line has the spot rates. Under each month's heading is that month's rate for each currency that has a spot, or else that it's missing.
+- Arithmetic that uses a month's own figure names the month, and shows how spot and the premium make the rate.
 - A change to a rate, a unit's size or a freight cost applies at once to every post. A rate doesn't lapse, but its age is shown.
 - A restated price has two decimals, or four for a unit under 50 kg, such as a bushel. A half rounds away from zero.
 - If a post lacks several figures, it names one at a time.
 - A row's mark says what the pair's sheet says is missing, for the suspect pair whose other post is listed first. It isn't a flag, so a row can have both, and it stays on an out-of-date board.
 - A desk head's Rates screen lists the figures that are missing for pairs that are suspect for anyone who isn't disabled. Each pair counts once, under the figure that its sheet names. The most pairs come first, and ties go by their wording. A missing route that's priced the other way is left out.
+- In both of the head's lists, each month that has no rate is counted separately. A missing spot or route is counted once, over all the months.
 - A page is out of date from when it finds that it can't be brought up to date until it has been, which it sees to by itself. That includes while a save has waited over 4 seconds, since that holds up the board. The device's clock plays no part.
-- An out-of-date board keeps its prices, greyed and counted as "listed", under a notice that can't be dismissed. Sheets and previews have that notice too, and a pair's sheet leaves out its arithmetic.
+- An out-of-date board keeps its prices, greyed and counted as "listed", under a notice that can't be dismissed. Sheets, previews and My posts have that notice too. A pair's sheet leaves out its arithmetic, and My posts says "Listed" in place of "Live".
 - When a picked month loses its last post, the board shows every month until its reader picks again.
 - A month shows its six widest pairs and counts the rest. Every post that meets another is flagged in its row. Margins in a currency that has no rate come after all the others, in order of currency code, and widest first within a currency.
 - Repricing withdraws a post and adds a new one. A post that has just expired can still be repriced or withdrawn, once, and then shows as withdrawn.
@@ -51,7 +62,7 @@ Prices:
 - There's no limit on ended posts.
 - Of two equal prices, the older is listed first.
 - A trader's own bid and offer can be flagged against each other. Volume has no bearing on a flag.
-- A unit or a place can't be renamed, and can only be removed if no post, past or present, and no route names it. So a desk head may learn that an ended post named it. Anyone who was reading in it is asked to choose again, and until then a ticket's preview is in the ticket's own terms.
+- A unit or a place can't be renamed, and can only be removed if no post, past or present, no route and no month's cost names it. So a desk head may learn that an ended post named it. Anyone who was reading in it is asked to choose again, and until then a ticket's preview is in the ticket's own terms.
 - While someone is disabled, everyone sees "Left the desk" beside their name on rows, flag cards, sheets and previews. It can take 2 seconds to come or go. Their posts stay live and flagged until they expire, and nobody can withdraw them.
 - People can change the name on their posts. Nobody can take or be given a colleague's, or "You". A second head that ADMIN_EMAIL adds is "Desk head 2".
 - Two names of people, units or places are the same if they differ only in case or spacing, and a name can't have an invisible character. An accent makes a different name, and so does a letter of another alphabet that looks alike.
