@@ -5,6 +5,7 @@ import ../../share/ticket { month_label }
 import ../../src/my_posts { OwnPost }
 import ./author_buttons { AuthorButtons }
 import ./books { PostedPrice }
+import ./connection { OutOfDateNotice }
 import ./layout { Shell }
 import ./ticket_form { open_ticket }
 
@@ -33,6 +34,7 @@ view MyPostsScreen(edit page: Int = 1, edit page_size: Int = 25) at "/mine" in S
     <h1>"My posts"</h1>
     <p>"Once a post has ended, only you can see it."</p>
   </hgroup>
+  <OutOfDateNotice/>
   <data_table.Table
     table={@table}
     class="my-posts"
@@ -55,6 +57,7 @@ view Cell(own: OwnPost, field: Str) {
     "posted" => "{locale.date_time(own.posted_at)}"
     "expires" => "{locale.date_time(@said.expires_at)}"
     "status" => match own.status {
+      :live if connection.is_out_of_date => <span class="status">"Listed"</span>
       :live => <span class="status success">"Live"</span>
       :expired => <span class="status">"Expired"</span>
       :withdrawn => <span class="status">"Withdrawn"</span>
