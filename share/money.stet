@@ -15,6 +15,14 @@ pub type PerDollar = Millionths
 
 pub type Millionths = Decimal(6)
 
+// A month's rate is spot plus its premium. Returns none if that's no rate at all.
+pub fn with_premium(spot: PerDollar, premium: Millionths) -> PerDollar? {
+  claim (result is not none) == (0 < spot.units + premium.units <= 1_000_000_000_000)
+  claim if result is some(rate) { rate.units == spot.units + premium.units }
+
+  PerDollar.of(Millionths.units(try spot.units.checked_add(premium.units)))
+}
+
 // Writes every digit that matters, as in 1,000 or 27.2155422.
 pub fn plain<D: Decimal>(number: D) -> Text { number.text().without_trailing_zeros().with_commas() }
 

@@ -7,9 +7,10 @@ import ../share/ticket { Note, Ticket }
 import ./account { joined, signed_in }
 import ./main { play }
 import ./people { invited }
+import ./premiums { set_premiums }
 import ./rates { set_rate }
 import ./restating { from_port, inland }
-import ./sample_desk { inland_offer, open_desk, port_bid, reais_a_ton, trader }
+import ./sample_desk { inland_offer, may, open_desk, port_bid, reais_a_ton, trader }
 import ./posts
 import ./reading
 import ./details
@@ -27,6 +28,7 @@ test "each route keeps users apart" with scenarios {
     :shared("/_calls/departures/post_ids"),
     :shared("/_calls/details/*"),
     :shared("/_calls/freight/list"),
+    :shared("/_calls/premiums/form_for"),
     :shared("/_calls/rates/exchange_rates"),
   ])
 }
@@ -99,6 +101,8 @@ fn set_up_users(name: Str) -> Customer {
     if currency != :usd { set_rate(admin, currency, 5) }
   }
 
+  set_premiums(admin, :brl, [(may, 0.25)])
+
   Customer {
     people: [user],
     staff: [copy admin],
@@ -109,6 +113,7 @@ fn set_up_users(name: Str) -> Customer {
       "/_calls/catalog/remove_place", "/_calls/freight/add",
       "/_calls/freight/set_cost",
       "/_calls/freight/remove",
+      "/_calls/premiums/set",
       "/_calls/rates/set_exchange_rate",
     ],
     refused: [(signed_out, "/_calls/account/me")],

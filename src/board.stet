@@ -9,6 +9,7 @@ import ./pairs { Pair, Width, width_of }
 import ./post { Post }
 import ./proofs/lists { same_picks }
 import ./rate_sheet { RateSheet }
+import ./reading
 import ./state { State }
 import ./suspects { has_right_marks, marked, only_marks_differ }
 import ./viewpoint { Viewpoint, viewpoint_of }
@@ -31,7 +32,7 @@ const max_pairs_shown = 6
 
 export query current(user: User, db: State, now: Now) -> Board? {
   spec live = access.live_posts(db, user, now)
-  claim succeeds and result?.terms == viewpoint_of(db, user, now)?.terms
+  claim succeeds and result?.terms == reading.terms_of(db, user.id)
 
   // Each live post's month has one book, which is made of just that month's live posts.
   claim if succeeds and result is some(board) {
@@ -40,28 +41,35 @@ export query current(user: User, db: State, now: Now) -> Board? {
     }
   }
 
-  claim if succeeds and result is some(board) and viewpoint_of(db, user, now) is some(viewpoint) {
+  // It's worked out from that month's figures, and no other's.
+  claim if succeeds and result is some(board) {
     every book in board.books {
-      book.is_book_of(live.filter(signed => signed.post.ticket.month == book.month), viewpoint)
+      viewpoint_of(db, user, book.month, now) is some(viewpoint)
+        and book.is_book_of(
+          live.filter(signed => signed.post.ticket.month == book.month),
+          viewpoint,
+        )
         and book.marks_suspects(viewpoint)
     }
   }
 
-  (reader, posts) = (try viewpoint_of(db, user, now), access.live_posts(db, user, now))
+  (terms, posts) = (try reading.terms_of(db, user.id), access.live_posts(db, user, now))
   months = Set.of(posts.map(signed => signed.post.ticket.month)).keys().sorted()
-  books = months.map(
-    month => Book(db, reader, month, posts.filter(signed => signed.post.ticket.month == month))
-  )
+  books = months.map(month => {
+    reader = Viewpoint(db, user, terms, month, now)
+    Book(db, reader, posts.filter(signed => signed.post.ticket.month == month))
+  })
+
   prove every signed in posts { months.has(signed.post.ticket.month) }
   prove every at, month in months { books[at].month == month }
 
   // This step isn't needed, but the proof is slow without it.
   prove months.all_distinct(month => month) and books.all_distinct(book => book.month)
-  Board { terms: reader.terms, books }
+  Board { terms, books }
 }
 
-fn Book.new(db: State, reader: Viewpoint, month: YearMonth, posts: [SignedPost]) -> Book {
-  claim result.month == month and result.is_book_of(posts, reader)
+fn Book.new(db: State, reader: Viewpoint, posts: [SignedPost]) -> Book {
+  claim result.month == reader.sheet.month and result.is_book_of(posts, reader)
   claim result.marks_suspects(reader)
 
   met = meeting_pairs(reader.sheet, posts.map(signed => signed.post), reader.now)
@@ -88,7 +96,7 @@ fn Book.new(db: State, reader: Viewpoint, month: YearMonth, posts: [SignedPost])
 
   prove every at, signed in posts { identical(listed[at].ticket, signed.post.ticket) }
   pairs = shown.map(((_, bid_at, offer_at)) => Pair(reader, listed[bid_at], listed[offer_at]))
-  Book { month, bids, offers, pairs, pair_count: met.size }
+  Book { month: reader.sheet.month, bids, offers, pairs, pair_count: met.size }
 }
 
 // Returns how many of the pairs each post is in.

@@ -243,7 +243,7 @@ test "a month's cards are the widest in dollars, and then by currency code and w
 
   now = Clock.now()
   reader = Viewpoint { user_id: "bo", terms: at_port, sheet: sample_sheet(), now }
-  book = Book(State {}, reader, tickets[0].month, List.filled_by(tickets.size, at => {
+  book = Book(State {}, reader, List.filled_by(tickets.size, at => {
     SignedPost { id: "{at}", author_id: "bo", post: Post { ticket: tickets[at], posted_at: now } }
   }))
 

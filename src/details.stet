@@ -37,19 +37,23 @@ pub type Preview = compared(List<Pair>) | refused(reason: Text)
 // Returns none if there's no such post, or it's someone else's and has ended.
 export query of_post(user: User, db: State, now: Now, id: Text) -> PostDetails? {
   spec asked_for = access.visible_post(db, user, now, id)
-  claim succeeds and (result is none) == (asked_for is none or viewpoint_of(db, user, now) is none)
+  claim succeeds
+    and (result is none) == (asked_for is none or reading.terms_of(db, user.id) is none)
   claim if succeeds and result is some(shown) and asked_for is some(own) {
-    has_right_flags(shown.pairs, own.post, access.live_posts(db, user, now), rates.sheet(db), now)
+    sheet = rates.sheet(db, own.post.ticket.month, now)
+    has_right_flags(shown.pairs, own.post, access.live_posts(db, user, now), sheet, now)
   }
 
   // It shows the post that was asked for, at the price that the board gives it.
-  claim if succeeds and result is some(shown) and viewpoint_of(db, user, now) is some(viewpoint) {
+  claim if succeeds and result is some(shown) {
     shown.listing.ticket == asked_for?.post.ticket
+      and viewpoint_of(db, user, shown.listing.ticket.month, now) is some(viewpoint)
       and shown.terms == viewpoint.terms
       and shown.listing.figure == figure_of(viewpoint, shown.listing.ticket)
   }
 
-  (signed, reader) = (try access.visible_post(db, user, now, id), try viewpoint_of(db, user, now))
+  signed = try access.visible_post(db, user, now, id)
+  reader = try viewpoint_of(db, user, signed.post.ticket.month, now)
   listing = Listing(db, reader, signed)
   pairs = if signed.post.is_live(now) { pairs_on_board(db, user, reader, listing) } else { [] }
 
@@ -71,18 +75,23 @@ export query of_pair(
   bid_id: Text,
   offer_id: Text,
 ) -> PairDetails? {
-  claim if succeeds and viewpoint_of(db, user, now) is not none {
+  claim if succeeds and reading.terms_of(db, user.id) is not none {
     (result?.pair.verdict.is_met == true)
       == (access.live_post(db, bid_id, now) is some(buying)
         and access.live_post(db, offer_id, now) is some(selling)
-        and should_flag(rates.sheet(db), buying.post, selling.post, now))
+        and should_flag(
+          rates.sheet(db, buying.post.ticket.month, now),
+          buying.post,
+          selling.post,
+          now,
+        ))
   }
 
   bid = try access.visible_post(db, user, now, bid_id)
   offer = try access.visible_post(db, user, now, offer_id)
   if not matching.are_candidates(bid.post, offer.post, now) { return none }
 
-  reader = try viewpoint_of(db, user, now)
+  reader = try viewpoint_of(db, user, bid.post.ticket.month, now)
   pair = Pair(reader, Listing(db, reader, bid), Listing(db, reader, offer))
   comparison = compare(
     reader.sheet,
@@ -104,7 +113,7 @@ export query preview(user: User, db: State, now: Now, ticket: Ticket) -> Preview
       shown,
       Post { ticket, posted_at: now },
       access.live_posts(db, user, now),
-      rates.sheet(db),
+      rates.sheet(db, ticket.month, now),
       now,
     )
   }
@@ -112,7 +121,8 @@ export query preview(user: User, db: State, now: Now, ticket: Ticket) -> Preview
   check_ticket(db, ticket, now) catch refusal { return :refused(refusal.message) }
 
   // Someone whose unit or place was removed has no terms, but can still reprice from My posts.
-  reader = Viewpoint(db, user, reading.terms_of(db, user.id) else ticket.terms(), now)
+  terms = reading.terms_of(db, user.id) else ticket.terms()
+  reader = Viewpoint(db, user, terms, ticket.month, now)
   unposted = Listing {
     id: "",
     ticket,

@@ -3,7 +3,7 @@ import ../share/money { Amount, Currency, PerDollar, Quote }
 import ../share/terms { Kilograms, Route, Side, Terms }
 import ../share/ticket { Ticket }
 import ./rate_sheet { RateSheet }
-import ./sample_desk { port_bid }
+import ./sample_desk { may, port_bid }
 
 pub type DrawnUnit = sack | ton | bag
 pub type DrawnPlace = farm | harbor
@@ -41,7 +41,7 @@ pub data DrawnDesk {
 }
 
 pub fn DrawnDesk.sheet(self) -> RateSheet {
-  var sheet = RateSheet { exchange_rates: Map(), units: Map(), freight: Map() }
+  var sheet = RateSheet { month: may }
   sheet.exchange_rates[:brl] = @real
   if @guarani is some(rate) { sheet.exchange_rates[:pyg] = rate }
   sheet.units["sack"] = 60

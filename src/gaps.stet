@@ -1,5 +1,6 @@
 // Tells a desk head which missing figures keep a colleague from reading a live post, or a
 // suspect bid and offer from being compared.
+import time { YearMonth }
 import server/backend { Now, User }
 import ../share/terms { Route, Terms }
 import ../share/ticket { Ticket }
@@ -17,16 +18,23 @@ pub data PairGap { key label: Text, pair_count: Int }
 
 export query list(user: User, now: Now) -> List<Gap> {
   access.check_is_head(user)
-  find_gaps(rates.sheet(database.state()), live_tickets(user, now), terms_in_use())
+  tickets = live_tickets(user, now)
+  find_gaps(sheets_for(tickets, now), tickets, terms_in_use())
 }
 
 export query uncompared(user: User, now: Now) -> List<PairGap> {
   access.check_is_head(user)
-  find_pair_gaps(rates.sheet(database.state()), live_tickets(user, now), terms_in_use())
+  tickets = live_tickets(user, now)
+  find_pair_gaps(sheets_for(tickets, now), tickets, terms_in_use())
 }
 
 fn live_tickets(user: User, now: Moment) -> List<Ticket> {
   access.live_posts(database.state(), user, now).map(signed => signed.post.ticket)
+}
+
+fn sheets_for(tickets: [Ticket], now: Moment) -> Map<YearMonth, RateSheet> {
+  months = Set.of(tickets.map(said => said.month)).keys()
+  Map.of(months, month => (month, rates.sheet(database.state(), month, now)))
 }
 
 fn terms_in_use() -> List<Terms> {
@@ -35,9 +43,10 @@ fn terms_in_use() -> List<Terms> {
 }
 
 // The figure that holds up the most posts comes first.
-fn find_gaps(sheet: RateSheet, tickets: [Ticket], readers: [Terms]) -> List<Gap> {
+fn find_gaps(sheets: Map<YearMonth, RateSheet>, tickets: [Ticket], readers: [Terms]) -> List<Gap> {
   var held_up = Map<Missing, Set<Size>>()
   for position, said in tickets {
+    sheet = sheets[said.month]
     for reader in readers {
       _ = restate(sheet, said.side, said.price, said.place, reader) catch missing {
         _ = held_up.get_or_insert(missing, Set()).add(position)
@@ -51,11 +60,16 @@ fn find_gaps(sheet: RateSheet, tickets: [Ticket], readers: [Terms]) -> List<Gap>
 }
 
 // A pair counts once, under the figure that its sheet names, however many readers it's suspect for.
-fn find_pair_gaps(sheet: RateSheet, tickets: [Ticket], readers: [Terms]) -> List<PairGap> {
-  boards = readers.map(terms => tickets.map(said => exact_price(sheet, terms, said)))
+fn find_pair_gaps(
+  sheets: Map<YearMonth, RateSheet>,
+  tickets: [Ticket],
+  readers: [Terms],
+) -> List<PairGap> {
+  boards = readers.map(terms => tickets.map(said => exact_price(sheets[said.month], terms, said)))
   var counts = Map<Missing, Int>()
   for bid_at, bid in tickets {
     if bid.side != :bid { continue }
+    sheet = sheets[bid.month]
     for offer_at, offer in tickets {
       if offer.side != :offer or offer.month != bid.month { continue }
       check_comparable(sheet, bid, offer) catch missing {

@@ -1,12 +1,14 @@
-// The desk head's figures as plain values, and conversion between currencies and units.
+// The desk head's figures for one delivery month, and conversion between currencies and units.
+import time { YearMonth }
 import ../share/money { Basis, Currency, PerDollar, Quote }
 import ../share/terms { Kilograms, Route }
 import ./fraction { Fraction }
 
 pub data RateSheet {
-  exchange_rates: Map<Currency, PerDollar>,
-  units: Map<Text, Kilograms>,
-  freight: Map<Route, Quote>,
+  month: YearMonth,
+  exchange_rates: Map<Currency, PerDollar> = Map(),
+  units: Map<Text, Kilograms> = Map(),
+  freight: Map<Route, Quote> = Map(),
 }
 
 // A figure that a conversion needs, and the sheet doesn't have.

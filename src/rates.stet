@@ -1,15 +1,17 @@
 // The figures that conversions rest on. Everyone on the desk reads them, and a desk head keeps
 // them.
 import calls { Edit }
+import time { YearMonth }
 import server/backend { Staff, Tx, User }
-import ../share/money { Currency, PerDollar }
+import ../share/money { Currency, PerDollar, with_premium }
 import ../share/terms { Route }
+import ../share/ticket { month_label, open_month }
 import ./rate_sheet { RateSheet }
-import ./state { ExchangeRate, State }
+import ./state { ExchangeRate, Forwards, State }
 
 pub data ListedRate { key currency: Currency, per_dollar: PerDollar?, set_at: Moment? }
 
-// Lists every currency but the dollar, whether or not it has a rate.
+// Lists every currency but the dollar, whether or not it has a spot rate.
 export query exchange_rates(_user: User, db: State) -> List<ListedRate> {
   Currency.all.filter(currency => currency != :usd).map(currency => {
     rate = db.exchange_rates.get(currency.code)
@@ -17,7 +19,7 @@ export query exchange_rates(_user: User, db: State) -> List<ListedRate> {
   })
 }
 
-// A blank clears the rate. Saving the same figure again confirms it, so its age starts over.
+// A blank clears spot. Saving the same figure again confirms it, so its age starts over.
 export mutation set_exchange_rate(
   _head: Staff,
   edit db: State,
@@ -25,7 +27,7 @@ export mutation set_exchange_rate(
   currency: Currency,
   change: Edit<PerDollar?>,
 ) -> PerDollar? {
-  if currency is :usd { fail calls.invalid("A dollar is always worth a dollar.") }
+  check_has_rates(currency)
   typed = change.over(db.exchange_rates.get(currency.code)?.per_dollar)
   match typed {
     some(per_dollar) =>
@@ -33,13 +35,34 @@ export mutation set_exchange_rate(
     none => db.exchange_rates.remove(currency.code)
   }
 
+  // A month that's over has no say in what spot may be.
+  _ = db.forwards.update(currency.code, forwards => forwards.premiums.forget_ended(tx.now))
+  check_month_rates(db, currency)
   typed
 }
 
-pub fn sheet(db: State) -> RateSheet {
+pub fn check_has_rates(currency: Currency) {
+  if currency is :usd { fail calls.invalid("A dollar is always worth a dollar.") }
+}
+
+// Call this after a change to spot or to the premiums. If it fails, none of the change is saved.
+pub fn check_month_rates(db: State, currency: Currency) {
+  month = db.first_bad_month(currency.code) else return
+  is_too_low = forwards_of(db, currency).premiums.saved[month].figure < 0
+  limit = if is_too_low { "at or below 0" } else { "above 1,000,000" }
+  fail calls.invalid("That would put the {currency.code} rate for {month_label(month)} {limit}.")
+}
+
+pub fn forwards_of(db: State, currency: Currency) -> Forwards {
+  db.forwards.get(currency.code) else Forwards {}
+}
+
+// Returns the figures for one delivery month.
+pub fn sheet(db: State, month: YearMonth, now: Moment) -> RateSheet {
   // It has just the figures that are saved.
+  claim result.month == month
   claim every currency: Currency {
-    result.exchange_rates.get(currency) == db.exchange_rates.row(currency.code)?.per_dollar
+    result.exchange_rates.get(currency)?.units == rate_in_millionths(db, currency, month, now)
   }
 
   claim every unit: Text { result.units.get(unit) == db.units.row(unit) }
@@ -47,10 +70,12 @@ pub fn sheet(db: State) -> RateSheet {
     result.freight.get(route) == db.freight.row(route.ends())?.cost
   }
 
-  var found = RateSheet { exchange_rates: Map(), units: Map(), freight: Map() }
+  var found = RateSheet { month }
   for currency in Currency.all {
-    if db.exchange_rates.get(currency.code) is some(rate) {
-      found.exchange_rates[currency] = rate.per_dollar
+    spot = db.exchange_rates.get(currency.code)?.per_dollar else continue
+    found.exchange_rates[currency] = match forwards_of(db, currency).premiums.get(month, now) {
+      some(premium) => with_premium(spot, premium.figure) else panic("every save checks the range")
+      none => spot
     }
   }
 
@@ -61,4 +86,13 @@ pub fn sheet(db: State) -> RateSheet {
   }
 
   found
+}
+
+// ## For claims
+
+spec fn rate_in_millionths(db: State, currency: Currency, month: YearMonth, now: Moment) -> Int? {
+  spot = try db.exchange_rates.row(currency.code)?.per_dollar
+  premium = db.forwards.row(currency.code)?.premiums.saved.get(month)?.figure
+  if premium is some(added) and open_month(now) <= month { return spot.units + added.units }
+  spot.units
 }

@@ -6,6 +6,13 @@ import ./state { Preferences, State }
 
 // Returns none if they haven't chosen yet, or their unit or place has since been removed.
 pub fn terms_of(db: State, user_id: Str) -> Terms? {
+  spec saved = db.preferences.row(user_id)?.terms
+  claim (result is not none)
+    == (saved is some(terms)
+      and db.units.row(terms.unit) is not none
+      and db.places.row(terms.place) is not none)
+  claim if result is not none { result == saved }
+
   chosen = try db.preferences.get(user_id)?.terms
   if db.units.has(chosen.unit) and db.places.has(chosen.place) { chosen } else { none }
 }

@@ -1,5 +1,5 @@
 import ../share/money { Amount, Currency }
-import ./sample_desk { dollars_a_ton, reais_a_sack, reais_a_ton, to_port }
+import ./sample_desk { dollars_a_ton, may, reais_a_sack, reais_a_ton, to_port }
 
 pub const inland = Terms { currency: :brl, unit: "sack", place: "Sorriso" }
 pub const at_port = Terms { currency: :usd, unit: "ton", place: "Santos" }
@@ -7,7 +7,7 @@ pub const from_port = Route { origin: "Santos", destination: "Sorriso" }
 
 // The same figures as open_desk's.
 pub fn sample_sheet() -> RateSheet {
-  var sheet = RateSheet { exchange_rates: Map(), units: Map(), freight: Map() }
+  var sheet = RateSheet { month: may }
   sheet.exchange_rates[:brl] = 5
   sheet.units["sack"] = 60
   sheet.units["ton"] = 1000

@@ -13,6 +13,7 @@ import ./gaps
 import ./my_posts
 import ./people
 import ./posts
+import ./premiums
 import ./rates
 import ./reading
 import ./reset
@@ -38,6 +39,7 @@ pub fn add(edit router: backend.Router) {
   my_posts.add_routes(edit router)
   people.add_routes(edit router)
   posts.add_routes(edit router)
+  premiums.add_routes(edit router)
   rates.add_routes(edit router)
   reading.add_routes(edit router)
   reset.add_routes(edit router)

@@ -1,11 +1,13 @@
 // What the server saves, and the rules that it follows. Rows are held in memory, and each change is
 // synced to a log on disk before the reply is sent.
+import time { YearMonth }
 import server/members
 import server/private_rows { Private }
 import server/saved_state
 import server/store
-import ../share/money { PerDollar, Quote }
+import ../share/money { Millionths, PerDollar, Quote, with_premium }
 import ../share/terms { Kilograms, Terms }
+import ./monthly { Monthly }
 import ./naming { is_distinct }
 import ./post { Post, max_live_per_month }
 import ./roles { Role }
@@ -15,7 +17,12 @@ pub type UserName = Text
   where not it.is_blank() and it.char_count() <= 100, "Enter a name of up to 100 characters."
 
 pub data Preferences { terms: Terms }
+
+// A currency's spot rate.
 pub data ExchangeRate { per_dollar: PerDollar, set_at: Moment }
+
+// How a currency's months differ from its spot. It's kept apart, since it outlasts a cleared spot.
+pub data Forwards { premiums: Monthly<Millionths> = Monthly {} }
 
 // There's nothing to a place but its name, which is its key.
 pub data Place {}
@@ -53,6 +60,7 @@ pub type State {
   pub names: store.Table<Text, UserName> = store.Table(),
   pub preferences: store.Table<Text, Preferences> = store.Table(),      // by user id
   pub exchange_rates: store.Table<Text, ExchangeRate> = store.Table(),  // by currency code
+  pub forwards: store.Table<Text, Forwards> = store.Table(),            // by currency code
   pub units: store.Table<Text, Kilograms> = store.Table(),              // by name
   pub places: store.Table<Text, Place> = store.Table(),                 // by name
 
@@ -85,7 +93,7 @@ pub State is saved_state.Stored {
   // This runs after every change, whichever mutation or job made it. If a rule is broken, nothing
   // is saved. Those that say `keeps_rule` are also proved never to be broken.
   fn rules(before: State, after: State, edit tx: saved_state.Tx) {
-    State { names, preferences, exchange_rates, units, places, freight, posts } = after
+    State { names, preferences, exchange_rates, forwards, units, places, freight, posts } = after
     is_head = tx.role >= Role.head.rank()
 
     only_own_name = names.all_changes(before.names, (member_id, _, _) => member_id == tx.user_id)
@@ -97,11 +105,18 @@ pub State is saved_state.Stored {
     proved require kept_terms
 
     same_rates = exchange_rates.all_changes(before.exchange_rates, (_, _, _) => false)
+      and forwards.all_changes(before.forwards, (_, _, _) => false)
       and units.all_changes(before.units, (_, _, _) => false)
       and places.all_changes(before.places, (_, _, _) => false)
       and freight.all_changes(before.freight, (_, _, _) => false)
     kept_rates = tx.keeps_rule("only a desk head keeps the rates", same_rates or is_head)
     proved require kept_rates
+
+    rates_in_range = exchange_rates.all_changes(
+      before.exchange_rates,
+      (code, _, _) => after.first_bad_month(code) is none,
+    ) and forwards.all_changes(before.forwards, (code, _, _) => after.first_bad_month(code) is none)
+    tx.guard_rule("every month's rate is above 0 and at most 1,000,000", rates_in_range)
 
     tx.guard_rule(
       "a route names a unit and places that the desk has",
@@ -128,6 +143,13 @@ pub State is saved_state.Stored {
 
     tx.guard_rule("nobody floods a month", new_posts_have_room(before, after, tx.now))
   }
+}
+
+// Returns the earliest month whose premium puts this currency's rate out of range.
+pub fn State.first_bad_month(self, code: Str) -> YearMonth? {
+  spot = try @exchange_rates.get(code)?.per_dollar
+  premiums = try @forwards.get(code)?.premiums.saved
+  premiums.keys().filter(month => with_premium(spot, premiums[month].figure) is none).min()
 }
 
 fn new_names_are_distinct(before: State, after: State) -> Bool {

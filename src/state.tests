@@ -1,7 +1,8 @@
 // These tests break each rule in `State.rules` on purpose. The mutations never do, so nothing else
 // would notice if a rule were weakened or removed.
 
-import ./sample_desk { inland_offer }
+import ./monthly { Dated }
+import ./sample_desk { inland_offer, may }
 
 const head = Role.head.rank()
 
@@ -9,6 +10,12 @@ const to_port: (Text, Text) = ("Sorriso", "Santos")
 
 fn freight_per(unit: Str) -> Freight {
   Freight { cost: Quote { amount: 400, currency: :brl, unit }, set_at: Moment.epoch() }
+}
+
+fn with_may_premium(figure: Millionths) -> Forwards {
+  var forwards = Forwards {}
+  forwards.premiums.saved[may] = Dated { figure, set_at: Moment.epoch() }
+  forwards
 }
 
 fn post_at(place: Str) -> Post {
@@ -21,6 +28,8 @@ fn post_at(place: Str) -> Post {
 fn sample_state() -> State {
   var db = State {}
   db.names.put("cy", "Cy Reis")
+  db.exchange_rates.put("EUR", ExchangeRate { per_dollar: 1, set_at: Moment.epoch() })
+  db.forwards.put("EUR", with_may_premium(-0.5))
   db.units.put("ton", 1000)
   db.units.put("sack", 60)
   for name in ["Sorriso", "Santos", "Rio Verde"] { db.places.put(name, Place {}) }
@@ -62,9 +71,23 @@ test "only a desk head keeps the rates" {
   role = each(0, head)
   rate = ExchangeRate { per_dollar: 5, set_at: Moment.epoch() }
   expect is_allowed("bo", role, db => db.exchange_rates.put("BRL", rate)) == (role == head)
+  expect is_allowed("bo", role, db => db.forwards.put("BRL", with_may_premium(1))) == (role == head)
   expect is_allowed("bo", role, db => db.units.put("sack", 50)) == (role == head)
   expect is_allowed("bo", role, db => db.places.put("Sinop", Place {})) == (role == head)
   expect is_allowed("bo", role, db => db.freight.remove(to_port)) == (role == head)
+}
+
+test "every month's rate is above 0 and at most 1,000,000" {
+  premiums: [(Millionths, Bool)] = [
+    (-1, false), (-0.999999, true), (999_999, true), (999_999.000001, false),
+  ]
+  for (premium, is_in_range) in premiums {
+    forwards = with_may_premium(premium)
+    expect is_allowed("bo", head, db => db.forwards.put("EUR", forwards)) == is_in_range
+  }
+
+  spot = ExchangeRate { per_dollar: 0.5, set_at: Moment.epoch() }
+  expect not is_allowed("bo", head, db => db.exchange_rates.put("EUR", spot))
 }
 
 test "a route names a unit and places that the desk has" {

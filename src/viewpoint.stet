@@ -1,4 +1,5 @@
-// Who is reading, and all that's needed to restate a post for them.
+// Who is reading, and all that's needed to restate one month's posts for them.
+import time { YearMonth }
 import server/backend { User }
 import ../share/terms { Terms }
 import ./rate_sheet { RateSheet }
@@ -8,20 +9,28 @@ import ./state { State }
 
 pub data Viewpoint { user_id: Text, terms: Terms, sheet: RateSheet, now: Moment }
 
-pub fn Viewpoint.new(db: State, user: User, terms: Terms, now: Moment) -> Viewpoint {
-  Viewpoint { user_id: user.id, terms, sheet: rates.sheet(db), now }
+pub fn Viewpoint.new(
+  db: State,
+  user: User,
+  terms: Terms,
+  month: YearMonth,
+  now: Moment,
+) -> Viewpoint {
+  Viewpoint { user_id: user.id, terms, sheet: rates.sheet(db, month, now), now }
 }
 
 // Returns none until the reader has chosen their terms.
-pub fn viewpoint_of(db: State, user: User, now: Moment) -> Viewpoint? {
+pub fn viewpoint_of(db: State, user: User, month: YearMonth, now: Moment) -> Viewpoint? {
   spec chosen = db.preferences.row(user.id)?.terms
   claim (result is not none)
     == (chosen is some(terms)
       and db.units.row(terms.unit) is not none
       and db.places.row(terms.place) is not none)
   claim if result is some(reader) {
-    chosen == reader.terms and reader.now == now and identical(reader.sheet, rates.sheet(db))
+    chosen == reader.terms
+      and reader.now == now
+      and identical(reader.sheet, rates.sheet(db, month, now))
   }
 
-  Viewpoint(db, user, try reading.terms_of(db, user.id), now)
+  Viewpoint(db, user, try reading.terms_of(db, user.id), month, now)
 }

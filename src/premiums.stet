@@ -1,0 +1,45 @@
+// What each delivery month adds to a currency's spot rate.
+import calls { Edit }
+import time { YearMonth }
+import server/backend { Now, Staff, Tx, User }
+import ../share/money { Currency, Millionths }
+import ./monthly { open_months }
+import ./rates { check_has_rates, check_month_rates, forwards_of }
+import ./state { Forwards, State }
+
+pub data PremiumEntry { key month: YearMonth, premium: Millionths? }
+
+// What a currency's form edits, which is every month that can be posted for.
+pub data PremiumForm { months: List<PremiumEntry> }
+
+fn PremiumForm.new(saved: Forwards, now: Moment) -> PremiumForm {
+  months = open_months(now)
+    .map(month => PremiumEntry { month, premium: saved.premiums.get(month, now)?.figure })
+
+  PremiumForm { months }
+}
+
+export query form_for(_user: User, db: State, now: Now, currency: Currency) -> PremiumForm {
+  PremiumForm(forwards_of(db, currency), now)
+}
+
+export mutation set(
+  _head: Staff,
+  edit db: State,
+  edit tx: Tx,
+  currency: Currency,
+  change: Edit<PremiumForm>,
+) -> PremiumForm {
+  check_has_rates(currency)
+  saved = forwards_of(db, currency)
+  typed = change.over(PremiumForm(saved, tx.now))
+  var filled = Map<YearMonth, Millionths>()
+  for entry in typed.months {
+    if entry.premium is some(premium) { filled[entry.month] = premium }
+  }
+
+  forwards = Forwards { premiums: saved.premiums.replaced_by(filled, tx.now) }
+  db.forwards.put(currency.code, forwards)
+  check_month_rates(db, currency)
+  PremiumForm(forwards, tx.now)
+}

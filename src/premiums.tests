@@ -1,0 +1,143 @@
+import tasks
+import test_tabs { css }
+import server/scenarios { TestClient, becomes_true, wait }
+import ./account { signed_in }
+import ./forward_desk { bids, cards, forward_desk, june, offers }
+import ./main { play }
+import ./people { invited }
+import ./rates { set_rate }
+import ./sample_desk { may, open_desk }
+
+with scenarios
+
+const july = YearMonth { year: 2027, month: 7 }
+
+// Returns the edit that changes these months, and adds any that the form doesn't have.
+fn edit_of(seen: PremiumForm, changes: [(YearMonth, Millionths?)]) -> Edit<PremiumForm> {
+  var typed = seen
+  for (month, premium) in changes {
+    typed.months.retain(entry => entry.month != month)
+    typed.months.push(PremiumEntry { month, premium })
+  }
+
+  Edit.of(seen, typed)
+}
+
+pub fn set_premiums(head: TestClient, currency: Currency, changes: [(YearMonth, Millionths?)]) {
+  seen = head.send(Server.premiums.form_for(currency))
+  _ = head.send(Server.premiums.set(currency, edit_of(seen, changes)))
+}
+
+fn saved_premiums(reader: TestClient) -> List<(YearMonth, Millionths)> {
+  reader.send(Server.premiums.form_for(:brl)).months
+    .filter_map(entry => some((entry.month, try entry.premium)))
+}
+
+test "a premium restates its own month with no click, and spot moves every month" with test_tabs {
+  play(() => {
+    desk = forward_desk()
+    (anas, bos) = (desk.ana.open_tab("/"), desk.bo.open_tab("/"))
+    expect offers(bos) == ["US$ 430.00", "US$ 430.00"] and cards(bos).is_empty()
+
+    set_premiums(desk.head, :brl, [(may, 0.25)])
+    wait(1s)
+    expect offers(bos) == ["US$ 409.52", "US$ 430.00"] and cards(bos) == ["Meets by US$ 10.48/ton"]
+    expect bids(anas) == ["R$ 108.30", "R$ 102.00"] and cards(anas) == ["Meets by R$ 3.30/sack"]
+
+    set_rate(desk.head, :brl, 5.1)
+    wait(1s)
+    expect offers(bos) == ["US$ 401.87", "US$ 421.57"]
+    expect bos.texts(css(".book:has(.flag, .pair) h2")) == ["May 2027"]
+  })
+}
+
+test "a preview uses its ticket's month, and two premiums cross through the dollar" with test_tabs {
+  play(() => {
+    desk = forward_desk()
+    set_premiums(desk.head, :brl, [(may, 0.25)])
+    tab = desk.bo.open_tab("/")
+    tab.click("Post a bid")
+    tab.type("Price", "415")
+    tab.type("Month", "May 2027")
+    expect tab.texts(css(".preview strong")) == ["Meets by US$ 5.48/ton"]
+    tab.type("Month", "June 2027")
+    expect tab.texts(css(".preview strong")) == ["Short by US$ 15.00/ton"]
+    tab.click("Cancel")
+
+    set_rate(desk.head, :eur, 0.9)
+    set_premiums(desk.head, :eur, [(may, -0.02)])
+    tab.type("Your currency", "EUR")
+    expect becomes_true(1s, () => offers(tab) == ["€ 360.38", "€ 387.00"])
+  })
+}
+
+test "a save that would leave a month with no rate above 0 is refused whole" with test_tabs {
+  play(() => {
+    desk = forward_desk()
+    refusal = "That would put the BRL rate for June 2027 at or below 0."
+    expect set_premiums(desk.head, :brl, [(july, -6), (may, 0.25), (june, -5)]) fails e
+      and e.message == refusal
+    expect offers(desk.bo.open_tab("/")) == ["US$ 430.00", "US$ 430.00"]
+
+    set_premiums(desk.head, :brl, [(june, -0.1)])
+    expect set_rate(desk.head, :brl, 0.1) fails e and e.message == refusal
+    expect offers(desk.bo.open_tab("/")) == ["US$ 430.00", "US$ 438.78"]
+  })
+}
+
+test "a month's rate may be 1,000,000 and no more, however large a premium was saved with no spot" {
+  play(() => {
+    (head, refusal) = (open_desk(), "That would put the BRL rate for May 2027 above 1,000,000.")
+    set_premiums(head, :brl, [(may, 999_995)])
+    expect set_premiums(head, :brl, [(may, 999_995.000001)]) fails e and e.message == refusal
+    expect set_rate(head, :brl, 5.000001) fails e and e.message == refusal
+
+    set_rate(head, :brl, none)
+    set_premiums(head, :brl, [(may, Millionths.units(Int.max_value()))])
+    expect set_rate(head, :brl, 5) fails e and e.message == refusal
+  })
+}
+
+test "only a head can set a premium, and only for a month that can be posted for" {
+  play(() => {
+    desk = forward_desk()
+    expect set_premiums(desk.head, :brl, [(YearMonth { year: 2027, month: 2 }, 0.1)]) fails e
+      and e.message == "February 2027 is over."
+    expect set_premiums(desk.head, :brl, [(YearMonth { year: 2029, month: 4 }, 0.1)]) fails e
+      and e.message == "April 2029 is more than 24 months away."
+    expect set_premiums(desk.head, :usd, [(may, 0.1)]) fails e and e.kind is :invalid
+    expect set_premiums(desk.ana, :brl, [(may, 0.1)]) fails e and e.kind is :forbidden
+    expect saved_premiums(desk.ana).is_empty()
+
+    (first, last) = (YearMonth { year: 2027, month: 3 }, YearMonth { year: 2029, month: 3 })
+    set_premiums(desk.head, :brl, [(first, 0), (last, 0.123456)])
+    expect saved_premiums(desk.ana) == [(first, 0), (last, 0.123456)]
+  })
+}
+
+test "of the heads who save from the same screen at once, only one is heard" {
+  play(() => {
+    heads = [open_desk(), invited("Cy", :head).0, invited("Di", :head).0]
+    (seen, months) = (heads[0].send(Server.premiums.form_for(:brl)), [may, june, july])
+    replies = tasks.map_index(3, turn => {
+      heads[turn].post_call(Server.premiums.set(:brl, edit_of(seen, [(months[turn], 0.25)])))
+    })
+
+    heard = replies.find_where(reply => reply.status() == 200) else panic("none was saved")
+    expect replies.count(reply => reply.contains("changed_elsewhere")) == 2
+    expect saved_premiums(heads[0]) == [(months[heard], 0.25)]
+  })
+}
+
+test "a premium holds spot back until its month has ended in every time zone" {
+  play(() => {
+    set_premiums(open_desk(), :brl, [(may, -4), (june, 0.3)])
+    wait((time.parse("2027-06-01T11:59:00Z") else panic("that's a time")) - Clock.now())
+    head = signed_in("admin")
+    expect set_rate(head, :brl, 3) fails e and e.message.contains("May 2027")
+
+    wait(1m)
+    expect saved_premiums(head) == [(june, 0.3)]
+    set_rate(head, :brl, 3)
+  })
+}
