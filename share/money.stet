@@ -15,6 +15,12 @@ pub type PerDollar = Millionths
 
 pub type Millionths = Decimal(6)
 
+// What a currency's months do if they have no premium.
+pub table Fallback | title: Str {
+  use_spot | "Use spot"
+  no_rate | "Have no rate"
+}
+
 // A month's rate is spot plus its premium. Returns none if that's no rate at all.
 pub fn with_premium(spot: PerDollar, premium: Millionths) -> PerDollar? {
   claim (result is not none) == (0 < spot.units + premium.units <= 1_000_000_000_000)

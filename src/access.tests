@@ -7,7 +7,7 @@ import ../share/ticket { Note, Ticket }
 import ./account { joined, signed_in }
 import ./main { play }
 import ./people { invited }
-import ./premiums { set_premiums }
+import ./premiums { set_fallback, set_premiums }
 import ./rates { set_rate }
 import ./restating { from_port, inland }
 import ./sample_desk { inland_offer, may, open_desk, port_bid, reais_a_ton, trader }
@@ -98,10 +98,11 @@ fn set_up_users(name: Str) -> Customer {
   _ = user.send(Server.posts.replace(user.send(Server.posts.add(said)), said))
   user.send(Server.reading.choose(inland))
   for currency in Currency.all {
-    if currency != :usd { set_rate(admin, currency, 5) }
+    if currency is :usd { continue }
+    set_rate(admin, currency, 5)
+    set_premiums(admin, currency, [(may, 0.25)])
+    set_fallback(admin, currency, :no_rate)
   }
-
-  set_premiums(admin, :brl, [(may, 0.25)])
 
   Customer {
     people: [user],

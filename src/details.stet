@@ -6,6 +6,7 @@ import ./access { SignedPost }
 import ./arithmetic { Comparison, Part, compare, explain }
 import ./listings { Listing, figure_of }
 import ./matching { prices_meet, should_flag, should_flag_either }
+import ./monthly { is_over }
 import ./pairs { Pair, faces, pairs_with }
 import ./post { Post, Status }
 import ./posts { can_post, check_ticket }
@@ -22,6 +23,7 @@ part proofs/details
 pub data PostDetails {
   listing: Listing,
   status: Status,
+  is_month_over: Bool,
   posted_at: Moment,
   terms: Terms,
   working: List<Part>,
@@ -60,6 +62,7 @@ export query of_post(user: User, db: State, now: Now, id: Text) -> PostDetails? 
   PostDetails {
     listing,
     status: signed.post.status(now),
+    is_month_over: is_over(signed.post.ticket.month, now),
     posted_at: signed.post.posted_at,
     terms: reader.terms,
     working: explain(reader.sheet, signed.post.ticket, reader.terms) catch _ { [] },

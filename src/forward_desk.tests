@@ -26,6 +26,8 @@ pub fn forward_desk() -> ForwardDesk {
   ForwardDesk { head, ana, bo }
 }
 
+pub fn wait_until(moment: Str) { wait((time.parse(moment) else panic("that's a time")) - Clock.now()) }
+
 pub fn bids(tab: BrowserTab) -> List<Text> { tab.texts(css(".book-side.bid .price")) }
 pub fn offers(tab: BrowserTab) -> List<Text> { tab.texts(css(".book-side.offer .price")) }
 pub fn cards(tab: BrowserTab) -> List<Text> { tab.texts(css(".book .pair strong")) }

@@ -2,21 +2,21 @@
 import calls { Edit }
 import time { YearMonth }
 import server/backend { Now, Staff, Tx, User }
-import ../share/money { Currency, Millionths }
+import ../share/money { Currency, Fallback, Millionths }
 import ./monthly { open_months }
 import ./rates { check_has_rates, check_month_rates, forwards_of }
 import ./state { Forwards, State }
 
 pub data PremiumEntry { key month: YearMonth, premium: Millionths? }
 
-// What a currency's form edits, which is every month that can be posted for.
-pub data PremiumForm { months: List<PremiumEntry> }
+// What a currency's form edits. It has every month that can be posted for.
+pub data PremiumForm { fallback: Fallback, months: List<PremiumEntry> }
 
 fn PremiumForm.new(saved: Forwards, now: Moment) -> PremiumForm {
   months = open_months(now)
     .map(month => PremiumEntry { month, premium: saved.premiums.get(month, now)?.figure })
 
-  PremiumForm { months }
+  PremiumForm { fallback: saved.fallback, months }
 }
 
 export query form_for(_user: User, db: State, now: Now, currency: Currency) -> PremiumForm {
@@ -38,7 +38,11 @@ export mutation set(
     if entry.premium is some(premium) { filled[entry.month] = premium }
   }
 
-  forwards = Forwards { premiums: saved.premiums.replaced_by(filled, tx.now) }
+  forwards = Forwards {
+    premiums: saved.premiums.replaced_by(filled, tx.now),
+    fallback: typed.fallback,
+  }
+
   db.forwards.put(currency.code, forwards)
   check_month_rates(db, currency)
   PremiumForm(forwards, tx.now)

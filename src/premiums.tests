@@ -1,12 +1,16 @@
 import tasks
-import test_tabs { css }
+import test_tabs { BrowserTab, css }
 import server/scenarios { TestClient, becomes_true, wait }
+import ../share/ticket { Ticket }
+import ../share/terms { Route }
 import ./account { signed_in }
-import ./forward_desk { bids, cards, forward_desk, june, offers }
+import ./forward_desk { bids, cards, forward_desk, june, offers, wait_until }
+import ./freight
 import ./main { play }
 import ./people { invited }
+import ./posts
 import ./rates { set_rate }
-import ./sample_desk { may, open_desk }
+import ./sample_desk { dollars_a_ton, inland_offer, may, open_desk, port_bid, reais_a_ton, to_port }
 
 with scenarios
 
@@ -26,6 +30,11 @@ fn edit_of(seen: PremiumForm, changes: [(YearMonth, Millionths?)]) -> Edit<Premi
 pub fn set_premiums(head: TestClient, currency: Currency, changes: [(YearMonth, Millionths?)]) {
   seen = head.send(Server.premiums.form_for(currency))
   _ = head.send(Server.premiums.set(currency, edit_of(seen, changes)))
+}
+
+pub fn set_fallback(head: TestClient, currency: Currency, fallback: Fallback) {
+  seen = head.send(Server.premiums.form_for(currency))
+  _ = head.send(Server.premiums.set(currency, Edit.of(seen, PremiumForm { ..seen, fallback })))
 }
 
 fn saved_premiums(reader: TestClient) -> List<(YearMonth, Millionths)> {
@@ -132,12 +141,122 @@ test "of the heads who save from the same screen at once, only one is heard" {
 test "a premium holds spot back until its month has ended in every time zone" {
   play(() => {
     set_premiums(open_desk(), :brl, [(may, -4), (june, 0.3)])
-    wait((time.parse("2027-06-01T11:59:00Z") else panic("that's a time")) - Clock.now())
+    wait_until("2027-06-01T11:59:00Z")
     head = signed_in("admin")
     expect set_rate(head, :brl, 3) fails e and e.message.contains("May 2027")
 
     wait(1m)
     expect saved_premiums(head) == [(june, 0.3)]
     set_rate(head, :brl, 3)
+  })
+}
+
+// ## Months that have no rate
+
+const no_june_rate = "No BRL exchange rate for June 2027"
+
+fn heads_list(tab: BrowserTab) -> List<Text> { tab.texts(css(".gaps li")) }
+
+test "a month that may not use spot lacks a figure, until it has a premium" with test_tabs {
+  play(() => {
+    desk = forward_desk()
+    set_premiums(desk.head, :brl, [(may, 0.25)])
+    expect set_fallback(desk.ana, :brl, :no_rate) fails e and e.kind is :forbidden
+    set_fallback(desk.head, :brl, :no_rate)
+    (anas, bos, heads) =
+      (desk.ana.open_tab("/"), desk.bo.open_tab("/"), desk.head.open_tab("/rates"))
+    expect offers(bos) == ["US$ 409.52", "Unconverted"] and bids(bos)[1] == "US$ 420.00"
+    expect bids(anas) == ["R$ 108.30", "Unconverted"] and offers(anas)[1] == "R$ 105.00"
+    expect cards(bos) == ["Meets by US$ 10.48/ton"] and cards(anas) == ["Meets by R$ 3.30/sack"]
+    for tab in [anas, bos] {
+      expect tab.texts(css("td:has(.price) small")) == [no_june_rate]
+    }
+
+    expect heads_list(heads) == ["{no_june_rate}, for 2 posts"]
+
+    set_premiums(desk.head, :brl, [(june, 0)])
+    wait(3s)
+    expect offers(bos) == ["US$ 409.52", "US$ 430.00"] and heads_list(heads).is_empty()
+
+    set_rate(desk.head, :brl, none)
+    wait(3s)
+    expect heads_list(heads) == ["No BRL exchange rate, for 4 posts"] and cards(bos).is_empty()
+
+    set_rate(desk.head, :brl, 5)
+    wait(1s)
+    expect cards(bos) == ["Meets by US$ 10.48/ton"]
+  })
+}
+
+test "a month's cards and marks go by whether that month has a rate" with test_tabs {
+  play(() => {
+    desk = forward_desk()
+    set_premiums(desk.head, :brl, [(may, 0.25)])
+    set_fallback(desk.head, :brl, :no_rate)
+    _ = desk.ana.send(Server.posts.add(Ticket { ..inland_offer(110), side: :bid, month: june }))
+    _ = desk.bo.send(Server.posts.add(Ticket { ..port_bid(419), side: :offer, month: june }))
+    tab = desk.bo.open_tab("/")
+    tab.click(css("[role=tab] strong", text: "June 2027"))
+    expect cards(tab) == ["Meets by US$ 1.00/ton", "Meets by R$ 5.00/sack"]
+    expect tab.count(css(".not-compared")) == 0
+
+    set_premiums(desk.head, :brl, [(june, 0)])
+    wait(1s)
+    expect cards(tab) == ["Meets by US$ 16.67/ton", "Meets by US$ 1.00/ton"]
+    expect tab.texts(css("tr:has(.not-compared) .posted")) == ["R$ 110.00/sack", "US$ 419.00/ton"]
+    expect tab.texts(css(".not-compared"))
+      == List<Text>.filled(2, "Not compared: No freight for Santos → Sorriso")
+  })
+}
+
+test "the head's list counts each month that has no rate separately" with test_tabs {
+  play(() => {
+    desk = forward_desk()
+    set_fallback(desk.head, :brl, :no_rate)
+    _ = desk.bo.send(Server.posts.add(Ticket { ..port_bid(421), month: june }))
+    expect heads_list(desk.head.open_tab("/rates"))
+      == ["{no_june_rate}, for 3 posts", "No BRL exchange rate for May 2027, for 2 posts"]
+  })
+}
+
+// Ana reads both posts in reais, but the haul between them is in dollars.
+test "the head's list of pairs counts each month that has no rate separately" with test_tabs {
+  play(() => {
+    desk = forward_desk()
+    set_fallback(desk.head, :brl, :no_rate)
+    desk.head.send(
+      Server.freight.add(Route { ..to_port, destination: "Rio Verde" }, reais_a_ton(100))
+    )
+    desk.head.send(Server.freight.add(Route { ..to_port, origin: "Rio Verde" }, dollars_a_ton(50)))
+    for month in [may, june] {
+      for said in [
+        Ticket { ..inland_offer(100), place: "Rio Verde", month },
+        Ticket { ..inland_offer(130), side: :bid, place: "Santos", month },
+      ] {
+        _ = desk.ana.send(Server.posts.add(said))
+      }
+    }
+
+    expect desk.head.open_tab("/rates").texts(css(".uncompared li"))
+      == ["{no_june_rate}, for 1 pair", "No BRL exchange rate for May 2027, for 1 pair"]
+  })
+}
+
+test "an ended post's sheet loses its month's premium once that month is over" with test_tabs {
+  fallback = each(Fallback.all)
+  play(() => {
+    desk = forward_desk()
+    set_premiums(desk.head, :brl, [(may, 0.25)])
+    set_fallback(desk.head, :brl, fallback)
+    address = "/posts/{desk.head.send(Server.posts.add(inland_offer(105)))}"
+    wait_until("2027-06-01T11:59:00Z")
+    tab = signed_in("admin").open_tab(address)
+    expect tab.texts(css(".headline p")) == ["US$ 409.52 per ton at Santos"]
+
+    wait(65s)
+    expect tab.texts(css(".headline p"))[0] == match fallback {
+      :use_spot => "US$ 430.00 per ton at Santos"
+      :no_rate => "Unconverted No BRL exchange rate for May 2027. That month is over."
+    }
   })
 }

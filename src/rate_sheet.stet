@@ -2,11 +2,13 @@
 import time { YearMonth }
 import ../share/money { Basis, Currency, PerDollar, Quote }
 import ../share/terms { Kilograms, Route }
+import ../share/ticket { month_label }
 import ./fraction { Fraction }
 
 pub data RateSheet {
   month: YearMonth,
   exchange_rates: Map<Currency, PerDollar> = Map(),
+  spots: Map<Currency, PerDollar> = Map(),  // These are only shown, and never convert anything.
   units: Map<Text, Kilograms> = Map(),
   freight: Map<Route, Quote> = Map(),
 }
@@ -14,6 +16,7 @@ pub data RateSheet {
 // A figure that a conversion needs, and the sheet doesn't have.
 pub type Missing =
   | exchange_rate(Currency)
+  | month_rate(currency: Currency, month: YearMonth)  // There's a spot, which the month may not use.
   | unit_size(Text)
   | freight(Route)
   | either_freight(first: Text, second: Text)  // A route in either direction would do.
@@ -21,6 +24,7 @@ pub type Missing =
 pub fn Missing.label(self) -> Text {
   match self {
     :exchange_rate(currency) => "No {currency.code} exchange rate"
+    :month_rate(currency, month) => "No {currency.code} exchange rate for {month_label(month)}"
     :unit_size(unit) => "No size for a {unit}"
     :freight(route) => "No freight for {route.label()}"
     :either_freight(first, second) => "No freight between {first} and {second}"
@@ -29,7 +33,10 @@ pub fn Missing.label(self) -> Text {
 
 pub fn RateSheet.per_dollar(self, currency: Currency) -> PerDollar {
   if currency is :usd { return 1 }
-  @exchange_rates.get(currency) else fail Missing.exchange_rate(currency)
+  @exchange_rates.get(currency) else {
+    if @spots.has(currency) { fail Missing.month_rate(currency, @month) }
+    fail Missing.exchange_rate(currency)
+  }
 }
 
 pub fn RateSheet.kilograms(self, unit: Str) -> Kilograms {
@@ -66,7 +73,8 @@ pub spec fn RateSheet.can_convert(self, from: Basis, to: Basis) -> Bool {
 
 pub spec fn RateSheet.lacks(self, figure: Missing) -> Bool {
   match figure {
-    :exchange_rate(currency) => not @has_rate(currency)
+    :exchange_rate(currency) => not @has_rate(currency) and not @spots.has(currency)
+    :month_rate(currency, month) => not @has_rate(currency) and @spots.has(currency) and month == @month
     :unit_size(unit) => not @units.has(unit)
     :freight(route) => not @freight.has(route)
     :either_freight(first, second) => not @freight.has(Route { origin: first, destination: second })
@@ -77,7 +85,7 @@ pub spec fn RateSheet.lacks(self, figure: Missing) -> Bool {
 // Whether this figure goes into a conversion.
 pub spec fn Missing.is_needed(self, from: Basis, to: Basis) -> Bool {
   match self {
-    :exchange_rate(currency) =>
+    :exchange_rate(currency) | :month_rate(currency, _) =>
       from.currency != to.currency and (currency == from.currency or currency == to.currency)
     :unit_size(unit) => unit == from.unit or unit == to.unit
     :freight(_) | :either_freight(_, _) => false

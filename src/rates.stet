@@ -65,6 +65,10 @@ pub fn sheet(db: State, month: YearMonth, now: Moment) -> RateSheet {
     result.exchange_rates.get(currency)?.units == rate_in_millionths(db, currency, month, now)
   }
 
+  claim every currency: Currency {
+    result.spots.get(currency) == db.exchange_rates.row(currency.code)?.per_dollar
+  }
+
   claim every unit: Text { result.units.get(unit) == db.units.row(unit) }
   claim every route: Route {
     result.freight.get(route) == db.freight.row(route.ends())?.cost
@@ -73,9 +77,13 @@ pub fn sheet(db: State, month: YearMonth, now: Moment) -> RateSheet {
   var found = RateSheet { month }
   for currency in Currency.all {
     spot = db.exchange_rates.get(currency.code)?.per_dollar else continue
-    found.exchange_rates[currency] = match forwards_of(db, currency).premiums.get(month, now) {
-      some(premium) => with_premium(spot, premium.figure) else panic("every save checks the range")
-      none => spot
+    forwards = forwards_of(db, currency)
+    found.spots[currency] = spot
+    if forwards.premiums.get(month, now) is some(premium) {
+      found.exchange_rates[currency] =
+        with_premium(spot, premium.figure) else panic("every save checks the range")
+    } else if forwards.fallback is :use_spot {
+      found.exchange_rates[currency] = spot
     }
   }
 
@@ -94,5 +102,5 @@ spec fn rate_in_millionths(db: State, currency: Currency, month: YearMonth, now:
   spot = try db.exchange_rates.row(currency.code)?.per_dollar
   premium = db.forwards.row(currency.code)?.premiums.saved.get(month)?.figure
   if premium is some(added) and open_month(now) <= month { return spot.units + added.units }
-  spot.units
+  if db.forwards.row(currency.code)?.fallback == :no_rate { none } else { spot.units }
 }

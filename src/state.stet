@@ -5,7 +5,7 @@ import server/members
 import server/private_rows { Private }
 import server/saved_state
 import server/store
-import ../share/money { Millionths, PerDollar, Quote, with_premium }
+import ../share/money { Fallback, Millionths, PerDollar, Quote, with_premium }
 import ../share/terms { Kilograms, Terms }
 import ./monthly { Monthly }
 import ./naming { is_distinct }
@@ -22,7 +22,7 @@ pub data Preferences { terms: Terms }
 pub data ExchangeRate { per_dollar: PerDollar, set_at: Moment }
 
 // How a currency's months differ from its spot. It's kept apart, since it outlasts a cleared spot.
-pub data Forwards { premiums: Monthly<Millionths> = Monthly {} }
+pub data Forwards { premiums: Monthly<Millionths> = Monthly {}, fallback: Fallback = :use_spot }
 
 // There's nothing to a place but its name, which is its key.
 pub data Place {}

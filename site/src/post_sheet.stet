@@ -45,7 +45,8 @@ view Headline(shown: PostDetails) {
         <strong>{price}</strong> " per {shown.terms.unit} at {shown.terms.place}"
       </p>
       :unconverted(reason) => <p>
-        <strong>"Unconverted"</strong> " {reason}. The desk head can add it."
+        <strong>"Unconverted"</strong> " {reason}. "
+        if shown.is_month_over { "That month is over." } else { "The desk head can add it." }
       </p>
     }
     if shown.status != :live {
