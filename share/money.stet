@@ -35,6 +35,14 @@ pub fn plain<D: Decimal>(number: D) -> Text { number.text().without_trailing_zer
 expect plain(Millionths(1000)) == "1,000"
 expect plain(Millionths.units(5_432_100)) == "5.4321"
 
+// Writes a premium as it's added to spot, as in "+ 0.25" or "− 0.1".
+pub fn signed(premium: Millionths) -> Text {
+  digits = plain(premium)
+  if digits.strip_prefix("-") is some(size) { "− {size}" } else { "+ {digits}" }
+}
+
+expect [signed(0.25), signed(0), signed(-1200.5)] == ["+ 0.25", "+ 0", "− 1,200.5"]
+
 pub type TenThousandths = Decimal(4)
 
 pub type Amount = TenThousandths

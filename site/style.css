@@ -38,7 +38,7 @@ dialog.ticket { width: 34rem }
 .preview > p { text-align: center }
 .expiry, .expiry .row { --gap: 0.375rem }
 
-.ticker { display: flex; flex-wrap: wrap; column-gap: 1rem; font-size: 0.8125rem }
+.ticker, .month-rates { display: flex; flex-wrap: wrap; column-gap: 1rem; font-size: 0.8125rem }
 .ticker b { color: var(--foreground) }
 
 .month-tabs { display: flex; gap: 0.5rem; overflow-x: auto; padding: 2px; border: 0; box-shadow: none }
@@ -113,6 +113,7 @@ dialog.board-sheet { width: 32rem; max-width: 100vw }
 .line { display: flex; justify-content: space-between; align-items: baseline; gap: 1rem; margin: 0; padding-block: 0.25rem; font-variant-numeric: tabular-nums }
 .line small { font-weight: 400; display: inline-block; color: var(--muted-foreground) }
 .line b { flex: none; max-width: 65%; overflow-wrap: anywhere; font-weight: 400; text-align: end }
+.source { margin: -0.25rem 0 0.25rem; font-size: 0.8125rem; font-weight: 400; color: var(--muted-foreground) }
 .answer { margin-top: 0.5rem; padding-top: 0.375rem; border-top: 3px double var(--input) }
 .answer, .answer b { font-weight: 600 }
 

@@ -1,14 +1,14 @@
 // Writes out a conversion step by step, so that a reader can check it on a calculator.
-import ../share/money { Basis, Quote, amount_text, plain }
+import ../share/money { Basis, Currency, Quote, amount_text, plain, signed }
 import ../share/terms { Terms }
-import ../share/ticket { Ticket }
+import ../share/ticket { Ticket, month_label }
 import ./fraction { Fraction }
 import ./matching
 import ./rate_sheet { RateSheet }
 import ./restating { restate }
 
-// `outcome` is the running figure, which isn't rounded.
-pub data Step { title: Text, operation: Text = "", outcome: Text }
+// `outcome` is the running figure, which isn't rounded. `source` says how a month's rate was made.
+pub data Step { title: Text, operation: Text = "", source: Text = "", outcome: Text }
 pub data Part { title: Text, steps: List<Step> }
 
 // `delivery` brings an offer to a bid's terms, and `margin` takes it from the bid.
@@ -74,6 +74,7 @@ fn conversion(sheet: RateSheet, value: Fraction, from: Basis, to: Basis) -> List
     steps.push(Step {
       title: "From {from.currency.code} to USD",
       operation: "÷ {plain(sheet.per_dollar(from.currency))}",
+      source: rate_source(sheet, from.currency),
       outcome: outcome(sheet, value, from, Basis { ..to, currency: :usd }),
     })
   }
@@ -82,11 +83,19 @@ fn conversion(sheet: RateSheet, value: Fraction, from: Basis, to: Basis) -> List
     steps.push(Step {
       title: "From USD to {to.currency.code}",
       operation: "× {plain(sheet.per_dollar(to.currency))}",
+      source: rate_source(sheet, to.currency),
       outcome: outcome(sheet, value, from, to),
     })
   }
 
   steps
+}
+
+// It's empty if the month just uses spot.
+fn rate_source(sheet: RateSheet, currency: Currency) -> Text {
+  premium = sheet.premiums.get(currency) else return ""
+  sum = "spot {plain(sheet.spots[currency])} {signed(premium)}"
+  "The rate for {month_label(sheet.month)} is {sum} = {plain(sheet.per_dollar(currency))}"
 }
 
 fn outcome(sheet: RateSheet, value: Fraction, from: Basis, to: Basis) -> Text {

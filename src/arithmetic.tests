@@ -26,8 +26,22 @@ fn expect_outcome(step: Step, running: Running) {
   expect running.value.is_written_as(figure_in(step.outcome, running.basis))
 }
 
+// A step that uses the month's own rate has to add up to that rate from spot. No other step may.
+fn expect_source(step: Step, sheet: RateSheet) {
+  if not step.title.contains("BRL") or not sheet.premiums.has(:brl) {
+    expect step.source.is_empty()
+    return
+  }
+
+  sum = step.source.strip_prefix("The rate for May 2027 is spot ") else panic("it names no month")
+  [spot, sign, premium, "=", rate] = sum.words().list() else panic("{sum} isn't a sum")
+  expect Ratio(spot).compare(Ratio(sheet.spots[:brl].text())) == 0
+  expect Ratio(spot).apply(sign, Ratio(premium)).is_written_as(rate)
+  expect step.operation.ends_with(" {rate}")
+}
+
 // The first step has to show `start`, and each of the others has to follow from the one before.
-fn follow(steps: [Step], start: Running) -> Running {
+fn follow(steps: [Step], sheet: RateSheet, start: Running) -> Running {
   expect_outcome(steps[0], start)
   var running = start
   for step in steps[1..] {
@@ -48,6 +62,7 @@ fn follow(steps: [Step], start: Running) -> Running {
     }
 
     expect_outcome(step, running)
+    expect_source(step, sheet)
   }
 
   running
@@ -70,14 +85,14 @@ fn follow_sum(step: Step, left: Running, right: Running) -> Running {
 fn follow_parts(parts: [Part], sheet: RateSheet, ticket: Ticket, terms: Terms) -> Running {
   expect parts.size == if ticket.place == terms.place { 1 } else { 3 }
   expect parts[0].title == "Price at {ticket.place}"
-  price = follow(parts[0].steps, Running(ticket.price))
+  price = follow(parts[0].steps, sheet, Running(ticket.price))
   expect price.basis == terms.basis()
   [_, hauling, adding] = parts else return price
 
   route = sheet.freight.keys()
       .first_where(known => hauling.title == "Freight, {known.origin} → {known.destination}")
     else panic("the desk has no {hauling.title}")
-  freight = follow(hauling.steps, Running(sheet.freight[route]))
+  freight = follow(hauling.steps, sheet, Running(sheet.freight[route]))
   expect adding.title == "Price at {terms.place}" and adding.steps.size == 1
   follow_sum(adding.steps[0], price, freight)
 }
@@ -129,7 +144,8 @@ fn expect_margin(reader: Viewpoint, bid: Ticket, offer: Ticket) {
   }
 
   delivered = follow_parts(shown.delivery, reader.sheet, offer, bid.terms())
-  margin = follow(shown.margin, follow_sum(shown.margin[0], Running(bid.price), delivered))
+  margin =
+    follow(shown.margin, reader.sheet, follow_sum(shown.margin[0], Running(bid.price), delivered))
   currencies = [bid.price.currency, reader.terms.currency]
   has_rates = currencies[0] == currencies[1]
     or currencies.all(it => it is :usd or reader.sheet.exchange_rates.has(it))

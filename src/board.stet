@@ -3,6 +3,7 @@ import time { YearMonth }
 import server/backend { Now, User }
 import ../share/terms { Side, Terms }
 import ./access { SignedPost }
+import ./figures { MonthRate, month_rates }
 import ./listings { Listing, best_first, figure_of }
 import ./matching { bids_met, meeting_pairs, offers_met, should_flag }
 import ./pairs { Pair, Width, width_of }
@@ -19,6 +20,7 @@ part proofs/board
 // Each side has its best price first. Of the `pair_count` pairs that meet, `pairs` has the widest.
 pub data Book {
   key month: YearMonth,
+  rates: List<MonthRate>,
   bids: List<Listing>,
   offers: List<Listing>,
   pairs: List<Pair>,
@@ -96,7 +98,7 @@ fn Book.new(db: State, reader: Viewpoint, posts: [SignedPost]) -> Book {
 
   prove every at, signed in posts { identical(listed[at].ticket, signed.post.ticket) }
   pairs = shown.map(((_, bid_at, offer_at)) => Pair(reader, listed[bid_at], listed[offer_at]))
-  Book { month: reader.sheet.month, bids, offers, pairs, pair_count: met.size }
+  Book { month: reader.sheet.month, rates: month_rates(reader.sheet), bids, offers, pairs, pair_count: met.size }
 }
 
 // Returns how many of the pairs each post is in.

@@ -34,6 +34,7 @@ pub fn DrawnTerms.terms(self) -> Terms {
 
 pub data DrawnDesk {
   real: PerDollar,
+  real_spot: PerDollar?,  // If this is there, the month's premium makes up the difference.
   guarani: PerDollar?,
   bag: Kilograms,
   down: DrawnQuote,
@@ -43,6 +44,11 @@ pub data DrawnDesk {
 pub fn DrawnDesk.sheet(self) -> RateSheet {
   var sheet = RateSheet { month: may }
   sheet.exchange_rates[:brl] = @real
+  if @real_spot is some(spot) {
+    sheet.spots[:brl] = spot
+    sheet.premiums[:brl] = @real - spot
+  }
+
   if @guarani is some(rate) { sheet.exchange_rates[:pyg] = rate }
   sheet.units["sack"] = 60
   sheet.units["ton"] = 1000

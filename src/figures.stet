@@ -1,10 +1,25 @@
 // Turns exact prices into what a reader is shown.
-import ../share/money { Basis }
+import ../share/money { Basis, Currency, plain, signed }
 import ./fraction { Fraction, Precision }
 import ./rate_sheet { RateSheet }
 
 // A price in the reader's terms, such as "R$ 105.00", or the reason that there isn't one.
 pub type Figure = converted(Text) | unconverted(reason: Text)
+
+// A month's rate, such as "USD/BRL 5.25 (spot + 0.25)", or else that it has none.
+pub data MonthRate { key text: Text, is_missing: Bool = false }
+
+// Lists each currency that has a spot.
+pub fn month_rates(sheet: RateSheet) -> List<MonthRate> {
+  Currency.all.filter(currency => sheet.spots.has(currency)).map(currency => {
+    rate = sheet.per_dollar(currency) catch missing {
+      return MonthRate { text: missing.label(), is_missing: true }
+    }
+
+    source = if sheet.premiums.get(currency) is some(premium) { "spot {signed(premium)}" } else { "spot" }
+    MonthRate { text: "USD/{currency.code} {plain(rate)} ({source})" }
+  })
+}
 
 // A cent is too coarse for a light unit. Bushels are traded in quarters of one.
 fn precision_for(sheet: RateSheet, unit: Str) -> Precision {

@@ -42,6 +42,8 @@ fn saved_premiums(reader: TestClient) -> List<(YearMonth, Millionths)> {
     .filter_map(entry => some((entry.month, try entry.premium)))
 }
 
+fn month_rates(tab: BrowserTab) -> List<Text> { tab.texts(css(".month-rates span")) }
+
 test "a premium restates its own month with no click, and spot moves every month" with test_tabs {
   play(() => {
     desk = forward_desk()
@@ -52,6 +54,8 @@ test "a premium restates its own month with no click, and spot moves every month
     wait(1s)
     expect offers(bos) == ["US$ 409.52", "US$ 430.00"] and cards(bos) == ["Meets by US$ 10.48/ton"]
     expect bids(anas) == ["R$ 108.30", "R$ 102.00"] and cards(anas) == ["Meets by R$ 3.30/sack"]
+    expect month_rates(bos) == ["USD/BRL 5.25 (spot + 0.25)", "USD/BRL 5 (spot)"]
+    expect bos.texts(css(".ticker span")) == ["Spot USD/BRL 5 updated now"]
 
     set_rate(desk.head, :brl, 5.1)
     wait(1s)
@@ -77,6 +81,20 @@ test "a preview uses its ticket's month, and two premiums cross through the doll
     set_premiums(desk.head, :eur, [(may, -0.02)])
     tab.type("Your currency", "EUR")
     expect becomes_true(1s, () => offers(tab) == ["€ 360.38", "€ 387.00"])
+    expect month_rates(tab) == [
+      "USD/BRL 5.25 (spot + 0.25)",
+      "USD/EUR 0.88 (spot − 0.02)",
+      "USD/BRL 5 (spot)",
+      "USD/EUR 0.9 (spot)",
+    ]
+
+    tab.click(css(".book:first-child .offer .row-link"))
+    expect tab.texts(css(".line, .source"))[2..6] == [
+      "From BRL to USD ÷ 5.25 US$ 333.333333…/ton",
+      "The rate for May 2027 is spot 5 + 0.25 = 5.25",
+      "From USD to EUR × 0.88 € 293.333333…/ton",
+      "The rate for May 2027 is spot 0.9 − 0.02 = 0.88",
+    ]
   })
 }
 
@@ -173,14 +191,17 @@ test "a month that may not use spot lacks a figure, until it has a premium" with
     }
 
     expect heads_list(heads) == ["{no_june_rate}, for 2 posts"]
+    expect month_rates(bos) == ["USD/BRL 5.25 (spot + 0.25)", no_june_rate]
 
     set_premiums(desk.head, :brl, [(june, 0)])
     wait(3s)
     expect offers(bos) == ["US$ 409.52", "US$ 430.00"] and heads_list(heads).is_empty()
+    expect month_rates(bos)[1] == "USD/BRL 5 (spot + 0)"
 
     set_rate(desk.head, :brl, none)
     wait(3s)
     expect heads_list(heads) == ["No BRL exchange rate, for 4 posts"] and cards(bos).is_empty()
+    expect month_rates(bos).is_empty()
 
     set_rate(desk.head, :brl, 5)
     wait(1s)

@@ -1,6 +1,6 @@
 // The desk head's figures for one delivery month, and conversion between currencies and units.
 import time { YearMonth }
-import ../share/money { Basis, Currency, PerDollar, Quote }
+import ../share/money { Basis, Currency, Millionths, PerDollar, Quote }
 import ../share/terms { Kilograms, Route }
 import ../share/ticket { month_label }
 import ./fraction { Fraction }
@@ -8,9 +8,12 @@ import ./fraction { Fraction }
 pub data RateSheet {
   month: YearMonth,
   exchange_rates: Map<Currency, PerDollar> = Map(),
-  spots: Map<Currency, PerDollar> = Map(),  // These are only shown, and never convert anything.
   units: Map<Text, Kilograms> = Map(),
   freight: Map<Route, Quote> = Map(),
+
+  // These say where the figures above came from, and never convert anything.
+  spots: Map<Currency, PerDollar> = Map(),
+  premiums: Map<Currency, Millionths> = Map(),
 }
 
 // A figure that a conversion needs, and the sheet doesn't have.

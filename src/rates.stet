@@ -80,6 +80,7 @@ pub fn sheet(db: State, month: YearMonth, now: Moment) -> RateSheet {
     forwards = forwards_of(db, currency)
     found.spots[currency] = spot
     if forwards.premiums.get(month, now) is some(premium) {
+      found.premiums[currency] = premium.figure
       found.exchange_rates[currency] =
         with_premium(spot, premium.figure) else panic("every save checks the range")
     } else if forwards.fallback is :use_spot {

@@ -12,7 +12,12 @@ pub view MonthBook(book: Book, terms: Terms) {
   live month = month_label(book.month)
 
   <div class="book">
-    <h2>{@month}</h2>
+    <hgroup>
+      <h2>{@month}</h2>
+      <p class="month-rates">
+        for rate in book.rates { <span class.warning={rate.is_missing}>{rate.text}</span> }
+      </p>
+    </hgroup>
     if book.pair_count > 0 { <MeetingPairs book={book}/> }
     <BookSide side={:bid} month={@month} listed={book.bids} terms={terms}/>
     <BookSide side={:offer} month={@month} listed={book.offers} terms={terms}/>

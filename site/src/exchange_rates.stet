@@ -71,7 +71,7 @@ view RateEditor(rate: ListedRate, on.close) {
   </dialog.Dialog>
 }
 
-// One line with the rates that are set, and how old each is.
+// One line with the spot rates that are set, and how old each is.
 pub view RateTicker() {
   live listed = Server.rates.exchange_rates()
 
@@ -79,6 +79,7 @@ pub view RateTicker() {
     for rate in @listed else [] {
       (some(per_dollar), some(set_at)) = (rate.per_dollar, rate.set_at) else continue
       <span>
+        "Spot "
         <b>"USD/{rate.currency.code} {money.plain(per_dollar)}"</b>
         " updated "
         <RelativeTime at={set_at} is_past={true}/>

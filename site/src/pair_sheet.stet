@@ -5,7 +5,7 @@ import ../../src/details
 import ./board_screen { BoardLayout }
 import ./connection
 import ./flags { Party }
-import ./sheets { BoardSheet, Line, Working }
+import ./sheets { BoardSheet, StepLine, Working }
 
 view PairSheet(bid_id: Text, offer_id: Text) at "/pairs/{bid_id}/{offer_id}" in BoardLayout {
   live found = await Server.details.of_pair(bid_id, offer_id)
@@ -35,9 +35,7 @@ view Arithmetic(found: Comparison?) {
   if found is some(comparison) {
     <h3>"The offer, delivered on the bid's terms"</h3>
     <Working parts={comparison.delivery}>
-      for step in comparison.margin key step.title {
-        <Line title={step.title} operation={step.operation} outcome={step.outcome}/>
-      }
+      for step in comparison.margin key step.title { <StepLine step={step}/> }
     </Working>
   } else {
     <p class="muted">"These two can't be compared until the desk head adds that figure."</p>

@@ -2,7 +2,7 @@
 import icons { Icon }
 import router
 import widgets/dialog
-import ../../src/arithmetic { Part }
+import ../../src/arithmetic { Part, Step }
 import ./connection { OutOfDateNotice }
 
 pub view BoardSheet(title: Str, children: view()) {
@@ -30,15 +30,18 @@ pub view Working(parts: [Part], children: view()) {
   <div class="working">
     for part in parts key part.title {
       <h4>{part.title}</h4>
-      for step in part.steps key step.title {
-        <Line title={step.title} operation={step.operation} outcome={step.outcome}/>
-      }
+      for step in part.steps key step.title { <StepLine step={step}/> }
     }
     <div class="answer">children()</div>
   </div>
   <small class="muted">
     "A figure that ends in … has more digits, and all of them are carried."
   </small>
+}
+
+pub view StepLine(step: Step) {
+  <Line title={step.title} operation={step.operation} outcome={step.outcome}/>
+  if not step.source.is_empty() { <p class="source">{step.source}</p> }
 }
 
 pub view Line(title: Str, operation: Str = "", outcome: Str) {
