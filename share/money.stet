@@ -17,8 +17,8 @@ pub type Millionths = Decimal(6)
 
 // What a currency's months do if they have no premium.
 pub table Fallback | title: Str {
-  use_spot | "Use spot"
-  no_rate | "Have no rate"
+  use_spot         | "Use spot"
+  no_rate          | "Have no rate"
 }
 
 // A month's rate is spot plus its premium. Returns none if that's no rate at all.

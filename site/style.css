@@ -26,6 +26,18 @@ td dialog { text-align: start; white-space: normal }
 .sign-in-again::backdrop { background: var(--background) }
 fieldset[name=code] { display: contents }
 
+/* Each month's premium or freight cost, on Rates. */
+.month-summary { display: flex; flex-wrap: wrap; align-items: baseline; gap: 0.125rem 1rem; color: var(--muted-foreground) }
+.month-summary b { color: var(--foreground); font-variant-numeric: tabular-nums }
+dialog.months { width: 32rem }
+.month-list { max-height: max(10rem, 100dvh - 24rem); overflow-y: auto }
+.month-fields { display: grid; gap: 0.375rem; padding: 0.5rem 0.25rem; border-block: 1px solid var(--border) }
+.month-fields label { grid-template-columns: 7.5rem minmax(0, 1fr); align-items: center }
+.month-fields .field-error { grid-column: 1 / -1; order: 1 }
+.premium-entry { display: grid; grid-template-columns: minmax(0, 3fr) minmax(0, 1fr); column-gap: 0.5rem; align-items: center }
+.outcome { text-align: end; overflow-wrap: anywhere; color: var(--muted-foreground); font-variant-numeric: tabular-nums }
+.outcome b { color: var(--foreground) }
+
 /* The board. Bids are green and offers are rust, wherever they show. */
 .bid { --side: light-dark(#1d6b3c, #7fd39b) }
 .offer { --side: light-dark(#a8431a, #f2a37c) }

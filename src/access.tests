@@ -29,6 +29,7 @@ test "each route keeps users apart" with scenarios {
     :shared("/_calls/details/*"),
     :shared("/_calls/freight/list"),
     :shared("/_calls/premiums/form_for"),
+    :shared("/_calls/premiums/list"),
     :shared("/_calls/rates/exchange_rates"),
   ])
 }

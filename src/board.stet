@@ -98,7 +98,14 @@ fn Book.new(db: State, reader: Viewpoint, posts: [SignedPost]) -> Book {
 
   prove every at, signed in posts { identical(listed[at].ticket, signed.post.ticket) }
   pairs = shown.map(((_, bid_at, offer_at)) => Pair(reader, listed[bid_at], listed[offer_at]))
-  Book { month: reader.sheet.month, rates: month_rates(reader.sheet), bids, offers, pairs, pair_count: met.size }
+  Book {
+    month: reader.sheet.month,
+    rates: month_rates(reader.sheet),
+    bids,
+    offers,
+    pairs,
+    pair_count: met.size,
+  }
 }
 
 // Returns how many of the pairs each post is in.

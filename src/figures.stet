@@ -16,7 +16,12 @@ pub fn month_rates(sheet: RateSheet) -> List<MonthRate> {
       return MonthRate { text: missing.label(), is_missing: true }
     }
 
-    source = if sheet.premiums.get(currency) is some(premium) { "spot {signed(premium)}" } else { "spot" }
+    source = if sheet.premiums.get(currency) is some(premium) {
+      "spot {signed(premium)}"
+    } else {
+      "spot"
+    }
+
     MonthRate { text: "USD/{currency.code} {plain(rate)} ({source})" }
   })
 }

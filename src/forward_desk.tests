@@ -26,7 +26,9 @@ pub fn forward_desk() -> ForwardDesk {
   ForwardDesk { head, ana, bo }
 }
 
-pub fn wait_until(moment: Str) { wait((time.parse(moment) else panic("that's a time")) - Clock.now()) }
+pub fn wait_until(moment: Str) {
+  wait((time.parse(moment) else panic("that's a time")) - Clock.now())
+}
 
 pub fn bids(tab: BrowserTab) -> List<Text> { tab.texts(css(".book-side.bid .price")) }
 pub fn offers(tab: BrowserTab) -> List<Text> { tab.texts(css(".book-side.offer .price")) }

@@ -29,6 +29,8 @@ test "a desk that the last release saved opens with the same prices, and no flag
     expect offers(bos) == ["US$ 430.00", "US$ 430.00"] and bids(bos) == ["US$ 420.00", "US$ 420.00"]
     expect offers(anas) == ["R$ 105.00", "R$ 105.00"] and bids(anas) == ["R$ 102.00", "R$ 102.00"]
     expect anas.count(css(".flag, .pair")) == 0 and bos.count(css(".flag, .pair")) == 0
+    anas.click("Rates")
+    expect anas.texts(css("#premiums .fallback")) == List<Text>.filled(5, "Use spot")
   })
 }
 

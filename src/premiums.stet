@@ -1,11 +1,44 @@
 // What each delivery month adds to a currency's spot rate.
 import calls { Edit }
+import fields
 import time { YearMonth }
 import server/backend { Now, Staff, Tx, User }
-import ../share/money { Currency, Fallback, Millionths }
+import ../share/money { Currency, Fallback, Millionths, PerDollar, with_premium }
 import ./monthly { open_months }
 import ./rates { check_has_rates, check_month_rates, forwards_of }
 import ./state { Forwards, State }
+
+// `rate` is none if the currency has no spot.
+pub data ListedPremium {
+  key month: YearMonth,
+  premium: Millionths,
+  rate: PerDollar?,
+  set_at: Moment,
+}
+
+pub data ListedForwards {
+  key currency: Currency,
+  spot: PerDollar?,
+  fallback: Fallback,
+  months: List<ListedPremium>,
+}
+
+pub ListedPremium is fields.Fields
+pub ListedForwards is fields.Fields
+
+// Lists every currency but the dollar, with the months that have a premium.
+export query list(_user: User, db: State, now: Now) -> List<ListedForwards> {
+  Currency.all.filter(currency => currency != :usd).map(currency => {
+    (spot, saved) = (db.exchange_rates.get(currency.code)?.per_dollar, forwards_of(db, currency))
+    months = open_months(now).filter_map(month => {
+      premium = try saved.premiums.get(month, now)
+      rate = if spot is some(base) { with_premium(base, premium.figure) } else { none }
+      some(ListedPremium { month, premium: premium.figure, rate, set_at: premium.set_at })
+    })
+
+    ListedForwards { currency, spot, fallback: saved.fallback, months }
+  })
+}
 
 pub data PremiumEntry { key month: YearMonth, premium: Millionths? }
 

@@ -281,3 +281,94 @@ test "an ended post's sheet loses its month's premium once that month is over" w
     }
   })
 }
+
+// ## On Rates
+
+// Opens the list of BRL's months, and returns its cells.
+fn listed_months(tab: BrowserTab) -> List<Text> {
+  tab.click(css("#premiums .month-summary button"))
+  cells = tab.texts(css("dialog td"))
+  tab.click("Close")
+  cells
+}
+
+test "a head's form saves all of its months or none, and a trader reads them" with test_tabs {
+  play(() => {
+    desk = forward_desk()
+    (tab, anas) = (desk.head.open_tab("/rates"), desk.ana.open_tab("/rates"))
+    tab.click("Set months for BRL")
+    months = tab.texts(css(".month-fields label"))
+    expect months.size == 25 and months[0] == "March 2027" and months[24] == "March 2029"
+
+    for (month, premium) in [("May 2027", "+0.25"), ("June 2027", "-5"), ("July 2027", "-6")] {
+      tab.type(month, premium)
+    }
+
+    expect tab.texts(css(".outcome"))[1..4] == ["5 (spot)", "5.25", "Out of range"]
+    tab.type("Months with no premium", "Have no rate")
+    expect tab.texts(css(".outcome"))[1] == "No rate"
+    tab.click("Save")
+    expect tab.is_visible("That would put the BRL rate for June 2027 at or below 0.")
+    wait(3s)
+    expect anas.count(css(".month-summary")) == 0 and anas.texts(css(".fallback"))[0] == "Use spot"
+
+    tab.type("June 2027", "-0.1")
+    tab.type("July 2027", "0.0000001")
+    tab.click("Save")
+    expect tab.count(css(".field-error")) == 1
+    tab.type("July 2027", "0")
+    tab.click("Save")
+    wait(5m)
+    expect anas.texts(css(".month-summary > *")) == ["May 2027 + 0.25", "June 2027 − 0.1", "1 more"]
+    expect anas.texts(css(".fallback"))[..2] == ["Have no rate", "Use spot"]
+    expect not anas.is_visible("Set months for BRL")
+
+    tab.click("Set months for BRL")
+    tab.type("May 2027", "")
+    tab.type("July 2027", "0.5")
+    tab.click("Save")
+    wait(3s)
+    expect listed_months(anas)
+      == ["June 2027", "− 0.1", "4.9", "5 minutes ago", "July 2027", "+ 0.5", "5.5", "now"]
+
+    set_rate(desk.head, :brl, none)
+    wait(3s)
+    expect listed_months(anas)[..3] == ["June 2027", "− 0.1", "No rate"]
+  })
+}
+
+test "a form that was open while another head saved stops once, and keeps their figure"
+    with test_tabs {
+  play(() => {
+    (head, (cy, _)) = (open_desk(), invited("Cy", :head))
+    tab = head.open_tab("/rates")
+    tab.click("Set months for BRL")
+    tab.type("May 2027", "0.25")
+    set_premiums(cy, :brl, [(june, 0.3)])
+    wait(each(0s, 3s))
+    tab.click("Save")
+    expect saved_premiums(cy) == [(june, 0.3)] and tab.value("June 2027") == "0.300000"
+    wait(1s)
+    tab.click("Save")
+    expect saved_premiums(cy) == [(may, 0.25), (june, 0.3)]
+  })
+}
+
+test "a form that's open as a month ends still saves each figure under its own month"
+    with test_tabs {
+  play(() => {
+    set_premiums(open_desk(), :brl, [(YearMonth { year: 2027, month: 3 }, 0.1)])
+    wait_until("2027-04-01T11:59:00Z")
+    head = signed_in("admin")
+    tab = head.open_tab("/rates")
+    tab.click("Set months for BRL")
+    tab.type("May 2027", "0.25")
+    wait(2m)
+    expect tab.texts(css(".month-fields label"))[0] == "April 2027"
+    tab.click("Save")
+    expect saved_premiums(head).is_empty()
+    wait(1s)
+    tab.click("Save")
+    expect saved_premiums(head) == [(may, 0.25)]
+  })
+}

@@ -19,7 +19,8 @@ pub data RateSheet {
 // A figure that a conversion needs, and the sheet doesn't have.
 pub type Missing =
   | exchange_rate(Currency)
-  | month_rate(currency: Currency, month: YearMonth)  // There's a spot, which the month may not use.
+  // There's a spot, which the month may not use.
+  | month_rate(currency: Currency, month: YearMonth)
   | unit_size(Text)
   | freight(Route)
   | either_freight(first: Text, second: Text)  // A route in either direction would do.
@@ -77,7 +78,8 @@ pub spec fn RateSheet.can_convert(self, from: Basis, to: Basis) -> Bool {
 pub spec fn RateSheet.lacks(self, figure: Missing) -> Bool {
   match figure {
     :exchange_rate(currency) => not @has_rate(currency) and not @spots.has(currency)
-    :month_rate(currency, month) => not @has_rate(currency) and @spots.has(currency) and month == @month
+    :month_rate(currency, month) =>
+      not @has_rate(currency) and @spots.has(currency) and month == @month
     :unit_size(unit) => not @units.has(unit)
     :freight(route) => not @freight.has(route)
     :either_freight(first, second) => not @freight.has(Route { origin: first, destination: second })

@@ -1,4 +1,4 @@
-// The list of exchange rates, and the form that sets one.
+// The list of spot rates, and the form that sets one.
 import editing { Draft }
 import widgets/dialog
 import widgets/relative_time { RelativeTime }
@@ -8,7 +8,7 @@ import ./forms { Field, FormButtons }
 
 pub view ExchangeRates(listed: [ListedRate], may_edit: Bool) {
   <section id="exchange-rates">
-    <header><h2>"Exchange rates"</h2></header>
+    <header><h2>"Spot exchange rates"</h2></header>
     <ul class="list">
       for rate in listed { <RateRow rate={rate} may_edit={may_edit}/> }
     </ul>
@@ -64,7 +64,7 @@ view RateEditor(rate: ListedRate, on.close) {
         autofocus
       />
       <p class="muted">
-        "Leave it blank to clear the rate. Posts that need it will be marked unconverted."
+        "This is spot, so it moves every month's rate. Leave it blank to clear it. The premiums are kept, but posts that need a rate will be marked unconverted."
       </p>
       <FormButtons on.cancel={on.close()}/>
     </form>

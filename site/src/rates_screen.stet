@@ -3,17 +3,20 @@ import ../../src/account
 import ../../src/catalog
 import ../../src/freight
 import ../../src/gaps
+import ../../src/premiums
 import ../../src/rates
 import ./exchange_rates { ExchangeRates }
 import ./freight_costs { FreightCosts }
 import ./layout { Shell }
 import ./places { Places }
+import ./premium_table { Premiums }
 import ./units { Units }
 
 view RatesScreen() at "/rates" in Shell {
   live me = await Server.account.me()
   live desk = await Server.catalog.list()
   live listed_rates = await Server.rates.exchange_rates()
+  live forwards = await Server.premiums.list()
   live routes = await Server.freight.list()
 
   <title>"Rates · Soybean Desk"</title>
@@ -27,6 +30,7 @@ view RatesScreen() at "/rates" in Shell {
     <Units listed={@desk.units} may_edit={@me.is_head}/>
     <Places listed={@desk.places} may_edit={@me.is_head}/>
   </div>
+  <Premiums listed={@forwards} may_edit={@me.is_head}/>
   <FreightCosts listed={@routes} desk={@desk} may_edit={@me.is_head}/>
 }
 
