@@ -14,7 +14,7 @@ import ./sample_desk { inland_offer, may, open_desk, port_bid, reais_a_ton, trad
 import ./posts
 import ./reading
 import ./details
-import ./freight
+import ./freight { set_costs }
 
 // This fails if a trader can see or change what's another's, or use what's only for a desk head. It
 // finds each export by itself. What the whole desk is meant to share is listed here.
@@ -27,6 +27,7 @@ test "each route keeps users apart" with scenarios {
     :shared("/_calls/catalog/list"),
     :shared("/_calls/departures/post_ids"),
     :shared("/_calls/details/*"),
+    :shared("/_calls/freight/form_for"),
     :shared("/_calls/freight/list"),
     :shared("/_calls/premiums/form_for"),
     :shared("/_calls/premiums/list"),
@@ -105,6 +106,8 @@ fn set_up_users(name: Str) -> Customer {
     set_fallback(admin, currency, :no_rate)
   }
 
+  set_costs(admin, [(may, reais_a_ton(450))])
+
   Customer {
     people: [user],
     staff: [copy admin],
@@ -114,6 +117,7 @@ fn set_up_users(name: Str) -> Customer {
       "/_calls/catalog/resize_unit", "/_calls/catalog/remove_unit", "/_calls/catalog/add_place",
       "/_calls/catalog/remove_place", "/_calls/freight/add",
       "/_calls/freight/set_cost",
+      "/_calls/freight/set_months",
       "/_calls/freight/remove",
       "/_calls/premiums/set",
       "/_calls/rates/set_exchange_rate",

@@ -24,9 +24,15 @@ pub fn explain(sheet: RateSheet, ticket: Ticket, terms: Terms) -> List<Part> {
 
   haul = restated.haul else return [price]
 
+  cost_title = if sheet.routes_with_own_cost.has(haul.route) {
+    "The desk's cost for {month_label(sheet.month)}"
+  } else {
+    "The desk's cost"
+  }
+
   freight = Part {
     title: "Freight, {haul.route.label()}",
-    steps: from_quote(sheet, "The desk's cost", haul.cost, wanted),
+    steps: from_quote(sheet, cost_title, haul.cost, wanted),
   }
 
   (word, sign) = if haul.is_added { ("plus", "+") } else { ("less", "−") }

@@ -1,6 +1,6 @@
 // The desk's units and delivery points.
 import calls { Edit }
-import server/backend { Staff, User }
+import server/backend { Staff, Tx, User }
 import ../share/terms { Kilograms, Name }
 import ./naming { namesake }
 import ./state { State }
@@ -45,9 +45,14 @@ export mutation resize_unit(
   kilograms
 }
 
-export mutation remove_unit(_head: Staff, edit db: State, name: Text) {
+export mutation remove_unit(_head: Staff, edit db: State, edit tx: Tx, name: Text) {
   if db.posts.count_by(it => it.unit, name) > 0 {
     fail calls.invalid("A post is priced per {name}, so that unit has to stay.")
+  }
+
+  // The cost for a month that's over doesn't hold a unit back.
+  for ends in db.freight.all_with_key(it => it.unit, name).keys() {
+    _ = db.freight.update(ends, freight => freight.months.forget_ended(tx.now))
   }
 
   if db.freight.count_by(it => it.unit, name) > 0 {

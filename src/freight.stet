@@ -1,24 +1,35 @@
 // What it costs to haul beans along each route.
 import calls { Edit, Seen }
 import fields
-import server/backend { Staff, Tx, User }
-import ../share/money { Quote }
+import time { YearMonth }
+import server/backend { Now, Staff, Tx, User }
+import ../share/money { Amount, Currency, Quote }
 import ../share/terms { Route }
 import ./catalog
+import ./monthly { open_months }
 import ./state { Freight, State }
 
-pub data PricedRoute { key route: Route, cost: Quote, set_at: Moment }
+pub data MonthCost { key month: YearMonth, cost: Quote, set_at: Moment }
 
+// `cost` is the usual one, and `months` has those that replace it, in order.
+pub data PricedRoute { key route: Route, cost: Quote, set_at: Moment, months: List<MonthCost> }
+
+pub MonthCost is fields.Fields
 pub PricedRoute is fields.Fields
 
-fn PricedRoute.new(route: Route, saved: Freight) -> PricedRoute {
-  PricedRoute { route, cost: saved.cost, set_at: saved.set_at }
+fn PricedRoute.new(route: Route, saved: Freight, now: Moment) -> PricedRoute {
+  months = open_months(now).filter_map(month => {
+    own = try saved.months.get(month, now)
+    some(MonthCost { month, cost: own.figure, set_at: own.set_at })
+  })
+
+  PricedRoute { route, cost: saved.cost, set_at: saved.set_at, months }
 }
 
-export query list(_user: User, db: State) -> List<PricedRoute> {
+export query list(_user: User, db: State, now: Now) -> List<PricedRoute> {
   db.freight.all().map(row => {
     (origin, destination) = row.key()
-    PricedRoute(Route { origin, destination }, row.value())
+    PricedRoute(Route { origin, destination }, row.value(), now)
   })
 }
 
@@ -47,13 +58,59 @@ export mutation set_cost(
   saved = db.freight.get(route.ends()) else fail calls.not_found("That route has been removed.")
   cost = change.over(saved.cost)
   catalog.check_unit(db, cost.unit)
-  db.freight.put(route.ends(), Freight { cost, set_at: tx.now })
+  db.freight.put(route.ends(), Freight { ..saved, cost, set_at: tx.now })
   cost
 }
 
-export mutation remove(_head: Staff, edit db: State, seen: Seen<PricedRoute>) {
+// The months' costs go with it, so they're part of what the head has to have seen.
+export mutation remove(_head: Staff, edit db: State, edit tx: Tx, seen: Seen<PricedRoute>) {
   route = seen.value.route
   saved = db.freight.get(route.ends()) else return
-  seen.check_unchanged(PricedRoute(route, saved))
+  seen.check_unchanged(PricedRoute(route, saved, tx.now))
   db.freight.remove(route.ends())
+}
+
+// ## Each month's cost
+
+// A blank month starts in the usual cost's currency and unit, which only count once it has an
+// amount.
+pub data CostEntry { key month: YearMonth, amount: Amount?, currency: Currency, unit: Text }
+
+// What a route's form edits. It has every month that can be posted for.
+pub data CostForm { months: List<CostEntry> }
+
+fn CostForm.new(saved: Freight, now: Moment) -> CostForm {
+  months = open_months(now).map(month => {
+    own = saved.months.get(month, now)?.figure
+    basis = (own else saved.cost).basis()
+    CostEntry { month, amount: own?.amount, currency: basis.currency, unit: basis.unit }
+  })
+
+  CostForm { months }
+}
+
+// Returns none if the route has been removed.
+export query form_for(_user: User, db: State, now: Now, route: Route) -> CostForm? {
+  CostForm(try db.freight.get(route.ends()), now)
+}
+
+export mutation set_months(
+  _head: Staff,
+  edit db: State,
+  edit tx: Tx,
+  route: Route,
+  change: Edit<CostForm>,
+) -> CostForm {
+  saved = db.freight.get(route.ends()) else fail calls.not_found("That route has been removed.")
+  typed = change.over(CostForm(saved, tx.now))
+  var filled = Map<YearMonth, Quote>()
+  for entry in typed.months {
+    amount = entry.amount else continue
+    catalog.check_unit(db, entry.unit)
+    filled[entry.month] = Quote { amount, currency: entry.currency, unit: entry.unit }
+  }
+
+  freight = Freight { ..saved, months: saved.months.replaced_by(filled, tx.now) }
+  db.freight.put(route.ends(), freight)
+  CostForm(freight, tx.now)
 }

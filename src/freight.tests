@@ -1,8 +1,17 @@
+import tasks
 import test_tabs { css }
-import server/scenarios
-import ./account { joined }
+import server/scenarios { TestClient, kill, start, wait }
+import ../share/ticket { Ticket }
+import ./account { joined, signed_in }
+import ./forward_desk { cards, forward_desk, june, offers, wait_until }
 import ./main { play }
-import ./sample_desk { dollars_a_ton, open_desk, reais_a_sack, reais_a_ton, to_port }
+import ./people { invited }
+import ./posts
+import ./premiums { set_premiums }
+import ./restating { from_port }
+import ./sample_desk {
+  dollars_a_ton, inland_offer, may, open_desk, port_bid, reais_a_sack, reais_a_ton, to_port,
+}
 
 with scenarios
 
@@ -74,5 +83,148 @@ test "a route only names what the desk has, and keeps that from being removed" {
     head.send(Server.catalog.remove_place("Rio Verde"))
     expect head.send(Server.freight.add(route, reais_a_ton(290))) fails e
       and e.message.contains("that delivery point")
+  })
+}
+
+// ## Each month's cost
+
+// Returns the edit that changes these months, and adds any that the form doesn't have.
+fn edit_of(seen: CostForm, changes: [(YearMonth, Quote?)]) -> Edit<CostForm> {
+  var typed = seen
+  for (month, change) in changes {
+    typed.months.retain(entry => entry.month != month)
+    cost = change else reais_a_ton(0)
+    typed.months.push(CostEntry {
+      month,
+      amount: change?.amount,
+      currency: cost.currency,
+      unit: cost.unit,
+    })
+  }
+
+  Edit.of(seen, typed)
+}
+
+fn port_form(reader: TestClient) -> CostForm {
+  reader.send(Server.freight.form_for(to_port)) else panic("the route is priced")
+}
+
+pub fn set_costs(head: TestClient, changes: [(YearMonth, Quote?)]) {
+  _ = head.send(Server.freight.set_months(to_port, edit_of(port_form(head), changes)))
+}
+
+fn saved_costs(reader: TestClient) -> List<(YearMonth, Quote)> {
+  reader.send(Server.freight.list())
+    .flat_map(priced => priced.months.map(it => (it.month, it.cost)))
+}
+
+test "a month's cost replaces the usual one at that month's rate, and goes with its route"
+    with test_tabs {
+  play(() => {
+    desk = forward_desk()
+    set_premiums(desk.head, :brl, [(may, 0.25)])
+    set_costs(desk.head, [(may, reais_a_sack(27.30))])
+    tab = desk.bo.open_tab("/")
+    expect cards(tab) == ["Meets exactly"] and offers(tab) == ["US$ 420.00", "US$ 430.00"]
+    tab.click(css("a.pair"))
+    expect tab.texts(css(".line, .source"))[3..] == [
+      "The rate for May 2027 is spot 5 + 0.25 = 5.25",
+      "The desk's cost for May 2027 R$ 27.30/sack",
+      "From sack to ton ÷ 60 kg × 1,000 kg R$ 455.00/ton",
+      "From BRL to USD ÷ 5.25 US$ 86.666666…/ton",
+      "The rate for May 2027 is spot 5 + 0.25 = 5.25",
+      "Price plus freight 333.333333… + 86.666666… US$ 420.00/ton",
+      "Bid less offer 420.00 − 420.00 US$ 0.00/ton",
+    ]
+    tab.click("Close")
+
+    set_costs(desk.head, [(may, reais_a_sack(27.3001))])
+    wait(1s)
+    expect offers(tab)[0] == "US$ 420.00" and tab.count(css(".flag, .pair")) == 0
+
+    set_costs(desk.head, [(may, none), (june, dollars_a_ton(60))])
+    wait(1s)
+    expect cards(tab) == ["Meets by US$ 10.48/ton", "Meets by US$ 10.00/ton"]
+
+    desk.head.send(Server.freight.remove(Seen.of(desk.head.send(Server.freight.list())[0])))
+    desk.head.send(Server.freight.add(to_port, reais_a_ton(400)))
+    wait(1s)
+    expect offers(tab)[1] == "US$ 430.00"
+  })
+}
+
+test "a month's cost may be 0, is for one direction, and outlasts a new usual cost" with test_tabs {
+  play(() => {
+    desk = forward_desk()
+    desk.head.send(Server.freight.add(from_port, reais_a_ton(100)))
+    _ = desk.bo.send(Server.posts.add(Ticket { ..port_bid(430), side: :offer }))
+    set_costs(desk.head, [(may, reais_a_ton(0))])
+    _ = desk.head.send(
+      Server.freight.set_cost(to_port, Edit.of(reais_a_ton(400), reais_a_ton(500)))
+    )
+    expect offers(desk.bo.open_tab("/")) == ["US$ 350.00", "US$ 430.00", "US$ 450.00"]
+    expect offers(desk.ana.open_tab("/")) == ["R$ 105.00", "R$ 135.00", "R$ 105.00"]
+  })
+}
+
+test "only a head can set a month's cost, and one bad month refuses them all" {
+  play(() => {
+    (desk, cost) = (forward_desk(), reais_a_ton(450))
+    for (month, refused, reason) in [
+      (YearMonth { year: 2027, month: 2 }, cost, "February 2027 is over."),
+      (YearMonth { year: 2029, month: 4 }, cost, "April 2029 is more than 24 months away."),
+      (june, Quote { ..cost, unit: "pint" }, "The desk doesn't have that unit. Choose another."),
+    ] {
+      expect set_costs(desk.head, [(may, cost), (month, refused)]) fails e and e.message == reason
+    }
+
+    expect set_costs(desk.ana, [(may, cost)]) fails e and e.kind is :forbidden
+    expect saved_costs(desk.ana).is_empty()
+  })
+}
+
+test "a month's newer cost isn't replaced or removed by heads who haven't seen it" {
+  play(() => {
+    heads = [open_desk(), invited("Cy", :head).0, invited("Di", :head).0]
+    (form, priced) = (port_form(heads[0]), copy heads[0].send(Server.freight.list())[0])
+    costs = [reais_a_ton(410), reais_a_ton(420), reais_a_ton(430)]
+    replies = tasks.map_index(3, turn => {
+      heads[turn].post_call(Server.freight.set_months(to_port, edit_of(form, [(may, costs[turn])])))
+    })
+
+    heard = replies.find_where(reply => reply.status() == 200) else panic("none was saved")
+    expect replies.count(reply => reply.contains("changed_elsewhere")) == 2
+    expect heads[0].send(Server.freight.remove(Seen.of(priced))) fails e
+      and e.code == "changed_elsewhere"
+    expect saved_costs(heads[0]) == [(may, costs[heard])]
+  })
+}
+
+test "a month's cost outlasts a restart, and holds its unit until the month is over"
+    with test_tabs {
+  play(() => {
+    desk = forward_desk()
+    desk.head.send(Server.catalog.add_unit("bag", 50))
+    set_premiums(desk.head, :brl, [(may, 0.25), (june, 0.3)])
+    set_costs(desk.head, [(may, Quote { amount: 22.75, currency: :brl, unit: "bag" })])
+    id = desk.head.send(Server.posts.add(inland_offer(105)))
+    kill()
+    start([])
+    tab = desk.bo.open_tab("/")
+    expect cards(tab)[0] == "Meets exactly"
+    tab.close()
+
+    wait_until("2027-06-01T11:59:00Z")
+    head = signed_in("admin")
+    expect head.send(Server.catalog.remove_unit("bag")) fails e
+      and e.message == "A freight cost is per bag, so that unit has to stay."
+    sheet = head.open_tab("/posts/{id}")
+    expect sheet.texts(css(".headline strong")) == ["US$ 420.00"]
+
+    wait(65s)
+    expect sheet.texts(css(".headline strong")) == ["US$ 430.00"]
+    expect head.open_tab("/rates").texts(css(".month-summary span")) == ["June 2027 + 0.3"]
+    expect saved_costs(head).is_empty()
+    head.send(Server.catalog.remove_unit("bag"))
   })
 }

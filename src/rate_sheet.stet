@@ -14,6 +14,7 @@ pub data RateSheet {
   // These say where the figures above came from, and never convert anything.
   spots: Map<Currency, PerDollar> = Map(),
   premiums: Map<Currency, Millionths> = Map(),
+  routes_with_own_cost: Set<Route> = Set(),
 }
 
 // A figure that a conversion needs, and the sheet doesn't have.

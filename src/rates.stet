@@ -3,7 +3,7 @@
 import calls { Edit }
 import time { YearMonth }
 import server/backend { Staff, Tx, User }
-import ../share/money { Currency, PerDollar, with_premium }
+import ../share/money { Currency, PerDollar, Quote, with_premium }
 import ../share/terms { Route }
 import ../share/ticket { month_label, open_month }
 import ./rate_sheet { RateSheet }
@@ -70,9 +70,7 @@ pub fn sheet(db: State, month: YearMonth, now: Moment) -> RateSheet {
   }
 
   claim every unit: Text { result.units.get(unit) == db.units.row(unit) }
-  claim every route: Route {
-    result.freight.get(route) == db.freight.row(route.ends())?.cost
-  }
+  claim every route: Route { result.freight.get(route) == cost_in(db, route, month, now) }
 
   var found = RateSheet { month }
   for currency in Currency.all {
@@ -91,7 +89,10 @@ pub fn sheet(db: State, month: YearMonth, now: Moment) -> RateSheet {
   for row in db.units.all() { found.units[row.key()] = row.value() }
   for row in db.freight.all() {
     (origin, destination) = row.key()
-    found.freight[Route { origin, destination }] = row.value().cost
+    (route, freight) = (Route { origin, destination }, row.value())
+    own = freight.months.get(month, now)?.figure
+    found.freight[route] = own else freight.cost
+    if own is not none { _ = found.routes_with_own_cost.add(route) }
   }
 
   found
@@ -104,4 +105,10 @@ spec fn rate_in_millionths(db: State, currency: Currency, month: YearMonth, now:
   premium = db.forwards.row(currency.code)?.premiums.saved.get(month)?.figure
   if premium is some(added) and open_month(now) <= month { return spot.units + added.units }
   if db.forwards.row(currency.code)?.fallback == :no_rate { none } else { spot.units }
+}
+
+spec fn cost_in(db: State, route: Route, month: YearMonth, now: Moment) -> Quote? {
+  freight = try db.freight.row(route.ends())
+  if freight.months.saved.get(month) is some(own) and open_month(now) <= month { return own.figure }
+  freight.cost
 }

@@ -27,12 +27,14 @@ pub data Forwards { premiums: Monthly<Millionths> = Monthly {}, fallback: Fallba
 // There's nothing to a place but its name, which is its key.
 pub data Place {}
 
-pub data Freight { cost: Quote, set_at: Moment }
+// `cost` is the usual one, for the months that have none of their own.
+pub data Freight { cost: Quote, set_at: Moment, months: Monthly<Quote> = Monthly {} }
 pub data FreightIndexes { unit: store.Index<Text>, place: store.Index<Text> }
 
 pub FreightIndexes is store.Indexes<(Text, Text), Freight> {
   fn add_keys(edit self, ends: (Text, Text), freight: Freight) {
     @unit.add(freight.cost.unit)
+    for _, own in freight.months.saved { @unit.add(own.figure.unit) }
     @place.add(ends.0)
     @place.add(ends.1)
   }
@@ -166,7 +168,10 @@ fn new_names_are_distinct(before: State, after: State) -> Bool {
 fn routes_are_known(before: State, after: State) -> Bool {
   after.freight.all_changes(before.freight, (ends, _, new_row) => {
     row = new_row else return true
-    after.places.has(ends.0) and after.places.has(ends.1) and after.units.has(row.cost.unit)
+    after.places.has(ends.0)
+      and after.places.has(ends.1)
+      and after.units.has(row.cost.unit)
+      and row.months.saved.all((_, own) => after.units.has(own.figure.unit))
   })
 }
 

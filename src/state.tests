@@ -12,6 +12,12 @@ fn freight_per(unit: Str) -> Freight {
   Freight { cost: Quote { amount: 400, currency: :brl, unit }, set_at: Moment.epoch() }
 }
 
+fn with_may_cost_per(unit: Str) -> Freight {
+  var freight = freight_per("ton")
+  freight.months.saved[may] = Dated { figure: freight_per(unit).cost, set_at: Moment.epoch() }
+  freight
+}
+
 fn with_may_premium(figure: Millionths) -> Forwards {
   var forwards = Forwards {}
   forwards.premiums.saved[may] = Dated { figure, set_at: Moment.epoch() }
@@ -33,7 +39,8 @@ fn sample_state() -> State {
   db.units.put("ton", 1000)
   db.units.put("sack", 60)
   for name in ["Sorriso", "Santos", "Rio Verde"] { db.places.put(name, Place {}) }
-  db.freight.put(to_port, freight_per("ton"))
+  db.units.put("bag", 50)
+  db.freight.put(to_port, with_may_cost_per("bag"))
   db.posts.put("live", Private("ann", post_at("Rio Verde")))
   db.posts.put("gone", Private("ann", Post { ..post_at("Rio Verde"), is_withdrawn: true }))
   db
@@ -75,6 +82,8 @@ test "only a desk head keeps the rates" {
   expect is_allowed("bo", role, db => db.units.put("sack", 50)) == (role == head)
   expect is_allowed("bo", role, db => db.places.put("Sinop", Place {})) == (role == head)
   expect is_allowed("bo", role, db => db.freight.remove(to_port)) == (role == head)
+  expect is_allowed("bo", role, db => db.freight.put(to_port, with_may_cost_per("sack")))
+    == (role == head)
 }
 
 test "every month's rate is above 0 and at most 1,000,000" {
@@ -93,12 +102,13 @@ test "every month's rate is above 0 and at most 1,000,000" {
 test "a route names a unit and places that the desk has" {
   expect is_allowed("bo", head, db => db.freight.put(to_port, freight_per("sack")))
   expect not is_allowed("bo", head, db => db.freight.put(to_port, freight_per("pint")))
+  expect not is_allowed("bo", head, db => db.freight.put(to_port, with_may_cost_per("pint")))
   route: (Text, Text) = each(("Oz", "Santos"), ("Sorriso", "Oz"))
   expect not is_allowed("bo", head, db => db.freight.put(route, freight_per("ton")))
 }
 
 test "a unit or a place that's in use stays" {
-  expect not is_allowed("bo", head, db => db.units.remove(each("ton", "sack")))
+  expect not is_allowed("bo", head, db => db.units.remove(each("ton", "sack", "bag")))
   expect not is_allowed("bo", head, db => db.places.remove(each("Sorriso", "Santos", "Rio Verde")))
 }
 
