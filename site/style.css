@@ -30,11 +30,14 @@ fieldset[name=code] { display: contents }
 .month-summary { display: flex; flex-wrap: wrap; align-items: baseline; gap: 0.125rem 1rem; color: var(--muted-foreground) }
 .month-summary b { color: var(--foreground); font-variant-numeric: tabular-nums }
 dialog.months { width: 32rem }
-.month-list { max-height: max(10rem, 100dvh - 24rem); overflow-y: auto }
-.month-fields { display: grid; gap: 0.375rem; padding: 0.5rem 0.25rem; border-block: 1px solid var(--border) }
-.month-fields label { grid-template-columns: 7.5rem minmax(0, 1fr); align-items: center }
+dialog.months form p { margin-bottom: 0 }
+.month-list { max-height: max(10rem, 100dvh - 25rem); overflow-y: auto }
+.month-fields { display: grid; gap: 0.375rem; padding: 0.5rem 0.25rem; border-top: 1px solid var(--border) }
+.month-fields label { display: grid; grid-template-columns: 7.5rem minmax(0, 1fr); gap: 0.25rem; align-items: center }
+.month-fields input { grid-column: auto }
 .month-fields .field-error { grid-column: 1 / -1; order: 1 }
 .premium-entry { display: grid; grid-template-columns: minmax(0, 3fr) minmax(0, 1fr); column-gap: 0.5rem; align-items: center }
+.cost-entry { display: grid; grid-template-columns: minmax(0, 1fr) 5rem 6rem; gap: 0.375rem; align-items: end }
 .outcome { text-align: end; overflow-wrap: anywhere; color: var(--muted-foreground); font-variant-numeric: tabular-nums }
 .outcome b { color: var(--foreground) }
 
@@ -134,6 +137,10 @@ dialog.board-sheet { width: 32rem; max-width: 100vw }
 }
 
 @media (max-width: 40rem) {
+  .month-list table { font-size: 0.8125rem }
+  .month-list :is(th, td) { padding-inline: 0.25rem; white-space: normal }
+  .month-list td:not(:first-child, :last-child) { white-space: nowrap }
+  .cost-entry label { grid-template-columns: minmax(0, 1fr) }
   .board-header > * { flex: 1 1 100% }
   .terms-picker select:last-child, .post-buttons button { flex: 1 }
   .book-side table { font-size: 0.8125rem }

@@ -1,6 +1,7 @@
 import tasks
 import test_tabs { css }
 import server/scenarios { TestClient, kill, start, wait }
+import ../share/money { Millionths }
 import ../share/ticket { Ticket }
 import ./account { joined, signed_in }
 import ./forward_desk { cards, forward_desk, june, offers, wait_until }
@@ -226,5 +227,72 @@ test "a month's cost outlasts a restart, and holds its unit until the month is o
     expect head.open_tab("/rates").texts(css(".month-summary span")) == ["June 2027 + 0.3"]
     expect saved_costs(head).is_empty()
     head.send(Server.catalog.remove_unit("bag"))
+  })
+}
+
+test "a head sets a route's months in one form, and is told that they go with it" with test_tabs {
+  play(() => {
+    desk = forward_desk()
+    (tab, anas) = (desk.head.open_tab("/rates"), desk.ana.open_tab("/rates"))
+    tab.click("Set months for Sorriso → Santos")
+    expect tab.count(css(".cost-entry")) == 25
+    tab.type("May 2027", "27.30")
+    tab.type("Unit for May 2027", "sack")
+    tab.type("March 2029", "0")
+    tab.click("Save")
+    wait(5m)
+    expect anas.texts(css("#freight .month-summary span"))
+      == ["May 2027 R$ 27.30/sack", "March 2029 R$ 0.00/ton"]
+    expect not anas.is_visible("Set months for Sorriso → Santos")
+
+    tab.click("Set months for Sorriso → Santos")
+    tab.type("May 2027", "")
+    tab.type("June 2027", "60")
+    tab.type("Currency for June 2027", "USD")
+    tab.click("Save")
+    wait(3s)
+    anas.click("Details: Sorriso → Santos by month")
+    expect anas.texts(css("dialog td"))
+      == ["June 2027", "US$ 60.00/ton", "now", "March 2029", "R$ 0.00/ton", "5 minutes ago"]
+
+    tab.click("Remove Sorriso → Santos")
+    expect tab.is_visible("This also removes its costs for 2 months.")
+    tab.click("Remove")
+    expect desk.ana.send(Server.freight.list()).is_empty()
+  })
+}
+
+test "a route isn't removed if it was given a month's cost while the head was being asked"
+    with test_tabs {
+  play(() => {
+    (tab, (cy, _)) = (open_desk().open_tab("/rates"), invited("Cy", :head))
+    tab.click("Remove Sorriso → Santos")
+    set_costs(cy, [(may, reais_a_ton(450))])
+    wait(each(0s, 3s))
+    tab.click("Remove")
+    expect saved_costs(cy) == [(may, reais_a_ton(450))]
+  })
+}
+
+test "Rates and its lists and forms fit a phone with every month filled in" with test_tabs {
+  set_time_limit(2m)
+  play(() => {
+    (head, months) = (open_desk(), open_months(Clock.now()))
+    set_costs(head, months.map(month => (month, some(reais_a_ton(1234.5678)))))
+    set_premiums(head, :brl, months.map(month => (month, some(Millionths.units(-123_456)))))
+    tab = head.open_tab("/rates")
+    tab.resize(390, 800)
+    expect not tab.overflows_horizontally(css("html"))
+      and tab.count(css(".month-summary span")) == 4
+    for (button, row) in [
+      ("23 more: BRL premiums", css("dialog tbody tr")),
+      ("23 more: Sorriso → Santos by month", css("dialog tbody tr")),
+      ("Set months for BRL", css(".premium-entry")),
+      ("Set months for Sorriso → Santos", css(".cost-entry")),
+    ] {
+      tab.click(button)
+      expect tab.count(row) == 25 and not tab.overflows_horizontally(css(".month-list"))
+      tab.press("escape")
+    }
   })
 }

@@ -15,12 +15,17 @@ pub view FormButtons(accept: Str = "Save", on.cancel) {
   </footer>
 }
 
-pub view RemoveButton(name: Str, on.confirm) {
+pub view RemoveButton(name: Str, detail: Str = "", on.confirm) {
   <button
     class="small ghost icon"
     aria-label="Remove {name}"
     on.click={
-      if await dialog.confirm("Remove {name}?", accept: "Remove", is_destructive: true) {
+      if await dialog.confirm(
+        "Remove {name}?",
+        detail: detail,
+        accept: "Remove",
+        is_destructive: true,
+      ) {
         await on.confirm()
       }
     }

@@ -3,19 +3,23 @@ import calls
 import icons { Icon }
 import extra/data_table
 import widgets/relative_time { RelativeTime }
+import ../../share/terms { Route }
 import ../../src/catalog { Catalog }
 import ../../src/freight { PricedRoute }
 import ./forms { RemoveButton }
 import ./freight_forms { FreightEditor, NewRoute }
+import ./month_costs { CostList, CostSummary, MonthCostEditor }
 
 pub view FreightCosts(listed: List<PricedRoute>, desk: Catalog, may_edit: Bool) {
   var is_adding = false
+  var opened: Route? = none
   live columns = [
     data_table.column("route.origin", "From"),
     data_table.column("route.destination", "To"),
-    data_table.column("cost", "Cost", numeric: true, has_data: false),
+    data_table.column("cost", "Usual cost", numeric: true, has_data: false),
     data_table.column("set_at", "Updated"),
-    data_table.actions_column("Changes", width: 120),
+    data_table.column("by_month", "By month", has_data: false),
+    data_table.actions_column("Changes", width: 210),
   ]
   live table = data_table.table(listed, priced => priced.route.label(), @columns)
 
@@ -40,6 +44,7 @@ pub view FreightCosts(listed: List<PricedRoute>, desk: Catalog, may_edit: Bool) 
         match field {
           "cost" => <strong>{priced.cost.label()}</strong>
           "set_at" => <RelativeTime at={priced.set_at} is_past={true}/>
+          "by_month" => <CostSummary priced={priced} on.open={@opened = priced.route}/>
           "actions" => if may_edit { <RouteButtons priced={priced} desk={desk}/> }
           else => "{@table.cell_text(priced, field)}"
         }
@@ -47,23 +52,46 @@ pub view FreightCosts(listed: List<PricedRoute>, desk: Catalog, may_edit: Bool) 
     </data_table.Table>
     if @table.page_count > 1 { <data_table.Footer table={@table}/> }
     if @is_adding { <NewRoute desk={desk} on.close={@is_adding = false}/> }
+    if @opened is some(route) {
+      <CostList route={route} listed={listed} on.close={@opened = none}/>
+    }
   </section>
 }
 
 view RouteButtons(priced: PricedRoute, desk: Catalog) {
   live decision = calls.deciding_on(priced)
   var is_editing = false
+  var is_editing_months = false
 
   <div class="row">
     <button class="small" aria-label="Set {priced.route.label()}" on.click={@is_editing = true}>
       "Set"
     </button>
+    <button
+      class="small"
+      aria-label="Set months for {priced.route.label()}"
+      on.click={@is_editing_months = true}
+    >
+      "Set months"
+    </button>
     <RemoveButton
       name={priced.route.label()}
+      detail={removal_warning(priced.months.size)}
       on.confirm={await Server.freight.remove(@decision.seen)}
     />
   </div>
   if @is_editing {
     <FreightEditor priced={priced} desk={desk} on.close={@is_editing = false}/>
+  }
+  if @is_editing_months {
+    <MonthCostEditor priced={priced} desk={desk} on.close={@is_editing_months = false}/>
+  }
+}
+
+fn removal_warning(month_count: Size) -> Text {
+  match month_count {
+    0 => ""
+    1 => "This also removes its cost for 1 month."
+    else => "This also removes its costs for {month_count} months."
   }
 }

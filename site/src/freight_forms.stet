@@ -1,4 +1,4 @@
-// The forms that price a new route and change an old one's cost.
+// The forms that price a new route and change an old one's usual cost.
 import editing { Draft }
 import widgets/dialog
 import ../../src/catalog { Catalog }
@@ -73,6 +73,7 @@ pub view FreightEditor(priced: PricedRoute, desk: Catalog, on.close) {
         <label>"Currency" <select value={edit @draft.currency}><CurrencyOptions/></select></label>
         <label>"Per" <select value={edit @draft.unit}><UnitOptions desk={desk}/></select></label>
       </div>
+      <p class="muted">"This is the usual cost, for any month that has none of its own."</p>
       <FormButtons on.cancel={on.close()}/>
     </form>
   </dialog.Dialog>

@@ -1,13 +1,14 @@
 // The table of each currency's premiums.
 import extra/data_table
 import widgets/relative_time { RelativeTime }
-import ../../share/money { plain, signed }
+import ../../share/money { Currency, plain, signed }
 import ../../share/ticket { month_label }
 import ../../src/premiums { ListedForwards }
-import ./month_figures { MonthSummary }
+import ./month_figures { MonthListDialog, MonthSummary }
 import ./premium_form { PremiumEditor }
 
 pub view Premiums(listed: List<ListedForwards>, may_edit: Bool) {
+  var opened: Currency? = none
   live columns = [
     data_table.column("currency", "Currency", has_data: false),
     data_table.column("months", "Premiums", has_data: false),
@@ -30,14 +31,18 @@ pub view Premiums(listed: List<ListedForwards>, may_edit: Bool) {
           "months" => <MonthSummary
             title="{forwards.currency.code} premiums"
             figures={forwards.months.map(it => (it.month, signed(it.premium)))}
-          >
-            <MonthTable forwards={forwards}/>
-          </MonthSummary>
+            on.open={@opened = forwards.currency}
+          />
           "fallback" => <span class="fallback">{forwards.fallback.title}</span>
           else => if may_edit { <SetButton forwards={forwards}/> }
         }
       }
     </data_table.Table>
+    if listed.first_where(forwards => forwards.currency == @opened) is some(forwards) {
+      <MonthListDialog title="{forwards.currency.code} premiums" on.close={@opened = none}>
+        <MonthTable forwards={forwards}/>
+      </MonthListDialog>
+    }
   </section>
 }
 
@@ -56,7 +61,13 @@ view MonthTable(forwards: ListedForwards) {
       none => "No month has a rate until there's a spot."
     }
   </p>
-  <data_table.Table table={@table} class="month-list" label="Premiums by month" cards={false}>
+  <data_table.Table
+    table={@table}
+    class="month-list"
+    label="Premiums by month"
+    empty="No month has a premium."
+    cards={false}
+  >
     view cell(listed, field) {
       match field {
         "month" => "{month_label(listed.month)}"
