@@ -1,8 +1,10 @@
 #!/usr/bin/env python3
 """Has ten traders fill the built server with 1,000 live posts, among others that were withdrawn,
 repriced or left to expire. Checks each price, reason, rank, flag and mark on the board against
-Python's exact fractions, and the desk head's list of pairs, and a sample of sheets and previews."""
+Python's exact fractions, and the desk head's list of pairs, and a sample of sheets and previews.
+Each of its four months has its own mix of premiums and freight costs."""
 import datetime
+import functools
 import heapq
 import json
 import os
@@ -22,7 +24,14 @@ POST_COUNT = 1000
 TRADERS = [f"trader{number}" for number in range(10)]
 TRADERS_TERMS = {"currency": "usd", "unit": "ton", "place": "Santos"}
 ENDED_COUNT = 40  # for each way that a post can end
-RATES = {"usd": "1", "brl": "5.432109", "pyg": "7912.35"}  # The yuan has no rate.
+SPOTS = {"usd": "1", "brl": "5.432109", "pyg": "7912.35"}  # The yuan has no spot.
+MONTHS = [f"{datetime.date.today().year + 1}-0{number}" for number in range(1, 5)]
+PREMIUMS = {
+    "brl": {MONTHS[1]: "0.217891", MONTHS[2]: "-0.4", MONTHS[3]: "0"},
+    "pyg": {MONTHS[0]: "0", MONTHS[1]: "-112.5"},
+    "cny": {MONTHS[1]: "7.1"},
+}
+FALLBACKS = {"brl": "use_spot", "pyg": "no_rate", "cny": "use_spot"}
 UNITS = {"sack": "60", "ton": "1000", "bushel": "27.2155422"}
 PLACES = ["Sorriso", "Sinop", "Santos", "Rio Verde", "Cascavel"]
 FREIGHT = {
@@ -31,6 +40,14 @@ FREIGHT = {
     ("Sinop", "Santos"): {"amount": 2.5125, "currency": "usd", "unit": "bushel"},
     ("Sinop", "Sorriso"): {"amount": 61, "currency": "cny", "unit": "ton"},
     ("Cascavel", "Santos"): {"amount": 38, "currency": "usd", "unit": "ton"},
+}
+MONTH_FREIGHT = {
+    ("Sorriso", "Santos"): {
+        MONTHS[1]: {"amount": 31.0625, "currency": "brl", "unit": "sack"},
+        MONTHS[2]: {"amount": 650_000, "currency": "pyg", "unit": "ton"},
+    },
+    ("Santos", "Sorriso"): {MONTHS[3]: {"amount": 0, "currency": "usd", "unit": "ton"}},
+    ("Sinop", "Sorriso"): {MONTHS[0]: {"amount": 9.5, "currency": "usd", "unit": "ton"}},
 }
 browsers = {
     name: urllib.request.build_opener(
@@ -50,12 +67,37 @@ def call(export, by="head", **arguments):
         raise SystemExit(f"{export} got {refusal.code}: {refusal.read()}")
 
 
-def convert(quote, terms):
+@functools.cache
+def rates_in(month):
+    rates = {"usd": Fraction(1)}
+    for currency in ["brl", "pyg"]:
+        if month in PREMIUMS[currency] or FALLBACKS[currency] == "use_spot":
+            rates[currency] = Fraction(SPOTS[currency]) + Fraction(PREMIUMS[currency].get(month, 0))
+    return rates
+
+
+def freight_in(month, route):
+    return MONTH_FREIGHT.get(route, {}).get(month, FREIGHT[route])
+
+
+def convert(quote, terms, month):
     """Raises KeyError if a rate is missing, as restate and margin do."""
     per_kilogram = Fraction(str(quote["amount"])) / Fraction(UNITS[quote["unit"]])
     if quote["currency"] != terms["currency"]:
-        per_kilogram *= Fraction(RATES[terms["currency"]]) / Fraction(RATES[quote["currency"]])
+        per_kilogram *= rates_in(month)[terms["currency"]] / rates_in(month)[quote["currency"]]
     return per_kilogram * Fraction(UNITS[terms["unit"]])
+
+
+def lacked_rates(quotes, terms, month):
+    """Returns the wording of each rate that it would take to put these quotes in these terms."""
+    when = datetime.datetime.strptime(month, "%Y-%m").strftime(" for %B %Y")
+    return [
+        f"No {currency.upper()} exchange rate{when if currency in SPOTS else ''}"
+        for quote in quotes
+        if quote["currency"] != terms["currency"]
+        for currency in [terms["currency"], quote["currency"]]
+        if currency not in rates_in(month)
+    ]
 
 
 def route_for(ticket, terms):
@@ -65,11 +107,11 @@ def route_for(ticket, terms):
 
 
 def restate(ticket, terms):
-    price = convert(ticket["price"], terms)
+    price = convert(ticket["price"], terms, ticket["month"])
     if ticket["place"] == terms["place"]:
         return price
     route = route_for(ticket, terms)
-    freight = convert(FREIGHT[route], terms)
+    freight = convert(freight_in(ticket["month"], route), terms, ticket["month"])
     return price + freight if route[0] == ticket["place"] else price - freight
 
 
@@ -79,23 +121,19 @@ def reasons(ticket, terms):
     if ticket["place"] != terms["place"]:
         route = route_for(ticket, terms)
         if route in FREIGHT:
-            quotes.append(FREIGHT[route])
+            quotes.append(freight_in(ticket["month"], route))
         else:
             found.add(f"No freight between {min(route)} and {max(route)}")
-    for quote in quotes:
-        if quote["currency"] != terms["currency"]:
-            unpriced = {quote["currency"], terms["currency"]} - RATES.keys()
-            found |= {f"No {currency.upper()} exchange rate" for currency in unpriced}
-    return found
+    return found | set(lacked_rates(quotes, terms, ticket["month"]))
 
 
 def margin(bid, offer):
-    """In dollars per kilogram, or yuan if that's all there is. This works in the offer's terms,
+    """In dollars per kilogram, unless its currency has no rate. This works in the offer's terms,
     where the server works in the bid's."""
-    terms, route = offer["price"], (offer["place"], bid["place"])
-    freight = 0 if route[0] == route[1] else convert(FREIGHT[route], terms)
-    left = convert(bid["price"], terms) - freight - convert(offer["price"], terms)
-    return left / Fraction(UNITS[terms["unit"]]) / Fraction(RATES.get(terms["currency"], 1))
+    terms, route, month = offer["price"], (offer["place"], bid["place"]), bid["month"]
+    freight = 0 if route[0] == route[1] else convert(freight_in(month, route), terms, month)
+    left = convert(bid["price"], terms, month) - freight - convert(offer["price"], terms, month)
+    return left / Fraction(UNITS[terms["unit"]]) / rates_in(month).get(terms["currency"], 1)
 
 
 def if_known(function, *arguments):
@@ -113,11 +151,11 @@ def rounded(value, unit):
 
 def random_ticket(seconds=3600):
     now = datetime.datetime.now(datetime.timezone.utc)
-    currency, unit = random.choice([*RATES, "cny"]), random.choice(list(UNITS))
-    amount = random.uniform(0.3, 0.5) * float(UNITS[unit]) * float(RATES.get(currency, 7))
+    currency, unit = random.choice([*SPOTS, "cny"]), random.choice(list(UNITS))
+    amount = random.uniform(0.3, 0.5) * float(UNITS[unit]) * float(SPOTS.get(currency, 7))
     return {
         "side": random.choice(["bid", "offer"]),
-        "month": f"{now.year + 1}-0{random.randint(1, 4)}",
+        "month": random.choice(MONTHS),
         "place": random.choice(PLACES),
         "price": {"amount": round(amount, 4), "currency": currency, "unit": unit},
         "expires_at": (now + datetime.timedelta(seconds=seconds)).isoformat(),
@@ -130,10 +168,22 @@ def open_desk():
     for place in PLACES:
         call("catalog/add_place", name=place)
     for currency in ["brl", "pyg"]:
-        change = {"was": None, "now": float(RATES[currency])}
+        change = {"was": None, "now": float(SPOTS[currency])}
         call("rates/set_exchange_rate", currency=currency, change=change)
     for (origin, destination), cost in FREIGHT.items():
         call("freight/add", route={"origin": origin, "destination": destination}, cost=cost)
+    for currency, premiums in PREMIUMS.items():
+        fields = {month: {"premium": float(premium)} for month, premium in premiums.items()}
+        save_months("premiums/set", fields, {"fallback": FALLBACKS[currency]}, currency=currency)
+    for (origin, destination), costs in MONTH_FREIGHT.items():
+        route = {"origin": origin, "destination": destination}
+        save_months("freight/set_months", costs, {}, route=route)
+
+
+def save_months(export, fields_by_month, other_fields, **subject):
+    was = call(f"{export.split('/')[0]}/form_for", **subject)
+    months = [{**entry, **fields_by_month.get(entry["month"], {})} for entry in was["months"]]
+    call(export, change={"was": was, "now": {**was, **other_fields, "months": months}}, **subject)
 
 
 def invite(name, log_path):
@@ -169,15 +219,17 @@ def fill_board():
 
 
 def find_meetings(tickets):
-    """Returns the rank of each bid and offer that meet, by their ids. A margin in yuan is below any
-    in dollars."""
+    """Returns the rank of each bid and offer that meet, by their ids. A margin in dollars is above
+    any in yuan, which is above any in guaraníes."""
     meetings = {}
     for bid_id, bid in tickets.items():
         for offer_id, offer in tickets.items():
             if (bid["side"], offer["side"], bid["month"]) == ("bid", "offer", offer["month"]):
                 left = if_known(margin, bid, offer)
                 if left is not None and left >= 0:
-                    meetings[bid_id, offer_id] = offer["price"]["currency"] in RATES, left
+                    currency = offer["price"]["currency"]
+                    is_rated = currency in rates_in(offer["month"])
+                    meetings[bid_id, offer_id] = is_rated, currency == "cny", left
     return meetings
 
 
@@ -185,7 +237,8 @@ def lacked_for(bid, offer):
     route = offer["place"], bid["place"]
     if route[0] != route[1] and route not in FREIGHT:
         return f"No freight for {route[0]} → {route[1]}"
-    return "No CNY exchange rate"
+    hauls = [freight_in(bid["month"], route)] if route in FREIGHT else []
+    return lacked_rates([offer["price"], *hauls], bid["price"], bid["month"])[0]
 
 
 def find_suspects(tickets, terms):
@@ -239,6 +292,15 @@ def check_heads_list(tickets, suspects):
     assert len(listed) > 1 and listed == sorted(counts.items(), key=lambda gap: (-gap[1], gap[0]))
 
 
+def check_month_rates(book):
+    shown = [rate["text"] for rate in book["rates"]]
+    for currency, text in zip(["brl", "pyg"], shown, strict=True):
+        if rate := rates_in(book["month"]).get(currency):
+            assert Fraction(text.split()[1].replace(",", "")) == rate, text
+        else:
+            assert [text] == lacked_rates([TRADERS_TERMS], {"currency": currency}, book["month"])
+
+
 def check_board(tickets, meetings, terms):
     call("reading/choose", terms=terms)
     started = time.monotonic()
@@ -251,6 +313,7 @@ def check_board(tickets, meetings, terms):
     suspects = find_suspects(tickets, terms)
     check_heads_list(tickets, suspects | find_suspects(tickets, TRADERS_TERMS))
     for book in books:
+        check_month_rates(book)
         check_marks(book, suspects)
         check_side(book["bids"], tickets, terms, is_bids=True)
         check_side(book["offers"], tickets, terms, is_bids=False)
