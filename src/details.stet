@@ -150,6 +150,7 @@ fn pairs_on_board(db: State, user: User, reader: Viewpoint, listing: Listing) ->
     }
   }
 
+  // The reader's figures are for this month alone, and `pairs_with` drops any other month's posts.
   live = access.live_posts(db, user, reader.now)
   others = live.map(signed => Listing(db, reader, signed))
   pairs = pairs_with(reader, listing, others)

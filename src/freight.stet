@@ -89,6 +89,18 @@ fn CostForm.new(saved: Freight, now: Moment) -> CostForm {
   CostForm { months }
 }
 
+fn CostForm.filled(self) -> Map<YearMonth, Quote> {
+  claim every month: YearMonth { @gives(month, result.get(month)) }
+
+  var filled = Map<YearMonth, Quote>()
+  for entry in @months {
+    amount = entry.amount else continue
+    filled[entry.month] = Quote { amount, currency: entry.currency, unit: entry.unit }
+  }
+
+  filled
+}
+
 // Returns none if the route has been removed.
 export query form_for(_user: User, db: State, now: Now, route: Route) -> CostForm? {
   CostForm(try db.freight.get(route.ends()), now)
@@ -101,16 +113,31 @@ export mutation set_months(
   route: Route,
   change: Edit<CostForm>,
 ) -> CostForm {
-  saved = db.freight.get(route.ends()) else fail calls.not_found("That route has been removed.")
-  typed = change.over(CostForm(saved, tx.now))
-  var filled = Map<YearMonth, Quote>()
-  for entry in typed.months {
-    amount = entry.amount else continue
-    catalog.check_unit(db, entry.unit)
-    filled[entry.month] = Quote { amount, currency: entry.currency, unit: entry.unit }
+  // What's saved is what was typed, on a form that had every figure as it now stands.
+  claim if succeeds {
+    (old db).freight.row(route.ends()) is some(before)
+      and change.over(CostForm(before, tx.now)) returns sent
+      and db.freight.row(route.ends()) is some(kept)
+      and kept.cost == before.cost
+      and every month: YearMonth { sent.gives(month, kept.months.saved.get(month)?.figure) }
   }
 
+  claim if succeeds { db.freight.differs_only_at(old db.freight, route.ends()) }
+
+  saved = db.freight.get(route.ends()) else fail calls.not_found("That route has been removed.")
+  filled = change.over(CostForm(saved, tx.now)).filled()
+  for _, cost in filled { catalog.check_unit(db, cost.unit) }
   freight = Freight { ..saved, months: saved.months.replaced_by(filled, tx.now) }
   db.freight.put(route.ends(), freight)
   CostForm(freight, tx.now)
+}
+
+// ## For claims
+
+// Whether the form has this cost for the month. None is for a month that it leaves blank.
+spec fn CostForm.gives(self, month: YearMonth, cost: Quote?) -> Bool {
+  Quote { amount, currency, unit } = cost
+    else return every entry in @months { entry.month != month or entry.amount is none }
+
+  any entry in @months { entry == CostEntry { month, amount, currency, unit } }
 }

@@ -13,6 +13,13 @@ pub fn Monthly.get<T: Copy>(self, month: YearMonth, now: Moment) -> Dated<T>? {
 }
 
 pub fn Monthly.forget_ended<T>(edit self, now: Moment) {
+  claim every month: YearMonth {
+    identical(
+      @saved.get(month),
+      if month < open_month(now) { none } else { (old @saved).get(month) },
+    )
+  }
+
   @saved.retain((month, _) => not is_over(month, now))
 }
 
@@ -22,15 +29,26 @@ pub fn Monthly.replaced_by<T: Copy + Equal>(
   typed: Map<YearMonth, T>,
   now: Moment,
 ) -> Monthly<T> {
+  spec first = open_month(now)
+  claim succeeds == every month, _ in typed {
+    0 <= 12 * (month.year - first.year) + month.month - first.month <= 24
+  }
+
+  claim if succeeds {
+    every month: YearMonth { identical(result.saved.get(month)?.figure, typed.get(month)) }
+  }
+
   var saved = Map<YearMonth, Dated<T>>()
   for month, figure in typed {
     check_is_open(month, now)
 
     // The form has every month, so it mustn't make those that nobody touched look fresh.
-    saved[month] = match @saved.get(month) {
-      some(earlier) if earlier.figure == figure => earlier
-      else => Dated { figure, set_at: now }
+    set_at = match @saved.get(month) {
+      some(earlier) if earlier.figure == figure => earlier.set_at
+      else => now
     }
+
+    saved[month] = Dated { figure, set_at }
   }
 
   Monthly { saved }

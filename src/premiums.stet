@@ -52,6 +52,17 @@ fn PremiumForm.new(saved: Forwards, now: Moment) -> PremiumForm {
   PremiumForm { fallback: saved.fallback, months }
 }
 
+fn PremiumForm.filled(self) -> Map<YearMonth, Millionths> {
+  claim every month: YearMonth { @gives(month, result.get(month)) }
+
+  var filled = Map<YearMonth, Millionths>()
+  for entry in @months {
+    if entry.premium is some(premium) { filled[entry.month] = premium }
+  }
+
+  filled
+}
+
 export query form_for(_user: User, db: State, now: Now, currency: Currency) -> PremiumForm {
   PremiumForm(forwards_of(db, currency), now)
 }
@@ -63,20 +74,36 @@ export mutation set(
   currency: Currency,
   change: Edit<PremiumForm>,
 ) -> PremiumForm {
+  // What's saved is what was typed, on a form that had every figure as it now stands.
+  claim if succeeds {
+    change.over(PremiumForm(forwards_of(old db, currency), tx.now)) returns sent
+      and db.forwards.row(currency.code) is some(kept)
+      and kept.fallback == sent.fallback
+      and every month: YearMonth { sent.gives(month, kept.premiums.saved.get(month)?.figure) }
+  }
+
+  claim if succeeds { db.forwards.differs_only_at(old db.forwards, currency.code) }
+
   check_has_rates(currency)
   saved = forwards_of(db, currency)
   typed = change.over(PremiumForm(saved, tx.now))
-  var filled = Map<YearMonth, Millionths>()
-  for entry in typed.months {
-    if entry.premium is some(premium) { filled[entry.month] = premium }
-  }
-
   forwards = Forwards {
-    premiums: saved.premiums.replaced_by(filled, tx.now),
+    premiums: saved.premiums.replaced_by(typed.filled(), tx.now),
     fallback: typed.fallback,
   }
 
   db.forwards.put(currency.code, forwards)
   check_month_rates(db, currency)
   PremiumForm(forwards, tx.now)
+}
+
+// ## For claims
+
+// Whether the form has this premium for the month. None is for a month that it leaves blank.
+spec fn PremiumForm.gives(self, month: YearMonth, premium: Millionths?) -> Bool {
+  if premium is none {
+    return every entry in @months { entry.month != month or entry.premium is none }
+  }
+
+  any entry in @months { entry.month == month and entry.premium == premium }
 }

@@ -59,7 +59,7 @@ pub fn forwards_of(db: State, currency: Currency) -> Forwards {
 
 // Returns the figures for one delivery month.
 pub fn sheet(db: State, month: YearMonth, now: Moment) -> RateSheet {
-  // It has just the figures that are saved.
+  // It has just the figures that are saved, and none that's another month's.
   claim result.month == month
   claim every currency: Currency {
     result.exchange_rates.get(currency)?.units == rate_in_millionths(db, currency, month, now)
@@ -70,32 +70,81 @@ pub fn sheet(db: State, month: YearMonth, now: Moment) -> RateSheet {
   }
 
   claim every unit: Text { result.units.get(unit) == db.units.row(unit) }
-  claim every route: Route { result.freight.get(route) == cost_in(db, route, month, now) }
+  claim every route: Route {
+    result.freight.get(route) == saved_cost(db, route, month, now)
+  }
 
-  var found = RateSheet { month }
-  for currency in Currency.all {
-    spot = db.exchange_rates.get(currency.code)?.per_dollar else continue
-    forwards = forwards_of(db, currency)
-    found.spots[currency] = spot
-    if forwards.premiums.get(month, now) is some(premium) {
-      found.premiums[currency] = premium.figure
-      found.exchange_rates[currency] =
-        with_premium(spot, premium.figure) else panic("every save checks the range")
-    } else if forwards.fallback is :use_spot {
-      found.exchange_rates[currency] = spot
+  // Once a head has ruled spot out, it never stands in for a month's rate.
+  claim every currency: Currency {
+    if db.forwards.row(currency.code) is some(saved)
+        and saved.fallback is :no_rate
+        and result.exchange_rates.has(currency) {
+      saved.premiums.saved.has(month)
     }
   }
 
-  for row in db.units.all() { found.units[row.key()] = row.value() }
-  for row in db.freight.all() {
-    (origin, destination) = row.key()
-    (route, freight) = (Route { origin, destination }, row.value())
-    own = freight.months.get(month, now)?.figure
-    found.freight[route] = own else freight.cost
-    if own is not none { _ = found.routes_with_own_cost.add(route) }
+  (freight, routes_with_own_cost) = costs_in(db, month, now)
+  RateSheet {
+    month,
+    exchange_rates: by_currency(currency => rate_in(db, currency, month, now)),
+    units: db.units.all().to_map(),
+    freight,
+    spots: by_currency(currency => db.exchange_rates.get(currency.code)?.per_dollar),
+    premiums: by_currency(currency => forwards_of(db, currency).premiums.get(month, now)?.figure),
+    routes_with_own_cost,
+  }
+}
+
+fn by_currency<T: Copy>(figure_for: pure fn(Currency) -> T?) -> Map<Currency, T> {
+  claim every currency: Currency { identical(result.get(currency), figure_for(currency)) }
+
+  var found = Map<Currency, T>()
+  for at, currency in Currency.all {
+    invariant every other: Currency {
+      identical(found.get(other), if Int(other) < at { figure_for(other) } else { none })
+    }
+
+    if figure_for(currency) is some(figure) { found[currency] = figure }
   }
 
   found
+}
+
+fn rate_in(db: State, currency: Currency, month: YearMonth, now: Moment) -> PerDollar? {
+  claim result?.units == rate_in_millionths(db, currency, month, now)
+
+  spot = try db.exchange_rates.get(currency.code)?.per_dollar
+  forwards = forwards_of(db, currency)
+  if forwards.premiums.get(month, now) is some(premium) {
+    return with_premium(spot, premium.figure) else panic("every save keeps the rates in range")
+  }
+
+  if forwards.fallback is :use_spot { spot } else { none }
+}
+
+// Returns each route's cost, and the routes for which that's the month's own.
+fn costs_in(db: State, month: YearMonth, now: Moment) -> (Map<Route, Quote>, Set<Route>) {
+  claim every route: Route { result.0.get(route) == saved_cost(db, route, month, now) }
+
+  var costs = Map<Route, Quote>(), with_own_cost = Set<Route>()
+  for row in db.freight.all() {
+    invariant every known: Route {
+      costs.get(known)
+        == if _rest.rows_left().has(known.ends()) {
+          none
+        } else {
+          saved_cost(db, known, month, now)
+        }
+    }
+
+    (origin, destination) = row.key()
+    (route, freight) = (Route { origin, destination }, row.value())
+    own = freight.months.get(month, now)?.figure
+    costs[route] = own else freight.cost
+    if own is not none { _ = with_own_cost.add(route) }
+  }
+
+  (costs, with_own_cost)
 }
 
 // ## For claims
@@ -107,7 +156,7 @@ spec fn rate_in_millionths(db: State, currency: Currency, month: YearMonth, now:
   if db.forwards.row(currency.code)?.fallback == :no_rate { none } else { spot.units }
 }
 
-spec fn cost_in(db: State, route: Route, month: YearMonth, now: Moment) -> Quote? {
+spec fn saved_cost(db: State, route: Route, month: YearMonth, now: Moment) -> Quote? {
   freight = try db.freight.row(route.ends())
   if freight.months.saved.get(month) is some(own) and open_month(now) <= month { return own.figure }
   freight.cost

@@ -118,7 +118,9 @@ pub State is saved_state.Stored {
       before.exchange_rates,
       (code, _, _) => after.first_bad_month(code) is none,
     ) and forwards.all_changes(before.forwards, (code, _, _) => after.first_bad_month(code) is none)
-    tx.guard_rule("every month's rate is above 0 and at most 1,000,000", rates_in_range)
+    kept_range =
+      tx.keeps_rule("every month's rate is above 0 and at most 1,000,000", rates_in_range)
+    proved require kept_range
 
     tx.guard_rule(
       "a route names a unit and places that the desk has",
@@ -149,6 +151,11 @@ pub State is saved_state.Stored {
 
 // Returns the earliest month whose premium puts this currency's rate out of range.
 pub fn State.first_bad_month(self, code: Str) -> YearMonth? {
+  claim if result is some(first) { @is_bad_month(code, first) }
+  claim every month: YearMonth {
+    if @is_bad_month(code, month) { result is some(first) and first <= month }
+  }
+
   spot = try @exchange_rates.get(code)?.per_dollar
   premiums = try @forwards.get(code)?.premiums.saved
   premiums.keys().filter(month => with_premium(spot, premiums[month].figure) is none).min()
@@ -220,4 +227,12 @@ fn new_posts_have_room(before: State, after: State, now: Moment) -> Bool {
     live.count(other => other.read(author)?.ticket.month == row.read(author)?.ticket.month)
       <= max_live_per_month
   })
+}
+
+// ## For claims
+
+spec fn State.is_bad_month(self, code: Str, month: YearMonth) -> Bool {
+  @exchange_rates.row(code) is some(spot)
+    and @forwards.row(code)?.premiums.saved.get(month) is some(premium)
+    and not (0 < spot.per_dollar.units + premium.figure.units <= 1_000_000 * 1_000_000)
 }
