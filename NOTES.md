@@ -42,9 +42,9 @@ Prices:
 - A save of spot or of premiums is refused if it would leave a month's rate at or below 0, or above 1,000,000. The refusal names the earliest such month.
 - A route's cost for a month, in any currency and unit, replaces its usual cost for that month and direction. Either is converted at the month's rates. There are no taxes or port fees.
 - One form for each currency or route takes every month that can be posted for, and saves all of its changes or none. A currency's also has its choice of "Use spot". A blank clears a month, and 0 is a figure. If another head has changed any of the form meanwhile, it shows that before it saves.
-- A month's figure is as old as its last change, so saving the form doesn't make the other months look fresh.
+- Rates shows each currency's and route's two nearest figures, and opens a list of them all. A premium or a month's cost is as old as its last change, so saving the form doesn't make the other months look fresh.
 - Removing a route removes its months' costs, and the head is told so first.
-- Once a month is over, its figures count as cleared everywhere, even on an ended post's sheet.
+- Once a month is over, its figures count as cleared everywhere, even on an ended post's sheet. If such a post is unconverted, its sheet says that the month is over, and not that the head can add the figure.
 - The board's top line has the spot rates. Under each month's heading is that month's rate for each currency that has a spot, or else that it's missing.
 - Arithmetic that uses a month's own figure names the month, and shows how spot and the premium make the rate.
 - A change to a rate, a unit's size or a freight cost applies at once to every post. A rate doesn't lapse, but its age is shown.

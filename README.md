@@ -1,6 +1,6 @@
 # Soybean Desk
 
-A price board for a soybean export desk. Traders post bids and offers, and each reads them all in their own currency, unit and delivery point. Bids that meet offers after freight are flagged, and any price or flag opens to show its arithmetic. A bid and an offer that seem to meet but can't be compared say why, and a page that's out of date hides its flags. The desk head keeps the exchange rates, units and freight, and invites everyone else. NOTES.md has the rules and the open questions.
+A price board for a soybean export desk. Traders post bids and offers, and each reads them all in their own currency, unit and delivery point. Bids that meet offers after freight are flagged, and any price or flag opens to show its arithmetic. A bid and an offer that seem to meet but can't be compared say why, and a page that's out of date hides its flags. The desk head keeps the exchange rates, units and freight, and invites everyone else. Each delivery month can have its own premium over spot, and its own freight costs. NOTES.md has the rules and the open questions.
 
     ADMIN_EMAIL=you@example.com ADMIN_PASSWORD=a-long-password stet run
 
@@ -10,10 +10,17 @@ Open http://127.0.0.1:8080, and sign in with those to be the desk head. Fill in 
 `stet prove` shows these for every input.
 
 Prices:
-- Each row of the board is worked out from the saved post, the saved rates and the reader's own terms. A post's sheet gives the same figure.
+- Each row of the board is worked out from the saved post, its own month's figures and the reader's own terms. A post's sheet gives the same figure.
 - A restated price is exactly the posted price, plus or minus the desk's freight between the two places. If both ways are priced, an offer uses the haul to the reader, and a bid the haul from them.
 - A price is converted just when the desk has every figure that it needs. Otherwise, the figure that it names is one that it needs and the desk lacks.
 - Rounding gives the nearest figure, and a half goes away from zero.
+
+Months:
+- A month's rate is exactly spot plus that month's premium. With no premium it's spot if the currency is set to "Use spot", and otherwise there's none. With no spot there's none either.
+- A month's freight is the route's cost for that month and direction, or else its usual cost. Once a month is over, its premiums and costs aren't used.
+- No other month's premium or cost goes into those figures. They're the ones that the month's rows, flags and marks use, and the flags on its sheets and previews.
+- No save leaves a month's rate at or below 0, or above 1,000,000. The function that finds the month for a refusal gives the earliest such month.
+- If a currency's or a route's form is saved, its months then have just what was typed, with a blank for none, and so has the choice of "Use spot". No other currency's premiums or route's costs change, and nor does the usual cost. That a good form is accepted is only tested.
 
 Posts:
 - Every live post is on the board once, under its month and side, and no other post is.
@@ -32,35 +39,39 @@ Marks:
 - A row is marked "Not compared" just when it's one of a bid and an offer in its month that the desk lacks a figure to compare, though the bid's exact price is at least the offer's in the reader's terms.
 - Its reason is what a verdict on that pair says is missing, for the first such post on the other side. A marked row's price and count of flags follow the same rules as any other's.
 
-Only a desk head can change a rate, a unit, a place or a route, and nobody can change someone else's terms.
+Only a desk head can change a spot rate, a premium, the choice of "Use spot", a unit, a place, a route or a month's cost, and nobody can change someone else's terms.
 
 The proofs stop at what the server's functions return, so they don't cover signing in, sending a reply or drawing the page. They say nothing of a call that panics, and they take the word of Stet's store for how rows and indexes work. The rules about changes don't cover rows that another release saved.
 
 ## What's checked at run time
-Every save checks that a route's places and unit exist, that nothing in use is removed, that a new name isn't another's but for case or spacing, that a new post leaves its author at most 50 live ones in its month, and that only a desk head sets someone else's name.
+Every save checks that a route's places and units exist, its months' included, that nothing in use is removed, that a new name isn't another's but for case or spacing, that a new post leaves its author at most 50 live ones in its month, and that only a desk head sets someone else's name.
 
 ## What's only tested
 - Writing out figures and their arithmetic, how many decimals a figure gets, and the margin on a flag in the reader's terms. On generated desks, src/arithmetic.tests redoes each shown step from its text, and checks that the last one rounds to the figure on the board or the flag.
 - The order of rows, months and pairs, which six pairs a month shows and that they differ, the wording of what's missing, the name on a post and whether it's marked as the reader's own, whether its author has left, My posts and the desk head's two lists of gaps.
-- That a rate, a unit's size, a freight cost and a reader's terms are saved as they were entered.
+- That a spot rate, a unit's size, a usual freight cost and a reader's terms are saved as they were entered.
+- The rates under each month's heading, the lists on Rates and their ages, which months a form has, and that removing a route removes its months' costs.
+- That a head can't overwrite or remove a newer figure without being told, also when several save at once.
+- That a desk which the release before premiums saved opens with the same prices. test/old_desk has that release's files.
 - When a month is over, accounts, and that a visitor sees nothing.
 - That no reply gives away a trader's email address, or the price on a withdrawn post.
 - Everything on the page, including lost replies, races and a restart. That a page which is out of date shows no flag is tried in src/freshness.tests, on each screen that has one and in four kinds of outage.
-- The built server at full size. test/full_board.py gives it 1,000 live posts, among others that were withdrawn, repriced or left to expire. It checks every price, reason, rank, mark and count, and a sample of sheets and previews, against Python's fractions. That board takes about 30 ms. Matching compares every pair in a month, so 1,000 posts in one month that all meet, which takes 20 traders at their limit, take about 0.25 s.
+- The built server at full size. test/full_board.py gives it 1,000 live posts, among others that were withdrawn, repriced or left to expire, in four months that each have different figures. It checks every price, reason, rank, mark and count, and a sample of sheets and previews, against Python's fractions. That board takes about 30 ms. Matching compares every pair in a month, so 1,000 posts in one month that all meet, which takes 20 traders at their limit, take about 0.25 s.
 
 `stet test --scripts` runs all of that, and needs Node 22.15 or later, Python 3 and Chromium.
 
 ## Reading the code
 - src/state.stet has what's saved and the rules for changing it, and src/access.stet says who may read a post.
-- The arithmetic is in plain functions. In src/, read fraction, rate_sheet, restating, matching and then suspects.
+- The arithmetic is in plain functions. In src/, read fraction, rate_sheet, restating, matching and then suspects. A rate sheet is for one month, and `sheet` in src/rates.stet makes it from what's saved.
 - A function's claims are at its top, and what they name is under "For claims". The rule for a flag is `should_flag`, in src/matching.stet. src/proofs/ has only lemmas.
 - src/routes.stet lists the files that the page calls. The page is in site/src/, and share/ has what both sides use.
 - Any view that says whether two posts meet has to ask site/src/connection.stet if the page is out of date.
 
-The page uses Stet's look, data table, dialogs, tabs, toasts, relative times and icons. It leaves out the combobox and menus, since each list of choices is short enough for a plain select, and panes, since a post opens in a sheet that also suits a phone. It has no keyboard shortcuts or tooltips, since its few actions are all labeled buttons. The arithmetic is a few fixed lines, so it isn't a data table.
+The page uses Stet's look, data table, dialogs, tabs, toasts, relative times and icons. It leaves out the combobox and menus, since each list of choices is short enough for a plain select, and panes, since a post opens in a sheet that also suits a phone. It has no keyboard shortcuts or tooltips, since its few actions are all labeled buttons. The arithmetic is a few fixed lines, so it isn't a data table. The forms for months aren't its grid, which hands over each edit as it's made, since they have to save all or none and show another head's changes.
 
 ## Putting it online
 For a hosting service, run `stet release --verify --target x86_64-linux-gnu` and then `stet deploy docker`, which adds a Dockerfile and out/backup. Ship everything in out/, and give it these settings. `stet doc DEPLOY BACKUPS` has the rest.
+- Once a premium, a month's cost or "Have no rate" has been saved, an earlier release won't start on the data. So take a backup before you upgrade.
 - HOST=0.0.0.0 serves other machines, and PORT is 8080 by default. HOSTS lists the names that people call it by, separated by commas, such as notes.example.com or a router's nas.lan or nas.fritz.box. The server refuses any other, apart from an address or a local name such as localhost.
 - STET_BEHIND_PROXY=https says that a proxy in front of it handles TLS. With no proxy, as on a local network, set it to `none`. Passwords and cookies then travel unencrypted.
 - DATA is the folder that it saves in, which has to be on a disk that lasts. After the first start, set DATA_THERE=1, so that it won't start empty if that disk is missing. Back it up with `out/backup --from FOLDER --to NEW_FOLDER`, and never with cp.
