@@ -10,7 +10,7 @@ import ./people { invited }
 import ./premiums { set_fallback, set_premiums }
 import ./rates { set_rate }
 import ./restating { from_port, inland }
-import ./sample_desk { inland_offer, may, open_desk, port_bid, reais_a_ton, trader }
+import ./sample_desk { inland_offer, may, open_desk, port_bid, reais_a_ton, to_port, trader }
 import ./posts
 import ./reading
 import ./details
@@ -56,6 +56,7 @@ test "only a desk head can tell what a trader's email address is" with scenarios
         said = Ticket { ..inland_offer(104), place, note: "ann@example.com" }
         _ = outsider.post_call(Server.reading.choose(Terms { ..inland, place }))
         _ = outsider.post_call(Server.details.preview(said))
+        _ = outsider.post_call(Server.freight.form_for(Route { ..to_port, origin: place }))
         _ = outsider.post_call(Server.posts.add(said))
         _ = outsider.post_call(Server.posts.replace(own_id, said))
         _ = outsider.post_call(
@@ -79,6 +80,7 @@ test "nobody else can tell what a withdrawn post said" with scenarios {
     )
 
     _ = bo.send(Server.details.preview(inland_offer(104)))
+    _ = bo.send(Server.freight.form_for(to_port))
     _ = bo.send(Server.posts.add(inland_offer(104)))
   })
 }
