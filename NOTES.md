@@ -1,7 +1,8 @@
 # Notes
 
 ## Open questions for the owner
-There are none.
+- Should a post have "Bid at this price" or "Offer at this price" if the two couldn't be flagged? With freight only from Sorriso to Santos, a reader at Sorriso gets a price for a Santos offer, but no bid of theirs can meet it, since the haul back has no cost. The same goes for a reader at Santos and a Sorriso bid. For now the rule for flags stands, the button is there, and a line under it says that the two won't be flagged, and why.
+- Is it right that the button's price can have more decimals than the sheet shows? An offer that comes to US$ 433.333… reads US$ 433.33, and a bid of that wouldn't meet it. For now the bid is 433.3334. The other choice is a whole cent more, 433.34.
 
 ## Rules that always hold
 Who may do what:
@@ -14,6 +15,8 @@ Who may do what:
 
 Posts:
 - What a post says never changes. It's never deleted, and one that's withdrawn never comes back.
+- "Bid at this price" and "Offer at this price" only open a ticket. They post nothing, and change no post.
+- What's posted is just what the ticket's fields showed, in the name of the trader who posted it.
 - A new post expires in the future, and leaves its author at most 50 live posts for its month.
 - Every post, route and month's cost names a unit and places that the desk has.
 
@@ -58,6 +61,10 @@ Prices:
 - When a picked month loses its last post, the board shows every month until its reader picks again.
 - A month shows its six widest pairs and counts the rest. Every post that meets another is flagged in its row. Margins in a currency that has no rate come after all the others, in order of currency code, and widest first within a currency.
 - Repricing withdraws a post and adds a new one. A post that has just expired can still be repriced or withdrawn, once, and then shows as withdrawn.
+- Just under its price, a colleague's offer has "Bid at this price", and their bid "Offer at this price". It opens a ticket for the other side, with the post's month and volume, the reader's own terms, no note and 4 hours to run.
+- That ticket's price is the one that the reader reads the post at. If rounding has left that just short of meeting the post, it's the nearest price of four decimals that does meet it.
+- From there it's an ordinary ticket. Its fields stay as they are if a rate changes or the colleague's post ends. Posting it takes nothing off that post, and replaces none of the trader's own.
+- There's no such button on the reader's own post, on one that's unconverted for them, or while the page is out of date. Nor is there if the price that they read, or the one that would meet it, is 0 or less or above 1,000,000,000. It comes and goes with no click.
 - A ticket that can't be posted isn't compared. Its preview says what's wrong.
 - There's no limit on ended posts.
 - Of two equal prices, the older is listed first.
