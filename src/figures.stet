@@ -27,7 +27,7 @@ pub fn month_rates(sheet: RateSheet) -> List<MonthRate> {
 }
 
 // A cent is too coarse for a light unit. Bushels are traded in quarters of one.
-fn precision_for(sheet: RateSheet, unit: Str) -> Precision {
+pub fn precision_for(sheet: RateSheet, unit: Str) -> Precision {
   if sheet.units.get(unit) is some(kilograms) and kilograms < 50 {
     :ten_thousandths
   } else {

@@ -76,10 +76,24 @@ fn Fraction.rounded(self, precision: Precision) -> Integer {
     else panic("a denominator is positive")
 }
 
-// This is the one place where a figure is rounded. It gives text, which can't be computed with.
+// A figure that's shown is text, which can't be computed with.
 pub fn Fraction.rounded_text(self, precision: Precision) -> Text {
   count = @rounded(precision)
   written(count.negative, count, precision)
+}
+
+// The figure that `rounded_text` writes, for a ticket's price. It's none if that's too large.
+pub fn Fraction.nearest_amount(self, precision: Precision) -> TenThousandths? {
+  require precision != :millionths
+
+  TenThousandths.units(try @rounded(precision).mul_int(10_000 / precision.scale).to_int())
+}
+
+// Rounds to the decimals that a ticket's price can have. It's none if that's too large.
+pub fn Fraction.to_amount(self, rounding: Round) -> TenThousandths? {
+  count = @numerator.mul_int(10_000).div_rounded(@denominator, rounding)
+    else panic("a denominator is positive")
+  TenThousandths.units(try count.to_int())
 }
 
 // Writes the figure without rounding it. If it goes on past six decimals, it ends in "…".
