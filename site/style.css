@@ -119,6 +119,7 @@ dialog.board-sheet { width: 32rem; max-width: 100vw }
 .board-sheet h3 { margin-top: 0.5rem }
 .headline p { color: var(--muted-foreground) }
 .headline strong { display: block; font-size: 2rem; line-height: 1.2; color: var(--side) }
+.counter { display: grid; justify-items: start; gap: 0.375rem }
 .facts { display: grid; grid-template-columns: 6rem minmax(0, 1fr); gap: 0.375rem 1rem; align-items: baseline; overflow-wrap: anywhere }
 .facts dt { color: var(--muted-foreground) }
 .facts dd { margin: 0 }

@@ -4,6 +4,7 @@ import ../share/terms { Terms }
 import ../share/ticket { Ticket }
 import ./access { SignedPost }
 import ./arithmetic { Comparison, Part, compare, explain }
+import ./countering { Counter, counter_to }
 import ./listings { Listing, figure_of }
 import ./matching { prices_meet, should_flag, should_flag_either }
 import ./monthly { is_over }
@@ -19,7 +20,7 @@ import ./viewpoint { Viewpoint, viewpoint_of }
 
 part proofs/details
 
-// `working` is empty if the post is unconverted.
+// `working` is empty if the post is unconverted. `counter` is only for a colleague's post.
 pub data PostDetails {
   listing: Listing,
   status: Status,
@@ -28,6 +29,7 @@ pub data PostDetails {
   terms: Terms,
   working: List<Part>,
   pairs: List<Pair>,
+  counter: Counter?,
 }
 
 // `comparison` is none if a rate is missing, which the verdict then names.
@@ -67,6 +69,7 @@ export query of_post(user: User, db: State, now: Now, id: Text) -> PostDetails? 
     terms: reader.terms,
     working: explain(reader.sheet, signed.post.ticket, reader.terms) catch _ { [] },
     pairs,
+    counter: if listing.is_mine { none } else { counter_to(reader.sheet, signed.post.ticket, reader.terms) },
   }
 }
 

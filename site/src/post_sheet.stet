@@ -1,6 +1,7 @@
 // One post in full, over the board.
 import locale
 import ../../share/ticket { month_label }
+import ../../src/countering { Counter }
 import ../../src/details { PostDetails }
 import ./author_buttons { AuthorButtons }
 import ./authors { Author }
@@ -8,6 +9,7 @@ import ./board_screen { BoardLayout }
 import ./connection
 import ./flags { PairCards }
 import ./sheets { BoardSheet, Line, Working }
+import ./ticket_form { open_ticket }
 
 view PostSheet(id: Text) at "/posts/{id}" in BoardLayout {
   live found = await Server.details.of_post(id)
@@ -20,6 +22,9 @@ view PostSheet(id: Text) at "/posts/{id}" in BoardLayout {
   <BoardSheet title={@title}>
     if @found is some(shown) {
       <Headline shown={shown}/>
+      if shown.counter is some(counter) and not connection.is_out_of_date {
+        <CounterButton counter={counter}/>
+      }
       <Facts shown={shown}/>
       if shown.listing.figure is :converted(price) {
         <h3>"The arithmetic"</h3>
@@ -56,6 +61,19 @@ view Headline(shown: PostDetails) {
     }
     if shown.listing.is_mine and shown.status is :live {
       <AuthorButtons id={shown.listing.id} said={shown.listing.ticket}/>
+    }
+  </div>
+}
+
+view CounterButton(counter: Counter) {
+  live side = counter.ticket.side
+
+  <div class="counter">
+    <button class="primary {@side.name}" on.click={open_ticket(:countering(counter.ticket))}>
+      "{@side.title} at this price"
+    </button>
+    if counter.not_compared is some(reason) {
+      <small class="muted">"{reason}, so the two won't be flagged."</small>
     }
   </div>
 }

@@ -16,6 +16,7 @@ pub type Start =
   | fresh(side: Side, terms: Terms)
   | replacing(id: Text, earlier: Ticket)
   | again(earlier: Ticket)
+  | countering(suggested: Ticket)
 
 var start: Start? = none
 
@@ -38,7 +39,7 @@ fn fill_in(edit draft: Draft<Ticket>, from: Start, now: Moment) {
       draft.expires_at.set(from_now(:session, now))
     }
     :replacing(_, earlier) => draft.set(earlier)
-    :again(earlier) => draft.set(Ticket { ..earlier, expires_at: from_now(:session, now) })
+    :again(said) | :countering(said) => draft.set(Ticket { ..said, expires_at: from_now(:session, now) })
   }
 }
 

@@ -1,0 +1,174 @@
+// "Bid at this price" and "Offer at this price", through the page.
+import test_tabs { BrowserTab, css }
+import server/scenarios { TestClient, becomes_true, wait }
+import ../share/ticket { Ticket }
+import ./board
+import ./forward_desk { bids, cards, june, offers }
+import ./main { play }
+import ./posts
+import ./premiums { set_premiums }
+import ./rates { set_rate }
+import ./restating { at_port, inland }
+import ./sample_desk { for_a_day, inland_offer, may, open_desk, port_bid, trader }
+
+with scenarios, test_tabs
+
+const bid_button = "Bid at this price"
+const offer_button = "Offer at this price"
+
+data Desk { head: TestClient, ana: TestClient, bo: TestClient, offer_id: Text, bid_id: Text }
+
+// It's 2 March 2027. Ana reads inland, and Bo at the port. Their posts are a little apart.
+fn quiet_desk() -> Desk {
+  wait(24h)
+  (head, ana, bo) = (open_desk(), trader("Ana", inland), trader("Bo", at_port))
+  offer = Ticket { ..inland_offer(105), tons: 1800, note: "Farm lot 7" }
+  offer_id = ana.send(Server.posts.add(for_a_day(offer)))
+  Desk { head, ana, bo, offer_id, bid_id: bo.send(Server.posts.add(for_a_day(port_bid(420)))) }
+}
+
+fn Desk.bo_on_offer(self) -> BrowserTab { @bo.open_tab("/posts/{@offer_id}") }
+fn Desk.ana_on_bid(self) -> BrowserTab { @ana.open_tab("/posts/{@bid_id}") }
+
+// Each live post, with the bids first and the best of each side on top.
+fn Desk.posts(self) -> List<Text> {
+  books = @ana.send(Server.board.current())?.books else []
+  books.flat_map(book => book.bids + book.offers).map(row => {
+    volume = row.ticket.tons.map(tons => ", {tons} t") else ""
+    "{row.author} {row.ticket.side.name}s {row.ticket.label()}{volume}"
+  })
+}
+
+const anas_offer = "Ana offers R$ 105.00/sack at Sorriso for May 2027, 1800 t"
+const bos_bid = "Bo bids US$ 420.00/ton at Santos for May 2027"
+
+fn fields(tab: BrowserTab) -> List<Text> {
+  ["Price", "Currency", "Per", "Month", "Place", "Metric tons", "Expires", "Note (optional)"].map(
+    label => tab.value(label)
+  )
+}
+
+fn verdict(tab: BrowserTab) -> List<Text> { tab.texts(css(".preview strong")) }
+fn has_button(tab: BrowserTab) -> Bool { tab.screen().contains("at this price") }
+
+test "a bid at a colleague's price meets their offer, and changes no other post" {
+  play(() => {
+    desk = quiet_desk()
+    (anas, bos) = (desk.ana.open_tab("/"), desk.bo.open_tab("/"))
+    bos.click(css(".offer .row-link"))
+    expect cards(anas).is_empty() and not bos.is_visible(offer_button)
+    bos.click(bid_button)
+    expect bos.is_visible("Bid to buy") and verdict(bos) == ["Meets exactly"]
+    expect fields(bos)
+      == ["430.0000", "usd", "ton", "2027-05", "Santos", "1800", "2027-03-02T13:00", ""]
+    expect desk.posts() == [bos_bid, anas_offer]
+
+    bos.click("Post the bid")
+    bos.click("Close")
+    wait(1s)
+    expect cards(anas) == ["Meets exactly"] and cards(bos) == ["Meets exactly"]
+    expect bids(anas) == ["R$ 105.00", "R$ 102.00"]
+    expect desk.posts()
+      == ["Bo bids US$ 430.00/ton at Santos for May 2027, 1800 t", bos_bid, anas_offer]
+  })
+}
+
+test "on a phone the button is in view under the price, and gives an offer with no volume" {
+  play(() => {
+    desk = quiet_desk()
+    anas = desk.ana_on_bid()
+    anas.resize(320, 568)
+    (price, button) = (anas.bounding_box(css(".headline")), anas.bounding_box(offer_button))
+    expect 0 <= button.y - (price.y + price.height) < 24 and button.y + button.height < 568
+    expect 0 <= button.x and button.x + button.width <= 320
+
+    anas.click(offer_button)
+    expect anas.is_visible("Offer to sell")
+    expect fields(anas)
+      == ["102.0000", "brl", "sack", "2027-05", "Sorriso", "", "2027-03-02T13:00", ""]
+    anas.click("Post the offer")
+    bos = desk.bo.open_tab("/")
+    expect offers(bos) == ["US$ 420.00", "US$ 430.00"] and cards(bos) == ["Meets exactly"]
+  })
+}
+
+test "the price is at the month's rate, and stays as it is when that changes" {
+  play(() => {
+    desk = quiet_desk()
+    set_premiums(desk.head, :brl, [(may, 0.25)])
+    anas = desk.ana_on_bid()
+    anas.click(offer_button)
+    opened = fields(anas)
+    expect opened[0] == "108.3000" and verdict(anas) == ["Meets exactly"]
+
+    set_premiums(desk.head, :brl, [(may, none)])
+    wait(1s)
+    expect fields(anas) == opened and verdict(anas) == ["Short by R$ 6.30/sack"]
+    anas.click("Cancel")
+    expect desk.posts() == [bos_bid, anas_offer]
+
+    anas.click(offer_button)
+    expect anas.value("Price") == "102.0000"
+  })
+}
+
+test "what's posted is the ticket as the trader changed it" {
+  play(() => {
+    desk = quiet_desk()
+    bos = desk.bo_on_offer()
+    bos.click(bid_button)
+    bos.type("Price", "425")
+    bos.type("Metric tons", "500")
+    expect verdict(bos) == ["Short by US$ 5.00/ton"]
+    bos.click("Post the bid")
+    bos.click("Close")
+    expect bids(bos) == ["US$ 425.00", "US$ 420.00"] and bos.count(css(".flag, .pair")) == 0
+    expect desk.posts()
+      == ["Bo bids US$ 425.00/ton at Santos for May 2027, 500 t", bos_bid, anas_offer]
+  })
+}
+
+test "the ticket outlasts the post that it came from" {
+  play(() => {
+    desk = quiet_desk()
+    bos = desk.bo_on_offer()
+    bos.click(bid_button)
+    opened = fields(bos)
+    desk.ana.send(Server.posts.withdraw(desk.offer_id))
+    expect becomes_true(3s, () => bos.is_visible("There are no offers for May 2027 yet."))
+    expect fields(bos) == opened
+    bos.click("Post the bid")
+    expect desk.posts() == ["Bo bids US$ 430.00/ton at Santos for May 2027, 1800 t", bos_bid]
+    expect not has_button(bos)
+  })
+}
+
+test "there's no button on the reader's own post, or at a price of zero or below" {
+  play(() => {
+    desk = quiet_desk()
+    anas = desk.ana.open_tab("/posts/{desk.offer_id}")
+    expect anas.texts(css(".headline strong")) == ["R$ 105.00"] and not has_button(anas)
+    for (said, figure) in [(port_bid(80), "R$ 0.00"), (port_bid(70), "R$ −3.00")] {
+      anas.visit("/posts/{desk.bo.send(Server.posts.add(Ticket { ..said, month: june }))}")
+      expect anas.texts(css(".headline strong")) == [figure] and not has_button(anas)
+    }
+  })
+}
+
+test "the button comes and goes with the rate, and with the connection" {
+  set_time_limit(2m)
+  play(() => {
+    desk = quiet_desk()
+    bos = desk.bo_on_offer()
+    expect bos.is_visible(bid_button)
+    set_rate(desk.head, :brl, none)
+    expect becomes_true(3s, () => not has_button(bos))
+    set_rate(desk.head, :brl, 5)
+    expect becomes_true(3s, () => bos.is_visible(bid_button))
+
+    bos.set_network(:offline)
+    expect becomes_true(1m, () => not has_button(bos))
+    bos.set_network(:ok)
+    expect becomes_true(15s, () => bos.is_visible(bid_button))
+  })
+}
