@@ -1,15 +1,18 @@
 // "Bid at this price" and "Offer at this price", through the page.
-import test_tabs { BrowserTab, css }
+import test_tabs { BrowserTab, css, open_blank_tab, open_tab }
+import time
 import server/scenarios { TestClient, becomes_true, wait }
 import ../share/ticket { Ticket }
+import ./account { sign_in_by_form }
 import ./board
 import ./forward_desk { bids, cards, june, offers }
+import ./freight
 import ./main { play }
 import ./posts
 import ./premiums { set_premiums }
 import ./rates { set_rate }
-import ./restating { at_port, inland }
-import ./sample_desk { for_a_day, inland_offer, may, open_desk, port_bid, trader }
+import ./restating { at_port, from_port, inland }
+import ./sample_desk { for_a_day, inland_offer, may, open_desk, port_bid, reais_a_sack, trader }
 
 with scenarios, test_tabs
 
@@ -170,5 +173,117 @@ test "the button comes and goes with the rate, and with the connection" {
     expect becomes_true(1m, () => not has_button(bos))
     bos.set_network(:ok)
     expect becomes_true(15s, () => bos.is_visible(bid_button))
+  })
+}
+
+// ## Awkward cases
+
+test "a price that was rounded down for the sheet still meets, and reads the same" {
+  play(() => {
+    desk = quiet_desk()
+    id = desk.ana.send(Server.posts.replace(desk.offer_id, inland_offer(106)))
+    bos = desk.bo.open_tab("/posts/{id}")
+    expect bos.texts(css(".headline strong")) == ["US$ 433.33"]
+    bos.click(bid_button)
+    expect bos.value("Price") == "433.3334"
+    bos.click("Post the bid")
+    bos.click("Close")
+    expect bids(bos)[0] == "US$ 433.33" and cards(bos) == ["Meets by less than US$ 0.01/ton"]
+  })
+}
+
+test "the sheet says that the two won't be flagged, until the haul back is priced" {
+  play(() => {
+    desk = quiet_desk()
+    id = desk.bo.send(Server.posts.add(Ticket { ..port_bid(430), side: :offer, month: june }))
+    anas = desk.ana.open_tab("/posts/{id}")
+    expect anas.texts(css(".counter small"))
+      == ["No freight for Santos → Sorriso, so the two won't be flagged."]
+    anas.click(bid_button)
+    expect anas.value("Price") == "105.0000"
+      and verdict(anas) == ["No freight for Santos → Sorriso"]
+    anas.click("Cancel")
+
+    desk.head.send(Server.freight.add(from_port, reais_a_sack(10)))
+    expect becomes_true(3s, () => anas.count(css(".counter small")) == 0)
+    anas.click(bid_button)
+    expect anas.value("Price") == "139.0000" and verdict(anas) == ["Meets exactly"]
+  })
+}
+
+test "the button goes when the post expires, and a ticket gets its 4 hours from the press" {
+  set_time_limit(2m)
+  play(() => {
+    desk = quiet_desk()
+    brief = Ticket { ..inland_offer(105), expires_at: Clock.now() + 3m }
+    bos = desk.bo.open_tab("/posts/{desk.ana.send(Server.posts.add(brief))}")
+    wait(2m)
+    bos.click(bid_button)
+    expect bos.value("Expires") == "2027-03-02T13:02"
+    bos.click("Cancel")
+    wait(1m)
+    expect becomes_true(3s, () => not has_button(bos))
+  })
+}
+
+test "a double click on the button posts nothing" {
+  play(() => {
+    desk = quiet_desk()
+    desk.bo_on_offer().double_click(bid_button)
+    wait(1s)
+    expect desk.posts() == [bos_bid, anas_offer]
+  })
+}
+
+// The ticket opens with the focus in its price, where Enter posts it.
+test "holding Enter on the button posts nothing, and a second press posts" {
+  play(() => {
+    desk = quiet_desk()
+    bos = desk.bo_on_offer()
+    bos.focus(bid_button)
+    bos.key_down("enter")
+    for _ in 0..3 {
+      wait(500ms)
+      bos.key_repeat("enter")
+    }
+
+    bos.key_up("enter")
+    expect desk.posts() == [bos_bid, anas_offer] and bos.is_focused("Price")
+    bos.press("enter")
+    expect desk.posts().size == 3
+  })
+}
+
+test "a trader in Brazil posts the figures that their fields showed" {
+  play(() => {
+    (desk, tab) = (quiet_desk(), open_blank_tab())
+    tab.set_language("pt-BR")
+    tab.set_time_zone("America/Sao_Paulo")
+    tab.visit("/posts/{desk.offer_id}")
+    sign_in_by_form(tab, "Bo", "a-password")
+    tab.click(bid_button)
+    expect fields(tab)
+      == ["430.0000", "usd", "ton", "2027-05", "Santos", "1800", "2027-03-02T10:00", ""]
+    tab.click("Post the bid")
+    posted = desk.ana.send(Server.board.current())?.books[0].bids[0]
+    expires_at = time.parse("2027-03-02T13:00:00Z") else panic("that's a time")
+    expect posted?.author == "Bo"
+      and posted?.ticket == Ticket { ..port_bid(430), tons: 1800, expires_at }
+  })
+}
+
+test "a ticket that's left open isn't posted by whoever signs in next in that browser" {
+  play(() => {
+    (desk, tab) = (quiet_desk(), open_blank_tab())
+    tab.visit("/posts/{desk.offer_id}")
+    sign_in_by_form(tab, "Bo", "a-password")
+    tab.click(bid_button)
+
+    other = open_tab("/account")
+    other.click("Sign out")
+    sign_in_by_form(other, "Ana", "a-password")
+    if tab.is_visible("Post the bid") { tab.click("Post the bid") }
+    wait(5s)
+    expect desk.posts() == [bos_bid, anas_offer]
   })
 }
