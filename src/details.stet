@@ -56,6 +56,16 @@ export query of_post(user: User, db: State, now: Now, id: Text) -> PostDetails? 
       and shown.listing.figure == figure_of(viewpoint, shown.listing.ticket)
   }
 
+  // Only a colleague's live post can be answered, and that's at its own month's figures.
+  claim if succeeds and result is some(shown) and asked_for is some(found) {
+    if found.author_id == user.id {
+      shown.counter is none
+    } else {
+      sheet = rates.sheet(db, found.post.ticket.month, now)
+      found.post.is_live(now) and shown.counter == counter_to(sheet, found.post.ticket, shown.terms)
+    }
+  }
+
   signed = try access.visible_post(db, user, now, id)
   reader = try viewpoint_of(db, user, signed.post.ticket.month, now)
   listing = Listing(db, reader, signed)
@@ -69,7 +79,11 @@ export query of_post(user: User, db: State, now: Now, id: Text) -> PostDetails? 
     terms: reader.terms,
     working: explain(reader.sheet, signed.post.ticket, reader.terms) catch _ { [] },
     pairs,
-    counter: if listing.is_mine { none } else { counter_to(reader.sheet, signed.post.ticket, reader.terms) },
+    counter: if listing.is_mine {
+      none
+    } else {
+      counter_to(reader.sheet, signed.post.ticket, reader.terms)
+    },
   }
 }
 

@@ -85,8 +85,22 @@ pub fn Fraction.rounded_text(self, precision: Precision) -> Text {
 // The figure that `rounded_text` writes, for a ticket's price. It's none if that's too large.
 pub fn Fraction.nearest_amount(self, precision: Precision) -> TenThousandths? {
   require precision != :millionths
+  claim result?.units == @nearest_units(precision)
+    or (result is none and @nearest_units(precision).abs() > Int.max_value())
 
-  TenThousandths.units(try @rounded(precision).mul_int(10_000 / precision.scale).to_int())
+  count = @rounded(precision)
+  prove count.value().abs() == (2 * @top().abs() * precision.scale + @bottom()) / (2 * @bottom())
+  units = count.mul_int(10_000 / precision.scale)
+  prove units.value() == @nearest_units(precision)
+  TenThousandths.units(try units.to_int())
+}
+
+// The same figure, as a count of ten-thousandths.
+pub spec fn Fraction.nearest_units(self, precision: Precision) -> Int {
+  opaque
+
+  size = (2 * @top().abs() * precision.scale + @bottom()) / (2 * @bottom())
+  (if @top() < 0 { -size } else { size }) * (if precision is :hundredths { 100 } else { 1 })
 }
 
 // Rounds to the decimals that a ticket's price can have. It's none if that's too large.

@@ -190,4 +190,35 @@ spec fn covers(sheet: RateSheet, bid: Ticket, offer: Ticket) -> Bool {
 proof fn same_order(paid: Int, cost: Fraction, top: Int, bottom: Int) {
   require bottom > 0 and cost.top() * 10_000 * bottom == top * cost.bottom()
   claim (paid * cost.bottom() >= cost.top() * 10_000) == (paid * bottom >= top)
+  claim (paid * cost.bottom() <= cost.top() * 10_000) == (paid * bottom <= top)
+}
+
+// `margin` works in the bid's terms. Working in the offer's gives the same answer.
+pub proof fn meets_in_offers_terms(sheet: RateSheet, bid: Ticket, offer: Ticket) {
+  require can_compare(sheet, bid, offer)
+  claim restate(sheet, :bid, bid.price, bid.place, offer.terms()) returns paid
+    and prices_meet(sheet, bid, offer)
+      == (offer.price.amount.units * paid.value.bottom() <= paid.value.top() * 10_000)
+
+  if restate(sheet, :bid, bid.price, bid.place, offer.terms()) returns paid {
+    (paid_weight, asked_weight) =
+      (sheet.weight(bid.price.basis()), sheet.weight(offer.price.basis()))
+    if paid.haul is some(haul) {
+      hauled_weight = sheet.weight(haul.cost.basis())
+      left = bid.price.amount.units * hauled_weight - haul.cost.amount.units * paid_weight
+      same_order(
+        offer.price.amount.units,
+        paid.value,
+        left * asked_weight,
+        paid_weight * hauled_weight,
+      )
+    } else {
+      same_order(
+        offer.price.amount.units,
+        paid.value,
+        bid.price.amount.units * asked_weight,
+        paid_weight,
+      )
+    }
+  }
 }

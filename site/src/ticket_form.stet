@@ -39,7 +39,8 @@ fn fill_in(edit draft: Draft<Ticket>, from: Start, now: Moment) {
       draft.expires_at.set(from_now(:session, now))
     }
     :replacing(_, earlier) => draft.set(earlier)
-    :again(said) | :countering(said) => draft.set(Ticket { ..said, expires_at: from_now(:session, now) })
+    :again(said) | :countering(said) =>
+      draft.set(Ticket { ..said, expires_at: from_now(:session, now) })
   }
 }
 
