@@ -77,6 +77,12 @@ fn meeting_price(side: Side, exact: Fraction, precision: Precision) -> Amount? {
     :offer => min(shown, try exact.to_amount(:floor))
   }
 
+  // These steps aren't needed, but the proof is slow without them.
+  prove is_enough(price.units, side, exact)
+  prove (price == shown) == is_enough(shown.units, side, exact)
+  prove price == shown
+    or not is_enough(price.units + if side is :bid { -1 } else { 1 }, side, exact)
+
   if min(shown, price) <= 0 or Amount.of(shown) is none { return none }
   Amount.of(price)
 }
