@@ -1,12 +1,14 @@
 #!/usr/bin/env python3
 """Has ten traders fill the built server with 1,000 live posts, among others that were withdrawn,
 repriced or left to expire. Checks each price, reason, rank, flag and mark on the board against
-Python's exact fractions, and the desk head's list of pairs, and a sample of sheets and previews.
+Python's exact fractions, and the desk head's list of pairs, and a sample of sheets and previews,
+with the ticket that each sheet offers at its price.
 Each of its four months has its own mix of premiums and freight costs."""
 import datetime
 import functools
 import heapq
 import json
+import math
 import os
 import random
 import re
@@ -331,6 +333,31 @@ def check_sheet(post_id, ticket, meetings):
     assert [(bid or post_id, offer or post_id) for bid, offer in previewed] == on_sheet
 
 
+def check_counter(post_id, ticket, terms):
+    """Returns what came of asking for the ticket at this post's price."""
+    counter = call("details/of_post", id=post_id).get("counter")
+    exact = if_known(restate, ticket, terms)
+    if exact is None or rounded(exact, terms["unit"]) <= 0:
+        assert counter is None, counter
+        return "no button"
+
+    own, shown = counter["ticket"], rounded(exact, terms["unit"])
+    price = Fraction(str(own["price"]["amount"]))
+    if ticket["side"] == "offer":
+        bid, offer, is_short, nearest = own, ticket, shown < exact, math.ceil(exact * 10_000)
+    else:
+        bid, offer, is_short, nearest = ticket, own, shown > exact, math.floor(exact * 10_000)
+    assert price == (Fraction(nearest, 10_000) if is_short else shown), (own, exact)
+    assert (bid["side"], offer["side"], own["month"]) == ("bid", "offer", ticket["month"])
+    assert terms == {key: {**own, **own["price"]}[key] for key in terms}
+
+    can_compare = if_known(margin, bid, offer) is not None
+    assert counter.get("not_compared") == (None if can_compare else lacked_for(bid, offer))
+    previewed = flagged(call("details/preview", ticket=own)["compared"])
+    assert any(post_id in ids for ids in previewed) == can_compare, counter
+    return "not compared" if not can_compare else "moved" if is_short else "as shown"
+
+
 def check_departure():
     """Disabling a trader badges just their posts, and changes nothing else on the board."""
     before = call("board/current")
@@ -380,15 +407,20 @@ def main(log_path):
     tickets, ended = fill_board()
     meetings = find_meetings(tickets)
     assert len(tickets) == POST_COUNT and meetings
+    outcomes = Counter()
     for currency, unit, place in [
         ("brl", "sack", "Sorriso"),
         ("usd", "ton", "Santos"),
         ("pyg", "bushel", "Sinop"),
         ("cny", "ton", "Sorriso"),
     ]:
-        check_board(tickets, meetings, {"currency": currency, "unit": unit, "place": place})
+        terms = {"currency": currency, "unit": unit, "place": place}
+        check_board(tickets, meetings, terms)
         for post_id in random.sample(list(tickets), 15):
             check_sheet(post_id, tickets[post_id], meetings)
+        for post_id in random.sample(list(tickets), 50):
+            outcomes[check_counter(post_id, tickets[post_id], terms)] += 1
+    assert len(outcomes) == 4, outcomes
     for post_id, (author, status) in ended.items():
         assert call("details/of_post", id=post_id) is None
         sheet = call("details/of_post", by=author, id=post_id)
