@@ -1,6 +1,6 @@
 # Soybean Desk
 
-A price board for a soybean export desk. Traders post bids and offers, and each reads them all in their own currency, unit and delivery point. Bids that meet offers after freight are flagged, and any price or flag opens to show its arithmetic. A bid and an offer that seem to meet but can't be compared say why, and a page that's out of date hides its flags. The desk head keeps the exchange rates, units and freight, and invites everyone else. Each delivery month can have its own premium over spot, and its own freight costs. NOTES.md has the rules and the open questions.
+A price board for a soybean export desk. Traders post bids and offers, and each reads them all in their own currency, unit and delivery point. Bids that meet offers after freight are flagged, and any price or flag opens to show its arithmetic. A colleague's post has a button that starts a ticket for the other side at its price. A bid and an offer that seem to meet but can't be compared say why, and a page that's out of date hides its flags. The desk head keeps the exchange rates, units and freight, and invites everyone else. Each delivery month can have its own premium over spot, and its own freight costs. NOTES.md has the rules and the open questions.
 
     ADMIN_EMAIL=you@example.com ADMIN_PASSWORD=a-long-password stet run
 
@@ -35,6 +35,13 @@ Flags:
 - A post's sheet, a pair's sheet and a ticket's preview flag exactly the pairs that the same rule gives. A preview compares just the tickets that are sound. The function that words a verdict begins it with "Meets" just when the prices do.
 - A margin, in the bid's own terms, is exactly the bid less the offer and its freight.
 
+Bidding or offering at a colleague's price:
+- A post's sheet suggests a ticket only for a colleague's live post, and works it out from that month's figures. It's for the other side, with the post's month and volume, in the reader's terms and with no note.
+- Its price is the post's exact price for the reader, rounded as a shown figure is. If that's short of the exact price, it's the nearest price of four decimals that isn't.
+- There's such a ticket just when the post is converted for the reader, and both of those prices are above 0 and at most 1,000,000,000.
+- While the figures stay as they are, its price meets the post's, unless their places differ and the haul from the offer to the bid has no cost. The sheet is given a warning in just that case.
+- Drawing the button and the warning, filling in the form and sending it are only tested.
+
 Marks:
 - A row is marked "Not compared" just when it's one of a bid and an offer in its month that the desk lacks a figure to compare, though the bid's exact price is at least the offer's in the reader's terms.
 - Its reason is what a verdict on that pair says is missing, for the first such post on the other side. A marked row's price and count of flags follow the same rules as any other's.
@@ -56,13 +63,14 @@ Every save checks that a route's places and units exist, its months' included, t
 - When a month is over, accounts, and that a visitor sees nothing.
 - That no reply gives away a trader's email address, or the price on a withdrawn post.
 - Everything on the page, including lost replies, races and a restart. That a page which is out of date shows no flag is tried in src/freshness.tests, on each screen that has one and in four kinds of outage.
-- The built server at full size. test/full_board.py gives it 1,000 live posts, among others that were withdrawn, repriced or left to expire, in four months that each have different figures. It checks every price, reason, rank, mark and count, and a sample of sheets and previews, against Python's fractions. That board takes about 30 ms. Matching compares every pair in a month, so 1,000 posts in one month that all meet, which takes 20 traders at their limit, take about 0.25 s.
+- That "Bid at this price" and "Offer at this price" post nothing, even on a double click or a held key, and that what's then posted is what the fields showed, in the trader's own name. src/counter_button.tests has those, the ticket's 4 hours, and when the button comes and goes.
+- The built server at full size. test/full_board.py gives it 1,000 live posts, among others that were withdrawn, repriced or left to expire, in four months that each have different figures. It checks every price, reason, rank, mark and count, and a sample of sheets, previews and tickets at a colleague's price, against Python's fractions. That board takes about 30 ms. Matching compares every pair in a month, so 1,000 posts in one month that all meet, which takes 20 traders at their limit, take about 0.25 s.
 
 `stet test --scripts` runs all of that, and needs Node 22.15 or later, Python 3 and Chromium.
 
 ## Reading the code
 - src/state.stet has what's saved and the rules for changing it, and src/access.stet says who may read a post.
-- The arithmetic is in plain functions. In src/, read fraction, rate_sheet, restating, matching and then suspects. A rate sheet is for one month, and `sheet` in src/rates.stet makes it from what's saved.
+- The arithmetic is in plain functions. In src/, read fraction, rate_sheet, restating, matching, suspects and then countering. A rate sheet is for one month, and `sheet` in src/rates.stet makes it from what's saved.
 - A function's claims are at its top, and what they name is under "For claims". The rule for a flag is `should_flag`, in src/matching.stet. src/proofs/ has only lemmas.
 - src/routes.stet lists the files that the page calls. The page is in site/src/, and share/ has what both sides use.
 - Any view that says whether two posts meet has to ask site/src/connection.stet if the page is out of date.
