@@ -13,42 +13,43 @@ Prices:
 - Each row of the board is worked out from the saved post, its own month's figures and the reader's own terms. A post's sheet gives the same figure.
 - A restated price is exactly the posted price, plus or minus the desk's freight between the two places. If both ways are priced, an offer uses the haul to the reader, and a bid the haul from them.
 - A price is converted just when the desk has every figure that it needs. Otherwise, the figure that it names is one that it needs and the desk lacks.
-- Rounding gives the nearest figure, and a half goes away from zero.
+- Rounding gives the nearest figure, and a half goes away from zero. That each figure you see is the exact one, rounded just once in that way, is only tested.
 
 Months:
 - A month's rate is exactly spot plus that month's premium. With no premium it's spot if the currency is set to "Use spot", and otherwise there's none. With no spot there's none either.
 - A month's freight is the route's cost for that month and direction, or else its usual cost. Once a month is over, its premiums and costs aren't used.
-- No other month's premium or cost goes into those figures. They're the ones that the month's rows, flags and marks use, and the flags on its sheets and previews.
-- No save leaves a month's rate at or below 0, or above 1,000,000. The function that finds the month for a refusal gives the earliest such month.
-- If a currency's or a route's form is saved, its months then have just what was typed, with a blank for none, and so has the choice of "Use spot". No other currency's premiums or route's costs change, and nor does the usual cost. That a good form is accepted is only tested.
+- A month's rows, flags and marks never use another month's premium or cost.
+- No save leaves a month's rate at or below 0, or above 1,000,000. If a save would, the earliest such month is found. That the refusal names it is only tested.
+- Saving a currency's or a route's months stores just what was typed, including the choice of "Use spot", and a blank clears its month. The route's usual cost doesn't change, and nor do any other currency's premiums or route's costs. That a good form is accepted is only tested.
 
 Posts:
 - Every live post is on the board once, under its month and side, and no other post is.
-- A ticket is sound just when its price is above zero, the desk has its unit and place, and its month and lifetime are within the limits. It's accepted just when it's sound and fewer than 50 of its author's live posts were counted in that month. It's then live, as it was written, and no other post changes. The counting is only tested.
-- An author can withdraw or reprice any post of theirs just once, even if it has expired. Repricing withdraws the old post and makes the new one live. Neither changes any other post.
+- A ticket is valid if its price is above zero, the desk has its unit and place, and its month and expiry are within the limits. It's accepted just when it's valid and its author has fewer than 50 live posts in that month. Counting those is only tested.
+- An accepted ticket is live, as it was written, and no other post changes.
+- An author can withdraw or reprice any post of theirs just once, even if it has expired. Repricing withdraws the old post just when the new ticket is accepted. Neither changes any other post.
 - No call can make or withdraw a post in someone else's name, change or delete a post, bring back a withdrawn one, or add one that has already expired.
-- The one function that hands out saved posts gives everyone the live ones and their own, and never a colleague's post that has ended.
+- Every saved post that's shown goes through one check, which gives a trader the live posts and their own, and never a colleague's post that has ended.
 
 Flags:
-- The pairs that are found are exactly those where a live bid and a live offer share a month, and the bid covers the offer plus its freight. No reader's terms come into it.
+- A bid and an offer are flagged just when both are live, they share a month, the desk has the figures to compare them, and the bid covers the offer plus the freight from the offer's place to the bid's. No reader's terms come into it.
 - No pair is found twice, and the count on each row and each month is the true one. A month shows six pairs, or as many as it has, and each is two of its live posts whose prices meet.
-- A post's sheet, a pair's sheet and a ticket's preview flag exactly the pairs that the same rule gives. A preview compares just the tickets that are sound. The function that words a verdict begins it with "Meets" just when the prices do.
-- A margin, in the bid's own terms, is exactly the bid less the offer and its freight.
+- A post's sheet, a pair's sheet and a ticket's preview flag by the same rule. A preview compares a ticket just when it's valid.
+- A margin is worked out in the bid's own terms, as exactly the bid less the offer and its freight. A verdict on it begins with "Meets" just when the prices do.
+- That a card, a sheet or a preview has the right words and margin beside its flag, in the reader's terms, is only tested.
 
 Bidding or offering at a colleague's price:
 - A post's sheet suggests a ticket only for a colleague's live post, and works it out from that month's figures. It's for the other side, with the post's month and volume, in the reader's terms and with no note.
-- Its price is the post's exact price for the reader, rounded as a shown figure is. If that's short of the exact price, it's the nearest price of four decimals that isn't.
-- There's such a ticket just when the post is converted for the reader, and both of those prices are above 0 and at most 1,000,000,000.
-- While the figures stay as they are, its price meets the post's, unless their places differ and the haul from the offer to the bid has no cost. The sheet is given a warning in just that case.
-- Drawing the button and the warning, filling in the form and sending it are only tested.
+- Its price is the post's price in the reader's terms, rounded. If rounding would put a bid below the exact price, or an offer above it, it's the nearest price of four decimals that isn't.
+- There's such a ticket just when the post is converted for the reader, and the rounded price and the ticket's are both above 0 and at most 1,000,000,000. Posting it can still be refused, like any other ticket.
+- While the desk's figures stay as they are, its price meets the post's. The one exception is if their places differ and the desk has no route from the offer's to the bid's. It comes with a warning in just that case.
 
 Marks:
-- A row is marked "Not compared" just when it's one of a bid and an offer in its month that the desk lacks a figure to compare, though the bid's exact price is at least the offer's in the reader's terms.
-- Its reason is what a verdict on that pair says is missing, for the first such post on the other side. A marked row's price and count of flags follow the same rules as any other's.
+- A bid and an offer for one month are marked "Not compared" if they seem to meet, but the desk lacks a figure to compare them. They seem to meet if the bid's exact price is at least the offer's, in the reader's terms. No other row is marked.
+- A mark gives the same reason as the verdict on that pair. If a row is in several, it's the pair whose other post is listed first. It changes no price or flag.
 
 Only a desk head can change a spot rate, a premium, the choice of "Use spot", a unit, a place, a route or a month's cost, and nobody can change someone else's terms.
 
-The proofs stop at what the server's functions return, so they don't cover signing in, sending a reply or drawing the page. They say nothing of a call that panics, and they take the word of Stet's store for how rows and indexes work. The rules about changes don't cover rows that another release saved.
+The proofs stop at what the server's functions return, so they don't cover signing in, sending a reply, or anything on the page, such as a button or what a form sends. Working out when a month is over is only tested. The proofs say nothing of a call that panics, and they take the word of Stet's store for how rows and indexes work. The rules about changes don't cover rows that another release saved.
 
 ## What's checked at run time
 Every save checks that a route's places and units exist, its months' included, that nothing in use is removed, that a new name isn't another's but for case or spacing, that a new post leaves its author at most 50 live ones in its month, and that only a desk head sets someone else's name.
