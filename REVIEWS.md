@@ -31,3 +31,36 @@ Each of these follows the rules as they're written, but could hurt someone.
 - The edges of months, expiry, volume, notes, names and paging, and the largest and smallest prices, rates and units together. test/full_board.py agrees with the built server. With 6,000 live posts, where every pair in a month meets, the board takes 1.2 s.
 - Chromium: the button and a double click on it at ten window sizes, Escape, Back and Forward, a frozen server, a restart during a post, expiry, a hidden tab, signing out or being disabled with a sheet open, abandoned edits on Rates, and a list that shrinks while it's on its second page.
 - Scenes: Brazilian and ambiguous numbers such as 105,50 and 1.800, a ticket across a change of the clocks, a unit that's removed under an open ticket, a lost reply followed by a long outage, and withdrawing a post that has just been repriced elsewhere.
+
+## 8 January 2027, a second review, at 1046090
+Two more bugs, both small. Again I found no wrong conversion, no wrong flag on the board, no leak and no lost post. The code hasn't changed since the review above, so its bugs and gaps still stand.
+
+The cases use the same desk, without the head's bid. Each was seen in Chromium against the built server, or by calling that server.
+
+### Bugs
+**3. A place with a long name makes the board wider than a phone, and pushes the navigation off the screen.** Seen in Chromium's phone mode, at 390 × 844.
+- Input: the head adds the port "São Francisco do Sul", which has 20 of the 40 characters that a name may have. Bo, who still reads at Santos, opens the board.
+- Right answer: the board fits, as it did before, with Board, My posts and Rates along the bottom. The ticket has traders using phones, and this is an ordinary name.
+- What it did: the page became 418 pixels wide, and the choice of delivery point ran off its right edge. The bar with Board, My posts and Rates was wholly below the screen until he scrolled down. No post or route has to name the place.
+- "Lucas do Rio Verde" gives 405 pixels. "Luís Eduardo Magalhães" gives 441, and the ticket from "Bid at this price" is then 407 wide, with its left edge cut off. "Rondonópolis" fits.
+
+**4. A preview says that a ticket would meet, though it can't be posted.**
+- Input: Bo has 50 live bids for May, from US$ 300 to 349 a ton at Santos. He opens Ana's offer, and presses "Bid at this price".
+- Right answer: no comparison, and the reason. NOTES.md says "A ticket that can't be posted isn't compared. Its preview says what's wrong."
+- What it did: the preview said "This would meet 1 offer" and "Meets exactly". "Post the bid" was refused with "You already have 50 live posts for May 2027", and the preview went on saying the same beside that.
+- It also happens when Bo is repricing a bid that he then withdraws from elsewhere. The preview still says what it would meet, and posting is refused with "That post has already been withdrawn or replaced."
+
+### For the owner to decide
+- **A device's wrong clock changes how long a post lasts.** With Ana's clock 3 hours fast, "15 min" made a bid that was live for 3 hours and 15 minutes, while her board said "Expires in 14 minutes". With it 5 hours slow, that ticket was refused with "That time has already passed." Nothing says that the clock is wrong.
+- **A disabled head's invitations still work.** Ana, as a head, invited a second address as a head, and was then disabled. The link still made a new head. People lists it as "Invited", but not who sent it.
+- **A toast can say "meets" after the flag has gone.** Bo bid US$ 440 and withdrew it. Twelve seconds later Ana's board had no flag, but still said "Your offer of R$ 105.00/sack at Sorriso for May 2027 meets a bid." A toast that an outage hid also comes back, even if its pair has gone. On a phone, three toasts cover a ticket's preview and most of its buttons, for up to 20 seconds unless they're dismissed.
+- **With over 25 routes, another head's new route can close a form.** A head was typing months' costs for the last route on the first page, and a new route pushed it to the second. The form went, and a notice quoted "450 460", without their months.
+
+### What I tried
+- Accounts: two heads demoting each other at once, 40 times, inviting an address again or in another case, a disabled invitee's link, deleting an accepted invitation, other sessions after a change of password, ADMIN_EMAIL set to a trader, an invitee or a disabled head, and mail that's unset or down.
+- Privacy: the first screen's HTML and its caching, for a trader and a visitor, a call from another site, markup in a note, Back after signing out, Escape on "Your session has ended", and signing in again under an open ticket.
+- Rates: spot, premiums and sizes typed in American and Brazilian ways, a premium of 19 digits, places and units that come and go under an open form or question, a route removed under its form, sorting and paging 60 routes, and names with arrows or combining accents.
+- The board: prices in guaraníes at nine widths, a toast in a hidden tab, changing terms offline, expiry in the years 2 and 9999, older data restored under an open page, and the order of 80 tied bids across a kill.
+- Load: 20 traders with a board open each, and 1,000 posts in one month that all meet. A new post showed within about 3 s on the ten boards that I timed, and none went out of date. The log has a 503 for the board's query now and then, but every page loaded. The head's list of pairs takes 0.6 s for 250,000 that can't be compared.
+- Scenes: "Post again" for a month that's over, and eight runs of up to 120 random steps, as a trader and as a head.
+- Not tried: `stet deploy docker` and out/backup, which need tools that weren't installed. `stet release` passes, but `--verify` couldn't run, for the same reason.
