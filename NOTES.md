@@ -1,8 +1,7 @@
 # Notes
 
 ## Open questions for the owner
-- Should a post have "Bid at this price" or "Offer at this price" if the two couldn't be flagged? With freight only from Sorriso to Santos, a reader at Sorriso gets a price for a Santos offer, but no bid of theirs can meet it, since the haul back has no cost. The same goes for a reader at Santos and a Sorriso bid. For now the rule for flags stands, the button is there, and a line under it says that the two won't be flagged, and why.
-- Is it right that the button's price can have more decimals than the sheet shows? An offer that comes to US$ 433.333… reads US$ 433.33, and a bid of that wouldn't meet it. For now the bid is 433.3334. The other choice is a whole cent more, 433.34.
+There are none.
 
 ## Rules that always hold
 Who may do what:
@@ -63,6 +62,7 @@ Prices:
 - Repricing withdraws a post and adds a new one. A post that has just expired can still be repriced or withdrawn, once, and then shows as withdrawn.
 - Just under its price, a colleague's offer has "Bid at this price", and their bid "Offer at this price". It opens a ticket for the other side, with the post's month and volume, the reader's own terms, no note and 4 hours to run.
 - That ticket's price is the one that the reader reads the post at. If rounding has left that just short of meeting the post, it's the nearest price of four decimals that does meet it.
+- If the desk has no haul from the offer's place to the bid's, the button stays, and a line under it says that the two won't be flagged, and why.
 - From there it's an ordinary ticket. Its fields stay as they are if a rate changes or the colleague's post ends. Posting it takes nothing off that post, and replaces none of the trader's own.
 - There's no such button on the reader's own post, on one that's unconverted for them, or while the page is out of date. Nor is there if the price that they read, or the one that would meet it, is 0 or less or above 1,000,000,000. It comes and goes with no click.
 - A ticket that can't be posted isn't compared. Its preview says what's wrong.
