@@ -114,7 +114,16 @@ pub fn set_costs(head: TestClient, changes: [(YearMonth, Quote?)]) {
   _ = head.send(Server.freight.set_months(to_port, edit_of(port_form(head), changes)))
 }
 
-fn saved_costs(reader: TestClient) -> List<(YearMonth, Quote)> {
+pub fn set_usual_cost(head: TestClient, cost: Quote) {
+  _ = head.send(Server.freight.set_cost(to_port, Edit.of(usual_cost(head), cost)))
+}
+
+pub fn usual_cost(reader: TestClient) -> Quote {
+  priced = reader.send(Server.freight.list()).first_where(it => it.route == to_port)
+  priced?.cost else panic("the route is priced")
+}
+
+pub fn saved_costs(reader: TestClient) -> List<(YearMonth, Quote)> {
   reader.send(Server.freight.list())
     .flat_map(priced => priced.months.map(it => (it.month, it.cost)))
 }
