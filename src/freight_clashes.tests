@@ -2,12 +2,12 @@
 // meanwhile.
 import test_tabs { BrowserTab, css }
 import server/scenarios { TestClient, wait }
-import ../share/money { Quote }
+import ../share/money { Amount, Currency, Quote, TenThousandths }
 import ./forward_desk { june, offers }
 import ./freight { saved_costs, set_costs, set_usual_cost, usual_cost }
 import ./main { play }
 import ./people { invited }
-import ./sample_desk { dollars_a_ton, may, port_desk, reais_a_sack, reais_a_ton }
+import ./sample_desk { dollars_a_ton, may, open_desk, port_desk, reais_a_sack, reais_a_ton }
 
 with scenarios, test_tabs
 
@@ -84,4 +84,98 @@ test "a month that's being typed doesn't take a new usual cost's currency and un
     expect saved_costs(cy) == [(may, reais_a_ton(450))] and usual_cost(cy) == dollars_a_sack
     expect offers(bo.open_tab("/")) == ["US$ 440.00"]
   })
+}
+
+// ## Any two changes
+
+type Target = usual | blank_month | priced_month
+type Part = amount | currency | unit
+
+// Cy saves the same cost with one part or all of them changed, clears it, or changes the other of
+// May's and the usual one.
+type Rival = one_part(Part) | all_parts | cleared | other_cost
+
+// The cost starts in reais per ton, and neither head enters anything that the other does.
+table hals_entry(part: Part) -> (Str, Str) {
+  :amount   => ("27", "27")
+  :currency => ("EUR", "eur")
+  :unit     => ("bushel", "bushel")
+}
+
+const cys_cost = Quote { amount: 60, currency: :usd, unit: "sack" }
+
+fn with_cys(part: Part, cost: Quote) -> Quote {
+  match part {
+    :amount => Quote { ..cost, amount: cys_cost.amount }
+    :currency => Quote { ..cost, currency: cys_cost.currency }
+    :unit => Quote { ..cost, unit: cys_cost.unit }
+  }
+}
+
+fn save_as(head: TestClient, is_usual: Bool, cost: Quote) {
+  if is_usual { set_usual_cost(head, cost) } else { set_costs(head, [(may, cost)]) }
+}
+
+fn saved(reader: TestClient, is_usual: Bool) -> Quote? {
+  if is_usual { usual_cost(reader) } else { saved_costs(reader).first()?.1 }
+}
+
+fn as_cost(shown: [Text]) -> Quote? {
+  Quote {
+    amount: try Amount.of(try TenThousandths.read(shown[0])),
+    currency: try Currency.from_name(shown[1]),
+    unit: shown[2],
+  }
+}
+
+test "a saved cost is all that one head saw in its fields, whatever another does meanwhile" (
+  target: Target,
+  first: Part,
+  rival: Rival,
+  has_time_to_arrive: Bool,
+  second: Part?,
+  keeps_mine: Bool,
+) {
+  set_time_limit(5m)
+  play(() => {
+    (hal, cy, is_usual) = (open_desk(), invited("Cy", :head).0, target is :usual)
+    if target is :priced_month { set_costs(cy, [(may, reais_a_ton(400))]) }
+    (hals, original) = (hal.open_tab("/rates"), saved(cy, is_usual))
+    labels = if is_usual { usual_labels } else { may_labels }
+    hals.click(if is_usual { usual_button } else { months_button })
+
+    var mine = fields(hals, labels)
+    enter(hals, labels, first, edit mine)
+    match rival {
+      :one_part(part) => save_as(cy, is_usual, with_cys(part, reais_a_ton(400)))
+      :all_parts => save_as(cy, is_usual, cys_cost)
+      :cleared => set_costs(cy, [(may, none)])
+      :other_cost => save_as(cy, not is_usual, cys_cost)
+    }
+
+    (theirs, other) = (saved(cy, is_usual), saved(cy, not is_usual))
+    if has_time_to_arrive { wait(3s) }
+    if second is some(part) { enter(hals, labels, part, edit mine) }
+    expect fields(hals, labels) == mine
+
+    hals.click("Save")
+    is_clash = theirs != original
+    if is_clash {
+      expect saved(cy, is_usual) == theirs and fields(hals, labels) == mine
+      expect hals.has_text(css("dialog"), theirs?.label() else "cleared")
+      hals.click(if keeps_mine { "Keep mine" } else { "Use theirs" })
+      expect as_cost(fields(hals, labels)) == if keeps_mine { as_cost(mine) } else { theirs }
+      hals.click("Save")
+    }
+
+    expect saved(cy, is_usual) == if is_clash and not keeps_mine { theirs } else { as_cost(mine) }
+    expect saved(cy, not is_usual) == other and hals.count(css("dialog")) == 0
+  })
+}
+
+// `expected` is what the fields should then show.
+fn enter(tab: BrowserTab, labels: [Str], part: Part, edit expected: List<Text>) {
+  (typed, shown) = hals_entry(part)
+  tab.type(labels[Int(part)], typed)
+  expected[Int(part)] = shown
 }
