@@ -22,6 +22,7 @@ Posts:
 Prices:
 - A conversion is exact. It's rounded once, to be shown, and nothing is worked out from a rounded figure.
 - A post is restated and compared with its own month's figures, on every screen. Changing one month's figure never changes another month's prices, flags or marks.
+- A saved freight cost is an amount, a currency and a unit that one head chose together.
 - Spot stands in for a month's rate only while that currency is set to "Use spot". No month's rate is ever zero or below.
 - A post that lacks an exchange rate or a freight cost is marked unconverted, and says what's missing. No figure is guessed, and the post stays on the board.
 - A bid and an offer are flagged exactly when both are live, they share a month, and the bid is at least the offer plus the freight from the offer's place to the bid's.
@@ -44,6 +45,8 @@ Prices:
 - A save of spot or of premiums is refused if it would leave a month's rate at or below 0, or above 1,000,000. The refusal names the earliest such month.
 - A route's cost for a month, in any currency and unit, replaces its usual cost for that month and direction. Either is converted at the month's rates. There are no taxes or port fees.
 - One form for each currency or route takes every month that can be posted for, and saves all of its changes or none. A currency's also has its choice of "Use spot". A blank clears a month, and 0 is a figure. If another head has changed any of the form meanwhile, it shows that before it saves.
+- In a form, a freight cost's amount, currency and unit are one figure. Once a head has changed any of them, all three stay as they saw them. If someone else changes that cost, the form shows theirs whole, and the next Save is stopped. "Keep mine" keeps all three, and "Use theirs" takes all three.
+- A month that a head hasn't touched takes other heads' changes, and if it's blank, the usual cost's currency and unit. A new usual cost doesn't stop a save of the months.
 - Rates shows each currency's and route's two nearest figures, and opens a list of them all. A premium or a month's cost is as old as its last change, so saving the form doesn't make the other months look fresh.
 - Removing a route removes its months' costs, and the head is told so first.
 - Once a month is over, its figures count as cleared everywhere, even on an ended post's sheet. If such a post is unconverted, its sheet says that the month is over, and not that the head can add the figure.

@@ -60,6 +60,7 @@ Every save checks that a route's places and units exist, its months' included, t
 - That a spot rate, a unit's size, a usual freight cost and a reader's terms are saved as they were entered.
 - The rates under each month's heading, the lists on Rates and their ages, which months a form has, and that removing a route removes its months' costs.
 - That a head can't overwrite or remove a newer figure without being told, also when several save at once.
+- That a saved freight cost is all of one head's, and never a mix of two. src/freight_clashes.tests draws two heads' changes to one cost, and makes one of them through the form.
 - That a desk which the release before premiums saved opens with the same prices. test/old_desk has that release's files.
 - When a month is over, accounts, and that a visitor sees nothing.
 - That no reply gives away a trader's email address, or the price on a withdrawn post.

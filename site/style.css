@@ -37,7 +37,8 @@ dialog.months form p { margin-bottom: 0 }
 .month-fields input { grid-column: auto }
 .month-fields .field-error { grid-column: 1 / -1; order: 1 }
 .premium-entry { display: grid; grid-template-columns: minmax(0, 3fr) minmax(0, 1fr); column-gap: 0.5rem; align-items: center }
-.cost-entry { display: grid; grid-template-columns: minmax(0, 1fr) 5rem 6rem; gap: 0.375rem; align-items: end }
+.cost-fields { display: grid; grid-template-columns: minmax(0, 1fr) 5rem 6rem; gap: 0.375rem; align-items: end }
+.their-cost { margin-block: 0.375rem 0; padding: 0.25rem 0.5rem; border-radius: var(--radius); background: var(--warning-soft); overflow-wrap: anywhere }
 .outcome { text-align: end; overflow-wrap: anywhere; color: var(--muted-foreground); font-variant-numeric: tabular-nums }
 .outcome b { color: var(--foreground) }
 

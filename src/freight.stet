@@ -3,7 +3,7 @@ import calls { Edit, Seen }
 import fields
 import time { YearMonth }
 import server/backend { Now, Staff, Tx, User }
-import ../share/money { Amount, Currency, Quote }
+import ../share/money { Quote, TypedCost }
 import ../share/terms { Route }
 import ./catalog
 import ./monthly { open_months }
@@ -48,18 +48,22 @@ export mutation add(_head: Staff, edit db: State, edit tx: Tx, route: Route, cos
   db.freight.put(route.ends(), Freight { cost, set_at: tx.now })
 }
 
+// A cost's amount, currency and unit are one figure. A form merges two heads' changes field by
+// field, except in a list whose items have no key. So a form edits each cost as a list of one.
+pub type Whole<T> = List<T> where it.size == 1
+
 export mutation set_cost(
   _head: Staff,
   edit db: State,
   edit tx: Tx,
   route: Route,
-  change: Edit<Quote>,
-) -> Quote {
+  change: Edit<Whole<Quote>>,
+) -> Whole<Quote> {
   saved = db.freight.get(route.ends()) else fail calls.not_found("That route has been removed.")
-  cost = change.over(saved.cost)
+  cost = change.over([saved.cost])[0]
   catalog.check_unit(db, cost.unit)
   db.freight.put(route.ends(), Freight { ..saved, cost, set_at: tx.now })
-  cost
+  [cost]
 }
 
 // The months' costs go with it, so they're part of what the head has to have seen.
@@ -72,9 +76,8 @@ export mutation remove(_head: Staff, edit db: State, edit tx: Tx, seen: Seen<Pri
 
 // ## Each month's cost
 
-// A blank month starts in the usual cost's currency and unit, which only count once it has an
-// amount.
-pub data CostEntry { key month: YearMonth, amount: Amount?, currency: Currency, unit: Text }
+// A month that has no cost of its own holds none, so a new usual cost isn't a change to it.
+pub data CostEntry { key month: YearMonth, cost: Whole<TypedCost?> }
 
 // What a route's form edits. It has every month that can be posted for.
 pub data CostForm { months: List<CostEntry> }
@@ -82,8 +85,8 @@ pub data CostForm { months: List<CostEntry> }
 fn CostForm.new(saved: Freight, now: Moment) -> CostForm {
   months = open_months(now).map(month => {
     own = saved.months.get(month, now)?.figure
-    basis = (own else saved.cost).basis()
-    CostEntry { month, amount: own?.amount, currency: basis.currency, unit: basis.unit }
+    typed = own.map(it => TypedCost { amount: it.amount, currency: it.currency, unit: it.unit })
+    CostEntry { month, cost: [typed] }
   })
 
   CostForm { months }
@@ -93,10 +96,7 @@ fn CostForm.filled(self) -> Map<YearMonth, Quote> {
   claim every month: YearMonth { @gives(month, result.get(month)) }
 
   var filled = Map<YearMonth, Quote>()
-  for entry in @months {
-    amount = entry.amount else continue
-    filled[entry.month] = Quote { amount, currency: entry.currency, unit: entry.unit }
-  }
+  for entry in @months { filled[entry.month] = entry.cost[0]?.quote() else continue }
 
   filled
 }
@@ -137,7 +137,9 @@ export mutation set_months(
 // Whether the form has this cost for the month. None is for a month that it leaves blank.
 spec fn CostForm.gives(self, month: YearMonth, cost: Quote?) -> Bool {
   Quote { amount, currency, unit } = cost
-    else return every entry in @months { entry.month != month or entry.amount is none }
+    else return every entry in @months { entry.month != month or entry.cost[0]?.amount is none }
 
-  any entry in @months { entry == CostEntry { month, amount, currency, unit } }
+  any entry in @months {
+    entry.month == month and entry.cost[0] == TypedCost { amount, currency, unit }
+  }
 }

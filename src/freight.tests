@@ -41,12 +41,16 @@ test "a head prices, reprices and removes a route" with test_tabs {
   })
 }
 
+fn usual_edit(seen: Quote, typed: Quote) -> Edit<Whole<Quote>> {
+  Edit<Whole<Quote>>.of([seen], [typed])
+}
+
 test "a trader can't change a route" {
   play(() => {
     (_, ann) = (open_desk(), joined("ann"))
     (back, change) = (
       Route { origin: "Santos", destination: "Sorriso" },
-      Edit.of(reais_a_ton(400), reais_a_ton(1)),
+      usual_edit(reais_a_ton(400), reais_a_ton(1)),
     )
     seen = Seen.of(ann.send(Server.freight.list())[0])
     expect ann.send(Server.freight.add(back, reais_a_ton(1))) fails e and e.kind is :forbidden
@@ -59,8 +63,8 @@ test "a screen that's out of date can't replace or remove a newer cost" {
   play(() => {
     head = open_desk()
     seen = copy head.send(Server.freight.list())[0]
-    _ = head.send(Server.freight.set_cost(to_port, Edit.of(seen.cost, dollars_a_ton(90))))
-    late_edit = Server.freight.set_cost(to_port, Edit.of(seen.cost, reais_a_ton(410)))
+    _ = head.send(Server.freight.set_cost(to_port, usual_edit(seen.cost, dollars_a_ton(90))))
+    late_edit = Server.freight.set_cost(to_port, usual_edit(seen.cost, reais_a_ton(410)))
     expect head.send(late_edit) fails e and e.code == "changed_elsewhere"
     expect head.send(Server.freight.remove(Seen.of(seen))) fails e and e.code == "changed_elsewhere"
     expect head.send(Server.freight.add(to_port, reais_a_ton(410))) fails e
@@ -94,13 +98,8 @@ fn edit_of(seen: CostForm, changes: [(YearMonth, Quote?)]) -> Edit<CostForm> {
   var typed = seen
   for (month, change) in changes {
     typed.months.retain(entry => entry.month != month)
-    cost = change else reais_a_ton(0)
-    typed.months.push(CostEntry {
-      month,
-      amount: change?.amount,
-      currency: cost.currency,
-      unit: cost.unit,
-    })
+    cost = change.map(it => TypedCost { amount: it.amount, currency: it.currency, unit: it.unit })
+    typed.months.push(CostEntry { month, cost: [cost] })
   }
 
   Edit.of(seen, typed)
@@ -115,7 +114,7 @@ pub fn set_costs(head: TestClient, changes: [(YearMonth, Quote?)]) {
 }
 
 pub fn set_usual_cost(head: TestClient, cost: Quote) {
-  _ = head.send(Server.freight.set_cost(to_port, Edit.of(usual_cost(head), cost)))
+  _ = head.send(Server.freight.set_cost(to_port, usual_edit(usual_cost(head), cost)))
 }
 
 pub fn usual_cost(reader: TestClient) -> Quote {
@@ -169,9 +168,7 @@ test "a month's cost may be 0, is for one direction, and outlasts a new usual co
     desk.head.send(Server.freight.add(from_port, reais_a_ton(100)))
     _ = desk.bo.send(Server.posts.add(Ticket { ..port_bid(430), side: :offer }))
     set_costs(desk.head, [(may, reais_a_ton(0))])
-    _ = desk.head.send(
-      Server.freight.set_cost(to_port, Edit.of(reais_a_ton(400), reais_a_ton(500)))
-    )
+    set_usual_cost(desk.head, reais_a_ton(500))
     expect offers(desk.bo.open_tab("/")) == ["US$ 350.00", "US$ 430.00", "US$ 450.00"]
     expect offers(desk.ana.open_tab("/")) == ["R$ 105.00", "R$ 135.00", "R$ 105.00"]
   })

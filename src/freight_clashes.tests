@@ -1,6 +1,7 @@
 // Two heads who change a route's costs at the same time. Hal is at the page, and Cy saves
 // meanwhile.
 import test_tabs { BrowserTab, css }
+import time { YearMonth }
 import server/scenarios { TestClient, wait }
 import ../share/money { Amount, Currency, Quote, TenThousandths }
 import ./forward_desk { june, offers }
@@ -37,7 +38,7 @@ test "a month that another head has changed is kept whole, or replaced whole" {
     expect fields(hals, may_labels) == ["450", "brl", "ton"]
     expect fields(hals, june_labels) == ["70.0000", "usd", "ton"]
     hals.click("Save")
-    expect hals.has_text(css(".cost-entry", showing: "May 2027"), "US$ 60.00/ton")
+    expect hals.is_visible("Someone else has saved May 2027 as US$ 60.00/ton.")
     expect saved_costs(cy) == [(may, dollars_a_ton(60)), (june, dollars_a_ton(70))]
 
     (answer, kept, read) = each(
@@ -83,6 +84,57 @@ test "a month that's being typed doesn't take a new usual cost's currency and un
     hals.click("Save")
     expect saved_costs(cy) == [(may, reais_a_ton(450))] and usual_cost(cy) == dollars_a_sack
     expect offers(bo.open_tab("/")) == ["US$ 440.00"]
+  })
+}
+
+test "each month is answered by itself, and a cost that changes again is asked about again" {
+  play(() => {
+    (hals, cy, _) = two_heads()
+    hals.click(months_button)
+    hals.type("May 2027", "450")
+    hals.type("June 2027", "460")
+    set_costs(cy, [(may, dollars_a_ton(60)), (june, dollars_a_ton(70))])
+    hals.click("Save")
+    hals.click(css(".cost-entry:has([aria-label$='May 2027']) button", text: "Keep mine"))
+    hals.click("Use theirs")
+    set_costs(cy, [(may, reais_a_sack(30))])
+    hals.click("Save")
+    expect hals.texts(css(".their-cost")) == ["Someone else has saved May 2027 as R$ 30.00/sack."]
+    hals.click("Keep mine")
+    hals.click("Save")
+    expect saved_costs(cy) == [(may, reais_a_ton(450)), (june, dollars_a_ton(70))]
+  })
+}
+
+test "an amount that doesn't read yet keeps its currency and unit, and stops the form" {
+  play(() => {
+    (hals, cy, _) = two_heads()
+    hals.click(months_button)
+    hals.type("May 2027", "4x50")
+    set_costs(cy, [(may, dollars_a_ton(60))])
+    wait(3s)
+    for _ in 0..3 {
+      hals.click("Save")
+      wait(1s)
+    }
+
+    expect fields(hals, may_labels) == ["4x50", "brl", "ton"]
+    expect saved_costs(cy) == [(may, dollars_a_ton(60))]
+  })
+}
+
+test "a clash far down the list of months is shown without scrolling" {
+  play(() => {
+    (hals, cy, _) = two_heads()
+    hals.resize(320, 568)
+    hals.click(months_button)
+    hals.type("May 2028", "450")
+    hals.focus("May 2027")
+    set_costs(cy, [(june, dollars_a_ton(70)), (YearMonth { ..may, year: 2028 }, dollars_a_ton(60))])
+    wait(3s)
+    hals.click("Save")
+    theirs = hals.bounding_box(css("p", text: "Someone else has saved May 2028 as US$ 60.00/ton."))
+    expect 0 <= theirs.y and theirs.y + theirs.height <= 568
   })
 }
 

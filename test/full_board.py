@@ -179,7 +179,8 @@ def open_desk():
         save_months("premiums/set", fields, {"fallback": FALLBACKS[currency]}, currency=currency)
     for (origin, destination), costs in MONTH_FREIGHT.items():
         route = {"origin": origin, "destination": destination}
-        save_months("freight/set_months", costs, {}, route=route)
+        fields = {month: {"cost": [cost]} for month, cost in costs.items()}
+        save_months("freight/set_months", fields, {}, route=route)
 
 
 def save_months(export, fields_by_month, other_fields, **subject):

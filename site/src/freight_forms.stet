@@ -1,8 +1,9 @@
 // The forms that price a new route and change an old one's usual cost.
 import editing { Draft }
 import widgets/dialog
+import ../../share/money { Quote }
 import ../../src/catalog { Catalog }
-import ../../src/freight { PricedRoute }
+import ../../src/freight { PricedRoute, Whole }
 import ./forms { CurrencyOptions, Field, FormButtons, PlaceOptions, UnitOptions }
 
 pub view NewRoute(desk: Catalog, on.close) {
@@ -50,7 +51,7 @@ pub view NewRoute(desk: Catalog, on.close) {
 }
 
 pub view FreightEditor(priced: PricedRoute, desk: Catalog, on.close) {
-  var draft = Draft.of(priced.cost)
+  var draft = Draft<Whole<Quote>>.of([priced.cost])
 
   <dialog.Dialog aria-label={priced.route.label()} on.close={on.close()}>
     <h2>{priced.route.label()}</h2>
@@ -62,19 +63,49 @@ pub view FreightEditor(priced: PricedRoute, desk: Catalog, on.close) {
         on.close()
       }
     >
-      <div class="fields">
-        <Field
-          label="Freight cost"
-          value={edit @draft.amount}
-          inputmode="decimal"
-          required
-          autofocus
-        />
-        <label>"Currency" <select value={edit @draft.currency}><CurrencyOptions/></select></label>
-        <label>"Per" <select value={edit @draft.unit}><UnitOptions desk={desk}/></select></label>
+      <div role="group" aria-label="Usual cost" form-part={edit @draft}>
+        <div class="fields">
+          <Field
+            label="Freight cost"
+            value={edit @draft[0].amount}
+            inputmode="decimal"
+            required
+            autofocus
+          />
+          <label>
+            "Currency" <select value={edit @draft[0].currency}><CurrencyOptions/></select>
+          </label>
+          <label>
+            "Per" <select value={edit @draft[0].unit}><UnitOptions desk={desk}/></select>
+          </label>
+        </div>
+        <TheirCost name="the usual cost" saved={priced.cost} typed={@draft[0].value()}/>
       </div>
       <p class="muted">"This is the usual cost, for any month that has none of its own."</p>
       <FormButtons on.cancel={on.close()}/>
     </form>
   </dialog.Dialog>
+}
+
+// Shows another head's change to a cost, for as long as its fields say something else.
+pub view TheirCost(name: Str, saved: Quote?, typed: Quote?) {
+  var original = saved
+  var has_changed = false
+
+  task notice_change {
+    restart on saved
+
+    if saved != @original { @has_changed = true }
+  }
+
+  if @has_changed and saved != typed {
+    <p class="their-cost" role="status">
+      match saved {
+        some(cost) => {
+          "Someone else has saved {name} as " <b>{cost.label()}</b> "."
+        }
+        none => "Someone else has cleared {name}."
+      }
+    </p>
+  }
 }

@@ -3,11 +3,13 @@ import editing { Draft }
 import extra/data_table
 import widgets/dialog
 import widgets/relative_time { RelativeTime }
+import ../../share/money { Basis }
 import ../../share/terms { Route }
 import ../../share/ticket { month_label }
 import ../../src/catalog { Catalog }
-import ../../src/freight { CostForm, MonthCost, PricedRoute }
+import ../../src/freight { CostEntry, CostForm, MonthCost, PricedRoute }
 import ./forms { CurrencyOptions, FormButtons, UnitOptions }
+import ./freight_forms { TheirCost }
 import ./month_figures { MonthListDialog, MonthSummary }
 
 fn title_for(route: Route) -> Text { "{route.label()} by month" }
@@ -82,18 +84,69 @@ view CostFields(priced: PricedRoute, saved: CostForm, desk: Catalog, on.close) {
     <p class="muted">"A month that's blank has the usual cost, {priced.cost.label()}."</p>
     <div class="month-list month-fields">
       for at, entry in @draft.months {
-        month = month_label(entry.month.value() else continue)
-        <div class="cost-entry">
-          <label>{month} <input value={edit @draft.months[at].amount} inputmode="decimal"/></label>
-          <select aria-label="Currency for {month}" value={edit @draft.months[at].currency}>
-            <CurrencyOptions/>
-          </select>
-          <select aria-label="Unit for {month}" value={edit @draft.months[at].unit}>
-            <UnitOptions desk={desk}/>
-          </select>
-        </div>
+        month = entry.month.value() else continue
+        <MonthFields
+          entry={edit @draft.months[at]}
+          month={month_label(month)}
+          usual={priced.cost.basis()}
+          desk={desk}
+        />
       }
     </div>
+
+    // These go under the list, since the month itself may be scrolled out of sight.
+    for current in saved.months {
+      entry = @draft.months.first_where(it => it.month.value() == current.month) else continue
+      <TheirCost
+        name={month_label(current.month)}
+        saved={current.cost[0]?.quote()}
+        typed={entry.cost[0].value()?.quote()}
+      />
+    }
     <FormButtons on.cancel={on.close()}/>
   </form>
+}
+
+view MonthFields(edit entry: Draft<CostEntry>, month: Str, usual: Basis, desk: Catalog) {
+  // A blank month follows the usual cost's currency and unit until it's touched.
+  live basis = match @entry.cost[0].currency.value() {
+    some(currency) => Basis { currency, unit: @entry.cost[0].unit.text() }
+    none => usual
+  }
+
+  fn choose(take chosen: Basis) {
+    @entry.cost[0].currency.set(chosen.currency)
+    @entry.cost[0].unit.set(chosen.unit)
+  }
+
+  <div class="cost-entry">
+    <div
+      class="cost-fields"
+      role="group"
+      aria-label="Cost for {month}"
+      form-part={edit @entry.cost}
+    >
+      <label>
+        {month} <input
+          value={edit @entry.cost[0].amount}
+          inputmode="decimal"
+          on.input={choose(@basis)}
+        />
+      </label>
+      <select
+        aria-label="Currency for {month}"
+        value={@basis.currency}
+        on.change={choose(Basis { ..@basis, currency: value })}
+      >
+        <CurrencyOptions/>
+      </select>
+      <select
+        aria-label="Unit for {month}"
+        value={@basis.unit}
+        on.change={choose(Basis { ..@basis, unit: value })}
+      >
+        <UnitOptions desk={desk}/>
+      </select>
+    </div>
+  </div>
 }
