@@ -64,3 +64,86 @@ test "disabling or demoting a head ends the invitations that they were the last 
     expect joins(invite(hal, "zed"))
   })
 }
+
+// ## Any order of events, against a plain model
+
+// Cy and Di start as heads, and the other two have no account.
+type Who = cy | di | yara | zed
+
+// The first head, who stays one, takes the last three kinds of step.
+type Step =
+  | invite(by: Who, who: Who, role: Role)
+  | accept(Who)
+  | set_role(Who, Role)
+  | set_disabled(Who, Bool)
+  | delete(Who)
+
+// `sender` is none once they've joined.
+data Account { role: Role, is_disabled: Bool = false, sender: Who? = none, link: Text? = none }
+
+fn Account.is_working_head(self) -> Bool { @role is :head and not @is_disabled and @sender is none }
+
+fn take_step(
+  hal: TestClient,
+  edit accounts: Map<Who, Account>,
+  edit links: List<Text>,
+  step: Step,
+) {
+  match step {
+    :invite(by, who, role) => {
+      is_free = accounts.get(who) is none
+        or (accounts[who].sender is not none and not accounts[who].is_disabled)
+      if accounts.get(by)?.is_working_head() != true or not is_free { return }
+      link = invite(signed_in(by.name), who.name, role)
+      links.push(link)
+      accounts[who] = Account { role, sender: by, link }
+    }
+    :accept(who) => {
+      expect joins(accounts.get(who)?.link else return)
+      accounts[who] = Account { role: accounts[who].role }
+    }
+    :set_role(who, role) if accounts.has(who) => {
+      hal.send(Server.people.set_role(id_of(hal, who.name), role))
+      accounts[who].role = role
+    }
+    :set_disabled(who, is_disabled) if accounts.has(who) => {
+      hal.send(Server.people.set_disabled(id_of(hal, who.name), is_disabled))
+      accounts[who].is_disabled = is_disabled
+      if is_disabled { accounts[who].link = none }
+    }
+    :delete(who) if accounts.get(who)?.sender is not none => {
+      hal.send(Server.people.withdraw(id_of(hal, who.name)))
+      _ = accounts.swap_remove(who)
+    }
+    else => {}
+  }
+}
+
+test "an invitation lasts just as long as its last sender stays a head" (steps: List<Step>) {
+  set_time_limit(5m)
+  play(() => {
+    var accounts = Map<Who, Account>(), links = List<Text>()
+    hal = signed_in("admin")
+    for head in [Who.cy, Who.di] {
+      _ = invited(head.name, :head)
+      accounts[head] = Account { role: :head }
+    }
+
+    opening: List<Step> = [:invite(:cy, :zed, :head), :invite(:di, :yara, :trader)]
+    for step in opening + steps {
+      take_step(hal, edit accounts, edit links, step)
+      heads = Who.all.filter(who => accounts.get(who)?.is_working_head() == true)
+      accounts.retain((_, account) => heads.has(account.sender else return true))
+
+      listed = hal.send(Server.people.list()).filter(person => person.may_change)
+      expect listed.map(it => (it.name, it.role, it.is_invited)).sorted_by(it => it.0)
+        == accounts
+          .map((who, it) => (Text(who.name), it.role, it.sender is not none))
+          .sorted_by(it => it.0)
+    }
+
+    for link in links {
+      expect joins(link) == accounts.any((_, account) => account.link == link)
+    }
+  })
+}
