@@ -10,7 +10,7 @@ import ./account { UserName }
 import ./account_mail
 import ./naming { namesake }
 import ./roles { Role }
-import ./state { database, State }
+import ./state { database, PendingInvitation, State }
 
 // If the role went to whoever joined first, a stranger could take over a new server. If no head
 // can sign in, a new ADMIN_EMAIL adds another, who can then disable the old ones.
@@ -71,6 +71,7 @@ Invitation is backend.Change {
     member = password_reset.invite(edit tx, @email, members.as_staff(staff), database)
     members.set_role(edit tx, member.id, @role.rank(), members.as_staff(staff), database)
     account.set_name(edit db, member.id, @name)
+    db.invitations.put(member.id, PendingInvitation { sender_id: staff.id })
   }
 }
 
@@ -78,6 +79,7 @@ Invitation is backend.Change {
 export mutation withdraw(staff: Staff, edit db: State, edit tx: Tx, id: Text) {
   members.withdraw_invitation(edit tx, id, members.as_staff(staff), database)
   db.names.remove(id)
+  db.invitations.remove(id)
 }
 
 export mutation set_role(staff: Staff, edit _db: State, edit tx: Tx, id: Text, role: Role) {

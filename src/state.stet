@@ -18,6 +18,9 @@ pub type UserName = Text
 
 pub data Preferences { terms: Terms }
 
+// An invitation that hasn't been accepted, and the desk head who last sent it.
+pub data PendingInvitation { sender_id: Text }
+
 // A currency's spot rate.
 pub data ExchangeRate { per_dollar: PerDollar, set_at: Moment }
 
@@ -66,6 +69,9 @@ pub type State {
   pub units: store.Table<Text, Kilograms> = store.Table(),              // by name
   pub places: store.Table<Text, Place> = store.Table(),                 // by name
 
+  // By the invitee's user id. Those from before senders were recorded have no row.
+  pub invitations: store.Table<Text, PendingInvitation> = store.Table(),
+
   // By origin and destination.
   pub freight: store.Table<(Text, Text), Freight, store.InMemory, FreightIndexes> = store.Table(),
 
@@ -95,12 +101,32 @@ pub State is saved_state.Stored {
   // This runs after every change, whichever mutation or job made it. If a rule is broken, nothing
   // is saved. Those that say `keeps_rule` are also proved never to be broken.
   fn rules(before: State, after: State, edit tx: saved_state.Tx) {
-    State { names, preferences, exchange_rates, forwards, units, places, freight, posts } = after
+    State {
+      names,
+      preferences,
+      exchange_rates,
+      forwards,
+      units,
+      places,
+      invitations,
+      freight,
+      posts,
+    } = after
+
     is_head = tx.role >= Role.head.rank()
 
     only_own_name = names.all_changes(before.names, (member_id, _, _) => member_id == tx.user_id)
     tx.guard_rule("only a desk head can set someone else's name", only_own_name or is_head)
     tx.guard_rule("a new name can be told from the others", new_names_are_distinct(before, after))
+
+    // This reads every row, since a change to an account can break it without touching one.
+    senders_are_heads = invitations.all().values().all(pending => {
+      tx.members.get(pending.sender_id) is some(sender)
+        and not sender.disabled
+        and sender.role >= Role.head.rank()
+    })
+
+    tx.guard_rule("an invitation's sender is still a desk head", senders_are_heads)
 
     only_own_terms = preferences.all_changes(before.preferences, (id, _, _) => id == tx.user_id)
     kept_terms = tx.keeps_rule("nobody changes someone else's terms", only_own_terms)
