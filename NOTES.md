@@ -6,6 +6,7 @@ There are none.
 ## Rules that always hold
 Who may do what:
 - A visitor sees no price, rate or name. Nobody joins without an invitation from a desk head.
+- Nobody joins on an invitation whose last sender has since been disabled or demoted, unless it was sent before senders were recorded.
 - A trader sees every live post and every rate, posts bids and offers, and chooses their own terms, which are a currency, a unit and a delivery point.
 - A desk head is a trader who also keeps the spot rates, premiums, units, places and freight, chooses whether months with no premium use spot, and invites and disables people. Nobody else can.
 - Nobody posts in someone else's name, or changes someone else's terms.
@@ -74,5 +75,6 @@ Prices:
 - A trader's own bid and offer can be flagged against each other. Volume has no bearing on a flag.
 - A unit or a place can't be renamed, and can only be removed if no post, past or present, no route and no month's cost names it. So a desk head may learn that an ended post named it. Anyone who was reading in it is asked to choose again, and until then a ticket's preview is in the ticket's own terms.
 - While someone is disabled, everyone sees "Left the desk" beside their name on rows, flag cards, sheets and previews. It can take 2 seconds to come or go. Their posts stay live and flagged until they expire, and nobody can withdraw them.
+- Disabling or demoting a head deletes every invitation that they were the last to send and that hasn't been accepted, which frees its address and its name. Restoring them brings none back, and people who have joined stay. Changing an invitee's role, or asking for a lost link, doesn't change who sent the invitation.
 - People can change the name on their posts. Nobody can take or be given a colleague's, or "You". A second head that ADMIN_EMAIL adds is "Desk head 2".
 - Two names of people, units or places are the same if they differ only in case or spacing, and a name can't have an invisible character. An accent makes a different name, and so does a letter of another alphabet that looks alike.

@@ -4,7 +4,7 @@ A price board for a soybean export desk. Traders post bids and offers, and each 
 
     ADMIN_EMAIL=you@example.com ADMIN_PASSWORD=a-long-password stet run
 
-Open http://127.0.0.1:8080, and sign in with those to be the desk head. Fill in Rates, and then invite traders from People. `stet run` prints each invitation's link in place of mailing it. Without those two settings a new server starts, but nobody can sign in. Any desk head can demote or disable another.
+Open http://127.0.0.1:8080, and sign in with those to be the desk head. Fill in Rates, and then invite traders from People. `stet run` prints each invitation's link in place of mailing it. Without those two settings a new server starts, but nobody can sign in. Any desk head can demote or disable another, which ends the invitations that the other was the last to send. Invitations from before senders were recorded have no known sender, so they stay. After upgrading, look through those marked "Invited" on People, and delete any that you don't expect.
 
 ## What's proved
 `stet prove` shows these for every input.
@@ -52,7 +52,7 @@ Only a desk head can change a spot rate, a premium, the choice of "Use spot", a 
 The proofs stop at what the server's functions return, so they don't cover signing in, sending a reply, or anything on the page, such as a button or what a form sends. Working out when a month is over is only tested. The proofs say nothing of a call that panics, and they take the word of Stet's store for how rows and indexes work. The rules about changes don't cover rows that another release saved.
 
 ## What's checked at run time
-Every save checks that a route's places and units exist, its months' included, that nothing in use is removed, that a new name isn't another's but for case or spacing, that a new post leaves its author at most 50 live ones in its month, and that only a desk head sets someone else's name.
+Every save checks that a route's places and units exist, its months' included, that nothing in use is removed, that a new name isn't another's but for case or spacing, that a new post leaves its author at most 50 live ones in its month, that every pending invitation's recorded sender is still an enabled desk head, and that only a desk head sets someone else's name.
 
 ## What's only tested
 - Writing out figures and their arithmetic, how many decimals a figure gets, and the margin on a flag in the reader's terms. On generated desks, src/arithmetic.tests redoes each shown step from its text, and checks that the last one rounds to the figure on the board or the flag.
@@ -62,6 +62,7 @@ Every save checks that a route's places and units exist, its months' included, t
 - That a head can't overwrite or remove a newer figure without being told, also when several save at once.
 - That a saved freight cost is all of one head's, and never a mix of two. src/freight_clashes.tests draws two heads' changes to one cost, and makes one of them through the form.
 - That a desk which the release before premiums saved opens with the same prices. test/old_desk has that release's files.
+- That an invitation records its sender, and ends when they're disabled or demoted. src/invitations.tests checks drawn histories against a plain model, tries the races, and opens test/old_invitations, which has invitations with no sender.
 - When a month is over, accounts, and that a visitor sees nothing.
 - That no reply gives away a trader's email address, or the price on a withdrawn post.
 - Everything on the page, including lost replies, races and a restart. That a page which is out of date shows no flag is tried in src/freshness.tests, on each screen that has one and in four kinds of outage.
@@ -81,7 +82,7 @@ The page uses Stet's look, data table, dialogs, tabs, toasts, relative times and
 
 ## Putting it online
 For a hosting service, run `stet release --verify --target x86_64-linux-gnu` and then `stet deploy docker`, which adds a Dockerfile and out/backup. Ship everything in out/, and give it these settings. `stet doc DEPLOY BACKUPS` has the rest.
-- Once a premium, a month's cost or "Have no rate" has been saved, an earlier release won't start on the data. So take a backup before you upgrade.
+- Once a premium, a month's cost, "Have no rate" or an invitation's sender has been saved, a release from before it won't start on the data. So take a backup before you upgrade.
 - HOST=0.0.0.0 serves other machines, and PORT is 8080 by default. HOSTS lists the names that people call it by, separated by commas, such as notes.example.com or a router's nas.lan or nas.fritz.box. The server refuses any other, apart from an address or a local name such as localhost.
 - STET_BEHIND_PROXY=https says that a proxy in front of it handles TLS. With no proxy, as on a local network, set it to `none`. Passwords and cookies then travel unencrypted.
 - DATA is the folder that it saves in, which has to be on a disk that lasts. After the first start, set DATA_THERE=1, so that it won't start empty if that disk is missing. Back it up with `out/backup --from FOLDER --to NEW_FOLDER`, and never with cp.

@@ -1,7 +1,8 @@
 // What becomes of an invitation when the head who sent it is disabled or demoted.
+import tasks
 import server/scenarios { TestClient, anonymous, checkpoint, kill, start, wait }
 import ./account { mailed_code, signed_in }
-import ./main { play }
+import ./main { play, play_on }
 import ./people { id_of, invited }
 import ./reset
 import ./roles { Role }
@@ -62,6 +63,59 @@ test "disabling or demoting a head ends the invitations that they were the last 
     set_removed(hal, cy_id, removal, false)
     expect not joins(zeds_link)
     expect joins(invite(hal, "zed"))
+  })
+}
+
+test "a head who invites at the moment of being removed leaves no invitation" {
+  play(() => {
+    (hal, (cy, cy_id), removal) = (signed_in("admin"), invited("cy", :head), each(Removal.all))
+    removal_turn = each(0..4)
+    _ = tasks.map_index(4, turn => {
+      if turn == removal_turn {
+        set_removed(hal, cy_id, removal, true)
+      } else {
+        _ = cy.post_call(Server.people.invite("spare {turn}", "spare{turn}@example.com", :head))
+      }
+    })
+
+    expect names(hal) == ["Desk head", "cy"]
+  })
+}
+
+test "someone who accepts as their sender is removed has either joined or gone" {
+  play(() => {
+    (hal, (cy, cy_id), removal) = (signed_in("admin"), invited("cy", :head), each(Removal.all))
+    (link, removal_turn) = (invite(cy, "zed", :head), each(0, 1))
+    outcomes = tasks.map_index(2, turn => {
+      if turn != removal_turn { return joins(link) }
+      set_removed(hal, cy_id, removal, true)
+      false
+    })
+
+    listed = hal.send(Server.people.list()).first_where(person => person.name == "zed")
+    expect listed?.is_invited == if outcomes.has(true) { some(false) } else { none }
+  })
+}
+
+// The release before senders were recorded saved these, after Cy had invited Zed and Yara.
+const first_log: [u8] = embed "../test/old_invitations/state.0"
+const second_log: [u8] = embed "../test/old_invitations/state.1"
+const log_end: [u8] = embed "../test/old_invitations/state.end"
+const zeds_old_link = "1d14f298811f907c5f6dcef0fd164d9n"
+
+test "an invitation from before senders were recorded stays, unless it's been sent again" {
+  files: [(Str, [u8])] = [
+    ("data/state.0", first_log),
+    ("data/state.1", second_log),
+    ("data/state.end", log_end),
+  ]
+  play_on(files, () => {
+    wait(25h)  // A scene reuses its request ids, so the old ones have to be forgotten first.
+    hal = signed_in("admin")
+    yaras_link = invite(signed_in("cy"), "yara")
+    set_removed(hal, id_of(hal, "cy"), each(Removal.all), true)
+    expect names(hal) == ["Desk head", "cy", "zed"]
+    expect joins(zeds_old_link) and not joins(yaras_link)
   })
 }
 

@@ -68,6 +68,12 @@ test "a new name can be told from the others" {
   expect not is_allowed("ann", head, db => db.places.put("Rio  Verde", Place {}))
 }
 
+// These tests have no accounts, so Bo isn't a desk head's.
+test "an invitation's sender is still a desk head" {
+  pending = PendingInvitation { sender_id: "bo" }
+  expect not is_allowed("bo", head, db => db.invitations.put("zed", pending))
+}
+
 test "nobody changes someone else's terms" {
   chosen = Preferences { terms: Terms { currency: :brl, unit: "sack", place: "Sorriso" } }
   expect is_allowed("ann", db => db.preferences.put("ann", chosen))

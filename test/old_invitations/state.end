@@ -1,0 +1,2 @@
+
+2250278785 11581 18 2 5251
