@@ -14,6 +14,9 @@ import ./sign_in { SignInForm }
 
 const config = site.Config {}
 
+// A device's date and time may be hours out, so nothing on the page may go by them.
+claim never uses Clock.now
+
 // This takes a screen's place if there's no such address, or if a query that the screen awaits is
 // refused.
 view ErrorPage(error: CallError) at else in Layout {
