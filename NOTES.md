@@ -18,6 +18,7 @@ Posts:
 - "Bid at this price" and "Offer at this price" only open a ticket. They post nothing, and change no post.
 - What's posted is just what the ticket's fields showed, in the name of the trader who posted it.
 - A new post expires in the future, and leaves its author at most 50 live posts for its month.
+- A device's clock never changes how long a post lasts.
 - Every post, route and month's cost names a unit and places that the desk has.
 
 Prices:
@@ -35,6 +36,8 @@ Prices:
 
 ## Other rules that a user would notice
 - A post is live until the instant that it expires, by the server's clock, or until it's withdrawn.
+- The buttons from "15 min" to "1 week", a new ticket's 4 hours, "Expires in" and each figure's age go by the server's clock, to within a minute, and keep counting in an outage. A time that's typed is in the device's time zone.
+- A device may not count the time that it's asleep. If a ticket's expiry was worked out before the page had heard the time again, it's put right once the page has, unless the trader has typed another.
 - A post expires within 30 days, and before its delivery month is over. That month is at most 24 months away. A month is over when it has ended in every time zone.
 - Beans are worth more at a route's end than at its start, by its freight. So a price gains the freight when it's restated down a route, and loses it when it's restated back up, even if that leaves it below zero.
 - No price goes through a third place. With freight from Sorriso and from Rio Verde to Santos, a Rio Verde post is still unconverted for a reader at Sorriso.

@@ -49,6 +49,8 @@ Marks:
 
 Only a desk head can change a spot rate, a premium, the choice of "Use spot", a unit, a place, a route or a month's cost, and nobody can change someone else's terms.
 
+The compiler checks that none of the page's own code, and no widget that it draws, reads the device's date or time of day. That the page keeps the server's time in their place is only tested.
+
 The proofs stop at what the server's functions return, so they don't cover signing in, sending a reply, or anything on the page, such as a button or what a form sends. Working out when a month is over is only tested. The proofs say nothing of a call that panics, and they take the word of Stet's store for how rows and indexes work. The rules about changes don't cover rows that another release saved.
 
 ## What's checked at run time
@@ -67,6 +69,7 @@ Every save checks that a route's places and units exist, its months' included, t
 - That no reply gives away a trader's email address, or the price on a withdrawn post.
 - Everything on the page, including lost replies, races and a restart. That a page which is out of date shows no flag is tried in src/freshness.tests, on each screen that has one and in four kinds of outage.
 - That "Bid at this price" and "Offer at this price" post nothing, even on a double click or a held key, and that what's then posted is what the fields showed, in the trader's own name. src/counter_button.tests has those, the ticket's 4 hours, and when the button comes and goes.
+- Expiry and ages on a device whose clock is hours out, is changed under an open page, or has been asleep. src/clock.tests has those.
 - The built server at full size. test/full_board.py gives it 1,000 live posts, among others that were withdrawn, repriced or left to expire, in four months that each have different figures. It checks every price, reason, rank, mark and count, and a sample of sheets, previews and tickets at a colleague's price, against Python's fractions. That board takes about 30 ms. Matching compares every pair in a month, so 1,000 posts in one month that all meet, which takes 20 traders at their limit, take about 0.25 s.
 
 `stet test --scripts` runs all of that, and needs Node 22.15 or later, Python 3 and Chromium.
@@ -76,9 +79,10 @@ Every save checks that a route's places and units exist, its months' included, t
 - The arithmetic is in plain functions. In src/, read fraction, rate_sheet, restating, matching, suspects and then countering. A rate sheet is for one month, and `sheet` in src/rates.stet makes it from what's saved.
 - A function's claims are at its top, and what they name is under "For claims". The rule for a flag is `should_flag`, in src/matching.stet. src/proofs/ has only lemmas.
 - src/routes.stet lists the files that the page calls. The page is in site/src/, and share/ has what both sides use.
+- The page gets the time from site/src/server_clock.stet.
 - Any view that says whether two posts meet has to ask site/src/connection.stet if the page is out of date.
 
-The page uses Stet's look, data table, dialogs, tabs, toasts, relative times and icons. It leaves out the combobox and menus, since each list of choices is short enough for a plain select, and panes, since a post opens in a sheet that also suits a phone. It has no keyboard shortcuts or tooltips, since its few actions are all labeled buttons. The arithmetic is a few fixed lines, so it isn't a data table. The forms for months aren't its grid, which hands over each edit as it's made, since they have to save all or none and show another head's changes.
+The page uses Stet's look, data table, dialogs, tabs, toasts and icons. It leaves out the widget for relative times, since that goes by the device's clock. It also leaves out the combobox and menus, since each list of choices is short enough for a plain select, and panes, since a post opens in a sheet that also suits a phone. It has no keyboard shortcuts or tooltips, since its few actions are all labeled buttons. The arithmetic is a few fixed lines, so it isn't a data table. The forms for months aren't its grid, which hands over each edit as it's made, since they have to save all or none and show another head's changes.
 
 ## Putting it online
 For a hosting service, run `stet release --verify --target x86_64-linux-gnu` and then `stet deploy docker`, which adds a Dockerfile and out/backup. Ship everything in out/, and give it these settings. `stet doc DEPLOY BACKUPS` has the rest.

@@ -25,6 +25,7 @@ test "each route keeps users apart" with scenarios {
     :shared("/_calls/reset/*"),
     :shared("/_calls/board/current"),
     :shared("/_calls/catalog/list"),
+    :shared("/_calls/clock/now"),
     :shared("/_calls/departures/post_ids"),
     :shared("/_calls/details/*"),
     :shared("/_calls/freight/form_for"),

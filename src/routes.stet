@@ -5,6 +5,7 @@ import ./account
 import ./account_mail
 import ./board
 import ./catalog
+import ./clock
 import ./departures
 import ./details
 import ./freight
@@ -31,6 +32,7 @@ pub fn add(edit router: backend.Router) {
   account.add_routes(edit router)
   board.add_routes(edit router)
   catalog.add_routes(edit router)
+  clock.add_routes(edit router)
   departures.add_routes(edit router)
   details.add_routes(edit router)
   freight.add_routes(edit router)

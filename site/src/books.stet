@@ -1,12 +1,12 @@
 // One month's bids and offers, side by side.
 import extra/data_table
-import widgets/relative_time { RelativeTime }
 import ../../share/terms { Side, Terms }
 import ../../share/ticket { Ticket, month_label }
 import ../../src/board { Book }
 import ../../src/listings { Listing }
 import ./authors { Author }
 import ./flags { Flag, MeetingPairs }
+import ./server_clock { TimeFromNow }
 
 pub view MonthBook(book: Book, terms: Terms) {
   live month = month_label(book.month)
@@ -78,5 +78,5 @@ view TraderCell(listing: Listing) {
   <span class="trader">
     if listing.is_mine { <b>"You"</b> } else { <Author listing={listing}/> }
   </span>
-  <small>"Expires " <RelativeTime at={listing.ticket.expires_at}/></small>
+  <small>"Expires " <TimeFromNow at={listing.ticket.expires_at}/></small>
 }

@@ -1,10 +1,10 @@
 // The list of spot rates, and the form that sets one.
 import editing { Draft }
 import widgets/dialog
-import widgets/relative_time { RelativeTime }
 import ../../share/money
 import ../../src/rates { ListedRate }
 import ./forms { Field, FormButtons }
+import ./server_clock { TimeFromNow }
 
 pub view ExchangeRates(listed: [ListedRate], may_edit: Bool) {
   <section id="exchange-rates">
@@ -22,7 +22,7 @@ view RateRow(rate: ListedRate, may_edit: Bool) {
     <div>
       {rate.currency.title}
       if rate.set_at is some(set_at) {
-        <small>"Updated " <RelativeTime at={set_at} is_past={true}/></small>
+        <small>"Updated " <TimeFromNow at={set_at} is_past={true}/></small>
       }
     </div>
     match rate.per_dollar {
@@ -82,7 +82,7 @@ pub view RateTicker() {
         "Spot "
         <b>"USD/{rate.currency.code} {money.plain(per_dollar)}"</b>
         " updated "
-        <RelativeTime at={set_at} is_past={true}/>
+        <TimeFromNow at={set_at} is_past={true}/>
       </span>
     }
   </p>

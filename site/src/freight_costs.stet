@@ -2,13 +2,13 @@
 import calls
 import icons { Icon }
 import extra/data_table
-import widgets/relative_time { RelativeTime }
 import ../../share/terms { Route }
 import ../../src/catalog { Catalog }
 import ../../src/freight { PricedRoute }
 import ./forms { RemoveButton }
 import ./freight_forms { FreightEditor, NewRoute }
 import ./month_costs { CostList, CostSummary, MonthCostEditor }
+import ./server_clock { TimeFromNow }
 
 pub view FreightCosts(listed: List<PricedRoute>, desk: Catalog, may_edit: Bool) {
   var is_adding = false
@@ -43,7 +43,7 @@ pub view FreightCosts(listed: List<PricedRoute>, desk: Catalog, may_edit: Bool) 
       view cell(priced, field) {
         match field {
           "cost" => <strong>{priced.cost.label()}</strong>
-          "set_at" => <RelativeTime at={priced.set_at} is_past={true}/>
+          "set_at" => <TimeFromNow at={priced.set_at} is_past={true}/>
           "by_month" => <CostSummary priced={priced} on.open={@opened = priced.route}/>
           "actions" => if may_edit { <RouteButtons priced={priced} desk={desk}/> }
           else => "{@table.cell_text(priced, field)}"

@@ -6,8 +6,10 @@ import widgets/dialog
 import widgets/toasts
 import ../../src/account
 import ../../src/catalog
+import ../../src/clock
 import ../../src/departures
 import ./connection { ConnectionWatch }
+import ./server_clock { ClockWatch }
 import ./sign_in { SignInAgain }
 import ./ticket_form { TicketDialog }
 
@@ -41,6 +43,7 @@ pub view Entrance(children: view()) {
 pub view Shell(children: view()) in Layout {
   live me = await Server.account.me()
   live desk = await Server.catalog.list()
+  live server_time = await Server.clock.now()
 
   // Each name reads this for itself. It's awaited here so that none is drawn before its badge.
   live _left_behind = await Server.departures.post_ids()
@@ -65,6 +68,7 @@ pub view Shell(children: view()) in Layout {
     </header>
     <main class="flow">children()</main>
   </div>
+  <ClockWatch told={@server_time}/>
   <TicketDialog desk={@desk}/>
   <dialog.ConfirmDialog/>
   <toasts.ToastList class.out-of-date={connection.is_out_of_date}/>

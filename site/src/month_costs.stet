@@ -2,7 +2,6 @@
 import editing { Draft }
 import extra/data_table
 import widgets/dialog
-import widgets/relative_time { RelativeTime }
 import ../../share/money { Basis }
 import ../../share/terms { Route }
 import ../../share/ticket { month_label }
@@ -11,6 +10,7 @@ import ../../src/freight { CostEntry, CostForm, MonthCost, PricedRoute }
 import ./forms { CurrencyOptions, FormButtons, UnitOptions }
 import ./freight_forms { TheirCost }
 import ./month_figures { MonthListDialog, MonthSummary }
+import ./server_clock { TimeFromNow }
 
 fn title_for(route: Route) -> Text { "{route.label()} by month" }
 
@@ -52,7 +52,7 @@ view CostTable(listed: List<MonthCost>) {
       match field {
         "month" => "{month_label(own.month)}"
         "cost" => <b>{own.cost.label()}</b>
-        else => <RelativeTime at={own.set_at} is_past={true}/>
+        else => <TimeFromNow at={own.set_at} is_past={true}/>
       }
     }
   </data_table.Table>

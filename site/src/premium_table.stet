@@ -1,11 +1,11 @@
 // The table of each currency's premiums.
 import extra/data_table
-import widgets/relative_time { RelativeTime }
 import ../../share/money { Currency, plain, signed }
 import ../../share/ticket { month_label }
 import ../../src/premiums { ListedForwards }
 import ./month_figures { MonthListDialog, MonthSummary }
 import ./premium_form { PremiumEditor }
+import ./server_clock { TimeFromNow }
 
 pub view Premiums(listed: List<ListedForwards>, may_edit: Bool) {
   var opened: Currency? = none
@@ -73,7 +73,7 @@ view MonthTable(forwards: ListedForwards) {
         "month" => "{month_label(listed.month)}"
         "premium" => "{signed(listed.premium)}"
         "rate" => if listed.rate is some(rate) { <b>{plain(rate)}</b> } else { "No rate" }
-        else => <RelativeTime at={listed.set_at} is_past={true}/>
+        else => <TimeFromNow at={listed.set_at} is_past={true}/>
       }
     }
   </data_table.Table>

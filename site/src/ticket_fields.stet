@@ -4,6 +4,7 @@ import time { YearMonth }
 import ../../share/ticket { Ticket, max_months_ahead, month_label }
 import ../../src/catalog { Catalog }
 import ./forms { CurrencyOptions, Field, PlaceOptions, UnitOptions }
+import ./server_clock
 
 pub table Lifetime | label: Str | length: Duration {
   brief            | "15 min"   | 15m
@@ -13,9 +14,12 @@ pub table Lifetime | label: Str | length: Duration {
   week             | "1 week"   | 168h
 }
 
+// A lifetime, and when it was chosen by the server's clock.
+pub data Span { lifetime: Lifetime, start: Moment }
+
 // The field shows no seconds, so this drops them.
-pub fn from_now(lifetime: Lifetime, now: Moment) -> Moment {
-  Moment.from_ms((now + lifetime.length).ms() / 60_000 * 60_000)
+pub fn Span.end(self) -> Moment {
+  Moment.from_ms((@start + @lifetime.length).ms() / 60_000 * 60_000)
 }
 
 pub view PriceFields(edit draft: Draft<Ticket>, desk: Catalog) {
@@ -51,7 +55,26 @@ pub view DeliveryFields(edit draft: Draft<Ticket>, desk: Catalog, first_month: Y
   </div>
 }
 
-pub view ExpiryField(edit expires_at: Draft<Moment>) {
+// `preset` is the span that the field starts with, if it has one.
+pub view ExpiryField(edit expires_at: Draft<Moment>, preset: Span?) {
+  var chosen = preset
+
+  fn choose(span: Span) {
+    @chosen = span
+    @expires_at.set(span.end())
+  }
+
+  // A device that has just woken may not have heard the time yet. A time that's typed stays.
+  task recount {
+    restart on @chosen
+
+    span = @chosen else return
+    correction = await server_clock.next_correction()
+    if correction.abs() > 30s and @expires_at.value() == span.end() {
+      choose(Span { ..span, start: span.start + correction })
+    }
+  }
+
   <div class="stack expiry">
     <Field label="Expires" type="datetime-local" value={edit @expires_at} required/>
     <div class="row" role="group" aria-label="Expire in">
@@ -59,7 +82,7 @@ pub view ExpiryField(edit expires_at: Draft<Moment>) {
         <button
           type="button"
           class="small"
-          on.click={@expires_at.set(from_now(lifetime, Clock.now()))}
+          on.click={choose(Span { lifetime, start: server_clock.now() })}
         >
           {lifetime.label}
         </button>

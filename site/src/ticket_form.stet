@@ -8,7 +8,8 @@ import ../../share/ticket { Ticket, open_month }
 import ../../src/catalog { Catalog }
 import ../../src/posts
 import ./forms { Field, FormButtons }
-import ./ticket_fields { DeliveryFields, ExpiryField, PriceFields, from_now }
+import ./server_clock
+import ./ticket_fields { DeliveryFields, ExpiryField, PriceFields, Span }
 import ./ticket_preview { TicketPreview }
 
 // What a ticket starts from.
@@ -29,18 +30,17 @@ pub view TicketDialog(desk: Catalog) {
   }
 }
 
-fn fill_in(edit draft: Draft<Ticket>, from: Start, now: Moment) {
+fn fill_in(edit draft: Draft<Ticket>, from: Start, usual: Span) {
   match from {
     :fresh(side, terms) => {
       draft.side.set(side)
       draft.place.set(terms.place)
       draft.price.currency.set(terms.currency)
       draft.price.unit.set(terms.unit)
-      draft.expires_at.set(from_now(:session, now))
+      draft.expires_at.set(usual.end())
     }
     :replacing(_, earlier) => draft.set(earlier)
-    :again(said) | :countering(said) =>
-      draft.set(Ticket { ..said, expires_at: from_now(:session, now) })
+    :again(said) | :countering(said) => draft.set(Ticket { ..said, expires_at: usual.end() })
   }
 }
 
@@ -56,8 +56,8 @@ fn send(from: Start, said: Ticket) {
 }
 
 view TicketForm(from: Start, desk: Catalog, on.close) {
-  var opened_at = Clock.now()
-  var draft = Draft<Ticket>.blank().preset((edit new) => fill_in(edit new, from, @opened_at))
+  var usual = Span { lifetime: :session, start: server_clock.now() }
+  var draft = Draft<Ticket>.blank().preset((edit new) => fill_in(edit new, from, @usual))
   live side = @draft.side.value() else :bid
 
   <dialog.Dialog class="ticket {@side.name}" aria-label="New {@side.name}" on.close={on.close()}>
@@ -75,8 +75,11 @@ view TicketForm(from: Start, desk: Catalog, on.close) {
       }
     >
       <PriceFields draft={edit @draft} desk={desk}/>
-      <DeliveryFields draft={edit @draft} desk={desk} first_month={open_month(@opened_at)}/>
-      <ExpiryField expires_at={edit @draft.expires_at}/>
+      <DeliveryFields draft={edit @draft} desk={desk} first_month={open_month(@usual.start)}/>
+      <ExpiryField
+        expires_at={edit @draft.expires_at}
+        preset={if from is :replacing(_, _) { none } else { @usual }}
+      />
       <Field
         label="Note (optional)"
         value={edit @draft.note}
