@@ -14,7 +14,7 @@ import ./sample_desk { inland_offer, may, open_desk, port_bid, reais_a_ton, to_p
 import ./posts
 import ./reading
 import ./details
-import ./freight { set_costs }
+import ./freight { blind_save, set_costs }
 
 // This fails if a trader can see or change what's another's, or use what's only for a desk head. It
 // finds each export by itself. What the whole desk is meant to share is listed here.
@@ -58,6 +58,9 @@ test "only a desk head can tell what a trader's email address is" with scenarios
         _ = outsider.post_call(Server.reading.choose(Terms { ..inland, place }))
         _ = outsider.post_call(Server.details.preview(said))
         _ = outsider.post_call(Server.freight.form_for(Route { ..to_port, origin: place }))
+        _ = outsider.post_call(
+          Server.freight.set_months(Route { ..to_port, origin: place }, blind_save(said.price))
+        )
         _ = outsider.post_call(Server.posts.add(said))
         _ = outsider.post_call(Server.posts.replace(own_id, said))
         _ = outsider.post_call(
@@ -83,6 +86,12 @@ test "nobody else can tell what a withdrawn post said" with scenarios {
     _ = bo.send(Server.details.preview(inland_offer(104)))
     _ = bo.send(Server.freight.form_for(to_port))
     _ = bo.send(Server.posts.add(inland_offer(104)))
+    for outsider in [head, bo, anonymous()] {
+      for place in ["430", "Sorriso"] {
+        route = Route { ..to_port, origin: place }
+        _ = outsider.post_call(Server.freight.set_months(route, blind_save(reais_a_ton(430))))
+      }
+    }
   })
 }
 

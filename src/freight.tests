@@ -109,6 +109,9 @@ fn port_form(reader: TestClient) -> CostForm {
   reader.send(Server.freight.form_for(to_port)) else panic("the route is priced")
 }
 
+// A save of the months by someone who may not be able to read them.
+pub fn blind_save(cost: Quote) -> Edit<CostForm> { edit_of(CostForm { months: [] }, [(may, cost)]) }
+
 pub fn set_costs(head: TestClient, changes: [(YearMonth, Quote?)]) {
   _ = head.send(Server.freight.set_months(to_port, edit_of(port_form(head), changes)))
 }
