@@ -72,6 +72,7 @@ Prices:
 - If the desk has no haul from the offer's place to the bid's, the button stays, and a line under it says that the two won't be flagged, and why.
 - From there it's an ordinary ticket. Its fields stay as they are if a rate changes or the colleague's post ends. Posting it takes nothing off that post, and replaces none of the trader's own.
 - There's no such button on the reader's own post, on one that's unconverted for them, or while the page is out of date. Nor is there if the price that they read, or the one that would meet it, is 0 or less or above 1,000,000,000. It comes and goes with no click.
+- The browser's Back or Forward closes an open ticket, as Cancel does. A button that starts a ticket always gives a fresh one, on top. A sheet that arrives while a ticket is open waits until that's closed.
 - A ticket that can't be posted isn't compared. Its preview says what's wrong.
 - There's no limit on ended posts.
 - Of two equal prices, the older is listed first.

@@ -4,8 +4,19 @@ import router
 import widgets/dialog
 import ../../src/arithmetic { Part, Step }
 import ./connection { OutOfDateNotice }
+import ./ticket_form
 
 pub view BoardSheet(title: Str, children: view()) {
+  // The newest dialog goes on top, so a sheet that comes while a ticket is open waits its turn.
+  var is_waiting = ticket_form.is_ticket_open
+
+  task stop_waiting {
+    run while not ticket_form.is_ticket_open
+
+    @is_waiting = false
+  }
+
+  if @is_waiting { return }
   <dialog.Sheet
     side={:right}
     class="board-sheet"

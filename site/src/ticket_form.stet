@@ -1,4 +1,5 @@
 // The form that posts a bid or an offer.
+import browser
 import editing { Draft }
 import router
 import widgets/dialog
@@ -21,7 +22,17 @@ pub type Start =
 
 var start: Start? = none
 
+pub live is_ticket_open = @start is not none
+
 pub fn open_ticket(from: Start) { @start = from }
+
+task close_at_back_or_forward {
+  // This captures, so that the form has gone before the router would keep its typing for later.
+  window.on_popstate(_ => @start = none, capture: true)
+
+  // If the move leaves the site, the browser may keep the page as it is for a later return.
+  window.on_pagehide(_ => @start = none)
+}
 
 // The layout draws this, so that a ticket stays open even if the post that it began from expires.
 pub view TicketDialog(desk: Catalog) {
