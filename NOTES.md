@@ -81,4 +81,5 @@ Prices:
 - While someone is disabled, everyone sees "Left the desk" beside their name on rows, flag cards, sheets and previews. It can take 2 seconds to come or go. Their posts stay live and flagged until they expire, and nobody can withdraw them.
 - Disabling or demoting a head deletes every invitation that they were the last to send and that hasn't been accepted, which frees its address and its name. Restoring them brings none back, and people who have joined stay. Changing an invitee's role, or asking for a lost link, doesn't change who sent the invitation.
 - People can change the name on their posts. Nobody can take or be given a colleague's, or "You". A second head that ADMIN_EMAIL adds is "Desk head 2".
+- Every screen, sheet and form fits a phone that's 320 pixels wide or more, with any names that the desk accepts. A name wraps or is shortened, and a price only wraps. The months' tabs are a strip that scrolls sideways.
 - Two names of people, units or places are the same if they differ only in case or spacing, and a name can't have an invisible character. An accent makes a different name, and so does a letter of another alphabet that looks alike.

@@ -70,6 +70,7 @@ Every save checks that a route's places and units exist, its months' included, t
 - Everything on the page, including lost replies, races and a restart. That a page which is out of date shows no flag is tried in src/freshness.tests, on each screen that has one and in four kinds of outage.
 - That "Bid at this price" and "Offer at this price" post nothing, even on a double click or a held key, and that what's then posted is what the fields showed, in the trader's own name. src/counter_button.tests has those, the ticket's 4 hours, and when the button comes and goes.
 - That Back and Forward close a ticket, and that no sheet covers one. src/ticket_history.tests tries every button that starts one.
+- That every screen, sheet and form fits a phone. src/phone.tests visits them in Chromium at five widths from 320 pixels, with the longest names and the largest prices.
 - Expiry and ages on a device whose clock is hours out, is changed under an open page, or has been asleep. src/clock.tests has those.
 - The built server at full size. test/full_board.py gives it 1,000 live posts, among others that were withdrawn, repriced or left to expire, in four months that each have different figures. It checks every price, reason, rank, mark and count, and a sample of sheets, previews and tickets at a colleague's price, against Python's fractions. That board takes about 30 ms. Matching compares every pair in a month, so 1,000 posts in one month that all meet, which takes 20 traders at their limit, take about 0.25 s.
 

@@ -10,13 +10,27 @@
 .entrance h1 { font-size: 1.25rem }
 .entrance > hgroup svg { width: 2.75rem; height: 2.75rem; color: var(--primary-text) }
 .fields { display: grid; grid-auto-flow: column; grid-auto-columns: minmax(0, 1fr); gap: 0.75rem; align-items: start }
+.columns { --column-width: 17rem }
 .columns > section > header { min-height: 1.75rem }
 .gaps ul { margin-block: 0.25rem 0 }
 td dialog { text-align: start; white-space: normal }
 .welcome { width: 100%; max-width: 34rem; margin: 10vh auto 0 }
-.terms-picker { display: flex; align-items: center; gap: 0.5rem; color: var(--muted-foreground); white-space: nowrap }
-.terms-picker select { width: auto; min-width: 0; font-weight: 600; color: var(--foreground) }
-.account-link { color: inherit; text-decoration: none }
+.terms-picker { display: flex; flex-wrap: wrap; align-items: center; gap: 0.5rem; min-width: 0; color: var(--muted-foreground); white-space: nowrap }
+.terms-picker .term { display: flex; align-items: center; gap: 0.5rem; min-width: 0 }
+.terms-picker select { width: auto; min-width: 0; max-width: 16rem; font-weight: 600; color: var(--foreground) }
+.account-link { flex-wrap: nowrap; color: inherit; text-decoration: none }
+
+/* A name may be 100 letters with no space. It wraps or is shortened, and a price only ever wraps. */
+.account-link .wide-only { max-width: min(16rem, 12vw); overflow: hidden; text-overflow: ellipsis; white-space: nowrap }
+body, td dialog { overflow-wrap: anywhere }
+.trader .badge, .list .number, .month-tabs b { white-space: normal }
+.list > li > div { min-width: 5rem }
+.list .number { flex: 0 1 auto; text-align: end }
+
+/* A table would squeeze any column that can break a word, so only its names and prices may. */
+table { overflow-wrap: normal }
+.posted, .posted + small, .cost, .place, .month-summary span { white-space: normal; overflow-wrap: anywhere }
+.place { min-width: 5.5rem }
 
 .sign-in { width: 100%; max-width: 24rem; margin-inline: auto }
 .signed-out { visibility: hidden }
@@ -34,7 +48,7 @@ dialog.months form p { margin-bottom: 0 }
 .month-list { max-height: max(10rem, 100dvh - 25rem); overflow-y: auto }
 .month-fields { display: grid; gap: 0.375rem; padding: 0.5rem 0.25rem; border-top: 1px solid var(--border) }
 .month-fields label { display: grid; grid-template-columns: 7.5rem minmax(0, 1fr); gap: 0.25rem; align-items: center }
-.month-fields input { grid-column: auto }
+.month-fields input { grid-column: auto; scroll-margin-bottom: 6.5rem }
 .month-fields .field-error { grid-column: 1 / -1; order: 1 }
 .premium-entry { display: grid; grid-template-columns: minmax(0, 3fr) minmax(0, 1fr); column-gap: 0.5rem; align-items: center }
 .cost-fields { display: grid; grid-template-columns: minmax(0, 1fr) 5rem 6rem; gap: 0.375rem; align-items: end }
@@ -59,13 +73,13 @@ dialog.ticket { width: 34rem }
 
 .month-tabs { display: flex; gap: 0.5rem; overflow-x: auto; padding: 2px; border: 0; box-shadow: none }
 .month-tabs [role=tab] {
-  display: grid; flex: 0 0 auto; grid-template-columns: 1fr; gap: 0.125rem; min-width: 9.5rem; height: auto; margin: 0;
+  display: grid; flex: 0 0 auto; grid-template-columns: 1fr; gap: 0.125rem; min-width: 9.5rem; max-width: 100%; height: auto; margin: 0;
   padding: 0.625rem 0.75rem; border: 1px solid var(--border); border-radius: var(--radius);
   box-shadow: none; text-align: start; color: var(--foreground);
 }
 .month-tabs [role=tab][aria-selected=true] { border-color: var(--primary); background: var(--selected) }
-.month-tabs :is(.bid, .offer) { display: flex; justify-content: space-between; gap: 0.75rem; font-size: 0.8125rem; font-weight: 400; color: var(--muted-foreground) }
-.month-tabs b { color: var(--side); font-variant-numeric: tabular-nums }
+.month-tabs :is(.bid, .offer) { display: flex; white-space: nowrap; justify-content: space-between; gap: 0.75rem; font-size: 0.8125rem; font-weight: 400; color: var(--muted-foreground) }
+.month-tabs b { text-align: end; color: var(--side); font-variant-numeric: tabular-nums }
 
 .books { --gap: 1.75rem }
 .book { display: grid; grid-template-columns: repeat(2, minmax(0, 1fr)); gap: 0.625rem 1rem; align-items: start }
@@ -140,13 +154,21 @@ dialog.board-sheet { width: 32rem; max-width: 100vw }
 
 @media (max-width: 40rem) {
   .month-list table { font-size: 0.8125rem }
-  .month-list :is(th, td) { padding-inline: 0.25rem; white-space: normal }
-  .month-list td:not(:first-child, :last-child) { white-space: nowrap }
-  .cost-entry label { grid-template-columns: minmax(0, 1fr) }
+  .month-list tr { display: grid; grid-template-columns: 6.5rem minmax(0, 1fr); padding-block: 0.375rem; border-bottom: 1px solid var(--border) }
+  .month-list :is(th, td) { height: auto; padding: 0 0.25rem; border: 0; box-shadow: none; white-space: normal; overflow-wrap: anywhere }
+  .month-list :is(th, td):last-child { grid-area: 2 / 1; color: var(--muted-foreground) }
+  .month-fields { row-gap: 0.875rem }
+  .month-fields label { grid-column: 1 / -1; grid-template-columns: 7rem minmax(0, 1fr) }
+  .month-fields .outcome { grid-column: 1 / -1 }
+  .cost-fields { grid-template-columns: 6.875rem minmax(0, 1fr) }
   .board-header > * { flex: 1 1 100% }
-  .terms-picker select:last-child, .post-buttons button { flex: 1 }
+  .terms-picker .term:last-child, .terms-picker .term select { flex: 1 1 auto; max-width: 100% }
+  .post-buttons button { flex: 1 }
+  .month-tabs [role=tab] { max-width: calc(100% - 7.5rem) }
+  .month-tabs [role=tab]:first-child { min-width: 0; max-width: 7rem }
   .book-side table { font-size: 0.8125rem }
-  .book-side th:first-child { width: 34% }
+  .book-side th:first-child { width: 36% }
+  .book-side :is(th, td) { padding-inline: 0.5rem 0.125rem }
   .book-side td .flag { margin-inline-start: 0 }
   .book-side .row-link { display: block }
   strong.price { font-size: 1rem }

@@ -82,10 +82,11 @@ test "the longest names, with no spaces, fit the narrowest phone" {
 
 // ## Every screen, sheet and form
 
-// Nothing may spill out of these, be cut off by them, or have to be scrolled to sideways.
+// Nothing may spill out of these, be cut off by them, or have to be scrolled to sideways. A table's
+// own box stands in for its section, which it's meant to overhang a little.
 const containers = [
-  "html", "dialog", "section", "li", "td", "p", "dd", "h2", "h4", "[role=tab]", ".alert", ".toast",
-  ".book-side", ".pair", ".month-list", ":has(> table)",
+  "html", "dialog", "section:not(:has(table))", "li", "td", "p", "dd", "h2", "h4", "[role=tab]",
+  ".alert", ".toast", ".book-side", ".pair", ".month-list", ":has(> table)",
 ]
 
 const prices = ".price, .posted, .headline strong, td strong, td b, .party, .pair strong, .line b, dd, .their-cost"
@@ -155,7 +156,7 @@ fn check_dialog(tab: BrowserTab, width: Int, button: Str) {
 
 test "every screen, sheet and form fits, with any names and the largest prices" {
   set_time_limit(10m)
-  (width, pattern) = each((320, "W"), (320, "Wm "), (390, "豆"), (568, "W"), (667, "W"), (932, "W"))
+  (width, pattern) = each((320, "W"), (320, " Wm"), (390, "豆"), (568, "W"), (667, "W"), (780, "W"))
   play(() => {
     desk = crowded_desk(pattern)
     tab = desk.head.open_tab("/")

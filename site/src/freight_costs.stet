@@ -14,8 +14,8 @@ pub view FreightCosts(listed: List<PricedRoute>, desk: Catalog, may_edit: Bool) 
   var is_adding = false
   var opened: Route? = none
   live columns = [
-    data_table.column("route.origin", "From"),
-    data_table.column("route.destination", "To"),
+    data_table.column("route.origin", "From", cell_class: "place"),
+    data_table.column("route.destination", "To", cell_class: "place"),
     data_table.column("cost", "Usual cost", numeric: true, has_data: false),
     data_table.column("set_at", "Updated"),
     data_table.column("by_month", "By month", has_data: false),
@@ -42,7 +42,7 @@ pub view FreightCosts(listed: List<PricedRoute>, desk: Catalog, may_edit: Bool) 
     >
       view cell(priced, field) {
         match field {
-          "cost" => <strong>{priced.cost.label()}</strong>
+          "cost" => <strong class="cost">{priced.cost.label()}</strong>
           "set_at" => <TimeFromNow at={priced.set_at} is_past={true}/>
           "by_month" => <CostSummary priced={priced} on.open={@opened = priced.route}/>
           "actions" => if may_edit { <RouteButtons priced={priced} desk={desk}/> }

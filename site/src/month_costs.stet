@@ -51,7 +51,7 @@ view CostTable(listed: List<MonthCost>) {
     view cell(own, field) {
       match field {
         "month" => "{month_label(own.month)}"
-        "cost" => <b>{own.cost.label()}</b>
+        "cost" => <b class="cost">{own.cost.label()}</b>
         else => <TimeFromNow at={own.set_at} is_past={true}/>
       }
     }

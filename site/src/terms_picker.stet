@@ -18,22 +18,26 @@ pub view TermsPicker(saved: Terms, desk: Catalog) {
     >
       <CurrencyOptions/>
     </select>
-    "per"
-    <select
-      aria-label="Your unit"
-      value={@latest.unit}
-      on.change={Server.reading.choose(Terms { ..@latest, unit: value })}
-    >
-      <UnitOptions desk={desk}/>
-    </select>
-    "at"
-    <select
-      aria-label="Your delivery point"
-      value={@latest.place}
-      on.change={Server.reading.choose(Terms { ..@latest, place: value })}
-    >
-      <PlaceOptions desk={desk}/>
-    </select>
+    <span class="term">
+      "per"
+      <select
+        aria-label="Your unit"
+        value={@latest.unit}
+        on.change={Server.reading.choose(Terms { ..@latest, unit: value })}
+      >
+        <UnitOptions desk={desk}/>
+      </select>
+    </span>
+    <span class="term">
+      "at"
+      <select
+        aria-label="Your delivery point"
+        value={@latest.place}
+        on.change={Server.reading.choose(Terms { ..@latest, place: value })}
+      >
+        <PlaceOptions desk={desk}/>
+      </select>
+    </span>
   </div>
 }
 
