@@ -106,6 +106,27 @@ test "each month is answered by itself, and a cost that changes again is asked a
   })
 }
 
+test "a month that another head has cleared starts again in the usual currency and unit" {
+  play(() => {
+    (hals, cy, _) = two_heads()
+    set_costs(cy, [(may, Quote { amount: 5, currency: :usd, unit: "sack" })])
+    hals.click(months_button)
+    was_touched = each(false, true)
+    if was_touched { hals.type("May 2027", "6") }
+    set_costs(cy, [(may, none)])
+    wait(3s)
+    if was_touched {
+      hals.click("Save")
+      hals.click("Use theirs")
+    }
+
+    expect fields(hals, may_labels) == ["", "brl", "ton"]
+    hals.type("May 2027", "450")
+    hals.click("Save")
+    expect saved_costs(cy) == [(may, reais_a_ton(450))]
+  })
+}
+
 test "an amount that doesn't read yet keeps its currency and unit, and stops the form" {
   play(() => {
     (hals, cy, _) = two_heads()
