@@ -1,8 +1,5 @@
 # Notes
 
-## Open questions for the owner
-There are none.
-
 ## Rules that always hold
 Who may do what:
 - A visitor sees no price, rate or name. Nobody joins without an invitation from a desk head.
@@ -28,7 +25,7 @@ Prices:
 - Spot stands in for a month's rate only while that currency is set to "Use spot". No month's rate is ever zero or below.
 - A post that lacks an exchange rate or a freight cost is marked unconverted, and says what's missing. No figure is guessed, and the post stays on the board.
 - A bid and an offer are flagged exactly when both are live, they share a month, and the bid is at least the offer plus the freight from the offer's place to the bid's.
-- Everyone sees the same flags, whatever terms they read in, and the board, the sheets and a ticket's preview all agree.
+- Everyone sees the same flags, whatever terms they read in, and the board, the sheets and a ticket's preview all flag by that rule.
 - On an up-to-date board, a row is marked "Not compared" exactly when it's in a pair that's suspect for its reader. A live bid and a live offer for one month are suspect if the desk lacks a figure to compare them, both are converted for that reader, and the bid's exact restated price is at least the offer's.
 - No mark or badge changes a price, or which pairs meet.
 - A page that knows it's out of date shows no flag: no card, badge, highlight, count or toast, and no verdict on a sheet or a preview.
@@ -73,7 +70,7 @@ Prices:
 - From there it's an ordinary ticket. Its fields stay as they are if a rate changes or the colleague's post ends. Posting it takes nothing off that post, and replaces none of the trader's own.
 - There's no such button on the reader's own post, on one that's unconverted for them, or while the page is out of date. Nor is there if the price that they read, or the one that would meet it, is 0 or less or above 1,000,000,000. It comes and goes with no click.
 - The browser's Back or Forward closes an open ticket, as Cancel does. A button that starts a ticket always gives a fresh one, on top. A sheet that arrives while a ticket is open waits until that's closed.
-- A ticket that can't be posted isn't compared. Its preview says what's wrong.
+- A ticket that isn't valid isn't compared, and its preview says what's wrong. A valid one is compared even if posting it would be refused.
 - There's no limit on ended posts.
 - Of two equal prices, the older is listed first.
 - A trader's own bid and offer can be flagged against each other. Volume has no bearing on a flag.
