@@ -1,20 +1,20 @@
+import calls { Edit }
 import server/access_test { Customer }
 import server/scenarios { anonymous }
 import server/two_worlds
-import ../share/money { Currency }
+import ../share/money { Currency, Quote }
 import ../share/terms { Route, Terms }
 import ../share/ticket { Note, Ticket }
-import ./account { joined, signed_in }
+import ./details
+import ./freight { CostForm }
 import ./main { play }
-import ./people { invited }
-import ./premiums { set_fallback, set_premiums }
-import ./rates { set_rate }
-import ./restating { from_port, inland }
-import ./sample_desk { inland_offer, may, open_desk, port_bid, reais_a_ton, to_port, trader }
+import ./people
 import ./posts
 import ./reading
-import ./details
-import ./freight { blind_save, set_costs }
+import ./testing/desks { open_desk }
+import ./testing/samples { from_port, inland, inland_offer, may, port_bid, reais_a_ton, to_port }
+import ./testing/saves { cost_edit, set_costs, set_fallback, set_premiums, set_rate }
+import ./testing/users { invited, invited_with_id, signed_in, trader }
 
 // This fails if a trader can see or change what's another's, or use what's only for a desk head. It
 // finds each export by itself. What the whole desk is meant to share is listed here.
@@ -95,6 +95,9 @@ test "nobody else can tell what a withdrawn post said" with scenarios {
   })
 }
 
+// A save of the months by someone who may not be able to read them.
+fn blind_save(cost: Quote) -> Edit<CostForm> { cost_edit(CostForm { months: [] }, [(may, cost)]) }
+
 fn play_on_open_desk(scene: fn()) {
   play(() => {
     _ = open_desk()
@@ -105,9 +108,9 @@ fn play_on_open_desk(scene: fn()) {
 // This is called for each of two users, on one server. If the test can't make an export work, it
 // prints a line to add here, and a release waits for that.
 fn set_up_users(name: Str) -> Customer {
-  (user, signed_out, admin) = (joined(name), joined("old-{name}"), signed_in("admin"))
+  (user, signed_out, admin) = (invited(name), invited("old-{name}"), signed_in("admin"))
   expect signed_out.post("/_calls/sign_out", "").status() == 204
-  (leaver, leaver_id) = invited("left-{name}", :head)
+  (leaver, leaver_id) = invited_with_id("left-{name}", :head)
   said = Ticket { ..port_bid(430), note: Note.of(name) else panic("a name is short") }
   _ = user.send(Server.posts.replace(user.send(Server.posts.add(said)), said))
   user.send(Server.reading.choose(inland))

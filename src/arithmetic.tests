@@ -1,13 +1,12 @@
 // These tests follow the arithmetic as a reader would, from its text alone.
 import ../share/money { Amount, Currency, TenThousandths }
 import ../share/terms { Side }
-import ./calculator { Ratio }
-import ./drawn_desk { DrawnDesk, DrawnPrice, DrawnTerms }
 import ./listings { Listing, figure_of }
 import ./pairs { Pair }
-import ./restating { at_port, sample_sheet }
-import ./sample_desk { inland_offer, port_bid }
 import ./viewpoint { Viewpoint }
+import ./testing/calculator { Ratio }
+import ./testing/drawn_desk { DrawnDesk, DrawnPrice, DrawnTerms }
+import ./testing/samples { at_port, inland_offer, port_bid, sample_sheet }
 
 // What's on the calculator, and what it's counted in.
 data Running { value: Ratio, basis: Basis }

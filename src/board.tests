@@ -5,16 +5,13 @@ import ../share/money { Currency, Quote, TenThousandths }
 import ../share/ticket { Ticket }
 import ./main { play }
 import ./posts
-import ./rates { set_rate }
-import ./restating { at_port, inland, sample_sheet }
-import ./sample_desk {
-  busy_desk, inland_offer, open_desk, port_bid, port_desk, reais_a_sack, trader,
-}
 import ./reading
+import ./testing/desks { busy_desk, open_desk, port_desk }
+import ./testing/samples { april, at_port, inland, inland_offer, port_bid, sample_sheet }
+import ./testing/saves { set_rate }
+import ./testing/users { trader }
 
 with scenarios
-
-const april = YearMonth { year: 2027, month: 4 }
 
 fn bids(tab: BrowserTab) -> List<Text> { tab.texts(css(".book-side.bid .price")) }
 fn offers(tab: BrowserTab) -> List<Text> { tab.texts(css(".book-side.offer .price")) }

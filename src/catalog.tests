@@ -1,7 +1,7 @@
 import test_tabs { css }
 import server/scenarios
-import ./account { joined, signed_in }
 import ./main { play }
+import ./testing/users { invited, signed_in }
 
 with scenarios
 
@@ -50,7 +50,7 @@ test "the usual units don't replace the desk's own" {
 
 test "a trader can't change a unit or a place" {
   play(() => {
-    ann = joined("ann")
+    ann = invited("ann")
     for call in [
       Server.catalog.add_unit("arroba", 15),
       Server.catalog.add_usual_units(),

@@ -2,13 +2,13 @@
 import test_tabs { BrowserTab, css, open_blank_tab }
 import time
 import server/scenarios { TestHost, becomes_true, host, main_host, wait }
-import ./account { sign_in_by_form }
 import ./board
 import ./forward_desk { bids }
-import ./freight { set_costs }
 import ./main { play }
-import ./premiums { set_premiums }
-import ./sample_desk { PortDesk, may, port_desk, reais_a_ton }
+import ./testing/desks { PortDesk, port_desk }
+import ./testing/samples { may, reais_a_ton }
+import ./testing/saves { set_costs, set_premiums }
+import ./testing/users { sign_in_by_form }
 
 with scenarios, test_tabs
 

@@ -3,16 +3,17 @@ import test_tabs { BrowserTab, css, open_blank_tab, open_tab }
 import time
 import server/scenarios { TestClient, becomes_true, wait }
 import ../share/ticket { Ticket }
-import ./account { sign_in_by_form }
 import ./board
-import ./forward_desk { bids, cards, june, offers }
+import ./forward_desk { bids, cards, offers }
 import ./freight
 import ./main { play }
 import ./posts
-import ./premiums { set_premiums }
-import ./rates { set_rate }
-import ./restating { at_port, from_port, inland }
-import ./sample_desk { for_a_day, inland_offer, may, open_desk, port_bid, reais_a_sack, trader }
+import ./testing/desks { open_desk }
+import ./testing/samples {
+  at_port, for_a_day, from_port, inland, inland_offer, june, may, port_bid, reais_a_sack,
+}
+import ./testing/saves { set_premiums, set_rate }
+import ./testing/users { sign_in_by_form, trader }
 
 with scenarios, test_tabs
 

@@ -1,11 +1,12 @@
 import ../share/money { TenThousandths }
-import ./calculator { Ratio }
-import ./drawn_desk { DrawnDesk, DrawnPrice, DrawnTerms }
 import ./listings { figure_of }
 import ./matching { margin }
-import ./restating { at_port, from_port, inland, sample_sheet }
-import ./sample_desk { inland_offer, port_bid, reais_a_sack, reais_a_ton }
 import ./viewpoint { Viewpoint }
+import ./testing/calculator { Ratio }
+import ./testing/drawn_desk { DrawnDesk, DrawnPrice, DrawnTerms }
+import ./testing/samples {
+  at_port, from_port, inland, inland_offer, port_bid, reais_a_sack, sample_sheet,
+}
 
 fn price_for(posted: Ticket, terms: Terms) -> Amount? {
   counter_to(sample_sheet(), posted, terms)?.ticket.price.amount

@@ -1,11 +1,12 @@
 import calls { Edit }
 import test_tabs { BrowserTab, css }
 import server/scenarios { becomes_true, wait }
+import ./account
 import ./main { play }
 import ./people
 import ./posts
-import ./sample_desk { port_bid, port_desk }
-import ./account
+import ./testing/desks { port_desk }
+import ./testing/samples { port_bid }
 
 with scenarios, test_tabs
 

@@ -1,14 +1,14 @@
 import test_tabs { css }
-import time { YearMonth }
 import server/scenarios { becomes_true, wait }
 import ../share/money { Quote }
 import ../share/ticket { Ticket }
+import ./catalog
 import ./main { play }
 import ./posts
-import ./rates { set_rate }
-import ./restating { at_port, inland }
-import ./sample_desk { inland_offer, open_desk, port_bid, trader }
-import ./catalog
+import ./testing/desks { open_desk }
+import ./testing/samples { at_port, inland, inland_offer, june, port_bid }
+import ./testing/saves { set_rate }
+import ./testing/users { trader }
 
 with scenarios
 
@@ -94,7 +94,6 @@ test "only its author can read a post that has expired" {
 test "a post's sheet says how it compares with each one on the other side" with test_tabs {
   play(() => {
     (head, ann) = (open_desk(), trader("ann", inland))
-    june = YearMonth { year: 2027, month: 6 }
     for ticket in [
       Ticket { ..port_bid(500), place: "Rio Verde" },
       port_bid(420),

@@ -1,14 +1,13 @@
 // The desk that the scenes about each month's rates and freight start from.
 import test_tabs { BrowserTab, css }
-import time { YearMonth }
+import time
 import server/scenarios { TestClient, wait }
 import ../share/ticket { Ticket }
 import ./posts
 import ./reading
-import ./restating { at_port, inland }
-import ./sample_desk { for_a_day, inland_offer, may, open_desk, port_bid, trader }
-
-pub const june = YearMonth { year: 2027, month: 6 }
+import ./testing/desks { open_desk }
+import ./testing/samples { at_port, for_a_day, inland, inland_offer, june, may, port_bid }
+import ./testing/users { trader }
 
 pub data ForwardDesk { head: TestClient, ana: TestClient, bo: TestClient }
 

@@ -1,3 +1,5 @@
+import ./testing/calculator { read_digits }
+
 fn ratio(top: Int, bottom: Int) -> Fraction { Fraction(1).scaled(top, bottom) }
 
 test "three thirds make exactly one" {
@@ -30,13 +32,6 @@ test "a figure can outgrow an Int" {
 // These are small enough for the test below to check in plain Ints.
 type Top = Int where -1_000_000_000_000 <= it <= 1_000_000_000_000
 type Bottom = Int where 1 <= it <= 1_000_000_000
-
-// Reads a figure as a count of its last decimal, so "−1,234.50" has −123,450 and 2 decimals.
-pub fn read_digits(figure: Str) -> (Integer, Size) {
-  (whole, some(decimals)) = figure.cut('.') else return read_digits("{figure}.")
-  digits = "{whole.replace(",", "").replace("−", "-")}{decimals}"
-  (Integer.parse_decimal(digits) else panic("{figure} isn't a figure"), decimals.size)
-}
 
 test "a rounded figure is written with the sign and the digits that it was rounded to" (
   top: Top,

@@ -1,18 +1,19 @@
 import tasks
 import test_tabs { css }
-import server/scenarios { TestClient, kill, start, wait }
+import server/scenarios { kill, start, wait }
 import ../share/money { Millionths }
 import ../share/ticket { Ticket }
-import ./account { joined, signed_in }
-import ./forward_desk { cards, forward_desk, june, offers, wait_until }
+import ./forward_desk { cards, forward_desk, offers, wait_until }
 import ./main { play }
-import ./people { invited }
 import ./posts
-import ./premiums { set_premiums }
-import ./restating { from_port }
-import ./sample_desk {
-  dollars_a_ton, inland_offer, may, open_desk, port_bid, reais_a_sack, reais_a_ton, to_port,
+import ./testing/desks { open_desk }
+import ./testing/samples {
+  dollars_a_ton, from_port, inland_offer, june, may, port_bid, reais_a_sack, reais_a_ton, to_port,
 }
+import ./testing/saves {
+  cost_edit, port_form, saved_costs, set_costs, set_premiums, set_usual_cost, usual_edit,
+}
+import ./testing/users { invited, signed_in }
 
 with scenarios
 
@@ -41,13 +42,9 @@ test "a head prices, reprices and removes a route" with test_tabs {
   })
 }
 
-fn usual_edit(seen: Quote, typed: Quote) -> Edit<Whole<Quote>> {
-  Edit<Whole<Quote>>.of([seen], [typed])
-}
-
 test "a trader can't change a route" {
   play(() => {
-    (_, ann) = (open_desk(), joined("ann"))
+    (_, ann) = (open_desk(), invited("ann"))
     (back, change) = (
       Route { origin: "Santos", destination: "Sorriso" },
       usual_edit(reais_a_ton(400), reais_a_ton(1)),
@@ -92,43 +89,6 @@ test "a route only names what the desk has, and keeps that from being removed" {
 }
 
 // ## Each month's cost
-
-// Returns the edit that changes these months, and adds any that the form doesn't have.
-fn edit_of(seen: CostForm, changes: [(YearMonth, Quote?)]) -> Edit<CostForm> {
-  var typed = seen
-  for (month, change) in changes {
-    typed.months.retain(entry => entry.month != month)
-    cost = change.map(it => TypedCost { amount: it.amount, currency: it.currency, unit: it.unit })
-    typed.months.push(CostEntry { month, cost: [cost] })
-  }
-
-  Edit.of(seen, typed)
-}
-
-fn port_form(reader: TestClient) -> CostForm {
-  reader.send(Server.freight.form_for(to_port)) else panic("the route is priced")
-}
-
-// A save of the months by someone who may not be able to read them.
-pub fn blind_save(cost: Quote) -> Edit<CostForm> { edit_of(CostForm { months: [] }, [(may, cost)]) }
-
-pub fn set_costs(head: TestClient, changes: [(YearMonth, Quote?)]) {
-  _ = head.send(Server.freight.set_months(to_port, edit_of(port_form(head), changes)))
-}
-
-pub fn set_usual_cost(head: TestClient, cost: Quote) {
-  _ = head.send(Server.freight.set_cost(to_port, usual_edit(usual_cost(head), cost)))
-}
-
-pub fn usual_cost(reader: TestClient) -> Quote {
-  priced = reader.send(Server.freight.list()).first_where(it => it.route == to_port)
-  priced?.cost else panic("the route is priced")
-}
-
-pub fn saved_costs(reader: TestClient) -> List<(YearMonth, Quote)> {
-  reader.send(Server.freight.list())
-    .flat_map(priced => priced.months.map(it => (it.month, it.cost)))
-}
 
 test "a month's cost replaces the usual one at that month's rate, and goes with its route"
     with test_tabs {
@@ -195,11 +155,13 @@ test "only a head can set a month's cost, and one bad month refuses them all" {
 
 test "a month's newer cost isn't replaced or removed by heads who haven't seen it" {
   play(() => {
-    heads = [open_desk(), invited("Cy", :head).0, invited("Di", :head).0]
+    heads = [open_desk(), invited("Cy", :head), invited("Di", :head)]
     (form, priced) = (port_form(heads[0]), copy heads[0].send(Server.freight.list())[0])
     costs = [reais_a_ton(410), reais_a_ton(420), reais_a_ton(430)]
     replies = tasks.map_index(3, turn => {
-      heads[turn].post_call(Server.freight.set_months(to_port, edit_of(form, [(may, costs[turn])])))
+      heads[turn].post_call(Server.freight.set_months(to_port, cost_edit(form, [
+        (may, costs[turn]),
+      ])))
     })
 
     heard = replies.find_where(reply => reply.status() == 200) else panic("none was saved")
@@ -274,7 +236,7 @@ test "a head sets a route's months in one form, and is told that they go with it
 test "a route isn't removed if it was given a month's cost while the head was being asked"
     with test_tabs {
   play(() => {
-    (tab, (cy, _)) = (open_desk().open_tab("/rates"), invited("Cy", :head))
+    (tab, cy) = (open_desk().open_tab("/rates"), invited("Cy", :head))
     tab.click("Remove Sorriso → Santos")
     set_costs(cy, [(may, reais_a_ton(450))])
     wait(each(0s, 3s))

@@ -4,11 +4,12 @@ import test_tabs { BrowserTab, css }
 import time { YearMonth }
 import server/scenarios { TestClient, wait }
 import ../share/money { Amount, Currency, Quote, TenThousandths }
-import ./forward_desk { june, offers }
-import ./freight { saved_costs, set_costs, set_usual_cost, usual_cost }
+import ./forward_desk { offers }
 import ./main { play }
-import ./people { invited }
-import ./sample_desk { dollars_a_ton, may, open_desk, port_desk, reais_a_sack, reais_a_ton }
+import ./testing/desks { open_desk, port_desk }
+import ./testing/samples { dollars_a_ton, june, may, reais_a_sack, reais_a_ton }
+import ./testing/saves { saved_costs, set_costs, set_usual_cost, usual_cost }
+import ./testing/users { invited }
 
 with scenarios, test_tabs
 
@@ -23,7 +24,7 @@ const usual_labels = ["Freight cost", "Currency", "Per"]
 // Returns Hal's page, Cy and Bo.
 fn two_heads() -> (BrowserTab, TestClient, TestClient) {
   desk = port_desk()
-  (desk.head.open_tab("/rates"), invited("Cy", :head).0, copy desk.bo)
+  (desk.head.open_tab("/rates"), invited("Cy", :head), copy desk.bo)
 }
 
 fn fields(tab: BrowserTab, labels: [Str]) -> List<Text> { labels.map(label => tab.value(label)) }
@@ -211,7 +212,7 @@ test "a saved cost is all that one head saw in its fields, whatever another does
 ) {
   set_time_limit(5m)
   play(() => {
-    (hal, cy, is_usual) = (open_desk(), invited("Cy", :head).0, target is :usual)
+    (hal, cy, is_usual) = (open_desk(), invited("Cy", :head), target is :usual)
     if target is :priced_month { set_costs(cy, [(may, reais_a_ton(400))]) }
     (hals, original) = (hal.open_tab("/rates"), saved(cy, is_usual))
     labels = if is_usual { usual_labels } else { may_labels }

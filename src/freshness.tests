@@ -3,7 +3,8 @@ import server/scenarios { becomes_true, kill, start, wait }
 import ../share/ticket { Ticket }
 import ./main { play }
 import ./posts
-import ./sample_desk { port_bid, port_desk }
+import ./testing/desks { port_desk }
+import ./testing/samples { port_bid }
 
 with scenarios, test_tabs
 

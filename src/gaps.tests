@@ -1,18 +1,19 @@
 import test_tabs { css }
 import server/scenarios { becomes_true }
 import ../share/terms { Route }
-import ./main { play }
-import ./people { invited }
-import ./posts
-import ./restating { at_port }
-import ./sample_desk { inland_offer, open_desk, port_bid, reais_a_ton, trader }
 import ./freight
+import ./main { play }
+import ./people
+import ./posts
+import ./testing/desks { open_desk }
+import ./testing/samples { at_port, inland_offer, port_bid, reais_a_ton }
+import ./testing/users { invited_with_id, trader }
 
 with scenarios
 
 test "a head is told what's missing, until it's added or nobody needs it" with test_tabs {
   play(() => {
-    (head, bo, (cy, cy_id)) = (open_desk(), trader("bo", at_port), invited("cy"))
+    (head, bo, (cy, cy_id)) = (open_desk(), trader("bo", at_port), invited_with_id("cy"))
     cy.send(Server.reading.choose(Terms { ..at_port, currency: :cny }))
     head.send(Server.reading.choose(at_port))
     for said in [port_bid(430), inland_offer(105)] {

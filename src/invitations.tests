@@ -1,11 +1,12 @@
 // What becomes of an invitation when the head who sent it is disabled or demoted.
 import tasks
 import server/scenarios { TestClient, anonymous, checkpoint, kill, start, wait }
-import ./account { mailed_code, signed_in }
+import ./account
 import ./main { play, play_on }
-import ./people { id_of, invited }
+import ./people
 import ./reset
 import ./roles { Role }
+import ./testing/users { id_of, invited, invited_with_id, mailed_code, signed_in }
 
 with scenarios
 
@@ -40,7 +41,8 @@ fn set_removed(head: TestClient, id: Str, removal: Removal, is_removed: Bool) {
 
 test "disabling or demoting a head ends the invitations that they were the last to send" {
   play(() => {
-    (hal, (cy, cy_id), removal) = (signed_in("admin"), invited("cy", :head), each(Removal.all))
+    (hal, (cy, cy_id), removal) =
+      (signed_in("admin"), invited_with_id("cy", :head), each(Removal.all))
     zeds_link = invite(cy, "zed", :head)
     _ = invite(cy, "yara")
     expect joins(invite(cy, "wil"))
@@ -68,7 +70,8 @@ test "disabling or demoting a head ends the invitations that they were the last 
 
 test "a head who invites at the moment of being removed leaves no invitation" {
   play(() => {
-    (hal, (cy, cy_id), removal) = (signed_in("admin"), invited("cy", :head), each(Removal.all))
+    (hal, (cy, cy_id), removal) =
+      (signed_in("admin"), invited_with_id("cy", :head), each(Removal.all))
     removal_turn = each(0..4)
     _ = tasks.map_index(4, turn => {
       if turn == removal_turn {
@@ -84,7 +87,8 @@ test "a head who invites at the moment of being removed leaves no invitation" {
 
 test "someone who accepts as their sender is removed has either joined or gone" {
   play(() => {
-    (hal, (cy, cy_id), removal) = (signed_in("admin"), invited("cy", :head), each(Removal.all))
+    (hal, (cy, cy_id), removal) =
+      (signed_in("admin"), invited_with_id("cy", :head), each(Removal.all))
     (link, removal_turn) = (invite(cy, "zed", :head), each(0, 1))
     outcomes = tasks.map_index(2, turn => {
       if turn != removal_turn { return joins(link) }

@@ -1,6 +1,5 @@
 import time { YearMonth }
-import ./restating { from_port, sample_sheet }
-import ./sample_desk { inland_offer, port_bid, reais_a_sack }
+import ./testing/samples { from_port, inland_offer, port_bid, reais_a_sack, sample_sheet }
 
 fn posted(ticket: Ticket) -> Post { Post { ticket, posted_at: Clock.now() } }
 

@@ -2,8 +2,9 @@ import test_tabs { css }
 import server/scenarios { wait }
 import ./main { play }
 import ./posts
-import ./restating { inland }
-import ./sample_desk { inland_offer, open_desk, port_bid, trader }
+import ./testing/desks { open_desk }
+import ./testing/samples { inland, inland_offer, port_bid }
+import ./testing/users { trader }
 
 with scenarios
 

@@ -1,9 +1,9 @@
 // test/old_desk has the files that the release before premiums saved, after `forward_desk`.
 import test_tabs { css }
 import server/scenarios { becomes_true, wait }
-import ./account { signed_in }
 import ./forward_desk { bids, offers }
 import ./main { play_on }
+import ./testing/users { signed_in }
 
 with scenarios, test_tabs
 

@@ -1,23 +1,9 @@
-import test_tabs { open_tab }
-import server/scenarios { TestClient, anonymous, checkpoint, kill, start }
-import ./account { mailed_code, signed_in }
+import test_tabs
+import server/scenarios { anonymous, checkpoint, kill, start }
 import ./main { play }
 import ./people
 import ./reset
-import ./roles { Role }
-
-// Returns someone whom the desk head has invited, and their account's id.
-pub fn invited(name: Str, role: Role = :trader) -> (TestClient, Text) {
-  (admin, since, login) = (signed_in("admin"), checkpoint(), name.lower_ascii())
-  admin.send(Server.people.invite(name, "{login}@example.com", role))
-  anonymous().send(Server.reset.set_password(mailed_code(name, since), "a-password"))
-  (signed_in(login), id_of(admin, login))
-}
-
-pub fn id_of(staff: TestClient, name: Str) -> Text {
-  everyone = staff.send(Server.people.list())
-  copy (everyone.first_where(it => it.email == "{name}@example.com") else panic("not listed")).id
-}
+import ./testing/users { id_of, invited_with_id, mailed_code, signed_in }
 
 test "a head invites another head, demotes them, and disables them" with scenarios, test_tabs {
   play(() => {
@@ -40,7 +26,7 @@ test "a head invites another head, demotes them, and disables them" with scenari
 
 test "a trader can't invite, promote or disable anyone" with scenarios {
   play(() => {
-    ((ann, ann_id), (_, bo_id)) = (invited("ann"), invited("bo"))
+    ((ann, ann_id), (_, bo_id)) = (invited_with_id("ann"), invited_with_id("bo"))
     inviting = Server.people.invite("cy", "cy@example.com", :trader)
     expect ann.send(inviting) fails e and e.kind is :forbidden
     expect ann.send(Server.people.set_role(ann_id, :head)) fails e and e.kind is :forbidden
@@ -50,7 +36,7 @@ test "a trader can't invite, promote or disable anyone" with scenarios {
 
 test "a head can disable another, even the first, but not themselves" with scenarios {
   play(() => {
-    ((ann, ann_id), first) = (invited("ann", :head), signed_in("admin"))
+    ((ann, ann_id), first) = (invited_with_id("ann", :head), signed_in("admin"))
     ann.send(Server.people.set_disabled(id_of(ann, "admin"), true))
     expect first.send(Server.people.list()) fails e and e.kind is :signed_out
     expect ann.send(Server.people.set_disabled(ann_id, true)) fails e and e.kind is :forbidden

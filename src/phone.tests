@@ -5,18 +5,18 @@ import server/scenarios { TestClient, becomes_true }
 import ../share/money { Quote }
 import ../share/terms { Name, Route, Terms }
 import ../share/ticket { Ticket }
-import ./account { UserName, joined }
+import ./account { UserName }
 import ./board
 import ./catalog
-import ./forward_desk { june }
-import ./freight { set_costs }
+import ./freight
 import ./main { play }
 import ./people
 import ./posts
-import ./premiums { set_premiums }
-import ./rates { set_rate }
 import ./reading
-import ./sample_desk { PortDesk, inland_offer, may, port_bid, port_desk, reais_a_ton, to_port }
+import ./testing/desks { PortDesk, port_desk }
+import ./testing/samples { inland_offer, june, may, port_bid, reais_a_ton, to_port }
+import ./testing/saves { set_costs, set_premiums, set_rate }
+import ./testing/users { invited }
 
 with scenarios, test_tabs
 
@@ -202,7 +202,7 @@ test "every screen, sheet and form fits, with any names and the largest prices" 
     tab.click("Save")
     check_fit(tab, width)
 
-    newcomers = joined("cy").open_tab("/")
+    newcomers = invited("cy").open_tab("/")
     newcomers.resize(width, 568)
     check_fit(newcomers, width)
 

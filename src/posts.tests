@@ -3,17 +3,17 @@ import test_tabs { BrowserTab, css, open_blank_tab }
 import time { YearMonth }
 import server/scenarios { TestClient, anonymous, wait }
 import ../share/money { Quote }
-import ./account { joined, sign_in_by_form }
 import ./board
 import ./main { play }
-import ./restating { inland }
-import ./sample_desk { inland_offer, open_desk, port_bid, trader }
+import ./testing/desks { open_desk }
+import ./testing/samples { inland, inland_offer, june, port_bid }
+import ./testing/users { invited, sign_in_by_form, trader }
 
 with scenarios
 
 test "only its author can withdraw a post, and only once" {
   play(() => {
-    (head, ann, bo) = (open_desk(), joined("ann"), joined("bo"))
+    (head, ann, bo) = (open_desk(), invited("ann"), invited("bo"))
     withdrawing = Server.posts.withdraw(ann.send(Server.posts.add(port_bid(430))))
     for other in [head, bo] {
       expect other.send(withdrawing) fails e and e.message == "Only its author can withdraw a post."
@@ -71,7 +71,7 @@ test "a unit or a place that a post names can't be removed, even once the post h
 
 test "one trader can't flood a month" {
   play(() => {
-    (_, ann, posting) = (open_desk(), joined("ann"), Server.posts.add(port_bid(430)))
+    (_, ann, posting) = (open_desk(), invited("ann"), Server.posts.add(port_bid(430)))
     replies = tasks.map_index(60, _ => ann.post_call(posting))
     expect replies.count(reply => reply.status() == 200) == 50
     expect replies.count(reply => reply.contains("You already have 50 live posts for May 2027."))
@@ -81,12 +81,11 @@ test "one trader can't flood a month" {
 
 test "only a trader's own live posts in that month count toward their limit" {
   play(() => {
-    (head, ann) = (open_desk(), joined("ann"))
+    (head, ann) = (open_desk(), invited("ann"))
     ids = List.filled_by(49, _ => ann.send(Server.posts.add(port_bid(430))))
     brief = ann.send(Server.posts.add(Ticket { ..inland_offer(110), expires_at: Clock.now() + 1m }))
     _ = head.send(Server.posts.add(port_bid(430)))
-    june = Ticket { ..port_bid(430), month: YearMonth { year: 2027, month: 6 } }
-    june_id = ann.send(Server.posts.add(june))
+    june_id = ann.send(Server.posts.add(Ticket { ..port_bid(430), month: june }))
 
     _ = ann.send(Server.posts.replace(ids[0], port_bid(431)))
     ann.send(Server.posts.withdraw(ids[1]))

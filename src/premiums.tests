@@ -1,46 +1,20 @@
 import tasks
 import test_tabs { BrowserTab, css }
-import server/scenarios { TestClient, becomes_true, wait }
-import ../share/ticket { Ticket }
+import server/scenarios { becomes_true, wait }
 import ../share/terms { Route }
-import ./account { signed_in }
-import ./forward_desk { bids, cards, forward_desk, june, offers, wait_until }
+import ../share/ticket { Ticket }
+import ./forward_desk { bids, cards, forward_desk, offers, wait_until }
 import ./freight
 import ./main { play }
-import ./people { invited }
 import ./posts
-import ./rates { set_rate }
-import ./sample_desk { dollars_a_ton, inland_offer, may, open_desk, port_bid, reais_a_ton, to_port }
+import ./testing/desks { open_desk }
+import ./testing/samples {
+  dollars_a_ton, inland_offer, july, june, may, port_bid, reais_a_ton, to_port,
+}
+import ./testing/saves { premium_edit, saved_premiums, set_fallback, set_premiums, set_rate }
+import ./testing/users { invited, signed_in }
 
 with scenarios
-
-const july = YearMonth { year: 2027, month: 7 }
-
-// Returns the edit that changes these months, and adds any that the form doesn't have.
-fn edit_of(seen: PremiumForm, changes: [(YearMonth, Millionths?)]) -> Edit<PremiumForm> {
-  var typed = seen
-  for (month, premium) in changes {
-    typed.months.retain(entry => entry.month != month)
-    typed.months.push(PremiumEntry { month, premium })
-  }
-
-  Edit.of(seen, typed)
-}
-
-pub fn set_premiums(head: TestClient, currency: Currency, changes: [(YearMonth, Millionths?)]) {
-  seen = head.send(Server.premiums.form_for(currency))
-  _ = head.send(Server.premiums.set(currency, edit_of(seen, changes)))
-}
-
-pub fn set_fallback(head: TestClient, currency: Currency, fallback: Fallback) {
-  seen = head.send(Server.premiums.form_for(currency))
-  _ = head.send(Server.premiums.set(currency, Edit.of(seen, PremiumForm { ..seen, fallback })))
-}
-
-fn saved_premiums(reader: TestClient) -> List<(YearMonth, Millionths)> {
-  reader.send(Server.premiums.form_for(:brl)).months
-    .filter_map(entry => some((entry.month, try entry.premium)))
-}
 
 fn month_rates(tab: BrowserTab) -> List<Text> { tab.texts(css(".month-rates span")) }
 
@@ -144,10 +118,10 @@ test "only a head can set a premium, and only for a month that can be posted for
 
 test "of the heads who save from the same screen at once, only one is heard" {
   play(() => {
-    heads = [open_desk(), invited("Cy", :head).0, invited("Di", :head).0]
+    heads = [open_desk(), invited("Cy", :head), invited("Di", :head)]
     (seen, months) = (heads[0].send(Server.premiums.form_for(:brl)), [may, june, july])
     replies = tasks.map_index(3, turn => {
-      heads[turn].post_call(Server.premiums.set(:brl, edit_of(seen, [(months[turn], 0.25)])))
+      heads[turn].post_call(Server.premiums.set(:brl, premium_edit(seen, [(months[turn], 0.25)])))
     })
 
     heard = replies.find_where(reply => reply.status() == 200) else panic("none was saved")
@@ -340,7 +314,7 @@ test "a head's form saves all of its months or none, and a trader reads them" wi
 test "a form that was open while another head saved stops once, and keeps their figure"
     with test_tabs {
   play(() => {
-    (head, (cy, _)) = (open_desk(), invited("Cy", :head))
+    (head, cy) = (open_desk(), invited("Cy", :head))
     tab = head.open_tab("/rates")
     tab.click("Set months for BRL")
     tab.type("May 2027", "0.25")

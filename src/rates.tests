@@ -1,19 +1,14 @@
 import test_tabs { css }
-import server/scenarios { TestClient, anonymous, becomes_true, wait }
-import ./account { joined, signed_in }
+import server/scenarios { anonymous, becomes_true, wait }
 import ./main { play }
+import ./testing/saves { set_rate }
+import ./testing/users { invited, signed_in }
 
 with scenarios
 
-pub fn set_rate(head: TestClient, currency: Currency, per_dollar: PerDollar?) {
-  listed = head.send(Server.rates.exchange_rates())
-  seen = listed.first_where(rate => rate.currency == currency)?.per_dollar
-  _ = head.send(Server.rates.set_exchange_rate(currency, Edit.of(seen, per_dollar)))
-}
-
 test "a head sets and clears a rate, and a trader's screen follows" with test_tabs {
   play(() => {
-    (head, ann) = (signed_in("admin").open_tab("/rates"), joined("ann").open_tab("/rates"))
+    (head, ann) = (signed_in("admin").open_tab("/rates"), invited("ann").open_tab("/rates"))
     head.click("Set the BRL rate")
     head.type("BRL per USD", "0")
     head.click("Save")
@@ -33,7 +28,7 @@ test "a head sets and clears a rate, and a trader's screen follows" with test_ta
 test "only a head can set a rate, and a visitor can't read one" {
   play(() => {
     setting = Server.rates.set_exchange_rate(:brl, Edit<PerDollar?>.of(none, 5))
-    expect joined("ann").send(setting) fails e and e.kind is :forbidden
+    expect invited("ann").send(setting) fails e and e.kind is :forbidden
     expect anonymous().send(Server.rates.exchange_rates()) fails e and e.kind is :signed_out
   })
 }

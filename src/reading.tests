@@ -1,15 +1,15 @@
 import test_tabs
-import server/scenarios { becomes_true, wait }
-import ./account { joined, signed_in }
+import server/scenarios { wait }
 import ./main { play }
-import ./restating { at_port, inland }
-import ./sample_desk { open_desk }
+import ./testing/desks { open_desk }
+import ./testing/samples { at_port, inland }
+import ./testing/users { invited, signed_in }
 
 with scenarios
 
 test "a trader waits for the desk to open, and then chooses terms of their own" with test_tabs {
   play(() => {
-    ann = joined("ann")
+    ann = invited("ann")
     tab = ann.open_tab("/")
     expect tab.is_visible("The desk isn't open yet")
     expect signed_in("admin").open_tab("/").is_visible("Set up the desk")

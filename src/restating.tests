@@ -1,19 +1,6 @@
 import ../share/money { Amount, Currency }
-import ./sample_desk { dollars_a_ton, may, reais_a_sack, reais_a_ton, to_port }
-
-pub const inland = Terms { currency: :brl, unit: "sack", place: "Sorriso" }
-pub const at_port = Terms { currency: :usd, unit: "ton", place: "Santos" }
-pub const from_port = Route { origin: "Santos", destination: "Sorriso" }
-
-// The same figures as open_desk's.
-pub fn sample_sheet() -> RateSheet {
-  var sheet = RateSheet { month: may }
-  sheet.exchange_rates[:brl] = 5
-  sheet.units["sack"] = 60
-  sheet.units["ton"] = 1000
-  sheet.units["bushel"] = 27.2155422
-  sheet.freight[to_port] = reais_a_ton(400)
-  sheet
+import ./testing/samples {
+  at_port, dollars_a_ton, from_port, inland, reais_a_sack, reais_a_ton, sample_sheet, to_port,
 }
 
 fn figure(sheet: RateSheet, side: Side, price: Quote, place: Str, reader: Terms) -> Text {

@@ -2,11 +2,9 @@
 // would notice if a rule were weakened or removed.
 
 import ./monthly { Dated }
-import ./sample_desk { inland_offer, may }
+import ./testing/samples { inland_offer, may, to_port }
 
 const head = Role.head.rank()
-
-const to_port: (Text, Text) = ("Sorriso", "Santos")
 
 fn freight_per(unit: Str) -> Freight {
   Freight { cost: Quote { amount: 400, currency: :brl, unit }, set_at: Moment.epoch() }
@@ -40,7 +38,7 @@ fn sample_state() -> State {
   db.units.put("sack", 60)
   for name in ["Sorriso", "Santos", "Rio Verde"] { db.places.put(name, Place {}) }
   db.units.put("bag", 50)
-  db.freight.put(to_port, with_may_cost_per("bag"))
+  db.freight.put(to_port.ends(), with_may_cost_per("bag"))
   db.posts.put("live", Private("ann", post_at("Rio Verde")))
   db.posts.put("gone", Private("ann", Post { ..post_at("Rio Verde"), is_withdrawn: true }))
   db
@@ -87,8 +85,8 @@ test "only a desk head keeps the rates" {
   expect is_allowed("bo", role, db => db.forwards.put("BRL", with_may_premium(1))) == (role == head)
   expect is_allowed("bo", role, db => db.units.put("sack", 50)) == (role == head)
   expect is_allowed("bo", role, db => db.places.put("Sinop", Place {})) == (role == head)
-  expect is_allowed("bo", role, db => db.freight.remove(to_port)) == (role == head)
-  expect is_allowed("bo", role, db => db.freight.put(to_port, with_may_cost_per("sack")))
+  expect is_allowed("bo", role, db => db.freight.remove(to_port.ends())) == (role == head)
+  expect is_allowed("bo", role, db => db.freight.put(to_port.ends(), with_may_cost_per("sack")))
     == (role == head)
 }
 
@@ -106,9 +104,9 @@ test "every month's rate is above 0 and at most 1,000,000" {
 }
 
 test "a route names a unit and places that the desk has" {
-  expect is_allowed("bo", head, db => db.freight.put(to_port, freight_per("sack")))
-  expect not is_allowed("bo", head, db => db.freight.put(to_port, freight_per("pint")))
-  expect not is_allowed("bo", head, db => db.freight.put(to_port, with_may_cost_per("pint")))
+  expect is_allowed("bo", head, db => db.freight.put(to_port.ends(), freight_per("sack")))
+  expect not is_allowed("bo", head, db => db.freight.put(to_port.ends(), freight_per("pint")))
+  expect not is_allowed("bo", head, db => db.freight.put(to_port.ends(), with_may_cost_per("pint")))
   route: (Text, Text) = each(("Oz", "Santos"), ("Sorriso", "Oz"))
   expect not is_allowed("bo", head, db => db.freight.put(route, freight_per("ton")))
 }

@@ -4,13 +4,13 @@ import ../share/money { Amount }
 import ../share/terms { Route }
 import ../share/ticket { Ticket }
 import ./freight
+import ./gaps
 import ./main { play }
 import ./people
 import ./posts
 import ./reading
-import ./restating { inland }
-import ./sample_desk { inland_offer, port_bid, port_desk, reais_a_ton, to_port }
-import ./gaps
+import ./testing/desks { port_desk }
+import ./testing/samples { inland, inland_offer, port_bid, reais_a_ton, to_port }
 
 with scenarios
 

@@ -5,7 +5,8 @@ import server/scenarios { TestClient, wait }
 import ./main { play }
 import ./my_posts
 import ./posts
-import ./sample_desk { for_a_day, port_bid, port_desk }
+import ./testing/desks { port_desk }
+import ./testing/samples { for_a_day, port_bid }
 
 with scenarios, test_tabs
 

@@ -1,6 +1,5 @@
 // A reader's calculator, for checking what's shown. It shares no code with Fraction.
 import big { Integer }
-import ./fraction { read_digits }
 
 pub data Ratio { top: Integer, bottom: Integer }
 
@@ -39,4 +38,11 @@ pub fn Ratio.rounds_to(self, figure: Str, decimals: Size) -> Bool {
   shifted = @abs().apply("×", Ratio("1{"0".repeat(decimals)}")).apply("+", Ratio("0.5"))
   size = shifted.top.div_rem_floor(shifted.bottom)?.quotient else panic("its bottom is positive")
   read_digits(figure) == (if @top.negative { size.neg() } else { size }, decimals)
+}
+
+// Reads a figure as a count of its last decimal, so "−1,234.50" has −123,450 and 2 decimals.
+pub fn read_digits(figure: Str) -> (Integer, Size) {
+  (whole, some(decimals)) = figure.cut('.') else return read_digits("{figure}.")
+  digits = "{whole.replace(",", "").replace("−", "-")}{decimals}"
+  (Integer.parse_decimal(digits) else panic("{figure} isn't a figure"), decimals.size)
 }

@@ -1,9 +1,9 @@
 // Desks for generated tests. They have few names, so that posts and figures often share one.
-import ../share/money { Amount, Currency, PerDollar, Quote }
-import ../share/terms { Kilograms, Route, Side, Terms }
-import ../share/ticket { Ticket }
-import ./rate_sheet { RateSheet }
-import ./sample_desk { may, port_bid }
+import ../../share/money { Amount, Currency, PerDollar, Quote }
+import ../../share/terms { Kilograms, Route, Side, Terms }
+import ../../share/ticket { Ticket }
+import ../rate_sheet { RateSheet }
+import ./samples { may, port_bid }
 
 pub type DrawnUnit = sack | ton | bag
 pub type DrawnPlace = farm | harbor

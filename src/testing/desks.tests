@@ -1,23 +1,18 @@
 // A small desk for the scenes to share. Its figures are round, so answers can be checked by hand.
-import time { YearMonth }
 import server/scenarios { TestClient }
-import ../share/money { Amount, Quote }
-import ../share/terms { Route, Terms }
-import ../share/ticket { Ticket }
-import ./account { joined, signed_in }
-import ./catalog
-import ./freight
-import ./people { invited }
-import ./posts
-import ./rates { set_rate }
-import ./restating { at_port, inland }
-import ./reading
-
-pub const to_port = Route { origin: "Sorriso", destination: "Santos" }
-
-pub fn reais_a_sack(amount: Amount) -> Quote { Quote { amount, currency: :brl, unit: "sack" } }
-pub fn reais_a_ton(amount: Amount) -> Quote { Quote { amount, currency: :brl, unit: "ton" } }
-pub fn dollars_a_ton(amount: Amount) -> Quote { Quote { amount, currency: :usd, unit: "ton" } }
+import ../../share/money { Quote }
+import ../../share/terms { Route }
+import ../../share/ticket { Ticket }
+import ../catalog
+import ../freight
+import ../posts
+import ../reading
+import ./samples {
+  at_port, dollars_a_ton, for_a_day, inland, inland_offer, june, port_bid, reais_a_sack,
+  reais_a_ton, to_port,
+}
+import ./saves { set_rate }
+import ./users { invited_with_id, signed_in, trader }
 
 // A dollar is R$ 5, and the haul to the port is R$ 400 a ton, which is R$ 24 a sack or US$ 80 a
 // ton. Nothing leads to or from Rio Verde. Returns the desk head.
@@ -29,32 +24,6 @@ pub fn open_desk() -> TestClient {
   head.send(Server.freight.add(to_port, reais_a_ton(400)))
   head
 }
-
-pub const may = YearMonth { year: 2027, month: 5 }
-
-// A May bid in dollars per ton at Santos, good for an hour.
-pub fn port_bid(amount: Amount) -> Ticket {
-  Ticket {
-    side: :bid,
-    month: may,
-    place: "Santos",
-    price: dollars_a_ton(amount),
-    expires_at: Clock.now() + 1h,
-  }
-}
-
-// A May offer in reais per sack at Sorriso, good for an hour.
-pub fn inland_offer(amount: Amount) -> Ticket {
-  Ticket { ..port_bid(amount), side: :offer, place: "Sorriso", price: reais_a_sack(amount) }
-}
-
-pub fn trader(name: Str, terms: Terms) -> TestClient {
-  client = joined(name)
-  client.send(Server.reading.choose(terms))
-  client
-}
-
-pub fn for_a_day(ticket: Ticket) -> Ticket { Ticket { ..ticket, expires_at: Clock.now() + 24h } }
 
 pub data PortDesk {
   head: TestClient,
@@ -68,7 +37,7 @@ pub data PortDesk {
 // Everyone reads at the port, and the haul there from Rio Verde is R$ 250 a ton. Ana has offered
 // R$ 105 a sack at Sorriso for a day, which reads US$ 430.00.
 pub fn port_desk() -> PortDesk {
-  (head, (ana, ana_id), (bo, bo_id)) = (open_desk(), invited("Ana"), invited("Bo"))
+  (head, (ana, ana_id), (bo, bo_id)) = (open_desk(), invited_with_id("Ana"), invited_with_id("Bo"))
   head.send(Server.freight.add(Route { ..to_port, origin: "Rio Verde" }, reais_a_ton(250)))
   for reader in [head, ana, bo] { reader.send(Server.reading.choose(at_port)) }
   offer_id = ana.send(Server.posts.add(for_a_day(inland_offer(105))))
@@ -92,7 +61,6 @@ pub fn busy_desk() -> (TestClient, TestClient, TestClient) {
   head.send(Server.reading.choose(at_port))
 
   (ana, bruno, lu) = (trader("Ana", inland), trader("Bruno", at_port), trader("Luciana", at_port))
-  june = YearMonth { year: 2027, month: 6 }
   for ticket in [
     Ticket { ..inland_offer(110.5), tons: 1800, note: "Fazenda Aurora, paid in 30 days" },
     Ticket { ..inland_offer(113), tons: 3000 },
