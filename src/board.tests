@@ -1,5 +1,5 @@
 import tasks
-import test_tabs { BrowserTab, css }
+import test_tabs { css }
 import server/scenarios { TestClient, anonymous, becomes_true, kill, start, wait }
 import ../share/money { Currency, Quote, TenThousandths }
 import ../share/ticket { Ticket }
@@ -7,14 +7,12 @@ import ./main { play }
 import ./posts
 import ./reading
 import ./testing/desks { busy_desk, open_desk, port_desk }
+import ./testing/page { bids, cards, offers }
 import ./testing/samples { april, at_port, inland, inland_offer, port_bid, sample_sheet }
 import ./testing/saves { set_rate }
 import ./testing/users { trader }
 
 with scenarios
-
-fn bids(tab: BrowserTab) -> List<Text> { tab.texts(css(".book-side.bid .price")) }
-fn offers(tab: BrowserTab) -> List<Text> { tab.texts(css(".book-side.offer .price")) }
 
 test "each trader reads the same posts in their own terms, best first" with test_tabs {
   play(() => {
@@ -166,8 +164,6 @@ test "a post that's sent again after a restart is on the board once" with test_t
 
 // ## Flags
 
-fn verdicts(tab: BrowserTab) -> List<Text> { tab.texts(css(".pair strong")) }
-
 test "everyone sees the same pairs flagged, with the margin in their own terms" with test_tabs {
   play(() => {
     (head, ann, bo) = (open_desk(), trader("ann", inland), trader("bo", at_port))
@@ -180,17 +176,17 @@ test "everyone sees the same pairs flagged, with the margin in their own terms" 
     }
 
     tab = ann.open_tab("/")
-    expect verdicts(tab) == ["Meets by R$ 3.00/sack", "Meets exactly"]
+    expect cards(tab) == ["Meets by R$ 3.00/sack", "Meets exactly"]
     expect tab.texts(css(".party"))[..2]
       == ["Bid US$ 440.00/ton at Santos · bo", "Offer R$ 105.00/sack at Sorriso · ann"]
     expect tab.texts(css("tr:has(.flag) .price")) == ["R$ 108.00", "R$ 105.00", "R$ 108.00"]
     expect tab.texts(css("td .flag")) == ["Meets 2", "Meets 1", "Meets 1"]
     expect tab.texts(css(".month-tabs .flag")) == ["2"]
-    expect verdicts(bo.open_tab("/")) == ["Meets by US$ 10.00/ton", "Meets exactly"]
+    expect cards(bo.open_tab("/")) == ["Meets by US$ 10.00/ton", "Meets exactly"]
 
     // Nothing on the board can be converted to these terms.
     head.send(Server.reading.choose(Terms { currency: :eur, unit: "sack", place: "Rio Verde" }))
-    expect verdicts(head.open_tab("/")) == ["Meets by US$ 10.00/ton", "Meets exactly"]
+    expect cards(head.open_tab("/")) == ["Meets by US$ 10.00/ton", "Meets exactly"]
   })
 }
 
@@ -202,7 +198,7 @@ test "pairs are ranked by what their margins are worth" with test_tabs {
       _ = bo.send(Server.posts.add(said))
     }
 
-    expect verdicts(bo.open_tab("/")) == ["Meets by US$ 6.67/ton", "Meets by US$ 5.00/ton"]
+    expect cards(bo.open_tab("/")) == ["Meets by US$ 6.67/ton", "Meets by US$ 5.00/ton"]
   })
 }
 
@@ -217,7 +213,7 @@ test "a margin in a currency with no rate comes after one in dollars" with test_
     }
 
     _ = desk.ana.send(Server.posts.add(Ticket { ..port_bid(1), side: :offer, price: asked }))
-    expect verdicts(desk.bo.open_tab("/")) == ["Meets by US$ 5.00/ton", "Meets by Gs. 1,000.00/ton"]
+    expect cards(desk.bo.open_tab("/")) == ["Meets by US$ 5.00/ton", "Meets by Gs. 1,000.00/ton"]
   })
 }
 
@@ -263,7 +259,7 @@ test "a flag goes when a post is withdrawn or expires, or a rate moves" with tes
     _ = head.send(Server.posts.add(Ticket { ..port_bid(430.01), expires_at: Clock.now() + 30s }))
     offer_id = ann.send(Server.posts.add(inland_offer(105)))
     tab = ann.open_tab("/")
-    expect verdicts(tab) == ["Meets by less than R$ 0.01/sack"]
+    expect cards(tab) == ["Meets by less than R$ 0.01/sack"]
     match each(0..3) {
       0 => ann.send(Server.posts.withdraw(offer_id))
       1 => wait(30s)
@@ -286,7 +282,7 @@ test "traders who post at the same moment are all flagged, and the pairs left ou
     })
 
     tab = traders[0].open_tab("/")
-    expect tab.texts(css("td .flag")) == List<Text>.filled(6, "Meets 3") and verdicts(tab).size == 6
+    expect tab.texts(css("td .flag")) == List<Text>.filled(6, "Meets 3") and cards(tab).size == 6
     expect tab.is_visible("3 more pairs meet. Open a flagged post to see all of its own.")
   })
 }

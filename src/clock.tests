@@ -3,9 +3,9 @@ import test_tabs { BrowserTab, css, open_blank_tab }
 import time
 import server/scenarios { TestHost, becomes_true, host, main_host, wait }
 import ./board
-import ./forward_desk { bids }
 import ./main { play }
 import ./testing/desks { PortDesk, port_desk }
+import ./testing/page { bids }
 import ./testing/samples { may, reais_a_ton }
 import ./testing/saves { set_costs, set_premiums }
 import ./testing/users { sign_in_by_form }

@@ -4,11 +4,11 @@ import time
 import server/scenarios { TestClient, becomes_true, wait }
 import ../share/ticket { Ticket }
 import ./board
-import ./forward_desk { bids, cards, offers }
 import ./freight
 import ./main { play }
 import ./posts
 import ./testing/desks { open_desk }
+import ./testing/page { bids, cards, offers, preview_verdicts, ticket_values }
 import ./testing/samples {
   at_port, for_a_day, from_port, inland, inland_offer, june, may, port_bid, reais_a_sack,
 }
@@ -46,13 +46,6 @@ fn Desk.posts(self) -> List<Text> {
 const anas_offer = "Ana offers R$ 105.00/sack at Sorriso for May 2027, 1800 t"
 const bos_bid = "Bo bids US$ 420.00/ton at Santos for May 2027"
 
-fn fields(tab: BrowserTab) -> List<Text> {
-  ["Price", "Currency", "Per", "Month", "Place", "Metric tons", "Expires", "Note (optional)"].map(
-    label => tab.value(label)
-  )
-}
-
-fn verdict(tab: BrowserTab) -> List<Text> { tab.texts(css(".preview strong")) }
 fn has_button(tab: BrowserTab) -> Bool { tab.screen().contains("at this price") }
 
 test "a bid at a colleague's price meets their offer, and changes no other post" {
@@ -62,8 +55,8 @@ test "a bid at a colleague's price meets their offer, and changes no other post"
     bos.click(css(".offer .row-link"))
     expect cards(anas).is_empty() and not bos.is_visible(offer_button)
     bos.click(bid_button)
-    expect bos.is_visible("Bid to buy") and verdict(bos) == ["Meets exactly"]
-    expect fields(bos)
+    expect bos.is_visible("Bid to buy") and preview_verdicts(bos) == ["Meets exactly"]
+    expect ticket_values(bos)
       == ["430.0000", "usd", "ton", "2027-05", "Santos", "1800", "2027-03-02T13:00", ""]
     expect desk.posts() == [bos_bid, anas_offer]
 
@@ -88,7 +81,7 @@ test "on a phone the button is in view under the price, and gives an offer with 
 
     anas.click(offer_button)
     expect anas.is_visible("Offer to sell")
-    expect fields(anas)
+    expect ticket_values(anas)
       == ["102.0000", "brl", "sack", "2027-05", "Sorriso", "", "2027-03-02T13:00", ""]
     anas.click("Post the offer")
     bos = desk.bo.open_tab("/")
@@ -102,12 +95,12 @@ test "the price is at the month's rate, and stays as it is when that changes" {
     set_premiums(desk.head, :brl, [(may, 0.25)])
     anas = desk.ana_on_bid()
     anas.click(offer_button)
-    opened = fields(anas)
-    expect opened[0] == "108.3000" and verdict(anas) == ["Meets exactly"]
+    opened = ticket_values(anas)
+    expect opened[0] == "108.3000" and preview_verdicts(anas) == ["Meets exactly"]
 
     set_premiums(desk.head, :brl, [(may, none)])
     wait(1s)
-    expect fields(anas) == opened and verdict(anas) == ["Short by R$ 6.30/sack"]
+    expect ticket_values(anas) == opened and preview_verdicts(anas) == ["Short by R$ 6.30/sack"]
     anas.click("Cancel")
     expect desk.posts() == [bos_bid, anas_offer]
 
@@ -123,7 +116,7 @@ test "what's posted is the ticket as the trader changed it" {
     bos.click(bid_button)
     bos.type("Price", "425")
     bos.type("Metric tons", "500")
-    expect verdict(bos) == ["Short by US$ 5.00/ton"]
+    expect preview_verdicts(bos) == ["Short by US$ 5.00/ton"]
     bos.click("Post the bid")
     bos.click("Close")
     expect bids(bos) == ["US$ 425.00", "US$ 420.00"] and bos.count(css(".flag, .pair")) == 0
@@ -137,10 +130,10 @@ test "the ticket outlasts the post that it came from" {
     desk = quiet_desk()
     bos = desk.bo_on_offer()
     bos.click(bid_button)
-    opened = fields(bos)
+    opened = ticket_values(bos)
     desk.ana.send(Server.posts.withdraw(desk.offer_id))
     expect becomes_true(3s, () => bos.is_visible("There are no offers for May 2027 yet."))
-    expect fields(bos) == opened
+    expect ticket_values(bos) == opened
     bos.click("Post the bid")
     expect desk.posts() == ["Bo bids US$ 430.00/ton at Santos for May 2027, 1800 t", bos_bid]
     expect not has_button(bos)
@@ -202,13 +195,13 @@ test "the sheet says that the two won't be flagged, until the haul back is price
       == ["No freight for Santos → Sorriso, so the two won't be flagged."]
     anas.click(bid_button)
     expect anas.value("Price") == "105.0000"
-      and verdict(anas) == ["No freight for Santos → Sorriso"]
+      and preview_verdicts(anas) == ["No freight for Santos → Sorriso"]
     anas.click("Cancel")
 
     desk.head.send(Server.freight.add(from_port, reais_a_sack(10)))
     expect becomes_true(3s, () => anas.count(css(".counter small")) == 0)
     anas.click(bid_button)
-    expect anas.value("Price") == "139.0000" and verdict(anas) == ["Meets exactly"]
+    expect anas.value("Price") == "139.0000" and preview_verdicts(anas) == ["Meets exactly"]
   })
 }
 
@@ -263,7 +256,7 @@ test "a trader in Brazil posts the figures that their fields showed" {
     tab.visit("/posts/{desk.offer_id}")
     sign_in_by_form(tab, "Bo", "a-password")
     tab.click(bid_button)
-    expect fields(tab)
+    expect ticket_values(tab)
       == ["430.0000", "usd", "ton", "2027-05", "Santos", "1800", "2027-03-02T10:00", ""]
     tab.click("Post the bid")
     posted = desk.ana.send(Server.board.current())?.books[0].bids[0]

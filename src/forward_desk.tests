@@ -1,5 +1,4 @@
 // The desk that the scenes about each month's rates and freight start from.
-import test_tabs { BrowserTab, css }
 import time
 import server/scenarios { TestClient, wait }
 import ../share/ticket { Ticket }
@@ -28,7 +27,3 @@ pub fn forward_desk() -> ForwardDesk {
 pub fn wait_until(moment: Str) {
   wait((time.parse(moment) else panic("that's a time")) - Clock.now())
 }
-
-pub fn bids(tab: BrowserTab) -> List<Text> { tab.texts(css(".book-side.bid .price")) }
-pub fn offers(tab: BrowserTab) -> List<Text> { tab.texts(css(".book-side.offer .price")) }
-pub fn cards(tab: BrowserTab) -> List<Text> { tab.texts(css(".book .pair strong")) }

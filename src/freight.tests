@@ -3,16 +3,13 @@ import test_tabs { css }
 import server/scenarios { kill, start, wait }
 import ../share/money { Millionths }
 import ../share/ticket { Ticket }
-import ./forward_desk { cards, forward_desk, offers, wait_until }
+import ./forward_desk { forward_desk, wait_until }
 import ./main { play }
 import ./posts
 import ./testing/desks { open_desk }
-import ./testing/samples {
-  dollars_a_ton, from_port, inland_offer, june, may, port_bid, reais_a_sack, reais_a_ton, to_port,
-}
-import ./testing/saves {
-  cost_edit, port_form, saved_costs, set_costs, set_premiums, set_usual_cost, usual_edit,
-}
+import ./testing/page { cards, offers }
+import ./testing/samples { dollars_a_ton, from_port, inland_offer, june, may, port_bid, reais_a_sack, reais_a_ton, to_port }
+import ./testing/saves { cost_edit, port_form, saved_costs, set_costs, set_premiums, set_usual_cost, usual_edit }
 import ./testing/users { invited, signed_in }
 
 with scenarios

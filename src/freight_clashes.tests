@@ -4,9 +4,9 @@ import test_tabs { BrowserTab, css }
 import time { YearMonth }
 import server/scenarios { TestClient, wait }
 import ../share/money { Amount, Currency, Quote, TenThousandths }
-import ./forward_desk { offers }
 import ./main { play }
 import ./testing/desks { open_desk, port_desk }
+import ./testing/page { offers, values }
 import ./testing/samples { dollars_a_ton, june, may, reais_a_sack, reais_a_ton }
 import ./testing/saves { saved_costs, set_costs, set_usual_cost, usual_cost }
 import ./testing/users { invited }
@@ -27,8 +27,6 @@ fn two_heads() -> (BrowserTab, TestClient, TestClient) {
   (desk.head.open_tab("/rates"), invited("Cy", :head), copy desk.bo)
 }
 
-fn fields(tab: BrowserTab, labels: [Str]) -> List<Text> { labels.map(label => tab.value(label)) }
-
 test "a month that another head has changed is kept whole, or replaced whole" {
   play(() => {
     (hals, cy, bo) = two_heads()
@@ -36,8 +34,8 @@ test "a month that another head has changed is kept whole, or replaced whole" {
     hals.type("May 2027", "450")
     set_costs(cy, [(may, dollars_a_ton(60)), (june, dollars_a_ton(70))])
     wait(3s)
-    expect fields(hals, may_labels) == ["450", "brl", "ton"]
-    expect fields(hals, june_labels) == ["70.0000", "usd", "ton"]
+    expect values(hals, may_labels) == ["450", "brl", "ton"]
+    expect values(hals, june_labels) == ["70.0000", "usd", "ton"]
     hals.click("Save")
     expect hals.is_visible("Someone else has saved May 2027 as US$ 60.00/ton.")
     expect saved_costs(cy) == [(may, dollars_a_ton(60)), (june, dollars_a_ton(70))]
@@ -61,7 +59,7 @@ test "a usual cost doesn't take the currency that another head has chosen" {
     hals.type("Per", "sack")
     set_usual_cost(cy, dollars_a_ton(400))
     wait(3s)
-    expect fields(hals, usual_labels) == ["27", "brl", "sack"]
+    expect values(hals, usual_labels) == ["27", "brl", "sack"]
     hals.click("Save")
     expect usual_cost(cy) == dollars_a_ton(400) and hals.has_text(css("dialog"), "US$ 400.00/ton")
 
@@ -79,8 +77,8 @@ test "a month that's being typed doesn't take a new usual cost's currency and un
     dollars_a_sack = Quote { amount: 5, currency: :usd, unit: "sack" }
     set_usual_cost(cy, dollars_a_sack)
     wait(3s)
-    expect fields(hals, may_labels) == ["450", "brl", "ton"]
-    expect fields(hals, june_labels) == ["", "usd", "sack"]
+    expect values(hals, may_labels) == ["450", "brl", "ton"]
+    expect values(hals, june_labels) == ["", "usd", "sack"]
 
     hals.click("Save")
     expect saved_costs(cy) == [(may, reais_a_ton(450))] and usual_cost(cy) == dollars_a_sack
@@ -121,7 +119,7 @@ test "a month that another head has cleared starts again in the usual currency a
       hals.click("Use theirs")
     }
 
-    expect fields(hals, may_labels) == ["", "brl", "ton"]
+    expect values(hals, may_labels) == ["", "brl", "ton"]
     hals.type("May 2027", "450")
     hals.click("Save")
     expect saved_costs(cy) == [(may, reais_a_ton(450))]
@@ -140,7 +138,7 @@ test "an amount that doesn't read yet keeps its currency and unit, and stops the
       wait(1s)
     }
 
-    expect fields(hals, may_labels) == ["4x50", "brl", "ton"]
+    expect values(hals, may_labels) == ["4x50", "brl", "ton"]
     expect saved_costs(cy) == [(may, dollars_a_ton(60))]
   })
 }
@@ -218,7 +216,7 @@ test "a saved cost is all that one head saw in its fields, whatever another does
     labels = if is_usual { usual_labels } else { may_labels }
     hals.click(if is_usual { usual_button } else { months_button })
 
-    var mine = fields(hals, labels)
+    var mine = values(hals, labels)
     enter(hals, labels, first, edit mine)
     match rival {
       :one_part(part) => save_as(cy, is_usual, with_cys(part, reais_a_ton(400)))
@@ -230,15 +228,15 @@ test "a saved cost is all that one head saw in its fields, whatever another does
     (theirs, other) = (saved(cy, is_usual), saved(cy, not is_usual))
     if has_time_to_arrive { wait(3s) }
     if second is some(part) { enter(hals, labels, part, edit mine) }
-    expect fields(hals, labels) == mine
+    expect values(hals, labels) == mine
 
     hals.click("Save")
     is_clash = theirs != original
     if is_clash {
-      expect saved(cy, is_usual) == theirs and fields(hals, labels) == mine
+      expect saved(cy, is_usual) == theirs and values(hals, labels) == mine
       expect hals.has_text(css("dialog"), theirs?.label() else "cleared")
       hals.click(if keeps_mine { "Keep mine" } else { "Use theirs" })
-      expect as_cost(fields(hals, labels)) == if keeps_mine { as_cost(mine) } else { theirs }
+      expect as_cost(values(hals, labels)) == if keeps_mine { as_cost(mine) } else { theirs }
       hals.click("Save")
     }
 

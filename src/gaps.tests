@@ -6,6 +6,7 @@ import ./main { play }
 import ./people
 import ./posts
 import ./testing/desks { open_desk }
+import ./testing/page { all_gaps }
 import ./testing/samples { at_port, inland_offer, port_bid, reais_a_ton }
 import ./testing/users { invited_with_id, trader }
 
@@ -23,7 +24,7 @@ test "a head is told what's missing, until it's added or nobody needs it" with t
     _ = bo.send(Server.posts.add(port_bid(430)))
 
     tab = head.open_tab("/rates")
-    expect tab.texts(css(".gaps li")) == [
+    expect all_gaps(tab) == [
       "No CNY exchange rate, for 3 posts",
       "No freight between Rio Verde and Santos, for 2 posts",
     ]

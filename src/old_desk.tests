@@ -1,8 +1,8 @@
 // test/old_desk has the files that the release before premiums saved, after `forward_desk`.
 import test_tabs { css }
 import server/scenarios { becomes_true, wait }
-import ./forward_desk { bids, offers }
 import ./main { play_on }
+import ./testing/page { bids, offers }
 import ./testing/users { signed_in }
 
 with scenarios, test_tabs

@@ -3,11 +3,12 @@ import test_tabs { BrowserTab, css }
 import server/scenarios { becomes_true, wait }
 import ../share/terms { Route }
 import ../share/ticket { Ticket }
-import ./forward_desk { bids, cards, forward_desk, offers, wait_until }
+import ./forward_desk { forward_desk, wait_until }
 import ./freight
 import ./main { play }
 import ./posts
 import ./testing/desks { open_desk }
+import ./testing/page { all_gaps, bids, cards, offers, pair_gaps, preview_verdicts }
 import ./testing/samples {
   dollars_a_ton, inland_offer, july, june, may, port_bid, reais_a_ton, to_port,
 }
@@ -46,9 +47,9 @@ test "a preview uses its ticket's month, and two premiums cross through the doll
     tab.click("Post a bid")
     tab.type("Price", "415")
     tab.type("Month", "May 2027")
-    expect tab.texts(css(".preview strong")) == ["Meets by US$ 5.48/ton"]
+    expect preview_verdicts(tab) == ["Meets by US$ 5.48/ton"]
     tab.type("Month", "June 2027")
-    expect tab.texts(css(".preview strong")) == ["Short by US$ 15.00/ton"]
+    expect preview_verdicts(tab) == ["Short by US$ 15.00/ton"]
     tab.click("Cancel")
 
     set_rate(desk.head, :eur, 0.9)
@@ -147,8 +148,6 @@ test "a premium holds spot back until its month has ended in every time zone" {
 
 const no_june_rate = "No BRL exchange rate for June 2027"
 
-fn heads_list(tab: BrowserTab) -> List<Text> { tab.texts(css(".gaps li")) }
-
 test "a month that may not use spot lacks a figure, until it has a premium" with test_tabs {
   play(() => {
     desk = forward_desk()
@@ -164,17 +163,17 @@ test "a month that may not use spot lacks a figure, until it has a premium" with
       expect tab.texts(css("td:has(.price) small")) == [no_june_rate]
     }
 
-    expect heads_list(heads) == ["{no_june_rate}, for 2 posts"]
+    expect all_gaps(heads) == ["{no_june_rate}, for 2 posts"]
     expect month_rates(bos) == ["USD/BRL 5.25 (spot + 0.25)", no_june_rate]
 
     set_premiums(desk.head, :brl, [(june, 0)])
     wait(3s)
-    expect offers(bos) == ["US$ 409.52", "US$ 430.00"] and heads_list(heads).is_empty()
+    expect offers(bos) == ["US$ 409.52", "US$ 430.00"] and all_gaps(heads).is_empty()
     expect month_rates(bos)[1] == "USD/BRL 5 (spot + 0)"
 
     set_rate(desk.head, :brl, none)
     wait(3s)
-    expect heads_list(heads) == ["No BRL exchange rate, for 4 posts"] and cards(bos).is_empty()
+    expect all_gaps(heads) == ["No BRL exchange rate, for 4 posts"] and cards(bos).is_empty()
     expect month_rates(bos).is_empty()
 
     set_rate(desk.head, :brl, 5)
@@ -209,7 +208,7 @@ test "the head's list counts each month that has no rate separately" with test_t
     desk = forward_desk()
     set_fallback(desk.head, :brl, :no_rate)
     _ = desk.bo.send(Server.posts.add(Ticket { ..port_bid(421), month: june }))
-    expect heads_list(desk.head.open_tab("/rates"))
+    expect all_gaps(desk.head.open_tab("/rates"))
       == ["{no_june_rate}, for 3 posts", "No BRL exchange rate for May 2027, for 2 posts"]
   })
 }
@@ -232,7 +231,7 @@ test "the head's list of pairs counts each month that has no rate separately" wi
       }
     }
 
-    expect desk.head.open_tab("/rates").texts(css(".uncompared li"))
+    expect pair_gaps(desk.head.open_tab("/rates"))
       == ["{no_june_rate}, for 1 pair", "No BRL exchange rate for May 2027, for 1 pair"]
   })
 }

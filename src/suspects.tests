@@ -10,6 +10,7 @@ import ./people
 import ./posts
 import ./reading
 import ./testing/desks { port_desk }
+import ./testing/page { pair_gaps }
 import ./testing/samples { inland, inland_offer, port_bid, reais_a_ton, to_port }
 
 with scenarios
@@ -23,7 +24,6 @@ fn rio_verde_bid(amount: Amount) -> Ticket {
 
 fn marks(tab: BrowserTab) -> List<Text> { tab.texts(css(".not-compared")) }
 fn marked_posts(tab: BrowserTab) -> List<Text> { tab.texts(css("tr:has(.not-compared) .posted")) }
-fn heads_list(tab: BrowserTab) -> List<Text> { tab.texts(css(".uncompared li")) }
 
 test "a bid that stands over an offer says why it isn't flagged, until the route is priced"
     with test_tabs {
@@ -35,7 +35,7 @@ test "a bid that stands over an offer says why it isn't flagged, until the route
     expect marks(tab) == List<Text>.filled(2, "Not compared: {no_haul}")
     expect tab.count(css(".flag, .pair")) == 0 and tab.title() == "Board · Soybean Desk"
     expect heads.is_visible("Some bids and offers can't be compared")
-    expect heads_list(heads) == ["{no_haul}, for 1 pair"]
+    expect pair_gaps(heads) == ["{no_haul}, for 1 pair"]
 
     desk.head.send(Server.freight.add(to_rio_verde, reais_a_ton(300)))
     expect becomes_true(3s, () => marks(tab).is_empty() and heads.count(css(".gaps")) == 0)
@@ -53,7 +53,7 @@ test "a tie is suspect, but two prices that only look the same aren't" with test
     tab = desk.bo.open_tab("/")
     expect tab.texts(css(".price")) == List<Text>.filled(3, "US$ 430.00")
     expect marked_posts(tab) == ["R$ 114.00/sack", "R$ 105.00/sack"]
-    expect heads_list(desk.head.open_tab("/rates")) == ["{no_haul}, for 1 pair"]
+    expect pair_gaps(desk.head.open_tab("/rates")) == ["{no_haul}, for 1 pair"]
   })
 }
 
@@ -71,7 +71,7 @@ test "a head hears of a pair that's suspect for a colleague, until they're disab
     heads = desk.head.open_tab("/rates")
     expect marks(desk.bo.open_tab("/")).size == 2
     expect desk.bo.send(Server.gaps.uncompared()) fails e and e.kind is :forbidden
-    expect heads_list(heads) == ["{no_haul}, for 1 pair"]
+    expect pair_gaps(heads) == ["{no_haul}, for 1 pair"]
     desk.head.send(Server.people.set_disabled(desk.bo_id, true))
     expect becomes_true(3s, () => heads.count(css(".uncompared")) == 0)
   })

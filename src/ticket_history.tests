@@ -6,6 +6,7 @@ import ./main { play }
 import ./my_posts
 import ./posts
 import ./testing/desks { port_desk }
+import ./testing/page { preview_verdicts, values }
 import ./testing/samples { for_a_day, port_bid }
 
 with scenarios, test_tabs
@@ -39,7 +40,7 @@ test "Back closes a ticket, and the button then gives a fresh one on top" {
     tab.click(css("dialog {party}"))
     tab.click(button)
     expect tab.value("Price") == price and tab.value("Expires") == "2027-03-02T13:02"
-    expect tab.texts(css(".preview strong")) == ["Meets exactly"]
+    expect preview_verdicts(tab) == ["Meets exactly"]
     tab.click(post)
     expect desk.bo.send(Server.my_posts.list(Query {})).total == 1
   })
@@ -73,8 +74,7 @@ fn has_fresh_ticket_on_top(tab: BrowserTab, opener: Opener) -> Bool {
   tab.count(css(".ticket")) == 1
     and tab.is_focused("Price")
     and tab.is_enabled("Price")
-    and ["Price", "Expires", "Note (optional)"].map(label => tab.value(label))
-      == [opener.price, opener.expiry, ""]
+    and values(tab, ["Price", "Expires", "Note (optional)"]) == [opener.price, opener.expiry, ""]
 }
 
 fn scribble(tab: BrowserTab) {
