@@ -6,7 +6,7 @@ import ../share/ticket { Ticket }
 import ./main { play }
 import ./posts
 import ./reading
-import ./testing/desks { busy_desk, open_desk, port_desk }
+import ./testing/desks { busy_desk, desk_with_offer, open_desk }
 import ./testing/page { bids, cards, offers }
 import ./testing/samples { april, at_port, inland, inland_offer, port_bid, sample_sheet }
 import ./testing/saves { set_rate }
@@ -204,7 +204,7 @@ test "pairs are ranked by what their margins are worth" with test_tabs {
 
 test "a margin in a currency with no rate comes after one in dollars" with test_tabs {
   play(() => {
-    (desk, asked) = (port_desk(), Quote { amount: 3_400_000, currency: :pyg, unit: "ton" })
+    (desk, asked) = (desk_with_offer(), Quote { amount: 3_400_000, currency: :pyg, unit: "ton" })
     for said in [
       port_bid(435),
       Ticket { ..port_bid(1), price: Quote { ..asked, amount: 3_401_000 } },

@@ -3,21 +3,20 @@ import test_tabs { BrowserTab, css, open_blank_tab }
 import time
 import server/scenarios { TestHost, becomes_true, host, main_host, wait }
 import ./board
+import ./freight
 import ./main { play }
-import ./testing/desks { PortDesk, port_desk }
+import ./testing/desks { Desk, desk_with_offer }
 import ./testing/page { bids }
-import ./testing/samples { may, reais_a_ton }
+import ./testing/samples { from_port, may, reais_a_ton }
 import ./testing/saves { set_costs, set_premiums }
 import ./testing/users { sign_in_by_form }
 
 with scenarios, test_tabs
 
-// It's just past 09:00 UTC on 2 March by the server. The tabs are on a device that's this far
-// ahead.
-fn play_on_device(error: Duration, scene: fn(PortDesk, TestHost)) {
+// The tabs are on a device that's this far ahead of the server.
+fn play_on_device(error: Duration, scene: fn(Desk, TestHost)) {
   play(() => {
-    wait(24h)
-    (desk, device) = (port_desk(), host("device"))
+    (desk, device) = (desk_with_offer(), host("device"))
     device.move_clock(error)
     device.run_function(() => scene(desk, device))
   })
@@ -33,9 +32,9 @@ test "15 minutes are 15 minutes on a device that's 3 hours fast or 5 hours slow"
 
     bos.click(css(".offer .row-link"))
     bos.click("Bid at this price")
-    expect bos.value("Expires") == "2027-03-02T13:00"
+    expect bos.value("Expires") == "2027-03-01T13:00"
     bos.click("15 min")
-    expect bos.value("Expires") == "2027-03-02T09:15"
+    expect bos.value("Expires") == "2027-03-01T09:15"
     bos.click("Post the bid")
     bos.click("Close")
     wait(1s)
@@ -52,6 +51,7 @@ test "every figure's age goes by the server's clock, and goes on in an outage" {
   set_time_limit(2m)
   play_on_device(each(3h, -5h), (desk, _) => {
     main_host().run_function(() => {
+      desk.head.send(Server.freight.add(from_port, reais_a_ton(250)))
       set_costs(desk.head, [(may, reais_a_ton(450))])
       set_premiums(desk.head, :brl, [(may, 0.25)])
     })
@@ -78,15 +78,15 @@ test "setting the device's clock under an open page changes nothing, even offlin
     tab.set_network(each(:ok, :offline), optional: true)
     device.move_clock(each(3h, -5h, 24h * 400))
     tab.click("Post a bid")
-    expect tab.value("Expires") == "2027-03-02T13:00"
-    expect tab.texts(css(".ticket option"))[10] == "March 2027"
+    expect tab.value("Expires") == "2027-03-01T13:00"
+    expect tab.texts(css(".ticket option"))[10] == "February 2027"
     wait(1m)
     for (button, expiry) in [
-      ("15 min", "2027-03-02T09:16"),
-      ("1 hour", "2027-03-02T10:01"),
-      ("4 hours", "2027-03-02T13:01"),
-      ("1 day", "2027-03-03T09:01"),
-      ("1 week", "2027-03-09T09:01"),
+      ("15 min", "2027-03-01T09:16"),
+      ("1 hour", "2027-03-01T10:01"),
+      ("4 hours", "2027-03-01T13:01"),
+      ("1 day", "2027-03-02T09:01"),
+      ("1 week", "2027-03-08T09:01"),
     ] {
       tab.click(button)
       expect tab.value("Expires") == expiry
@@ -105,9 +105,9 @@ test "a ticket that's begun as a device wakes is put right, unless its time was 
     for machine in [main_host(), device] { machine.move_clock(2h) }
     tab.click("Post a bid")
     (button, typed, expiry) = each(
-      ("", "", "2027-03-02T15:00"),
-      ("15 min", "", "2027-03-02T11:15"),
-      ("15 min", "2027-03-02T12:30", "2027-03-02T12:30"),
+      ("", "", "2027-03-01T15:00"),
+      ("15 min", "", "2027-03-01T11:15"),
+      ("15 min", "2027-03-01T12:30", "2027-03-01T12:30"),
     )
     if not button.is_empty() { tab.click(button) }
     if not typed.is_empty() { tab.type("Expires", typed) }
@@ -125,10 +125,10 @@ test "a time that's typed is in the device's zone, whatever its clock says" {
     tab.visit("/posts/{desk.offer_id}")
     sign_in_by_form(tab, "Bo", "a-password")
     tab.click("Bid at this price")
-    expect tab.value("Expires") == "2027-03-02T10:00"
-    tab.type("Expires", "2027-03-02T06:30")
+    expect tab.value("Expires") == "2027-03-01T10:00"
+    tab.type("Expires", "2027-03-01T06:30")
     tab.click("Post the bid")
     shown = main_host().run_function(() => desk.ana.send(Server.board.current()))
-    expect shown?.books[0].bids[0].ticket.expires_at == time.parse("2027-03-02T09:30:00Z")
+    expect shown?.books[0].bids[0].ticket.expires_at == time.parse("2027-03-01T09:30:00Z")
   })
 }

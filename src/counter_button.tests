@@ -1,42 +1,40 @@
 // "Bid at this price" and "Offer at this price", through the page.
 import test_tabs { BrowserTab, css, open_blank_tab, open_tab }
 import time
-import server/scenarios { TestClient, becomes_true, wait }
+import server/scenarios { becomes_true, wait }
 import ../share/ticket { Ticket }
 import ./board
 import ./freight
 import ./main { play }
 import ./posts
-import ./testing/desks { open_desk }
+import ./testing/desks { Desk, desk_with_offer }
 import ./testing/page { bids, cards, offers, preview_verdicts, ticket_values }
-import ./testing/samples {
-  at_port, for_a_day, from_port, inland, inland_offer, june, may, port_bid, reais_a_sack,
-}
+import ./testing/samples { for_a_day, from_port, inland_offer, june, may, port_bid, reais_a_sack }
 import ./testing/saves { set_premiums, set_rate }
-import ./testing/users { sign_in_by_form, trader }
+import ./testing/users { sign_in_by_form }
 
 with scenarios, test_tabs
 
 const bid_button = "Bid at this price"
 const offer_button = "Offer at this price"
 
-data Desk { head: TestClient, ana: TestClient, bo: TestClient, offer_id: Text, bid_id: Text }
-
-// It's 2 March 2027. Ana reads inland, and Bo at the port. Their posts are a little apart.
-fn quiet_desk() -> Desk {
-  wait(24h)
-  (head, ana, bo) = (open_desk(), trader("Ana", inland), trader("Bo", at_port))
-  offer = Ticket { ..inland_offer(105), tons: 1800, note: "Farm lot 7" }
-  offer_id = ana.send(Server.posts.add(for_a_day(offer)))
-  Desk { head, ana, bo, offer_id, bid_id: bo.send(Server.posts.add(for_a_day(port_bid(420)))) }
+// Ana's offer has a volume and a note, and Bo's bid is a little short of it.
+fn desk_with_bid() -> Desk {
+  desk = desk_with_offer(tons: 1800, note: "Farm lot 7")
+  _ = desk.bo.send(Server.posts.add(for_a_day(port_bid(420))))
+  desk
 }
 
-fn Desk.bo_on_offer(self) -> BrowserTab { @bo.open_tab("/posts/{@offer_id}") }
-fn Desk.ana_on_bid(self) -> BrowserTab { @ana.open_tab("/posts/{@bid_id}") }
+fn bo_on_offer(desk: Desk) -> BrowserTab { desk.bo.open_tab("/posts/{desk.offer_id}") }
+
+fn ana_on_bid(desk: Desk) -> BrowserTab {
+  board = desk.ana.send(Server.board.current()) else panic("Ana has terms")
+  desk.ana.open_tab("/posts/{board.books[0].bids[0].id}")
+}
 
 // Each live post, with the bids first and the best of each side on top.
-fn Desk.posts(self) -> List<Text> {
-  books = @ana.send(Server.board.current())?.books else []
+fn live_posts(desk: Desk) -> List<Text> {
+  books = desk.ana.send(Server.board.current())?.books else []
   books.flat_map(book => book.bids + book.offers).map(row => {
     volume = row.ticket.tons.map(tons => ", {tons} t") else ""
     "{row.author} {row.ticket.side.name}s {row.ticket.label()}{volume}"
@@ -50,30 +48,30 @@ fn has_button(tab: BrowserTab) -> Bool { tab.screen().contains("at this price") 
 
 test "a bid at a colleague's price meets their offer, and changes no other post" {
   play(() => {
-    desk = quiet_desk()
+    desk = desk_with_bid()
     (anas, bos) = (desk.ana.open_tab("/"), desk.bo.open_tab("/"))
     bos.click(css(".offer .row-link"))
     expect cards(anas).is_empty() and not bos.is_visible(offer_button)
     bos.click(bid_button)
     expect bos.is_visible("Bid to buy") and preview_verdicts(bos) == ["Meets exactly"]
     expect ticket_values(bos)
-      == ["430.0000", "usd", "ton", "2027-05", "Santos", "1800", "2027-03-02T13:00", ""]
-    expect desk.posts() == [bos_bid, anas_offer]
+      == ["430.0000", "usd", "ton", "2027-05", "Santos", "1800", "2027-03-01T13:00", ""]
+    expect live_posts(desk) == [bos_bid, anas_offer]
 
     bos.click("Post the bid")
     bos.click("Close")
     wait(1s)
     expect cards(anas) == ["Meets exactly"] and cards(bos) == ["Meets exactly"]
     expect bids(anas) == ["R$ 105.00", "R$ 102.00"]
-    expect desk.posts()
+    expect live_posts(desk)
       == ["Bo bids US$ 430.00/ton at Santos for May 2027, 1800 t", bos_bid, anas_offer]
   })
 }
 
 test "on a phone the button is in view under the price, and gives an offer with no volume" {
   play(() => {
-    desk = quiet_desk()
-    anas = desk.ana_on_bid()
+    desk = desk_with_bid()
+    anas = ana_on_bid(desk)
     anas.resize(320, 568)
     (price, button) = (anas.bounding_box(css(".headline")), anas.bounding_box(offer_button))
     expect 0 <= button.y - (price.y + price.height) < 24 and button.y + button.height < 568
@@ -82,7 +80,7 @@ test "on a phone the button is in view under the price, and gives an offer with 
     anas.click(offer_button)
     expect anas.is_visible("Offer to sell")
     expect ticket_values(anas)
-      == ["102.0000", "brl", "sack", "2027-05", "Sorriso", "", "2027-03-02T13:00", ""]
+      == ["102.0000", "brl", "sack", "2027-05", "Sorriso", "", "2027-03-01T13:00", ""]
     anas.click("Post the offer")
     bos = desk.bo.open_tab("/")
     expect offers(bos) == ["US$ 420.00", "US$ 430.00"] and cards(bos) == ["Meets exactly"]
@@ -91,9 +89,9 @@ test "on a phone the button is in view under the price, and gives an offer with 
 
 test "the price is at the month's rate, and stays as it is when that changes" {
   play(() => {
-    desk = quiet_desk()
+    desk = desk_with_bid()
     set_premiums(desk.head, :brl, [(may, 0.25)])
-    anas = desk.ana_on_bid()
+    anas = ana_on_bid(desk)
     anas.click(offer_button)
     opened = ticket_values(anas)
     expect opened[0] == "108.3000" and preview_verdicts(anas) == ["Meets exactly"]
@@ -102,7 +100,7 @@ test "the price is at the month's rate, and stays as it is when that changes" {
     wait(1s)
     expect ticket_values(anas) == opened and preview_verdicts(anas) == ["Short by R$ 6.30/sack"]
     anas.click("Cancel")
-    expect desk.posts() == [bos_bid, anas_offer]
+    expect live_posts(desk) == [bos_bid, anas_offer]
 
     anas.click(offer_button)
     expect anas.value("Price") == "102.0000"
@@ -111,8 +109,8 @@ test "the price is at the month's rate, and stays as it is when that changes" {
 
 test "what's posted is the ticket as the trader changed it" {
   play(() => {
-    desk = quiet_desk()
-    bos = desk.bo_on_offer()
+    desk = desk_with_bid()
+    bos = bo_on_offer(desk)
     bos.click(bid_button)
     bos.type("Price", "425")
     bos.type("Metric tons", "500")
@@ -120,29 +118,29 @@ test "what's posted is the ticket as the trader changed it" {
     bos.click("Post the bid")
     bos.click("Close")
     expect bids(bos) == ["US$ 425.00", "US$ 420.00"] and bos.count(css(".flag, .pair")) == 0
-    expect desk.posts()
+    expect live_posts(desk)
       == ["Bo bids US$ 425.00/ton at Santos for May 2027, 500 t", bos_bid, anas_offer]
   })
 }
 
 test "the ticket outlasts the post that it came from" {
   play(() => {
-    desk = quiet_desk()
-    bos = desk.bo_on_offer()
+    desk = desk_with_bid()
+    bos = bo_on_offer(desk)
     bos.click(bid_button)
     opened = ticket_values(bos)
     desk.ana.send(Server.posts.withdraw(desk.offer_id))
     expect becomes_true(3s, () => bos.is_visible("There are no offers for May 2027 yet."))
     expect ticket_values(bos) == opened
     bos.click("Post the bid")
-    expect desk.posts() == ["Bo bids US$ 430.00/ton at Santos for May 2027, 1800 t", bos_bid]
+    expect live_posts(desk) == ["Bo bids US$ 430.00/ton at Santos for May 2027, 1800 t", bos_bid]
     expect not has_button(bos)
   })
 }
 
 test "there's no button on the reader's own post, or at a price of zero or below" {
   play(() => {
-    desk = quiet_desk()
+    desk = desk_with_bid()
     anas = desk.ana.open_tab("/posts/{desk.offer_id}")
     expect anas.texts(css(".headline strong")) == ["R$ 105.00"] and not has_button(anas)
     for (said, figure) in [(port_bid(80), "R$ 0.00"), (port_bid(70), "R$ −3.00")] {
@@ -155,8 +153,8 @@ test "there's no button on the reader's own post, or at a price of zero or below
 test "the button comes and goes with the rate, and with the connection" {
   set_time_limit(2m)
   play(() => {
-    desk = quiet_desk()
-    bos = desk.bo_on_offer()
+    desk = desk_with_bid()
+    bos = bo_on_offer(desk)
     expect bos.is_visible(bid_button)
     set_rate(desk.head, :brl, none)
     expect becomes_true(3s, () => not has_button(bos))
@@ -174,7 +172,7 @@ test "the button comes and goes with the rate, and with the connection" {
 
 test "a price that was rounded down for the sheet still meets, and reads the same" {
   play(() => {
-    desk = quiet_desk()
+    desk = desk_with_bid()
     id = desk.ana.send(Server.posts.replace(desk.offer_id, inland_offer(106)))
     bos = desk.bo.open_tab("/posts/{id}")
     expect bos.texts(css(".headline strong")) == ["US$ 433.33"]
@@ -188,7 +186,7 @@ test "a price that was rounded down for the sheet still meets, and reads the sam
 
 test "the sheet says that the two won't be flagged, until the haul back is priced" {
   play(() => {
-    desk = quiet_desk()
+    desk = desk_with_bid()
     id = desk.bo.send(Server.posts.add(Ticket { ..port_bid(430), side: :offer, month: june }))
     anas = desk.ana.open_tab("/posts/{id}")
     expect anas.texts(css(".counter small"))
@@ -208,12 +206,12 @@ test "the sheet says that the two won't be flagged, until the haul back is price
 test "the button goes when the post expires, and a ticket gets its 4 hours from the press" {
   set_time_limit(2m)
   play(() => {
-    desk = quiet_desk()
+    desk = desk_with_bid()
     brief = Ticket { ..inland_offer(105), expires_at: Clock.now() + 3m }
     bos = desk.bo.open_tab("/posts/{desk.ana.send(Server.posts.add(brief))}")
     wait(2m)
     bos.click(bid_button)
-    expect bos.value("Expires") == "2027-03-02T13:02"
+    expect bos.value("Expires") == "2027-03-01T13:02"
     bos.click("Cancel")
     wait(1m)
     expect becomes_true(3s, () => not has_button(bos))
@@ -222,18 +220,18 @@ test "the button goes when the post expires, and a ticket gets its 4 hours from 
 
 test "a double click on the button posts nothing" {
   play(() => {
-    desk = quiet_desk()
-    desk.bo_on_offer().double_click(bid_button)
+    desk = desk_with_bid()
+    bo_on_offer(desk).double_click(bid_button)
     wait(1s)
-    expect desk.posts() == [bos_bid, anas_offer]
+    expect live_posts(desk) == [bos_bid, anas_offer]
   })
 }
 
 // The ticket opens with the focus in its price, where Enter posts it.
 test "holding Enter on the button posts nothing, and a second press posts" {
   play(() => {
-    desk = quiet_desk()
-    bos = desk.bo_on_offer()
+    desk = desk_with_bid()
+    bos = bo_on_offer(desk)
     bos.focus(bid_button)
     bos.key_down("enter")
     for _ in 0..3 {
@@ -242,25 +240,25 @@ test "holding Enter on the button posts nothing, and a second press posts" {
     }
 
     bos.key_up("enter")
-    expect desk.posts() == [bos_bid, anas_offer] and bos.is_focused("Price")
+    expect live_posts(desk) == [bos_bid, anas_offer] and bos.is_focused("Price")
     bos.press("enter")
-    expect desk.posts().size == 3
+    expect live_posts(desk).size == 3
   })
 }
 
 test "a trader in Brazil posts the figures that their fields showed" {
   play(() => {
-    (desk, tab) = (quiet_desk(), open_blank_tab())
+    (desk, tab) = (desk_with_bid(), open_blank_tab())
     tab.set_language("pt-BR")
     tab.set_time_zone("America/Sao_Paulo")
     tab.visit("/posts/{desk.offer_id}")
     sign_in_by_form(tab, "Bo", "a-password")
     tab.click(bid_button)
     expect ticket_values(tab)
-      == ["430.0000", "usd", "ton", "2027-05", "Santos", "1800", "2027-03-02T10:00", ""]
+      == ["430.0000", "usd", "ton", "2027-05", "Santos", "1800", "2027-03-01T10:00", ""]
     tab.click("Post the bid")
     posted = desk.ana.send(Server.board.current())?.books[0].bids[0]
-    expires_at = time.parse("2027-03-02T13:00:00Z") else panic("that's a time")
+    expires_at = time.parse("2027-03-01T13:00:00Z") else panic("that's a time")
     expect posted?.author == "Bo"
       and posted?.ticket == Ticket { ..port_bid(430), tons: 1800, expires_at }
   })
@@ -268,7 +266,7 @@ test "a trader in Brazil posts the figures that their fields showed" {
 
 test "a ticket that's left open isn't posted by whoever signs in next in that browser" {
   play(() => {
-    (desk, tab) = (quiet_desk(), open_blank_tab())
+    (desk, tab) = (desk_with_bid(), open_blank_tab())
     tab.visit("/posts/{desk.offer_id}")
     sign_in_by_form(tab, "Bo", "a-password")
     tab.click(bid_button)
@@ -278,6 +276,6 @@ test "a ticket that's left open isn't posted by whoever signs in next in that br
     sign_in_by_form(other, "Ana", "a-password")
     if tab.is_visible("Post the bid") { tab.click("Post the bid") }
     wait(5s)
-    expect desk.posts() == [bos_bid, anas_offer]
+    expect live_posts(desk) == [bos_bid, anas_offer]
   })
 }

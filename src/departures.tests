@@ -5,7 +5,7 @@ import ./account
 import ./main { play }
 import ./people
 import ./posts
-import ./testing/desks { port_desk }
+import ./testing/desks { desk_with_offer }
 import ./testing/samples { port_bid }
 
 with scenarios, test_tabs
@@ -14,7 +14,7 @@ const badge = "Left the desk"
 
 test "a disabled trader's offer stays flagged, and says that she has left until she's enabled" {
   play(() => {
-    desk = port_desk()
+    desk = desk_with_offer()
     _ = desk.bo.send(Server.posts.add(port_bid(435)))
     desk.head.send(Server.people.set_disabled(desk.ana_id, true))
     parties: List<Text> = [
@@ -52,7 +52,7 @@ test "wherever a name shows, it has the badge just while that person is disabled
 ) {
   set_time_limit(2m)
   play(() => {
-    desk = port_desk()
+    desk = desk_with_offer()
     _ = desk.bo.send(Server.account.rename(Edit.of("Bo", "Bruno")))
     bid_id = desk.bo.send(Server.posts.add(port_bid(435)))
     addresses: List<Text> = [

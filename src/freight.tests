@@ -3,10 +3,9 @@ import test_tabs { css }
 import server/scenarios { kill, start, wait }
 import ../share/money { Millionths }
 import ../share/ticket { Ticket }
-import ./forward_desk { forward_desk, wait_until }
-import ./main { play }
+import ./main { play, wait_until }
 import ./posts
-import ./testing/desks { open_desk }
+import ./testing/desks { desk_with_two_months, open_desk }
 import ./testing/page { cards, offers }
 import ./testing/samples { dollars_a_ton, from_port, inland_offer, june, may, port_bid, reais_a_sack, reais_a_ton, to_port }
 import ./testing/saves { cost_edit, port_form, saved_costs, set_costs, set_premiums, set_usual_cost, usual_edit }
@@ -90,7 +89,7 @@ test "a route only names what the desk has, and keeps that from being removed" {
 test "a month's cost replaces the usual one at that month's rate, and goes with its route"
     with test_tabs {
   play(() => {
-    desk = forward_desk()
+    desk = desk_with_two_months()
     set_premiums(desk.head, :brl, [(may, 0.25)])
     set_costs(desk.head, [(may, reais_a_sack(27.30))])
     tab = desk.bo.open_tab("/")
@@ -124,7 +123,7 @@ test "a month's cost replaces the usual one at that month's rate, and goes with 
 
 test "a month's cost may be 0, is for one direction, and outlasts a new usual cost" with test_tabs {
   play(() => {
-    desk = forward_desk()
+    desk = desk_with_two_months()
     desk.head.send(Server.freight.add(from_port, reais_a_ton(100)))
     _ = desk.bo.send(Server.posts.add(Ticket { ..port_bid(430), side: :offer }))
     set_costs(desk.head, [(may, reais_a_ton(0))])
@@ -136,10 +135,10 @@ test "a month's cost may be 0, is for one direction, and outlasts a new usual co
 
 test "only a head can set a month's cost, and one bad month refuses them all" {
   play(() => {
-    (desk, cost) = (forward_desk(), reais_a_ton(450))
+    (desk, cost) = (desk_with_two_months(), reais_a_ton(450))
     for (month, refused, reason) in [
-      (YearMonth { year: 2027, month: 2 }, cost, "February 2027 is over."),
-      (YearMonth { year: 2029, month: 4 }, cost, "April 2029 is more than 24 months away."),
+      (YearMonth { year: 2027, month: 1 }, cost, "January 2027 is over."),
+      (YearMonth { year: 2029, month: 3 }, cost, "March 2029 is more than 24 months away."),
       (june, Quote { ..cost, unit: "pint" }, "The desk doesn't have that unit. Choose another."),
     ] {
       expect set_costs(desk.head, [(may, cost), (month, refused)]) fails e and e.message == reason
@@ -172,7 +171,7 @@ test "a month's newer cost isn't replaced or removed by heads who haven't seen i
 test "a month's cost outlasts a restart, and holds its unit until the month is over"
     with test_tabs {
   play(() => {
-    desk = forward_desk()
+    desk = desk_with_two_months()
     desk.head.send(Server.catalog.add_unit("bag", 50))
     set_premiums(desk.head, :brl, [(may, 0.25), (june, 0.3)])
     set_costs(desk.head, [(may, Quote { amount: 22.75, currency: :brl, unit: "bag" })])
@@ -200,17 +199,17 @@ test "a month's cost outlasts a restart, and holds its unit until the month is o
 
 test "a head sets a route's months in one form, and is told that they go with it" with test_tabs {
   play(() => {
-    desk = forward_desk()
+    desk = desk_with_two_months()
     (tab, anas) = (desk.head.open_tab("/rates"), desk.ana.open_tab("/rates"))
     tab.click("Set months for Sorriso → Santos")
     expect tab.count(css(".cost-entry")) == 25
     tab.type("May 2027", "27.30")
     tab.type("Unit for May 2027", "sack")
-    tab.type("March 2029", "0")
+    tab.type("February 2029", "0")
     tab.click("Save")
     wait(5m)
     expect anas.texts(css("#freight .month-summary span"))
-      == ["May 2027 R$ 27.30/sack", "March 2029 R$ 0.00/ton"]
+      == ["May 2027 R$ 27.30/sack", "February 2029 R$ 0.00/ton"]
     expect not anas.is_visible("Set months for Sorriso → Santos")
 
     tab.click("Set months for Sorriso → Santos")
@@ -221,7 +220,7 @@ test "a head sets a route's months in one form, and is told that they go with it
     wait(3s)
     anas.click("Details: Sorriso → Santos by month")
     expect anas.texts(css("dialog td"))
-      == ["June 2027", "US$ 60.00/ton", "now", "March 2029", "R$ 0.00/ton", "5 minutes ago"]
+      == ["June 2027", "US$ 60.00/ton", "now", "February 2029", "R$ 0.00/ton", "5 minutes ago"]
 
     tab.click("Remove Sorriso → Santos")
     expect tab.is_visible("This also removes its costs for 2 months.")

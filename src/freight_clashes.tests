@@ -5,7 +5,7 @@ import time { YearMonth }
 import server/scenarios { TestClient, wait }
 import ../share/money { Amount, Currency, Quote, TenThousandths }
 import ./main { play }
-import ./testing/desks { open_desk, port_desk }
+import ./testing/desks { desk_with_offer, open_desk }
 import ./testing/page { offers, values }
 import ./testing/samples { dollars_a_ton, june, may, reais_a_sack, reais_a_ton }
 import ./testing/saves { saved_costs, set_costs, set_usual_cost, usual_cost }
@@ -23,7 +23,7 @@ const usual_labels = ["Freight cost", "Currency", "Per"]
 
 // Returns Hal's page, Cy and Bo.
 fn two_heads() -> (BrowserTab, TestClient, TestClient) {
-  desk = port_desk()
+  desk = desk_with_offer()
   (desk.head.open_tab("/rates"), invited("Cy", :head), copy desk.bo)
 }
 

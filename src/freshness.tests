@@ -3,8 +3,8 @@ import server/scenarios { becomes_true, kill, start, wait }
 import ../share/ticket { Ticket }
 import ./main { play }
 import ./posts
-import ./testing/desks { port_desk }
-import ./testing/samples { port_bid }
+import ./testing/desks { desk_with_offer }
+import ./testing/samples { at_port, port_bid }
 
 with scenarios, test_tabs
 
@@ -28,7 +28,7 @@ fn dismiss_notices(tab: BrowserTab) {
 test "a board that has lost its connection keeps its prices, and no flag, until it's back" {
   set_time_limit(2m)
   play(() => {
-    desk = port_desk()
+    desk = desk_with_offer(ana_reads: at_port)
     _ = desk.bo.send(Server.posts.add(port_bid(435)))
     tab = desk.ana.open_tab("/")
     expect tab.is_visible("Meets by US$ 5.00/ton") and tab.title().starts_with("(1 met)")
@@ -51,7 +51,7 @@ test "a board that has lost its connection keeps its prices, and no flag, until 
 test "a pair's sheet has no verdict in an outage, and a bid that expired meanwhile is gone" {
   set_time_limit(5m)
   play(() => {
-    desk = port_desk()
+    desk = desk_with_offer(ana_reads: at_port)
     _ = desk.bo.send(Server.posts.add(port_bid(435)))
     tab = desk.ana.open_tab("/")
     tab.click(css("a.pair"))
@@ -71,7 +71,7 @@ test "a pair's sheet has no verdict in an outage, and a bid that expired meanwhi
 
 test "an empty board promises nothing in an outage, and follows changes again after it" {
   play(() => {
-    desk = port_desk()
+    desk = desk_with_offer(ana_reads: at_port)
     desk.ana.send(Server.posts.withdraw(desk.offer_id))
     tab = desk.ana.open_tab("/")
     kill()
@@ -115,7 +115,7 @@ test "no flag shows from when a page is out of date until it has caught up" {
   (screen, fault) = (each(Screen.all), each(Fault.all))
   (is_dismissed, expires_meanwhile) = (each(true, false), each(true, false))
   play(() => {
-    desk = port_desk()
+    desk = desk_with_offer(ana_reads: at_port)
     tab = desk.ana.open_tab("/")
 
     // This comes while she's watching, so a toast is up when the outage begins.

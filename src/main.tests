@@ -1,5 +1,6 @@
 // Scenes run the real main on a simulated network, disk and clock.
-import server/scenarios
+import time
+import server/scenarios { wait }
 
 // Starts the server and runs a scene.
 pub fn play(scene: fn()) { play_on([], scene) }
@@ -15,4 +16,8 @@ pub fn play_on(files: [(Str, [u8])], scene: fn()) {
   ]
 
   scenarios.run(main, settings: settings, files: files, scene)
+}
+
+pub fn wait_until(moment: Str) {
+  wait((time.parse(moment) else panic("that's a time")) - Clock.now())
 }

@@ -1,4 +1,4 @@
-// test/old_desk has the files that the release before premiums saved, after `forward_desk`.
+// test/old_desk has the files that the release before premiums saved, after `desk_with_two_months`.
 import test_tabs { css }
 import server/scenarios { becomes_true, wait }
 import ./main { play_on }

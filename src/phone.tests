@@ -13,7 +13,7 @@ import ./main { play }
 import ./people
 import ./posts
 import ./reading
-import ./testing/desks { PortDesk, port_desk }
+import ./testing/desks { Desk, desk_with_offer }
 import ./testing/samples { inland_offer, june, may, port_bid, reais_a_ton, to_port }
 import ./testing/saves { set_costs, set_premiums, set_rate }
 import ./testing/users { invited }
@@ -27,7 +27,7 @@ fn is_within(tab: BrowserTab, selector: Str, width: Int) -> Bool {
 
 test "a port with a long name doesn't widen the board of someone who reads elsewhere" {
   play(() => {
-    desk = port_desk()
+    desk = desk_with_offer()
     desk.head.send(Server.catalog.add_place("São Francisco do Sul"))
     tab = desk.bo.open_tab("/")
     tab.resize(390, 844)
@@ -38,8 +38,8 @@ test "a port with a long name doesn't widen the board of someone who reads elsew
 }
 
 // Ana takes this name, and offers in this unit at this place. Bo reads in both.
-fn desk_with_names(place: Name, unit: Name, person: UserName) -> PortDesk {
-  desk = port_desk()
+fn desk_with_names(place: Name, unit: Name, person: UserName) -> Desk {
+  desk = desk_with_offer()
   desk.head.send(Server.catalog.add_place(place))
   desk.head.send(Server.catalog.add_unit(unit, 60))
   desk.head.send(Server.freight.add(Route { ..to_port, origin: place }, reais_a_ton(400)))
@@ -47,7 +47,7 @@ fn desk_with_names(place: Name, unit: Name, person: UserName) -> PortDesk {
   desk.bo.send(Server.reading.choose(Terms { currency: :usd, unit, place }))
   price = Quote { amount: 105, currency: :brl, unit }
   offer_id = desk.ana.send(Server.posts.add(Ticket { ..inland_offer(105), place, price }))
-  PortDesk { ..desk, offer_id }
+  Desk { ..desk, offer_id }
 }
 
 fn phone(client: TestClient, address: Str) -> BrowserTab {
@@ -118,7 +118,7 @@ fn long_user_name(first: Str, pattern: Str) -> UserName {
 }
 
 // The head reads in guaraníes, and has posts that meet, are unconverted and can't be compared.
-fn crowded_desk(pattern: Str) -> PortDesk {
+fn crowded_desk(pattern: Str) -> Desk {
   (place, island, unit) =
     (long_name("P", pattern), long_name("I", pattern), long_name("U", pattern))
   desk = desk_with_names(place, unit, long_user_name("A", pattern))

@@ -3,15 +3,12 @@ import test_tabs { BrowserTab, css }
 import server/scenarios { becomes_true, wait }
 import ../share/terms { Route }
 import ../share/ticket { Ticket }
-import ./forward_desk { forward_desk, wait_until }
 import ./freight
-import ./main { play }
+import ./main { play, wait_until }
 import ./posts
-import ./testing/desks { open_desk }
+import ./testing/desks { desk_with_two_months, open_desk }
 import ./testing/page { all_gaps, bids, cards, offers, pair_gaps, preview_verdicts }
-import ./testing/samples {
-  dollars_a_ton, inland_offer, july, june, may, port_bid, reais_a_ton, to_port,
-}
+import ./testing/samples { dollars_a_ton, inland_offer, july, june, may, port_bid, reais_a_ton, to_port }
 import ./testing/saves { premium_edit, saved_premiums, set_fallback, set_premiums, set_rate }
 import ./testing/users { invited, signed_in }
 
@@ -21,7 +18,7 @@ fn month_rates(tab: BrowserTab) -> List<Text> { tab.texts(css(".month-rates span
 
 test "a premium restates its own month with no click, and spot moves every month" with test_tabs {
   play(() => {
-    desk = forward_desk()
+    desk = desk_with_two_months()
     (anas, bos) = (desk.ana.open_tab("/"), desk.bo.open_tab("/"))
     expect offers(bos) == ["US$ 430.00", "US$ 430.00"] and cards(bos).is_empty()
 
@@ -41,7 +38,7 @@ test "a premium restates its own month with no click, and spot moves every month
 
 test "a preview uses its ticket's month, and two premiums cross through the dollar" with test_tabs {
   play(() => {
-    desk = forward_desk()
+    desk = desk_with_two_months()
     set_premiums(desk.head, :brl, [(may, 0.25)])
     tab = desk.bo.open_tab("/")
     tab.click("Post a bid")
@@ -75,7 +72,7 @@ test "a preview uses its ticket's month, and two premiums cross through the doll
 
 test "a save that would leave a month with no rate above 0 is refused whole" with test_tabs {
   play(() => {
-    desk = forward_desk()
+    desk = desk_with_two_months()
     refusal = "That would put the BRL rate for June 2027 at or below 0."
     expect set_premiums(desk.head, :brl, [(july, -6), (may, 0.25), (june, -5)]) fails e
       and e.message == refusal
@@ -102,16 +99,16 @@ test "a month's rate may be 1,000,000 and no more, however large a premium was s
 
 test "only a head can set a premium, and only for a month that can be posted for" {
   play(() => {
-    desk = forward_desk()
-    expect set_premiums(desk.head, :brl, [(YearMonth { year: 2027, month: 2 }, 0.1)]) fails e
-      and e.message == "February 2027 is over."
-    expect set_premiums(desk.head, :brl, [(YearMonth { year: 2029, month: 4 }, 0.1)]) fails e
-      and e.message == "April 2029 is more than 24 months away."
+    desk = desk_with_two_months()
+    expect set_premiums(desk.head, :brl, [(YearMonth { year: 2027, month: 1 }, 0.1)]) fails e
+      and e.message == "January 2027 is over."
+    expect set_premiums(desk.head, :brl, [(YearMonth { year: 2029, month: 3 }, 0.1)]) fails e
+      and e.message == "March 2029 is more than 24 months away."
     expect set_premiums(desk.head, :usd, [(may, 0.1)]) fails e and e.kind is :invalid
     expect set_premiums(desk.ana, :brl, [(may, 0.1)]) fails e and e.kind is :forbidden
     expect saved_premiums(desk.ana).is_empty()
 
-    (first, last) = (YearMonth { year: 2027, month: 3 }, YearMonth { year: 2029, month: 3 })
+    (first, last) = (YearMonth { year: 2027, month: 2 }, YearMonth { year: 2029, month: 2 })
     set_premiums(desk.head, :brl, [(first, 0), (last, 0.123456)])
     expect saved_premiums(desk.ana) == [(first, 0), (last, 0.123456)]
   })
@@ -150,7 +147,7 @@ const no_june_rate = "No BRL exchange rate for June 2027"
 
 test "a month that may not use spot lacks a figure, until it has a premium" with test_tabs {
   play(() => {
-    desk = forward_desk()
+    desk = desk_with_two_months()
     set_premiums(desk.head, :brl, [(may, 0.25)])
     expect set_fallback(desk.ana, :brl, :no_rate) fails e and e.kind is :forbidden
     set_fallback(desk.head, :brl, :no_rate)
@@ -184,7 +181,7 @@ test "a month that may not use spot lacks a figure, until it has a premium" with
 
 test "a month's cards and marks go by whether that month has a rate" with test_tabs {
   play(() => {
-    desk = forward_desk()
+    desk = desk_with_two_months()
     set_premiums(desk.head, :brl, [(may, 0.25)])
     set_fallback(desk.head, :brl, :no_rate)
     _ = desk.ana.send(Server.posts.add(Ticket { ..inland_offer(110), side: :bid, month: june }))
@@ -205,7 +202,7 @@ test "a month's cards and marks go by whether that month has a rate" with test_t
 
 test "the head's list counts each month that has no rate separately" with test_tabs {
   play(() => {
-    desk = forward_desk()
+    desk = desk_with_two_months()
     set_fallback(desk.head, :brl, :no_rate)
     _ = desk.bo.send(Server.posts.add(Ticket { ..port_bid(421), month: june }))
     expect all_gaps(desk.head.open_tab("/rates"))
@@ -216,7 +213,7 @@ test "the head's list counts each month that has no rate separately" with test_t
 // Ana reads both posts in reais, but the haul between them is in dollars.
 test "the head's list of pairs counts each month that has no rate separately" with test_tabs {
   play(() => {
-    desk = forward_desk()
+    desk = desk_with_two_months()
     set_fallback(desk.head, :brl, :no_rate)
     desk.head.send(
       Server.freight.add(Route { ..to_port, destination: "Rio Verde" }, reais_a_ton(100))
@@ -239,7 +236,7 @@ test "the head's list of pairs counts each month that has no rate separately" wi
 test "an ended post's sheet loses its month's premium once that month is over" with test_tabs {
   fallback = each(Fallback.all)
   play(() => {
-    desk = forward_desk()
+    desk = desk_with_two_months()
     set_premiums(desk.head, :brl, [(may, 0.25)])
     set_fallback(desk.head, :brl, fallback)
     address = "/posts/{desk.head.send(Server.posts.add(inland_offer(105)))}"
@@ -267,19 +264,19 @@ fn listed_months(tab: BrowserTab) -> List<Text> {
 
 test "a head's form saves all of its months or none, and a trader reads them" with test_tabs {
   play(() => {
-    desk = forward_desk()
+    desk = desk_with_two_months()
     (tab, anas) = (desk.head.open_tab("/rates"), desk.ana.open_tab("/rates"))
     tab.click("Set months for BRL")
     months = tab.texts(css(".month-fields label"))
-    expect months.size == 25 and months[0] == "March 2027" and months[24] == "March 2029"
+    expect months.size == 25 and months[0] == "February 2027" and months[24] == "February 2029"
 
     for (month, premium) in [("May 2027", "+0.25"), ("June 2027", "-5"), ("July 2027", "-6")] {
       tab.type(month, premium)
     }
 
-    expect tab.texts(css(".outcome"))[1..4] == ["5 (spot)", "5.25", "Out of range"]
+    expect tab.texts(css(".outcome"))[2..5] == ["5 (spot)", "5.25", "Out of range"]
     tab.type("Months with no premium", "Have no rate")
-    expect tab.texts(css(".outcome"))[1] == "No rate"
+    expect tab.texts(css(".outcome"))[2] == "No rate"
     tab.click("Save")
     expect tab.is_visible("That would put the BRL rate for June 2027 at or below 0.")
     wait(3s)

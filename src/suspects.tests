@@ -9,14 +9,21 @@ import ./main { play }
 import ./people
 import ./posts
 import ./reading
-import ./testing/desks { port_desk }
+import ./testing/desks { Desk, desk_with_offer }
 import ./testing/page { pair_gaps }
-import ./testing/samples { inland, inland_offer, port_bid, reais_a_ton, to_port }
+import ./testing/samples { at_port, inland, inland_offer, port_bid, reais_a_ton, to_port }
 
 with scenarios
 
 const to_rio_verde = Route { ..to_port, destination: "Rio Verde" }
 const no_haul = "No freight for Sorriso → Rio Verde"
+
+// Everyone reads at the port, and the haul there from Rio Verde is R$ 250 a ton.
+fn desk_with_rio_verde() -> Desk {
+  desk = desk_with_offer(ana_reads: at_port)
+  desk.head.send(Server.freight.add(Route { ..to_port, origin: "Rio Verde" }, reais_a_ton(250)))
+  desk
+}
 
 fn rio_verde_bid(amount: Amount) -> Ticket {
   Ticket { ..inland_offer(amount), side: :bid, place: "Rio Verde" }
@@ -28,7 +35,7 @@ fn marked_posts(tab: BrowserTab) -> List<Text> { tab.texts(css("tr:has(.not-comp
 test "a bid that stands over an offer says why it isn't flagged, until the route is priced"
     with test_tabs {
   play(() => {
-    desk = port_desk()
+    desk = desk_with_rio_verde()
     _ = desk.bo.send(Server.posts.add(rio_verde_bid(126)))
     (tab, heads) = (desk.ana.open_tab("/"), desk.head.open_tab("/rates"))
     expect tab.texts(css(".price")) == ["US$ 470.00", "US$ 430.00"]
@@ -45,7 +52,7 @@ test "a bid that stands over an offer says why it isn't flagged, until the route
 
 test "a tie is suspect, but two prices that only look the same aren't" with test_tabs {
   play(() => {
-    desk = port_desk()
+    desk = desk_with_rio_verde()
     for said in [rio_verde_bid(114), rio_verde_bid(113.9999)] {
       _ = desk.bo.send(Server.posts.add(said))
     }
@@ -60,7 +67,7 @@ test "a tie is suspect, but two prices that only look the same aren't" with test
 test "a head hears of a pair that's suspect for a colleague, until they're disabled"
     with test_tabs {
   play(() => {
-    desk = port_desk()
+    desk = desk_with_rio_verde()
     _ = desk.bo.send(Server.posts.add(rio_verde_bid(126)))
     for reader in [desk.head, desk.ana] {
       reader.send(Server.reading.choose(inland))
@@ -79,7 +86,7 @@ test "a head hears of a pair that's suspect for a colleague, until they're disab
 
 test "a haul back from the port is marked, but the head isn't asked to price it" with test_tabs {
   play(() => {
-    desk = port_desk()
+    desk = desk_with_rio_verde()
     desk.ana.send(Server.posts.withdraw(desk.offer_id))
     _ = desk.ana.send(Server.posts.add(Ticket { ..inland_offer(106), side: :bid }))
     _ = desk.bo.send(Server.posts.add(Ticket { ..port_bid(430), side: :offer }))
@@ -93,7 +100,7 @@ test "a haul back from the port is marked, but the head isn't asked to price it"
 test "a row can have a flag and a mark, whose reason is for the post that's listed first"
     with test_tabs {
   play(() => {
-    desk = port_desk()
+    desk = desk_with_rio_verde()
     for said in [
       rio_verde_bid(126),
       Ticket { ..rio_verde_bid(100), side: :offer },

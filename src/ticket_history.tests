@@ -5,7 +5,7 @@ import server/scenarios { TestClient, wait }
 import ./main { play }
 import ./my_posts
 import ./posts
-import ./testing/desks { port_desk }
+import ./testing/desks { desk_with_offer }
 import ./testing/page { preview_verdicts, values }
 import ./testing/samples { for_a_day, port_bid }
 
@@ -22,8 +22,7 @@ test "Back closes a ticket, and the button then gives a fresh one on top" {
     (".party.bid", "Offer at this price", "440.0000", "Post the offer"),
   )
   play(() => {
-    wait(24h)
-    desk = port_desk()
+    desk = desk_with_offer()
     _ = desk.head.send(Server.posts.add(for_a_day(port_bid(440))))
     tab = desk.bo.open_tab("/")
     tab.resize(390, 844)
@@ -39,7 +38,7 @@ test "Back closes a ticket, and the button then gives a fresh one on top" {
     wait(2m)
     tab.click(css("dialog {party}"))
     tab.click(button)
-    expect tab.value("Price") == price and tab.value("Expires") == "2027-03-02T13:02"
+    expect tab.value("Price") == price and tab.value("Expires") == "2027-03-01T13:02"
     expect preview_verdicts(tab) == ["Meets exactly"]
     tab.click(post)
     expect desk.bo.send(Server.my_posts.list(Query {})).total == 1
@@ -59,7 +58,7 @@ table Opener    | screen: Str        | button: Str         | price: Str | expiry
 
 // Bo has a live bid and a withdrawn one. He has come to the board from Rates.
 fn bos_board() -> (TestClient, BrowserTab) {
-  bo = copy port_desk().bo
+  bo = copy desk_with_offer().bo
   bo.send(Server.posts.withdraw(bo.send(Server.posts.add(port_bid(410)))))
   _ = bo.send(Server.posts.add(port_bid(420)))
   tab = bo.open_tab("/rates")
@@ -148,7 +147,7 @@ test "a ticket isn't left under the sheet that a slow Back brings" {
 // Back shows a sheet as it last was, and then starts it over if it has changed.
 test "a ticket that's opened just after Back stays on top when the sheet catches up" {
   play(() => {
-    desk = port_desk()
+    desk = desk_with_offer()
     _ = desk.head.send(Server.posts.add(port_bid(440)))
     tab = desk.bo.open_tab("/posts/{desk.offer_id}")
     tab.click(css("dialog a.pair"))

@@ -1,18 +1,20 @@
-// A small desk for the scenes to share. Its figures are round, so answers can be checked by hand.
+// The desks that scenes start from, just after 09:00 UTC on 1 March 2027. February is still open
+// then, for three more hours.
 import server/scenarios { TestClient }
 import ../../share/money { Quote }
-import ../../share/terms { Route }
-import ../../share/ticket { Ticket }
+import ../../share/terms { Route, Terms }
+import ../../share/ticket { Note, Ticket, Tons }
 import ../catalog
 import ../freight
 import ../posts
 import ../reading
-import ./samples { at_port, dollars_a_ton, for_a_day, inland, inland_offer, june, port_bid, reais_a_sack, reais_a_ton, to_port }
+import ./samples { at_port, dollars_a_ton, for_a_day, inland, inland_offer, june, may, port_bid, reais_a_sack, reais_a_ton, to_port }
 import ./saves { set_rate }
 import ./users { invited_with_id, signed_in, trader }
 
-// A dollar is R$ 5, and the haul to the port is R$ 400 a ton, which is R$ 24 a sack or US$ 80 a
-// ton. Nothing leads to or from Rio Verde. Returns the desk head.
+// The figures are round, so answers can be checked by hand. A dollar is R$ 5, and the haul to the
+// port is R$ 400 a ton, which is R$ 24 a sack or US$ 80 a ton. Nothing leads to or from Rio Verde.
+// Returns the desk head.
 pub fn open_desk() -> TestClient {
   head = signed_in("admin")
   head.send(Server.catalog.add_usual_units())
@@ -22,7 +24,7 @@ pub fn open_desk() -> TestClient {
   head
 }
 
-pub data PortDesk {
+pub data Desk {
   head: TestClient,
   ana: TestClient,
   bo: TestClient,
@@ -31,14 +33,25 @@ pub data PortDesk {
   offer_id: Text,
 }
 
-// Everyone reads at the port, and the haul there from Rio Verde is R$ 250 a ton. Ana has offered
-// R$ 105 a sack at Sorriso for a day, which reads US$ 430.00.
-pub fn port_desk() -> PortDesk {
+// An open desk on which Ana offers R$ 105 a sack at Sorriso for May, for a day. Bo and the head read
+// at the port, where that's US$ 430.00.
+pub fn desk_with_offer(ana_reads: Terms = inland, tons: Tons? = none, note: Note = "") -> Desk {
   (head, (ana, ana_id), (bo, bo_id)) = (open_desk(), invited_with_id("Ana"), invited_with_id("Bo"))
-  head.send(Server.freight.add(Route { ..to_port, origin: "Rio Verde" }, reais_a_ton(250)))
-  for reader in [head, ana, bo] { reader.send(Server.reading.choose(at_port)) }
-  offer_id = ana.send(Server.posts.add(for_a_day(inland_offer(105))))
-  PortDesk { head, ana, bo, ana_id, bo_id, offer_id }
+  ana.send(Server.reading.choose(ana_reads))
+  for client in [head, bo] { client.send(Server.reading.choose(at_port)) }
+  offer_id = ana.send(Server.posts.add(for_a_day(Ticket { ..inland_offer(105), tons, note })))
+  Desk { head, ana, bo, ana_id, bo_id, offer_id }
+}
+
+// Ana makes the same offer for June, and Bo bids US$ 420 a ton at Santos for each of the two months.
+pub fn desk_with_two_months() -> Desk {
+  desk = desk_with_offer()
+  _ = desk.ana.send(Server.posts.add(for_a_day(Ticket { ..inland_offer(105), month: june })))
+  for month in [may, june] {
+    _ = desk.bo.send(Server.posts.add(for_a_day(Ticket { ..port_bid(420), month })))
+  }
+
+  desk
 }
 
 // A morning's trading, with figures that aren't round. Returns the head and two of the traders.
