@@ -6,7 +6,7 @@ import ../share/ticket { Ticket }
 import ./main { play }
 import ./posts
 import ./reading
-import ./testing/desks { busy_desk, desk_with_offer, open_desk }
+import ./testing/desks { desk_with_offer, open_desk }
 import ./testing/page { bids, cards, offers }
 import ./testing/samples { april, at_port, inland, inland_offer, port_bid, sample_sheet }
 import ./testing/saves { set_rate }
@@ -304,17 +304,5 @@ test "only the trader whose post is met is told, and only once" with test_tabs {
     _ = ann.send(Server.posts.add(inland_offer(104)))
     wait(35s)
     expect anns.title() == "(2 met) Board · Soybean Desk" and bos.title() == "Board · Soybean Desk"
-  })
-}
-
-test "every screen of a busy desk fits a phone" with test_tabs {
-  set_time_limit(2m)
-  play(() => {
-    tab = busy_desk().0.open_tab("/")
-    tab.resize(390, 800)
-    for link in ["Rates", "People", "My posts", "Board"] {
-      tab.click(link)
-      expect not tab.overflows_horizontally(css("html"))
-    }
   })
 }

@@ -1,14 +1,17 @@
 import tasks
 import test_tabs { css }
 import server/scenarios { kill, start, wait }
-import ../share/money { Millionths }
 import ../share/ticket { Ticket }
 import ./main { play, wait_until }
 import ./posts
 import ./testing/desks { desk_with_two_months, open_desk }
 import ./testing/page { cards, offers }
-import ./testing/samples { dollars_a_ton, from_port, inland_offer, june, may, port_bid, reais_a_sack, reais_a_ton, to_port }
-import ./testing/saves { cost_edit, port_form, saved_costs, set_costs, set_premiums, set_usual_cost, usual_edit }
+import ./testing/samples {
+  dollars_a_ton, from_port, inland_offer, june, may, port_bid, reais_a_sack, reais_a_ton, to_port,
+}
+import ./testing/saves {
+  cost_edit, port_form, saved_costs, set_costs, set_premiums, set_usual_cost, usual_edit,
+}
 import ./testing/users { invited, signed_in }
 
 with scenarios
@@ -238,28 +241,5 @@ test "a route isn't removed if it was given a month's cost while the head was be
     wait(each(0s, 3s))
     tab.click("Remove")
     expect saved_costs(cy) == [(may, reais_a_ton(450))]
-  })
-}
-
-test "Rates and its lists and forms fit a phone with every month filled in" with test_tabs {
-  set_time_limit(2m)
-  play(() => {
-    (head, months) = (open_desk(), open_months(Clock.now()))
-    set_costs(head, months.map(month => (month, some(reais_a_ton(1234.5678)))))
-    set_premiums(head, :brl, months.map(month => (month, some(Millionths.units(-123_456)))))
-    tab = head.open_tab("/rates")
-    tab.resize(390, 800)
-    expect not tab.overflows_horizontally(css("html"))
-      and tab.count(css(".month-summary span")) == 4
-    for (button, row) in [
-      ("23 more: BRL premiums", css("dialog tbody tr")),
-      ("23 more: Sorriso → Santos by month", css("dialog tbody tr")),
-      ("Set months for BRL", css(".premium-entry")),
-      ("Set months for Sorriso → Santos", css(".cost-entry")),
-    ] {
-      tab.click(button)
-      expect tab.count(row) == 25 and not tab.overflows_horizontally(css(".month-list"))
-      tab.press("escape")
-    }
   })
 }

@@ -3,7 +3,7 @@ import server/scenarios { becomes_true, kill, start, wait }
 import ../share/ticket { Ticket }
 import ./main { play }
 import ./posts
-import ./testing/desks { desk_with_offer }
+import ./testing/desks { desk_with_offer, desk_with_two_months }
 import ./testing/samples { at_port, port_bid }
 
 with scenarios, test_tabs
@@ -85,6 +85,21 @@ test "an empty board promises nothing in an outage, and follows changes again af
     expect becomes_true(15s, () => not has_notice(tab))
     _ = desk.bo.send(Server.posts.add(port_bid(435)))
     expect becomes_true(3s, () => tab.texts(css(".price")) == ["US$ 435.00"])
+  })
+}
+
+test "My posts says that it's out of date, and calls nothing live, until the connection is back" {
+  play(() => {
+    tab = desk_with_two_months().ana.open_tab("/mine")
+    expect tab.texts(css("td .status")) == ["Live", "Live"] and not tab.is_visible(notice)
+
+    tab.set_network(:offline)
+    expect becomes_true(1m, () => tab.is_visible(notice))
+    expect tab.texts(css("td .status")) == ["Listed", "Listed"]
+
+    tab.set_network(:ok)
+    expect becomes_true(15s, () => not tab.is_visible(notice))
+    expect tab.texts(css("td .status")) == ["Live", "Live"]
   })
 }
 

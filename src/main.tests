@@ -5,8 +5,16 @@ import server/scenarios { wait }
 // Starts the server and runs a scene.
 pub fn play(scene: fn()) { play_on([], scene) }
 
-// The same, on a disk that already has these files.
-pub fn play_on(files: [(Str, [u8])], scene: fn()) {
+// The same, on the folder that an earlier release saved, as `embed` gives it.
+pub fn play_on_saved(folder: [(Str, [u8])], scene: fn()) {
+  paths = folder.map(file => Text("data/{file.0}"))
+  play_on(List.filled_by(folder.size, at => (paths[at][..], folder[at].1)), () => {
+    wait(25h)  // A scene reuses its request ids, so the old ones have to be forgotten first.
+    scene()
+  })
+}
+
+fn play_on(files: [(Str, [u8])], scene: fn()) {
   settings: [Str] = [
     "ADMIN_EMAIL=admin@example.com",
     "ADMIN_PASSWORD=a-password",

@@ -8,7 +8,10 @@ import ../catalog
 import ../freight
 import ../posts
 import ../reading
-import ./samples { at_port, dollars_a_ton, for_a_day, inland, inland_offer, june, may, port_bid, reais_a_sack, reais_a_ton, to_port }
+import ./samples {
+  at_port, dollars_a_ton, for_a_day, inland, inland_offer, june, may, port_bid, reais_a_sack,
+  reais_a_ton, to_port,
+}
 import ./saves { set_rate }
 import ./users { invited_with_id, signed_in, trader }
 
@@ -33,8 +36,8 @@ pub data Desk {
   offer_id: Text,
 }
 
-// An open desk on which Ana offers R$ 105 a sack at Sorriso for May, for a day. Bo and the head read
-// at the port, where that's US$ 430.00.
+// An open desk on which Ana offers R$ 105 a sack at Sorriso for May, for a day. Bo and the head
+// read at the port, where that's US$ 430.00.
 pub fn desk_with_offer(ana_reads: Terms = inland, tons: Tons? = none, note: Note = "") -> Desk {
   (head, (ana, ana_id), (bo, bo_id)) = (open_desk(), invited_with_id("Ana"), invited_with_id("Bo"))
   ana.send(Server.reading.choose(ana_reads))
@@ -43,7 +46,8 @@ pub fn desk_with_offer(ana_reads: Terms = inland, tons: Tons? = none, note: Note
   Desk { head, ana, bo, ana_id, bo_id, offer_id }
 }
 
-// Ana makes the same offer for June, and Bo bids US$ 420 a ton at Santos for each of the two months.
+// Ana makes the same offer for June, and Bo bids US$ 420 a ton at Santos for each of the two
+// months.
 pub fn desk_with_two_months() -> Desk {
   desk = desk_with_offer()
   _ = desk.ana.send(Server.posts.add(for_a_day(Ticket { ..inland_offer(105), month: june })))

@@ -18,8 +18,12 @@ pub fn all_gaps(tab: BrowserTab) -> List<Text> { tab.texts(css(".gaps li")) }
 pub fn pair_gaps(tab: BrowserTab) -> List<Text> { tab.texts(css(".uncompared li")) }
 
 // What's in the fields that have these labels.
-pub fn values(tab: BrowserTab, labels: [Str]) -> List<Text> { labels.map(label => tab.value(label)) }
+pub fn values(tab: BrowserTab, labels: [Str]) -> List<Text> {
+  labels.map(label => tab.value(label))
+}
 
 pub fn ticket_values(tab: BrowserTab) -> List<Text> {
-  values(tab, ["Price", "Currency", "Per", "Month", "Place", "Metric tons", "Expires", "Note (optional)"])
+  values(tab, [
+    "Price", "Currency", "Per", "Month", "Place", "Metric tons", "Expires", "Note (optional)",
+  ])
 }

@@ -1,12 +1,12 @@
 // What becomes of an invitation when the head who sent it is disabled or demoted.
 import tasks
 import server/scenarios { TestClient, anonymous, checkpoint, kill, start, wait }
-import ./account
-import ./main { play, play_on }
-import ./people
-import ./reset
-import ./roles { Role }
-import ./testing/users { id_of, invited, invited_with_id, mailed_code, signed_in }
+import ../account
+import ../main { play, play_on_saved }
+import ../people
+import ../reset
+import ../roles { Role }
+import ../testing/users { id_of, invited, invited_with_id, mailed_code, signed_in }
 
 with scenarios
 
@@ -102,19 +102,11 @@ test "someone who accepts as their sender is removed has either joined or gone" 
 }
 
 // The release before senders were recorded saved these, after Cy had invited Zed and Yara.
-const first_log: [u8] = embed "../test/old_invitations/state.0"
-const second_log: [u8] = embed "../test/old_invitations/state.1"
-const log_end: [u8] = embed "../test/old_invitations/state.end"
+const old_invitations = embed "../../test/old_invitations/"
 const zeds_old_link = "1d14f298811f907c5f6dcef0fd164d9n"
 
 test "an invitation from before senders were recorded stays, unless it's been sent again" {
-  files: [(Str, [u8])] = [
-    ("data/state.0", first_log),
-    ("data/state.1", second_log),
-    ("data/state.end", log_end),
-  ]
-  play_on(files, () => {
-    wait(25h)  // A scene reuses its request ids, so the old ones have to be forgotten first.
+  play_on_saved(old_invitations, () => {
     hal = signed_in("admin")
     yaras_link = invite(signed_in("cy"), "yara")
     set_removed(hal, id_of(hal, "cy"), each(Removal.all), true)

@@ -3,13 +3,13 @@
 import test_tabs { BrowserTab, css }
 import time { YearMonth }
 import server/scenarios { TestClient, wait }
-import ../share/money { Amount, Currency, Quote, TenThousandths }
-import ./main { play }
-import ./testing/desks { desk_with_offer, open_desk }
-import ./testing/page { offers, values }
-import ./testing/samples { dollars_a_ton, june, may, reais_a_sack, reais_a_ton }
-import ./testing/saves { saved_costs, set_costs, set_usual_cost, usual_cost }
-import ./testing/users { invited }
+import ../../share/money { Amount, Currency, Quote, TenThousandths }
+import ../main { play }
+import ../testing/desks { desk_with_offer, open_desk }
+import ../testing/page { offers, values }
+import ../testing/samples { dollars_a_ton, june, may, reais_a_sack, reais_a_ton }
+import ../testing/saves { saved_costs, set_costs, set_usual_cost, usual_cost }
+import ../testing/users { invited }
 
 with scenarios, test_tabs
 

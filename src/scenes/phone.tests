@@ -2,27 +2,63 @@
 import calls { Edit }
 import test_tabs { BrowserTab, css }
 import server/scenarios { TestClient, becomes_true }
-import ../share/money { Quote }
-import ../share/terms { Name, Route, Terms }
-import ../share/ticket { Ticket }
-import ./account { UserName }
-import ./board
-import ./catalog
-import ./freight
-import ./main { play }
-import ./people
-import ./posts
-import ./reading
-import ./testing/desks { Desk, desk_with_offer }
-import ./testing/samples { inland_offer, june, may, port_bid, reais_a_ton, to_port }
-import ./testing/saves { set_costs, set_premiums, set_rate }
-import ./testing/users { invited }
+import ../../share/money { Millionths, Quote }
+import ../../share/terms { Name, Route, Terms }
+import ../../share/ticket { Ticket }
+import ../account { UserName }
+import ../board
+import ../catalog
+import ../freight
+import ../main { play }
+import ../monthly { open_months }
+import ../people
+import ../posts
+import ../reading
+import ../testing/desks { Desk, busy_desk, desk_with_offer, open_desk }
+import ../testing/samples { inland_offer, june, may, port_bid, reais_a_ton, to_port }
+import ../testing/saves { set_costs, set_premiums, set_rate }
+import ../testing/users { invited }
 
 with scenarios, test_tabs
 
 fn is_within(tab: BrowserTab, selector: Str, width: Int) -> Bool {
   tab.count(css(selector)) == 0
     or tab.bounding_boxes(css(selector)).all(box => box.x >= 0 and box.x + box.width <= F64(width))
+}
+
+test "every screen of a busy desk fits a phone" {
+  set_time_limit(2m)
+  play(() => {
+    tab = busy_desk().0.open_tab("/")
+    tab.resize(390, 800)
+    for link in ["Rates", "People", "My posts", "Board"] {
+      tab.click(link)
+      expect not tab.overflows_horizontally(css("html"))
+    }
+  })
+}
+
+test "Rates and its lists and forms fit a phone with every month filled in" {
+  set_time_limit(2m)
+  play(() => {
+    (head, months) = (open_desk(), open_months(Clock.now()))
+    set_costs(head, months.map(month => (month, some(reais_a_ton(1234.5678)))))
+    set_premiums(head, :brl, months.map(month => (month, some(Millionths.units(-123_456)))))
+    tab = head.open_tab("/rates")
+    tab.resize(390, 800)
+    expect not tab.overflows_horizontally(css("html"))
+      and tab.count(css(".month-summary span")) == 4
+    for (button, row) in [
+      ("23 more: BRL premiums", css("dialog tbody tr")),
+      ("23 more: Sorriso → Santos by month", css("dialog tbody tr")),
+      ("Set months for BRL", css(".premium-entry")),
+      ("Set months for Sorriso → Santos", css(".cost-entry")),
+    ] {
+      tab.click(button)
+      expect tab.count(row) == 25 and not tab.overflows_horizontally(css(".month-list"))
+      tab.press("escape")
+    }
+  })
 }
 
 test "a port with a long name doesn't widen the board of someone who reads elsewhere" {

@@ -2,12 +2,12 @@
 import test_tabs { BrowserTab, css }
 import extra/data_table { Query }
 import server/scenarios { TestClient, wait }
-import ./main { play }
-import ./my_posts
-import ./posts
-import ./testing/desks { desk_with_offer }
-import ./testing/page { preview_verdicts, values }
-import ./testing/samples { for_a_day, port_bid }
+import ../main { play }
+import ../my_posts
+import ../posts
+import ../testing/desks { desk_with_offer }
+import ../testing/page { preview_verdicts, values }
+import ../testing/samples { for_a_day, port_bid }
 
 with scenarios, test_tabs
 

@@ -2,16 +2,16 @@
 import test_tabs { BrowserTab, css, open_blank_tab, open_tab }
 import time
 import server/scenarios { becomes_true, wait }
-import ../share/ticket { Ticket }
-import ./board
-import ./freight
-import ./main { play }
-import ./posts
-import ./testing/desks { Desk, desk_with_offer }
-import ./testing/page { bids, cards, offers, preview_verdicts, ticket_values }
-import ./testing/samples { for_a_day, from_port, inland_offer, june, may, port_bid, reais_a_sack }
-import ./testing/saves { set_premiums, set_rate }
-import ./testing/users { sign_in_by_form }
+import ../../share/ticket { Ticket }
+import ../board
+import ../freight
+import ../main { play }
+import ../posts
+import ../testing/desks { Desk, desk_with_offer }
+import ../testing/page { bids, cards, offers, preview_verdicts, ticket_values }
+import ../testing/samples { for_a_day, from_port, inland_offer, june, may, port_bid, reais_a_sack }
+import ../testing/saves { set_premiums, set_rate }
+import ../testing/users { sign_in_by_form }
 
 with scenarios, test_tabs
 
