@@ -1,7 +1,8 @@
-import test_tabs { open_tab }
+import test_tabs { css, open_tab }
 import server/scenarios { Reply, anonymous, checkpoint }
 import ./main { play }
 import ./people
+import ./testing/desks { desk_with_offer }
 import ./testing/users { invited, mailed_code, sign_in_by_form, signed_in }
 
 fn post_join(name: Str, code: Text?) -> Reply {
@@ -30,6 +31,17 @@ test "nobody joins without the code that was mailed to their address" with scena
     refusal = if anyone_may_join { "That code is wrong" } else { "You need an invitation" }
     expect post_join("bo", code).contains(refusal)
     expect anonymous().send(Server.account.sign_in("bo@example.com", "a-password")) fails _
+  })
+}
+
+test "a visitor to a post gets only the sign-in form, with no way to join"
+    with scenarios, test_tabs {
+  play(() => {
+    tab = open_tab("/posts/{desk_with_offer().offer_id}")
+    expect not ["105", "430", "$", "Ana"].any(secret => tab.screen().contains(secret))
+    expect tab.is_visible("Email") and tab.is_visible("Password")
+    expect tab.texts(css("button, a")) == ["Sign in", "Forgot your password?"]
+    expect tab.is_visible("New to the desk? Ask your desk head for an invitation.")
   })
 }
 

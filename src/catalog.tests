@@ -1,6 +1,10 @@
-import test_tabs { css }
-import server/scenarios
+import test_tabs { BrowserTab, css }
+import server/scenarios { becomes_true }
 import ./main { play }
+import ./posts
+import ./testing/desks { desk_with_offer }
+import ./testing/page { cards, offers }
+import ./testing/samples { port_bid }
 import ./testing/users { invited, signed_in }
 
 with scenarios
@@ -73,4 +77,25 @@ test "a place that reads the same as another is refused" {
     name: Name = each("Rio  Verde", "Rio\u{a0}Verde", "Rio Verde\u{200b}")
     expect head.send(Server.catalog.add_place(name)) fails e and e.kind is :invalid
   })
+}
+
+test "a new size for a unit restates an open board, and its flags" with test_tabs {
+  play(() => {
+    desk = desk_with_offer()
+    _ = desk.bo.send(Server.posts.add(port_bid(440)))
+    (hals, bos) = (desk.head.open_tab("/rates"), desk.bo.open_tab("/"))
+    expect cards(bos) == ["Meets by US$ 10.00/ton"]
+
+    resize_sack(hals, "50")
+    expect becomes_true(3s, () => offers(bos) == ["US$ 500.00"]) and cards(bos).is_empty()
+    resize_sack(hals, "62.5")
+    expect becomes_true(3s, () => offers(bos) == ["US$ 416.00"])
+    expect cards(bos) == ["Meets by US$ 24.00/ton"]
+  })
+}
+
+fn resize_sack(tab: BrowserTab, kilograms: Str) {
+  tab.click("Set the size of a sack")
+  tab.type("Kilograms", kilograms)
+  tab.click("Save")
 }

@@ -5,7 +5,8 @@ import ../share/ticket { Ticket }
 import ./catalog
 import ./main { play }
 import ./posts
-import ./testing/desks { open_desk }
+import ./testing/desks { desk_with_offer, open_desk }
+import ./testing/page { values }
 import ./testing/samples { at_port, inland, inland_offer, june, port_bid }
 import ./testing/saves { set_rate }
 import ./testing/users { trader }
@@ -139,6 +140,42 @@ test "a flag opens its arithmetic, which lasts only while both posts are live" w
       3s,
       () => tab.is_visible("One of these posts has expired or been withdrawn."),
     )
+  })
+}
+
+test "a pair's sheet names the route that's missing, and compares the two once it's added"
+    with test_tabs {
+  play(() => {
+    desk = desk_with_offer()
+    _ = desk.bo.send(Server.posts.add(Ticket {
+      ..inland_offer(126),
+      side: :bid,
+      place: "Rio Verde",
+    }))
+
+    (hals, bos) = (desk.head.open_tab("/rates"), desk.bo.open_tab("/"))
+    bos.click(css(".offer .row-link"))
+    bos.click(css("dialog a.pair"))
+    expect bos.texts(css("dialog .pair strong")) == ["No freight for Sorriso → Rio Verde"]
+    expect bos.is_visible("These two can't be compared until the desk head adds that figure.")
+
+    hals.click("Add a route")
+    expect values(hals, ["Origin", "Destination", "Freight cost", "Currency", "Per"])
+      == ["", "", "", "brl", ""]
+    hals.type("Origin", "Sorriso")
+    hals.type("Destination", "Rio Verde")
+    hals.type("Freight cost", "300")
+    hals.type("Per", "ton")
+    hals.click("Save")
+    expect becomes_true(
+      3s,
+      () => bos.texts(css("dialog .pair strong")) == ["Meets by US$ 10.00/ton"],
+    )
+    expect bos.texts(css(".answer .line")) == [
+      "Bid less offer 126.00 − 123.00 R$ 3.00/sack",
+      "From sack to ton ÷ 60 kg × 1,000 kg R$ 50.00/ton",
+      "From BRL to USD ÷ 5 US$ 10.00/ton",
+    ]
   })
 }
 

@@ -4,8 +4,8 @@ import server/scenarios { kill, start, wait }
 import ../share/ticket { Ticket }
 import ./main { play, wait_until }
 import ./posts
-import ./testing/desks { desk_with_two_months, open_desk }
-import ./testing/page { cards, offers }
+import ./testing/desks { desk_with_offer, desk_with_two_months, open_desk }
+import ./testing/page { cards, offers, values }
 import ./testing/samples {
   dollars_a_ton, from_port, inland_offer, june, may, port_bid, reais_a_sack, reais_a_ton, to_port,
 }
@@ -229,6 +229,24 @@ test "a head sets a route's months in one form, and is told that they go with it
     expect tab.is_visible("This also removes its costs for 2 months.")
     tab.click("Remove")
     expect desk.ana.send(Server.freight.list()).is_empty()
+  })
+}
+
+test "a month that has a currency but no amount is saved as blank" with test_tabs {
+  play(() => {
+    desk = desk_with_offer()
+    hals = desk.head.open_tab("/rates")
+    hals.click("Set months for Sorriso → Santos")
+    hals.type("Currency for May 2027", "USD")
+    hals.type("June 2027", "27")
+    hals.type("Unit for June 2027", "sack")
+    hals.click("Save")
+    expect hals.texts(css("#freight .month-summary span")) == ["June 2027 R$ 27.00/sack"]
+    expect offers(desk.bo.open_tab("/")) == ["US$ 430.00"]
+
+    hals.click("Set months for Sorriso → Santos")
+    expect values(hals, ["May 2027", "Currency for May 2027", "Unit for May 2027"])
+      == ["", "brl", "ton"]
   })
 }
 

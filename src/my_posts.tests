@@ -2,7 +2,8 @@ import test_tabs { css }
 import server/scenarios { wait }
 import ./main { play }
 import ./posts
-import ./testing/desks { open_desk }
+import ./testing/desks { desk_with_offer, open_desk }
+import ./testing/page { offers, ticket_values }
 import ./testing/samples { inland, inland_offer, port_bid }
 import ./testing/users { trader }
 
@@ -28,6 +29,22 @@ test "a trader sees just their own posts, live ones first, and can post one agai
     tab.click("Post the offer")
     expect tab.texts(css("td .status")) == ["Live", "Live", "Withdrawn", "Expired"]
     expect tab.texts(css(".posted"))[0] == "R$ 102.00/sack"
+  })
+}
+
+test "a post that's made again keeps all but its expiry, which is 4 hours away" with test_tabs {
+  play(() => {
+    desk = desk_with_offer()
+    _ = desk.ana.send(Server.posts.add(Ticket { ..inland_offer(110), tons: 600, note: "Non-GMO" }))
+    wait(2h)
+    anas = desk.ana.open_tab("/mine")
+    anas.click("Post R$ 110.00/sack at Sorriso for May 2027 again")
+    expect ticket_values(anas)
+      == ["110.0000", "brl", "sack", "2027-05", "Sorriso", "600", "2027-03-01T15:00", "Non-GMO"]
+
+    anas.click("Post the offer")
+    expect anas.texts(css("td .status")) == ["Live", "Live", "Expired"]
+    expect offers(desk.bo.open_tab("/")) == ["US$ 430.00", "US$ 446.67"]
   })
 }
 

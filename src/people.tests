@@ -1,9 +1,9 @@
-import test_tabs
+import test_tabs { BrowserTab, css, open_tab }
 import server/scenarios { anonymous, checkpoint, kill, start }
 import ./main { play }
 import ./people
 import ./reset
-import ./testing/users { id_of, invited_with_id, mailed_code, signed_in }
+import ./testing/users { id_of, invited, invited_with_id, mailed_code, signed_in }
 
 test "a head invites another head, demotes them, and disables them" with scenarios, test_tabs {
   play(() => {
@@ -21,6 +21,39 @@ test "a head invites another head, demotes them, and disables them" with scenari
     expect ann.send(Server.people.list()) fails e and e.kind is :forbidden
     office.click("Disable ann@example.com")
     expect ann.send(Server.people.list()) fails e and e.kind is :signed_out
+  })
+}
+
+test "deleting an invitation ends its link, and frees its name" with scenarios, test_tabs {
+  play(() => {
+    (hals, since) = (signed_in("admin").open_tab("/people"), checkpoint())
+    invite_by_form(hals, "Zed", "zed@example.com")
+    link = "/reset#{mailed_code("zed", since)}"
+    expect hals.texts(css(".list li .badge")) == ["Invited"]
+    hals.click("Delete zed@example.com")
+    expect not hals.screen().contains("Zed")
+
+    zeds = open_tab(link, browser: "Zed's")
+    zeds.type("Password", "a-password")
+    zeds.click("Set password")
+    expect zeds.is_visible("This link has been used or has expired.")
+
+    invite_by_form(hals, "Zed", "other@example.com")
+    expect hals.texts(css(".list li:has(.badge) > div")) == ["Zed Trader · other@example.com"]
+  })
+}
+
+fn invite_by_form(tab: BrowserTab, name: Str, email: Str) {
+  tab.type("Their name", name)
+  tab.type("Their email", email)
+  tab.click("Invite")
+}
+
+test "a trader who opens People is refused, and shown the way back" with scenarios, test_tabs {
+  play(() => {
+    tab = invited("Bo").open_tab("/people")
+    expect tab.is_visible("You don't have permission to do that.")
+      and tab.is_visible("Go to the board")
   })
 }
 

@@ -1,6 +1,8 @@
 import test_tabs { css }
 import server/scenarios { anonymous, becomes_true, wait }
 import ./main { play }
+import ./testing/desks { desk_with_offer }
+import ./testing/page { offers }
 import ./testing/saves { set_rate }
 import ./testing/users { invited, signed_in }
 
@@ -53,5 +55,25 @@ test "a rate shows its age, which starts over when it's confirmed" with test_tab
     expect tab.is_visible("Updated 3 hours ago")
     set_rate(head, :brl, 5)
     expect becomes_true(3s, () => tab.is_visible("Updated now"))
+  })
+}
+
+test "a spot rate's form stops at another head's figure, and then saves the one that's chosen"
+    with test_tabs {
+  (answer, read) = each(("Keep mine", "US$ 409.52"), ("Use theirs", "US$ 421.57"))
+  play(() => {
+    (desk, cy) = (desk_with_offer(), invited("Cy", :head))
+    (hals, bos) = (desk.head.open_tab("/rates"), desk.bo.open_tab("/"))
+    hals.click("Set the BRL rate")
+    hals.type("BRL per USD", "5.25")
+    set_rate(cy, :brl, 5.1)
+    hals.click("Save")
+    wait(3s)
+    expect hals.count(css("dialog")) == 1 and offers(bos) == ["US$ 421.57"]
+
+    hals.click(answer)
+    hals.click("Save")
+    wait(3s)
+    expect hals.count(css("dialog")) == 0 and offers(bos) == [read]
   })
 }

@@ -6,7 +6,7 @@ import ../main { play }
 import ../my_posts
 import ../posts
 import ../testing/desks { desk_with_offer }
-import ../testing/page { preview_verdicts, values }
+import ../testing/page { bids, cards, preview_verdicts, values }
 import ../testing/samples { for_a_day, port_bid }
 
 with scenarios, test_tabs
@@ -42,6 +42,21 @@ test "Back closes a ticket, and the button then gives a fresh one on top" {
     expect preview_verdicts(tab) == ["Meets exactly"]
     tab.click(post)
     expect desk.bo.send(Server.my_posts.list(Query {})).total == 1
+  })
+}
+
+test "Back closes a ticket that's on its way to the server, which is then posted once" {
+  play(() => {
+    tab = desk_with_offer().bo.open_tab("/")
+    tab.click(css(".offer .row-link"))
+    tab.click("Bid at this price")
+    tab.set_network(:late_request(3s))
+    tab.click("Post the bid")
+    tab.back()
+    expect not has_ticket(tab)
+
+    wait(30s)
+    expect bids(tab) == ["US$ 430.00"] and cards(tab) == ["Meets exactly"] and not has_ticket(tab)
   })
 }
 
