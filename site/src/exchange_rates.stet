@@ -1,9 +1,9 @@
 // The list of spot rates, and the form that sets one.
 import editing { Draft }
-import widgets/dialog
 import ../../share/money
 import ../../src/rates { ListedRate }
-import ./forms { Field, FormButtons }
+import ./dialogs { FormDialog }
+import ./forms { Field }
 import ./server_clock { TimeFromNow }
 
 pub view ExchangeRates(listed: [ListedRate], may_edit: Bool) {
@@ -47,28 +47,26 @@ view RateRow(rate: ListedRate, may_edit: Bool) {
 view RateEditor(rate: ListedRate, on.close) {
   var draft = Draft.of(rate.per_dollar)
 
-  <dialog.Dialog aria-label={rate.currency.title} on.close={on.close()}>
-    <h2>{rate.currency.title}</h2>
-    <form
-      edits={edit @draft}
-      key={rate.currency}
-      on.submit={
-        await Server.rates.set_exchange_rate(rate.currency, form)
-        on.close()
-      }
-    >
-      <Field
-        label="{rate.currency.code} per USD"
-        value={edit @draft}
-        inputmode="decimal"
-        autofocus
-      />
-      <p class="muted">
-        "This is spot, so it moves every month's rate. Leave it blank to clear it. The premiums are kept, but posts that need a rate will be marked unconverted."
-      </p>
-      <FormButtons on.cancel={on.close()}/>
-    </form>
-  </dialog.Dialog>
+  <FormDialog
+    title={rate.currency.title}
+    on.close={on.close()}
+    edits={edit @draft}
+    key={rate.currency}
+    on.submit={
+      await Server.rates.set_exchange_rate(rate.currency, form)
+      on.close()
+    }
+  >
+    <Field
+      label="{rate.currency.code} per USD"
+      value={edit @draft}
+      inputmode="decimal"
+      autofocus
+    />
+    <p class="muted">
+      "This is spot, so it moves every month's rate. Leave it blank to clear it. The premiums are kept, but posts that need a rate will be marked unconverted."
+    </p>
+  </FormDialog>
 }
 
 // One line with the spot rates that are set, and how old each is.

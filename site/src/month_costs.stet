@@ -1,15 +1,15 @@
 // A route's cost for each month, as a list and as the form that sets them all.
 import editing { Draft }
 import extra/data_table
-import widgets/dialog
 import ../../share/money { Basis }
 import ../../share/terms { Route }
 import ../../share/ticket { month_label }
 import ../../src/catalog { Catalog }
 import ../../src/freight { CostEntry, CostForm, MonthCost, PricedRoute }
-import ./forms { CurrencyOptions, FormButtons, UnitOptions }
+import ./dialogs { DialogForm, MonthListDialog, MonthsFormDialog }
+import ./forms { CurrencyOptions, UnitOptions }
 import ./freight_forms { TheirCost }
-import ./month_figures { MonthListDialog, MonthSummary }
+import ./month_figures { MonthSummary }
 import ./server_clock { TimeFromNow }
 
 fn title_for(route: Route) -> Text { "{route.label()} by month" }
@@ -60,20 +60,17 @@ view CostTable(listed: List<MonthCost>) {
 
 pub view MonthCostEditor(priced: PricedRoute, desk: Catalog, on.close) {
   live found = Server.freight.form_for(priced.route)
-  live title = title_for(priced.route)
 
-  <dialog.Dialog class="months" aria-label={@title} on.close={on.close()}>
-    <h2>{@title}</h2>
-    if @found is some(some(saved)) {
-      <CostFields priced={priced} saved={saved} desk={desk} on.close={on.close()}/>
-    }
-  </dialog.Dialog>
+  <MonthsFormDialog title={title_for(priced.route)} saved={@found else none} on.close={on.close()}>
+    view editor(saved) { <CostFields priced={priced} saved={saved} desk={desk} on.close={on.close()}/> }
+  </MonthsFormDialog>
 }
 
 view CostFields(priced: PricedRoute, saved: CostForm, desk: Catalog, on.close) {
   var draft = Draft.of(saved)
 
-  <form
+  <DialogForm
+    on.cancel={on.close()}
     edits={edit @draft}
     key={priced.route}
     on.submit={
@@ -103,8 +100,7 @@ view CostFields(priced: PricedRoute, saved: CostForm, desk: Catalog, on.close) {
         typed={entry.cost[0].value()?.quote()}
       />
     }
-    <FormButtons on.cancel={on.close()}/>
-  </form>
+  </DialogForm>
 }
 
 view MonthFields(edit entry: Draft<CostEntry>, month: Str, usual: Basis, desk: Catalog) {

@@ -1,6 +1,5 @@
 // What the premiums and the months' freight costs share on Rates.
 import time { YearMonth }
-import widgets/dialog
 import ../../share/ticket { month_label }
 
 // Any more would crowd the table once every month is filled in.
@@ -22,13 +21,4 @@ pub view MonthSummary(title: Str, figures: List<(YearMonth, Text)>, on.open) {
     }
     <button class="link" aria-label="{label}: {title}" on.click={on.open()}>{label}</button>
   </div>
-}
-
-// Draw this outside any table. A table inside another's cell would turn into cards on a phone.
-pub view MonthListDialog(title: Str, children: view(), on.close) {
-  <dialog.Dialog class="months" aria-label={title} on.close={on.close()}>
-    <h2>{title}</h2>
-    children()
-    <footer><button on.click={on.close()}>"Close"</button></footer>
-  </dialog.Dialog>
 }

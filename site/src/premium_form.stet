@@ -1,27 +1,23 @@
 // The form that sets all of a currency's premiums.
 import editing { Draft }
-import widgets/dialog
 import ../../share/money { Fallback, Millionths, PerDollar, plain, with_premium }
 import ../../share/ticket { month_label }
 import ../../src/premiums { ListedForwards, PremiumForm }
-import ./forms { FormButtons }
+import ./dialogs { DialogForm, MonthsFormDialog }
 
 pub view PremiumEditor(forwards: ListedForwards, on.close) {
   live found = Server.premiums.form_for(forwards.currency)
-  live title = "{forwards.currency.code} premiums"
 
-  <dialog.Dialog class="months" aria-label={@title} on.close={on.close()}>
-    <h2>{@title}</h2>
-    if @found is some(saved) {
-      <PremiumFields forwards={forwards} saved={saved} on.close={on.close()}/>
-    }
-  </dialog.Dialog>
+  <MonthsFormDialog title="{forwards.currency.code} premiums" saved={@found} on.close={on.close()}>
+    view editor(saved) { <PremiumFields forwards={forwards} saved={saved} on.close={on.close()}/> }
+  </MonthsFormDialog>
 }
 
 view PremiumFields(forwards: ListedForwards, saved: PremiumForm, on.close) {
   var draft = Draft.of(saved)
 
-  <form
+  <DialogForm
+    on.cancel={on.close()}
     edits={edit @draft}
     key={forwards.currency}
     on.submit={
@@ -50,8 +46,7 @@ view PremiumFields(forwards: ListedForwards, saved: PremiumForm, on.close) {
         </div>
       }
     </div>
-    <FormButtons on.cancel={on.close()}/>
-  </form>
+  </DialogForm>
 }
 
 // The rate that a month would have if the form were saved.

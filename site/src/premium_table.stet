@@ -3,7 +3,8 @@ import extra/data_table
 import ../../share/money { Currency, plain, signed }
 import ../../share/ticket { month_label }
 import ../../src/premiums { ListedForwards }
-import ./month_figures { MonthListDialog, MonthSummary }
+import ./dialogs { MonthListDialog }
+import ./month_figures { MonthSummary }
 import ./premium_form { PremiumEditor }
 import ./server_clock { TimeFromNow }
 

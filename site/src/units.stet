@@ -1,10 +1,10 @@
 // The list of units, and the forms that add and resize one.
 import editing { Draft }
 import icons { Icon }
-import widgets/dialog
 import ../../share/money
 import ../../src/catalog { Unit }
-import ./forms { Field, FormButtons, RemoveButton }
+import ./dialogs { FormDialog }
+import ./forms { Field, RemoveButton }
 
 pub view Units(listed: [Unit], may_edit: Bool) {
   var is_adding = false
@@ -56,37 +56,33 @@ view UnitRow(unit: Unit, may_edit: Bool) {
 }
 
 view NewUnit(on.close) {
-  <dialog.Dialog aria-label="New unit" on.close={on.close()}>
-    <h2>"New unit"</h2>
-    <form
-      on.submit={
-        await Server.catalog.add_unit(form)
-        on.close()
-      }
-    >
-      <Field label="Name" name="name" required autofocus/>
-      <Field label="Kilograms" name="kilograms" inputmode="decimal" required/>
-      <FormButtons on.cancel={on.close()}/>
-    </form>
-  </dialog.Dialog>
+  <FormDialog
+    title="New unit"
+    on.close={on.close()}
+    on.submit={
+      await Server.catalog.add_unit(form)
+      on.close()
+    }
+  >
+    <Field label="Name" name="name" required autofocus/>
+    <Field label="Kilograms" name="kilograms" inputmode="decimal" required/>
+  </FormDialog>
 }
 
 view UnitEditor(unit: Unit, on.close) {
   var draft = Draft.of(unit.kilograms)
 
-  <dialog.Dialog aria-label="Size of a {unit.name}" on.close={on.close()}>
-    <h2>"Size of a {unit.name}"</h2>
-    <form
-      edits={edit @draft}
-      key={unit.name}
-      on.submit={
-        await Server.catalog.resize_unit(unit.name, form)
-        on.close()
-      }
-    >
-      <Field label="Kilograms" value={edit @draft} inputmode="decimal" required autofocus/>
-      <p class="muted">"This restates every post and freight cost that's per {unit.name}."</p>
-      <FormButtons on.cancel={on.close()}/>
-    </form>
-  </dialog.Dialog>
+  <FormDialog
+    title="Size of a {unit.name}"
+    on.close={on.close()}
+    edits={edit @draft}
+    key={unit.name}
+    on.submit={
+      await Server.catalog.resize_unit(unit.name, form)
+      on.close()
+    }
+  >
+    <Field label="Kilograms" value={edit @draft} inputmode="decimal" required autofocus/>
+    <p class="muted">"This restates every post and freight cost that's per {unit.name}."</p>
+  </FormDialog>
 }
