@@ -57,12 +57,7 @@ view RateEditor(rate: ListedRate, on.close) {
       on.close()
     }
   >
-    <Field
-      label="{rate.currency.code} per USD"
-      value={edit @draft}
-      inputmode="decimal"
-      autofocus
-    />
+    <Field label="{rate.currency.code} per USD" value={edit @draft} inputmode="decimal" autofocus/>
     <p class="muted">
       "This is spot, so it moves every month's rate. Leave it blank to clear it. The premiums are kept, but posts that need a rate will be marked unconverted."
     </p>

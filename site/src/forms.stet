@@ -1,12 +1,37 @@
 // The pieces that several forms are made of.
+import editing { Draft }
 import icons { Icon }
 import widgets/dialog
-import ../../share/money { Currency }
+import ../../share/money { Currency, Quote }
 import ../../src/catalog { Catalog }
 
 // An input and its label. If what's typed is refused, Stet puts the reason after the label, inside
 // the div.
 pub view Field(label: Str, ...input) {<div><label>{label} <input .../></label></div>}
+
+// The amount, currency and unit of a price or a freight cost. `label` and any other attributes are
+// the amount's. `asks_for_unit` is for a form that starts with none chosen.
+pub view QuoteFields(
+  label: Str,
+  edit quote: Draft<Quote>,
+  desk: Catalog,
+  asks_for_unit: Bool = false,
+  ...Field,
+) {
+  <div class="fields">
+    <Field label={label} value={edit @quote.amount} inputmode="decimal" required .../>
+    <label>"Currency" <select value={edit @quote.currency}><CurrencyOptions/></select></label>
+    <div>
+      <label>
+        "Per"
+        <select value={edit @quote.unit} required={asks_for_unit}>
+          if asks_for_unit { <option value=""></option> }
+          <UnitOptions desk={desk}/>
+        </select>
+      </label>
+    </div>
+  </div>
+}
 
 pub view FormButtons(accept: Str = "Save", on.cancel) {
   <footer>

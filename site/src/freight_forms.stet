@@ -1,17 +1,25 @@
 // The forms that price a new route and change an old one's usual cost.
 import editing { Draft }
 import ../../share/money { Quote }
+import ../../share/terms { Route }
 import ../../src/catalog { Catalog }
 import ../../src/freight { PricedRoute, Whole }
 import ./dialogs { FormDialog }
-import ./forms { CurrencyOptions, Field, PlaceOptions, UnitOptions }
+import ./forms { PlaceOptions, QuoteFields }
 
 pub view NewRoute(desk: Catalog, on.close) {
+  var cost = Draft<Quote>.blank().preset((edit new) => new.currency.set(:brl))
+
+  // The draft goes to the first parameter, and the route is read from the named fields.
+  fn add(typed: Quote, route: Route) { await Server.freight.add(route, typed) }
+
   <FormDialog
     title="New route"
     on.close={on.close()}
+    edits={edit @cost}
+    key="new route"
     on.submit={
-      await Server.freight.add(form)
+      await add(form)
       on.close()
     }
   >
@@ -33,18 +41,7 @@ pub view NewRoute(desk: Catalog, on.close) {
         </label>
       </div>
     </div>
-    <div class="fields">
-      <Field label="Freight cost" name="amount" inputmode="decimal" required/>
-      <label>"Currency" <select name="currency" value="brl"><CurrencyOptions/></select></label>
-      <div>
-        <label>
-          "Per"
-          <select name="unit" required>
-            <option value=""></option><UnitOptions desk={desk}/>
-          </select>
-        </label>
-      </div>
-    </div>
+    <QuoteFields label="Freight cost" quote={edit @cost} desk={desk} asks_for_unit={true}/>
   </FormDialog>
 }
 
@@ -62,21 +59,8 @@ pub view FreightEditor(priced: PricedRoute, desk: Catalog, on.close) {
     }
   >
     <div role="group" aria-label="Usual cost" form-part={edit @draft}>
-      <div class="fields">
-        <Field
-          label="Freight cost"
-          value={edit @draft[0].amount}
-          inputmode="decimal"
-          required
-          autofocus
-        />
-        <label>
-          "Currency" <select value={edit @draft[0].currency}><CurrencyOptions/></select>
-        </label>
-        <label>
-          "Per" <select value={edit @draft[0].unit}><UnitOptions desk={desk}/></select>
-        </label>
-      </div>
+      // allow(old-index): the list has one item, which can't move.
+      <QuoteFields label="Freight cost" quote={edit @draft[0]} desk={desk} autofocus/>
       <TheirCost name="the usual cost" saved={priced.cost} typed={@draft[0].value()}/>
     </div>
     <p class="muted">"This is the usual cost, for any month that has none of its own."</p>

@@ -62,7 +62,9 @@ pub view MonthCostEditor(priced: PricedRoute, desk: Catalog, on.close) {
   live found = Server.freight.form_for(priced.route)
 
   <MonthsFormDialog title={title_for(priced.route)} saved={@found else none} on.close={on.close()}>
-    view editor(saved) { <CostFields priced={priced} saved={saved} desk={desk} on.close={on.close()}/> }
+    view editor(saved) {
+      <CostFields priced={priced} saved={saved} desk={desk} on.close={on.close()}/>
+    }
   </MonthsFormDialog>
 }
 

@@ -9,7 +9,9 @@ pub view PremiumEditor(forwards: ListedForwards, on.close) {
   live found = Server.premiums.form_for(forwards.currency)
 
   <MonthsFormDialog title="{forwards.currency.code} premiums" saved={@found} on.close={on.close()}>
-    view editor(saved) { <PremiumFields forwards={forwards} saved={saved} on.close={on.close()}/> }
+    view editor(saved) {
+      <PremiumFields forwards={forwards} saved={saved} on.close={on.close()}/>
+    }
   </MonthsFormDialog>
 }
 

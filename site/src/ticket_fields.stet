@@ -3,7 +3,7 @@ import editing { Draft }
 import time { YearMonth }
 import ../../share/ticket { Ticket, max_months_ahead, month_label }
 import ../../src/catalog { Catalog }
-import ./forms { CurrencyOptions, Field, PlaceOptions, UnitOptions }
+import ./forms { Field, PlaceOptions }
 import ./server_clock
 
 pub table Lifetime | label: Str | length: Duration {
@@ -20,18 +20,6 @@ pub data Span { lifetime: Lifetime, start: Moment }
 // The field shows no seconds, so this drops them.
 pub fn Span.end(self) -> Moment {
   Moment.from_ms((@start + @lifetime.length).ms() / 60_000 * 60_000)
-}
-
-pub view PriceFields(edit draft: Draft<Ticket>, desk: Catalog) {
-  <div class="fields">
-    <Field label="Price" value={edit @draft.price.amount} inputmode="decimal" required autofocus/>
-    <label>"Currency" <select value={edit @draft.price.currency}><CurrencyOptions/></select></label>
-    <div>
-      <label>
-        "Per" <select value={edit @draft.price.unit}><UnitOptions desk={desk}/></select>
-      </label>
-    </div>
-  </div>
 }
 
 pub view DeliveryFields(edit draft: Draft<Ticket>, desk: Catalog, first_month: YearMonth) {

@@ -8,9 +8,9 @@ import ../../share/terms { Side, Terms }
 import ../../share/ticket { Ticket, open_month }
 import ../../src/catalog { Catalog }
 import ../../src/posts
-import ./forms { Field, FormButtons }
+import ./forms { Field, FormButtons, QuoteFields }
 import ./server_clock
-import ./ticket_fields { DeliveryFields, ExpiryField, PriceFields, Span }
+import ./ticket_fields { DeliveryFields, ExpiryField, Span }
 import ./ticket_preview { TicketPreview }
 
 // What a ticket starts from.
@@ -85,7 +85,7 @@ view TicketForm(from: Start, desk: Catalog, on.close) {
         on.close()
       }
     >
-      <PriceFields draft={edit @draft} desk={desk}/>
+      <QuoteFields label="Price" quote={edit @draft.price} desk={desk} autofocus/>
       <DeliveryFields draft={edit @draft} desk={desk} first_month={open_month(@usual.start)}/>
       <ExpiryField
         expires_at={edit @draft.expires_at}
