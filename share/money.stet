@@ -56,13 +56,6 @@ pub data Basis { currency: Currency, unit: Text }
 
 pub fn Quote.basis(self) -> Basis { Basis { currency: @currency, unit: @unit } }
 
-// A cost in a form. Its currency and unit only count once it has an amount.
-pub data TypedCost { amount: Amount?, currency: Currency, unit: Text }
-
-pub fn TypedCost.quote(self) -> Quote? {
-  Quote { amount: try @amount, currency: @currency, unit: @unit }
-}
-
 // Writes an amount with at least two decimals, and all that were typed.
 pub fn amount_text(amount: TenThousandths) -> Text {
   digits = amount.text()

@@ -3,7 +3,8 @@ import calls { Edit, Seen }
 import fields
 import time { YearMonth }
 import server/backend { Now, Staff, Tx, User }
-import ../share/money { Quote, TypedCost }
+import ../share/typed_cost { CostEntry, TypedCost, Whole, unwrapped }
+import ../share/money { Quote }
 import ../share/terms { Route }
 import ./catalog
 import ./monthly { open_months }
@@ -48,10 +49,6 @@ export mutation add(_head: Staff, edit db: State, edit tx: Tx, route: Route, cos
   db.freight.put(route.ends(), Freight { cost, set_at: tx.now })
 }
 
-// A cost's amount, currency and unit are one figure. A form merges two heads' changes field by
-// field, except in a list whose items have no key. So a form edits each cost as a list of one.
-pub type Whole<T> = List<T> where it.size == 1
-
 export mutation set_cost(
   _head: Staff,
   edit db: State,
@@ -60,7 +57,7 @@ export mutation set_cost(
   change: Edit<Whole<Quote>>,
 ) -> Whole<Quote> {
   saved = db.freight.get(route.ends()) else fail calls.not_found("That route has been removed.")
-  cost = change.over([saved.cost])[0]
+  cost = unwrapped(change.over([saved.cost]))
   catalog.check_unit(db, cost.unit)
   db.freight.put(route.ends(), Freight { ..saved, cost, set_at: tx.now })
   [cost]
@@ -76,19 +73,11 @@ export mutation remove(_head: Staff, edit db: State, edit tx: Tx, seen: Seen<Pri
 
 // ## Each month's cost
 
-// A month that has no cost of its own holds none, so a new usual cost isn't a change to it.
-pub data CostEntry { key month: YearMonth, cost: Whole<TypedCost?> }
-
 // What a route's form edits. It has every month that can be posted for.
 pub data CostForm { months: List<CostEntry> }
 
 fn CostForm.new(saved: Freight, now: Moment) -> CostForm {
-  months = open_months(now).map(month => {
-    own = saved.months.get(month, now)?.figure
-    typed = own.map(it => TypedCost { amount: it.amount, currency: it.currency, unit: it.unit })
-    CostEntry { month, cost: [typed] }
-  })
-
+  months = open_months(now).map(month => CostEntry(month, saved.months.get(month, now)?.figure))
   CostForm { months }
 }
 
@@ -96,7 +85,7 @@ fn CostForm.filled(self) -> Map<YearMonth, Quote> {
   claim every month: YearMonth { @gives(month, result.get(month)) }
 
   var filled = Map<YearMonth, Quote>()
-  for entry in @months { filled[entry.month] = entry.cost[0]?.quote() else continue }
+  for entry in @months { filled[entry.month] = entry.quote() else continue }
 
   filled
 }
@@ -136,10 +125,11 @@ export mutation set_months(
 
 // Whether the form has this cost for the month. None is for a month that it leaves blank.
 spec fn CostForm.gives(self, month: YearMonth, cost: Quote?) -> Bool {
-  Quote { amount, currency, unit } = cost
-    else return every entry in @months { entry.month != month or entry.cost[0]?.amount is none }
+  Quote { amount, currency, unit } = cost else return every entry in @months {
+    entry.month != month or unwrapped(entry.cost)?.amount is none
+  }
 
   any entry in @months {
-    entry.month == month and entry.cost[0] == TypedCost { amount, currency, unit }
+    entry.month == month and unwrapped(entry.cost) == TypedCost { amount, currency, unit }
   }
 }

@@ -4,7 +4,7 @@ import ../../share/money { Currency, plain, signed }
 import ../../share/ticket { month_label }
 import ../../src/premiums { ListedForwards }
 import ./dialogs { MonthListDialog }
-import ./month_figures { MonthSummary }
+import ./month_summary { MonthSummary }
 import ./premium_form { PremiumEditor }
 import ./server_clock { TimeFromNow }
 

@@ -6,7 +6,7 @@ import ../../src/gaps
 import ../../src/premiums
 import ../../src/rates
 import ./exchange_rates { ExchangeRates }
-import ./freight_costs { FreightCosts }
+import ./freight_table { FreightCosts }
 import ./layout { Shell }
 import ./places { Places }
 import ./premium_table { Premiums }

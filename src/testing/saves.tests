@@ -2,8 +2,9 @@
 import calls { Edit }
 import time { YearMonth }
 import server/scenarios { TestClient }
-import ../../share/money { Currency, Fallback, Millionths, PerDollar, Quote, TypedCost }
-import ../freight { CostEntry, CostForm, Whole }
+import ../../share/typed_cost { CostEntry, Whole }
+import ../../share/money { Currency, Fallback, Millionths, PerDollar, Quote }
+import ../freight { CostForm }
 import ../premiums { PremiumEntry, PremiumForm }
 import ../rates
 import ./samples { to_port }
@@ -75,8 +76,7 @@ pub fn cost_edit(seen: CostForm, changes: [(YearMonth, Quote?)]) -> Edit<CostFor
   var typed = seen
   for (month, change) in changes {
     typed.months.retain(entry => entry.month != month)
-    cost = change.map(it => TypedCost { amount: it.amount, currency: it.currency, unit: it.unit })
-    typed.months.push(CostEntry { month, cost: [cost] })
+    typed.months.push(CostEntry(month, change))
   }
 
   Edit.of(seen, typed)

@@ -1,4 +1,4 @@
-// What the premiums and the months' freight costs share on Rates.
+// The cell on Rates that sums up a currency's premiums, or a route's costs by month.
 import time { YearMonth }
 import ../../share/ticket { month_label }
 

@@ -1,13 +1,16 @@
-// The table of freight costs.
+// The table of routes and their freight costs, and the list of one route's months.
 import calls
 import icons { Icon }
 import extra/data_table
 import ../../share/terms { Route }
+import ../../share/ticket { month_label }
 import ../../src/catalog { Catalog }
-import ../../src/freight { PricedRoute }
+import ../../src/freight { MonthCost, PricedRoute }
+import ./cost_forms { MonthCostEditor, UsualCostEditor, months_title }
+import ./dialogs { MonthListDialog }
 import ./forms { RemoveButton }
-import ./freight_forms { FreightEditor, NewRoute }
-import ./month_costs { CostList, CostSummary, MonthCostEditor }
+import ./month_summary { MonthSummary }
+import ./new_route_form { NewRoute }
 import ./server_clock { TimeFromNow }
 
 pub view FreightCosts(listed: List<PricedRoute>, desk: Catalog, may_edit: Bool) {
@@ -44,7 +47,11 @@ pub view FreightCosts(listed: List<PricedRoute>, desk: Catalog, may_edit: Bool) 
         match field {
           "cost" => <strong class="cost">{priced.cost.label()}</strong>
           "set_at" => <TimeFromNow at={priced.set_at} is_past={true}/>
-          "by_month" => <CostSummary priced={priced} on.open={@opened = priced.route}/>
+          "by_month" => <MonthSummary
+            title={months_title(priced.route)}
+            figures={priced.months.map(own => (own.month, own.cost.label()))}
+            on.open={@opened = priced.route}
+          />
           "actions" => if may_edit { <RouteButtons priced={priced} desk={desk}/> }
           else => "{@table.cell_text(priced, field)}"
         }
@@ -56,6 +63,42 @@ pub view FreightCosts(listed: List<PricedRoute>, desk: Catalog, may_edit: Bool) 
       <CostList route={route} listed={listed} on.close={@opened = none}/>
     }
   </section>
+}
+
+view CostList(route: Route, listed: [PricedRoute], on.close) {
+  <MonthListDialog title={months_title(route)} on.close={on.close()}>
+    if listed.first_where(priced => priced.route == route) is some(priced) {
+      <p class="muted">"Any other month has the usual cost, {priced.cost.label()}."</p>
+      <CostTable listed={priced.months}/>
+    } else {
+      <p class="empty">"That route has been removed."</p>
+    }
+  </MonthListDialog>
+}
+
+view CostTable(listed: List<MonthCost>) {
+  live columns = [
+    data_table.column("month", "Month", has_data: false),
+    data_table.column("cost", "Cost", numeric: true, has_data: false),
+    data_table.column("set_at", "Updated", has_data: false),
+  ]
+  live table = data_table.table(listed, own => "{own.month}", @columns)
+
+  <data_table.Table
+    table={@table}
+    class="month-list"
+    label="Costs by month"
+    empty="No month has a cost of its own."
+    cards={false}
+  >
+    view cell(own, field) {
+      match field {
+        "month" => "{month_label(own.month)}"
+        "cost" => <b class="cost">{own.cost.label()}</b>
+        else => <TimeFromNow at={own.set_at} is_past={true}/>
+      }
+    }
+  </data_table.Table>
 }
 
 view RouteButtons(priced: PricedRoute, desk: Catalog) {
@@ -81,7 +124,7 @@ view RouteButtons(priced: PricedRoute, desk: Catalog) {
     />
   </div>
   if @is_editing {
-    <FreightEditor priced={priced} desk={desk} on.close={@is_editing = false}/>
+    <UsualCostEditor priced={priced} desk={desk} on.close={@is_editing = false}/>
   }
   if @is_editing_months {
     <MonthCostEditor priced={priced} desk={desk} on.close={@is_editing_months = false}/>
