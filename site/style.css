@@ -38,7 +38,6 @@ table { overflow-wrap: normal }
 .sign-in-again[open] { display: grid; gap: 1rem }
 .sign-in-again > .row { order: -1 }
 .sign-in-again::backdrop { background: var(--background) }
-fieldset[name=code] { display: contents }
 
 /* Each month's premium or freight cost, on Rates. */
 .month-summary { display: flex; flex-wrap: wrap; align-items: baseline; gap: 0.125rem 1rem; color: var(--muted-foreground) }

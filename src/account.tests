@@ -1,13 +1,10 @@
 import test_tabs { css, open_tab }
-import server/scenarios { Reply, anonymous, checkpoint }
+import server/scenarios { anonymous, checkpoint, wait }
 import ./main { play }
 import ./people
+import ./reset
 import ./testing/desks { desk_with_offer }
-import ./testing/users { invited, mailed_code, sign_in_by_form, signed_in }
-
-fn post_join(name: Str, code: Text?) -> Reply {
-  anonymous().post_call(Server.account.join(name, "{name}@example.com", "a-password", code))
-}
+import ./testing/users { invited, sign_in_by_form, signed_in }
 
 test "signing in takes the right password, which its owner can change" with scenarios, test_tabs {
   play(() => {
@@ -23,14 +20,17 @@ test "signing in takes the right password, which its owner can change" with scen
   })
 }
 
-test "nobody joins without the code that was mailed to their address" with scenarios {
+test "a stranger who tries to join is refused, and gets no mail and no account" with scenarios {
   play(() => {
     since = checkpoint()
-    _ = post_join("ann", none)
-    code = if anyone_may_join { mailed_code("ann", since) } else { "" }
-    refusal = if anyone_may_join { "That code is wrong" } else { "You need an invitation" }
-    expect post_join("bo", code).contains(refusal)
+    joining = Server.account.join("bo", "bo@example.com", "a-password", each(none, "a-code"))
+    expect anonymous().send(joining) fails e and e.message == "You need an invitation to join."
+
+    anonymous().send(Server.reset.send_link("bo@example.com"))
+    wait(30s)
+    expect since.outgoing_calls("MAIL").is_empty()
     expect anonymous().send(Server.account.sign_in("bo@example.com", "a-password")) fails _
+    expect signed_in("admin").send(Server.people.list()).size == 1
   })
 }
 

@@ -4,9 +4,7 @@ import ./matching { margin }
 import ./viewpoint { Viewpoint }
 import ./testing/calculator { Ratio }
 import ./testing/drawn_desk { DrawnDesk, DrawnPrice, DrawnTerms }
-import ./testing/samples {
-  at_port, from_port, inland, inland_offer, port_bid, reais_a_sack, sample_sheet,
-}
+import ./testing/samples { at_port, from_port, inland, inland_offer, port_bid, reais_a_sack, sample_sheet }
 
 fn price_for(posted: Ticket, terms: Terms) -> Amount? {
   counter_to(sample_sheet(), posted, terms)?.ticket.price.amount

@@ -1,7 +1,5 @@
 import ../share/money { Amount, Currency }
-import ./testing/samples {
-  at_port, dollars_a_ton, from_port, inland, reais_a_sack, reais_a_ton, sample_sheet, to_port,
-}
+import ./testing/samples { at_port, dollars_a_ton, from_port, inland, reais_a_sack, reais_a_ton, sample_sheet, to_port }
 
 fn figure(sheet: RateSheet, side: Side, price: Quote, place: Str, reader: Terms) -> Text {
   restate(sheet, side, price, place, reader).value.exact_text() catch missing { missing.label() }

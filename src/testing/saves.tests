@@ -2,8 +2,8 @@
 import calls { Edit }
 import time { YearMonth }
 import server/scenarios { TestClient }
-import ../../share/typed_cost { CostEntry, Whole }
 import ../../share/money { Currency, Fallback, Millionths, PerDollar, Quote }
+import ../../share/typed_cost { CostEntry, Whole }
 import ../freight { CostForm }
 import ../premiums { PremiumEntry, PremiumForm }
 import ../rates
