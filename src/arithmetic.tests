@@ -6,7 +6,7 @@ import ./pairs { Pair }
 import ./viewpoint { Viewpoint }
 import ./testing/calculator { Ratio }
 import ./testing/drawn_desk { DrawnDesk, DrawnPrice, DrawnTerms }
-import ./testing/samples { at_port, inland_offer, port_bid, sample_sheet }
+import ./testing/samples { at_port, inland_offer, port_bid, sample_factors }
 
 // What's on the calculator, and what it's counted in.
 data Running { value: Ratio, basis: Basis }
@@ -26,21 +26,21 @@ fn expect_outcome(step: Step, running: Running) {
 }
 
 // A step that uses the month's own rate has to add up to that rate from spot. No other step may.
-fn expect_source(step: Step, sheet: RateSheet) {
-  if not step.title.contains("BRL") or not sheet.premiums.has(:brl) {
+fn expect_source(step: Step, factors: MonthFactors) {
+  if not step.title.contains("BRL") or not factors.premiums.has(:brl) {
     expect step.source.is_empty()
     return
   }
 
   sum = step.source.strip_prefix("The rate for May 2027 is spot ") else panic("it names no month")
   [spot, sign, premium, "=", rate] = sum.words().list() else panic("{sum} isn't a sum")
-  expect Ratio(spot).compare(Ratio(sheet.spots[:brl].text())) == 0
+  expect Ratio(spot).compare(Ratio(factors.spots[:brl].text())) == 0
   expect Ratio(spot).apply(sign, Ratio(premium)).is_written_as(rate)
   expect step.operation.ends_with(" {rate}")
 }
 
 // The first step has to show `start`, and each of the others has to follow from the one before.
-fn follow(steps: [Step], sheet: RateSheet, start: Running) -> Running {
+fn follow(steps: [Step], factors: MonthFactors, start: Running) -> Running {
   expect_outcome(steps[0], start)
   var running = start
   for step in steps[1..] {
@@ -61,7 +61,7 @@ fn follow(steps: [Step], sheet: RateSheet, start: Running) -> Running {
     }
 
     expect_outcome(step, running)
-    expect_source(step, sheet)
+    expect_source(step, factors)
   }
 
   running
@@ -81,27 +81,27 @@ fn follow_sum(step: Step, left: Running, right: Running) -> Running {
   total
 }
 
-fn follow_parts(parts: [Part], sheet: RateSheet, ticket: Ticket, terms: Terms) -> Running {
+fn follow_parts(parts: [Part], factors: MonthFactors, ticket: Ticket, terms: Terms) -> Running {
   expect parts.size == if ticket.place == terms.place { 1 } else { 3 }
   expect parts[0].title == "Price at {ticket.place}"
-  price = follow(parts[0].steps, sheet, Running(ticket.price))
+  price = follow(parts[0].steps, factors, Running(ticket.price))
   expect price.basis == terms.basis()
   [_, hauling, adding] = parts else return price
 
-  route = sheet.freight.keys()
+  route = factors.freight.keys()
       .first_where(known => hauling.title == "Freight, {known.origin} → {known.destination}")
     else panic("the desk has no {hauling.title}")
-  freight = follow(hauling.steps, sheet, Running(sheet.freight[route]))
+  freight = follow(hauling.steps, factors, Running(factors.freight[route]))
   expect adding.title == "Price at {terms.place}" and adding.steps.size == 1
   follow_sum(adding.steps[0], price, freight)
 }
 
-fn decimals_for(sheet: RateSheet, unit: Str) -> Size {
-  if sheet.units[unit] < 50 { 4 } else { 2 }
+fn decimals_for(factors: MonthFactors, unit: Str) -> Size {
+  if factors.units[unit] < 50 { 4 } else { 2 }
 }
 
 fn reader_of(desk: DrawnDesk, terms: DrawnTerms) -> Viewpoint {
-  Viewpoint { user_id: "ann", terms: terms.terms(), sheet: desk.sheet(), now: Clock.now() }
+  Viewpoint { user_id: "ann", terms: terms.terms(), factors: desk.factors(), now: Clock.now() }
 }
 
 test "each step follows from the one before, and the last rounds to the board's figure" (
@@ -112,16 +112,20 @@ test "each step follows from the one before, and the last rounds to the board's 
 ) {
   (reader, ticket) = (reader_of(desk, terms), posted.ticket(side))
   :converted(figure) = figure_of(reader, ticket) else {
-    expect explain(reader.sheet, ticket, reader.terms) fails _
+    expect explain(reader.factors, ticket, reader.terms) fails _
     return
   }
 
-  last =
-    follow_parts(explain(reader.sheet, ticket, reader.terms), reader.sheet, ticket, reader.terms)
+  last = follow_parts(
+    explain(reader.factors, ticket, reader.terms),
+    reader.factors,
+    ticket,
+    reader.terms,
+  )
   unit = reader.terms.unit
   expect last.value.rounds_to(
     figure_in("{figure}/{unit}", last.basis),
-    decimals_for(reader.sheet, unit),
+    decimals_for(reader.factors, unit),
   )
 }
 
@@ -137,20 +141,20 @@ fn expect_margin(reader: Viewpoint, bid: Ticket, offer: Ticket) {
   }
 
   verdict = Pair(reader, bid_row, offer_row).verdict
-  shown = compare(reader.sheet, bid, offer, reader.terms.basis()) catch missing {
+  shown = compare(reader.factors, bid, offer, reader.terms.basis()) catch missing {
     expect not verdict.is_met and verdict.text == missing.label()
     return
   }
 
-  delivered = follow_parts(shown.delivery, reader.sheet, offer, bid.terms())
+  delivered = follow_parts(shown.delivery, reader.factors, offer, bid.terms())
   margin =
-    follow(shown.margin, reader.sheet, follow_sum(shown.margin[0], Running(bid.price), delivered))
+    follow(shown.margin, reader.factors, follow_sum(shown.margin[0], Running(bid.price), delivered))
   currencies = [bid.price.currency, reader.terms.currency]
   has_rates = currencies[0] == currencies[1]
-    or currencies.all(it => it is :usd or reader.sheet.exchange_rates.has(it))
+    or currencies.all(it => it is :usd or reader.factors.exchange_rates.has(it))
   expect margin.basis == if has_rates { reader.terms.basis() } else { bid.price.basis() }
   expect verdict.is_met == not margin.value.top.negative
-  expect says(verdict.text, margin, decimals_for(reader.sheet, margin.basis.unit))
+  expect says(verdict.text, margin, decimals_for(reader.factors, margin.basis.unit))
 }
 
 fn says(verdict: Str, margin: Running, decimals: Size) -> Bool {
@@ -176,12 +180,12 @@ test "a pair's arithmetic ends in the margin on its flag" (
 
 // Drawn prices are seldom this close. The offer comes to US$ 430 at the port.
 test "a margin is right at each ten-thousandth around a tie, and each side of a 50 kg unit" {
-  var sheet = sample_sheet()
-  sheet.units["bag"] = each(49.9999999, 50, 1000)
+  var factors = sample_factors()
+  factors.units["bag"] = each(49.9999999, 50, 1000)
   reader = Viewpoint {
     user_id: "ann",
     terms: Terms { ..at_port, unit: "bag" },
-    sheet,
+    factors,
     now: Clock.now(),
   }
 

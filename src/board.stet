@@ -9,7 +9,7 @@ import ./matching { bids_met, meeting_pairs, offers_met, should_flag }
 import ./pairs { Pair, Width, width_of }
 import ./post { Post }
 import ./proofs/lists { same_picks }
-import ./rate_sheet { RateSheet }
+import ./month_factors { MonthFactors }
 import ./reading
 import ./state { State }
 import ./suspects { has_right_marks, marked, only_marks_differ }
@@ -71,10 +71,10 @@ export query current(user: User, db: State, now: Now) -> Board? {
 }
 
 fn Book.new(db: State, reader: Viewpoint, posts: [SignedPost]) -> Book {
-  claim result.month == reader.sheet.month and result.is_book_of(posts, reader)
+  claim result.month == reader.factors.month and result.is_book_of(posts, reader)
   claim result.marks_suspects(reader)
 
-  met = meeting_pairs(reader.sheet, posts.map(signed => signed.post), reader.now)
+  met = meeting_pairs(reader.factors, posts.map(signed => signed.post), reader.now)
   counts = meeting_counts(posts.size, met)
   listed = List.filled_by(posts.size, at => Listing {
     ..Listing(db, reader, posts[at]),
@@ -89,18 +89,18 @@ fn Book.new(db: State, reader: Viewpoint, posts: [SignedPost]) -> Book {
   proof marked_rows_show_posts(bids, :bid, best_bids, reader, posts)
   proof marked_rows_show_posts(offers, :offer, best_offers, reader, posts)
 
-  shown = widest(reader.sheet, listed, met)
+  shown = widest(reader.factors, listed, met)
   prove every entry in shown {
     entry.1 < posts.size
       and entry.2 < posts.size
-      and should_flag(reader.sheet, posts[entry.1].post, posts[entry.2].post, reader.now)
+      and should_flag(reader.factors, posts[entry.1].post, posts[entry.2].post, reader.now)
   }
 
   prove every at, signed in posts { identical(listed[at].ticket, signed.post.ticket) }
   pairs = shown.map(((_, bid_at, offer_at)) => Pair(reader, listed[bid_at], listed[offer_at]))
   Book {
-    month: reader.sheet.month,
-    rates: month_rates(reader.sheet),
+    month: reader.factors.month,
+    rates: month_rates(reader.factors),
     bids,
     offers,
     pairs,
@@ -125,13 +125,17 @@ fn meeting_counts(post_count: Size, met: [(Size, Size)]) -> List<Int> {
 }
 
 // Returns the few pairs with the widest margins, widest first, each after its margin.
-fn widest(sheet: RateSheet, listed: [Listing], met: [(Size, Size)]) -> List<(Width, Size, Size)> {
+fn widest(
+  factors: MonthFactors,
+  listed: [Listing],
+  met: [(Size, Size)],
+) -> List<(Width, Size, Size)> {
   claim result.size == min(met.size, max_pairs_shown)
   claim every entry in result { met.has((entry.1, entry.2)) }
 
   var best = List<(Width, Size, Size)>()
   for (bid_at, offer_at) in met {
-    width = width_of(sheet, listed[bid_at].ticket, listed[offer_at].ticket)
+    width = width_of(factors, listed[bid_at].ticket, listed[offer_at].ticket)
       else panic("a pair that meets can be compared")
 
     best.insert(
@@ -156,7 +160,7 @@ spec fn Book.is_book_of(self, posts: [SignedPost], reader: Viewpoint) -> Bool {
 
   pairs_are_counted = @pair_count == pair_count(reader, posts.map(signed => signed.post))
     and @pairs.size == min(@pair_count, 6)
-  pairs_meet = every pair in @pairs { pair.verdict.is_met and pair.is_sound(reader.sheet) }
+  pairs_meet = every pair in @pairs { pair.verdict.is_met and pair.is_sound(reader.factors) }
   pairs_are_posted = every pair in @pairs {
     (any signed in posts { shows(pair.bid, signed, reader, posts) })
       and (any signed in posts { shows(pair.offer, signed, reader, posts) })
@@ -188,10 +192,10 @@ spec fn shows(row: Listing, signed: SignedPost, reader: Viewpoint, posts: [Signe
     and row.ticket == signed.post.ticket
     and row.figure == figure_of(reader, signed.post.ticket)
     and row.meets
-      == offers_met(reader.sheet, signed.post, others, reader.now)
-        + bids_met(reader.sheet, signed.post, others, reader.now)
+      == offers_met(reader.factors, signed.post, others, reader.now)
+        + bids_met(reader.factors, signed.post, others, reader.now)
 }
 
 spec fn pair_count(reader: Viewpoint, posts: [Post]) -> Int {
-  posts.sum(bid => offers_met(reader.sheet, bid, posts, reader.now))
+  posts.sum(bid => offers_met(reader.factors, bid, posts, reader.now))
 }

@@ -8,7 +8,7 @@ import ./posts
 import ./reading
 import ./testing/desks { desk_with_offer, open_desk }
 import ./testing/page { bids, cards, offers }
-import ./testing/samples { april, at_port, inland, inland_offer, port_bid, sample_sheet }
+import ./testing/samples { april, at_port, inland, inland_offer, port_bid, sample_factors }
 import ./testing/saves { set_rate }
 import ./testing/users { trader }
 
@@ -235,7 +235,7 @@ test "a month's cards are the widest in dollars, and then by currency code and w
   })
 
   now = Clock.now()
-  reader = Viewpoint { user_id: "bo", terms: at_port, sheet: sample_sheet(), now }
+  reader = Viewpoint { user_id: "bo", terms: at_port, factors: sample_factors(), now }
   book = Book(State {}, reader, List.filled_by(tickets.size, at => {
     SignedPost { id: "{at}", author_id: "bo", post: Post { ticket: tickets[at], posted_at: now } }
   }))

@@ -5,7 +5,7 @@ import ../share/ticket { Ticket }
 import ./figures { precision_for }
 import ./fraction { Fraction, Precision }
 import ./matching { margin, prices_meet }
-import ./rate_sheet { RateSheet }
+import ./month_factors { MonthFactors }
 import ./restating { restate }
 
 // The ticket has the post's expiration time, which the page replaces when it opens the form.
@@ -13,15 +13,15 @@ import ./restating { restate }
 pub data Counter { ticket: Ticket, not_compared: Text? = none }
 
 // Returns none if the post is unconverted in these terms, or its price in them can't be posted.
-pub fn counter_to(sheet: RateSheet, posted: Ticket, terms: Terms) -> Counter? {
-  spec restated = restate(sheet, posted.side, posted.price, posted.place, terms)
+pub fn counter_to(factors: MonthFactors, posted: Ticket, terms: Terms) -> Counter? {
+  spec restated = restate(factors, posted.side, posted.price, posted.place, terms)
   claim if restated fails _ { result is none }
   claim if restated returns read {
     is_right_price(
       result?.ticket.price.amount,
       posted.side.opposite(),
       read.value,
-      precision_for(sheet, terms.unit),
+      precision_for(factors, terms.unit),
     )
   }
 
@@ -42,25 +42,25 @@ pub fn counter_to(sheet: RateSheet, posted: Ticket, terms: Terms) -> Counter? {
     }
 
     can_haul = selling.place == buying.place
-      or sheet.freight.has(Route { origin: selling.place, destination: buying.place })
-    prices_meet(sheet, buying, selling) == can_haul and (counter.not_compared is none) == can_haul
+      or factors.freight.has(Route { origin: selling.place, destination: buying.place })
+    prices_meet(factors, buying, selling) == can_haul and (counter.not_compared is none) == can_haul
   }
 
   side = posted.side.opposite()
-  exact = restate(sheet, posted.side, posted.price, posted.place, terms) catch _ { return none }
-  amount = try meeting_price(side, exact.value, precision_for(sheet, terms.unit))
+  exact = restate(factors, posted.side, posted.price, posted.place, terms) catch _ { return none }
+  amount = try meeting_price(side, exact.value, precision_for(factors, terms.unit))
   price = Quote { amount, currency: terms.currency, unit: terms.unit }
   ticket = Ticket { ..posted, side, place: terms.place, price, note: "" }
 
   // A price can be read back up a route that the beans can't be hauled up.
   (bid, offer) = if side is :bid { (ticket, posted) } else { (posted, ticket) }
-  _ = margin(sheet, bid, offer) catch missing {
+  _ = margin(factors, bid, offer) catch missing {
     return Counter { ticket, not_compared: missing.label() }
   }
 
-  proof if side is :offer { matching.meets_in_offers_terms(sheet, bid, offer) }
+  proof if side is :offer { matching.meets_in_offers_terms(factors, bid, offer) }
   prove is_enough(amount.units, side, exact.value) and identical(ticket.terms(), terms)
-  prove restate(sheet, posted.side, posted.price, posted.place, ticket.terms()) returns again
+  prove restate(factors, posted.side, posted.price, posted.place, ticket.terms()) returns again
     and identical(again, exact)
   Counter { ticket }
 }

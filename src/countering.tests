@@ -4,19 +4,22 @@ import ./matching { margin }
 import ./viewpoint { Viewpoint }
 import ./testing/calculator { Ratio }
 import ./testing/drawn_desk { DrawnDesk, DrawnPrice, DrawnTerms }
-import ./testing/samples { at_port, from_port, inland, inland_offer, port_bid, reais_a_sack, sample_sheet }
+import ./testing/samples {
+  at_port, from_port, inland, inland_offer, port_bid, reais_a_sack, sample_factors,
+}
 
 fn price_for(posted: Ticket, terms: Terms) -> Amount? {
-  counter_to(sample_sheet(), posted, terms)?.ticket.price.amount
+  counter_to(sample_factors(), posted, terms)?.ticket.price.amount
 }
 
 fn at_santos(side: Side, amount: Amount) -> Ticket { Ticket { ..port_bid(amount), side } }
 
 test "a counter is the other side in the reader's terms, with the volume and without the note" {
   offer = Ticket { ..inland_offer(105), tons: 1800, note: "Farm lot 7" }
-  expect counter_to(sample_sheet(), offer, at_port)
+  expect counter_to(sample_factors(), offer, at_port)
     == Counter { ticket: Ticket { ..port_bid(430), tons: 1800 } }
-  expect counter_to(sample_sheet(), port_bid(420), inland) == Counter { ticket: inland_offer(102) }
+  expect counter_to(sample_factors(), port_bid(420), inland)
+    == Counter { ticket: inland_offer(102) }
 }
 
 test "its price is the one that's shown, unless that wouldn't meet" {
@@ -47,21 +50,21 @@ test "there's no counter at a price that reads as zero or less, or that can't be
 }
 
 test "a counter says so if the haul from the offer to the bid has no cost" {
-  var sheet = sample_sheet()
+  var factors = sample_factors()
   (port_offer, inland_bid) = (at_santos(:offer, 430), Ticket { ..inland_offer(105), side: :bid })
   not_compared: Text = "No freight for Santos → Sorriso"
-  expect counter_to(sheet, port_offer, inland) == Counter { ticket: inland_bid, not_compared }
-  expect counter_to(sheet, inland_bid, at_port) == Counter { ticket: port_offer, not_compared }
+  expect counter_to(factors, port_offer, inland) == Counter { ticket: inland_bid, not_compared }
+  expect counter_to(factors, inland_bid, at_port) == Counter { ticket: port_offer, not_compared }
 
-  sheet.freight[from_port] = reais_a_sack(10)
-  expect counter_to(sheet, port_offer, inland)
+  factors.freight[from_port] = reais_a_sack(10)
+  expect counter_to(factors, port_offer, inland)
     == Counter { ticket: Ticket { ..inland_bid, price: reais_a_sack(139) } }
 }
 
 // This goes by the sheet's text and the margin, and not by how the price was chosen.
-fn expect_nearest_that_meets(sheet: RateSheet, posted: Ticket, terms: Terms) {
-  found = counter_to(sheet, posted, terms)
-  reader = Viewpoint { user_id: "ann", terms, sheet, now: Clock.now() }
+fn expect_nearest_that_meets(factors: MonthFactors, posted: Ticket, terms: Terms) {
+  found = counter_to(factors, posted, terms)
+  reader = Viewpoint { user_id: "ann", terms, factors, now: Clock.now() }
   :converted(figure) = figure_of(reader, posted) else {
     expect found is none
     return
@@ -74,20 +77,20 @@ fn expect_nearest_that_meets(sheet: RateSheet, posted: Ticket, terms: Terms) {
   some(counter) = found else return
   if counter.not_compared is not none { return }
 
-  expect meets_at(sheet, posted, counter.ticket, 0)
+  expect meets_at(factors, posted, counter.ticket, 0)
   past_shown = Ratio(counter.ticket.price.amount.text()).compare(shown)
   if past_shown != 0 {
     expect past_shown == if posted.side is :offer { 1 } else { -1 }
-    expect not meets_at(sheet, posted, counter.ticket, -past_shown)
+    expect not meets_at(factors, posted, counter.ticket, -past_shown)
   }
 }
 
 // Moves the ticket's price by so many ten-thousandths first.
-fn meets_at(sheet: RateSheet, posted: Ticket, ticket: Ticket, steps: Int) -> Bool {
+fn meets_at(factors: MonthFactors, posted: Ticket, ticket: Ticket, steps: Int) -> Bool {
   var moved = ticket
   moved.price.amount += TenThousandths.units(steps)
   (bid, offer) = if moved.side is :bid { (moved, posted) } else { (posted, moved) }
-  not margin(sheet, bid, offer).is_negative()
+  not margin(factors, bid, offer).is_negative()
 }
 
 test "a counter is at the price that's shown, or else at the nearest that meets" (
@@ -96,7 +99,7 @@ test "a counter is at the price that's shown, or else at the nearest that meets"
   side: Side,
   terms: DrawnTerms,
 ) {
-  expect_nearest_that_meets(desk.sheet(), posted.ticket(side), terms.terms())
+  expect_nearest_that_meets(desk.factors(), posted.ticket(side), terms.terms())
 }
 
 // Drawn prices are seldom near a half cent, or near zero.
@@ -104,8 +107,8 @@ test "that holds at each ten-thousandth across a cent" {
   (side, unit, from) = (each(Side.all), each("sack", "bushel"), each(799_900, 4_200_000))
   for units in from..=from + 400 {
     amount = Amount.of(TenThousandths.units(units)) else panic("that's a price")
-    var sheet = sample_sheet()
-    if side is :offer and from > 1_000_000 { sheet.freight[from_port] = reais_a_sack(10) }
-    expect_nearest_that_meets(sheet, at_santos(side, amount), Terms { ..inland, unit })
+    var factors = sample_factors()
+    if side is :offer and from > 1_000_000 { factors.freight[from_port] = reais_a_sack(10) }
+    expect_nearest_that_meets(factors, at_santos(side, amount), Terms { ..inland, unit })
   }
 }

@@ -12,7 +12,7 @@ import ./pairs { Pair, faces, pairs_with }
 import ./post { Post, Status }
 import ./posts { can_post, check_ticket }
 import ./proofs/lists { filter_twice, same_picks }
-import ./rate_sheet { RateSheet }
+import ./month_factors { MonthFactors }
 import ./rates
 import ./reading
 import ./state { State }
@@ -44,8 +44,8 @@ export query of_post(user: User, db: State, now: Now, id: Text) -> PostDetails? 
   claim succeeds
     and (result is none) == (asked_for is none or reading.terms_of(db, user.id) is none)
   claim if succeeds and result is some(shown) and asked_for is some(own) {
-    sheet = rates.sheet(db, own.post.ticket.month, now)
-    has_right_flags(shown.pairs, own.post, access.live_posts(db, user, now), sheet, now)
+    factors = rates.factors_for(db, own.post.ticket.month, now)
+    has_right_flags(shown.pairs, own.post, access.live_posts(db, user, now), factors, now)
   }
 
   // It shows the post that was asked for, at the price that the board gives it.
@@ -61,8 +61,9 @@ export query of_post(user: User, db: State, now: Now, id: Text) -> PostDetails? 
     if found.author_id == user.id {
       shown.counter is none
     } else {
-      sheet = rates.sheet(db, found.post.ticket.month, now)
-      found.post.is_live(now) and shown.counter == counter_to(sheet, found.post.ticket, shown.terms)
+      factors = rates.factors_for(db, found.post.ticket.month, now)
+      found.post.is_live(now)
+        and shown.counter == counter_to(factors, found.post.ticket, shown.terms)
     }
   }
 
@@ -77,12 +78,12 @@ export query of_post(user: User, db: State, now: Now, id: Text) -> PostDetails? 
     is_month_over: is_over(signed.post.ticket.month, now),
     posted_at: signed.post.posted_at,
     terms: reader.terms,
-    working: explain(reader.sheet, signed.post.ticket, reader.terms) catch _ { [] },
+    working: explain(reader.factors, signed.post.ticket, reader.terms) catch _ { [] },
     pairs,
     counter: if listing.is_mine {
       none
     } else {
-      counter_to(reader.sheet, signed.post.ticket, reader.terms)
+      counter_to(reader.factors, signed.post.ticket, reader.terms)
     },
   }
 }
@@ -100,7 +101,7 @@ export query of_pair(
       == (access.live_post(db, bid_id, now) is some(buying)
         and access.live_post(db, offer_id, now) is some(selling)
         and should_flag(
-          rates.sheet(db, buying.post.ticket.month, now),
+          rates.factors_for(db, buying.post.ticket.month, now),
           buying.post,
           selling.post,
           now,
@@ -114,7 +115,7 @@ export query of_pair(
   reader = try viewpoint_of(db, user, bid.post.ticket.month, now)
   pair = Pair(reader, Listing(db, reader, bid), Listing(db, reader, offer))
   comparison = compare(
-    reader.sheet,
+    reader.factors,
     bid.post.ticket,
     offer.post.ticket,
     reader.terms.basis(),
@@ -133,7 +134,7 @@ export query preview(user: User, db: State, now: Now, ticket: Ticket) -> Preview
       shown,
       Post { ticket, posted_at: now },
       access.live_posts(db, user, now),
-      rates.sheet(db, ticket.month, now),
+      rates.factors_for(db, ticket.month, now),
       now,
     )
   }
@@ -161,7 +162,7 @@ fn pairs_on_board(db: State, user: User, reader: Viewpoint, listing: Listing) ->
         result,
         post,
         access.live_posts(db, user, reader.now),
-        reader.sheet,
+        reader.factors,
         reader.now,
       )
     }
@@ -173,10 +174,10 @@ fn pairs_on_board(db: State, user: User, reader: Viewpoint, listing: Listing) ->
   pairs = pairs_with(reader, listing, others)
   prove every post: Post {
     if post.ticket == listing.ticket and post.is_live(reader.now) {
-      has_right_flags(pairs, post, live, reader.sheet, reader.now)
+      has_right_flags(pairs, post, live, reader.factors, reader.now)
     }
   } by {
-    sound_pairs_have_right_flags(pairs, post, live, others, reader.sheet, reader.now)
+    sound_pairs_have_right_flags(pairs, post, live, others, reader.factors, reader.now)
   }
 
   pairs
@@ -190,11 +191,11 @@ spec fn has_right_flags(
   pairs: [Pair],
   post: Post,
   live: [SignedPost],
-  sheet: RateSheet,
+  factors: MonthFactors,
   now: Moment,
 ) -> Bool {
   is_permutation(
     pairs.filter(pair => pair.verdict.is_met).map(pair => pair.on(post.ticket.side.opposite()).id),
-    live.filter(other => should_flag_either(sheet, post, other.post, now)).map(other => other.id),
+    live.filter(other => should_flag_either(factors, post, other.post, now)).map(other => other.id),
   )
 }

@@ -6,8 +6,12 @@ import ./main { play, wait_until }
 import ./posts
 import ./testing/desks { desk_with_offer, desk_with_two_months, open_desk }
 import ./testing/page { cards, offers, values }
-import ./testing/samples { dollars_a_ton, from_port, inland_offer, june, may, port_bid, reais_a_sack, reais_a_ton, to_port }
-import ./testing/saves { cost_edit, port_form, saved_costs, set_costs, set_premiums, set_usual_cost, usual_edit }
+import ./testing/samples {
+  dollars_a_ton, from_port, inland_offer, june, may, port_bid, reais_a_sack, reais_a_ton, to_port,
+}
+import ./testing/saves {
+  cost_edit, port_form, saved_costs, set_costs, set_premiums, set_usual_cost, usual_edit,
+}
 import ./testing/users { invited, signed_in }
 
 with scenarios

@@ -6,7 +6,7 @@ import ../share/terms { Route, Terms }
 import ../share/ticket { Ticket }
 import ./access
 import ./matching { check_comparable }
-import ./rate_sheet { Missing, RateSheet }
+import ./month_factors { Missing, MonthFactors }
 import ./rates
 import ./reading
 import ./restating { restate }
@@ -19,22 +19,22 @@ pub data PairGap { key label: Text, pair_count: Int }
 export query list(user: User, now: Now) -> List<Gap> {
   access.check_is_head(user)
   tickets = live_tickets(user, now)
-  find_gaps(sheets_for(tickets, now), tickets, terms_in_use())
+  find_gaps(factors_by_month(tickets, now), tickets, terms_in_use())
 }
 
 export query uncompared(user: User, now: Now) -> List<PairGap> {
   access.check_is_head(user)
   tickets = live_tickets(user, now)
-  find_pair_gaps(sheets_for(tickets, now), tickets, terms_in_use())
+  find_pair_gaps(factors_by_month(tickets, now), tickets, terms_in_use())
 }
 
 fn live_tickets(user: User, now: Moment) -> List<Ticket> {
   access.live_posts(database.state(), user, now).map(signed => signed.post.ticket)
 }
 
-fn sheets_for(tickets: [Ticket], now: Moment) -> Map<YearMonth, RateSheet> {
+fn factors_by_month(tickets: [Ticket], now: Moment) -> Map<YearMonth, MonthFactors> {
   months = Set.of(tickets.map(said => said.month)).keys()
-  Map.of(months, month => (month, rates.sheet(database.state(), month, now)))
+  Map.of(months, month => (month, rates.factors_for(database.state(), month, now)))
 }
 
 fn terms_in_use() -> List<Terms> {
@@ -43,12 +43,16 @@ fn terms_in_use() -> List<Terms> {
 }
 
 // The figure that holds up the most posts comes first.
-fn find_gaps(sheets: Map<YearMonth, RateSheet>, tickets: [Ticket], readers: [Terms]) -> List<Gap> {
+fn find_gaps(
+  by_month: Map<YearMonth, MonthFactors>,
+  tickets: [Ticket],
+  readers: [Terms],
+) -> List<Gap> {
   var held_up = Map<Missing, Set<Size>>()
   for position, said in tickets {
-    sheet = sheets[said.month]
+    factors = by_month[said.month]
     for reader in readers {
-      _ = restate(sheet, said.side, said.price, said.place, reader) catch missing {
+      _ = restate(factors, said.side, said.price, said.place, reader) catch missing {
         _ = held_up.get_or_insert(missing, Set()).add(position)
       }
     }
@@ -61,19 +65,19 @@ fn find_gaps(sheets: Map<YearMonth, RateSheet>, tickets: [Ticket], readers: [Ter
 
 // A pair counts once, under the figure that its sheet names, however many readers it's suspect for.
 fn find_pair_gaps(
-  sheets: Map<YearMonth, RateSheet>,
+  by_month: Map<YearMonth, MonthFactors>,
   tickets: [Ticket],
   readers: [Terms],
 ) -> List<PairGap> {
-  boards = readers.map(terms => tickets.map(said => exact_price(sheets[said.month], terms, said)))
+  boards = readers.map(terms => tickets.map(said => exact_price(by_month[said.month], terms, said)))
   var counts = Map<Missing, Int>()
   for bid_at, bid in tickets {
     if bid.side != :bid { continue }
-    sheet = sheets[bid.month]
+    factors = by_month[bid.month]
     for offer_at, offer in tickets {
       if offer.side != :offer or offer.month != bid.month { continue }
-      check_comparable(sheet, bid, offer) catch missing {
-        if is_haul_back(sheet, missing) { continue }
+      check_comparable(factors, bid, offer) catch missing {
+        if is_haul_back(factors, missing) { continue }
         if boards.any(prices => seem_to_meet(prices[bid_at], prices[offer_at])) {
           counts.get_or_insert(missing, 0) += 1
         }
@@ -87,7 +91,7 @@ fn find_pair_gaps(
 }
 
 // Nobody hauls beans back from the port, so a route that's priced the other way isn't asked for.
-fn is_haul_back(sheet: RateSheet, missing: Missing) -> Bool {
+fn is_haul_back(factors: MonthFactors, missing: Missing) -> Bool {
   missing is :freight(route)
-    and sheet.freight.has(Route { origin: route.destination, destination: route.origin })
+    and factors.freight.has(Route { origin: route.destination, destination: route.origin })
 }

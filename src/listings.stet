@@ -35,19 +35,19 @@ pub fn Listing.new(db: State, reader: Viewpoint, signed: SignedPost) -> Listing 
 }
 
 fn value_of(reader: Viewpoint, ticket: Ticket) -> Fraction {
-  restate(reader.sheet, ticket.side, ticket.price, ticket.place, reader.terms).value
+  restate(reader.factors, ticket.side, ticket.price, ticket.place, reader.terms).value
 }
 
 pub fn figure_of(reader: Viewpoint, ticket: Ticket) -> Figure {
-  spec restated = restate(reader.sheet, ticket.side, ticket.price, ticket.place, reader.terms)
+  spec restated = restate(reader.factors, ticket.side, ticket.price, ticket.place, reader.terms)
   claim if restated returns exact {
-    result == :converted(figures.rounded(reader.sheet, exact.value, reader.terms.basis()))
+    result == :converted(figures.rounded(reader.factors, exact.value, reader.terms.basis()))
   }
 
   claim if restated fails missing { result == :unconverted(missing.label()) }
 
   value = value_of(reader, ticket) catch missing { return :unconverted(missing.label()) }
-  :converted(figures.rounded(reader.sheet, value, reader.terms.basis()))
+  :converted(figures.rounded(reader.factors, value, reader.terms.basis()))
 }
 
 // Puts one side's posts in order of their exact prices, with the highest bid or the lowest offer

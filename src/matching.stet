@@ -4,18 +4,18 @@ import ../share/terms { Route }
 import ../share/ticket { Ticket }
 import ./fraction { Fraction }
 import ./post { Post }
-import ./rate_sheet { Missing, RateSheet }
+import ./month_factors { Missing, MonthFactors }
 import ./restating { restate }
 
 // Returns what's left of the bid once the offer and its freight are paid, in the bid's own terms.
-pub fn margin(sheet: RateSheet, bid: Ticket, offer: Ticket) -> Fraction {
-  claim succeeds == can_compare(sheet, bid, offer)
-  claim if succeeds { (result.top() >= 0) == covers(sheet, bid, offer) }
-  claim if fails missing { sheet.lacks(missing) }
+pub fn margin(factors: MonthFactors, bid: Ticket, offer: Ticket) -> Fraction {
+  claim succeeds == can_compare(factors, bid, offer)
+  claim if succeeds { (result.top() >= 0) == covers(factors, bid, offer) }
+  claim if fails missing { factors.lacks(missing) }
 
   // It's exactly the bid less the delivered offer, whose freight is never a refund.
   claim if succeeds {
-    restate(sheet, :offer, offer.price, offer.place, bid.terms()) returns cost
+    restate(factors, :offer, offer.price, offer.place, bid.terms()) returns cost
       and cost.haul?.is_added != false
       and result.top() == bid.price.amount.units * cost.value.bottom() - cost.value.top() * 10_000
       and result.bottom() == 10_000 * cost.value.bottom()
@@ -23,25 +23,25 @@ pub fn margin(sheet: RateSheet, bid: Ticket, offer: Ticket) -> Fraction {
 
   // A price can be restated back up a route, but the beans can't be hauled up it for a refund.
   route = Route { origin: offer.place, destination: bid.place }
-  if offer.place != bid.place and not sheet.freight.has(route) { fail Missing.freight(route) }
+  if offer.place != bid.place and not factors.freight.has(route) { fail Missing.freight(route) }
 
-  delivered = restate(sheet, :offer, offer.price, offer.place, bid.terms())
+  delivered = restate(factors, :offer, offer.price, offer.place, bid.terms())
   proof if delivered.haul is some(haul) {
     (asked_weight, hauled_weight) =
-      (sheet.weight(offer.price.basis()), sheet.weight(haul.cost.basis()))
+      (factors.weight(offer.price.basis()), factors.weight(haul.cost.basis()))
     total = offer.price.amount.units * hauled_weight + haul.cost.amount.units * asked_weight
     same_order(
       bid.price.amount.units,
       delivered.value,
-      total * sheet.weight(bid.price.basis()),
+      total * factors.weight(bid.price.basis()),
       asked_weight * hauled_weight,
     )
   } else {
     same_order(
       bid.price.amount.units,
       delivered.value,
-      offer.price.amount.units * sheet.weight(bid.price.basis()),
-      sheet.weight(offer.price.basis()),
+      offer.price.amount.units * factors.weight(bid.price.basis()),
+      factors.weight(offer.price.basis()),
     )
   }
 
@@ -49,19 +49,21 @@ pub fn margin(sheet: RateSheet, bid: Ticket, offer: Ticket) -> Fraction {
 }
 
 // Fails as `margin` would, without doing its arithmetic, which is most of what a board costs.
-pub fn check_comparable(sheet: RateSheet, bid: Ticket, offer: Ticket) {
-  claim succeeds == can_compare(sheet, bid, offer)
-  claim if fails missing { margin(sheet, bid, offer) fails lacked and lacked == missing }
+pub fn check_comparable(factors: MonthFactors, bid: Ticket, offer: Ticket) {
+  claim succeeds == can_compare(factors, bid, offer)
+  claim if fails missing {
+    margin(factors, bid, offer) fails lacked and lacked == missing
+  }
 
   if offer.place == bid.place {
-    sheet.check_convertible(offer.price.basis(), bid.price.basis())
+    factors.check_convertible(offer.price.basis(), bid.price.basis())
     return
   }
 
   route = Route { origin: offer.place, destination: bid.place }
-  cost = sheet.freight.get(route) else fail Missing.freight(route)
-  sheet.check_convertible(offer.price.basis(), bid.price.basis())
-  sheet.check_convertible(cost.basis(), bid.price.basis())
+  cost = factors.freight.get(route) else fail Missing.freight(route)
+  factors.check_convertible(offer.price.basis(), bid.price.basis())
+  factors.check_convertible(cost.basis(), bid.price.basis())
 }
 
 // Whether these are a bid and an offer that could trade at the right price.
@@ -73,8 +75,8 @@ pub fn are_candidates(bid: Post, offer: Post, now: Moment) -> Bool {
     and offer.is_live(now)
 }
 
-pub fn meets(sheet: RateSheet, bid: Post, offer: Post, now: Moment) -> Bool {
-  claim result == should_flag(sheet, bid, offer, now)
+pub fn meets(factors: MonthFactors, bid: Post, offer: Post, now: Moment) -> Bool {
+  claim result == should_flag(factors, bid, offer, now)
 
   // No freight or rate, however it's set, makes a lower price look like a higher one.
   claim if result and bid.ticket.price.basis() == offer.ticket.price.basis() {
@@ -82,33 +84,33 @@ pub fn meets(sheet: RateSheet, bid: Post, offer: Post, now: Moment) -> Bool {
   }
 
   if not are_candidates(bid, offer, now) { return false }
-  left = margin(sheet, bid.ticket, offer.ticket) catch _ { return false }
+  left = margin(factors, bid.ticket, offer.ticket) catch _ { return false }
   not left.is_negative()
 }
 
 // Returns the positions of each bid and offer that meet.
-pub fn meeting_pairs(sheet: RateSheet, posts: [Post], now: Moment) -> List<(Size, Size)> {
+pub fn meeting_pairs(factors: MonthFactors, posts: [Post], now: Moment) -> List<(Size, Size)> {
   claim every pair in result {
     pair.0 < posts.size
       and pair.1 < posts.size
-      and should_flag(sheet, posts[pair.0], posts[pair.1], now)
+      and should_flag(factors, posts[pair.0], posts[pair.1], now)
   }
 
   claim every bid_at, bid in posts {
     every offer_at, offer in posts {
-      if should_flag(sheet, bid, offer, now) { result.has((bid_at, offer_at)) }
+      if should_flag(factors, bid, offer, now) { result.has((bid_at, offer_at)) }
     }
   }
 
   // None is listed twice, so the list can be counted.
   claim result.all_distinct(pair => pair)
-  claim result.size == posts.sum(bid => offers_met(sheet, bid, posts, now))
+  claim result.size == posts.sum(bid => offers_met(factors, bid, posts, now))
   claim every at, post in posts {
-    result.count(pair => pair.0 == at) == offers_met(sheet, post, posts, now)
+    result.count(pair => pair.0 == at) == offers_met(factors, post, posts, now)
   }
 
   claim every at, post in posts {
-    result.count(pair => pair.1 == at) == bids_met(sheet, post, posts, now)
+    result.count(pair => pair.1 == at) == bids_met(factors, post, posts, now)
   }
 
   var pairs = List<(Size, Size)>()
@@ -120,11 +122,11 @@ pub fn meeting_pairs(sheet: RateSheet, posts: [Post], now: Moment) -> List<(Size
         and every pair in pairs { pair < (bid_at, offer_at) }
 
       invariant every at, post in posts {
-        added = Int(at < offer_at and should_flag(sheet, bid, post, now))
+        added = Int(at < offer_at and should_flag(factors, bid, post, now))
         pairs.count(pair => pair.1 == at) == earlier.count(pair => pair.1 == at) + added
       }
 
-      if meets(sheet, bid, offer, now) { pairs.push((bid_at, offer_at)) }
+      if meets(factors, bid, offer, now) { pairs.push((bid_at, offer_at)) }
     }
   }
 
@@ -134,54 +136,55 @@ pub fn meeting_pairs(sheet: RateSheet, posts: [Post], now: Moment) -> List<(Size
 // ## For claims
 
 // The rule for a flag, which the board, a post's sheet and a ticket's preview are all held to.
-pub spec fn should_flag(sheet: RateSheet, bid: Post, offer: Post, now: Moment) -> Bool {
+pub spec fn should_flag(factors: MonthFactors, bid: Post, offer: Post, now: Moment) -> Bool {
   are_live = not bid.is_withdrawn
     and not offer.is_withdrawn
     and now < bid.ticket.expires_at
     and now < offer.ticket.expires_at
   are_live
     and are_opposed(bid.ticket, offer.ticket)
-    and prices_meet(sheet, bid.ticket, offer.ticket)
+    and prices_meet(factors, bid.ticket, offer.ticket)
 }
 
 // The same, whichever of the two is the bid.
-pub spec fn should_flag_either(sheet: RateSheet, one: Post, other: Post, now: Moment) -> Bool {
-  should_flag(sheet, one, other, now) or should_flag(sheet, other, one, now)
+pub spec fn should_flag_either(factors: MonthFactors, one: Post, other: Post, now: Moment) -> Bool {
+  should_flag(factors, one, other, now) or should_flag(factors, other, one, now)
 }
 
 pub spec fn are_opposed(bid: Ticket, offer: Ticket) -> Bool {
   bid.side is :bid and offer.side is :offer and bid.month == offer.month
 }
 
-pub spec fn prices_meet(sheet: RateSheet, bid: Ticket, offer: Ticket) -> Bool {
+pub spec fn prices_meet(factors: MonthFactors, bid: Ticket, offer: Ticket) -> Bool {
   opaque
 
-  can_compare(sheet, bid, offer) and covers(sheet, bid, offer)
+  can_compare(factors, bid, offer) and covers(factors, bid, offer)
 }
 
-pub spec fn offers_met(sheet: RateSheet, bid: Post, posts: [Post], now: Moment) -> Int {
-  posts.count(offer => should_flag(sheet, bid, offer, now))
+pub spec fn offers_met(factors: MonthFactors, bid: Post, posts: [Post], now: Moment) -> Int {
+  posts.count(offer => should_flag(factors, bid, offer, now))
 }
 
-pub spec fn bids_met(sheet: RateSheet, offer: Post, posts: [Post], now: Moment) -> Int {
-  posts.count(bid => should_flag(sheet, bid, offer, now))
+pub spec fn bids_met(factors: MonthFactors, offer: Post, posts: [Post], now: Moment) -> Int {
+  posts.count(bid => should_flag(factors, bid, offer, now))
 }
 
-pub spec fn can_compare(sheet: RateSheet, bid: Ticket, offer: Ticket) -> Bool {
-  cost = sheet.freight.get(Route { origin: offer.place, destination: bid.place })
-  has_freight = cost is some(known) and sheet.can_convert(known.basis(), bid.price.basis())
-  sheet.can_convert(offer.price.basis(), bid.price.basis())
+pub spec fn can_compare(factors: MonthFactors, bid: Ticket, offer: Ticket) -> Bool {
+  cost = factors.freight.get(Route { origin: offer.place, destination: bid.place })
+  has_freight = cost is some(known) and factors.can_convert(known.basis(), bid.price.basis())
+  factors.can_convert(offer.price.basis(), bid.price.basis())
     and (offer.place == bid.place or has_freight)
 }
 
 // Whether bid ≥ offer + freight in dollars per kilogram, with the denominators multiplied out.
-spec fn covers(sheet: RateSheet, bid: Ticket, offer: Ticket) -> Bool {
-  (paid, paid_weight) = (bid.price.amount.units, sheet.weight(bid.price.basis()))
-  (asked, asked_weight) = (offer.price.amount.units, sheet.weight(offer.price.basis()))
+spec fn covers(factors: MonthFactors, bid: Ticket, offer: Ticket) -> Bool {
+  (paid, paid_weight) = (bid.price.amount.units, factors.weight(bid.price.basis()))
+  (asked, asked_weight) = (offer.price.amount.units, factors.weight(offer.price.basis()))
   if offer.place == bid.place { return paid * asked_weight >= asked * paid_weight }
 
-  cost = sheet.freight.get(Route { origin: offer.place, destination: bid.place }) else return false
-  (hauled, hauled_weight) = (cost.amount.units, sheet.weight(cost.basis()))
+  cost =
+    factors.freight.get(Route { origin: offer.place, destination: bid.place }) else return false
+  (hauled, hauled_weight) = (cost.amount.units, factors.weight(cost.basis()))
   paid * asked_weight * hauled_weight
     >= (asked * hauled_weight + hauled * asked_weight) * paid_weight
 }
@@ -194,17 +197,17 @@ proof fn same_order(paid: Int, cost: Fraction, top: Int, bottom: Int) {
 }
 
 // `margin` works in the bid's terms. Working in the offer's gives the same answer.
-pub proof fn meets_in_offers_terms(sheet: RateSheet, bid: Ticket, offer: Ticket) {
-  require can_compare(sheet, bid, offer)
-  claim restate(sheet, :bid, bid.price, bid.place, offer.terms()) returns paid
-    and prices_meet(sheet, bid, offer)
+pub proof fn meets_in_offers_terms(factors: MonthFactors, bid: Ticket, offer: Ticket) {
+  require can_compare(factors, bid, offer)
+  claim restate(factors, :bid, bid.price, bid.place, offer.terms()) returns paid
+    and prices_meet(factors, bid, offer)
       == (offer.price.amount.units * paid.value.bottom() <= paid.value.top() * 10_000)
 
-  if restate(sheet, :bid, bid.price, bid.place, offer.terms()) returns paid {
+  if restate(factors, :bid, bid.price, bid.place, offer.terms()) returns paid {
     (paid_weight, asked_weight) =
-      (sheet.weight(bid.price.basis()), sheet.weight(offer.price.basis()))
+      (factors.weight(bid.price.basis()), factors.weight(offer.price.basis()))
     if paid.haul is some(haul) {
-      hauled_weight = sheet.weight(haul.cost.basis())
+      hauled_weight = factors.weight(haul.cost.basis())
       left = bid.price.amount.units * hauled_weight - haul.cost.amount.units * paid_weight
       same_order(
         offer.price.amount.units,

@@ -6,7 +6,7 @@ import ./figures
 import ./fraction { Fraction }
 import ./listings { Listing }
 import ./matching { are_opposed, prices_meet }
-import ./rate_sheet { RateSheet }
+import ./month_factors { MonthFactors }
 import ./viewpoint { Viewpoint }
 
 pub data Verdict { is_met: Bool, text: Text }
@@ -14,28 +14,28 @@ pub data Pair { bid: Listing, offer: Listing, verdict: Verdict }
 
 pub fn Pair.new(reader: Viewpoint, bid: Listing, offer: Listing) -> Pair {
   claim identical(result.bid, bid) and identical(result.offer, offer)
-  claim result.verdict.is_met == prices_meet(reader.sheet, bid.ticket, offer.ticket)
+  claim result.verdict.is_met == prices_meet(reader.factors, bid.ticket, offer.ticket)
 
-  verdict = Verdict(reader.sheet, bid.ticket, offer.ticket, reader.terms.basis())
+  verdict = Verdict(reader.factors, bid.ticket, offer.ticket, reader.terms.basis())
   Pair { bid, offer, verdict }
 }
 
-fn Verdict.new(sheet: RateSheet, bid: Ticket, offer: Ticket, wanted: Basis) -> Verdict {
-  claim result.is_met == prices_meet(sheet, bid, offer)
+fn Verdict.new(factors: MonthFactors, bid: Ticket, offer: Ticket, wanted: Basis) -> Verdict {
+  claim result.is_met == prices_meet(factors, bid, offer)
 
   // The words never contradict the flag.
   claim result.text.starts_with("Meets") == result.is_met
-  claim if matching.margin(sheet, bid, offer) fails lacked { result.text == lacked.label() }
+  claim if matching.margin(factors, bid, offer) fails lacked { result.text == lacked.label() }
 
-  margin = matching.margin(sheet, bid, offer) catch missing {
+  margin = matching.margin(factors, bid, offer) catch missing {
     return Verdict { is_met: false, text: missing.label() }
   }
 
   if margin.is_zero() { return Verdict { is_met: true, text: "Meets exactly" } }
 
   // A reader whose currency has no rate still gets the answer, in the bid's terms.
-  gap = figures.gap(sheet, sheet.convert(margin, bid.price.basis(), wanted), wanted) catch _ {
-    figures.gap(sheet, margin, bid.price.basis())
+  gap = figures.gap(factors, factors.convert(margin, bid.price.basis(), wanted), wanted) catch _ {
+    figures.gap(factors, margin, bid.price.basis())
   }
 
   is_met = not margin.is_negative()
@@ -53,10 +53,10 @@ pub fn Width.comes_before(self, other: Width) -> Bool {
   own.code < others.code
 }
 
-pub fn width_of(sheet: RateSheet, bid: Ticket, offer: Ticket) -> Width? {
-  margin = matching.margin(sheet, bid, offer) catch _ { return none }
-  per_kilogram = margin.scaled(Weight(1).units, (try sheet.units.get(bid.price.unit)).units)
-  per_dollar = sheet.per_dollar(bid.price.currency) catch _ {
+pub fn width_of(factors: MonthFactors, bid: Ticket, offer: Ticket) -> Width? {
+  margin = matching.margin(factors, bid, offer) catch _ { return none }
+  per_kilogram = margin.scaled(Weight(1).units, (try factors.units.get(bid.price.unit)).units)
+  per_dollar = factors.per_dollar(bid.price.currency) catch _ {
     return Width { per_kilogram, unrated: bid.price.currency }
   }
 
@@ -68,7 +68,7 @@ pub fn width_of(sheet: RateSheet, bid: Ticket, offer: Ticket) -> Width? {
 pub fn pairs_with(reader: Viewpoint, listing: Listing, others: [Listing]) -> List<Pair> {
   spec side = listing.ticket.side
   claim every pair in result {
-    identical(pair.on(side), listing) and pair.is_sound(reader.sheet)
+    identical(pair.on(side), listing) and pair.is_sound(reader.factors)
   }
 
   claim is_permutation(
@@ -79,11 +79,11 @@ pub fn pairs_with(reader: Viewpoint, listing: Listing, others: [Listing]) -> Lis
   var ranked = List<(Width, Pair)>(), unknown = List<Pair>()
   for at, other in others {
     invariant every entry in ranked {
-      identical(entry.1.on(side), listing) and entry.1.is_sound(reader.sheet)
+      identical(entry.1.on(side), listing) and entry.1.is_sound(reader.factors)
     }
 
     invariant every pair in unknown {
-      identical(pair.on(side), listing) and pair.is_sound(reader.sheet)
+      identical(pair.on(side), listing) and pair.is_sound(reader.factors)
     }
 
     invariant is_permutation(
@@ -104,7 +104,7 @@ pub fn pairs_with(reader: Viewpoint, listing: Listing, others: [Listing]) -> Lis
     // This step isn't needed, but the proof is slow without it.
     prove faces(listing.ticket, other.ticket) and identical(pair.on(side.opposite()), other)
 
-    match width_of(reader.sheet, pair.bid.ticket, pair.offer.ticket) {
+    match width_of(reader.factors, pair.bid.ticket, pair.offer.ticket) {
       some(width) => ranked.push((width, pair))
       none => unknown.push(pair)
     }
@@ -121,9 +121,9 @@ pub spec fn Pair.on(self, side: Side) -> Listing {
 }
 
 // It's a bid and an offer for one month, and is flagged just if their prices meet.
-pub spec fn Pair.is_sound(self, sheet: RateSheet) -> Bool {
+pub spec fn Pair.is_sound(self, factors: MonthFactors) -> Bool {
   are_opposed(@bid.ticket, @offer.ticket)
-    and @verdict.is_met == prices_meet(sheet, @bid.ticket, @offer.ticket)
+    and @verdict.is_met == prices_meet(factors, @bid.ticket, @offer.ticket)
 }
 
 pub spec fn faces(one: Ticket, other: Ticket) -> Bool {

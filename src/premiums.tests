@@ -8,7 +8,9 @@ import ./main { play, wait_until }
 import ./posts
 import ./testing/desks { desk_with_two_months, open_desk }
 import ./testing/page { all_gaps, bids, cards, offers, pair_gaps, preview_verdicts }
-import ./testing/samples { dollars_a_ton, inland_offer, july, june, may, port_bid, reais_a_ton, to_port }
+import ./testing/samples {
+  dollars_a_ton, inland_offer, july, june, may, port_bid, reais_a_ton, to_port,
+}
 import ./testing/saves { premium_edit, saved_premiums, set_fallback, set_premiums, set_rate }
 import ./testing/users { invited, signed_in }
 

@@ -6,7 +6,7 @@ import server/backend { Staff, Tx, User }
 import ../share/money { Currency, PerDollar, Quote, with_premium }
 import ../share/terms { Route }
 import ../share/ticket { month_label, open_month }
-import ./rate_sheet { RateSheet }
+import ./month_factors { MonthFactors }
 import ./state { ExchangeRate, Forwards, State }
 
 pub data ListedRate { key currency: Currency, per_dollar: PerDollar?, set_at: Moment? }
@@ -58,7 +58,7 @@ pub fn forwards_of(db: State, currency: Currency) -> Forwards {
 }
 
 // Returns the figures for one delivery month.
-pub fn sheet(db: State, month: YearMonth, now: Moment) -> RateSheet {
+pub fn factors_for(db: State, month: YearMonth, now: Moment) -> MonthFactors {
   // It has just the figures that are saved, and none that's another month's.
   claim result.month == month
   claim every currency: Currency {
@@ -84,7 +84,7 @@ pub fn sheet(db: State, month: YearMonth, now: Moment) -> RateSheet {
   }
 
   (freight, routes_with_own_cost) = costs_in(db, month, now)
-  RateSheet {
+  MonthFactors {
     month,
     exchange_rates: by_currency(currency => rate_in(db, currency, month, now)),
     units: db.units.all().to_map(),

@@ -5,7 +5,7 @@ import ../share/ticket { Ticket }
 import ./fraction { Fraction }
 import ./listings { Listing }
 import ./matching { are_opposed, can_compare, check_comparable }
-import ./rate_sheet { RateSheet }
+import ./month_factors { MonthFactors }
 import ./restating { restate }
 import ./viewpoint { Viewpoint }
 
@@ -15,19 +15,19 @@ pub fn marked(reader: Viewpoint, rows: [Listing], others: [Listing]) -> List<Lis
   claim has_right_marks(result, reader, others.map(row => row.ticket))
 
   tickets = others.map(row => row.ticket)
-  prices = tickets.map(said => exact_price(reader.sheet, reader.terms, said))
+  prices = tickets.map(said => exact_price(reader.factors, reader.terms, said))
   rows.map(row => Listing { ..row, not_compared: mark_for(reader, row.ticket, tickets, prices) })
 }
 
 fn mark_for(reader: Viewpoint, own: Ticket, others: [Ticket], prices: [Fraction?]) -> Text? {
   proved require prices.size == others.size
   proved require every at, other in others {
-    is_price_of(prices[at], reader.sheet, reader.terms, other)
+    is_price_of(prices[at], reader.factors, reader.terms, other)
   }
 
   claim is_right_mark(result, reader, own, others)
 
-  price = exact_price(reader.sheet, reader.terms, own)
+  price = exact_price(reader.factors, reader.terms, own)
   for at, other in others {
     invariant every earlier in 0..at { not are_suspect(reader, own, others[earlier]) }
 
@@ -50,13 +50,13 @@ fn reason_if_suspect(
   offer: Ticket,
   asked: Fraction?,
 ) -> Text? {
-  proved require is_price_of(paid, reader.sheet, reader.terms, bid)
-  proved require is_price_of(asked, reader.sheet, reader.terms, offer)
-  claim (result is not none) == is_suspect(reader.sheet, reader.terms, bid, offer)
-  claim if result is not none { result == lacked(reader.sheet, bid, offer) }
+  proved require is_price_of(paid, reader.factors, reader.terms, bid)
+  proved require is_price_of(asked, reader.factors, reader.terms, offer)
+  claim (result is not none) == is_suspect(reader.factors, reader.terms, bid, offer)
+  claim if result is not none { result == lacked(reader.factors, bid, offer) }
 
   if bid.side != :bid or offer.side != :offer or bid.month != offer.month { return none }
-  check_comparable(reader.sheet, bid, offer) catch missing {
+  check_comparable(reader.factors, bid, offer) catch missing {
     if seem_to_meet(paid, asked) { return missing.label() }
   }
 
@@ -64,10 +64,10 @@ fn reason_if_suspect(
 }
 
 // Returns none if the post is unconverted in these terms.
-pub fn exact_price(sheet: RateSheet, terms: Terms, said: Ticket) -> Fraction? {
-  claim is_price_of(result, sheet, terms, said)
+pub fn exact_price(factors: MonthFactors, terms: Terms, said: Ticket) -> Fraction? {
+  claim is_price_of(result, factors, terms, said)
 
-  restated = restate(sheet, said.side, said.price, said.place, terms) catch _ { return none }
+  restated = restate(factors, said.side, said.price, said.place, terms) catch _ { return none }
   restated.value
 }
 
@@ -77,32 +77,32 @@ pub fn seem_to_meet(bid: Fraction?, offer: Fraction?) -> Bool {
 
 // ## For claims
 
-spec fn is_price_of(price: Fraction?, sheet: RateSheet, terms: Terms, said: Ticket) -> Bool {
-  value = price else return restate(sheet, said.side, said.price, said.place, terms) fails _
-  restate(sheet, said.side, said.price, said.place, terms) returns restated
+spec fn is_price_of(price: Fraction?, factors: MonthFactors, terms: Terms, said: Ticket) -> Bool {
+  value = price else return restate(factors, said.side, said.price, said.place, terms) fails _
+  restate(factors, said.side, said.price, said.place, terms) returns restated
     and identical(restated.value, value)
 }
 
-spec fn is_suspect(sheet: RateSheet, terms: Terms, bid: Ticket, offer: Ticket) -> Bool {
+spec fn is_suspect(factors: MonthFactors, terms: Terms, bid: Ticket, offer: Ticket) -> Bool {
   opaque
 
   are_opposed(bid, offer)
-    and not can_compare(sheet, bid, offer)
-    and restate(sheet, bid.side, bid.price, bid.place, terms) returns paid
-    and restate(sheet, offer.side, offer.price, offer.place, terms) returns asked
+    and not can_compare(factors, bid, offer)
+    and restate(factors, bid.side, bid.price, bid.place, terms) returns paid
+    and restate(factors, offer.side, offer.price, offer.place, terms) returns asked
     and paid.value.top() * asked.value.bottom() >= asked.value.top() * paid.value.bottom()
 }
 
 // The same, whichever of the two is the bid.
 spec fn are_suspect(reader: Viewpoint, one: Ticket, other: Ticket) -> Bool {
   (bid, offer) = if one.side is :bid { (one, other) } else { (other, one) }
-  is_suspect(reader.sheet, reader.terms, bid, offer)
+  is_suspect(reader.factors, reader.terms, bid, offer)
 }
 
 // By the claims of `check_comparable` and `Verdict.new`, this is what their sheet says is missing.
-spec fn lacked(sheet: RateSheet, one: Ticket, other: Ticket) -> Text? {
+spec fn lacked(factors: MonthFactors, one: Ticket, other: Ticket) -> Text? {
   (bid, offer) = if one.side is :bid { (one, other) } else { (other, one) }
-  if check_comparable(sheet, bid, offer) fails missing { missing.label() } else { none }
+  if check_comparable(factors, bid, offer) fails missing { missing.label() } else { none }
 }
 
 // A post is marked just if it's in a suspect pair with one of `others`, and then for the first.
@@ -115,7 +115,7 @@ spec fn is_right_mark(mark: Text?, reader: Viewpoint, own: Ticket, others: [Tick
 
   any at, other in others {
     are_suspect(reader, own, other)
-      and mark == lacked(reader.sheet, own, other)
+      and mark == lacked(reader.factors, own, other)
       and every earlier in 0..at { not are_suspect(reader, own, others[earlier]) }
   }
 }

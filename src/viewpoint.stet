@@ -2,12 +2,12 @@
 import time { YearMonth }
 import server/backend { User }
 import ../share/terms { Terms }
-import ./rate_sheet { RateSheet }
+import ./month_factors { MonthFactors }
 import ./rates
 import ./reading
 import ./state { State }
 
-pub data Viewpoint { user_id: Text, terms: Terms, sheet: RateSheet, now: Moment }
+pub data Viewpoint { user_id: Text, terms: Terms, factors: MonthFactors, now: Moment }
 
 pub fn Viewpoint.new(
   db: State,
@@ -16,7 +16,7 @@ pub fn Viewpoint.new(
   month: YearMonth,
   now: Moment,
 ) -> Viewpoint {
-  Viewpoint { user_id: user.id, terms, sheet: rates.sheet(db, month, now), now }
+  Viewpoint { user_id: user.id, terms, factors: rates.factors_for(db, month, now), now }
 }
 
 // Returns none until the reader has chosen their terms.
@@ -29,7 +29,7 @@ pub fn viewpoint_of(db: State, user: User, month: YearMonth, now: Moment) -> Vie
   claim if result is some(reader) {
     chosen == reader.terms
       and reader.now == now
-      and identical(reader.sheet, rates.sheet(db, month, now))
+      and identical(reader.factors, rates.factors_for(db, month, now))
   }
 
   Viewpoint(db, user, try reading.terms_of(db, user.id), month, now)

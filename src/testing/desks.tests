@@ -8,7 +8,10 @@ import ../catalog
 import ../freight
 import ../posts
 import ../reading
-import ./samples { at_port, dollars_a_ton, for_a_day, inland, inland_offer, june, may, port_bid, reais_a_sack, reais_a_ton, to_port }
+import ./samples {
+  at_port, dollars_a_ton, for_a_day, inland, inland_offer, june, may, port_bid, reais_a_sack,
+  reais_a_ton, to_port,
+}
 import ./saves { set_rate }
 import ./users { invited_with_id, signed_in, trader }
 

@@ -2,7 +2,7 @@
 import ../../share/money { Amount, Currency, PerDollar, Quote }
 import ../../share/terms { Kilograms, Route, Side, Terms }
 import ../../share/ticket { Ticket }
-import ../rate_sheet { RateSheet }
+import ../month_factors { MonthFactors }
 import ./samples { may, port_bid }
 
 pub type DrawnUnit = sack | ton | bag
@@ -41,22 +41,22 @@ pub data DrawnDesk {
   back: DrawnQuote?,
 }
 
-pub fn DrawnDesk.sheet(self) -> RateSheet {
-  var sheet = RateSheet { month: may }
-  sheet.exchange_rates[:brl] = @real
+pub fn DrawnDesk.factors(self) -> MonthFactors {
+  var factors = MonthFactors { month: may }
+  factors.exchange_rates[:brl] = @real
   if @real_spot is some(spot) {
-    sheet.spots[:brl] = spot
-    sheet.premiums[:brl] = @real - spot
+    factors.spots[:brl] = spot
+    factors.premiums[:brl] = @real - spot
   }
 
-  if @guarani is some(rate) { sheet.exchange_rates[:pyg] = rate }
-  sheet.units["sack"] = 60
-  sheet.units["ton"] = 1000
-  sheet.units["bag"] = @bag
-  sheet.freight[Route { origin: "farm", destination: "harbor" }] = @down.quote()
+  if @guarani is some(rate) { factors.exchange_rates[:pyg] = rate }
+  factors.units["sack"] = 60
+  factors.units["ton"] = 1000
+  factors.units["bag"] = @bag
+  factors.freight[Route { origin: "farm", destination: "harbor" }] = @down.quote()
   if @back is some(cost) {
-    sheet.freight[Route { origin: "harbor", destination: "farm" }] = cost.quote()
+    factors.freight[Route { origin: "harbor", destination: "farm" }] = cost.quote()
   }
 
-  sheet
+  factors
 }

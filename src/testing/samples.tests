@@ -3,7 +3,7 @@ import time { YearMonth }
 import ../../share/money { Amount, Quote }
 import ../../share/terms { Route, Terms }
 import ../../share/ticket { Ticket }
-import ../rate_sheet { RateSheet }
+import ../month_factors { MonthFactors }
 
 pub const april = YearMonth { year: 2027, month: 4 }
 pub const may = YearMonth { year: 2027, month: 5 }
@@ -39,12 +39,12 @@ pub fn inland_offer(amount: Amount) -> Ticket {
 pub fn for_a_day(ticket: Ticket) -> Ticket { Ticket { ..ticket, expires_at: Clock.now() + 24h } }
 
 // The same figures as open_desk's.
-pub fn sample_sheet() -> RateSheet {
-  var sheet = RateSheet { month: may }
-  sheet.exchange_rates[:brl] = 5
-  sheet.units["sack"] = 60
-  sheet.units["ton"] = 1000
-  sheet.units["bushel"] = 27.2155422
-  sheet.freight[to_port] = reais_a_ton(400)
-  sheet
+pub fn sample_factors() -> MonthFactors {
+  var factors = MonthFactors { month: may }
+  factors.exchange_rates[:brl] = 5
+  factors.units["sack"] = 60
+  factors.units["ton"] = 1000
+  factors.units["bushel"] = 27.2155422
+  factors.freight[to_port] = reais_a_ton(400)
+  factors
 }

@@ -2,7 +2,9 @@
 // the page would, and returns its result or fails as it would there. `post_call` returns the whole
 // reply.
 import test_tabs { BrowserTab }
-import server/scenarios { Checkpoint, TestClient, anonymous, as_user, becomes_true, checkpoint, last_as_reply }
+import server/scenarios {
+  Checkpoint, TestClient, anonymous, as_user, becomes_true, checkpoint, last_as_reply,
+}
 import ../../share/terms { Terms }
 import ../account
 import ../people

@@ -1,11 +1,12 @@
-// The desk head's figures for one delivery month, and conversion between currencies and units.
+// The factors that one delivery month's prices are converted by: its exchange rates, unit sizes and
+// freight costs.
 import time { YearMonth }
 import ../share/money { Basis, Currency, Millionths, PerDollar, Quote }
 import ../share/terms { Kilograms, Route }
 import ../share/ticket { month_label }
 import ./fraction { Fraction }
 
-pub data RateSheet {
+pub data MonthFactors {
   month: YearMonth,
   exchange_rates: Map<Currency, PerDollar> = Map(),
   units: Map<Text, Kilograms> = Map(),
@@ -17,7 +18,7 @@ pub data RateSheet {
   routes_with_own_cost: Set<Route> = Set(),
 }
 
-// A figure that a conversion needs, and the sheet doesn't have.
+// A figure that a conversion needs, and the month doesn't have.
 pub type Missing =
   | exchange_rate(Currency)
   // There's a spot, which the month may not use.
@@ -36,7 +37,7 @@ pub fn Missing.label(self) -> Text {
   }
 }
 
-pub fn RateSheet.per_dollar(self, currency: Currency) -> PerDollar {
+pub fn MonthFactors.per_dollar(self, currency: Currency) -> PerDollar {
   if currency is :usd { return 1 }
   @exchange_rates.get(currency) else {
     if @spots.has(currency) { fail Missing.month_rate(currency, @month) }
@@ -44,11 +45,11 @@ pub fn RateSheet.per_dollar(self, currency: Currency) -> PerDollar {
   }
 }
 
-pub fn RateSheet.kilograms(self, unit: Str) -> Kilograms {
+pub fn MonthFactors.kilograms(self, unit: Str) -> Kilograms {
   @units.get(unit) else fail Missing.unit_size(unit)
 }
 
-pub fn RateSheet.convert(self, value: Fraction, from: Basis, to: Basis) -> Fraction {
+pub fn MonthFactors.convert(self, value: Fraction, from: Basis, to: Basis) -> Fraction {
   // It's refused just when a figure is missing, so none is ever guessed.
   claim succeeds == @can_convert(from, to)
   claim if fails missing { @lacks(missing) and missing.is_needed(from, to) }
@@ -64,19 +65,19 @@ pub fn RateSheet.convert(self, value: Fraction, from: Basis, to: Basis) -> Fract
 }
 
 // Fails as `convert` would, without doing its arithmetic.
-pub fn RateSheet.check_convertible(self, from: Basis, to: Basis) {
+pub fn MonthFactors.check_convertible(self, from: Basis, to: Basis) {
   _ = (@kilograms(to.unit), @kilograms(from.unit))
   if from.currency != to.currency { _ = (@per_dollar(to.currency), @per_dollar(from.currency)) }
 }
 
 // ## For claims
 
-pub spec fn RateSheet.can_convert(self, from: Basis, to: Basis) -> Bool {
+pub spec fn MonthFactors.can_convert(self, from: Basis, to: Basis) -> Bool {
   has_rates = @has_rate(from.currency) and @has_rate(to.currency)
   @units.has(from.unit) and @units.has(to.unit) and (from.currency == to.currency or has_rates)
 }
 
-pub spec fn RateSheet.lacks(self, figure: Missing) -> Bool {
+pub spec fn MonthFactors.lacks(self, figure: Missing) -> Bool {
   match figure {
     :exchange_rate(currency) => not @has_rate(currency) and not @spots.has(currency)
     :month_rate(currency, month) =>
@@ -98,13 +99,13 @@ pub spec fn Missing.is_needed(self, from: Basis, to: Basis) -> Bool {
   }
 }
 
-spec fn RateSheet.has_rate(self, currency: Currency) -> Bool {
+spec fn MonthFactors.has_rate(self, currency: Currency) -> Bool {
   currency is :usd or @exchange_rates.has(currency)
 }
 
 // What one dollar per kilogram comes to in this basis, times 10^13. A currency with no rate is only
 // ever compared with itself, so the 1 that stands for it cancels out.
-pub spec fn RateSheet.weight(self, basis: Basis) -> Int {
+pub spec fn MonthFactors.weight(self, basis: Basis) -> Int {
   claim result > 0
 
   rate = if basis.currency is :usd {
