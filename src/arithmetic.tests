@@ -159,14 +159,15 @@ fn expect_margin(reader: Viewpoint, bid: Ticket, offer: Ticket) {
 
 fn says(verdict: Str, margin: Running, decimals: Size) -> Bool {
   if margin.value.top.is_zero() { return verdict == "Meets exactly" }
-  gap = verdict.strip_prefix(if margin.value.top.negative { "Short by " } else { "Meets by " })
+  written = verdict.strip_prefix(if margin.value.top.negative { "Short by " } else { "Meets by " })
     else return false
   (size, least) = (margin.value.abs(), if decimals == 2 { "0.01" } else { "0.0001" })
   if size.compare(Ratio(least)) < 0 {
-    return gap.strip_prefix("less than ") is some(label) and figure_in(label, margin.basis) == least
+    return written.strip_prefix("less than ") is some(label)
+      and figure_in(label, margin.basis) == least
   }
 
-  size.rounds_to(figure_in(gap, margin.basis), decimals)
+  size.rounds_to(figure_in(written, margin.basis), decimals)
 }
 
 test "a pair's arithmetic ends in the margin on its flag" (

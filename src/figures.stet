@@ -39,10 +39,10 @@ pub fn rounded(factors: MonthFactors, value: Fraction, basis: Basis) -> Text {
   "{basis.currency.symbol} {value.rounded_text(precision_for(factors, basis.unit))}"
 }
 
-// Writes the size of a difference that isn't zero, so that it never looks like zero.
-pub fn gap(factors: MonthFactors, difference: Fraction, basis: Basis) -> Text {
+// Writes the size of a margin that isn't zero, so that it never looks like zero.
+pub fn margin_text(factors: MonthFactors, margin: Fraction, basis: Basis) -> Text {
   precision = precision_for(factors, basis.unit)
-  size = if difference.is_negative() { difference.scaled(-1, 1) } else { difference }
+  size = if margin.is_negative() { margin.scaled(-1, 1) } else { margin }
   least = Fraction(1).scaled(1, precision.scale)
   if size.is_below(least) {
     return "less than {basis.label(least.rounded_text(precision))}"

@@ -9,9 +9,9 @@ import ./matching { check_comparable }
 import ./month_factors { Missing, MonthFactors }
 import ./rates
 import ./reading
-import ./restating { restate }
+import ./restating { exact_price, restate }
 import ./state { database }
-import ./suspects { exact_price, seem_to_meet }
+import ./suspects { seem_to_meet }
 
 pub data Gap { key label: Text, post_count: Int }
 pub data PairGap { key label: Text, pair_count: Int }
@@ -46,13 +46,13 @@ fn terms_in_use() -> List<Terms> {
 fn find_gaps(
   by_month: Map<YearMonth, MonthFactors>,
   tickets: [Ticket],
-  readers: [Terms],
+  all_terms: [Terms],
 ) -> List<Gap> {
   var held_up = Map<Missing, Set<Size>>()
   for position, said in tickets {
     factors = by_month[said.month]
-    for reader in readers {
-      _ = restate(factors, said.side, said.price, said.place, reader) catch missing {
+    for terms in all_terms {
+      _ = restate(factors, said.side, said.price, said.place, terms) catch missing {
         _ = held_up.get_or_insert(missing, Set()).add(position)
       }
     }
@@ -67,9 +67,10 @@ fn find_gaps(
 fn find_pair_gaps(
   by_month: Map<YearMonth, MonthFactors>,
   tickets: [Ticket],
-  readers: [Terms],
+  all_terms: [Terms],
 ) -> List<PairGap> {
-  boards = readers.map(terms => tickets.map(said => exact_price(by_month[said.month], terms, said)))
+  boards =
+    all_terms.map(terms => tickets.map(said => exact_price(by_month[said.month], terms, said)))
   var counts = Map<Missing, Int>()
   for bid_at, bid in tickets {
     if bid.side != :bid { continue }

@@ -6,7 +6,7 @@ import ./access { SignedPost }
 import ./account
 import ./figures { Figure }
 import ./fraction { Fraction }
-import ./restating { restate }
+import ./restating { exact_price, restate }
 import ./state { State }
 import ./viewpoint { Viewpoint }
 
@@ -34,10 +34,6 @@ pub fn Listing.new(db: State, reader: Viewpoint, signed: SignedPost) -> Listing 
   }
 }
 
-fn value_of(reader: Viewpoint, ticket: Ticket) -> Fraction {
-  restate(reader.factors, ticket.side, ticket.price, ticket.place, reader.terms).value
-}
-
 pub fn figure_of(reader: Viewpoint, ticket: Ticket) -> Figure {
   spec restated = restate(reader.factors, ticket.side, ticket.price, ticket.place, reader.terms)
   claim if restated returns exact {
@@ -46,8 +42,12 @@ pub fn figure_of(reader: Viewpoint, ticket: Ticket) -> Figure {
 
   claim if restated fails missing { result == :unconverted(missing.label()) }
 
-  value = value_of(reader, ticket) catch missing { return :unconverted(missing.label()) }
-  :converted(figures.rounded(reader.factors, value, reader.terms.basis()))
+  Viewpoint { factors, terms, .. } = reader
+  price = restate(factors, ticket.side, ticket.price, ticket.place, terms) catch missing {
+    return :unconverted(missing.label())
+  }
+
+  :converted(figures.rounded(factors, price.value, terms.basis()))
 }
 
 // Puts one side's posts in order of their exact prices, with the highest bid or the lowest offer
@@ -63,7 +63,10 @@ pub fn best_first(reader: Viewpoint, side: Side, listed: [Listing]) -> List<List
     )
 
     if listing.ticket.side != side { continue }
-    ranked.push((value_of(reader, listing.ticket), listing)) catch _ { unconverted.push(listing) }
+    match exact_price(reader.factors, reader.terms, listing.ticket) {
+      some(price) => ranked.push((price, listing))
+      none => unconverted.push(listing)
+    }
   }
 
   ranked.sort_with((a, b) => if side is :bid { b.0.is_below(a.0) } else { a.0.is_below(b.0) })

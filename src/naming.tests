@@ -1,11 +1,15 @@
 import ./state { UserName }
 
-const gaps: [Str] = [" ", "  ", "\t", "\n", "\u{a0}", "\u{2009}", " \u{200b} "]
+const spaces: [Str] = [" ", "  ", "\t", "\n", "\u{a0}", "\u{2009}", " \u{200b} "]
 const unseen: [Str] = ["", "\u{ad}", "\u{200b}", "\u{200d}", "\u{2060}", "\u{fe0f}", "\u{feff}"]
 
 test "no spacing or invisible character makes a name a new one" {
-  (gap, mark) = (gaps[each(0..gaps.size)], unseen[each(0..unseen.size)])
-  for disguised in ["São{gap}Lu{mark}ís", "{gap}{mark}SÃO LUÍS", "Sa{mark}\u{303}o Luís{gap}"] {
+  (space, mark) = (spaces[each(0..spaces.size)], unseen[each(0..unseen.size)])
+  for disguised in [
+    "São{space}Lu{mark}ís",
+    "{space}{mark}SÃO LUÍS",
+    "Sa{mark}\u{303}o Luís{space}",
+  ] {
     expect namesake(disguised, ["Santos", "São Luís"]) == "São Luís"
   }
 }

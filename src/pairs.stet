@@ -2,7 +2,7 @@
 import ../share/money { Basis, Currency, Millionths }
 import ../share/terms { Side, Weight }
 import ../share/ticket { Ticket }
-import ./figures
+import ./figures { margin_text }
 import ./fraction { Fraction }
 import ./listings { Listing }
 import ./matching { are_opposed, prices_meet }
@@ -34,12 +34,13 @@ fn Verdict.new(factors: MonthFactors, bid: Ticket, offer: Ticket, wanted: Basis)
   if margin.is_zero() { return Verdict { is_met: true, text: "Meets exactly" } }
 
   // A reader whose currency has no rate still gets the answer, in the bid's terms.
-  gap = figures.gap(factors, factors.convert(margin, bid.price.basis(), wanted), wanted) catch _ {
-    figures.gap(factors, margin, bid.price.basis())
+  basis = bid.price.basis()
+  size = margin_text(factors, factors.convert(margin, basis, wanted), wanted) catch _ {
+    margin_text(factors, margin, basis)
   }
 
   is_met = not margin.is_negative()
-  Verdict { is_met, text: if is_met { "Meets by {gap}" } else { "Short by {gap}" } }
+  Verdict { is_met, text: if is_met { "Meets by {size}" } else { "Short by {size}" } }
 }
 
 // What pairs are ranked by, so that everyone gets the same order. It's never shown. The margin is

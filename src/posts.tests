@@ -107,8 +107,8 @@ fn start_offer(tab: BrowserTab, price: Str) {
   tab.type("Month", "May 2027")
 }
 
-fn offers_of(reader: TestClient) -> List<Ticket> {
-  books = reader.send(Server.board.current())?.books else []
+fn offers_of(client: TestClient) -> List<Ticket> {
+  books = client.send(Server.board.current())?.books else []
   books.flat_map(book => book.offers.map(listing => listing.ticket))
 }
 

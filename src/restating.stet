@@ -1,6 +1,7 @@
 // Restates a posted price in a reader's currency and unit, at their delivery point.
 import ../share/money { Quote }
 import ../share/terms { Route, Side, Terms }
+import ../share/ticket { Ticket }
 import ./fraction { Fraction }
 import ./month_factors { Missing, MonthFactors }
 
@@ -15,26 +16,26 @@ pub fn restate(
   side: Side,
   price: Quote,
   place: Str,
-  reader: Terms,
+  terms: Terms,
 ) -> Restated {
   spec posted = factors.weight(price.basis())
-  spec wanted = factors.weight(reader.basis())
+  spec wanted = factors.weight(terms.basis())
 
   // A price is converted just when the month has the figures for it.
-  claim succeeds == can_restate(factors, side, price, place, reader)
+  claim succeeds == can_restate(factors, side, price, place, terms)
   claim if succeeds and result.haul is some(used) {
-    factors.can_convert(used.cost.basis(), reader.basis())
+    factors.can_convert(used.cost.basis(), terms.basis())
   }
 
   // Otherwise, the figure that's named is one that this price needs and the month doesn't have.
   claim if fails missing {
-    factors.lacks(missing) and needs(factors, side, price, place, reader, missing)
+    factors.lacks(missing) and needs(factors, side, price, place, terms, missing)
   }
 
   // Freight is counted just when the places differ, and is what the month has for that route.
-  claim if succeeds { (result.haul is none) == (place == reader.place) }
+  claim if succeeds { (result.haul is none) == (place == terms.place) }
   claim if succeeds and result.haul is some(used) {
-    (start, end) = if used.is_added { (place, reader.place[..]) } else { (reader.place[..], place) }
+    (start, end) = if used.is_added { (place, terms.place[..]) } else { (terms.place[..], place) }
     used.route.origin == start
       and used.route.destination == end
       and factors.freight.get(used.route) == used.cost
@@ -58,13 +59,21 @@ pub fn restate(
       == (price.amount.units * hauled + cost * posted) * result.value.bottom() * wanted
   }
 
-  converted = factors.convert(Fraction(price.amount), price.basis(), reader.basis())
-  if place == reader.place { return Restated { value: converted, haul: none } }
+  converted = factors.convert(Fraction(price.amount), price.basis(), terms.basis())
+  if place == terms.place { return Restated { value: converted, haul: none } }
 
-  haul = haul_between(factors, side, place, reader.place)
-  freight = factors.convert(Fraction(haul.cost.amount), haul.cost.basis(), reader.basis())
+  haul = haul_between(factors, side, place, terms.place)
+  freight = factors.convert(Fraction(haul.cost.amount), haul.cost.basis(), terms.basis())
   value = if haul.is_added { converted.plus(freight) } else { converted.minus(freight) }
   Restated { value, haul }
+}
+
+// Returns none if the post is unconverted in these terms.
+pub fn exact_price(factors: MonthFactors, terms: Terms, said: Ticket) -> Fraction? {
+  claim is_price_of(result, factors, terms, said)
+
+  restated = restate(factors, said.side, said.price, said.place, terms) catch _ { return none }
+  restated.value
 }
 
 // If both ways are priced, this picks the one that the reader would pay for. They'd bring an
@@ -87,16 +96,27 @@ fn haul_between(factors: MonthFactors, side: Side, place: Str, home: Str) -> Hau
 
 // ## For claims
 
+pub spec fn is_price_of(
+  price: Fraction?,
+  factors: MonthFactors,
+  terms: Terms,
+  said: Ticket,
+) -> Bool {
+  value = price else return restate(factors, said.side, said.price, said.place, terms) fails _
+  restate(factors, said.side, said.price, said.place, terms) returns restated
+    and identical(restated.value, value)
+}
+
 spec fn can_restate(
   factors: MonthFactors,
   side: Side,
   price: Quote,
   place: Str,
-  reader: Terms,
+  terms: Terms,
 ) -> Bool {
-  can_haul = freight_for(factors, side, place, reader.place) is some(cost)
-    and factors.can_convert(cost.basis(), reader.basis())
-  factors.can_convert(price.basis(), reader.basis()) and (place == reader.place or can_haul)
+  can_haul = freight_for(factors, side, place, terms.place) is some(cost)
+    and factors.can_convert(cost.basis(), terms.basis())
+  factors.can_convert(price.basis(), terms.basis()) and (place == terms.place or can_haul)
 }
 
 // Whether this figure goes into the price, or into its freight.
@@ -105,16 +125,15 @@ spec fn needs(
   side: Side,
   price: Quote,
   place: Str,
-  reader: Terms,
+  terms: Terms,
   figure: Missing,
 ) -> Bool {
-  if figure.is_needed(price.basis(), reader.basis()) { return true }
-  if place == reader.place { return false }
-  match freight_for(factors, side, place, reader.place) {
-    some(cost) => figure.is_needed(cost.basis(), reader.basis())
+  if figure.is_needed(price.basis(), terms.basis()) { return true }
+  if place == terms.place { return false }
+  match freight_for(factors, side, place, terms.place) {
+    some(cost) => figure.is_needed(cost.basis(), terms.basis())
     none => figure is :either_freight(first, second)
-      and ((first == place and second == reader.place)
-        or (first == reader.place and second == place))
+      and ((first == place and second == terms.place) or (first == terms.place and second == place))
   }
 }
 

@@ -3,8 +3,8 @@ import ./testing/samples {
   at_port, dollars_a_ton, from_port, inland, reais_a_sack, reais_a_ton, sample_factors, to_port,
 }
 
-fn figure(factors: MonthFactors, side: Side, price: Quote, place: Str, reader: Terms) -> Text {
-  restate(factors, side, price, place, reader).value.exact_text() catch missing { missing.label() }
+fn figure(factors: MonthFactors, side: Side, price: Quote, place: Str, terms: Terms) -> Text {
+  restate(factors, side, price, place, terms).value.exact_text() catch missing { missing.label() }
 }
 
 test "a price gains the freight toward the port, and loses it inland" {
@@ -56,11 +56,11 @@ test "a post reads as it was written to someone in its own terms" (
   currency: Currency,
   side: Side,
 ) {
-  (price, reader) = (
+  (price, terms) = (
     Quote { amount, currency, unit: "bushel" },
     Terms { currency, unit: "bushel", place: "Santos" },
   )
-  expect restate(sample_factors(), side, price, "Santos", reader).value
+  expect restate(sample_factors(), side, price, "Santos", terms).value
     .minus(Fraction(amount))
     .is_zero()
 }

@@ -227,9 +227,9 @@ fn posts_are_only_withdrawn(before: State, after: State) -> Bool {
   after.posts.all_changes(before.posts, (_, old_row, new_row) => {
     previous = old_row else return true
     current = new_row else return false
-    reader = private_rows.read_as(previous.owner)
-    previous.read(reader) is some(was)
-      and current.read(reader) == Post { ..was, is_withdrawn: true }
+    author = private_rows.read_as(previous.owner)
+    previous.read(author) is some(was)
+      and current.read(author) == Post { ..was, is_withdrawn: true }
   })
 }
 

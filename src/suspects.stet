@@ -6,7 +6,7 @@ import ./fraction { Fraction }
 import ./listings { Listing }
 import ./matching { are_opposed, can_compare, check_comparable }
 import ./month_factors { MonthFactors }
-import ./restating { restate }
+import ./restating { exact_price, is_price_of, restate }
 import ./viewpoint { Viewpoint }
 
 // Marks each row that's in a suspect pair with one of `others`, which are its month's other side.
@@ -63,25 +63,11 @@ fn reason_if_suspect(
   none
 }
 
-// Returns none if the post is unconverted in these terms.
-pub fn exact_price(factors: MonthFactors, terms: Terms, said: Ticket) -> Fraction? {
-  claim is_price_of(result, factors, terms, said)
-
-  restated = restate(factors, said.side, said.price, said.place, terms) catch _ { return none }
-  restated.value
-}
-
 pub fn seem_to_meet(bid: Fraction?, offer: Fraction?) -> Bool {
   bid is some(paid) and offer is some(asked) and not paid.is_below(asked)
 }
 
 // ## For claims
-
-spec fn is_price_of(price: Fraction?, factors: MonthFactors, terms: Terms, said: Ticket) -> Bool {
-  value = price else return restate(factors, said.side, said.price, said.place, terms) fails _
-  restate(factors, said.side, said.price, said.place, terms) returns restated
-    and identical(restated.value, value)
-}
 
 spec fn is_suspect(factors: MonthFactors, terms: Terms, bid: Ticket, offer: Ticket) -> Bool {
   opaque

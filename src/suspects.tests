@@ -69,9 +69,9 @@ test "a head hears of a pair that's suspect for a colleague, until they're disab
   play(() => {
     desk = desk_with_rio_verde()
     _ = desk.bo.send(Server.posts.add(rio_verde_bid(126)))
-    for reader in [desk.head, desk.ana] {
-      reader.send(Server.reading.choose(inland))
-      tab = reader.open_tab("/")
+    for client in [desk.head, desk.ana] {
+      client.send(Server.reading.choose(inland))
+      tab = client.open_tab("/")
       expect tab.texts(css(".price")) == ["Unconverted", "R$ 105.00"] and marks(tab).is_empty()
     }
 

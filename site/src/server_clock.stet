@@ -2,14 +2,14 @@
 import locale
 import ../../src/clock
 
-data Reading { told: Moment, heard_at: MonotonicTime }
+data HeardTime { told: Moment, heard_at: MonotonicTime }
 
-fn Reading.at(self, instant: MonotonicTime) -> Moment { @told + (instant - @heard_at) }
+fn HeardTime.at(self, instant: MonotonicTime) -> Moment { @told + (instant - @heard_at) }
 
 // A reply may be this late, so one that's behind by no more doesn't set the clock back.
 const usual_delay = 10s
 
-var latest: Reading? = none
+var latest: HeardTime? = none
 
 // For views, which can't call `now`.
 var last_tick: Moment? = none
@@ -21,12 +21,12 @@ pub view ClockWatch(told: Moment) {
 
     heard_at = Clock.monotonic()
     expected = @latest?.at(heard_at) else told
-    @latest = Reading {
+    @latest = HeardTime {
       told: if 0s < expected - told <= usual_delay { expected } else { told },
       heard_at,
     }
 
-    // An outage stops the readings, but not the clock.
+    // The page hears nothing in an outage, but its clock goes on.
     loop {
       @last_tick = now()
       await sleep(5s)
@@ -34,16 +34,16 @@ pub view ClockWatch(told: Moment) {
   }
 }
 
-fn reading() -> Reading { @latest else panic("the layout has had the time") }
+fn last_heard() -> HeardTime { @latest else panic("the layout has had the time") }
 
-pub fn now() -> Moment { reading().at(Clock.monotonic()) }
+pub fn now() -> Moment { last_heard().at(Clock.monotonic()) }
 
 // Waits until the server next gives its time, and returns how far `now` was behind that. It can be
 // hours, since a device may not count the time that it was asleep.
 pub fn next_correction() -> Duration {
-  earlier = reading()
+  earlier = last_heard()
   await until @latest != earlier
-  later = reading()
+  later = last_heard()
   later.told - earlier.at(later.heard_at)
 }
 

@@ -188,8 +188,8 @@ fn save_as(head: TestClient, is_usual: Bool, cost: Quote) {
   if is_usual { set_usual_cost(head, cost) } else { set_costs(head, [(may, cost)]) }
 }
 
-fn saved(reader: TestClient, is_usual: Bool) -> Quote? {
-  if is_usual { usual_cost(reader) } else { saved_costs(reader).first()?.1 }
+fn saved(client: TestClient, is_usual: Bool) -> Quote? {
+  if is_usual { usual_cost(client) } else { saved_costs(client).first()?.1 }
 }
 
 fn as_cost(shown: [Text]) -> Quote? {

@@ -27,8 +27,8 @@ pub fn set_fallback(head: TestClient, currency: Currency, fallback: Fallback) {
   _ = head.send(Server.premiums.set(currency, Edit.of(seen, PremiumForm { ..seen, fallback })))
 }
 
-pub fn saved_premiums(reader: TestClient) -> List<(YearMonth, Millionths)> {
-  reader.send(Server.premiums.form_for(:brl)).months
+pub fn saved_premiums(client: TestClient) -> List<(YearMonth, Millionths)> {
+  client.send(Server.premiums.form_for(:brl)).months
     .filter_map(entry => some((entry.month, try entry.premium)))
 }
 
@@ -49,8 +49,8 @@ pub fn set_usual_cost(head: TestClient, cost: Quote) {
   _ = head.send(Server.freight.set_cost(to_port, usual_edit(usual_cost(head), cost)))
 }
 
-pub fn usual_cost(reader: TestClient) -> Quote {
-  priced = reader.send(Server.freight.list()).first_where(it => it.route == to_port)
+pub fn usual_cost(client: TestClient) -> Quote {
+  priced = client.send(Server.freight.list()).first_where(it => it.route == to_port)
   priced?.cost else panic("the route is priced")
 }
 
@@ -62,13 +62,13 @@ pub fn set_costs(head: TestClient, changes: [(YearMonth, Quote?)]) {
   _ = head.send(Server.freight.set_months(to_port, cost_edit(port_form(head), changes)))
 }
 
-pub fn saved_costs(reader: TestClient) -> List<(YearMonth, Quote)> {
-  reader.send(Server.freight.list())
+pub fn saved_costs(client: TestClient) -> List<(YearMonth, Quote)> {
+  client.send(Server.freight.list())
     .flat_map(priced => priced.months.map(it => (it.month, it.cost)))
 }
 
-pub fn port_form(reader: TestClient) -> CostForm {
-  reader.send(Server.freight.form_for(to_port)) else panic("the route is priced")
+pub fn port_form(client: TestClient) -> CostForm {
+  client.send(Server.freight.form_for(to_port)) else panic("the route is priced")
 }
 
 // Returns the edit that changes these months, and adds any that the form doesn't have.
