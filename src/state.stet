@@ -101,62 +101,65 @@ pub State is saved_state.Stored {
   // This runs after every change, whichever mutation or job made it. If a rule is broken, nothing
   // is saved. Those that say `keeps_rule` are also proved never to be broken.
   fn rules(before: State, after: State, edit tx: saved_state.Tx) {
+    // A new table won't compile until it's listed here, which is the time to give it a rule.
     State {
-      names,
-      preferences,
-      exchange_rates,
-      forwards,
-      units,
-      places,
-      invitations,
-      freight,
-      posts,
+      names: _,
+      preferences: _,
+      invitations: _,
+      exchange_rates: _,
+      forwards: _,
+      units: _,
+      places: _,
+      freight: _,
+      posts: _,
     } = after
 
     is_head = tx.role >= Role.head.rank()
 
-    only_own_name = names.all_changes(before.names, (member_id, _, _) => member_id == tx.user_id)
-    tx.guard_rule("only a desk head can set someone else's name", only_own_name or is_head)
+    // ## People and names
+
+    tx.guard_rule(
+      "only a desk head can set someone else's name",
+      is_head or only_own_name_changes(before, after, tx.user_id),
+    )
+
     tx.guard_rule("a new name can be told from the others", new_names_are_distinct(before, after))
 
-    // This reads every row, since a change to an account can break it without touching one.
-    senders_are_heads = invitations.all().values().all(pending => {
-      tx.members.get(pending.sender_id) is some(sender)
-        and not sender.disabled
-        and sender.role >= Role.head.rank()
-    })
+    tx.guard_rule("an invitation's sender is still a desk head", senders_are_heads(after, tx))
 
-    tx.guard_rule("an invitation's sender is still a desk head", senders_are_heads)
-
-    only_own_terms = preferences.all_changes(before.preferences, (id, _, _) => id == tx.user_id)
-    kept_terms = tx.keeps_rule("nobody changes someone else's terms", only_own_terms)
+    kept_terms = tx.keeps_rule(
+      "nobody changes someone else's terms",
+      only_own_terms_change(before, after, tx.user_id),
+    )
     proved require kept_terms
 
-    same_rates = exchange_rates.all_changes(before.exchange_rates, (_, _, _) => false)
-      and forwards.all_changes(before.forwards, (_, _, _) => false)
-      and units.all_changes(before.units, (_, _, _) => false)
-      and places.all_changes(before.places, (_, _, _) => false)
-      and freight.all_changes(before.freight, (_, _, _) => false)
-    kept_rates = tx.keeps_rule("only a desk head keeps the rates", same_rates or is_head)
+    // ## Rates
+
+    kept_rates = tx.keeps_rule(
+      "only a desk head keeps the rates",
+      is_head or rates_are_unchanged(before, after),
+    )
     proved require kept_rates
 
-    rates_in_range = exchange_rates.all_changes(
-      before.exchange_rates,
-      (code, _, _) => after.first_bad_month(code) is none,
-    ) and forwards.all_changes(before.forwards, (code, _, _) => after.first_bad_month(code) is none)
-    kept_range =
-      tx.keeps_rule("every month's rate is above 0 and at most 1,000,000", rates_in_range)
+    kept_range = tx.keeps_rule(
+      "every month's rate is above 0 and at most 1,000,000",
+      month_rates_are_in_range(before, after),
+    )
     proved require kept_range
 
     tx.guard_rule(
       "a route names a unit and places that the desk has",
       routes_are_known(before, after),
     )
+
     tx.guard_rule("a unit or a place that's in use stays", used_names_stay(before, after))
 
-    only_own_posts = posts.all_old_rows(before.posts, row => row.owner == tx.user_id)
-      and posts.all_new_values(before.posts, row => row.owner, owner => owner == tx.user_id)
-    kept_authors = tx.keeps_rule("only its author can make or withdraw a post", only_own_posts)
+    // ## Posts
+
+    kept_authors = tx.keeps_rule(
+      "only its author can make or withdraw a post",
+      only_own_posts_change(before, after, tx.user_id),
+    )
     proved require kept_authors
 
     kept_posts = tx.keeps_rule(
@@ -187,6 +190,12 @@ pub fn State.first_bad_month(self, code: Str) -> YearMonth? {
   premiums.keys().filter(month => with_premium(spot, premiums[month].figure) is none).min()
 }
 
+// ## What each rule tests, in the same order
+
+fn only_own_name_changes(before: State, after: State, user_id: Str) -> Bool {
+  after.names.all_changes(before.names, (id, _, _) => id == user_id)
+}
+
 fn new_names_are_distinct(before: State, after: State) -> Bool {
   State { names, units, places, .. } = after
   names.all_new_values(before.names, name => name, name => is_distinct(name, names.all().values()))
@@ -196,6 +205,35 @@ fn new_names_are_distinct(before: State, after: State) -> Bool {
     and places.all_changes(before.places, (name, old_row, _) => {
       old_row is not none or is_distinct(name, places.all().keys())
     })
+}
+
+// This reads every row, since a change to an account can break it without touching one.
+fn senders_are_heads(after: State, tx: saved_state.Tx) -> Bool {
+  after.invitations.all().values().all(pending => {
+    tx.members.get(pending.sender_id) is some(sender)
+      and not sender.disabled
+      and sender.role >= Role.head.rank()
+  })
+}
+
+fn only_own_terms_change(before: State, after: State, user_id: Str) -> Bool {
+  after.preferences.all_changes(before.preferences, (id, _, _) => id == user_id)
+}
+
+fn rates_are_unchanged(before: State, after: State) -> Bool {
+  after.exchange_rates.all_changes(before.exchange_rates, (_, _, _) => false)
+    and after.forwards.all_changes(before.forwards, (_, _, _) => false)
+    and after.units.all_changes(before.units, (_, _, _) => false)
+    and after.places.all_changes(before.places, (_, _, _) => false)
+    and after.freight.all_changes(before.freight, (_, _, _) => false)
+}
+
+fn month_rates_are_in_range(before: State, after: State) -> Bool {
+  State { exchange_rates, forwards, .. } = after
+  exchange_rates.all_changes(
+    before.exchange_rates,
+    (code, _, _) => after.first_bad_month(code) is none,
+  ) and forwards.all_changes(before.forwards, (code, _, _) => after.first_bad_month(code) is none)
 }
 
 fn routes_are_known(before: State, after: State) -> Bool {
@@ -221,6 +259,11 @@ fn used_names_stay(before: State, after: State) -> Bool {
   })
 
   units_stay and places_stay
+}
+
+fn only_own_posts_change(before: State, after: State, user_id: Str) -> Bool {
+  after.posts.all_old_rows(before.posts, row => row.owner == user_id)
+    and after.posts.all_new_values(before.posts, row => row.owner, owner => owner == user_id)
 }
 
 fn posts_are_only_withdrawn(before: State, after: State) -> Bool {
