@@ -22,15 +22,20 @@ td dialog { text-align: start; white-space: normal }
 
 /* A name may be 100 letters with no space. It wraps or is shortened, and a price only ever wraps. */
 .account-link .wide-only { max-width: min(16rem, 12vw); overflow: hidden; text-overflow: ellipsis; white-space: nowrap }
-body, td dialog { overflow-wrap: anywhere }
-.trader .badge, .list .number, .month-tabs b { white-space: normal }
+.trader .badge, .list .number, .month-tabs b, .posted, .posted + small, .cost, .place, .month-summary span { white-space: normal }
 .list > li > div { min-width: 5rem }
 .list .number { flex: 0 1 auto; text-align: end }
-
-/* A table would squeeze any column that can break a word, so only its names and prices may. */
-table { overflow-wrap: normal }
-.posted, .posted + small, .cost, .place, .month-summary span { white-space: normal; overflow-wrap: anywhere }
 .place { min-width: 5.5rem }
+
+/* Where a word may break. It's inherited, so nothing else in this file has to set it.
+   That's everywhere but in a table, which would squeeze any column that can break a word. There it's
+   only the names and prices, a row's dialogs, and the cells whose columns have fixed widths. */
+table { overflow-wrap: normal }
+body, .posted, .posted + small, .cost, .place, .month-summary span, td dialog, .book-side :is(th, td) { overflow-wrap: anywhere }
+
+@media (max-width: 40rem) {
+  .month-list :is(th, td) { overflow-wrap: anywhere }
+}
 
 .sign-in { width: 100%; max-width: 24rem; margin-inline: auto }
 .signed-out { visibility: hidden }
@@ -51,8 +56,8 @@ dialog.months form p { margin-bottom: 0 }
 .month-fields .field-error { grid-column: 1 / -1; order: 1 }
 .premium-entry { display: grid; grid-template-columns: minmax(0, 3fr) minmax(0, 1fr); column-gap: 0.5rem; align-items: center }
 .cost-fields { display: grid; grid-template-columns: minmax(0, 1fr) 5rem 6rem; gap: 0.375rem; align-items: end }
-.their-cost { margin-block: 0.375rem 0; padding: 0.25rem 0.5rem; border-radius: var(--radius); background: var(--warning-soft); overflow-wrap: anywhere }
-.outcome { text-align: end; overflow-wrap: anywhere; color: var(--muted-foreground); font-variant-numeric: tabular-nums }
+.their-cost { margin-block: 0.375rem 0; padding: 0.25rem 0.5rem; border-radius: var(--radius); background: var(--warning-soft) }
+.outcome { text-align: end; color: var(--muted-foreground); font-variant-numeric: tabular-nums }
 .outcome b { color: var(--foreground) }
 
 /* The board. Bids are green and offers are rust, wherever they show. */
@@ -91,7 +96,7 @@ dialog.ticket { width: 34rem }
 .book-side table { table-layout: fixed; font-variant-numeric: tabular-nums }
 .book-side th { background: color-mix(in oklab, var(--side) 9%, var(--background)) }
 .book-side th:first-child { width: 40%; color: var(--side) }
-.book-side :is(th, td) { padding-inline: 0.75rem 0.25rem; white-space: normal; overflow-wrap: anywhere }
+.book-side :is(th, td) { padding-inline: 0.75rem 0.25rem; white-space: normal }
 .author-buttons { justify-content: end }
 .what b { color: var(--side) }
 :is(.book-side, .my-posts) small { display: block; color: var(--muted-foreground) }
@@ -117,7 +122,7 @@ a.pair:hover { border-color: var(--input) }
 .pair a:hover { text-decoration: underline }
 div.pair > strong { margin-bottom: 0.25rem; font-size: 1.375rem }
 .pair strong { display: flex; align-items: center; gap: 0.375rem }
-.party { display: grid; grid-template-columns: 2.75rem minmax(0, 1fr); overflow-wrap: anywhere }
+.party { display: grid; grid-template-columns: 2.75rem minmax(0, 1fr) }
 .party b { color: var(--side) }
 .party small { color: var(--muted-foreground) }
 
@@ -134,7 +139,7 @@ dialog.board-sheet { width: 32rem; max-width: 100vw }
 .headline p { color: var(--muted-foreground) }
 .headline strong { display: block; font-size: 2rem; line-height: 1.2; color: var(--side) }
 .counter { display: grid; justify-items: start; gap: 0.375rem }
-.facts { display: grid; grid-template-columns: 6rem minmax(0, 1fr); gap: 0.375rem 1rem; align-items: baseline; overflow-wrap: anywhere }
+.facts { display: grid; grid-template-columns: 6rem minmax(0, 1fr); gap: 0.375rem 1rem; align-items: baseline }
 .facts dt { color: var(--muted-foreground) }
 .facts dd { margin: 0 }
 
@@ -142,7 +147,7 @@ dialog.board-sheet { width: 32rem; max-width: 100vw }
 .working h4 { margin: 0.875rem 0 0.125rem; font-size: 0.8125rem; color: var(--primary-text) }
 .line { display: flex; justify-content: space-between; align-items: baseline; gap: 1rem; margin: 0; padding-block: 0.25rem; font-variant-numeric: tabular-nums }
 .line small { font-weight: 400; display: inline-block; color: var(--muted-foreground) }
-.line b { flex: none; max-width: 65%; overflow-wrap: anywhere; font-weight: 400; text-align: end }
+.line b { flex: none; max-width: 65%; font-weight: 400; text-align: end }
 .source { margin: -0.25rem 0 0.25rem; font-size: 0.8125rem; font-weight: 400; color: var(--muted-foreground) }
 .answer { margin-top: 0.5rem; padding-top: 0.375rem; border-top: 3px double var(--input) }
 .answer, .answer b { font-weight: 600 }
@@ -154,7 +159,7 @@ dialog.board-sheet { width: 32rem; max-width: 100vw }
 @media (max-width: 40rem) {
   .month-list table { font-size: 0.8125rem }
   .month-list tr { display: grid; grid-template-columns: 6.5rem minmax(0, 1fr); padding-block: 0.375rem; border-bottom: 1px solid var(--border) }
-  .month-list :is(th, td) { height: auto; padding: 0 0.25rem; border: 0; box-shadow: none; white-space: normal; overflow-wrap: anywhere }
+  .month-list :is(th, td) { height: auto; padding: 0 0.25rem; border: 0; box-shadow: none; white-space: normal }
   .month-list :is(th, td):last-child { grid-area: 2 / 1; color: var(--muted-foreground) }
   .month-fields { row-gap: 0.875rem }
   .month-fields label { grid-column: 1 / -1; grid-template-columns: 7rem minmax(0, 1fr) }
