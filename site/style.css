@@ -126,12 +126,14 @@ div.pair > strong { margin-bottom: 0.25rem; font-size: 1.375rem }
 .party b { color: var(--side) }
 .party small { color: var(--muted-foreground) }
 
-/* A page that's out of date greys its prices, and hides any toast that said a post was met. */
+/* A page that's out of date greys its prices. */
 .out-of-date :is(.bid, .offer) { --side: var(--muted-foreground) }
 .out-of-date .book-side td { color: var(--muted-foreground) }
-.out-of-date .toast[data-kind=info] { display: none }
 .out-of-date-notice { font-weight: 600 }
 main > .out-of-date-notice { position: sticky; top: 3.5rem; z-index: 3 }
+
+/* It also hides any toast that says "meets". This kind is `meets_kind`, in alerts.stet. */
+.hides-meets .toast[data-kind=info] { display: none }
 
 /* The sheets that slide over the board. */
 dialog.board-sheet { width: 32rem; max-width: 100vw }

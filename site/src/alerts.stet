@@ -5,6 +5,13 @@ import ../../src/board { Board }
 import ../../src/listings { Listing }
 import ./connection
 
+// A toast that says "meets" is a flag, so one that's already up has to be hidden in an outage.
+// style.css can only tell toasts apart by their kind, so give this kind to no other.
+const meets_kind: toasts.Kind = :info
+
+// All of the page's toasts. The layout draws this once.
+pub view Toasts() { <toasts.ToastList class.hides-meets={connection.is_out_of_date}/> }
+
 fn met_posts(shown: Board) -> List<Listing> {
   shown.books
     .flat_map(book => book.bids + book.offers)
@@ -24,6 +31,7 @@ pub view Alerts(shown: Board) {
       said = listing.ticket
       toasts.show(
         "Your {said.side.name} of {said.label()} meets {said.side.opposite().with_article}.",
+        kind: meets_kind,
         duration: 20s,
       )
     }

@@ -3,11 +3,11 @@ import avatar { Avatar }
 import icons { Icon }
 import router
 import widgets/dialog
-import widgets/toasts
 import ../../src/account
 import ../../src/catalog
 import ../../src/clock
 import ../../src/departures
+import ./alerts { Toasts }
 import ./connection { ConnectionWatch }
 import ./server_clock { ClockWatch }
 import ./sign_in { SignInAgain }
@@ -71,7 +71,7 @@ pub view Shell(children: view()) in Layout {
   <ClockWatch told={@server_time}/>
   <TicketDialog desk={@desk}/>
   <dialog.ConfirmDialog/>
-  <toasts.ToastList class.out-of-date={connection.is_out_of_date}/>
+  <Toasts/>
   <ConnectionWatch/>
 }
 
