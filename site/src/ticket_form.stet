@@ -8,9 +8,10 @@ import ../../share/terms { Side, Terms }
 import ../../share/ticket { Ticket, open_month }
 import ../../src/catalog { Catalog }
 import ../../src/posts
+import ./delivery_fields { DeliveryFields }
+import ./expiry_field { ExpiryField, Span }
 import ./forms { Field, FormButtons, QuoteFields }
 import ./server_clock
-import ./ticket_fields { DeliveryFields, ExpiryField, Span }
 import ./ticket_preview { TicketPreview }
 
 // What a ticket starts from.
@@ -41,18 +42,23 @@ pub view TicketDialog(desk: Catalog) {
   }
 }
 
-fn fill_in(edit draft: Draft<Ticket>, from: Start, usual: Span) {
+// A repriced post keeps its expiry, and any other ticket starts with 4 hours to run.
+fn first_span(from: Start, opened_at: Moment) -> Span? {
+  if from is :replacing(_, _) { none } else { Span { lifetime: :session, start: opened_at } }
+}
+
+fn fill_in(edit draft: Draft<Ticket>, from: Start, opened_at: Moment) {
   match from {
     :fresh(side, terms) => {
       draft.side.set(side)
       draft.place.set(terms.place)
       draft.price.currency.set(terms.currency)
       draft.price.unit.set(terms.unit)
-      draft.expires_at.set(usual.end())
     }
-    :replacing(_, earlier) => draft.set(earlier)
-    :again(said) | :countering(said) => draft.set(Ticket { ..said, expires_at: usual.end() })
+    :replacing(_, said) | :again(said) | :countering(said) => draft.set(said)
   }
+
+  if first_span(from, opened_at) is some(span) { draft.expires_at.set(span.end()) }
 }
 
 fn send(from: Start, said: Ticket) {
@@ -67,8 +73,9 @@ fn send(from: Start, said: Ticket) {
 }
 
 view TicketForm(from: Start, desk: Catalog, on.close) {
-  var usual = Span { lifetime: :session, start: server_clock.now() }
-  var draft = Draft<Ticket>.blank().preset((edit new) => fill_in(edit new, from, @usual))
+  var opened_at = server_clock.now()
+  var span = first_span(from, @opened_at)
+  var draft = Draft<Ticket>.blank().preset((edit new) => fill_in(edit new, from, @opened_at))
   live side = @draft.side.value() else :bid
 
   <dialog.Dialog class="ticket {@side.name}" aria-label="New {@side.name}" on.close={on.close()}>
@@ -86,11 +93,8 @@ view TicketForm(from: Start, desk: Catalog, on.close) {
       }
     >
       <QuoteFields label="Price" quote={edit @draft.price} desk={desk} autofocus/>
-      <DeliveryFields draft={edit @draft} desk={desk} first_month={open_month(@usual.start)}/>
-      <ExpiryField
-        expires_at={edit @draft.expires_at}
-        preset={if from is :replacing(_, _) { none } else { @usual }}
-      />
+      <DeliveryFields draft={edit @draft} desk={desk} first_month={open_month(@opened_at)}/>
+      <ExpiryField expires_at={edit @draft.expires_at} span={edit @span}/>
       <Field
         label="Note (optional)"
         value={edit @draft.note}
