@@ -10,7 +10,9 @@ import ./connection
 const meets_kind: toasts.Kind = :info
 
 // All of the page's toasts. The layout draws this once.
-pub view Toasts() { <toasts.ToastList class.hides-meets={connection.is_out_of_date}/> }
+pub view Toasts() {
+  <toasts.ToastList class.hides-meets={connection.is_out_of_date}/>
+}
 
 fn met_posts(shown: Board) -> List<Listing> {
   shown.books
